@@ -1,0 +1,14 @@
+# Notes
+
+## Open questions
+- **What is a line, and who chooses the order that lines arrive in?** SPEC.md doesn't say. Here a line is one band's samples across the detector, and a frame is one line of every band. The camera reads a frame out in band order, and the encoder can't ask for another order. So a line has to be held while it waits for its parent, and while a band that it predicts is still to come.
+- **Does the limit on lines cover the tables too?** Here it counts lines of samples, including the one that has just arrived. It doesn't count the plan, which is never written to in flight and has a bias for each column of each band, or the buffer for one coded line.
+- **Is a column's bias learned in flight?** Here it's measured from the sample strips and only applied in flight, so that each frame decodes by itself. If the detector drifts, the output grows until a new plan is sent up, but it stays exact.
+
+## Rules that must always hold
+1. I get every sample back exactly, including saturated ones and dead columns.
+2. A band is always decoded after the band that predicts it, and no band is left out.
+3. The chosen tree never needs more lines in memory than I allowed.
+4. A line is never overwritten while a band still needs it.
+5. Working memory is fixed before the first line arrives.
+6. Damaged data, or the wrong plan, gets me an error, and not a crash or a wrong picture.

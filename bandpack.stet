@@ -1,0 +1,3 @@
+// A lossless coder for many-band satellite images.
+
+pub module
