@@ -1,0 +1,243 @@
+// Rice codes for blocks of up to 64 numbers.
+//
+// A block has a shift, which splits each number into that many low bits and a quotient. The parts
+// are kept apart, so that vector instructions can work on the whole block:
+//
+//   planes     for each low bit, lowest first, that bit of every number
+//   quotients  for each number, as many 0 bits as its quotient, but at most 13, and then a 1 bit
+//   escapes    each quotient of 13 or more, in two bytes, low byte first
+//
+// Bits fill a byte from its lowest. Each plane, and the quotients, are padded with zeros to a whole
+// byte. A shift of 16 has planes alone, and `all_zero` stands for a block of zeros, with no bytes.
+import masks
+
+pub const block_size = 64
+
+const raw_shift = 16
+pub const all_zero = 17
+
+// The codes of four quotients have to fit in a word beside seven pending bits.
+const escape = 13
+const max_quotient_words = escape + 1
+
+// No block takes more than its sixteen planes would.
+pub const max_block_bytes = 2 * block_size
+
+// The bytes that `write` or `read` may touch: the longest form of each part, and one word more.
+pub const reach = (raw_shift + max_quotient_words) * 8 + 2 * block_size + 8
+
+pub type Block = [u16; block_size]
+pub type Count = Int where 1 <= it <= block_size
+pub type Shift = Int where 0 <= it <= all_zero
+
+type Bytes64 = [u8; block_size]
+
+// Adds up a block, apart from any numbers above four times its mean. Those are left to the escapes,
+// so that one dead detector element doesn't lengthen the codes of its 63 neighbors.
+pub inline fn typical_sum(numbers: Block, count: Count) -> u32 {
+  var sum = u32(0), typical = u32(0)
+  for i in 0..block_size { sum +%= u32(numbers[i]) }
+  if sum == 0 { return 0 }
+
+  mean = if count == block_size { sum / block_size } else { sum / u32(count) }
+  limit = u16(min(4 * Int(mean) + 4, 0xffff))
+  for i in 0..block_size {
+    typical +%= u32(if numbers[i] <= limit { numbers[i] } else { 0 })
+  }
+
+  max(typical, 1)
+}
+
+// Returns the shift that suits a block with this `typical_sum`.
+pub inline fn shift_for(sum: u32, count: Count) -> Shift {
+  if sum == 0 { return all_zero }
+  mean = if count == block_size { sum / block_size } else { sum / u32(count) }
+  min((mean >> 1).bit_width(), raw_shift)
+}
+
+// Writes the first `count` numbers, and returns the shift that it used and how many bytes it took.
+// The shift is the one given, unless that would make the block grow. The other numbers must be 0.
+pub inline fn write(numbers: Block, count: Count, shift: Shift, edit out: [u8]) -> (Shift, Size) {
+  require out.size >= reach
+
+  if shift == all_zero { return (all_zero, 0) }
+  plane_size = (count + 7) / 8
+  if shift < raw_shift {
+    write_planes(numbers, shift, plane_size, edit out)
+    size = write_quotients(numbers, count, shift, shift * plane_size, edit out)
+    if size <= raw_shift * plane_size { return (shift, size) }
+  }
+
+  write_planes(numbers, raw_shift, plane_size, edit out)
+  (raw_shift, raw_shift * plane_size)
+}
+
+// Planes are written eight at a time, which is faster than a loop whose length keeps changing. What
+// follows the last one that's wanted overwrites the rest.
+inline fn write_planes(numbers: Block, planes: Size, plane_size: Size, edit out: [u8]) {
+  require plane_size <= 8, out.size >= reach
+
+  var bytes = [u8(0); block_size]
+  for i in 0..block_size { bytes[i] = u8.wrap(numbers[i]) }
+  write_eight_planes(bytes, plane_size, edit out)
+  if planes > 8 {
+    for i in 0..block_size { bytes[i] = u8(numbers[i] >> 8) }
+    write_eight_planes(bytes, plane_size, edit out[8 * plane_size..])
+  }
+}
+
+inline fn write_eight_planes(bytes: Bytes64, plane_size: Size, edit out: [u8]) {
+  require plane_size <= 8, out.size >= 64
+
+  for plane in 0..8 {
+    bit = u8(1) << plane
+    out.store_le64(plane * plane_size, masks.bitmask_x64(i => (bytes[i] & bit) == bit))
+  }
+}
+
+// Writes the quotients and the escapes at `start`, and returns where they end.
+inline fn write_quotients(
+  numbers: Block,
+  count: Count,
+  shift: Size,
+  start: Size,
+  edit out: [u8],
+) -> Size {
+  require shift < raw_shift, start <= raw_shift * 8, out.size >= reach
+
+  var quotients = [u8(0); block_size]
+  for i in 0..block_size { quotients[i] = u8(min(numbers[i] >> shift, escape)) }
+
+  // Each lane joins the codes of four quotients. The product's bytes say where their 1 bits go.
+  var ends = [u32(0); 16], codes = [u64(0); 16]
+  for i in 0..16 {
+    ends[i] = (quotients.load_le32(4 * i) +% 0x0101_0100) *% 0x0101_0101
+  }
+
+  for i in 0..16 {
+    end = u64(ends[i])
+    codes[i] = bit_at(end) | bit_at(end >> 8) | bit_at(end >> 16) | bit_at(end >> 24)
+  }
+
+  var lengths = [u32(0); 16]
+  for i in 0..16 { lengths[i] = ((ends[i] >> 24) & 63) + 1 }
+
+  var word = u64(0), pending = u32(0), at = start
+  for i in 0..16 {
+    word |= codes[i] <<% Int(pending)
+    out.store_le64(at, word)
+    filled = pending + lengths[i]
+    at += filled >> 3
+    word >>= Int(filled & 56)
+    pending = filled & 7
+  }
+
+  // Each zero that pads a short block has added a 1 bit, which is taken back here.
+  bits = 8 * at + pending - (block_size - count)
+  if count < block_size { out[bits >> 3] &= (u8(1) << (bits & 7)) - 1 }
+
+  at = (bits + 7) >> 3
+  var escapes = masks.bitmask_x64(i => quotients[i] == escape)
+  while escapes != 0 {
+    out.store_le16(at, numbers[masks.first_set_bit(escapes)] >> shift)
+    escapes = masks.clear_first_set_bit(escapes)
+    at += 2
+  }
+
+  at
+}
+
+// Returns a word with one bit set, whose position is in the lowest byte of `positions`.
+inline fn bit_at(positions: u64) -> u64 { u64(1) << Int(positions & 63) }
+
+// Reads `count` numbers, and returns how many bytes they took, or none if the quotients never end.
+// The rest of `numbers` means nothing. Damage that gives other numbers is for a checksum to catch.
+pub inline fn read(input: [u8], count: Count, shift: Shift, edit numbers: Block) -> Size? {
+  require input.size >= reach
+
+  if shift == all_zero {
+    numbers.fill(0)
+    return 0
+  }
+
+  plane_size = (count + 7) / 8
+  low = read_planes(input, 0, min(shift, 8), plane_size)
+  for i in 0..block_size { numbers[i] = u16(low[i]) }
+  if shift > 8 {
+    high = read_planes(input, 8, shift, plane_size)
+    for i in 0..block_size { numbers[i] |= u16(high[i]) << 8 }
+  }
+
+  if shift == raw_shift { return raw_shift * plane_size }
+  read_quotients(input, count, shift, shift * plane_size, edit numbers)
+}
+
+inline fn read_planes(input: [u8], first: Size, end: Size, plane_size: Size) -> Bytes64 {
+  require end <= raw_shift, plane_size <= 8, input.size >= reach
+
+  var bytes = [u8(0); block_size]
+  for plane in reverse first..end {
+    word = input.load_le64(plane * plane_size).le_bytes()
+    for i in 0..block_size {
+      bit = u8(1) << (i % 8)
+      bytes[i] = bytes[i] +% bytes[i] -% (if (word[i / 8] & bit) == bit { 0xff } else { 0 })
+    }
+  }
+
+  bytes
+}
+
+// For each byte, the positions of its 1 bits, a byte to each.
+const one_positions: List<u64> = List.filled_by(256, byte => one_positions_of(u8(byte)))
+
+fn one_positions_of(byte: u8) -> u64 {
+  var positions = u64(0)
+  for bit in reverse 0..8 {
+    if (byte >> bit) & 1 == 1 { positions = (positions <<% 8) | u64(bit) }
+  }
+
+  positions
+}
+
+// Adds the quotients at `start` to the low bits in `numbers`, and returns where the block ends.
+inline fn read_quotients(
+  input: [u8],
+  count: Count,
+  shift: Size,
+  start: Size,
+  edit numbers: Block,
+) -> Size? {
+  require shift < raw_shift, start <= raw_shift * 8, input.size >= reach
+
+  // This lists the positions of the 1 bits, modulo 256, after one that stands before the first.
+  var ones = [u8(0xff); 1 + 2 * block_size], found = 0, words = 0
+  while found < count {
+    if words == max_quotient_words { return none }
+    offset = u64(words % 4) * 0x4040_4040_4040_4040
+    for i in 0..8 {
+      byte = input[start + 8 * words + i]
+      ones.store_le64(1 + found, one_positions[byte] +% offset +% u64(i) * 0x0808_0808_0808_0808)
+      found += byte.count_ones()
+    }
+
+    words += 1
+  }
+
+  var quotients = [u8(0); block_size]
+  for i in 0..block_size { quotients[i] = ones[i + 1] -% ones[i] -% 1 }
+
+  var at = start + 8 * (words - 1) + Int(ones[count] % 64) / 8 + 1
+  var escapes = masks.bitmask_x64(i => quotients[i] == escape)
+  escapes &= u64.max_value() >> (block_size - count)
+  for i in 0..block_size {
+    numbers[i] |= u16(if quotients[i] == escape { 0 } else { quotients[i] }) <<% shift
+  }
+
+  while escapes != 0 {
+    numbers[masks.first_set_bit(escapes)] |= input.load_le16(at) <<% shift
+    escapes = masks.clear_first_set_bit(escapes)
+    at += 2
+  }
+
+  at
+}
