@@ -26,3 +26,54 @@ pub fn rice_block(numbers: [u16], shift: Int) -> List<u8> {
 
   out
 }
+
+type BitReader { bytes: [u8], position: Int }
+
+fn BitReader.bit(edit self) -> Int {
+  @position += 1
+  (Int(@bytes[(@position - 1) / 8]) >> ((@position - 1) % 8)) % 2
+}
+
+fn BitReader.byte(edit self) -> Int {
+  @position += 8
+  Int(@bytes[@position / 8 - 1])
+}
+
+fn BitReader.align(edit self) { @position = @position.round_up(8) }
+
+fn BitReader.rice_block(edit self, count: Int, shift: Int) -> List<Int> {
+  var numbers = List.filled(count, 0), quotients = List.filled(count, 0)
+  if shift == 17 { return numbers }
+  for plane in 0..shift {
+    for edit number in numbers { number += @bit() << plane }
+    @align()
+  }
+
+  if shift == 16 { return numbers }
+  for edit quotient in quotients {
+    while @bit() == 0 { quotient += 1 }
+  }
+
+  @align()
+  for i, quotient in quotients {
+    numbers[i] += (if quotient == 13 { @byte() + 256 * @byte() } else { quotient }) << shift
+  }
+
+  numbers
+}
+
+// Returns the line at the start of `bytes`, and how many of them it took.
+pub fn read_line(bytes: [u8], parent: [u16], gain: Int, biases: [u16]) -> (List<u16>, Int) {
+  var reader = BitReader { bytes, position: 0 }, line = List<u16>(), error = 0
+  while line.size < biases.size {
+    header = reader.byte()
+    for number in reader.rice_block(min(biases.size - line.size, 64), header % 32) {
+      value = if number % 2 == 0 { number / 2 } else { -(number + 1) / 2 }
+      error = if header >= 32 { error + value } else { value }
+      prediction = (Int(parent[line.size]) * gain).floor_div(4096) + biases[line.size]
+      line.push(u16((prediction + error).floor_mod(65_536)))
+    }
+  }
+
+  (line, reader.position / 8)
+}

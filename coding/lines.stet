@@ -1,0 +1,150 @@
+// Codes one band's line, given its parent band's line.
+//
+// A sample's error is what's left after subtracting its column's bias and the parent's sample times
+// the band's gain. That arithmetic is modulo 2^16, so any sample can be restored however poor the
+// prediction was. Each 64 columns make a block, which starts with one byte:
+//
+//   bits 0 to 4  the shift of the Rice block that follows
+//   bit 5        set if the block has each error less the one to its left, which is smaller where
+//                the ground is unlike the samples. Left of the first column, the error is 0
+//
+// The values 0, -1, 1, -2, 2… are written as the numbers 0, 1, 2, 3, 4…
+import ./rice { Block, Count, block_size }
+
+// A gain is in units of 1/4096.
+pub const gain_bits = 12
+
+const differenced_flag = 32
+
+// Choosing how to write several blocks before writing any lets the processor overlap the choices.
+const group_blocks = 8
+const group_size = group_blocks * block_size
+
+pub type Unreadable = truncated | malformed
+
+// The most bytes that a line is written in.
+pub fn max_size(columns: Size) -> Int { columns.ceil_div(block_size) * (1 + rice.max_block_bytes) }
+
+// The size of the buffer that `write` needs.
+pub fn buffer_size(columns: Size) -> Int { max_size(columns) + rice.reach }
+
+// The part of a sample that its parent's sample accounts for, rounded down.
+pub inline fn scaled(parent: u16, gain: i16) -> i32 { (i32(parent) * i32(gain)) >> gain_bits }
+
+inline fn predicted(parent: u16, gain: i16, bias: u16) -> u16 {
+  u16.wrap(scaled(parent, gain)) +% bias
+}
+
+inline fn fold_sign(error: u16) -> u16 { (error <<% 1) ^ u16.wrap(i16.wrap(error) >> 15) }
+
+inline fn unfold_sign(number: u16) -> u16 { (number >> 1) ^ (u16(0) -% (number & 1)) }
+
+// Returns how many bytes of `out` the line took.
+pub simd fn write(line: [u16], parent: [u16], gain: i16, biases: [u16], edit out: [u8]) -> Size {
+  require parent.size == line.size, biases.size == line.size, out.size >= buffer_size(line.size)
+
+  // The first error is that of the column before the group.
+  var errors = [u16(0); 1 + group_size]
+  var blocks = [[u16(0); block_size]; group_blocks], headers = [u8(0); group_blocks]
+  var at: Size = 0
+  for start in 0..line.size by group_size {
+    size = min(line.size - start, group_size)
+    errors[0] = errors[group_size]
+    for i in 0..size {
+      errors[1 + i] = line[start + i] -% predicted(parent[start + i], gain, biases[start + i])
+    }
+
+    for b in 0..size.ceil_div(block_size) {
+      first = b * block_size
+      count = min(size - first, block_size)
+      headers[b] = choose_block(errors[first..first + 1 + block_size], count, edit blocks[b])
+    }
+
+    for b in 0..size.ceil_div(block_size) {
+      count = min(size - b * block_size, block_size)
+      wanted = Int(headers[b] % differenced_flag)
+      (shift, taken) = rice.write(blocks[b], count, wanted, edit out[at + 1..at + 1 + rice.reach])
+      out[at] = (headers[b] & differenced_flag) | u8(shift)
+      at += 1 + taken
+    }
+  }
+
+  at
+}
+
+// Fills a block with its errors or their differences, whichever are smaller, and returns its
+// header. `errors` starts one column before the block.
+inline fn choose_block(errors: [u16], count: Count, edit block: Block) -> u8 {
+  require errors.size == 1 + block_size
+
+  var direct = [u16(0); block_size], differences = [u16(0); block_size]
+  for i in 0..block_size {
+    is_used = u16(i) < u16(count)
+    direct[i] = if is_used { fold_sign(errors[i + 1]) } else { 0 }
+    differences[i] = if is_used { fold_sign(errors[i + 1] -% errors[i]) } else { 0 }
+  }
+
+  direct_sum = rice.typical_sum(direct, count)
+  differences_sum = rice.typical_sum(differences, count)
+  is_differenced = differences_sum < direct_sum
+  mask = u16(0) -% u16(Int(is_differenced))
+  for i in 0..block_size { block[i] = (differences[i] & mask) | (direct[i] & ~mask) }
+
+  shift = rice.shift_for(min(direct_sum, differences_sum), count)
+  u8(shift + differenced_flag * Int(is_differenced))
+}
+
+// Restores the line at the start of `input`, and returns how many bytes it took.
+pub simd fn read(input: [u8], parent: [u16], gain: i16, biases: [u16], edit line: [u16]) -> Size
+    fails Unreadable {
+  require parent.size == line.size, biases.size == line.size
+
+  var errors = [u16(0); block_size], padded = [u8(0); rice.reach], left = u16(0)
+  var at: Size = 0
+  for start in 0..line.size by block_size {
+    count = min(line.size - start, block_size)
+    header = input.get(at) else fail Unreadable.truncated
+    shift = rice.Shift.of(Int(header & ~differenced_flag)) else fail Unreadable.malformed
+    rest = input[at + 1..]
+
+    // The padding is 1 bits, so a block that's cut short seems too long and not endless.
+    if rest.size < rice.reach {
+      padded.fill(0xff)
+      padded[..rest.size].copy_from(rest)
+    }
+
+    bytes = if rest.size < rice.reach { padded[..] } else { rest }
+    taken = rice.read(bytes, count, shift, edit errors) else fail Unreadable.malformed
+    if taken > rest.size { fail Unreadable.truncated }
+    at += 1 + taken
+
+    for i in 0..block_size { errors[i] = unfold_sign(errors[i]) }
+    if (header & differenced_flag) != 0 { add_up(left, edit errors) }
+    left = errors[block_size - 1]
+    for i in 0..count {
+      line[start + i] = errors[i] +% predicted(parent[start + i], gain, biases[start + i])
+    }
+  }
+
+  at
+}
+
+// Turns differences into running totals, in six vector steps and not 64 single ones.
+inline fn add_up(first: u16, edit block: Block) {
+  add_from_left(1, edit block)
+  add_from_left(2, edit block)
+  add_from_left(4, edit block)
+  add_from_left(8, edit block)
+  add_from_left(16, edit block)
+  add_from_left(32, edit block)
+  for i in 0..block_size { block[i] +%= first }
+}
+
+inline fn add_from_left(distance: Count, edit block: Block) {
+  var moved = [u16(0); block_size]
+  for i in 0..block_size {
+    moved[i] = if i >= distance { block[i - distance] } else { 0 }
+  }
+
+  for i in 0..block_size { block[i] +%= moved[i] }
+}
