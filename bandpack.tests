@@ -1,0 +1,140 @@
+import crc
+import random
+import ./coding/plain
+import ./planning/small_trees
+
+fn noise(size: Size, edit rng: random.Rng) -> List<u16> {
+  spread = 1 << rng.below(17)
+  List.filled_by(size, _ => u16(rng.below(spread)))
+}
+
+fn any_plan(parents: List<Size?>, columns: ColumnCount, edit rng: random.Rng) -> Plan {
+  camera = Camera { bands: parents.size, columns }
+  gains = List.filled_by(camera.bands, _ => i16.wrap(rng.next()))
+  Plan.new(camera, parents, gains, noise(camera.frame_size(), edit rng), camera.bands)
+}
+
+fn any_tree(bands: BandCount, edit rng: random.Rng) -> List<Size?> {
+  var order = List<Size>.filled_by(bands, band => band), parents = List<Size?>.filled(bands, none)
+  rng.shuffle(edit order)
+  for i in 1..bands { parents[order[i]] = order[rng.below(i)] }
+  parents
+}
+
+// Decodes by the format's description, and panics if a band comes before its parent.
+fn plain_unpack(plan: Plan, packed: [u8]) -> List<u16> {
+  var strip = List<u16>(), at = 0
+  while at < packed.size {
+    var decoded = Map<Size, List<u16>>()
+    start = at
+    for band in plan.schedule.order {
+      parent_line = if plan.parent(band) is some(parent) {
+        copy decoded.get(parent) else panic("a band came before its parent")
+      } else {
+        List.filled(plan.camera.columns, u16(0))
+      }
+
+      biases = plan.biases.chunk(band, plan.camera.columns)
+      (line, size) = plain.read_line(packed[at..], parent_line, plan.gains[band], biases)
+      decoded[band] = line
+      at += size
+    }
+
+    expect packed.le32(at) == crc.crc32c(plan.fingerprint, packed[start..at])
+    at += 4
+    for band in 0..plan.camera.bands { strip.extend(decoded.get(band) else panic("no such band")) }
+  }
+
+  strip
+}
+
+fn expect_round_trip(plan: Plan, strip: [u16]) {
+  packed = pack(plan, strip)
+  expect unpack(plan, packed) == strip
+  expect plain_unpack(plan, packed) == strip
+  expect packed.size <= strip.size / plan.camera.frame_size() * max_frame_bytes(plan)
+}
+
+test "a strip is restored under every tree of up to four bands" {
+  var rng = random.new(1)
+  for parents in small_trees.all_parent_lists(each(1..=4)).filter(it => small_trees.is_tree(it)) {
+    plan = any_plan(parents, 5, edit rng)
+    expect_round_trip(plan, List.filled_by(2 * plan.camera.frame_size(), _ => u16.wrap(rng.next())))
+  }
+}
+
+test "any strip is restored under any plan" (seed: u32) {
+  var rng = random.new(seed), strip = List<u16>()
+  parents = any_tree(1 + rng.below(12), edit rng)
+  plan = any_plan(parents, 1 + rng.below(150), edit rng)
+  for _ in 0..rng.below(4) * plan.camera.bands {
+    strip.append(noise(plan.camera.columns, edit rng))
+  }
+
+  expect_round_trip(plan, strip)
+}
+
+test "the buffer is large enough when every band is due at once and none can be predicted" {
+  var rng = random.new(2)
+  plan = any_plan([1, 2, 3, 4, 5, 6, 7, none], 640, edit rng)
+  strip = List.filled_by(plan.camera.frame_size(), _ => u16.wrap(rng.next()))
+  expect pack(plan, strip).size == max_frame_bytes(plan)
+  expect_round_trip(plan, strip)
+}
+
+test "an encoder sends each band as soon as its parent has arrived" {
+  plan = Plan.new(Camera { bands: 4, columns: 1 }, [none, 2, 0, 2], [0, 0, 0, 0], [0, 0, 0, 0], 3)
+  var encoder = Encoder.new(plan), sizes = List<Int>()
+  var buffer = List.filled(encoder.buffer_size, u8(0))
+  for line in 0..8 {
+    expect encoder.next_band == line % 4
+    sizes.push(encoder.push([0], edit buffer))
+  }
+
+  // Each line takes one byte, and the checksum four.
+  expect sizes == [1, 0, 2, 5, 1, 0, 2, 5]
+}
+
+fn sample() -> (Plan, List<u16>) {
+  var rng = random.new(3)
+  plan =
+    Plan.new(Camera { bands: 3, columns: 9 }, [none, 2, 0], [0, 4096, 4096], [u16(7)].repeat(27), 3)
+  (plan, List.filled_by(54, i => u16(if i == 20 { 4000 } else { rng.below(40) })))
+}
+
+test "a frame can be unpacked without those before it" {
+  (plan, strip) = sample()
+  var frame = List.filled(27, u16(0))
+  skipped = pack(plan, strip[..27]).size
+  packed = pack(plan, strip)
+  expect unpack_frame(plan, packed[skipped..], edit frame) == packed.size - skipped
+  expect frame == strip[27..]
+}
+
+test "a frame that's cut short anywhere is refused" {
+  (plan, strip) = sample()
+  packed = pack(plan, strip[..27])
+  for size in 1..packed.size { expect unpack(plan, packed[..size]) fails :truncated }
+}
+
+test "a change to any one bit is refused" {
+  (plan, strip) = sample()
+  var packed = pack(plan, strip)
+  for bit in 0..8 * packed.size {
+    packed[bit / 8] ^= u8(1) << (bit % 8)
+    expect unpack(plan, packed) fails :damaged | :truncated
+    packed[bit / 8] ^= u8(1) << (bit % 8)
+  }
+}
+
+test "a plan that differs in one bias is refused" {
+  (plan, strip) = sample()
+  other = Plan.new(plan.camera, [none, 2, 0], plan.gains, [u16(8)] + plan.biases[1..], 3)
+  expect unpack(other, pack(plan, strip)) fails :damaged
+}
+
+test "a strip has to be whole frames, and may be empty" {
+  (plan, strip) = sample()
+  expect pack(plan, strip[..each(1, 9, 53)]) fails :partial_frame
+  expect pack(plan, []).is_empty() and unpack(plan, []).is_empty()
+}

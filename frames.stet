@@ -1,0 +1,130 @@
+// Encodes frames a line at a time, and decodes them.
+//
+// A coded frame is its bands' coded lines in the plan's order, and then 4 bytes, low byte first:
+// the CRC-32C of those lines, continued from the plan's fingerprint. No frame depends on another.
+import crc
+import ./coding/lines
+import ./plans { Plan }
+
+const checksum_size = 4
+
+pub type Encoder {
+  plan: Plan,
+  // The plan's few lines, one after another. They're the only samples that the encoder keeps.
+  held: List<u16>,
+  // The band whose line `push` expects.
+  pub readonly next_band: Size = 0,
+  // The smallest buffer that `push` accepts.
+  pub readonly buffer_size: Size,
+  // How many of this frame's bands have been coded, and the checksum of their bytes.
+  coded: Size = 0,
+  checksum: u32,
+}
+  claim @held.size == @plan.lines() * @plan.camera.columns
+
+// Allocates all the memory that the encoder will ever use.
+pub fn Encoder.new(take plan: Plan) -> Encoder {
+  columns = plan.camera.columns
+  var due_together = List.filled(plan.camera.bands, 0), most_due = 1
+  for time in plan.schedule.due {
+    due_together[time] += 1
+    most_due = max(most_due, due_together[time])
+  }
+
+  buffer_size =
+    (most_due - 1) * lines.max_size(columns) + lines.buffer_size(columns) + checksum_size
+  held = List.filled(plan.lines() * columns, u16(0))
+  checksum = plan.fingerprint
+  Encoder { plan, held, buffer_size, checksum }
+}
+
+// Takes the next line from the camera, and returns how many bytes at the start of `buffer` are
+// ready to send. That's 0 if the band has to wait for its parent. The rest of `buffer` is scratch
+// space.
+pub fn Encoder.push(edit self, line: [u16], edit buffer: [u8]) -> Size {
+  require line.size == @plan.camera.columns, buffer.size >= @buffer_size
+  claim never allocates
+  claim never frees
+
+  columns = line.size
+  @held.chunk(@plan.schedule.slots[@next_band], columns).copy_from(line)
+
+  var size: Size = 0
+  while @plan.schedule.order.get(@coded) is some(band) and @plan.schedule.due[band] == @next_band {
+    size += write_band(@plan, @held, band, edit buffer[size..])
+    @coded += 1
+  }
+
+  @checksum = crc.crc32c(@checksum, buffer[..size])
+  @next_band += 1
+  if @next_band == @plan.camera.bands {
+    buffer.store_le32(size, @checksum)
+    size += checksum_size
+    (@next_band, @coded, @checksum) = (0, 0, @plan.fingerprint)
+  }
+
+  size
+}
+
+fn write_band(plan: Plan, held: [u16], band: Size, edit out: [u8]) -> Size {
+  columns = plan.camera.columns
+  line = held.chunk(plan.schedule.slots[band], columns)
+  biases = plan.biases.chunk(band, columns)
+  parent = plan.parent(band) else return lines.write(line, line, 0, biases, edit out)
+  parent_line = held.chunk(plan.schedule.slots[parent], columns)
+  lines.write(line, parent_line, plan.gains[band], biases, edit out)
+}
+
+// No coded frame has more bytes than this.
+pub fn max_frame_bytes(plan: Plan) -> Int {
+  plan.camera.bands * lines.max_size(plan.camera.columns) + checksum_size
+}
+
+// A wrong plan looks like damage, so it can give either of these.
+pub type BadFrame = truncated | damaged
+
+BadFrame is Shown {
+  fn text(self) -> Text {
+    match self {
+      :truncated => "the data ends inside a frame, or is damaged"
+      :damaged => "a frame is damaged, or was packed with another plan"
+    }
+  }
+}
+
+// Restores the frame at the start of `input`, and returns how many bytes it took. If it fails, what
+// it has left in `frame` means nothing.
+pub fn decode(plan: Plan, input: [u8], edit frame: [u16]) -> Size fails BadFrame {
+  require frame.size == plan.camera.frame_size()
+  claim never allocates
+
+  var size: Size = 0
+  for band in plan.schedule.order {
+    size += read_band(plan, input[size..], band, edit frame) catch unreadable {
+      fail match unreadable {
+        :truncated => BadFrame.truncated
+        :malformed => BadFrame.damaged
+      }
+    }
+  }
+
+  checksum = input.le32(size) else fail BadFrame.truncated
+  if checksum != crc.crc32c(plan.fingerprint, input[..size]) { fail BadFrame.damaged }
+  size + checksum_size
+}
+
+fn read_band(plan: Plan, input: [u8], band: Size, edit frame: [u16]) -> Size {
+  columns = plan.camera.columns
+  biases = plan.biases.chunk(band, columns)
+  parent = plan.parent(band)
+    else return lines.read(input, biases, 0, biases, edit frame.chunk(band, columns))
+
+  gain = plan.gains[band]
+  frame.edit_split(max(band, parent) * columns, (edit before, edit after) => {
+    if parent < band {
+      lines.read(input, before.chunk(parent, columns), gain, biases, edit after[..columns])
+    } else {
+      lines.read(input, after[..columns], gain, biases, edit before.chunk(band, columns))
+    }
+  })
+}
