@@ -57,7 +57,7 @@ fn expect_round_trip(plan: Plan, strip: [u16]) {
 
 test "a strip is restored under every tree of up to four bands" {
   var rng = random.new(1)
-  for parents in small_trees.all_parent_lists(each(1..=4)).filter(it => small_trees.is_tree(it)) {
+  for parents in small_trees.all_trees(each(1..=4)) {
     plan = any_plan(parents, 5, edit rng)
     expect_round_trip(plan, List.filled_by(2 * plan.camera.frame_size(), _ => u16.wrap(rng.next())))
   }

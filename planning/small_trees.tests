@@ -44,3 +44,7 @@ pub fn lines_needed(parents: [Size?]) -> Int {
 
   most
 }
+
+pub fn all_trees(bands: Size) -> List<List<Size?>> {
+  all_parent_lists(bands).filter(it => is_tree(it))
+}
