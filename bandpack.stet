@@ -4,7 +4,9 @@ pub module
 
 import ./frames
 import ./planning/schedule
+import ./planning/search
 import ./plans
+import ./survey { Survey }
 
 pub type Camera = plans.Camera
 pub type BandCount = plans.BandCount
@@ -16,20 +18,48 @@ pub type Unfit = schedule.Unfit
 pub type Encoder = frames.Encoder
 pub type BadFrame = frames.BadFrame
 
-// A strip is any number of frames, one after another.
-pub type BadStrip = partial_frame
+// A strip is any number of whole frames, one after another.
+pub data PartialFrame {}
 
-BadStrip is Shown {
+PartialFrame is Shown {
+  fn text(self) -> Text { "a strip's samples don't make a whole number of frames" }
+}
+
+pub type CannotTrain = too_few_frames | too_few_lines
+
+CannotTrain is Shown {
   fn text(self) -> Text {
     match self {
-      :partial_frame => "a strip's samples don't make a whole number of frames"
+      :too_few_frames => "at least one sample strip has to have two frames"
+      :too_few_lines => "max_lines has to leave room for a band's line and its parent's"
     }
   }
 }
 
+// Makes a plan from sample strips, for an encoder that may hold up to `max_lines` lines. The time
+// that it takes grows with the number of samples times the number of bands.
+pub fn train(camera: Camera, strips: [List<u16>], max_lines: Int) -> Plan
+    fails PartialFrame | CannotTrain {
+  claim if succeeds { result.lines() <= max_lines }
+
+  if max_lines < min(camera.bands, 2) { fail CannotTrain.too_few_lines }
+  if strips.any(strip => strip.size % camera.frame_size() != 0) { fail PartialFrame {} }
+  if strips.all(strip => strip.size < 2 * camera.frame_size()) { fail CannotTrain.too_few_frames }
+
+  measured = Survey.of(camera, strips)
+  chosen = search.choose(measured.costs, max_lines)
+  var gains = List<i16>(), biases = List<u16>()
+  for band, parent in chosen.parents {
+    gains.push(measured.gain(parent, band))
+    biases.append(measured.biases(strips, parent, band))
+  }
+
+  Plan.of_schedule(camera, chosen, gains, biases)
+}
+
 // Packs a strip that's already in memory. In flight, use an Encoder, which gives the same bytes.
-pub fn pack(plan: Plan, strip: [u16]) -> List<u8> fails BadStrip {
-  if strip.size % plan.camera.frame_size() != 0 { fail :partial_frame }
+pub fn pack(plan: Plan, strip: [u16]) -> List<u8> fails PartialFrame {
+  if strip.size % plan.camera.frame_size() != 0 { fail PartialFrame {} }
 
   var encoder = Encoder.new(plan), packed = List<u8>()
   var buffer = List.filled(encoder.buffer_size, u8(0))

@@ -1,6 +1,7 @@
 import crc
 import random
 import ./coding/plain
+import ./demo/scene
 import ./planning/small_trees
 
 fn noise(size: Size, edit rng: random.Rng) -> List<u16> {
@@ -135,6 +136,67 @@ test "a plan that differs in one bias is refused" {
 
 test "a strip has to be whole frames, and may be empty" {
   (plan, strip) = sample()
-  expect pack(plan, strip[..each(1, 9, 53)]) fails :partial_frame
+  expect pack(plan, strip[..each(1, 9, 53)]) fails PartialFrame {}
   expect pack(plan, []).is_empty() and unpack(plan, []).is_empty()
+}
+
+fn bits_per_sample(plan: Plan, strip: [u16]) -> F64 {
+  F64(8 * pack(plan, strip).size) / F64(strip.size)
+}
+
+test "a trained plan fits, and restores new ground with clouds and dead columns" {
+  camera = Camera { bands: 30, columns: 100 }
+  max_lines = each(2, 3, 30)
+  plan = train(camera, [scene.strip(camera, 20, 1), scene.strip(camera, 10, 2)], max_lines)
+  expect small_trees.lines_needed(plan.schedule.parents) == plan.lines() <= max_lines
+  expect Encoder.new(plan).held.size == plan.lines() * camera.columns
+
+  flight = scene.strip(camera, 20, 6)  // This ground has a cloud.
+  expect flight.count(it => it == scene.saturated) > 100 and flight.count(it => it == 0) >= 30 * 20
+  expect_round_trip(Plan.from_bytes(plan.to_bytes(), max_lines), flight)
+}
+
+test "training finds the parents and the stripes of bands that are exact copies" {
+  // The even bands see one thing, and the odd bands another.
+  camera = Camera { bands: 8, columns: 128 }
+  var rng = random.new(4), strip = List<u16>()
+  stripes = List.filled_by(camera.frame_size(), _ => rng.below(500))
+  for _ in 0..40 {
+    ground = List.filled_by(2 * camera.columns, _ => rng.below(4096))
+    strip.append(List.filled_by(stripes.size, i => u16(ground[i % ground.size] + stripes[i])))
+  }
+
+  samples = [strip[..strip.size / 2].list()]
+  flight = strip[strip.size / 2..]
+
+  // Two bands of the eight take about 13 bits, and the copies next to nothing.
+  expect bits_per_sample(train(camera, samples, 3), flight) < 3.5
+
+  // With a line fewer, only one kind can be held at a time.
+  expect 7.5 < bits_per_sample(train(camera, samples, 2), flight) < 8.5
+}
+
+test "any samples make a plan that restores any strip" (seed: u32) {
+  var rng = random.new(seed)
+  camera = Camera { bands: 1 + rng.below(8), columns: 1 + rng.below(70) }
+  strips = List.filled_by(3, i => noise((2 - i) * camera.frame_size(), edit rng))
+  max_lines = 2 + rng.below(4)
+  plan = train(camera, strips, max_lines)
+  expect small_trees.lines_needed(plan.schedule.parents) <= max_lines
+  expect_round_trip(plan, noise(2 * camera.frame_size(), edit rng))
+}
+
+test "a camera that was dead or saturated in every sample still gets a plan" {
+  camera = Camera { bands: 3, columns: 2 }
+  plan = train(camera, [List.filled(12, each(u16(0), 0xffff))], 2)
+  expect_round_trip(plan, [0, 0xffff, 0xffff, 0, 1, 0x8000])
+}
+
+test "training refuses what it can't work with" {
+  camera = Camera { bands: 2, columns: 1 }
+  expect train(camera, [[1, 2, 3, 4]], each(1, 0, -1)) fails CannotTrain.too_few_lines
+  expect train(camera, [], 2) fails CannotTrain.too_few_frames
+  expect train(camera, [[1, 2], [3, 4]], 2) fails CannotTrain.too_few_frames
+  expect train(camera, [[1, 2, 3, 4], [5]], 2) fails PartialFrame {}
+  expect train(Camera { bands: 1, columns: 1 }, [[1, 2]], 1).lines() == 1
 }

@@ -10,7 +10,7 @@ import ./schedule { Parents, Schedule }
 // If the cheapest tree of all fits, this returns it. Otherwise it starts from a tree of earlier
 // parents, and changes one pairing at a time for as long as that helps.
 pub fn choose(costs: Costs, max_lines: Int) -> Schedule {
-  require max_lines >= 2
+  require max_lines >= min(costs.bands, 2)
   claim result.lines <= max_lines
 
   if fitted(cheapest.cheapest_tree(costs), max_lines) is some(ideal) { return ideal }
