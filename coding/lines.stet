@@ -84,13 +84,13 @@ inline fn choose_block(errors: [u16], count: Count, edit block: Block) -> u8 {
     differences[i] = if is_used { fold_sign(errors[i + 1] -% errors[i]) } else { 0 }
   }
 
-  direct_sum = rice.typical_sum(direct, count)
-  differences_sum = rice.typical_sum(differences, count)
+  direct_sum = rice.sum_of(direct)
+  differences_sum = rice.sum_of(differences)
   is_differenced = differences_sum < direct_sum
   mask = u16(0) -% u16(Int(is_differenced))
   for i in 0..block_size { block[i] = (differences[i] & mask) | (direct[i] & ~mask) }
 
-  shift = rice.shift_for(min(direct_sum, differences_sum), count)
+  shift = rice.shift_for(block, count, min(direct_sum, differences_sum))
   u8(shift + differenced_flag * Int(is_differenced))
 }
 

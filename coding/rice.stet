@@ -32,27 +32,29 @@ pub type Shift = Int where 0 <= it <= all_zero
 
 type Bytes64 = [u8; block_size]
 
-// Adds up a block, apart from any numbers above four times its mean. Those are left to the escapes,
-// so that one dead detector element doesn't lengthen the codes of its 63 neighbors.
-pub inline fn typical_sum(numbers: Block, count: Count) -> u32 {
-  var sum = u32(0), typical = u32(0)
+pub inline fn sum_of(numbers: Block) -> u32 {
+  var sum = u32(0)
   for i in 0..block_size { sum +%= u32(numbers[i]) }
-  if sum == 0 { return 0 }
-
-  mean = if count == block_size { sum / block_size } else { sum / u32(count) }
-  limit = u16(min(4 * Int(mean) + 4, 0xffff))
-  for i in 0..block_size {
-    typical +%= u32(if numbers[i] <= limit { numbers[i] } else { 0 })
-  }
-
-  max(typical, 1)
+  sum
 }
 
-// Returns the shift that suits a block with this `typical_sum`.
-pub inline fn shift_for(sum: u32, count: Count) -> Shift {
+// Returns the shift that suits a block with this sum. Numbers above eight times the mean are left
+// to the escapes, so that one dead detector element doesn't lengthen the codes of its 63 neighbors.
+pub inline fn shift_for(numbers: Block, count: Count, sum: u32) -> Shift {
   if sum == 0 { return all_zero }
-  mean = if count == block_size { sum / block_size } else { sum / u32(count) }
-  min((mean >> 1).bit_width(), raw_shift)
+
+  limit = u16(min(8 * Int(mean_of(sum, count)) + 8, 0xffff))
+  var typical = [u16(0); block_size]
+  for i in 0..block_size {
+    typical[i] = if numbers[i] <= limit { numbers[i] } else { 0 }
+  }
+
+  min((mean_of(sum_of(typical), count) >> 1).bit_width(), raw_shift)
+}
+
+// A full block needs no division.
+inline fn mean_of(sum: u32, count: Count) -> u32 {
+  if count == block_size { sum / block_size } else { sum / u32(count) }
 }
 
 // Writes the first `count` numbers, and returns the shift that it used and how many bytes it took.

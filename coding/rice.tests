@@ -8,7 +8,7 @@ fn block_of(numbers: [u16]) -> Block {
 }
 
 fn best_shift(numbers: [u16]) -> Shift {
-  shift_for(typical_sum(block_of(numbers), numbers.size), numbers.size)
+  shift_for(block_of(numbers), numbers.size, sum_of(block_of(numbers)))
 }
 
 // The buffers start full of 1 bits, to show that nothing depends on what was in them.
