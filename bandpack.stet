@@ -89,6 +89,9 @@ pub fn unpack(plan: Plan, packed: [u8]) -> List<u16> fails BadFrame {
 // what it has left in `frame` means nothing.
 pub fn unpack_frame(plan: Plan, packed: [u8], edit frame: [u16]) -> Size fails BadFrame {
   require frame.size == plan.camera.frame_size()
+  claim never allocates
+  claim never panics
+  claim terminates
 
   frames.decode(plan, packed, edit frame)
 }

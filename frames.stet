@@ -97,9 +97,14 @@ BadFrame is Shown {
 pub fn decode(plan: Plan, input: [u8], edit frame: [u16]) -> Size fails BadFrame {
   require frame.size == plan.camera.frame_size()
   claim never allocates
+  claim never panics
+  claim terminates
+  claim if succeeds { checksum_size <= result <= input.size }
 
   var size: Size = 0
   for band in plan.schedule.order {
+    invariant size <= input.size
+
     size += read_band(plan, input[size..], band, edit frame) catch unreadable {
       fail match unreadable {
         :truncated => BadFrame.truncated
@@ -114,6 +119,10 @@ pub fn decode(plan: Plan, input: [u8], edit frame: [u16]) -> Size fails BadFrame
 }
 
 fn read_band(plan: Plan, input: [u8], band: Size, edit frame: [u16]) -> Size {
+  require band < plan.camera.bands, frame.size == plan.camera.frame_size()
+  claim never panics
+  claim if succeeds { result <= input.size }
+
   columns = plan.camera.columns
   biases = plan.biases.chunk(band, columns)
   parent = plan.parent(band)

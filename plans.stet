@@ -116,6 +116,7 @@ fn body(camera: Camera, parents: [Size?], gains: [i16], biases: [u16]) -> List<u
 // Reads a plan, and refuses one that was made for a computer with more lines than this one has.
 pub fn Plan.from_bytes(bytes: [u8], max_lines: Int) -> Plan fails BadPlan {
   claim if succeeds { result.lines() <= max_lines }
+  claim never panics
 
   if not bytes.starts_with(magic) { fail BadPlan.not_a_plan }
   if bytes.size < header_size { fail BadPlan.damaged }

@@ -35,7 +35,11 @@ inline fn predicted(parent: u16, gain: i16, bias: u16) -> u16 {
   u16.wrap(scaled(parent, gain)) +% bias
 }
 
-inline fn fold_sign(error: u16) -> u16 { (error <<% 1) ^ u16.wrap(i16.wrap(error) >> 15) }
+inline fn fold_sign(error: u16) -> u16 {
+  claim unfold_sign(result) == error by bits
+
+  (error <<% 1) ^ u16.wrap(i16.wrap(error) >> 15)
+}
 
 inline fn unfold_sign(number: u16) -> u16 { (number >> 1) ^ (u16(0) -% (number & 1)) }
 
@@ -98,6 +102,9 @@ inline fn choose_block(errors: [u16], count: Count, edit block: Block) -> u8 {
 pub simd fn read(input: [u8], parent: [u16], gain: i16, biases: [u16], edit line: [u16]) -> Size
     fails Unreadable {
   require parent.size == line.size, biases.size == line.size
+  claim never panics
+  claim terminates
+  claim if succeeds { result <= input.size }
 
   var errors = [u16(0); block_size], padded = [u8(0); rice.reach], left = u16(0)
   var at: Size = 0

@@ -236,6 +236,9 @@ inline fn read_quotients(
   }
 
   while escapes != 0 {
+    invariant 0 <= at and at + 2 * escapes.count_ones() <= reach
+    decreases escapes.count_ones()
+
     numbers[masks.first_set_bit(escapes)] |= input.load_le16(at) <<% shift
     escapes = masks.clear_first_set_bit(escapes)
     at += 2

@@ -31,7 +31,11 @@ pub spec fn is_tree_order(parents: [Size?], order: [Size]) -> Bool {
     and (every band in 0..parents.size { order.has(band) })
     and every i, band in order {
       band < parents.size
-        and (if parents[band] is some(parent) { order[..i].has(parent) } else { i == 0 })
+        and (if parents[band] is some(parent) {
+          parent != band and order[..i].has(parent)
+        } else {
+          i == 0
+        })
     }
 }
 
@@ -126,7 +130,11 @@ spec fn is_under_way(
     })
     and every i, band in order {
       band < arrived
-        and (if parents[band] is some(parent) { order[..i].has(parent) } else { i == 0 })
+        and (if parents[band] is some(parent) {
+          parent != band and order[..i].has(parent)
+        } else {
+          i == 0
+        })
     }
 }
 
