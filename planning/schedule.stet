@@ -9,6 +9,15 @@ pub type Parents = List<Size?>
 
 pub type Unfit = not_a_tree | too_many_lines
 
+Unfit is Shown {
+  fn text(self) -> Text {
+    match self {
+      :not_a_tree => "the bands don't form one tree"
+      :too_many_lines => "the tree needs more lines in memory than max_lines allows"
+    }
+  }
+}
+
 pub type Schedule {
   pub readonly parents: Parents,
   // The bands in the order that they're coded and decoded.
@@ -66,14 +75,14 @@ spec fn keeps_lines(parents: [Size?], due: [Size], slots: [Size]) -> Bool {
 pub fn Schedule.of(take parents: Parents, max_lines: Int) -> Schedule fails Unfit {
   claim if succeeds { result.lines <= max_lines and result.parents == old parents }
 
-  (order, due) = coding_order(parents)
+  (order, due) = coding_order(parents, max_lines)
   (slots, lines) = assign_slots(last_uses(parents, due))
   if lines > max_lines { fail Unfit.too_many_lines }
   Schedule { parents, order, due, slots, lines }
 }
 
 // Codes each band as soon as it can be, and returns the order and when each band is due.
-fn coding_order(parents: [Size?]) -> (List<Size>, List<Size>) fails Unfit {
+fn coding_order(parents: [Size?], max_lines: Int) -> (List<Size>, List<Size>) fails Unfit {
   claim if succeeds {
     is_tree_order(parents, result.0) and is_timely(parents, result.0, result.1)
   }
@@ -86,6 +95,9 @@ fn coding_order(parents: [Size?]) -> (List<Size>, List<Size>) fails Unfit {
 
     if own_parent is some(parent) and parent >= parents.size { fail Unfit.not_a_tree }
     waiting.push(now)
+
+    // Giving up early keeps a huge plan from tying up a small computer.
+    if waiting.size > max_lines { fail Unfit.too_many_lines }
 
     // A second root waits forever, as do the bands of a cycle.
     loop {

@@ -28,3 +28,8 @@ test "every tree of up to five bands fits in just the lines that it needs, and n
     }
   }
 }
+
+test "the most bands, each waiting for the next, are refused quickly" {
+  parents = Parents.filled_by(0xffff, band => if band == 0xfffe { none } else { band + 1 })
+  expect Schedule.of(parents, 4) fails :too_many_lines
+}
