@@ -12,3 +12,14 @@
 4. A line is never overwritten while a band still needs it.
 5. Working memory is fixed before the first line arrives.
 6. Damaged data, or the wrong plan, gets me an error, and not a crash or a wrong picture.
+
+## Other rules
+- A tree has one root, so a camera with several bands needs at least 2 lines, and training refuses a lower limit.
+- Training needs a strip of at least two frames, since it compares bands by how they change between frames.
+- Training takes each band's highest sample to be its saturation level, and leaves such samples out where it can.
+- Training uses another line for any estimated saving, however small. More lines nearly always give a tree that's as good or better, but that isn't promised.
+- A gain lies between -8 and 8. A pair of bands that differ by more is predicted less well, and is still exact.
+- A line never takes more than 129 bytes for each 64 columns, or part of 64.
+- A plan holds up to 65,535 bands, but training's memory grows with the square of their number, and its time faster still: 2,000 bands take about 15 s.
+- A line, buffer or frame of the wrong size is the caller's bug, and panics. A strip that isn't whole frames is refused with an error.
+- The encoder can't skip a line. If the camera drops one, the caller passes any line in its place.
