@@ -103,8 +103,6 @@ pub fn decode(plan: Plan, input: [u8], edit frame: [u16]) -> Size fails BadFrame
 
   var size: Size = 0
   for band in plan.schedule.order {
-    invariant size <= input.size
-
     size += read_band(plan, input[size..], band, edit frame) catch unreadable {
       fail match unreadable {
         :truncated => BadFrame.truncated

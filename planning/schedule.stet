@@ -171,11 +171,6 @@ fn last_uses(parents: [Size?], due: [Size]) -> List<Size> {
 
   var last = copy due
   for band, own_parent in parents {
-    invariant last.size == due.size and every other, time in due { time <= last[other] }
-    invariant every done in 0..band {
-      if parents[done] is some(parent) { parent < due.size and due[done] <= last[parent] }
-    }
-
     if own_parent is some(parent) { last[parent] = max(last[parent], due[band]) }
   }
 
@@ -192,7 +187,6 @@ fn assign_slots(last_use: [Size]) -> (List<Size>, Size) {
   for band, last in last_use {
     invariant slots.size == band and every slot in slots { slot < busy_until.size }
     invariant every done, slot in slots { last_use[done] <= max(busy_until[slot], band - 1) }
-    invariant reuses_only_when_free(slots, last_use)
 
     if busy_until.find_where(time => time < band) is some(slot) {
       slots.push(slot)

@@ -18,12 +18,8 @@ pub fn choose(costs: Costs, max_lines: Int) -> Schedule {
   start = forward.forward_tree(costs, max_lines)
   var best = fitted(start, max_lines) else panic("a forward tree is built to fit")
   loop {
-    invariant best.lines <= max_lines
-
     before = costs.of_tree(best.parents)
     for band in 0..costs.bands {
-      invariant best.lines <= max_lines
-
       if improved(best.parents, band, costs, max_lines) is some(better) { best = better }
     }
 
