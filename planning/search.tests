@@ -63,3 +63,10 @@ test "over many small cameras, it's within 0.2% of the best trees that fit" {
 
   expect best <= chosen <= best + best / 500
 }
+
+test "when the cheapest tree just fits, it's the one chosen" (seed: u32) {
+  var rng = random.new(seed)
+  costs = Costs.new(1 + rng.below(20), (_, _) => u16(rng.below(1000)))
+  ideal = cheapest.cheapest_tree(costs)
+  expect choose(costs, small_trees.lines_needed(ideal)).parents == ideal
+}
