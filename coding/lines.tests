@@ -1,4 +1,3 @@
-import arrays
 import random
 import ./plain
 
@@ -52,8 +51,8 @@ test "any line is restored, from any parent, gain and biases" (
   seed: u32,
 ) {
   var rng = random.new(seed)
-  [line, parent, biases] = arrays.map(textures, texture => textured(texture, size, edit rng))
-  expect_round_trip(line, parent, gain, biases)
+  made = textures.map(texture => textured(texture, size, edit rng))
+  expect_round_trip(made[0], made[1], gain, made[2])
 }
 
 test "every texture is restored, at the edges of blocks and groups" {
@@ -93,4 +92,9 @@ test "a line that's cut short anywhere is refused as truncated" {
 test "a header that means nothing is refused" {
   var line = [u16(0)]
   expect read([each(u8(18), 31, 50, 64, 128), 1, 1], [0], 0, [0], edit line) fails :malformed
+}
+
+test "a line whose codes never end is refused" {
+  var line = [u16(0)]
+  expect read([u8(0); 200], [0], 0, [0], edit line) fails :malformed
 }
