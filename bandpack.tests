@@ -28,7 +28,7 @@ fn plain_unpack(plan: Plan, packed: [u8]) -> List<u16> {
   while at < packed.size {
     var decoded = Map<Size, List<u16>>()
     start = at
-    for band in plan.schedule.order {
+    for band in small_trees.coding_order(plan.schedule.parents) {
       parent_line = if plan.parent(band) is some(parent) {
         copy decoded.get(parent) else panic("a band came before its parent")
       } else {
@@ -94,6 +94,16 @@ test "an encoder sends each band as soon as its parent has arrived" {
 
   // Each line takes one byte, and the checksum four.
   expect sizes == [1, 0, 2, 5, 1, 0, 2, 5]
+}
+
+test "bands that wait for the same parent are sent lowest first, worked by hand" {
+  plan = Plan.new(Camera { bands: 3, columns: 1 }, [2, 2, none], [0, 0, 0], [0, 0, 0], 3)
+
+  // Each line is a shift, that many planes and a quotient of 1. The numbers are 60, 20 and 40.
+  lines = concat([[5, 0, 0, 1, 1, 1, 0b10], [4, 0, 0, 1, 0, 0b10], [5, 0, 0, 0, 1, 0, 0b10]])
+  packed = concat([lines, crc.crc32c(plan.fingerprint, lines).le_bytes()])
+  expect pack(plan, [10, 20, 30]) == packed
+  expect unpack(plan, packed) == [10, 20, 30]
 }
 
 fn sample() -> (Plan, List<u16>) {

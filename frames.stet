@@ -1,7 +1,8 @@
 // Encodes frames a line at a time, and decodes them.
 //
-// A coded frame is its bands' coded lines in the plan's order, and then 4 bytes, low byte first:
-// the CRC-32C of those lines, continued from the plan's fingerprint. No frame depends on another.
+// A coded frame is its bands' coded lines, and then 4 bytes, low byte first: the CRC-32C of those
+// lines, continued from the plan's fingerprint. No frame depends on another. The root's line is
+// first, and next is always that of the lowest band that isn't coded yet and whose parent is.
 import crc
 import ./coding/lines
 import ./plans { Plan }

@@ -3,6 +3,9 @@
 // A frame's lines arrive in band order, so a band's number also serves as a time. A band is due
 // when it and all of its ancestors have arrived. Its line has a slot in memory from when it arrives
 // until it and its children have been coded.
+//
+// The order is part of the format, since a plan's bytes hold only the tree. The root is first. Next
+// is always the lowest band that isn't coded yet and whose parent is.
 
 // A tree gives each band's parent, or none for the root.
 pub type Parents = List<Size?>
@@ -29,6 +32,7 @@ pub type Schedule {
   pub readonly lines: Size,
 }
   claim is_tree_order(@parents, @order)
+  claim is_lowest_first(@parents, @order)
   claim is_timely(@parents, @order, @due)
   claim @slots.size == @parents.size and every slot in @slots { slot < @lines }
   claim keeps_lines(@parents, @due, @slots)
@@ -46,6 +50,20 @@ pub spec fn is_tree_order(parents: [Size?], order: [Size]) -> Bool {
           i == 0
         })
     }
+}
+
+// Each band is the lowest of those that could come next.
+pub spec fn is_lowest_first(parents: [Size?], order: [Size]) -> Bool {
+  every i, band in order {
+    can_be_next(parents, order[..i], band)
+      and every lower in 0..band { not can_be_next(parents, order[..i], lower) }
+  }
+}
+
+spec fn can_be_next(parents: [Size?], coded: [Size], band: Int) -> Bool {
+  0 <= band < parents.size
+    and not coded.has(band)
+    and if parents[band] is some(parent) { coded.has(parent) } else { coded.is_empty() }
 }
 
 // Each band is due in its own frame and in its turn, once it and its parent have arrived.
@@ -87,11 +105,14 @@ fn coding_order(parents: [Size?], max_lines: Int) -> (List<Size>, List<Size>) fa
     is_tree_order(parents, result.0) and is_timely(parents, result.0, result.1)
   }
 
+  claim if succeeds { is_lowest_first(parents, result.0) }
+
   var order = List<Size>(), due = List<Size>.filled(parents.size, 0), waiting = List<Size>()
   var is_coded = List.filled(parents.size, false)
   for now, own_parent in parents {
     invariant is_under_way(parents, now, order, waiting, is_coded)
     invariant is_timely_so_far(parents, now, order, due)
+    invariant is_lowest_first(parents, order)
 
     if own_parent is some(parent) and parent >= parents.size { fail Unfit.not_a_tree }
     waiting.push(now)
@@ -103,6 +124,7 @@ fn coding_order(parents: [Size?], max_lines: Int) -> (List<Size>, List<Size>) fa
     loop {
       invariant is_under_way(parents, now + 1, order, waiting, is_coded)
       invariant is_timely_so_far(parents, now + 1, order, due)
+      invariant is_lowest_first(parents, order)
       decreases waiting.size
 
       at = waiting.find_where(band => {

@@ -29,6 +29,12 @@ test "every tree of up to five bands fits in just the lines that it needs, and n
   }
 }
 
+test "every tree of up to five bands is coded in the format's order" {
+  for parents in small_trees.all_trees(each(1..=5)) {
+    expect Schedule.of(parents, 5).order == small_trees.coding_order(parents)
+  }
+}
+
 test "the most bands, each waiting for the next, are refused quickly" {
   parents = Parents.filled_by(0xffff, band => if band == 0xfffe { none } else { band + 1 })
   expect Schedule.of(parents, 4) fails :too_many_lines

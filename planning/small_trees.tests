@@ -28,6 +28,17 @@ pub fn is_tree(parents: [Size?]) -> Bool {
       .all(it => it)
 }
 
+// The format's order: always the lowest band that's left whose parent isn't.
+pub fn coding_order(parents: [Size?]) -> List<Size> {
+  var order = List<Size>(), left = List<Size>.filled_by(parents.size, band => band)
+  while left.find_where(band => not (parents[band] is some(parent) and left.has(parent)))
+      is some(at) {
+    order.push(left.remove(at))
+  }
+
+  order
+}
+
 // As each line arrives, counts it and the earlier ones that a band which isn't coded yet will need.
 pub fn lines_needed(parents: [Size?]) -> Int {
   var most = 0

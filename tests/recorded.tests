@@ -1,0 +1,49 @@
+// A frame as the first version packed it. A satellite keeps its encoder for years, so
+// every later version has to read these same bytes. Never record them again.
+import bandpack { Camera, Plan }
+import codec
+
+const columns = 67
+const camera = Camera { bands: 6, columns }
+
+// Bands 0, 1 and 2 wait for the root, which is band 3. The order is 3, 0, 2, 1, 4, 5.
+fn recorded_plan() -> Plan {
+  parents: List<Size?> = [3, 2, 3, none, 3, 0]
+  gains: List<i16> = [4096, -1500, 0, 77, 9000, 0]
+  Plan.new(camera, parents, gains, List.filled_by(camera.frame_size(), i => u16(i % 3)), 6)
+}
+
+// The lines have differences, escapes, a long shift, planes alone and blocks of zeros among them.
+fn sample(band: Int, x: Int) -> u16 {
+  ramp = 1000 + 37 * x
+  u16.wrap(match band {
+    0 => ramp + if x % 29 == 7 { 5000 } else { x % 4 }
+    1 => x * x * 31 % 1500
+    2 => (2 * columns + x) % 3
+    3 => ramp
+    4 => x * x * 40_503
+    else => if x == 5 { 0xffff } else { 0 }
+  })
+}
+
+const recorded_hex: List<Text> = [
+  "26000000000000000048922449922449924892244992244992feffffffffffffff01000000000000000000000000",
+  "00000000a0aaaaaaaaaaaaaaaaaaaaaaaaaaaaaa0a1f00260004040700002a00072a040091e4810a21923c502144",
+  "9200e0408510491ea81022c903010e2710270b01000602000000000202026111112a80647d09a9dd21d21240349b",
+  "8d94b3f6b8ea9e31273e195c522bb5acd44a532baa1a55795c3df4717a6595065dc2f18d0400e801f4ffd1ffd431",
+  "a85ca8aaa4aa18fd64903066386360859ce8481ec0137f5655e5e7f95455f5fcf3aa2a0900000107030204030368",
+  "101b1d82a5b34b27f6956cd6d02fa88d14d8afa6ec607b3b39e5f725d979e81a2c5881e4640f29a64aebfba9fdff",
+  "ce9510f692ead9ad3a20d310976f9b0c1af7c58fa20a965549f1aaec7337ee5a95b48116061476032a367bd47d3c",
+  "f51507ae39af152d28567fb1e8c845621bd54d421cfe25b7da01b38bfa2e29223c447888600e0004030302070206",
+  "0001050202011c00588c582c168bc562b1582c168bc562b1582c160100457553c350",
+]
+
+test "the first version's plan has the same fingerprint" {
+  expect recorded_plan().fingerprint == 0x0939_6062
+}
+
+test "the first version's frame is restored" {
+  packed = codec.from_hex(recorded_hex.join("")) else panic("the recording is hex")
+  expected = List.filled_by(camera.frame_size(), i => sample(i / columns, i % columns))
+  expect bandpack.unpack(recorded_plan(), packed) == expected
+}
