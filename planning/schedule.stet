@@ -7,6 +7,8 @@
 // The order is part of the format, since a plan's bytes hold only the tree. The root is first. Next
 // is always the lowest band that isn't coded yet and whose parent is.
 
+part proofs/schedule
+
 // A tree gives each band's parent, or none for the root.
 pub type Parents = List<Size?>
 
@@ -31,11 +33,14 @@ pub type Schedule {
   pub readonly slots: List<Size>,
   pub readonly lines: Size,
 }
-  claim is_tree_order(@parents, @order)
+  claim @parents.size >= 1 and is_tree_order(@parents, @order)
   claim is_lowest_first(@parents, @order)
   claim is_timely(@parents, @order, @due)
   claim @slots.size == @parents.size and every slot in @slots { slot < @lines }
   claim keeps_lines(@parents, @due, @slots)
+  // With the order, these leave a tree only one schedule.
+  claim is_prompt(@order, @due)
+  claim assign_slots(last_uses(@parents, @due)) == (@slots, @lines)
 
 // The order has each band once, starts with the only root, and has each other band after its
 // parent.
@@ -76,6 +81,13 @@ spec fn is_timely(parents: [Size?], order: [Size], due: [Size]) -> Bool {
     and every i in 1..order.size { due[order[i - 1]] <= due[order[i]] }
 }
 
+// No band waits for more than its own line and its turn.
+spec fn is_prompt(order: [Size], due: [Size]) -> Bool {
+  (every band in order { band < due.size }) and every i, band in order {
+    due[band] == if i == 0 { band } else { max(band, due[order[i - 1]]) }
+  }
+}
+
 // No line that arrives by the time that a band is due overwrites that band's line or its parent's.
 spec fn keeps_lines(parents: [Size?], due: [Size], slots: [Size]) -> Bool {
   due.size == parents.size and slots.size == parents.size and every band in 0..parents.size {
@@ -93,6 +105,11 @@ spec fn keeps_lines(parents: [Size?], due: [Size], slots: [Size]) -> Bool {
 pub fn Schedule.of(take parents: Parents, max_lines: Int) -> Schedule fails Unfit {
   claim if succeeds { result.lines <= max_lines and result.parents == old parents }
 
+  // A tree gets the same schedule under any limit that it fits.
+  claim every known: Schedule {
+    if known.parents == old parents and known.lines <= max_lines { succeeds and result == known }
+  }
+
   (order, due) = coding_order(parents, max_lines)
   (slots, lines) = assign_slots(last_uses(parents, due))
   if lines > max_lines { fail Unfit.too_many_lines }
@@ -102,19 +119,36 @@ pub fn Schedule.of(take parents: Parents, max_lines: Int) -> Schedule fails Unfi
 // Codes each band as soon as it can be, and returns the order and when each band is due.
 fn coding_order(parents: [Size?], max_lines: Int) -> (List<Size>, List<Size>) fails Unfit {
   claim if succeeds {
-    is_tree_order(parents, result.0) and is_timely(parents, result.0, result.1)
+    parents.size >= 1
+      and is_tree_order(parents, result.0)
+      and is_timely(parents, result.0, result.1)
   }
 
-  claim if succeeds { is_lowest_first(parents, result.0) }
+  claim if succeeds {
+    is_lowest_first(parents, result.0) and is_prompt(result.0, result.1)
+  }
+
+  claim every known: Schedule {
+    if known.parents == parents and known.lines <= max_lines {
+      succeeds and result.0 == known.order and result.1 == known.due
+    }
+  }
 
   var order = List<Size>(), due = List<Size>.filled(parents.size, 0), waiting = List<Size>()
   var is_coded = List.filled(parents.size, false)
   for now, own_parent in parents {
     invariant is_under_way(parents, now, order, waiting, is_coded)
     invariant is_timely_so_far(parents, now, order, due)
-    invariant is_lowest_first(parents, order)
+    invariant is_lowest_first(parents, order) and is_prompt(order, due)
+    invariant every band in waiting { not can_be_next(parents, order, band) }
 
     if own_parent is some(parent) and parent >= parents.size { fail Unfit.not_a_tree }
+    prove every known: Schedule {
+      if known.parents == parents { waiting.size < known.lines }
+    } by {
+      waiting_bands_fit(known, now, order, due, waiting, is_coded)
+    }
+
     waiting.push(now)
 
     // Giving up early keeps a huge plan from tying up a small computer.
@@ -124,7 +158,13 @@ fn coding_order(parents: [Size?], max_lines: Int) -> (List<Size>, List<Size>) fa
     loop {
       invariant is_under_way(parents, now + 1, order, waiting, is_coded)
       invariant is_timely_so_far(parents, now + 1, order, due)
-      invariant is_lowest_first(parents, order)
+      invariant is_lowest_first(parents, order) and is_prompt(order, due)
+      invariant if not order.is_empty() and due[order[order.size - 1]] == now {
+        true
+      } else {
+        every band in waiting { band == now or not can_be_next(parents, order, band) }
+      }
+
       decreases waiting.size
 
       at = waiting.find_where(band => {
@@ -136,6 +176,14 @@ fn coding_order(parents: [Size?], max_lines: Int) -> (List<Size>, List<Size>) fa
       due[band] = now
       is_coded[band] = true
     }
+  }
+
+  prove every known: Schedule {
+    if known.parents == parents {
+      waiting.is_empty() and order == known.order and due == known.due
+    }
+  } by {
+    catches_up(known, parents.size, order, due, waiting, is_coded)
   }
 
   if order.is_empty() or not waiting.is_empty() { fail Unfit.not_a_tree }
@@ -186,6 +234,10 @@ spec fn is_timely_so_far(parents: [Size?], arrived: Int, order: [Size], due: [Si
 // Returns the last time at which each band's line is needed.
 fn last_uses(parents: [Size?], due: [Size]) -> List<Size> {
   require due.size == parents.size
+  proved require every own_parent in parents {
+    if own_parent is some(parent) { parent < parents.size }
+  }
+
   claim result.size == due.size and every band, time in due { time <= result[band] }
   claim every band, time in due {
     if parents[band] is some(parent) { parent < due.size and time <= result[parent] }
