@@ -47,6 +47,11 @@ pub type Plan {
 }
   claim @schedule.parents.size == @camera.bands and @gains.size == @camera.bands
   claim @biases.size == @camera.bands * @camera.columns
+  claim every bytes: List<u8> {
+    if is_body(bytes, @camera, @schedule.parents, @gains, @biases) {
+      @fingerprint == crc.crc32c_of(0, bytes)
+    }
+  }
 
 // Makes a plan from a tree and a calibration of your own. A band's sample is predicted as its
 // parent's sample times its gain / 4096, plus its column's bias. The root's gain is ignored.
@@ -60,6 +65,14 @@ pub fn Plan.new(
   require parents.size == camera.bands, gains.size == camera.bands
   require biases.size == camera.frame_size()
   claim if succeeds { result.lines() <= max_lines }
+  claim if succeeds { is_made_of(result, camera, parents, gains, biases) }
+
+  // Any plan can be made again from its parts.
+  claim every known: Plan {
+    if is_made_of(known, camera, parents, gains, biases) and known.lines() <= max_lines {
+      succeeds and result == known
+    }
+  }
 
   schedule = Schedule.of(parents, max_lines) catch unfit {
     fail match unfit {
@@ -71,6 +84,19 @@ pub fn Plan.new(
   Plan.of_schedule(camera, schedule, gains, biases)
 }
 
+pub spec fn is_made_of(
+  plan: Plan,
+  camera: Camera,
+  parents: [Size?],
+  gains: [i16],
+  biases: [u16],
+) -> Bool {
+  plan.camera == camera
+    and plan.schedule.parents == parents
+    and plan.gains == gains
+    and plan.biases == biases
+}
+
 internal fn Plan.of_schedule(
   camera: Camera,
   take schedule: Schedule,
@@ -80,7 +106,14 @@ internal fn Plan.of_schedule(
   require schedule.parents.size == camera.bands, gains.size == camera.bands
   require biases.size == camera.frame_size()
 
-  fingerprint = crc.crc32c(0, body(camera, schedule.parents, gains, biases))
+  bytes = body(camera, schedule.parents, gains, biases)
+  prove every other: List<u8> {
+    if is_body(other, camera, schedule.parents, gains, biases) { other == bytes }
+  } by {
+    body_is_unique(other, bytes, camera, schedule.parents, gains, biases)
+  }
+
+  fingerprint = crc.crc32c(0, bytes)
   Plan { camera, schedule, gains, biases, fingerprint }
 }
 
@@ -95,21 +128,93 @@ pub fn Plan.parent(self, band: Size) -> Size? {
 }
 
 pub fn Plan.to_bytes(self) -> List<u8> {
+  claim spells(result, self)
+  claim never panics
+
   var bytes = body(@camera, @schedule.parents, @gains, @biases)
   bytes.put_le32(@fingerprint)
   bytes
 }
 
+// The bytes are this plan's, as the top of this file describes them.
+pub spec fn spells(bytes: [u8], plan: Plan) -> Bool {
+  end = bytes.size - 4
+  end >= 0
+    and is_body(bytes[..end], plan.camera, plan.schedule.parents, plan.gains, plan.biases)
+    and bytes.load_le32(end) == crc.crc32c_of(0, bytes[..end])
+}
+
+spec fn is_body(
+  bytes: [u8],
+  camera: Camera,
+  parents: [Size?],
+  gains: [i16],
+  biases: [u16],
+) -> Bool {
+  gains.size == parents.size
+    and bytes.size == 10 + 4 * parents.size + 2 * biases.size
+    and bytes[..4] == "BPK1".bytes
+    and bytes.load_le16(4) == camera.bands
+    and bytes.load_le32(6) == camera.columns
+    and (every band, parent in parents {
+      bytes.load_le16(10 + 4 * band) == (parent else 0xffff)
+        and i16.wrap(bytes.load_le16(12 + 4 * band)) == gains[band]
+    })
+    and every i, bias in biases { bytes.load_le16(10 + 4 * parents.size + 2 * i) == bias }
+}
+
+proof fn body_is_unique(
+  a: [u8],
+  b: [u8],
+  camera: Camera,
+  parents: [Size?],
+  gains: [i16],
+  biases: [u16],
+) {
+  require is_body(a, camera, parents, gains, biases), is_body(b, camera, parents, gains, biases)
+  claim a == b
+
+  start = 10 + 4 * parents.size
+  prove every at in 0..10 { a[at] == b[at] } by { cases at }
+  prove every at in 10..start { a[at] == b[at] } by {
+    band = (at - 10) / 4
+    prove a.load_le16(10 + 4 * band) == (parents[band] else 0xffff)
+    prove a.load_le16(10 + 4 * band) == b.load_le16(10 + 4 * band)
+    prove a.load_le16(12 + 4 * band) == b.load_le16(12 + 4 * band)
+  }
+
+  prove every at in start..a.size { a[at] == b[at] } by {
+    i = (at - start) / 2
+    prove a.load_le16(start + 2 * i) == biases[i] and b.load_le16(start + 2 * i) == biases[i]
+  }
+}
+
 fn body(camera: Camera, parents: [Size?], gains: [i16], biases: [u16]) -> List<u8> {
+  require parents.size == camera.bands, gains.size == camera.bands
+  require biases.size == camera.frame_size()
+  proved require every own_parent in parents {
+    if own_parent is some(parent) { parent < no_parent }
+  }
+
+  claim is_body(result, camera, parents, gains, biases)
+  claim never panics
+
   var bytes = copy magic.bytes
   bytes.put_le16(u16(camera.bands))
   bytes.put_le32(u32(camera.columns))
   for band, parent in parents {
+    invariant is_body(bytes, camera, parents[..band], gains[..band], [])
+
     bytes.put_le16(u16(parent else no_parent))
     bytes.put_le16(u16.wrap(gains[band]))
   }
 
-  for bias in biases { bytes.put_le16(bias) }
+  for i, bias in biases {
+    invariant is_body(bytes, camera, parents, gains, biases[..i])
+
+    bytes.put_le16(bias)
+  }
+
   bytes
 }
 
@@ -117,6 +222,11 @@ fn body(camera: Camera, parents: [Size?], gains: [i16], biases: [u16]) -> List<u
 pub fn Plan.from_bytes(bytes: [u8], max_lines: Int) -> Plan fails BadPlan {
   claim if succeeds { result.lines() <= max_lines }
   claim never panics
+  claim terminates
+  claim if succeeds { spells(bytes, result) }
+  claim every known: Plan {
+    if spells(bytes, known) and known.lines() <= max_lines { succeeds and result == known }
+  }
 
   if not bytes.starts_with(magic) { fail BadPlan.not_a_plan }
   if bytes.size < header_size { fail BadPlan.damaged }
