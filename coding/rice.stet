@@ -10,6 +10,7 @@
 // Bits fill a byte from its lowest. Each plane, and the quotients, are padded with zeros to a whole
 // byte. A shift of 16 has planes alone, and `all_zero` stands for a block of zeros, with no bytes.
 import masks
+import ./block_format as format { plane_bit }
 
 pub const block_size = 64
 
@@ -61,6 +62,7 @@ inline fn mean_of(sum: u32, count: Count) -> u32 {
 // The shift is the one given, unless that would make the block grow. The other numbers must be 0.
 pub inline fn write(numbers: Block, count: Count, shift: Shift, edit out: [u8]) -> (Shift, Size) {
   require out.size >= reach
+  claim if result.0 == raw_shift { format.has_planes(out, numbers[..count], raw_shift) }
 
   if shift == all_zero { return (all_zero, 0) }
   plane_size = (count + 7) / 8
@@ -78,6 +80,11 @@ pub inline fn write(numbers: Block, count: Count, shift: Shift, edit out: [u8]) 
 // follows the last one that's wanted overwrites the rest.
 inline fn write_planes(numbers: Block, planes: Size, plane_size: Size, edit out: [u8]) {
   require plane_size <= 8, out.size >= reach
+  claim every plane in 0..min(planes, raw_shift) {
+    every i in 0..8 * plane_size {
+      plane_bit(out, plane_size, plane, i) == has_bit(numbers[i], plane)
+    }
+  }
 
   var bytes = [u8(0); block_size]
   for i in 0..block_size { bytes[i] = u8.wrap(numbers[i]) }
@@ -90,8 +97,19 @@ inline fn write_planes(numbers: Block, planes: Size, plane_size: Size, edit out:
 
 inline fn write_eight_planes(bytes: Bytes64, plane_size: Size, edit out: [u8]) {
   require plane_size <= 8, out.size >= 64
+  claim every plane in 0..8 {
+    every i in 0..8 * plane_size {
+      plane_bit(out, plane_size, plane, i) == has_bit(bytes[i], plane)
+    }
+  }
 
   for plane in 0..8 {
+    invariant every done in 0..plane {
+      every i in 0..8 * plane_size {
+        plane_bit(out, plane_size, done, i) == has_bit(bytes[i], done)
+      }
+    }
+
     bit = u8(1) << plane
     out.store_le64(plane * plane_size, masks.bitmask_x64(i => (bytes[i] & bit) == bit))
   }
@@ -163,30 +181,63 @@ pub inline fn read(input: [u8], count: Count, shift: Shift, edit numbers: Block)
   }
 
   plane_size = (count + 7) / 8
-  low = read_planes(input, 0, min(shift, 8), plane_size)
-  for i in 0..block_size { numbers[i] = u16(low[i]) }
-  if shift > 8 {
-    high = read_planes(input, 8, shift, plane_size)
-    for i in 0..block_size { numbers[i] |= u16(high[i]) << 8 }
-  }
+  read_low_bits(input, shift, plane_size, edit numbers)
 
   if shift == raw_shift { return raw_shift * plane_size }
   read_quotients(input, count, shift, shift * plane_size, edit numbers)
 }
 
-inline fn read_planes(input: [u8], first: Size, end: Size, plane_size: Size) -> Bytes64 {
-  require end <= raw_shift, plane_size <= 8, input.size >= reach
-
-  var bytes = [u8(0); block_size]
-  for plane in reverse first..end {
-    word = input.load_le64(plane * plane_size).le_bytes()
-    for i in 0..block_size {
-      bit = u8(1) << (i % 8)
-      bytes[i] = bytes[i] +% bytes[i] -% (if (word[i / 8] & bit) == bit { 0xff } else { 0 })
+inline fn read_low_bits(input: [u8], planes: Size, plane_size: Size, edit numbers: Block) {
+  require planes <= raw_shift, plane_size <= 8, input.size >= reach
+  claim every i in 0..block_size {
+    every plane in 0..raw_shift {
+      has_bit(numbers[i], plane) == (plane < planes and plane_bit(input, plane_size, plane, i))
     }
   }
 
+  low = read_planes(input, 0, min(planes, 8), plane_size)
+  for i in 0..block_size { numbers[i] = u16(low[i]) }
+  if planes > 8 {
+    high = read_planes(input, 8, planes, plane_size)
+    for i in 0..block_size { numbers[i] |= u16(high[i]) << 8 }
+  }
+}
+
+inline fn read_planes(input: [u8], first: Size, end: Size, plane_size: Size) -> Bytes64 {
+  require end <= raw_shift, plane_size <= 8, input.size >= reach
+  claim every i in 0..block_size {
+    every k in 0..8 {
+      has_bit(result[i], k) == (first + k < end and plane_bit(input, plane_size, first + k, i))
+    }
+  }
+
+  var bytes = [u8(0); block_size]
+  for plane in reverse first..end {
+    invariant every i in 0..block_size {
+      every k in 0..8 {
+        has_bit(bytes[i], k) == (plane + k < end and plane_bit(input, plane_size, plane + k, i))
+      }
+    }
+
+    shift_in(input, plane * plane_size, edit bytes)
+  }
+
   bytes
+}
+
+// Doubles each byte, and adds its bit of the plane that's at `start`.
+inline fn shift_in(input: [u8], start: Size, edit bytes: Bytes64) {
+  require start + 8 <= input.size
+  claim every i in 0..block_size {
+    bytes[i] == (2 * (old bytes)[i] + Int(format.bit(input, 8 * start + i))) % 256
+  }
+
+  word = input.load_le64(start).le_bytes()
+  prove every k in 0..8 { word[k] == input[start + k] }
+  for i in 0..block_size {
+    bit = u8(1) << (i % 8)
+    bytes[i] = bytes[i] +% bytes[i] -% (if (word[i / 8] & bit) == bit { 0xff } else { 0 })
+  }
 }
 
 // For each byte, the positions of its 1 bits, a byte to each.
