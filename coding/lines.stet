@@ -46,12 +46,17 @@ inline fn unfold_sign(number: u16) -> u16 { (number >> 1) ^ (u16(0) -% (number &
 // Returns how many bytes of `out` the line took.
 pub simd fn write(line: [u16], parent: [u16], gain: i16, biases: [u16], edit out: [u8]) -> Size {
   require parent.size == line.size, biases.size == line.size, out.size >= buffer_size(line.size)
+  claim result <= max_size(line.size)
+  claim never panics
+  claim terminates
 
   // The first error is that of the column before the group.
   var errors = [u16(0); 1 + group_size]
   var blocks = [[u16(0); block_size]; group_blocks], headers = [u8(0); group_blocks]
   var at: Size = 0
   for start in 0..line.size by group_size {
+    invariant at <= max_size(min(start, line.size))
+
     size = min(line.size - start, group_size)
     errors[0] = errors[group_size]
     for i in 0..size {
@@ -59,12 +64,18 @@ pub simd fn write(line: [u16], parent: [u16], gain: i16, biases: [u16], edit out
     }
 
     for b in 0..size.ceil_div(block_size) {
+      invariant every done in 0..b {
+        is_chosen(blocks[done], min(size - done * block_size, block_size), headers[done])
+      }
+
       first = b * block_size
       count = min(size - first, block_size)
       headers[b] = choose_block(errors[first..first + 1 + block_size], count, edit blocks[b])
     }
 
     for b in 0..size.ceil_div(block_size) {
+      invariant at <= max_size(start + b * block_size)
+
       count = min(size - b * block_size, block_size)
       wanted = Int(headers[b] % differenced_flag)
       (shift, taken) = rice.write(blocks[b], count, wanted, edit out[at + 1..at + 1 + rice.reach])
@@ -76,10 +87,15 @@ pub simd fn write(line: [u16], parent: [u16], gain: i16, biases: [u16], edit out
   at
 }
 
+spec fn is_chosen(block: Block, count: Int, header: u8) -> Bool {
+  header < 64 and header % 32 <= rice.all_zero and rice.can_write(block, count, header % 32)
+}
+
 // Fills a block with its errors or their differences, whichever are smaller, and returns its
 // header. `errors` starts one column before the block.
 inline fn choose_block(errors: [u16], count: Count, edit block: Block) -> u8 {
   require errors.size == 1 + block_size
+  claim is_chosen(block, count, result)
 
   var direct = [u16(0); block_size], differences = [u16(0); block_size]
   for i in 0..block_size {

@@ -9,8 +9,10 @@
 //
 // Bits fill a byte from its lowest. Each plane, and the quotients, are padded with zeros to a whole
 // byte. A shift of 16 has planes alone, and `all_zero` stands for a block of zeros, with no bytes.
+part proofs/rice
+
 import masks
-import ./block_format as format { plane_bit }
+import ./block_format as format { code_bits, escape_bytes, plane_bit }
 
 pub const block_size = 64
 
@@ -34,14 +36,23 @@ pub type Shift = Int where 0 <= it <= all_zero
 type Bytes64 = [u8; block_size]
 
 pub inline fn sum_of(numbers: Block) -> u32 {
+  claim every number in numbers { number <= result }
+
   var sum = u32(0)
-  for i in 0..block_size { sum +%= u32(numbers[i]) }
+  for i in 0..block_size {
+    invariant sum <= 0xffff * i and every done in 0..i { numbers[done] <= sum }
+
+    sum +%= u32(numbers[i])
+  }
+
   sum
 }
 
 // Returns the shift that suits a block with this sum. Numbers above eight times the mean are left
 // to the escapes, so that one dead detector element doesn't lengthen the codes of its 63 neighbors.
 pub inline fn shift_for(numbers: Block, count: Count, sum: u32) -> Shift {
+  claim (result == all_zero) == (sum == 0)
+
   if sum == 0 { return all_zero }
 
   limit = u16(min(8 * Int(mean_of(sum, count)) + 8, 0xffff))
@@ -58,17 +69,30 @@ inline fn mean_of(sum: u32, count: Count) -> u32 {
   if count == block_size { sum / block_size } else { sum / u32(count) }
 }
 
+// The numbers after the first `count` are 0, and under `all_zero` so are the rest.
+pub spec fn can_write(numbers: Block, count: Int, shift: Int) -> Bool {
+  every i, number in numbers {
+    if i >= count or shift == all_zero { number == 0 }
+  }
+}
+
 // Writes the first `count` numbers, and returns the shift that it used and how many bytes it took.
-// The shift is the one given, unless that would make the block grow. The other numbers must be 0.
+// The shift is the one given, unless that would make the block grow.
 pub inline fn write(numbers: Block, count: Count, shift: Shift, edit out: [u8]) -> (Shift, Size) {
   require out.size >= reach
-  claim if result.0 == raw_shift { format.has_planes(out, numbers[..count], raw_shift) }
+  proved require can_write(numbers, count, shift)
+
+  claim format.has_block(out, numbers[..count], result.0)
+  claim result.1 == format.size(numbers[..count], result.0) and result.1 <= max_block_bytes
+  claim never panics
 
   if shift == all_zero { return (all_zero, 0) }
   plane_size = (count + 7) / 8
   if shift < raw_shift {
     write_planes(numbers, shift, plane_size, edit out)
+    spec with_planes = out
     size = write_quotients(numbers, count, shift, shift * plane_size, edit out)
+    proof format.planes_stay(with_planes, out, numbers[..count], shift)
     if size <= raw_shift * plane_size { return (shift, size) }
   }
 
@@ -123,12 +147,98 @@ inline fn write_quotients(
   start: Size,
   edit out: [u8],
 ) -> Size {
+  spec sent = numbers[..count]
   require shift < raw_shift, start <= raw_shift * 8, out.size >= reach
+  proved require every i in count..block_size { numbers[i] == 0 }
+  claim format.has_quotients(out, start, sent, shift)
+  claim result == format.quotients_end(start, sent, shift)
+  claim out[..start] == (old out)[..start]
+  claim never panics
 
   var quotients = [u8(0); block_size]
   for i in 0..block_size { quotients[i] = u8(min(numbers[i] >> shift, escape)) }
+  prove are_clipped(quotients, sent, shift)
 
-  // Each lane joins the codes of four quotients. The product's bytes say where their 1 bits go.
+  // Each zero that pads a short block adds a 1 bit, which is taken back here.
+  bits = write_codes(quotients, start, edit out, proof_only(sent), proof_only(shift))
+    - (block_size - count)
+  prove every n in count..block_size + 1 {
+    code_bits(sent, shift, n) == code_bits(sent, shift, count) + n - count
+  }
+
+  spec padded = out
+  if count < block_size { clear_from(bits, edit out) }
+  proof format.codes_stay(padded, out, start, sent, shift, count)
+
+  spec with_codes = out
+  end = write_escapes(numbers, count, quotients, shift, (bits + 7) >> 3, edit out)
+  proof format.codes_stay(with_codes, out, start, sent, shift, count)
+  end
+}
+
+spec fn are_clipped(quotients: Bytes64, numbers: [u16], shift: Int) -> Bool {
+  every i in 0..block_size { quotients[i] == format.zeros(numbers, shift, i) }
+}
+
+// Writes all 64 codes at the byte `start`, and returns the bit at which they end.
+inline fn write_codes(
+  quotients: Bytes64,
+  start: Size,
+  edit out: [u8],
+  numbers: ProofOnly<List<u16>>,
+  shift: ProofOnly<Int>,
+) -> Int {
+  require start <= raw_shift * 8, out.size >= reach
+  proved require are_clipped(quotients, numbers, shift)
+  claim format.has_codes(out, start, numbers, shift, block_size)
+  claim result == 8 * start + code_bits(numbers, shift, block_size)
+  claim out[..start] == (old out)[..start]
+  claim never panics
+
+  (codes, lengths) = join_codes(quotients)
+  var word = u64(0), pending = u32(0), at = start
+  for i in 0..16 {
+    invariant pending < 8 and start <= at <= start + 7 * i
+    invariant 8 * at + pending == 8 * start + code_bits(numbers, shift, 4 * i)
+    invariant holds_pending(out, at, word, pending)
+    invariant format.has_codes(out, start, numbers, shift, 4 * i)
+    invariant out[..start] == (old out)[..start]
+
+    spec before = out
+    prove is_joined(codes[i], lengths[i], quotients, 4 * i)
+    append_bits(codes[i], lengths[i], edit word, edit pending, edit at, edit out)
+    proof adds_four_codes(
+      before,
+      out,
+      start,
+      numbers,
+      shift,
+      quotients,
+      4 * i,
+      codes[i],
+      lengths[i],
+    )
+  }
+
+  8 * at + pending
+}
+
+// The word has the codes of the four quotients from `first`, and they take `length` bits.
+spec fn is_joined(word: u64, length: Int, quotients: Bytes64, first: Int) -> Bool {
+  if not (0 <= first <= block_size - 4) { return false }
+  a = Int(quotients[first])
+  b = a + 1 + quotients[first + 1]
+  c = b + 1 + quotients[first + 2]
+  d = c + 1 + quotients[first + 3]
+  length == d + 1
+    and every k in 0..64 { has_bit(word, k) == (k == a or k == b or k == c or k == d) }
+}
+
+// Each lane joins the codes of four quotients. The product's bytes say where their 1 bits go.
+inline fn join_codes(quotients: Bytes64) -> ([u64; 16], [u32; 16]) {
+  proved require every quotient in quotients { quotient <= escape }
+  claim every i in 0..16 { is_joined(result.0[i], result.1[i], quotients, 4 * i) }
+
   var ends = [u32(0); 16], codes = [u64(0); 16]
   for i in 0..16 {
     ends[i] = (quotients.load_le32(4 * i) +% 0x0101_0100) *% 0x0101_0101
@@ -141,30 +251,114 @@ inline fn write_quotients(
 
   var lengths = [u32(0); 16]
   for i in 0..16 { lengths[i] = ((ends[i] >> 24) & 63) + 1 }
-
-  var word = u64(0), pending = u32(0), at = start
-  for i in 0..16 {
-    word |= codes[i] <<% Int(pending)
-    out.store_le64(at, word)
-    filled = pending + lengths[i]
-    at += filled >> 3
-    word >>= Int(filled & 56)
-    pending = filled & 7
+  prove every i in 0..16 { is_joined(codes[i], lengths[i], quotients, 4 * i) } by {
+    lane_is_joined(quotients, 4 * i, ends[i])
   }
 
-  // Each zero that pads a short block has added a 1 bit, which is taken back here.
-  bits = 8 * at + pending - (block_size - count)
-  if count < block_size { out[bits >> 3] &= (u8(1) << (bits & 7)) - 1 }
+  (codes, lengths)
+}
 
-  at = (bits + 7) >> 3
-  var escapes = masks.bitmask_x64(i => quotients[i] == escape)
+// The word is the first `pending` bits of the byte at `at`.
+spec fn holds_pending(out: [u8], at: Int, word: u64, pending: Int) -> Bool {
+  every k in 0..64 {
+    has_bit(word, k) == (k < pending and format.bit(out, 8 * at + k))
+  }
+}
+
+// Writes `length` bits after the `pending` ones that the byte at `at` has, which `word` holds too.
+inline fn append_bits(
+  bits: u64,
+  length: u32,
+  edit word: u64,
+  edit pending: u32,
+  edit at: Size,
+  edit out: [u8],
+) {
+  spec from = 8 * old at + old pending
+  proved require pending < 8, length <= 56, at + 8 <= out.size
+  proved require holds_pending(out, at, word, pending),
+    every k in Int(length)..64 { not has_bit(bits, k) }
+  claim pending < 8 and 8 * at + pending == from + length and holds_pending(out, at, word, pending)
+  claim every position in 0..from + length {
+    format.bit(out, position)
+      == if position < from {
+        format.bit(old out, position)
+      } else {
+        has_bit(bits, position - from)
+      }
+  }
+
+  claim out[..old at] == (old out)[..old at]
+
+  word |= bits <<% Int(pending)
+  prove every k in 0..64 {
+    has_bit(word, k) == (has_bit(old word, k) or has_bit(bits, k - pending))
+  }
+
+  out.store_le64(at, word)
+  prove every k in 0..64 { format.bit(out, 8 * at + k) == has_bit(word, k) }
+  filled = pending + length
+  at += filled >> 3
+  spec stored = word
+  word >>= Int(filled & 56)
+  prove every k in 0..64 { has_bit(word, k) == has_bit(stored, k + 8 * (filled / 8)) }
+  pending = filled & 7
+}
+
+// Clears this bit, and the rest of its byte.
+inline fn clear_from(position: Int, edit out: [u8]) {
+  proved require 0 <= position < 8 * out.size
+  claim every earlier in 0..position { format.bit(out, earlier) == format.bit(old out, earlier) }
+  claim out[..position / 8] == (old out)[..position / 8]
+
+  out[position >> 3] &= (u8(1) << (position & 7)) - 1
+}
+
+// Writes the escapes at `start`, and returns where they end.
+inline fn write_escapes(
+  numbers: Block,
+  count: Count,
+  quotients: Bytes64,
+  shift: Size,
+  start: Int,
+  edit out: [u8],
+) -> Size {
+  spec sent = numbers[..count]
+  proved require shift < raw_shift, 0 <= start, start + 2 * block_size <= out.size
+  proved require are_clipped(quotients, sent, shift)
+  claim format.has_escapes(out, start, sent, shift, count)
+  claim result == start + escape_bytes(sent, shift, count)
+  claim out[..start] == (old out)[..start]
+  claim never panics
+  claim terminates
+
+  var escapes = masks.bitmask_x64(i => quotients[i] == escape), at = start
+  spec var done = 0
   while escapes != 0 {
+    invariant 0 <= done <= count and at == start + escape_bytes(sent, shift, done)
+    invariant are_escapes_left(escapes, sent, shift, done)
+    invariant format.has_escapes(out, start, sent, shift, done)
+    invariant out[..start] == (old out)[..start]
+    decreases count - done
+
+    spec next = masks.first_set_bit(escapes)
+    proof next_escape(escapes, sent, shift, done)
+    proof format.escapes_grow(sent, shift, next)
     out.store_le16(at, numbers[masks.first_set_bit(escapes)] >> shift)
     escapes = masks.clear_first_set_bit(escapes)
     at += 2
+    spec done = next + 1
   }
 
+  proof next_escape(escapes, sent, shift, done)
   at
+}
+
+// The mask has a bit for each escaped number after the first `done`.
+spec fn are_escapes_left(mask: u64, numbers: [u16], shift: Int, done: Int) -> Bool {
+  every i in 0..64 {
+    has_bit(mask, i) == (i >= done and format.quotient(numbers, shift, i) >= 13)
+  }
 }
 
 // Returns a word with one bit set, whose position is in the lowest byte of `positions`.
