@@ -368,6 +368,14 @@ inline fn bit_at(positions: u64) -> u64 { u64(1) << Int(positions & 63) }
 // The rest of `numbers` means nothing. Damage that gives other numbers is for a checksum to catch.
 pub inline fn read(input: [u8], count: Count, shift: Shift, edit numbers: Block) -> Size? {
   require input.size >= reach
+  claim every sent: List<u16> {
+    if sent.size == count and format.has_block(input, sent, shift) {
+      result == format.size(sent, shift) and numbers[..count] == sent
+    }
+  }
+
+  claim never panics
+  claim terminates
 
   if shift == all_zero {
     numbers.fill(0)
@@ -376,8 +384,24 @@ pub inline fn read(input: [u8], count: Count, shift: Shift, edit numbers: Block)
 
   plane_size = (count + 7) / 8
   read_low_bits(input, shift, plane_size, edit numbers)
+  prove every sent: List<u16> {
+    if sent.size == count and format.has_block(input, sent, shift) {
+      are_low_bits(numbers, sent, shift)
+    }
+  }
 
-  if shift == raw_shift { return raw_shift * plane_size }
+  if shift == raw_shift {
+    prove every sent: List<u16> {
+      if are_low_bits(numbers, sent, shift) {
+        every i, number in sent { numbers[i] == number }
+      }
+    } by {
+      prove every i, number in sent { numbers[i] == number } by { joins(number, numbers[i], shift) }
+    }
+
+    return raw_shift * plane_size
+  }
+
   read_quotients(input, count, shift, shift * plane_size, edit numbers)
 }
 
@@ -437,6 +461,16 @@ inline fn shift_in(input: [u8], start: Size, edit bytes: Bytes64) {
 // For each byte, the positions of its 1 bits, a byte to each.
 const one_positions: List<u64> = List.filled_by(256, byte => one_positions_of(u8(byte)))
 
+// The build checks the whole table, for the proofs.
+const are_positions_right: Bool = every byte in 0..256 { lists_ones(one_positions[byte], u8(byte)) }
+
+fn lists_ones(positions: u64, byte: u8) -> Bool {
+  positions & ~0x0707_0707_0707_0707 == 0 and every k in 0..8 {
+    (byte >> k) & 1 == 0
+      or (positions >> (8 * (byte & ((u8(1) << k) - 1)).count_ones())) & 0xff == k
+  }
+}
+
 fn one_positions_of(byte: u8) -> u64 {
   var positions = u64(0)
   for bit in reverse 0..8 {
@@ -455,39 +489,228 @@ inline fn read_quotients(
   edit numbers: Block,
 ) -> Size? {
   require shift < raw_shift, start <= raw_shift * 8, input.size >= reach
+  claim every sent: List<u16> {
+    if sent.size == count
+        and format.has_quotients(input, start, sent, shift)
+        and are_low_bits(old numbers, sent, shift) {
+      result == format.quotients_end(start, sent, shift) and numbers[..count] == sent
+    }
+  }
 
-  // This lists the positions of the 1 bits, modulo 256, after one that stands before the first.
-  var ones = [u8(0xff); 1 + 2 * block_size], found = 0, words = 0
+  claim never panics
+  claim terminates
+
+  var ones = [u8(0xff); 1 + 2 * block_size]
+  words = find_ones(input, count, start, edit ones)
+  prove every sent: List<u16> {
+    if sent.size == count and format.has_codes(input, start, sent, shift, count) {
+      words == (code_bits(sent, shift, count) + 63) / 64 and are_code_ends(ones, sent, shift)
+    }
+  } by {
+    ones_end_the_codes(input, start, sent, shift, ones, words)
+  }
+
+  at = start + 8 * ((try words) - 1) + Int(ones[count] % 64) / 8 + 1
+
+  var quotients = [u8(0); block_size]
+  for i in 0..block_size { quotients[i] = ones[i + 1] -% ones[i] -% 1 }
+  prove every sent: List<u16> {
+    if sent.size == count and format.has_codes(input, start, sent, shift, count) {
+      at == format.escapes_start(start, sent, shift)
+        and every i in 0..count { quotients[i] == format.zeros(sent, shift, i) }
+    }
+  }
+
+  var escapes = masks.bitmask_x64(i => quotients[i] == escape)
+  escapes &= u64.max_value() >> (block_size - count)
+  prove every i in 0..64 {
+    has_bit(escapes, i) == (i < count and quotients[i] == escape)
+  }
+
+  for i in 0..block_size {
+    numbers[i] |= u16(if quotients[i] == escape { 0 } else { quotients[i] }) <<% shift
+  }
+
+  prove every sent: List<u16> {
+    if sent.size == count
+        and format.has_codes(input, start, sent, shift, count)
+        and are_low_bits(old numbers, sent, shift) {
+      are_escapes_left(escapes, sent, shift, 0) and lacks_only_escapes(numbers, sent, shift, 0)
+    }
+  } by {
+    prove every i in 0..count {
+      if quotients[i] != escape { numbers[i] == sent[i] }
+    } by {
+      joins(sent[i], (old numbers)[i], shift)
+    }
+  }
+
+  read_escapes(input, escapes, shift, at, edit numbers)
+}
+
+// `low` is the number without its quotient.
+spec fn is_low(low: u16, number: u16, shift: Int) -> Bool {
+  every plane in 0..16 {
+    has_bit(low, plane) == (plane < shift and has_bit(number, plane))
+  }
+}
+
+spec fn are_low_bits(numbers: Block, sent: [u16], shift: Int) -> Bool {
+  sent.size <= block_size and every i, number in sent { is_low(numbers[i], number, shift) }
+}
+
+// How many of the first n bits from the byte `start` are 1.
+spec fn ones_in(input: [u8], start: Int, n: Int) -> Int {
+  claim if n >= 0 { 0 <= result <= n }
+
+  if n <= 0 {
+    0
+  } else {
+    ones_in(input, start, n - 1) + Int(format.bit(input, 8 * start + n - 1))
+  }
+}
+
+// `ones` has the position of each 1 bit among the first n, modulo 256, after one that stands before
+// the first.
+spec fn lists_positions(ones: [u8], input: [u8], start: Int, n: Int) -> Bool {
+  ones.get(0) == 0xff and every at in 0..n {
+    if format.bit(input, 8 * start + at) {
+      ones.get(1 + ones_in(input, start, at)) is some(listed) and listed == at % 256
+    }
+  }
+}
+
+// Lists the 1 bits from `start` a word at a time, and returns how many words have `count` of them.
+inline fn find_ones(
+  input: [u8],
+  count: Count,
+  start: Size,
+  edit ones: [u8; 1 + 2 * block_size],
+) -> Size? {
+  proved require start <= raw_shift * 8, input.size >= reach, ones[0] == 0xff
+  claim if result is some(words) {
+    1 <= words <= max_quotient_words
+      and ones_in(input, start, 64 * (words - 1)) < count <= ones_in(input, start, 64 * words)
+      and lists_positions(ones, input, start, 64 * words)
+  } else {
+    ones_in(input, start, 64 * max_quotient_words) < count
+  }
+
+  claim never panics
+  claim terminates
+
+  var found = 0, words = 0
   while found < count {
+    invariant 0 <= words <= max_quotient_words and found == ones_in(input, start, 64 * words)
+    invariant words == 0 or ones_in(input, start, 64 * (words - 1)) < count
+    invariant lists_positions(ones, input, start, 64 * words)
+    decreases max_quotient_words - words
+
     if words == max_quotient_words { return none }
     offset = u64(words % 4) * 0x4040_4040_4040_4040
     for i in 0..8 {
+      invariant found == ones_in(input, start, 64 * words + 8 * i) and found < count + 8 * i
+      invariant lists_positions(ones, input, start, 64 * words + 8 * i)
+
       byte = input[start + 8 * words + i]
+      spec before = ones
       ones.store_le64(1 + found, one_positions[byte] +% offset +% u64(i) * 0x0808_0808_0808_0808)
+      proof lists_a_byte(before, ones, input, start, words, i)
       found += byte.count_ones()
     }
 
     words += 1
   }
 
-  var quotients = [u8(0); block_size]
-  for i in 0..block_size { quotients[i] = ones[i + 1] -% ones[i] -% 1 }
+  words
+}
 
-  var at = start + 8 * (words - 1) + Int(ones[count] % 64) / 8 + 1
-  var escapes = masks.bitmask_x64(i => quotients[i] == escape)
-  escapes &= u64.max_value() >> (block_size - count)
-  for i in 0..block_size {
-    numbers[i] |= u16(if quotients[i] == escape { 0 } else { quotients[i] }) <<% shift
+// The numbers are right, except that each escaped one after the first `done` lacks its quotient.
+spec fn lacks_only_escapes(numbers: Block, sent: [u16], shift: Int, done: Int) -> Bool {
+  sent.size <= block_size and every i, number in sent {
+    if i >= done and format.quotient(sent, shift, i) >= escape {
+      is_low(numbers[i], number, shift)
+    } else {
+      numbers[i] == number
+    }
+  }
+}
+
+// Adds the escapes at `start` to the numbers that `mask` has bits for, and returns where they end.
+inline fn read_escapes(
+  input: [u8],
+  mask: u64,
+  shift: Size,
+  start: Int,
+  edit numbers: Block,
+) -> Size {
+  proved require shift < raw_shift, 0 <= start, start + 2 * block_size <= input.size
+  claim every sent: List<u16> {
+    if awaits_escapes(input, mask, shift, start, old numbers, sent) {
+      result == start + escape_bytes(sent, shift, sent.size) and numbers[..sent.size] == sent
+    }
   }
 
-  while escapes != 0 {
-    invariant 0 <= at and at + 2 * escapes.count_ones() <= reach
-    decreases escapes.count_ones()
+  claim never panics
+  claim terminates
 
+  var escapes = mask, at = start
+  spec var done = 0
+  while escapes != 0 {
+    invariant 0 <= done <= 64 and start <= at <= start + 2 * done
+    invariant every i in 0..done { not has_bit(escapes, i) }
+    invariant every sent: List<u16> {
+      if awaits_escapes(input, mask, shift, start, old numbers, sent) {
+        done <= sent.size
+          and at == start + escape_bytes(sent, shift, done)
+          and are_escapes_left(escapes, sent, shift, done)
+          and lacks_only_escapes(numbers, sent, shift, done)
+      }
+    }
+
+    decreases 64 - done
+
+    spec next = masks.first_set_bit(escapes)
+    spec (before, left) = (numbers, escapes)
     numbers[masks.first_set_bit(escapes)] |= input.load_le16(at) <<% shift
     escapes = masks.clear_first_set_bit(escapes)
+    prove every sent: List<u16> {
+      if awaits_escapes(input, mask, shift, start, old numbers, sent) {
+        next < sent.size
+          and at + 2 == start + escape_bytes(sent, shift, next + 1)
+          and are_escapes_left(escapes, sent, shift, next + 1)
+          and lacks_only_escapes(numbers, sent, shift, next + 1)
+      }
+    } by {
+      next_escape(left, sent, shift, done)
+      prove input.load_le16(at) == sent[next] >> shift
+      joins(sent[next], before[next], shift)
+    }
+
     at += 2
+    spec done = next + 1
+  }
+
+  prove every sent: List<u16> {
+    if awaits_escapes(input, mask, shift, start, old numbers, sent) {
+      at == start + escape_bytes(sent, shift, sent.size) and numbers[..sent.size] == sent
+    }
+  } by {
+    next_escape(escapes, sent, shift, done)
   }
 
   at
+}
+
+spec fn awaits_escapes(
+  input: [u8],
+  mask: u64,
+  shift: Int,
+  start: Int,
+  numbers: Block,
+  sent: [u16],
+) -> Bool {
+  lacks_only_escapes(numbers, sent, shift, 0)
+    and are_escapes_left(mask, sent, shift, 0)
+    and format.has_escapes(input, start, sent, shift, sent.size)
 }

@@ -90,3 +90,157 @@ proof fn next_escape(mask: u64, numbers: [u16], shift: Int, done: Int) {
     escape_bytes(numbers, shift, i) == escape_bytes(numbers, shift, done)
   }
 }
+
+// A number is its low bits and its quotient.
+proof fn joins(number: u16, low: u16, shift: Int) {
+  require 0 <= shift <= 16, is_low(low, number, shift)
+  claim if shift == 16 {
+    low == number
+  } else {
+    low | ((number >> shift) <<% shift) == number
+  } by bits
+}
+
+proof fn ones_grow(input: [u8], start: Int, n: Int) {
+  claim every at in 0..n {
+    ones_in(input, start, at) + Int(format.bit(input, 8 * start + at)) <= ones_in(input, start, n)
+  }
+}
+
+spec fn ones_below(byte: u8, k: Int) -> Int {
+  require 0 <= k <= 8
+
+  (byte & u8((1 << k) - 1)).count_ones()
+}
+
+proof fn counts_a_bit(byte: u8, k: Int) {
+  require 0 <= k < 8
+  claim ones_below(byte, k + 1) == ones_below(byte, k) + Int(has_bit(byte, k)) by bits
+  claim ones_below(byte, 0) == 0,
+    ones_below(byte, 8) == byte.count_ones(),
+    0 <= ones_below(byte, k) <= k,
+    byte.count_ones() <= 8 by bits
+}
+
+proof fn counts_a_byte(input: [u8], start: Int, n: Int, k: Int) {
+  require 0 <= start, 0 <= n, start + n < input.size, 0 <= k <= 8
+  decreases k
+  claim ones_in(input, start, 8 * n + k)
+    == ones_in(input, start, 8 * n) + ones_below(input[start + n], k)
+
+  counts_a_bit(input[start + n], max(k - 1, 0))
+  if k > 0 { counts_a_byte(input, start, n, k - 1) }
+}
+
+// No sum carries from one byte of the word into the next.
+proof fn moves_positions(positions: u64, quarter: u64, i: u64, j: Int) {
+  require positions & ~0x0707_0707_0707_0707 == 0, quarter < 4, i < 8, 0 <= j < 8
+
+  word = positions +% u64(quarter * 0x4040_4040_4040_4040) +% u64(i * 0x0808_0808_0808_0808)
+  claim (word >> (8 * j)) & 0xff == ((positions >> (8 * j)) & 0xff) + 64 * quarter + 8 * i by bits
+}
+
+proof fn loaded_byte(bytes: [u8], at: Int, j: Int) {
+  require 0 <= at, at + 8 <= bytes.size, 0 <= j < 8
+  claim bytes[at + j] == (bytes.load_le64(at) >> (8 * j)) & 0xff by { cases j }
+}
+
+proof fn lists_a_byte(before: [u8], after: [u8], input: [u8], start: Int, words: Int, i: Int) {
+  n = 8 * words + i
+  found = ones_in(input, start, 8 * n)
+
+  require 0 <= start, 0 <= words, 0 <= i < 8, start + n < input.size
+  require lists_positions(before, input, start, 8 * n)
+  require after.size == before.size,
+    found + 9 <= after.size,
+    every j in 0..1 + found { after[j] == before[j] }
+  require after.load_le64(1 + found)
+    == one_positions[input[start + n]]
+      +% u64((words % 4) * 0x4040_4040_4040_4040)
+      +% u64(i * 0x0808_0808_0808_0808)
+
+  claim ones_in(input, start, 8 * n + 8) == found + input[start + n].count_ones() <= found + 8
+  claim lists_positions(after, input, start, 8 * n + 8)
+
+  byte = input[start + n]
+  prove are_positions_right
+  prove lists_ones(one_positions[byte], byte)
+  counts_a_bit(byte, 0)
+  counts_a_byte(input, start, n, 8)
+  ones_grow(input, start, 8 * n)
+  prove every at in 8 * n..8 * n + 8 {
+    if format.bit(input, 8 * start + at) {
+      after.get(1 + ones_in(input, start, at)) is some(listed) and listed == at % 256
+    }
+  } by {
+    k = at - 8 * n
+    counts_a_byte(input, start, n, k)
+    counts_a_bit(byte, k)
+    prove has_bit(byte, k)
+    prove (one_positions[byte] >> (8 * ones_below(byte, k))) & 0xff == k
+    moves_positions(one_positions[byte], u64(words % 4), u64(i), ones_below(byte, k))
+    loaded_byte(after, 1 + found, ones_below(byte, k))
+  }
+}
+
+// Each code has one 1 bit, which is its last.
+proof fn counts_codes(input: [u8], start: Int, numbers: [u16], shift: Int, n: Int) {
+  require format.has_codes(input, start, numbers, shift, numbers.size), 0 <= n <= numbers.size
+  decreases n
+
+  end = code_bits(numbers, shift, n)
+  claim ones_in(input, start, end) == n
+  claim if n > 0 {
+    ones_in(input, start, end - 1) == n - 1 and format.bit(input, 8 * start + end - 1)
+  }
+
+  if n > 0 {
+    counts_codes(input, start, numbers, shift, n - 1)
+    first = code_bits(numbers, shift, n - 1)
+    prove every at in first..end { format.bit(input, 8 * start + at) == (at + 1 == end) }
+    prove every at in first..end { ones_in(input, start, at) == n - 1 }
+  }
+}
+
+spec fn are_code_ends(ones: [u8], numbers: [u16], shift: Int) -> Bool {
+  numbers.size < ones.size
+    and every n in 0..numbers.size + 1 { ones[n] == (code_bits(numbers, shift, n) + 255) % 256 }
+}
+
+proof fn ones_end_the_codes(
+  input: [u8],
+  start: Int,
+  numbers: [u16],
+  shift: Int,
+  ones: [u8],
+  found_words: Size?,
+) {
+  count = numbers.size
+
+  require 1 <= count <= block_size,
+    count < ones.size,
+    format.has_codes(input, start, numbers, shift, count)
+  require if found_words is some(words) {
+    1 <= words
+      and ones_in(input, start, 64 * (words - 1)) < count <= ones_in(input, start, 64 * words)
+      and lists_positions(ones, input, start, 64 * words)
+  } else {
+    ones_in(input, start, 64 * max_quotient_words) < count
+  }
+
+  claim found_words == (code_bits(numbers, shift, count) + 63) / 64
+    and are_code_ends(ones, numbers, shift)
+
+  end = code_bits(numbers, shift, count)
+  counts_codes(input, start, numbers, shift, count)
+  ones_grow(input, start, 64 * max_quotient_words)
+  if found_words is some(words) {
+    ones_grow(input, start, 64 * (words - 1))
+    ones_grow(input, start, end - 1)
+    prove 64 * (words - 1) < end <= 64 * words
+    format.codes_grow(numbers, shift, count)
+    prove every n in 1..count + 1 { ones[n] == (code_bits(numbers, shift, n) + 255) % 256 } by {
+      counts_codes(input, start, numbers, shift, n)
+    }
+  }
+}
