@@ -94,6 +94,9 @@ pub spec fn size(numbers: [u16], shift: Int) -> Int {
 // The bytes start with a block of these numbers.
 pub spec fn has_block(bytes: [u8], numbers: [u16], shift: Int) -> Bool {
   opaque
+
+  claim if result { 0 <= shift <= 17 and size(numbers, shift) <= bytes.size }
+
   if shift == 17 {
     return every number in numbers { number == 0 }
   }
@@ -144,4 +147,21 @@ pub proof fn planes_stay(a: [u8], b: [u8], numbers: [u16], planes: Int) {
     a[..end] == b[..end]
 
   claim has_planes(b, numbers, planes)
+}
+
+// A block depends on no later bytes.
+pub proof fn block_stays(a: [u8], b: [u8], numbers: [u16], shift: Int) {
+  end = size(numbers, shift)
+
+  require has_block(a, numbers, shift), 0 <= end <= a.size, a[..end].is_prefix_of(b)
+
+  claim has_block(b, numbers, shift)
+
+  unfold has_block(a, numbers, shift)
+  unfold has_block(b, numbers, shift)
+  if shift < 17 { planes_stay(a, b, numbers, shift) }
+  if shift < 16 {
+    codes_stay(a, b, shift * plane_size(numbers), numbers, shift, numbers.size)
+    escapes_grow(numbers, shift, numbers.size)
+  }
 }

@@ -9,6 +9,10 @@
 //                the ground is unlike the samples. Left of the first column, the error is 0
 //
 // The values 0, -1, 1, -2, 2… are written as the numbers 0, 1, 2, 3, 4…
+part proofs/lines
+
+import ./block_format
+import ./line_format as format { blocks_end, error_at, errors_of, line_end }
 import ./rice { Block, Count, block_size }
 
 // A gain is in units of 1/4096.
@@ -32,10 +36,15 @@ pub fn buffer_size(columns: Size) -> Int { max_size(columns) + rice.reach }
 pub inline fn scaled(parent: u16, gain: i16) -> i32 { (i32(parent) * i32(gain)) >> gain_bits }
 
 inline fn predicted(parent: u16, gain: i16, bias: u16) -> u16 {
+  claim every sample: u16 {
+    sample -% result == format.error_of(sample, parent, gain, bias)
+  }
+
   u16.wrap(scaled(parent, gain)) +% bias
 }
 
 inline fn fold_sign(error: u16) -> u16 {
+  claim result == format.folded(error) by bits
   claim unfold_sign(result) == error by bits
 
   (error <<% 1) ^ u16.wrap(i16.wrap(error) >> 15)
@@ -45,7 +54,9 @@ inline fn unfold_sign(number: u16) -> u16 { (number >> 1) ^ (u16(0) -% (number &
 
 // Returns how many bytes of `out` the line took.
 pub simd fn write(line: [u16], parent: [u16], gain: i16, biases: [u16], edit out: [u8]) -> Size {
+  spec sent = errors_of(line, parent, gain, biases)
   require parent.size == line.size, biases.size == line.size, out.size >= buffer_size(line.size)
+  claim line_end(out, sent) == result
   claim result <= max_size(line.size)
   claim never panics
   claim terminates
@@ -56,46 +67,89 @@ pub simd fn write(line: [u16], parent: [u16], gain: i16, biases: [u16], edit out
   var at: Size = 0
   for start in 0..line.size by group_size {
     invariant at <= max_size(min(start, line.size))
+    invariant blocks_end(out, sent, (min(start, line.size) + 63) / 64) == at
+    invariant start >= line.size or errors[group_size] == error_at(sent, start - 1)
 
     size = min(line.size - start, group_size)
     errors[0] = errors[group_size]
     for i in 0..size {
+      invariant every k in 0..i + 1 { errors[k] == error_at(sent, start + k - 1) }
+
       errors[1 + i] = line[start + i] -% predicted(parent[start + i], gain, biases[start + i])
     }
 
     for b in 0..size.ceil_div(block_size) {
       invariant every done in 0..b {
-        is_chosen(blocks[done], min(size - done * block_size, block_size), headers[done])
+        is_block_of(blocks[done], headers[done], sent, start / block_size + done)
       }
 
       first = b * block_size
       count = min(size - first, block_size)
       headers[b] = choose_block(errors[first..first + 1 + block_size], count, edit blocks[b])
+      proof chosen_is_block(
+        blocks[b],
+        headers[b],
+        errors[first..first + 1 + block_size],
+        count,
+        sent,
+        start / block_size + b,
+      )
     }
 
     for b in 0..size.ceil_div(block_size) {
       invariant at <= max_size(start + b * block_size)
+      invariant blocks_end(out, sent, start / block_size + b) == at
 
       count = min(size - b * block_size, block_size)
-      wanted = Int(headers[b] % differenced_flag)
-      (shift, taken) = rice.write(blocks[b], count, wanted, edit out[at + 1..at + 1 + rice.reach])
-      out[at] = (headers[b] & differenced_flag) | u8(shift)
-      at += 1 + taken
+      spec before = out
+      at = write_block(
+        blocks[b],
+        count,
+        headers[b],
+        at,
+        edit out,
+        proof_only(sent),
+        proof_only(start / block_size + b),
+      )
+      proof format.blocks_stay(before, out, sent, start / block_size + b)
     }
   }
 
   at
 }
 
-spec fn is_chosen(block: Block, count: Int, header: u8) -> Bool {
-  header < 64 and header % 32 <= rice.all_zero and rice.can_write(block, count, header % 32)
+// Writes a block and its header at `at`, and returns where they end.
+inline fn write_block(
+  block: Block,
+  count: Count,
+  header: u8,
+  at: Size,
+  edit out: [u8],
+  errors: ProofOnly<List<u16>>,
+  number: ProofOnly<Int>,
+) -> Size {
+  proved require at + 1 + rice.reach <= out.size
+  proved require is_block_of(block, header, errors, number),
+    count == min(errors.size - block_size * number, block_size)
+  claim format.block_end(out, at, errors, number) == result
+  claim result <= at + 1 + rice.max_block_bytes and out[..at] == (old out)[..at]
+  claim never panics
+
+  wanted = Int(header % differenced_flag)
+  (shift, taken) = rice.write(block, count, wanted, edit out[at + 1..at + 1 + rice.reach])
+  spec written = out[at + 1..at + 1 + rice.reach]
+  out[at] = (header & differenced_flag) | u8(shift)
+  prove out[at] < 64 and out[at] % 32 == shift and (out[at] >= 32) == (header >= 32)
+  prove block[..count] == format.numbers_of(errors, number, out[at])
+  proof block_format.block_stays(written, out[at + 1..], block[..count], shift)
+  at + 1 + taken
 }
 
 // Fills a block with its errors or their differences, whichever are smaller, and returns its
 // header. `errors` starts one column before the block.
 inline fn choose_block(errors: [u16], count: Count, edit block: Block) -> u8 {
   require errors.size == 1 + block_size
-  claim is_chosen(block, count, result)
+  claim is_chosen(block, result, errors, count)
 
   var direct = [u16(0); block_size], differences = [u16(0); block_size]
   for i in 0..block_size {
