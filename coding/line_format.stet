@@ -93,3 +93,12 @@ pub proof fn blocks_stay(a: [u8], b: [u8], errors: [u16], n: Int) {
     block_stays(a, b, at, errors, n - 1)
   }
 }
+
+// Bytes that have all of some blocks have the first n of them.
+pub proof fn has_earlier_blocks(bytes: [u8], errors: [u16], n: Int, all: Int) {
+  require n <= all, blocks_end(bytes, errors, all) is not none
+  decreases all - n
+  claim blocks_end(bytes, errors, n) is not none
+
+  if n < all { has_earlier_blocks(bytes, errors, n, all - 1) }
+}

@@ -50,7 +50,11 @@ inline fn fold_sign(error: u16) -> u16 {
   (error <<% 1) ^ u16.wrap(i16.wrap(error) >> 15)
 }
 
-inline fn unfold_sign(number: u16) -> u16 { (number >> 1) ^ (u16(0) -% (number & 1)) }
+inline fn unfold_sign(number: u16) -> u16 {
+  claim format.folded(result) == number by bits
+
+  (number >> 1) ^ (u16(0) -% (number & 1))
+}
 
 // Returns how many bytes of `out` the line took.
 pub simd fn write(line: [u16], parent: [u16], gain: i16, biases: [u16], edit out: [u8]) -> Size {
@@ -168,6 +172,25 @@ inline fn choose_block(errors: [u16], count: Count, edit block: Block) -> u8 {
   u8(shift + differenced_flag * Int(is_differenced))
 }
 
+// The input starts with a line of this many columns, which has these errors.
+pub spec fn is_sent(input: [u8], errors: [u16], columns: Int) -> Bool {
+  errors.size == columns and line_end(input, errors) is not none
+}
+
+// The line's first n samples have these errors.
+pub spec fn has_errors(
+  line: [u16],
+  parent: [u16],
+  gain: i16,
+  biases: [u16],
+  errors: [u16],
+  n: Int,
+) -> Bool {
+  n <= min(min(line.size, parent.size), min(biases.size, errors.size)) and every x in 0..n {
+    format.error_of(line[x], parent[x], gain, biases[x]) == errors[x]
+  }
+}
+
 // Restores the line at the start of `input`, and returns how many bytes it took.
 pub simd fn read(input: [u8], parent: [u16], gain: i16, biases: [u16], edit line: [u16]) -> Size
     fails Unreadable {
@@ -175,30 +198,65 @@ pub simd fn read(input: [u8], parent: [u16], gain: i16, biases: [u16], edit line
   claim never panics
   claim terminates
   claim if succeeds { result <= input.size }
+  claim every sent: List<u16> {
+    if is_sent(input, sent, old line.size) {
+      succeeds
+        and result == line_end(input, sent)
+        and has_errors(line, parent, gain, biases, sent, line.size)
+    }
+  }
 
   var errors = [u16(0); block_size], padded = [u8(0); rice.reach], left = u16(0)
   var at: Size = 0
   for start in 0..line.size by block_size {
-    count = min(line.size - start, block_size)
-    header = input.get(at) else fail Unreadable.truncated
-    shift = rice.Shift.of(Int(header & ~differenced_flag)) else fail Unreadable.malformed
-    rest = input[at + 1..]
-
-    // The padding is 1 bits, so a block that's cut short seems too long and not endless.
-    if rest.size < rice.reach {
-      padded.fill(0xff)
-      padded[..rest.size].copy_from(rest)
+    invariant at <= input.size
+    invariant every sent: List<u16> {
+      if is_sent(input, sent, line.size) {
+        blocks_end(input, sent, (min(start, line.size) + 63) / 64) == at
+          and has_errors(line, parent, gain, biases, sent, min(start, line.size))
+          and (start >= line.size or left == error_at(sent, start - 1))
+      }
     }
 
-    bytes = if rest.size < rice.reach { padded[..] } else { rest }
-    taken = rice.read(bytes, count, shift, edit errors) else fail Unreadable.malformed
-    if taken > rest.size { fail Unreadable.truncated }
-    at += 1 + taken
+    count = min(line.size - start, block_size)
+    spec block = start / block_size
+    prove every sent: List<u16> {
+      if is_sent(input, sent, line.size) { is_block_at(input, at, sent, block, count) }
+    } by {
+      format.has_earlier_blocks(input, sent, block + 1, (line.size + 63) / 64)
+    }
 
-    for i in 0..block_size { errors[i] = unfold_sign(errors[i]) }
-    if (header & differenced_flag) != 0 { add_up(left, edit errors) }
+    header = input.get(at) else fail Unreadable.truncated
+    spec from = at
+    at += 1 + read_numbers(header, input[at + 1..], count, edit padded, edit errors)
+    prove every sent: List<u16> {
+      if is_sent(input, sent, line.size) {
+        format.block_end(input, from, sent, block) == at
+          and errors[..count] == format.numbers_of(sent, block, header)
+      }
+    } by {
+      prove format.numbers_of(sent, block, header).size == count
+      unfold format.block_end(input, from, sent, block)
+    }
+
+    spec numbers = errors
+    restore_errors(header, left, edit errors)
+    prove every sent: List<u16> {
+      if is_sent(input, sent, line.size) {
+        every i in 0..count { errors[i] == sent[start + i] }
+      }
+    } by {
+      errors_are_restored(numbers, errors, header, left, sent, block, count)
+    }
+
     left = errors[block_size - 1]
+    spec before = line
     for i in 0..count {
+      invariant every x in 0..start { line[x] == before[x] }
+      invariant every x in start..start + i {
+        format.error_of(line[x], parent[x], gain, biases[x]) == errors[x - start]
+      }
+
       line[start + i] = errors[i] +% predicted(parent[start + i], gain, biases[start + i])
     }
   }
@@ -206,18 +264,76 @@ pub simd fn read(input: [u8], parent: [u16], gain: i16, biases: [u16], edit line
   at
 }
 
+// Reads the Rice block that follows a header, and returns how many bytes it took. `padded` is
+// scratch space.
+inline fn read_numbers(
+  header: u8,
+  input: [u8],
+  count: Count,
+  edit padded: [u8; rice.reach],
+  edit numbers: Block,
+) -> Size fails Unreadable {
+  claim never panics
+  claim if succeeds { result <= input.size }
+  claim every sent: List<u16> {
+    if sent.size == count and header < 64 and block_format.has_block(input, sent, header % 32) {
+      succeeds and result == block_format.size(sent, header % 32) and numbers[..count] == sent
+    }
+  }
+
+  prove if header < 64 { header & ~differenced_flag == header % 32 }
+  shift = rice.Shift.of(Int(header & ~differenced_flag)) else fail Unreadable.malformed
+
+  // The padding is 1 bits, so a block that's cut short seems too long and not endless.
+  if input.size < rice.reach {
+    padded.fill(0xff)
+    padded[..input.size].copy_from(input)
+  }
+
+  bytes = if input.size < rice.reach { padded[..] } else { input }
+  prove every sent: List<u16> {
+    if block_format.has_block(input, sent, shift) { block_format.has_block(bytes, sent, shift) }
+  } by {
+    block_format.block_stays(input, bytes, sent, shift)
+  }
+
+  taken = rice.read(bytes, count, shift, edit numbers) else fail Unreadable.malformed
+  if taken > input.size { fail Unreadable.truncated }
+  taken
+}
+
+// Turns a block's numbers into errors, given the error to the left of it.
+inline fn restore_errors(header: u8, left: u16, edit block: Block) {
+  claim if header < 64 { are_errors_of(old block, block, header, left) }
+
+  for i in 0..block_size { block[i] = unfold_sign(block[i]) }
+  prove every i in 0..block_size { format.folded(block[i]) == (old block)[i] }
+  if (header & differenced_flag) != 0 { add_up(left, edit block) }
+}
+
 // Turns differences into running totals, in six vector steps and not 64 single ones.
 inline fn add_up(first: u16, edit block: Block) {
-  add_from_left(1, edit block)
-  add_from_left(2, edit block)
-  add_from_left(4, edit block)
-  add_from_left(8, edit block)
-  add_from_left(16, edit block)
-  add_from_left(32, edit block)
+  claim every i in 0..block_size {
+    block[i] -% (if i == 0 { first } else { block[i - 1] }) == (old block)[i]
+  }
+
+  spec values = block
+  prove are_totals(block, values, 1)
+  add_from_left(1, edit block, proof_only(values))
+  add_from_left(2, edit block, proof_only(values))
+  add_from_left(4, edit block, proof_only(values))
+  add_from_left(8, edit block, proof_only(values))
+  add_from_left(16, edit block, proof_only(values))
+  add_from_left(32, edit block, proof_only(values))
+  spec totals = block
+  prove every i in 0..block_size { totals[i] == total(values, i + 1) }
   for i in 0..block_size { block[i] +%= first }
 }
 
-inline fn add_from_left(distance: Count, edit block: Block) {
+inline fn add_from_left(distance: Count, edit block: Block, values: ProofOnly<Block>) {
+  proved require are_totals(block, values, distance)
+  claim are_totals(block, values, 2 * distance)
+
   var moved = [u16(0); block_size]
   for i in 0..block_size {
     moved[i] = if i >= distance { block[i - distance] } else { 0 }
