@@ -2,6 +2,7 @@
 
 pub module
 
+import ./frame_format { frame_end }
 import ./frames
 import ./planning/schedule
 import ./planning/search
@@ -92,6 +93,14 @@ pub fn unpack_frame(plan: Plan, packed: [u8], edit frame: [u16]) -> Size fails B
   claim never allocates
   claim never panics
   claim terminates
+
+  // Any frame in the format is restored exactly, whatever follows it and whatever `frame` held.
+  claim every sent: List<u16> {
+    if frame_end(plan, packed, sent) is some(end) { succeeds and result == end and frame == sent }
+  }
+
+  // Nothing is accepted without the right checksum.
+  claim if succeeds { frame_format.has_checksum(plan, packed, result) }
 
   frames.decode(plan, packed, edit frame)
 }

@@ -3,8 +3,12 @@
 // A coded frame is its bands' coded lines, and then 4 bytes, low byte first: the CRC-32C of those
 // lines, continued from the plan's fingerprint. No frame depends on another. The root's line is
 // first, and next is always that of the lowest band that isn't coded yet and whose parent is.
+part proofs/frames
+
 import crc
+import ./coding/line_format { line_end }
 import ./coding/lines
+import ./frame_format as format { band_errors, frame_end, line_of, lines_end }
 import ./plans { Plan }
 
 const checksum_size = 4
@@ -100,10 +104,28 @@ pub fn decode(plan: Plan, input: [u8], edit frame: [u16]) -> Size fails BadFrame
   claim never allocates
   claim never panics
   claim terminates
-  claim if succeeds { checksum_size <= result <= input.size }
+  claim if succeeds { format.has_checksum(plan, input, result) }
+  claim every sent: List<u16> {
+    if frame_end(plan, input, sent) is some(end) { succeeds and result == end and frame == sent }
+  }
 
   var size: Size = 0
-  for band in plan.schedule.order {
+  for done, band in plan.schedule.order {
+    invariant size <= input.size
+    invariant every sent: List<u16> {
+      if frame_end(plan, input, sent) is not none {
+        lines_end(plan, input, sent, done) == size and has_lines(plan, frame, sent, done)
+      }
+    }
+
+    prove every sent: List<u16> {
+      if frame_end(plan, input, sent) is not none {
+        is_readable(plan, input[size..], band, frame, sent)
+      }
+    } by {
+      format.has_earlier_lines(plan, input, sent, done + 1)
+    }
+
     size += read_band(plan, input[size..], band, edit frame) catch unreadable {
       fail match unreadable {
         :truncated => BadFrame.truncated
@@ -112,15 +134,35 @@ pub fn decode(plan: Plan, input: [u8], edit frame: [u16]) -> Size fails BadFrame
     }
   }
 
+  prove every sent: List<u16> {
+    if frame_end(plan, input, sent) is not none { frame == sent }
+  } by {
+    has_every_line(plan, frame, sent)
+  }
+
   checksum = input.le32(size) else fail BadFrame.truncated
   if checksum != crc.crc32c(plan.fingerprint, input[..size]) { fail BadFrame.damaged }
   size + checksum_size
 }
 
 fn read_band(plan: Plan, input: [u8], band: Size, edit frame: [u16]) -> Size {
+  spec width = plan.camera.columns
   require band < plan.camera.bands, frame.size == plan.camera.frame_size()
   claim never panics
   claim if succeeds { result <= input.size }
+  claim if succeeds {
+    every other in 0..plan.camera.bands {
+      other == band or line_of(frame, other, width) == line_of(old frame, other, width)
+    }
+  }
+
+  claim every sent: List<u16> {
+    if is_readable(plan, input, band, old frame, sent) {
+      succeeds
+        and result == line_end(input, band_errors(plan, sent, band))
+        and line_of(frame, band, width) == line_of(sent, band, width)
+    }
+  }
 
   columns = plan.camera.columns
   biases = plan.biases.chunk(band, columns)

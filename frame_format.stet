@@ -1,0 +1,70 @@
+// What it means for bytes to hold a frame, as the top of frames.stet describes one.
+//
+// It knows nothing of slots or of when a band is due. Each band is predicted from its parent's true
+// line, so an encoder that had lost that line, or a decoder that didn't have it yet, couldn't meet
+// it.
+import crc
+import ./coding/line_format { errors_of, line_end }
+import ./plans { Plan }
+
+// One of the lines that are laid out one after another in `samples`.
+pub spec fn line_of(samples: [u16], number: Int, columns: Int) -> [u16] {
+  opaque
+
+  require columns >= 0
+  claim result.size == columns
+  claim if 0 <= number and number * columns + columns <= samples.size {
+    result == samples[number * columns..number * columns + columns]
+  }
+
+  range_list(0, columns).map(x => samples.get(number * columns + x) else 0)
+}
+
+// What's left of a band's samples after its prediction. The root has only its biases.
+pub spec fn band_errors(plan: Plan, frame: [u16], band: Int) -> [u16] {
+  require 0 <= band < plan.camera.bands
+
+  columns = plan.camera.columns
+  line = line_of(frame, band, columns)
+  biases = line_of(plan.biases, band, columns)
+  parent = plan.schedule.parents[band] else return errors_of(line, line, 0, biases)
+  errors_of(line, line_of(frame, parent, columns), plan.gains[band], biases)
+}
+
+// If the bytes start with the first n lines of the plan's order, returns where those end.
+pub spec fn lines_end(plan: Plan, bytes: [u8], frame: [u16], n: Int) -> Int? {
+  require n <= plan.camera.bands
+  claim if result is some(end) { 0 <= end <= bytes.size }
+
+  if n <= 0 { return 0 }
+  at = try lines_end(plan, bytes, frame, n - 1)
+  at + try line_end(bytes[at..], band_errors(plan, frame, plan.schedule.order[n - 1]))
+}
+
+// The last 4 of the first `end` bytes are the checksum of the others.
+pub spec fn has_checksum(plan: Plan, bytes: [u8], end: Int) -> Bool {
+  4 <= end <= bytes.size
+    and bytes.load_le32(end - 4) == crc.crc32c_of(plan.fingerprint, bytes[..end - 4])
+}
+
+// If the bytes start with this frame, returns where it ends.
+pub spec fn frame_end(plan: Plan, bytes: [u8], frame: [u16]) -> Int? {
+  opaque
+
+  claim if result is some(end) {
+    has_checksum(plan, bytes, end) and frame.size == plan.camera.bands * plan.camera.columns
+  }
+
+  if frame.size != plan.camera.bands * plan.camera.columns { return none }
+  end = (try lines_end(plan, bytes, frame, plan.camera.bands)) + 4
+  if has_checksum(plan, bytes, end) { end } else { none }
+}
+
+// Bytes that have all of a frame's lines have the first n of them.
+pub proof fn has_earlier_lines(plan: Plan, bytes: [u8], frame: [u16], n: Int) {
+  require n <= plan.camera.bands, lines_end(plan, bytes, frame, plan.camera.bands) is not none
+  decreases plan.camera.bands - n
+  claim lines_end(plan, bytes, frame, n) is not none
+
+  if n < plan.camera.bands { has_earlier_lines(plan, bytes, frame, n + 1) }
+}
