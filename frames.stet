@@ -9,7 +9,7 @@ import crc
 import ./coding/line_format { line_end }
 import ./coding/lines
 import ./frame_format as format { band_errors, frame_end, line_of, lines_end }
-import ./plans { Plan }
+import ./plans { BandCount, Plan }
 
 const checksum_size = 4
 
@@ -25,22 +25,53 @@ pub type Encoder {
   coded: Size = 0,
   checksum: u32,
 }
-  claim @held.size == @plan.lines() * @plan.camera.columns
+  claim @held.size == @plan.schedule.lines * @plan.camera.columns
+  claim has_room(@plan, @buffer_size)
+  claim @next_band < @plan.camera.bands and is_caught_up(@plan, @coded, @next_band)
 
 // Allocates all the memory that the encoder will ever use.
 pub fn Encoder.new(take plan: Plan) -> Encoder {
-  columns = plan.camera.columns
-  var due_together = List.filled(plan.camera.bands, 0), most_due = 1
-  for time in plan.schedule.due {
-    due_together[time] += 1
-    most_due = max(most_due, due_together[time])
-  }
+  claim result.plan == plan and result.next_band == 0
+  claim never panics
 
-  buffer_size =
-    (most_due - 1) * lines.max_size(columns) + lines.buffer_size(columns) + checksum_size
+  columns = plan.camera.columns
+  buffer_size = (most_due_together(plan) - 1) * lines.max_size(columns)
+    + lines.buffer_size(columns)
+    + checksum_size
   held = List.filled(plan.lines() * columns, u16(0))
   checksum = plan.fingerprint
   Encoder { plan, held, buffer_size, checksum }
+}
+
+// The most bands that one line's arrival makes due. They're neighbors in the order.
+fn most_due_together(plan: Plan) -> BandCount {
+  claim every last in 0..plan.camera.bands {
+    every first in 0..last + 1 {
+      if due_at(plan, first) == due_at(plan, last) { last - first < result }
+    }
+  }
+
+  var most = 1, run_start = 0
+  for i, band in plan.schedule.order {
+    invariant 1 <= most <= plan.camera.bands and 0 <= run_start <= max(i - 1, 0)
+    invariant every earlier in 0..run_start { due_at(plan, earlier) < due_at(plan, run_start) }
+    invariant every last in 0..i {
+      every first in 0..last + 1 {
+        if due_at(plan, first) == due_at(plan, last) { last - first < most }
+      }
+    }
+
+    invariant every j in run_start..i { due_at(plan, j) == due_at(plan, run_start) }
+
+    proof due_rises(plan, i)
+    if plan.schedule.due[band] != plan.schedule.due[plan.schedule.order[run_start]] {
+      run_start = i
+    }
+
+    most = max(most, i + 1 - run_start)
+  }
+
+  most
 }
 
 // Takes the next line from the camera, and returns how many bytes at the start of `buffer` are
@@ -50,16 +81,33 @@ pub fn Encoder.push(edit self, line: [u16], edit buffer: [u8]) -> Size {
   require line.size == @plan.camera.columns, buffer.size >= @buffer_size
   claim never allocates
   claim never frees
+  claim never panics
+  claim terminates
+  claim result <= @buffer_size
+  claim @plan == old @plan and @buffer_size == old @buffer_size
+  claim @next_band == (old @next_band + 1) % @plan.camera.bands
 
   columns = line.size
   @held.chunk(@plan.schedule.slots[@next_band], columns).copy_from(line)
 
   var size: Size = 0
   while @plan.schedule.order.get(@coded) is some(band) and @plan.schedule.due[band] == @next_band {
+    invariant old @coded <= @coded <= @plan.camera.bands
+    invariant every i in old @coded..@coded { due_at(@plan, i) == @next_band }
+    invariant size <= (@coded - old @coded) * lines.max_size(columns)
+    decreases @plan.camera.bands - @coded
+
+    prove due_at(@plan, old @coded) == due_at(@plan, @coded)
     size += write_band(@plan, @held, band, edit buffer[size..])
     @coded += 1
   }
 
+  prove size + checksum_size <= @buffer_size by {
+    prove due_at(@plan, 0) == due_at(@plan, 0)
+    if @coded > old @coded { prove due_at(@plan, old @coded) == due_at(@plan, @coded - 1) }
+  }
+
+  proof if @coded < @plan.camera.bands { due_rises(@plan, @coded) }
   @checksum = crc.crc32c(@checksum, buffer[..size])
   @next_band += 1
   if @next_band == @plan.camera.bands {
@@ -72,6 +120,11 @@ pub fn Encoder.push(edit self, line: [u16], edit buffer: [u8]) -> Size {
 }
 
 fn write_band(plan: Plan, held: [u16], band: Size, edit out: [u8]) -> Size {
+  proved require band < plan.camera.bands, held.size == plan.schedule.lines * plan.camera.columns
+  proved require out.size >= lines.buffer_size(plan.camera.columns)
+  claim result <= lines.max_size(plan.camera.columns)
+  claim never panics
+
   columns = plan.camera.columns
   line = held.chunk(plan.schedule.slots[band], columns)
   biases = plan.biases.chunk(band, columns)

@@ -27,7 +27,11 @@ const group_size = group_blocks * block_size
 pub type Unreadable = truncated | malformed
 
 // The most bytes that a line is written in.
-pub fn max_size(columns: Size) -> Int { columns.ceil_div(block_size) * (1 + rice.max_block_bytes) }
+pub fn max_size(columns: Size) -> Int {
+  claim result == 129 * ((columns + 63) / 64)
+
+  columns.ceil_div(block_size) * (1 + rice.max_block_bytes)
+}
 
 // The size of the buffer that `write` needs.
 pub fn buffer_size(columns: Size) -> Int { max_size(columns) + rice.reach }

@@ -37,6 +37,7 @@ pub type Schedule {
   claim is_lowest_first(@parents, @order)
   claim is_timely(@parents, @order, @due)
   claim @slots.size == @parents.size and every slot in @slots { slot < @lines }
+  claim @lines <= @parents.size
   claim keeps_lines(@parents, @due, @slots)
   // With the order, these leave a tree only one schedule.
   claim is_prompt(@order, @due)
@@ -255,6 +256,7 @@ fn last_uses(parents: [Size?], due: [Size]) -> List<Size> {
 // in use, so no assignment has fewer.
 fn assign_slots(last_use: [Size]) -> (List<Size>, Size) {
   claim result.0.size == last_use.size and every slot in result.0 { slot < result.1 }
+  claim result.1 <= last_use.size
   claim reuses_only_when_free(result.0, last_use)
 
   var slots = List<Size>(), busy_until = List<Size>()

@@ -34,3 +34,33 @@ proof fn has_every_line(plan: Plan, frame: [u16], sent: [u16]) {
     prove line_of(frame, band, columns)[i % columns] == line_of(sent, band, columns)[i % columns]
   }
 }
+
+// When the band that has this place in the order is due.
+spec fn due_at(plan: Plan, place: Int) -> Int {
+  if 0 <= place < plan.camera.bands { plan.schedule.due[plan.schedule.order[place]] } else { 0 }
+}
+
+proof fn due_rises(plan: Plan, place: Int) {
+  require 0 <= place < plan.camera.bands
+  claim every i in 0..place + 1 { due_at(plan, i) <= due_at(plan, place) }
+  claim every i in place..plan.camera.bands { due_at(plan, place) <= due_at(plan, i) }
+}
+
+// The bands that have been coded are just those that were due before this one.
+spec fn is_caught_up(plan: Plan, coded: Int, next_band: Int) -> Bool {
+  0 <= coded <= plan.camera.bands
+    and every i in 0..plan.camera.bands { (i < coded) == (due_at(plan, i) < next_band) }
+}
+
+// The buffer has room for any bands that are due together, and for the checksum.
+spec fn has_room(plan: Plan, buffer_size: Int) -> Bool {
+  columns = plan.camera.columns
+  every last in 0..plan.camera.bands {
+    every first in 0..last + 1 {
+      if due_at(plan, first) == due_at(plan, last) {
+        (last - first) * lines.max_size(columns) + lines.buffer_size(columns) + checksum_size
+          <= buffer_size
+      }
+    }
+  }
+}
