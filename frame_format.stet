@@ -68,3 +68,16 @@ pub proof fn has_earlier_lines(plan: Plan, bytes: [u8], frame: [u16], n: Int) {
 
   if n < plan.camera.bands { has_earlier_lines(plan, bytes, frame, n + 1) }
 }
+
+// The first n lines depend on no later bytes.
+pub proof fn lines_stay(plan: Plan, a: [u8], b: [u8], frame: [u16], n: Int) {
+  require n <= plan.camera.bands,
+    lines_end(plan, a, frame, n) is some(end) and a[..end].is_prefix_of(b)
+  decreases n
+  claim lines_end(plan, b, frame, n) == lines_end(plan, a, frame, n)
+
+  if n > 0 and lines_end(plan, a, frame, n - 1) is some(at) {
+    lines_stay(plan, a, b, frame, n - 1)
+    line_format.line_stays(a[at..], b[at..], band_errors(plan, frame, plan.schedule.order[n - 1]))
+  }
+}

@@ -24,14 +24,22 @@ pub type Encoder {
   // How many of this frame's bands have been coded, and the checksum of their bytes.
   coded: Size = 0,
   checksum: u32,
+  // For proofs alone: this frame's lines so far, and the bytes that `push` has returned for them.
+  pub readonly arrived: ProofOnly<List<u16>> = proof_only([]),
+  pub readonly sent: ProofOnly<List<u8>> = proof_only([]),
 }
   claim @held.size == @plan.schedule.lines * @plan.camera.columns
   claim has_room(@plan, @buffer_size)
   claim @next_band < @plan.camera.bands and is_caught_up(@plan, @coded, @next_band)
+  claim @arrived.size == @next_band * @plan.camera.columns
+  claim holds_lines(@plan, @held, @arrived, @next_band)
+  claim has_sent(@plan, @sent, @arrived, @coded)
+  claim @sent.size <= @coded * lines.max_size(@plan.camera.columns)
+  claim @checksum == crc.crc32c_of(@plan.fingerprint, @sent)
 
 // Allocates all the memory that the encoder will ever use.
 pub fn Encoder.new(take plan: Plan) -> Encoder {
-  claim result.plan == plan and result.next_band == 0
+  claim result.plan == plan and result.next_band == 0 and result.sent == []
   claim never panics
 
   columns = plan.camera.columns
@@ -87,18 +95,35 @@ pub fn Encoder.push(edit self, line: [u16], edit buffer: [u8]) -> Size {
   claim @plan == old @plan and @buffer_size == old @buffer_size
   claim @next_band == (old @next_band + 1) % @plan.camera.bands
 
+  // Once a frame's last line is in, the bytes that were returned for it hold just that frame.
+  spec samples = old @arrived + line
+  claim if @next_band == 0 {
+    bytes = old @sent + buffer[..result]
+    frame_end(@plan, bytes, samples) == bytes.size
+      and bytes.size <= max_frame_bytes(@plan)
+      and @sent == []
+  } else {
+    @arrived == samples and @sent == old @sent + buffer[..result]
+  }
+
   columns = line.size
   @held.chunk(@plan.schedule.slots[@next_band], columns).copy_from(line)
+  proof holds_new_line(@plan, old @held, @held, @arrived, line, @next_band)
+  prove has_sent(@plan, @sent + buffer[..0], samples, @coded)
 
   var size: Size = 0
   while @plan.schedule.order.get(@coded) is some(band) and @plan.schedule.due[band] == @next_band {
     invariant old @coded <= @coded <= @plan.camera.bands
     invariant every i in old @coded..@coded { due_at(@plan, i) == @next_band }
     invariant size <= (@coded - old @coded) * lines.max_size(columns)
+    invariant has_sent(@plan, @sent + buffer[..size], samples, @coded)
     decreases @plan.camera.bands - @coded
 
     prove due_at(@plan, old @coded) == due_at(@plan, @coded)
+    spec (before, start) = (buffer[..size], size)
     size += write_band(@plan, @held, band, edit buffer[size..])
+    prove (@sent + buffer[..size]) == (@sent + before) + buffer[start..size]
+    proof sends_a_line(@plan, @sent + before, buffer[start..], size - start, @held, samples, @coded)
     @coded += 1
   }
 
@@ -109,11 +134,15 @@ pub fn Encoder.push(edit self, line: [u16], edit buffer: [u8]) -> Size {
 
   proof if @coded < @plan.camera.bands { due_rises(@plan, @coded) }
   @checksum = crc.crc32c(@checksum, buffer[..size])
+  proof checksum_continues(@plan.fingerprint, @sent, buffer[..size])
+  (@arrived, @sent) = (proof_only(samples), proof_only(@sent + buffer[..size]))
   @next_band += 1
   if @next_band == @plan.camera.bands {
     buffer.store_le32(size, @checksum)
     size += checksum_size
+    proof ends_the_frame(@plan, @sent, old @sent + buffer[..size], samples)
     (@next_band, @coded, @checksum) = (0, 0, @plan.fingerprint)
+    (@arrived, @sent) = (proof_only([]), proof_only([]))
   }
 
   size
@@ -123,6 +152,10 @@ fn write_band(plan: Plan, held: [u16], band: Size, edit out: [u8]) -> Size {
   proved require band < plan.camera.bands, held.size == plan.schedule.lines * plan.camera.columns
   proved require out.size >= lines.buffer_size(plan.camera.columns)
   claim result <= lines.max_size(plan.camera.columns)
+  claim every frame: List<u16> {
+    if can_code(plan, held, frame, band) { line_end(out, band_errors(plan, frame, band)) == result }
+  }
+
   claim never panics
 
   columns = plan.camera.columns

@@ -94,6 +94,15 @@ pub proof fn blocks_stay(a: [u8], b: [u8], errors: [u16], n: Int) {
   }
 }
 
+pub proof fn line_stays(a: [u8], b: [u8], errors: [u16]) {
+  require line_end(a, errors) is some(end) and a[..end].is_prefix_of(b)
+  claim line_end(b, errors) == line_end(a, errors)
+
+  unfold line_end(a, errors)
+  unfold line_end(b, errors)
+  blocks_stay(a, b, errors, (errors.size + 63) / 64)
+}
+
 // Bytes that have all of some blocks have the first n of them.
 pub proof fn has_earlier_blocks(bytes: [u8], errors: [u16], n: Int, all: Int) {
   require n <= all, blocks_end(bytes, errors, all) is not none

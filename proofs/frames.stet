@@ -64,3 +64,141 @@ spec fn has_room(plan: Plan, buffer_size: Int) -> Bool {
     }
   }
 }
+
+spec fn is_in_slot(plan: Plan, held: [u16], samples: [u16], band: Int) -> Bool {
+  columns = plan.camera.columns
+  0 <= band < plan.camera.bands
+    and line_of(held, plan.schedule.slots[band], columns) == line_of(samples, band, columns)
+}
+
+// Each of the first n lines is still in its slot, unless a later one has been given that slot.
+spec fn holds_lines(plan: Plan, held: [u16], samples: [u16], n: Int) -> Bool {
+  slots = plan.schedule.slots
+  n <= plan.camera.bands and every band in 0..n {
+    is_in_slot(plan, held, samples, band)
+      or any later in band + 1..n { slots[later] == slots[band] }
+  }
+}
+
+// The band's line and its parent's are both in their slots.
+spec fn can_code(plan: Plan, held: [u16], frame: [u16], band: Int) -> Bool {
+  is_in_slot(plan, held, frame, band)
+    and if plan.schedule.parents[band] is some(parent) { is_in_slot(plan, held, frame, parent) }
+}
+
+// The bytes are the first n lines of the plan's order, however the frame goes on.
+spec fn has_sent(plan: Plan, bytes: [u8], arrived: [u16], n: Int) -> Bool {
+  n <= plan.camera.bands and every frame: List<u16> {
+    if arrived.is_prefix_of(frame) { lines_end(plan, bytes, frame, n) == bytes.size }
+  }
+}
+
+proof fn line_is_in_prefix(samples: [u16], longer: [u16], band: Int, n: Int, columns: Int) {
+  require samples.is_prefix_of(longer), columns >= 0, samples.size == n * columns, 0 <= band < n
+  claim line_of(samples, band, columns) == line_of(longer, band, columns)
+
+  prove band * columns + columns <= samples.size
+}
+
+proof fn holds_new_line(
+  plan: Plan,
+  before: [u16],
+  after: [u16],
+  arrived: [u16],
+  line: [u16],
+  band: Int,
+) {
+  columns = plan.camera.columns
+
+  require 0 <= band < plan.camera.bands, arrived.size == band * columns, line.size == columns
+
+  slot = plan.schedule.slots[band]
+
+  require holds_lines(plan, before, arrived, band), line_of(after, slot, columns) == line
+  require every other in 0..plan.schedule.lines {
+    other == slot or line_of(after, other, columns) == line_of(before, other, columns)
+  }
+
+  claim holds_lines(plan, after, arrived + line, band + 1)
+
+  prove every earlier in 0..band {
+    line_of(arrived, earlier, columns) == line_of(arrived + line, earlier, columns)
+  } by {
+    line_is_in_prefix(arrived, arrived + line, earlier, band, columns)
+  }
+
+  prove line_of(arrived + line, band, columns) == line
+}
+
+// When a band is due, neither its line nor its parent's has been overwritten.
+proof fn due_lines_are_held(plan: Plan, held: [u16], samples: [u16], frame: [u16], band: Int) {
+  require 0 <= band < plan.camera.bands
+
+  arrived = plan.schedule.due[band] + 1
+
+  require holds_lines(plan, held, samples, arrived),
+    samples.size == arrived * plan.camera.columns,
+    samples.is_prefix_of(frame)
+
+  claim can_code(plan, held, frame, band)
+
+  prove is_in_slot(plan, held, samples, band)
+  line_is_in_prefix(samples, frame, band, arrived, plan.camera.columns)
+  if plan.schedule.parents[band] is some(parent) {
+    prove is_in_slot(plan, held, samples, parent)
+    line_is_in_prefix(samples, frame, parent, arrived, plan.camera.columns)
+  }
+}
+
+proof fn sends_a_line(
+  plan: Plan,
+  sent: [u8],
+  out: [u8],
+  size: Int,
+  held: [u16],
+  samples: [u16],
+  place: Int,
+) {
+  require 0 <= place < plan.camera.bands,
+    0 <= size <= out.size,
+    has_sent(plan, sent, samples, place)
+
+  band = plan.schedule.order[place]
+  arrived = plan.schedule.due[band] + 1
+
+  require holds_lines(plan, held, samples, arrived), samples.size == arrived * plan.camera.columns
+  require every frame: List<u16> {
+    if can_code(plan, held, frame, band) { line_end(out, band_errors(plan, frame, band)) == size }
+  }
+
+  claim has_sent(plan, sent + out[..size], samples, place + 1)
+
+  bytes = sent + out[..size]
+  prove every frame: List<u16> {
+    if samples.is_prefix_of(frame) { lines_end(plan, bytes, frame, place + 1) == bytes.size }
+  } by {
+    due_lines_are_held(plan, held, samples, frame, band)
+    format.lines_stay(plan, sent, bytes, frame, place)
+    line_format.line_stays(out, bytes[sent.size..], band_errors(plan, frame, band))
+  }
+}
+
+proof fn checksum_continues(seed: u32, first: [u8], second: [u8]) {
+  claim crc.crc32c_of(crc.crc32c_of(seed, first), second) == crc.crc32c_of(seed, first + second)
+
+  crc.register_after_split(~seed, 0x82f6_3b78, first + second, first.size, second.size)
+  crc.register_after_prefix(~seed, 0x82f6_3b78, first + second, first.size, first.size)
+}
+
+proof fn ends_the_frame(plan: Plan, sent: [u8], bytes: [u8], frame: [u16]) {
+  require frame.size == plan.camera.bands * plan.camera.columns,
+    has_sent(plan, sent, frame, plan.camera.bands)
+  require bytes.size == sent.size + 4, sent.is_prefix_of(bytes)
+  require bytes.load_le32(sent.size) == crc.crc32c_of(plan.fingerprint, sent)
+  claim frame_end(plan, bytes, frame) == bytes.size
+
+  prove frame.is_prefix_of(frame) and bytes[..sent.size] == sent
+
+  format.lines_stay(plan, sent, bytes, frame, plan.camera.bands)
+  unfold frame_end(plan, bytes, frame)
+}
