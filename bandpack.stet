@@ -2,7 +2,7 @@
 
 pub module
 
-import ./frame_format { frame_end }
+import ./frame_format { frame_count, frame_end, frames_end, is_packed }
 import ./frames
 import ./planning/schedule
 import ./planning/search
@@ -60,27 +60,59 @@ pub fn train(camera: Camera, strips: [List<u16>], max_lines: Int) -> Plan
 
 // Packs a strip that's already in memory. In flight, use an Encoder, which gives the same bytes.
 pub fn pack(plan: Plan, strip: [u16]) -> List<u8> fails PartialFrame {
+  claim fails == (strip.size % (plan.camera.bands * plan.camera.columns) != 0)
+  claim if succeeds { is_packed(plan, result, strip) }
+  claim never panics
+  claim terminates
+
   if strip.size % plan.camera.frame_size() != 0 { fail PartialFrame {} }
-
-  var encoder = Encoder.new(plan), packed = List<u8>()
-  var buffer = List.filled(encoder.buffer_size, u8(0))
-  for line in strip.chunks(plan.camera.columns) {
-    size = encoder.push(line, edit buffer)
-    packed.extend(buffer[..size])
-  }
-
-  packed
+  frames.encode_all(plan, strip)
 }
 
 // Restores a whole strip, which can take up to 128 times as much memory as `packed` does.
 pub fn unpack(plan: Plan, packed: [u8]) -> List<u16> fails BadFrame {
+  spec frame_size = plan.camera.bands * plan.camera.columns
+  claim every sent: List<u16> {
+    if is_packed(plan, packed, sent) { succeeds and result == sent }
+  }
+
+  claim never panics
+  claim terminates
+
   var strip = List<u16>(), at: Size = 0
+  spec var done = 0
   while at < packed.size {
+    invariant at <= packed.size and done >= 0 and strip.size == done * frame_size
+    invariant every sent: List<u16> {
+      if is_packed(plan, packed, sent) {
+        done <= frame_count(plan, sent)
+          and frames_end(plan, packed, sent, done) == at
+          and strip.is_prefix_of(sent)
+      }
+    }
+
     decreases packed.size - at
+
+    prove every sent: List<u16> {
+      if is_packed(plan, packed, sent) {
+        done < frame_count(plan, sent)
+          and frame_end(plan, packed[at..], frame_format.line_of(sent, done, frame_size))
+            is not none
+      }
+    } by {
+      frame_format.has_earlier_frames(plan, packed, sent, done + 1, frame_count(plan, sent))
+    }
 
     start = strip.size
     strip.grow_by(plan.camera.frame_size(), 0)
     at += unpack_frame(plan, packed[at..], edit strip[start..])
+    spec done += 1
+  }
+
+  prove every sent: List<u16> {
+    if is_packed(plan, packed, sent) { done == frame_count(plan, sent) }
+  } by {
+    frame_format.has_earlier_frames(plan, packed, sent, done, frame_count(plan, sent))
   }
 
   strip

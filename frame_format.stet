@@ -7,7 +7,7 @@ import crc
 import ./coding/line_format { errors_of, line_end }
 import ./plans { Plan }
 
-// One of the lines that are laid out one after another in `samples`.
+// One of the lines, or frames, that are laid out one after another in `samples`.
 pub spec fn line_of(samples: [u16], number: Int, columns: Int) -> [u16] {
   opaque
 
@@ -60,6 +60,30 @@ pub spec fn frame_end(plan: Plan, bytes: [u8], frame: [u16]) -> Int? {
   if has_checksum(plan, bytes, end) { end } else { none }
 }
 
+// If the bytes start with the strip's first n frames, returns where those end.
+pub spec fn frames_end(plan: Plan, bytes: [u8], strip: [u16], n: Int) -> Int? {
+  claim if result is some(end) { 0 <= end <= bytes.size }
+
+  if n <= 0 { return 0 }
+  at = try frames_end(plan, bytes, strip, n - 1)
+  at + try frame_end(
+    plan,
+    bytes[at..],
+    line_of(strip, n - 1, plan.camera.bands * plan.camera.columns),
+  )
+}
+
+pub spec fn frame_count(plan: Plan, strip: [u16]) -> Int {
+  strip.size / (plan.camera.bands * plan.camera.columns)
+}
+
+// The bytes are each of the strip's frames in turn, and nothing else.
+pub spec fn is_packed(plan: Plan, bytes: [u8], strip: [u16]) -> Bool {
+  count = frame_count(plan, strip)
+  strip.size == count * (plan.camera.bands * plan.camera.columns)
+    and frames_end(plan, bytes, strip, count) == bytes.size
+}
+
 // Bytes that have all of a frame's lines have the first n of them.
 pub proof fn has_earlier_lines(plan: Plan, bytes: [u8], frame: [u16], n: Int) {
   require n <= plan.camera.bands, lines_end(plan, bytes, frame, plan.camera.bands) is not none
@@ -80,4 +104,42 @@ pub proof fn lines_stay(plan: Plan, a: [u8], b: [u8], frame: [u16], n: Int) {
     lines_stay(plan, a, b, frame, n - 1)
     line_format.line_stays(a[at..], b[at..], band_errors(plan, frame, plan.schedule.order[n - 1]))
   }
+}
+
+pub proof fn frame_stays(plan: Plan, a: [u8], b: [u8], frame: [u16]) {
+  require frame_end(plan, a, frame) is some(end) and a[..end].is_prefix_of(b)
+  claim frame_end(plan, b, frame) == frame_end(plan, a, frame)
+
+  unfold frame_end(plan, a, frame)
+  unfold frame_end(plan, b, frame)
+  lines_stay(plan, a, b, frame, plan.camera.bands)
+  if frame_end(plan, a, frame) is some(end) { prove a[..end - 4] == b[..end - 4] }
+}
+
+// The first n frames depend on no later bytes.
+pub proof fn frames_stay(plan: Plan, a: [u8], b: [u8], strip: [u16], n: Int) {
+  require frames_end(plan, a, strip, n) is not none, a.is_prefix_of(b)
+  decreases n
+  claim frames_end(plan, b, strip, n) == frames_end(plan, a, strip, n)
+
+  if n > 0 and frames_end(plan, a, strip, n - 1) is some(at) {
+    frames_stay(plan, a, b, strip, n - 1)
+    frame_stays(
+      plan,
+      a[at..],
+      b[at..],
+      line_of(strip, n - 1, plan.camera.bands * plan.camera.columns),
+    )
+  }
+}
+
+// Bytes that have all of some frames have the first n of them, and those end sooner.
+pub proof fn has_earlier_frames(plan: Plan, bytes: [u8], strip: [u16], n: Int, all: Int) {
+  require 0 <= n <= all, frames_end(plan, bytes, strip, all) is not none
+  decreases all - n
+  claim frames_end(plan, bytes, strip, n) is some(at)
+    and frames_end(plan, bytes, strip, all) is some(end)
+    and at + (all - n) <= end
+
+  if n < all { has_earlier_frames(plan, bytes, strip, n, all - 1) }
 }

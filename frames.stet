@@ -166,6 +166,47 @@ fn write_band(plan: Plan, held: [u16], band: Size, edit out: [u8]) -> Size {
   lines.write(line, parent_line, plan.gains[band], biases, edit out)
 }
 
+// Codes whole frames that are already in memory.
+pub fn encode_all(plan: Plan, strip: [u16]) -> List<u8> {
+  spec frame_size = plan.camera.bands * plan.camera.columns
+  require strip.size % plan.camera.frame_size() == 0
+  claim format.is_packed(plan, result, strip)
+  claim never panics
+  claim terminates
+
+  var encoder = Encoder.new(plan), packed = List<u8>()
+  var buffer = List.filled(encoder.buffer_size, u8(0))
+  for number in 0..strip.size / plan.camera.frame_size() {
+    invariant encoder.plan == plan and encoder.buffer_size == buffer.size
+    invariant encoder.next_band == 0 and encoder.sent == []
+    invariant format.frames_end(plan, packed, strip, number) == packed.size
+
+    frame = strip.chunk(number, plan.camera.frame_size())
+    spec before = packed
+    for band in 0..plan.camera.bands {
+      invariant encoder.plan == plan and encoder.buffer_size == buffer.size
+      invariant before.is_prefix_of(packed)
+      invariant if band < plan.camera.bands {
+        encoder.next_band == band
+          and encoder.sent == packed[before.size..]
+          and encoder.arrived == frame[..band * plan.camera.columns]
+      } else {
+        encoder.next_band == 0
+          and encoder.sent == []
+          and frame_end(plan, packed[before.size..], frame) == packed.size - before.size
+      }
+
+      size = encoder.push(frame.chunk(band, plan.camera.columns), edit buffer)
+      packed.extend(buffer[..size])
+    }
+
+    prove frame == line_of(strip, number, frame_size)
+    proof format.frames_stay(plan, before, packed, strip, number)
+  }
+
+  packed
+}
+
 // No coded frame has more bytes than this.
 pub fn max_frame_bytes(plan: Plan) -> Int {
   plan.camera.bands * lines.max_size(plan.camera.columns) + checksum_size
