@@ -41,7 +41,7 @@ CannotTrain is Shown {
 // that it takes grows with the number of samples times the number of bands.
 pub fn train(camera: Camera, strips: [List<u16>], max_lines: Int) -> Plan
     fails PartialFrame | CannotTrain {
-  claim if succeeds { result.lines() <= max_lines }
+  claim if succeeds { result.lines() <= max_lines and result.camera == camera }
 
   if max_lines < min(camera.bands, 2) { fail CannotTrain.too_few_lines }
   if strips.any(strip => strip.size % camera.frame_size() != 0) { fail PartialFrame {} }
@@ -62,6 +62,10 @@ pub fn train(camera: Camera, strips: [List<u16>], max_lines: Int) -> Plan
 pub fn pack(plan: Plan, strip: [u16]) -> List<u8> fails PartialFrame {
   claim fails == (strip.size % (plan.camera.bands * plan.camera.columns) != 0)
   claim if succeeds { is_packed(plan, result, strip) }
+  claim if succeeds {
+    result.size <= frame_count(plan, strip) * max_frame_bytes(plan)
+  }
+
   claim never panics
   claim terminates
 
@@ -138,4 +142,8 @@ pub fn unpack_frame(plan: Plan, packed: [u8], edit frame: [u16]) -> Size fails B
 }
 
 // No packed frame has more bytes than this, so it's enough to read ahead for `unpack_frame`.
-pub fn max_frame_bytes(plan: Plan) -> Int { frames.max_frame_bytes(plan) }
+pub fn max_frame_bytes(plan: Plan) -> Int {
+  claim result == plan.camera.bands * 129 * ((plan.camera.columns + 63) / 64) + 4
+
+  frames.max_frame_bytes(plan)
+}

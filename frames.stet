@@ -171,6 +171,7 @@ pub fn encode_all(plan: Plan, strip: [u16]) -> List<u8> {
   spec frame_size = plan.camera.bands * plan.camera.columns
   require strip.size % plan.camera.frame_size() == 0
   claim format.is_packed(plan, result, strip)
+  claim result.size <= format.frame_count(plan, strip) * max_frame_bytes(plan)
   claim never panics
   claim terminates
 
@@ -180,12 +181,14 @@ pub fn encode_all(plan: Plan, strip: [u16]) -> List<u8> {
     invariant encoder.plan == plan and encoder.buffer_size == buffer.size
     invariant encoder.next_band == 0 and encoder.sent == []
     invariant format.frames_end(plan, packed, strip, number) == packed.size
+    invariant packed.size <= number * max_frame_bytes(plan)
 
     frame = strip.chunk(number, plan.camera.frame_size())
     spec before = packed
     for band in 0..plan.camera.bands {
       invariant encoder.plan == plan and encoder.buffer_size == buffer.size
       invariant before.is_prefix_of(packed)
+      invariant band < plan.camera.bands or packed.size - before.size <= max_frame_bytes(plan)
       invariant if band < plan.camera.bands {
         encoder.next_band == band
           and encoder.sent == packed[before.size..]
