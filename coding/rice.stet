@@ -176,10 +176,6 @@ inline fn write_quotients(
   end
 }
 
-spec fn are_clipped(quotients: Bytes64, numbers: [u16], shift: Int) -> Bool {
-  every i in 0..block_size { quotients[i] == format.zeros(numbers, shift, i) }
-}
-
 // Writes all 64 codes at the byte `start`, and returns the bit at which they end.
 inline fn write_codes(
   quotients: Bytes64,
@@ -223,17 +219,6 @@ inline fn write_codes(
   8 * at + pending
 }
 
-// The word has the codes of the four quotients from `first`, and they take `length` bits.
-spec fn is_joined(word: u64, length: Int, quotients: Bytes64, first: Int) -> Bool {
-  if not (0 <= first <= block_size - 4) { return false }
-  a = Int(quotients[first])
-  b = a + 1 + quotients[first + 1]
-  c = b + 1 + quotients[first + 2]
-  d = c + 1 + quotients[first + 3]
-  length == d + 1
-    and every k in 0..64 { has_bit(word, k) == (k == a or k == b or k == c or k == d) }
-}
-
 // Each lane joins the codes of four quotients. The product's bytes say where their 1 bits go.
 inline fn join_codes(quotients: Bytes64) -> ([u64; 16], [u32; 16]) {
   proved require every quotient in quotients { quotient <= escape }
@@ -256,13 +241,6 @@ inline fn join_codes(quotients: Bytes64) -> ([u64; 16], [u32; 16]) {
   }
 
   (codes, lengths)
-}
-
-// The word is the first `pending` bits of the byte at `at`.
-spec fn holds_pending(out: [u8], at: Int, word: u64, pending: Int) -> Bool {
-  every k in 0..64 {
-    has_bit(word, k) == (k < pending and format.bit(out, 8 * at + k))
-  }
 }
 
 // Writes `length` bits after the `pending` ones that the byte at `at` has, which `word` holds too.
@@ -352,13 +330,6 @@ inline fn write_escapes(
 
   proof next_escape(escapes, sent, shift, done)
   at
-}
-
-// The mask has a bit for each escaped number after the first `done`.
-spec fn are_escapes_left(mask: u64, numbers: [u16], shift: Int, done: Int) -> Bool {
-  every i in 0..64 {
-    has_bit(mask, i) == (i >= done and format.quotient(numbers, shift, i) >= 13)
-  }
 }
 
 // Returns a word with one bit set, whose position is in the lowest byte of `positions`.
@@ -548,38 +519,6 @@ inline fn read_quotients(
   read_escapes(input, escapes, shift, at, edit numbers)
 }
 
-// `low` is the number without its quotient.
-spec fn is_low(low: u16, number: u16, shift: Int) -> Bool {
-  every plane in 0..16 {
-    has_bit(low, plane) == (plane < shift and has_bit(number, plane))
-  }
-}
-
-spec fn are_low_bits(numbers: Block, sent: [u16], shift: Int) -> Bool {
-  sent.size <= block_size and every i, number in sent { is_low(numbers[i], number, shift) }
-}
-
-// How many of the first n bits from the byte `start` are 1.
-spec fn ones_in(input: [u8], start: Int, n: Int) -> Int {
-  claim if n >= 0 { 0 <= result <= n }
-
-  if n <= 0 {
-    0
-  } else {
-    ones_in(input, start, n - 1) + Int(format.bit(input, 8 * start + n - 1))
-  }
-}
-
-// `ones` has the position of each 1 bit among the first n, modulo 256, after one that stands before
-// the first.
-spec fn lists_positions(ones: [u8], input: [u8], start: Int, n: Int) -> Bool {
-  ones.get(0) == 0xff and every at in 0..n {
-    if format.bit(input, 8 * start + at) {
-      ones.get(1 + ones_in(input, start, at)) is some(listed) and listed == at % 256
-    }
-  }
-}
-
 // Lists the 1 bits from `start` a word at a time, and returns how many words have `count` of them.
 inline fn find_ones(
   input: [u8],
@@ -623,17 +562,6 @@ inline fn find_ones(
   }
 
   words
-}
-
-// The numbers are right, except that each escaped one after the first `done` lacks its quotient.
-spec fn lacks_only_escapes(numbers: Block, sent: [u16], shift: Int, done: Int) -> Bool {
-  sent.size <= block_size and every i, number in sent {
-    if i >= done and format.quotient(sent, shift, i) >= escape {
-      is_low(numbers[i], number, shift)
-    } else {
-      numbers[i] == number
-    }
-  }
 }
 
 // Adds the escapes at `start` to the numbers that `mask` has bits for, and returns where they end.
@@ -700,17 +628,4 @@ inline fn read_escapes(
   }
 
   at
-}
-
-spec fn awaits_escapes(
-  input: [u8],
-  mask: u64,
-  shift: Int,
-  start: Int,
-  numbers: Block,
-  sent: [u16],
-) -> Bool {
-  lacks_only_escapes(numbers, sent, shift, 0)
-    and are_escapes_left(mask, sent, shift, 0)
-    and format.has_escapes(input, start, sent, shift, sent.size)
 }

@@ -1,6 +1,21 @@
 // The lemmas for writing and reading a Rice block.
 part of rice
 
+spec fn are_clipped(quotients: Bytes64, numbers: [u16], shift: Int) -> Bool {
+  every i in 0..block_size { quotients[i] == format.zeros(numbers, shift, i) }
+}
+
+// The word has the codes of the four quotients from `first`, and they take `length` bits.
+spec fn is_joined(word: u64, length: Int, quotients: Bytes64, first: Int) -> Bool {
+  if not (0 <= first <= block_size - 4) { return false }
+  a = Int(quotients[first])
+  b = a + 1 + quotients[first + 1]
+  c = b + 1 + quotients[first + 2]
+  d = c + 1 + quotients[first + 3]
+  length == d + 1
+    and every k in 0..64 { has_bit(word, k) == (k == a or k == b or k == c or k == d) }
+}
+
 proof fn lane_is_joined(quotients: Bytes64, first: Int, ends: u32) {
   require 0 <= first <= block_size - 4, every quotient in quotients { quotient <= escape }
   require ends == (quotients.load_le32(first) +% 0x0101_0100) *% 0x0101_0101
@@ -29,6 +44,13 @@ proof fn product_adds_up(a: u8, b: u8, c: u8, d: u8, lane: u32, ends: u32) {
   require ends == (lane +% 0x0101_0100) *% 0x0101_0101
   claim ends & 63 == a, (ends >> 8) & 63 == a + b + 1
   claim (ends >> 16) & 63 == a + b + c + 2, (ends >> 24) & 63 == a + b + c + d + 3
+}
+
+// The word is the first `pending` bits of the byte at `at`.
+spec fn holds_pending(out: [u8], at: Int, word: u64, pending: Int) -> Bool {
+  every k in 0..64 {
+    has_bit(word, k) == (k < pending and format.bit(out, 8 * at + k))
+  }
 }
 
 proof fn adds_four_codes(
@@ -67,6 +89,13 @@ proof fn adds_four_codes(
   prove format.has_codes(after, start, numbers, shift, first + 3)
 }
 
+// The mask has a bit for each escaped number after the first `done`.
+spec fn are_escapes_left(mask: u64, numbers: [u16], shift: Int, done: Int) -> Bool {
+  every i in 0..64 {
+    has_bit(mask, i) == (i >= done and format.quotient(numbers, shift, i) >= 13)
+  }
+}
+
 // The mask's lowest bit is the next escape, and the numbers before it have none.
 proof fn next_escape(mask: u64, numbers: [u16], shift: Int, done: Int) {
   next = min(masks.first_set_bit(mask), numbers.size)
@@ -91,6 +120,41 @@ proof fn next_escape(mask: u64, numbers: [u16], shift: Int, done: Int) {
   }
 }
 
+// `low` is the number without its quotient.
+spec fn is_low(low: u16, number: u16, shift: Int) -> Bool {
+  every plane in 0..16 {
+    has_bit(low, plane) == (plane < shift and has_bit(number, plane))
+  }
+}
+
+spec fn are_low_bits(numbers: Block, sent: [u16], shift: Int) -> Bool {
+  sent.size <= block_size and every i, number in sent { is_low(numbers[i], number, shift) }
+}
+
+// The numbers are right, except that each escaped one after the first `done` lacks its quotient.
+spec fn lacks_only_escapes(numbers: Block, sent: [u16], shift: Int, done: Int) -> Bool {
+  sent.size <= block_size and every i, number in sent {
+    if i >= done and format.quotient(sent, shift, i) >= escape {
+      is_low(numbers[i], number, shift)
+    } else {
+      numbers[i] == number
+    }
+  }
+}
+
+spec fn awaits_escapes(
+  input: [u8],
+  mask: u64,
+  shift: Int,
+  start: Int,
+  numbers: Block,
+  sent: [u16],
+) -> Bool {
+  lacks_only_escapes(numbers, sent, shift, 0)
+    and are_escapes_left(mask, sent, shift, 0)
+    and format.has_escapes(input, start, sent, shift, sent.size)
+}
+
 // A number is its low bits and its quotient.
 proof fn joins(number: u16, low: u16, shift: Int) {
   require 0 <= shift <= 16, is_low(low, number, shift)
@@ -99,6 +163,27 @@ proof fn joins(number: u16, low: u16, shift: Int) {
   } else {
     low | ((number >> shift) <<% shift) == number
   } by bits
+}
+
+// How many of the first n bits from the byte `start` are 1.
+spec fn ones_in(input: [u8], start: Int, n: Int) -> Int {
+  claim if n >= 0 { 0 <= result <= n }
+
+  if n <= 0 {
+    0
+  } else {
+    ones_in(input, start, n - 1) + Int(format.bit(input, 8 * start + n - 1))
+  }
+}
+
+// `ones` has the position of each 1 bit among the first n, modulo 256, after one that stands before
+// the first.
+spec fn lists_positions(ones: [u8], input: [u8], start: Int, n: Int) -> Bool {
+  ones.get(0) == 0xff and every at in 0..n {
+    if format.bit(input, 8 * start + at) {
+      ones.get(1 + ones_in(input, start, at)) is some(listed) and listed == at % 256
+    }
+  }
 }
 
 proof fn ones_grow(input: [u8], start: Int, n: Int) {
