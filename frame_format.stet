@@ -110,10 +110,7 @@ pub proof fn frame_stays(plan: Plan, a: [u8], b: [u8], frame: [u16]) {
   require frame_end(plan, a, frame) is some(end) and a[..end].is_prefix_of(b)
   claim frame_end(plan, b, frame) == frame_end(plan, a, frame)
 
-  unfold frame_end(plan, a, frame)
-  unfold frame_end(plan, b, frame)
   lines_stay(plan, a, b, frame, plan.camera.bands)
-  if frame_end(plan, a, frame) is some(end) { prove a[..end - 4] == b[..end - 4] }
 }
 
 // The first n frames depend on no later bytes.

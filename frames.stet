@@ -63,12 +63,6 @@ fn most_due_together(plan: Plan) -> BandCount {
   for i, band in plan.schedule.order {
     invariant 1 <= most <= plan.camera.bands and 0 <= run_start <= max(i - 1, 0)
     invariant every earlier in 0..run_start { due_at(plan, earlier) < due_at(plan, run_start) }
-    invariant every last in 0..i {
-      every first in 0..last + 1 {
-        if due_at(plan, first) == due_at(plan, last) { last - first < most }
-      }
-    }
-
     invariant every j in run_start..i { due_at(plan, j) == due_at(plan, run_start) }
 
     proof due_rises(plan, i)
@@ -128,7 +122,6 @@ pub fn Encoder.push(edit self, line: [u16], edit buffer: [u8]) -> Size {
   }
 
   prove size + checksum_size <= @buffer_size by {
-    prove due_at(@plan, 0) == due_at(@plan, 0)
     if @coded > old @coded { prove due_at(@plan, old @coded) == due_at(@plan, @coded - 1) }
   }
 
@@ -168,7 +161,6 @@ fn write_band(plan: Plan, held: [u16], band: Size, edit out: [u8]) -> Size {
 
 // Codes whole frames that are already in memory.
 pub fn encode_all(plan: Plan, strip: [u16]) -> List<u8> {
-  spec frame_size = plan.camera.bands * plan.camera.columns
   require strip.size % plan.camera.frame_size() == 0
   claim format.is_packed(plan, result, strip)
   claim result.size <= format.frame_count(plan, strip) * max_frame_bytes(plan)
@@ -178,7 +170,6 @@ pub fn encode_all(plan: Plan, strip: [u16]) -> List<u8> {
   var encoder = Encoder.new(plan), packed = List<u8>()
   var buffer = List.filled(encoder.buffer_size, u8(0))
   for number in 0..strip.size / plan.camera.frame_size() {
-    invariant encoder.plan == plan and encoder.buffer_size == buffer.size
     invariant encoder.next_band == 0 and encoder.sent == []
     invariant format.frames_end(plan, packed, strip, number) == packed.size
     invariant packed.size <= number * max_frame_bytes(plan)
@@ -186,8 +177,6 @@ pub fn encode_all(plan: Plan, strip: [u16]) -> List<u8> {
     frame = strip.chunk(number, plan.camera.frame_size())
     spec before = packed
     for band in 0..plan.camera.bands {
-      invariant encoder.plan == plan and encoder.buffer_size == buffer.size
-      invariant before.is_prefix_of(packed)
       invariant band < plan.camera.bands or packed.size - before.size <= max_frame_bytes(plan)
       invariant if band < plan.camera.bands {
         encoder.next_band == band
@@ -203,7 +192,6 @@ pub fn encode_all(plan: Plan, strip: [u16]) -> List<u8> {
       packed.extend(buffer[..size])
     }
 
-    prove frame == line_of(strip, number, frame_size)
     proof format.frames_stay(plan, before, packed, strip, number)
   }
 

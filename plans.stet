@@ -173,20 +173,6 @@ proof fn body_is_unique(
 ) {
   require is_body(a, camera, parents, gains, biases), is_body(b, camera, parents, gains, biases)
   claim a == b
-
-  start = 10 + 4 * parents.size
-  prove every at in 0..10 { a[at] == b[at] } by { cases at }
-  prove every at in 10..start { a[at] == b[at] } by {
-    band = (at - 10) / 4
-    prove a.load_le16(10 + 4 * band) == (parents[band] else 0xffff)
-    prove a.load_le16(10 + 4 * band) == b.load_le16(10 + 4 * band)
-    prove a.load_le16(12 + 4 * band) == b.load_le16(12 + 4 * band)
-  }
-
-  prove every at in start..a.size { a[at] == b[at] } by {
-    i = (at - start) / 2
-    prove a.load_le16(start + 2 * i) == biases[i] and b.load_le16(start + 2 * i) == biases[i]
-  }
 }
 
 fn body(camera: Camera, parents: [Size?], gains: [i16], biases: [u16]) -> List<u8> {

@@ -17,12 +17,6 @@ pub fn reads_far_enough(plan: Plan, frame: [u16], later: [u8], edit restored: [u
   packed = bandpack.pack(plan, frame)
   downlink = packed + later
   ahead = downlink.first_items(bandpack.max_frame_bytes(plan))
-  prove frame_format.frame_count(plan, frame) == 1
-    and frame_format.line_of(frame, 0, frame.size) == frame
-  prove frame_format.frame_end(plan, packed, frame) == packed.size by {
-    unfold frame_format.frames_end(plan, packed, frame, 1) 2
-  }
-
   proof frame_format.frame_stays(plan, packed, ahead, frame)
   bandpack.unpack_frame(plan, ahead, edit restored) == packed.size and restored == frame
 }
@@ -63,10 +57,5 @@ proof fn change_shows(seed: u32, bytes: [u8], at: Int, byte: u8) {
   claim not ends_in_checksum(seed, bytes.with_item_at(at, byte))
 
   end = bytes.size - 4
-  if at < end {
-    crc.crc32c_shows_change(seed, bytes[..end], at, byte)
-    prove bytes.with_item_at(at, byte)[..end] == bytes[..end].with_item_at(at, byte)
-  } else {
-    prove bytes.with_item_at(at, byte)[..end] == bytes[..end]
-  }
+  if at < end { crc.crc32c_shows_change(seed, bytes[..end], at, byte) }
 }

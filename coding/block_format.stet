@@ -107,12 +107,6 @@ pub spec fn has_block(bytes: [u8], numbers: [u16], shift: Int) -> Bool {
     and (shift == 16 or has_quotients(bytes, shift * plane_size(numbers), numbers, shift))
 }
 
-pub proof fn codes_grow(numbers: [u16], shift: Int, n: Int) {
-  claim every i in 0..n + 1 {
-    code_bits(numbers, shift, i) + (n - i) <= code_bits(numbers, shift, n)
-  }
-}
-
 pub proof fn escapes_grow(numbers: [u16], shift: Int, n: Int) {
   claim every i in 0..n + 1 {
     escape_bytes(numbers, shift, i) <= escape_bytes(numbers, shift, n)
@@ -133,8 +127,6 @@ pub proof fn codes_stay(a: [u8], b: [u8], start: Int, numbers: [u16], shift: Int
   }
 
   claim has_codes(b, start, numbers, shift, n)
-
-  codes_grow(numbers, shift, n)
 }
 
 pub proof fn planes_stay(a: [u8], b: [u8], numbers: [u16], planes: Int) {
@@ -162,6 +154,5 @@ pub proof fn block_stays(a: [u8], b: [u8], numbers: [u16], shift: Int) {
   if shift < 17 { planes_stay(a, b, numbers, shift) }
   if shift < 16 {
     codes_stay(a, b, shift * plane_size(numbers), numbers, shift, numbers.size)
-    escapes_grow(numbers, shift, numbers.size)
   }
 }

@@ -77,8 +77,6 @@ proof fn block_stays(a: [u8], b: [u8], at: Int, errors: [u16], block: Int) {
   require block_end(a, at, errors, block) is some(end) and a[..end].is_prefix_of(b)
   claim block_end(b, at, errors, block) == block_end(a, at, errors, block)
 
-  unfold block_end(a, at, errors, block)
-  unfold block_end(b, at, errors, block)
   block_format.block_stays(a[at + 1..], b[at + 1..], numbers_of(errors, block, a[at]), a[at] % 32)
 }
 
@@ -98,8 +96,6 @@ pub proof fn line_stays(a: [u8], b: [u8], errors: [u16]) {
   require line_end(a, errors) is some(end) and a[..end].is_prefix_of(b)
   claim line_end(b, errors) == line_end(a, errors)
 
-  unfold line_end(a, errors)
-  unfold line_end(b, errors)
   blocks_stay(a, b, errors, (errors.size + 63) / 64)
 }
 

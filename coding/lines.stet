@@ -147,8 +147,6 @@ inline fn write_block(
   (shift, taken) = rice.write(block, count, wanted, edit out[at + 1..at + 1 + rice.reach])
   spec written = out[at + 1..at + 1 + rice.reach]
   out[at] = (header & differenced_flag) | u8(shift)
-  prove out[at] < 64 and out[at] % 32 == shift and (out[at] >= 32) == (header >= 32)
-  prove block[..count] == format.numbers_of(errors, number, out[at])
   proof block_format.block_stays(written, out[at + 1..], block[..count], shift)
   at + 1 + taken
 }
@@ -257,9 +255,6 @@ pub simd fn read(input: [u8], parent: [u16], gain: i16, biases: [u16], edit line
     spec before = line
     for i in 0..count {
       invariant every x in 0..start { line[x] == before[x] }
-      invariant every x in start..start + i {
-        format.error_of(line[x], parent[x], gain, biases[x]) == errors[x - start]
-      }
 
       line[start + i] = errors[i] +% predicted(parent[start + i], gain, biases[start + i])
     }
@@ -311,7 +306,6 @@ inline fn restore_errors(header: u8, left: u16, edit block: Block) {
   claim if header < 64 { are_errors_of(old block, block, header, left) }
 
   for i in 0..block_size { block[i] = unfold_sign(block[i]) }
-  prove every i in 0..block_size { format.folded(block[i]) == (old block)[i] }
   if (header & differenced_flag) != 0 { add_up(left, edit block) }
 }
 
@@ -322,7 +316,6 @@ inline fn add_up(first: u16, edit block: Block) {
   }
 
   spec values = block
-  prove are_totals(block, values, 1)
   add_from_left(1, edit block, proof_only(values))
   add_from_left(2, edit block, proof_only(values))
   add_from_left(4, edit block, proof_only(values))

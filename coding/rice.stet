@@ -39,12 +39,7 @@ pub inline fn sum_of(numbers: Block) -> u32 {
   claim every number in numbers { number <= result }
 
   var sum = u32(0)
-  for i in 0..block_size {
-    invariant sum <= 0xffff * i and every done in 0..i { numbers[done] <= sum }
-
-    sum +%= u32(numbers[i])
-  }
-
+  for i in 0..block_size { sum +%= u32(numbers[i]) }
   sum
 }
 
@@ -81,7 +76,6 @@ pub spec fn can_write(numbers: Block, count: Int, shift: Int) -> Bool {
 pub inline fn write(numbers: Block, count: Count, shift: Shift, edit out: [u8]) -> (Shift, Size) {
   require out.size >= reach
   proved require can_write(numbers, count, shift)
-
   claim format.has_block(out, numbers[..count], result.0)
   claim result.1 == format.size(numbers[..count], result.0) and result.1 <= max_block_bytes
   claim never panics
@@ -90,9 +84,7 @@ pub inline fn write(numbers: Block, count: Count, shift: Shift, edit out: [u8]) 
   plane_size = (count + 7) / 8
   if shift < raw_shift {
     write_planes(numbers, shift, plane_size, edit out)
-    spec with_planes = out
     size = write_quotients(numbers, count, shift, shift * plane_size, edit out)
-    proof format.planes_stay(with_planes, out, numbers[..count], shift)
     if size <= raw_shift * plane_size { return (shift, size) }
   }
 
@@ -157,7 +149,6 @@ inline fn write_quotients(
 
   var quotients = [u8(0); block_size]
   for i in 0..block_size { quotients[i] = u8(min(numbers[i] >> shift, escape)) }
-  prove are_clipped(quotients, sent, shift)
 
   // Each zero that pads a short block adds a 1 bit, which is taken back here.
   bits = write_codes(quotients, start, edit out, proof_only(sent), proof_only(shift))
@@ -194,14 +185,12 @@ inline fn write_codes(
   (codes, lengths) = join_codes(quotients)
   var word = u64(0), pending = u32(0), at = start
   for i in 0..16 {
-    invariant pending < 8 and start <= at <= start + 7 * i
+    // Each pass leaves all the codes so far in `out`, and those of its last byte in `word` too.
     invariant 8 * at + pending == 8 * start + code_bits(numbers, shift, 4 * i)
-    invariant holds_pending(out, at, word, pending)
     invariant format.has_codes(out, start, numbers, shift, 4 * i)
-    invariant out[..start] == (old out)[..start]
+      and holds_pending(out, at, word, pending)
 
     spec before = out
-    prove is_joined(codes[i], lengths[i], quotients, 4 * i)
     append_bits(codes[i], lengths[i], edit word, edit pending, edit at, edit out)
     proof adds_four_codes(
       before,
@@ -269,17 +258,11 @@ inline fn append_bits(
   claim out[..old at] == (old out)[..old at]
 
   word |= bits <<% Int(pending)
-  prove every k in 0..64 {
-    has_bit(word, k) == (has_bit(old word, k) or has_bit(bits, k - pending))
-  }
-
   out.store_le64(at, word)
   prove every k in 0..64 { format.bit(out, 8 * at + k) == has_bit(word, k) }
   filled = pending + length
   at += filled >> 3
-  spec stored = word
   word >>= Int(filled & 56)
-  prove every k in 0..64 { has_bit(word, k) == has_bit(stored, k + 8 * (filled / 8)) }
   pending = filled & 7
 }
 
@@ -314,9 +297,7 @@ inline fn write_escapes(
   spec var done = 0
   while escapes != 0 {
     invariant 0 <= done <= count and at == start + escape_bytes(sent, shift, done)
-    invariant are_escapes_left(escapes, sent, shift, done)
     invariant format.has_escapes(out, start, sent, shift, done)
-    invariant out[..start] == (old out)[..start]
     decreases count - done
 
     spec next = masks.first_set_bit(escapes)
@@ -355,12 +336,6 @@ pub inline fn read(input: [u8], count: Count, shift: Shift, edit numbers: Block)
 
   plane_size = (count + 7) / 8
   read_low_bits(input, shift, plane_size, edit numbers)
-  prove every sent: List<u16> {
-    if sent.size == count and format.has_block(input, sent, shift) {
-      are_low_bits(numbers, sent, shift)
-    }
-  }
-
   if shift == raw_shift {
     prove every sent: List<u16> {
       if are_low_bits(numbers, sent, shift) {
@@ -422,7 +397,6 @@ inline fn shift_in(input: [u8], start: Size, edit bytes: Bytes64) {
   }
 
   word = input.load_le64(start).le_bytes()
-  prove every k in 0..8 { word[k] == input[start + k] }
   for i in 0..block_size {
     bit = u8(1) << (i % 8)
     bytes[i] = bytes[i] +% bytes[i] -% (if (word[i / 8] & bit) == bit { 0xff } else { 0 })
@@ -494,10 +468,6 @@ inline fn read_quotients(
 
   var escapes = masks.bitmask_x64(i => quotients[i] == escape)
   escapes &= u64.max_value() >> (block_size - count)
-  prove every i in 0..64 {
-    has_bit(escapes, i) == (i < count and quotients[i] == escape)
-  }
-
   for i in 0..block_size {
     numbers[i] |= u16(if quotients[i] == escape { 0 } else { quotients[i] }) <<% shift
   }
@@ -541,8 +511,6 @@ inline fn find_ones(
   var found = 0, words = 0
   while found < count {
     invariant 0 <= words <= max_quotient_words and found == ones_in(input, start, 64 * words)
-    invariant words == 0 or ones_in(input, start, 64 * (words - 1)) < count
-    invariant lists_positions(ones, input, start, 64 * words)
     decreases max_quotient_words - words
 
     if words == max_quotient_words { return none }

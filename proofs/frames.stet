@@ -29,9 +29,7 @@ proof fn has_every_line(plan: Plan, frame: [u16], sent: [u16]) {
 
   prove every i in 0..frame.size { frame[i] == sent[i] } by {
     band = i / columns
-    prove 0 <= band < plan.camera.bands and band * columns + columns <= frame.size
     prove plan.schedule.order.has(band)
-    prove line_of(frame, band, columns)[i % columns] == line_of(sent, band, columns)[i % columns]
   }
 }
 
@@ -93,13 +91,6 @@ spec fn has_sent(plan: Plan, bytes: [u8], arrived: [u16], n: Int) -> Bool {
   }
 }
 
-proof fn line_is_in_prefix(samples: [u16], longer: [u16], band: Int, n: Int, columns: Int) {
-  require samples.is_prefix_of(longer), columns >= 0, samples.size == n * columns, 0 <= band < n
-  claim line_of(samples, band, columns) == line_of(longer, band, columns)
-
-  prove band * columns + columns <= samples.size
-}
-
 proof fn holds_new_line(
   plan: Plan,
   before: [u16],
@@ -120,14 +111,6 @@ proof fn holds_new_line(
   }
 
   claim holds_lines(plan, after, arrived + line, band + 1)
-
-  prove every earlier in 0..band {
-    line_of(arrived, earlier, columns) == line_of(arrived + line, earlier, columns)
-  } by {
-    line_is_in_prefix(arrived, arrived + line, earlier, band, columns)
-  }
-
-  prove line_of(arrived + line, band, columns) == line
 }
 
 // When a band is due, neither its line nor its parent's has been overwritten.
@@ -142,12 +125,9 @@ proof fn due_lines_are_held(plan: Plan, held: [u16], samples: [u16], frame: [u16
 
   claim can_code(plan, held, frame, band)
 
+  // The schedule gives neither slot to a line that has arrived since.
   prove is_in_slot(plan, held, samples, band)
-  line_is_in_prefix(samples, frame, band, arrived, plan.camera.columns)
-  if plan.schedule.parents[band] is some(parent) {
-    prove is_in_slot(plan, held, samples, parent)
-    line_is_in_prefix(samples, frame, parent, arrived, plan.camera.columns)
-  }
+    and if plan.schedule.parents[band] is some(parent) { is_in_slot(plan, held, samples, parent) }
 }
 
 proof fn sends_a_line(
@@ -186,8 +166,8 @@ proof fn sends_a_line(
 proof fn checksum_continues(seed: u32, first: [u8], second: [u8]) {
   claim crc.crc32c_of(crc.crc32c_of(seed, first), second) == crc.crc32c_of(seed, first + second)
 
+  // The register after `first` is where `second` starts from.
   crc.register_after_split(~seed, 0x82f6_3b78, first + second, first.size, second.size)
-  crc.register_after_prefix(~seed, 0x82f6_3b78, first + second, first.size, first.size)
 }
 
 proof fn ends_the_frame(plan: Plan, sent: [u8], bytes: [u8], frame: [u16]) {
@@ -197,8 +177,5 @@ proof fn ends_the_frame(plan: Plan, sent: [u8], bytes: [u8], frame: [u16]) {
   require bytes.load_le32(sent.size) == crc.crc32c_of(plan.fingerprint, sent)
   claim frame_end(plan, bytes, frame) == bytes.size
 
-  prove frame.is_prefix_of(frame) and bytes[..sent.size] == sent
-
   format.lines_stay(plan, sent, bytes, frame, plan.camera.bands)
-  unfold frame_end(plan, bytes, frame)
 }

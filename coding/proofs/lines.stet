@@ -66,8 +66,6 @@ proof fn errors_are_restored(
   require are_errors_of(numbers, errors, header, left),
     left == error_at(sent, block_size * block - 1)
   claim every i in 0..count { errors[i] == sent[block_size * block + i] }
-
-  prove every i in 0..count { errors[i] == error_at(sent, block_size * block + i) }
 }
 
 // The sum of the first n values, modulo 2^16.

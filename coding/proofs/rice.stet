@@ -27,23 +27,6 @@ proof fn lane_is_joined(quotients: Bytes64, first: Int, ends: u32) {
     quotients,
     first,
   )
-
-  product_adds_up(
-    quotients[first],
-    quotients[first + 1],
-    quotients[first + 2],
-    quotients[first + 3],
-    quotients.load_le32(first),
-    ends,
-  )
-}
-
-proof fn product_adds_up(a: u8, b: u8, c: u8, d: u8, lane: u32, ends: u32) {
-  require a <= escape, b <= escape, c <= escape, d <= escape
-  require lane == a + 0x100 * b + 0x1_0000 * c + 0x100_0000 * d
-  require ends == (lane +% 0x0101_0100) *% 0x0101_0101
-  claim ends & 63 == a, (ends >> 8) & 63 == a + b + 1
-  claim (ends >> 16) & 63 == a + b + c + 2, (ends >> 24) & 63 == a + b + c + d + 3
 }
 
 // The word is the first `pending` bits of the byte at `at`.
@@ -79,14 +62,6 @@ proof fn adds_four_codes(
   claim format.has_codes(after, start, numbers, shift, first + 4)
 
   format.codes_stay(before, after, start, numbers, shift, first)
-  prove every i in first..first + 4 {
-    code_bits(numbers, shift, i + 1) == code_bits(numbers, shift, i) + quotients[i] + 1
-  }
-
-  unfold code_bits(numbers, shift, first + 4) 4
-  prove format.has_codes(after, start, numbers, shift, first + 1)
-  prove format.has_codes(after, start, numbers, shift, first + 2)
-  prove format.has_codes(after, start, numbers, shift, first + 3)
 }
 
 // The mask has a bit for each escaped number after the first `done`.
@@ -109,14 +84,6 @@ proof fn next_escape(mask: u64, numbers: [u16], shift: Int, done: Int) {
       and format.quotient(numbers, shift, next) >= escape
       and escape_bytes(numbers, shift, next + 1) == escape_bytes(numbers, shift, done) + 2
       and are_escapes_left(masks.clear_first_set_bit(mask), numbers, shift, next + 1)
-  }
-
-  prove every i in done..next {
-    not has_bit(mask, i) and format.quotient(numbers, shift, i) < escape
-  }
-
-  prove every i in done..next + 1 {
-    escape_bytes(numbers, shift, i) == escape_bytes(numbers, shift, done)
   }
 }
 
@@ -213,7 +180,6 @@ proof fn counts_a_byte(input: [u8], start: Int, n: Int, k: Int) {
   claim ones_in(input, start, 8 * n + k)
     == ones_in(input, start, 8 * n) + ones_below(input[start + n], k)
 
-  counts_a_bit(input[start + n], max(k - 1, 0))
   if k > 0 { counts_a_byte(input, start, n, k - 1) }
 }
 
@@ -227,7 +193,7 @@ proof fn moves_positions(positions: u64, quarter: u64, i: u64, j: Int) {
 
 proof fn loaded_byte(bytes: [u8], at: Int, j: Int) {
   require 0 <= at, at + 8 <= bytes.size, 0 <= j < 8
-  claim bytes[at + j] == (bytes.load_le64(at) >> (8 * j)) & 0xff by { cases j }
+  claim bytes[at + j] == (bytes.load_le64(at) >> (8 * j)) & 0xff
 }
 
 proof fn lists_a_byte(before: [u8], after: [u8], input: [u8], start: Int, words: Int, i: Int) {
@@ -282,7 +248,6 @@ proof fn counts_codes(input: [u8], start: Int, numbers: [u16], shift: Int, n: In
   if n > 0 {
     counts_codes(input, start, numbers, shift, n - 1)
     first = code_bits(numbers, shift, n - 1)
-    prove every at in first..end { format.bit(input, 8 * start + at) == (at + 1 == end) }
     prove every at in first..end { ones_in(input, start, at) == n - 1 }
   }
 }
@@ -322,8 +287,6 @@ proof fn ones_end_the_codes(
   if found_words is some(words) {
     ones_grow(input, start, 64 * (words - 1))
     ones_grow(input, start, end - 1)
-    prove 64 * (words - 1) < end <= 64 * words
-    format.codes_grow(numbers, shift, count)
     prove every n in 1..count + 1 { ones[n] == (code_bits(numbers, shift, n) + 255) % 256 } by {
       counts_codes(input, start, numbers, shift, n)
     }

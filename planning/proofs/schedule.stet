@@ -10,12 +10,8 @@ proof fn follows(known: Schedule, order: [Size], due: [Size]) {
 
   if order.last() is some(band) {
     before = order[..order.size - 1]
-    prove every i in 0..before.size { before[..i] == order[..i] }
     follows(known, before, due)
     prove can_be_next(known.parents, before, band) and known.order.has(band)
-    prove before.size < known.order.size
-    prove can_be_next(known.parents, before, known.order[before.size])
-    prove band == known.order[before.size]
   }
 }
 
@@ -36,9 +32,6 @@ proof fn catches_up(
   claim if order.size < known.order.size { now <= known.order[order.size] < known.order.size }
 
   follows(known, order, due)
-  if order.size < known.order.size {
-    prove can_be_next(known.parents, order, known.order[order.size])
-  }
 }
 
 // The waiting bands and the arriving one each have a slot of their own.
