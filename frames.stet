@@ -28,11 +28,14 @@ pub type Encoder {
   pub readonly arrived: ProofOnly<List<u16>> = proof_only([]),
   pub readonly sent: ProofOnly<List<u8>> = proof_only([]),
 }
+  // It holds just the plan's number of lines.
   claim @held.size == @plan.schedule.lines * @plan.camera.columns
   claim has_room(@plan, @buffer_size)
   claim @next_band < @plan.camera.bands and is_caught_up(@plan, @coded, @next_band)
+  // A line stays in its slot until the schedule gives that slot to another.
   claim @arrived.size == @next_band * @plan.camera.columns
   claim holds_lines(@plan, @held, @arrived, @next_band)
+  // What has been sent is the start of the frame, in the format's order.
   claim has_sent(@plan, @sent, @arrived, @coded)
   claim @sent.size <= @coded * lines.max_size(@plan.camera.columns)
   claim @checksum == crc.crc32c_of(@plan.fingerprint, @sent)
@@ -223,6 +226,12 @@ pub fn decode(plan: Plan, input: [u8], edit frame: [u16]) -> Size fails BadFrame
   claim never panics
   claim terminates
   claim if succeeds { format.has_checksum(plan, input, result) }
+
+  // Whatever the bytes are, a band is only decoded once its parent has been.
+  claim before read_band(_, _, band, _) {
+    if plan.schedule.parents.get(band) is some(some(parent)) { read_band(band: parent) returned _ }
+  }
+
   claim every sent: List<u16> {
     if frame_end(plan, input, sent) is some(end) { succeeds and result == end and frame == sent }
   }
@@ -230,6 +239,7 @@ pub fn decode(plan: Plan, input: [u8], edit frame: [u16]) -> Size fails BadFrame
   var size: Size = 0
   for done, band in plan.schedule.order {
     invariant size <= input.size
+    invariant every i in 0..done { read_band(band: plan.schedule.order[i]) returned _ }
     invariant every sent: List<u16> {
       if frame_end(plan, input, sent) is not none {
         lines_end(plan, input, sent, done) == size and has_lines(plan, frame, sent, done)
