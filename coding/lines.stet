@@ -170,6 +170,15 @@ inline fn choose_block(errors: [u16], count: Count, edit block: Block) -> u8 {
   mask = u16(0) -% u16(Int(is_differenced))
   for i in 0..block_size { block[i] = (differences[i] & mask) | (direct[i] & ~mask) }
 
+  // The mask picks one form whole. Saying so makes the proof much quicker.
+  prove every i in 0..block_size {
+    block[i] == if is_differenced { differences[i] } else { direct[i] }
+  }
+
+  prove every i in 0..count { block[i] == format.number_at(errors, i + 1, is_differenced) }
+  prove every i in count..block_size { block[i] == 0 }
+  prove every number in block { number <= min(direct_sum, differences_sum) }
+
   shift = rice.shift_for(block, count, min(direct_sum, differences_sum))
   u8(shift + differenced_flag * Int(is_differenced))
 }
