@@ -43,3 +43,8 @@ test "a plan whose checksum is right is still refused if it has no tree" {
 test "a huge camera in a short plan is refused before anything is allocated" {
   expect Plan.from_bytes(with_checksum(concat(["BPK1", [0xff; 6]])), 3) fails :damaged
 }
+
+test "a plan with no bands or no columns is refused" {
+  counts = each([u8(0), 0, 1, 0, 0, 0], [1, 0, 0, 0, 0, 0])
+  expect Plan.from_bytes(with_checksum(concat(["BPK1", counts])), 3) fails :damaged
+}
