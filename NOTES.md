@@ -12,6 +12,9 @@
 4. A line is never overwritten while a band still needs it.
 5. Working memory is fixed before the first line arrives.
 6. Damaged data, or the wrong plan, gets me an error, and not a crash or a wrong picture.
+7. The encoder never panics in flight, if I give it lines and a buffer of the right sizes.
+8. A plan that I send up is the same plan when it's read there.
+9. The ground can always read what an older encoder packed, so the format never changes, and nor does the order of a frame's bands.
 
 ## Other rules
 - A tree has one root, so a camera with several bands needs at least 2 lines, and training refuses a lower limit.

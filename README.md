@@ -42,7 +42,9 @@ fn main() {
 
 **Memory in flight** is `plan.lines()` lines of samples, the buffer and a few KB of stack. Beside those is the plan, which is only read, and has two bytes of bias for each column of each band.
 
-**Each frame stands alone,** and has a checksum that also covers the plan. Frames have no numbers or markers, so noticing a lost frame, and finding the next after a damaged one, are the downlink's jobs. The formats are described at the tops of plans.stet, frames.stet and the files in coding/.
+**Each frame stands alone,** and has a checksum that also covers the plan. Frames have no numbers or markers, so noticing a lost frame, and finding the next after a damaged one, are the downlink's jobs.
+
+**The formats** are described at the tops of plans.stet, frames.stet, coding/lines.stet and coding/rice.stet. The order of a frame's bands is part of them: the root is first, and next is always the lowest band that isn't coded yet and whose parent is.
 
 ## The demo
     stet build demo/main.stet -o tmp/demo && tmp/demo 512 4
@@ -50,14 +52,39 @@ fn main() {
 It trains on a made-up 14-bit camera of 200 bands and 640 columns, with stripes, dead columns and saturating clouds, and then flies 512 frames with a limit of 4 lines. On one core of a 2.1 GHz Xeon, training on 128 frames takes under 2 s, packing runs at about 600 million samples a second (450 million without AVX-512) and unpacking at about 1,000 million. A sample takes 5.88 bits. The package hasn't been tried on a real camera's data.
 
 ## What's proved
-- A plan's order has every band once, with one root, and each other band after the band that predicts it.
-- A plan never has more lines than the `max_lines` that it was trained, made or loaded with. That's checked on every call, and an encoder holds just that plan's lines. That training always finds a tree that fits is only tested.
-- A plan never gives a line's place in memory to another while a band still needs it.
-- `Encoder.push` and `unpack_frame` never allocate.
-- No bytes can make `unpack_frame` panic or run forever, or make `Plan.from_bytes` panic.
+These hold for every plan and every input, and are proved of the vector code that runs. The laws that take several calls are in proved.stet.
+
+**Samples**
+- Every sample is restored exactly: `unpack(plan, pack(plan, strip))` is `strip`, for any strip of whole frames.
+- The bytes that `Encoder.push` returns for a frame's lines hold just that frame, whatever was in the buffer. `unpack_frame` restores any frame that's in the format, whatever follows it.
+- Each side is proved against the format, which the files named `*_format.stet` state without the coder's code or constants. So the two can't drift together, and the decoder doesn't depend on how an encoder chose its shifts.
+
+**Order and memory**
+- A plan's order has every band once, and is the format's order for its tree. The encoder and the decoder both follow it.
+- Whatever bytes it's given, the decoder only decodes a band after the band that predicts it.
+- When the encoder codes a band, neither that line nor its parent's has been overwritten.
+- An encoder holds just `plan.lines()` lines, and `Encoder.push` and `unpack_frame` never allocate.
+
+**Panics and sizes**
+- `Encoder.new` can't panic. Given a line, a buffer and a frame of the right sizes, `Encoder.push` and `unpack_frame` can't panic or run forever, so `buffer_size` is enough. Nor can `pack`, `unpack` or `Plan.from_bytes`, on any input.
+- No frame is packed in more than `max_frame_bytes`, which is 129 bytes for each 64 columns of each band, or part of 64, and 4 more. Reading that far ahead is enough to restore it.
+
+**Plans**
+- `Plan.new` keeps the camera, tree, gains and biases that it's given.
+- A plan that's read from its own bytes is the same plan, under any `max_lines` that it fits. If any one of those bytes is changed, it's refused.
+
+**Damage**
+- `unpack_frame` accepts nothing without the right checksum, and a frame with one byte changed never has the right checksum in the same place.
+
+The proofs rely on the claims of Stet's standard library, such as those of its CRC. They don't cover running out of memory or stack, or the compiler.
+
+## What's checked on every call
+- A plan never has more lines than the `max_lines` that it was trained, made or loaded with. It's proved that no plan gets past that check.
 
 ## What's only tested
-- Every sample is restored exactly, and the encoder and decoder follow the plan's order and places. Tests compare them with a plain bit-by-bit decoder, under every tree of up to four bands and under generated ones, and run the demo at full size.
-- Damage and wrong plans are refused. That rests on a 32-bit checksum, which isn't proof against forgery.
-- `buffer_size` and `max_frame_bytes` are enough. A write beyond the buffer would panic.
-- The tree is the cheapest of all, by training's estimate of each pair's cost, whenever that one fits. Otherwise it comes from a search that can miss the best. On cameras of five bands, it averages within 0.2% of trying every tree.
+- Training always finds a tree that fits, and doesn't panic. Nothing is proved of its gains, biases or costs, but a poor plan can only cost bits.
+- `Plan.new` accepts every tree that fits, and `plan.lines()` is no more than the tree needs. Tests try every tree of up to five bands.
+- Other damage, a frame that's cut short and a wrong plan are refused. Damage can move where a frame seems to end, and the refusal then rests on a 32-bit checksum, which can match by chance and isn't proof against forgery.
+- The `*_format.stet` files say what the descriptions do, and what the first version wrote. Tests have bytes that were worked by hand, a plain bit-by-bit coder, and a recorded frame in tests/. That padding bits are 0 is only tested too.
+- The optimized build is exact, with and without AVX-512. A script runs the demo at full size.
+- The output is small. The tree is the cheapest of all, by training's estimate of each pair's cost, whenever that one fits. Otherwise it comes from a search that can miss the best. On cameras of five bands, it averages within 0.2% of trying every tree.
