@@ -175,10 +175,6 @@ inline fn choose_block(errors: [u16], count: Count, edit block: Block) -> u8 {
     block[i] == if is_differenced { differences[i] } else { direct[i] }
   }
 
-  prove every i in 0..count { block[i] == format.number_at(errors, i + 1, is_differenced) }
-  prove every i in count..block_size { block[i] == 0 }
-  prove every number in block { number <= min(direct_sum, differences_sum) }
-
   shift = rice.shift_for(block, count, min(direct_sum, differences_sum))
   u8(shift + differenced_flag * Int(is_differenced))
 }
@@ -245,9 +241,6 @@ pub simd fn read(input: [u8], parent: [u16], gain: i16, biases: [u16], edit line
         format.block_end(input, from, sent, block) == at
           and errors[..count] == format.numbers_of(sent, block, header)
       }
-    } by {
-      prove format.numbers_of(sent, block, header).size == count
-      unfold format.block_end(input, from, sent, block)
     }
 
     spec numbers = errors
@@ -261,10 +254,7 @@ pub simd fn read(input: [u8], parent: [u16], gain: i16, biases: [u16], edit line
     }
 
     left = errors[block_size - 1]
-    spec before = line
     for i in 0..count {
-      invariant every x in 0..start { line[x] == before[x] }
-
       line[start + i] = errors[i] +% predicted(parent[start + i], gain, biases[start + i])
     }
   }

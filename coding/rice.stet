@@ -185,8 +185,9 @@ inline fn write_codes(
   (codes, lengths) = join_codes(quotients)
   var word = u64(0), pending = u32(0), at = start
   for i in 0..16 {
-    // Each pass leaves all the codes so far in `out`, and those of its last byte in `word` too.
     invariant 8 * at + pending == 8 * start + code_bits(numbers, shift, 4 * i)
+
+    // Each pass leaves all the codes so far in `out`, and those of its last byte in `word` too.
     invariant format.has_codes(out, start, numbers, shift, 4 * i)
       and holds_pending(out, at, word, pending)
 
