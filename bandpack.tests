@@ -83,6 +83,13 @@ test "the buffer is large enough when every band is due at once and none can be 
   expect_round_trip(plan, strip)
 }
 
+test "bands that wait for a parent need no more buffer than those that don't" {
+  var rng = random.new(2)
+  waiting = Encoder.new(any_plan([1, 2, 3, none], 640, edit rng))
+  expect waiting.buffer_size == Encoder.new(any_plan([none, 0, 1, 2], 640, edit rng)).buffer_size
+  expect waiting.buffer_size < 2 * 2 * 640
+}
+
 test "an encoder sends each band as soon as its parent has arrived" {
   plan = Plan.new(Camera { bands: 4, columns: 1 }, [none, 2, 0, 2], [0, 0, 0, 0], [0, 0, 0, 0], 3)
   var encoder = Encoder.new(plan), sizes = List<Int>()
