@@ -30,6 +30,8 @@ pub type Encoder {
 }
   // It holds just the plan's number of lines.
   claim @held.size == @plan.schedule.lines * @plan.camera.columns
+  // Whatever the tree is, the buffer is for one coded line, with a few bytes to spare.
+  claim @buffer_size <= 129 * ((@plan.camera.columns + 63) / 64) + 380
   claim has_room(@plan, @buffer_size)
   claim @next_band < @plan.camera.bands and is_caught_up(@plan, @coded, @next_band)
   // A line stays in its slot until the schedule gives that slot to another.
