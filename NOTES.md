@@ -10,9 +10,9 @@
 2. A band is always decoded after the band that predicts it, and no band is left out.
 3. The chosen tree never needs more lines in memory than I allowed.
 4. A line is never overwritten while a band still needs it.
-5. Working memory is fixed before the first line arrives.
+5. Working memory is fixed before the first line arrives. It's the lines that I allowed and one coded line, whatever the tree is.
 6. Damaged data, or the wrong plan, gets me an error, and not a crash or a wrong picture.
-7. The encoder never panics in flight, if I give it lines and a buffer of the right sizes.
+7. The encoder never panics in flight, if I give it lines and a buffer of the right sizes, and take all its output after each line.
 8. A plan that I send up is the same plan when it's read there.
 9. The ground can always read what an older encoder packed, so the format never changes, and nor does the order of a frame's bands.
 

@@ -17,12 +17,12 @@ fn main() {
   plan = bandpack.train(camera, [strip], 2)
   uplink = plan.to_bytes()
 
-  // In flight: pass each line as it arrives, and send what's ready.
+  // In flight: pass each line as it arrives, and send all that's ready.
   var encoder = Encoder.new(Plan.from_bytes(uplink, 2))
   var buffer = List.filled(encoder.buffer_size, u8(0)), downlink = List<u8>()
   for line in strip.chunks(camera.columns) {
-    size = encoder.push(line, edit buffer)
-    downlink.extend(buffer[..size])
+    encoder.push(line)
+    while encoder.next(edit buffer) is some(size) { downlink.extend(buffer[..size]) }
   }
 
   // On the ground, with the same plan.
@@ -36,11 +36,11 @@ fn main() {
 | `Plan.new(camera, parents, gains, biases, max_lines)` | Makes one from a tree and a calibration of your own. |
 | `plan.to_bytes()`, `Plan.from_bytes(bytes, max_lines)` | Save and load it. Keep it, since nothing can be unpacked without it. |
 | `plan.parent(band)`, `plan.lines()` | Say what predicts a band, and how many lines an encoder holds. |
-| `Encoder.new(plan)`, `encoder.push(line, edit buffer)` | Pack a line at a time. |
+| `Encoder.new(plan)`, `encoder.push(line)`, `encoder.next(edit buffer)` | Pack a line at a time. After each `push`, call `next` until it returns none, or the next `push` panics. |
 | `unpack_frame(plan, bytes, edit frame)` | Restores one frame into your memory. `max_frame_bytes(plan)` is how far to read ahead. |
 | `pack(plan, strip)`, `unpack(plan, bytes)` | Do the same for a whole strip in memory. |
 
-**Memory in flight** is `plan.lines()` lines of samples, the buffer and a few KB of stack. Beside those is the plan, which is only read, and has two bytes of bias for each column of each band.
+**Memory in flight** is `plan.lines()` lines of samples, a buffer for one coded line and a few KB of stack. Beside those is the plan, which is only read, and has two bytes of bias for each column of each band.
 
 **Each frame stands alone,** and has a checksum that also covers the plan. Frames have no numbers or markers, so noticing a lost frame, and finding the next after a damaged one, are the downlink's jobs.
 
@@ -56,17 +56,18 @@ These hold for every plan and every input, and are proved of the vector code tha
 
 **Samples**
 - Every sample is restored exactly: `unpack(plan, pack(plan, strip))` is `strip`, for any strip of whole frames.
-- The bytes that `Encoder.push` returns for a frame's lines hold just that frame, whatever was in the buffer. `unpack_frame` restores any frame that's in the format, whatever follows it.
+- The bytes that `Encoder.next` returns for a frame hold just the lines that were pushed, whatever was in the buffer. `unpack_frame` restores any frame that's in the format, whatever follows it.
 - Each side is proved against the format, which the files named `*_format.stet` state without the coder's code or constants. So the two can't drift together, and the decoder doesn't depend on how an encoder chose its shifts.
 
 **Order and memory**
 - A plan's order has every band once, and is the format's order for its tree. The encoder and the decoder both follow it.
 - Whatever bytes it's given, the decoder only decodes a band after the band that predicts it.
 - When the encoder codes a band, neither that line nor its parent's has been overwritten.
-- An encoder holds just `plan.lines()` lines, and `Encoder.push` and `unpack_frame` never allocate.
+- An encoder holds just `plan.lines()` lines. Whatever the tree is, `buffer_size` is 129 bytes for each 64 columns, or part of 64, and 376 more.
+- `Encoder.push`, `Encoder.next` and `unpack_frame` never allocate.
 
 **Panics and sizes**
-- `Encoder.new` can't panic. Given a line, a buffer and a frame of the right sizes, `Encoder.push` and `unpack_frame` can't panic or run forever, so `buffer_size` is enough. Nor can `pack`, `unpack` or `Plan.from_bytes`, on any input.
+- `Encoder.new` can't panic. Given a line, a buffer and a frame of the right sizes, `Encoder.next` and `unpack_frame` can't panic or run forever, and nor can `Encoder.push` once `next` has returned none. Nor can `pack`, `unpack` or `Plan.from_bytes`, on any input.
 - No frame is packed in more than `max_frame_bytes`, which is 129 bytes for each 64 columns of each band, or part of 64, and 4 more. Reading that far ahead is enough to restore it.
 
 **Plans**

@@ -92,15 +92,31 @@ test "bands that wait for a parent need no more buffer than those that don't" {
 
 test "an encoder sends each band as soon as its parent has arrived" {
   plan = Plan.new(Camera { bands: 4, columns: 1 }, [none, 2, 0, 2], [0, 0, 0, 0], [0, 0, 0, 0], 3)
-  var encoder = Encoder.new(plan), sizes = List<Int>()
+  var encoder = Encoder.new(plan), sizes = List<List<Int>>()
   var buffer = List.filled(encoder.buffer_size, u8(0))
   for line in 0..8 {
-    expect encoder.next_band == line % 4
-    sizes.push(encoder.push([0], edit buffer))
+    expect encoder.next_band == line % 4 and encoder.next(edit buffer) is none
+    encoder.push([0])
+    sizes.push([])
+    while encoder.next(edit buffer) is some(size) { sizes[line].push(size) }
   }
 
   // Each line takes one byte, and the checksum four.
-  expect sizes == [1, 0, 2, 5, 1, 0, 2, 5]
+  expect sizes == [[1], [], [1, 1], [1, 4], [1], [], [1, 1], [1, 4]]
+}
+
+// The next push would panic, so that mistake shows before launch and not with a later plan.
+test "a caller who doesn't loop over next can't get through one frame, under any tree" {
+  var rng = random.new(1)
+  var encoder = Encoder.new(any_plan(each(small_trees.all_trees(3)), 1, edit rng))
+  var buffer = List.filled(encoder.buffer_size, u8(0))
+  for _ in 0..3 {
+    encoder.push([0])
+    _ = encoder.next(edit buffer)
+    if encoder.has_output() { break }
+  }
+
+  expect encoder.has_output()
 }
 
 test "bands that wait for the same parent are sent lowest first, worked by hand" {

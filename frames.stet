@@ -9,7 +9,7 @@ import crc
 import ./coding/line_format { line_end }
 import ./coding/lines
 import ./frame_format as format { band_errors, frame_end, line_of, lines_end }
-import ./plans { BandCount, Plan }
+import ./plans { Plan }
 
 const checksum_size = 4
 
@@ -17,23 +17,23 @@ pub type Encoder {
   plan: Plan,
   // The plan's few lines, one after another. They're the only samples that the encoder keeps.
   held: List<u16>,
-  // The band whose line `push` expects.
+  // The band whose line `push` expects. After a frame's last line, it's the number of bands until
+  // `next` has returned all of that frame.
   pub readonly next_band: Size = 0,
-  // The smallest buffer that `push` accepts.
+  // The smallest buffer that `next` accepts.
   pub readonly buffer_size: Size,
   // How many of this frame's bands have been coded, and the checksum of their bytes.
   coded: Size = 0,
   checksum: u32,
-  // For proofs alone: this frame's lines so far, and the bytes that `push` has returned for them.
+  // For proofs alone: this frame's lines so far, and the bytes that `next` has returned for them.
   pub readonly arrived: ProofOnly<List<u16>> = proof_only([]),
   pub readonly sent: ProofOnly<List<u8>> = proof_only([]),
 }
   // It holds just the plan's number of lines.
   claim @held.size == @plan.schedule.lines * @plan.camera.columns
   // Whatever the tree is, the buffer is for one coded line, with a few bytes to spare.
-  claim @buffer_size <= 129 * ((@plan.camera.columns + 63) / 64) + 380
-  claim has_room(@plan, @buffer_size)
-  claim @next_band < @plan.camera.bands and is_caught_up(@plan, @coded, @next_band)
+  claim @buffer_size == 129 * ((@plan.camera.columns + 63) / 64) + 376
+  claim @next_band <= @plan.camera.bands and is_on_time(@plan, @coded, @next_band)
   // A line stays in its slot until the schedule gives that slot to another.
   claim @arrived.size == @next_band * @plan.camera.columns
   claim holds_lines(@plan, @held, @arrived, @next_band)
@@ -45,105 +45,89 @@ pub type Encoder {
 // Allocates all the memory that the encoder will ever use.
 pub fn Encoder.new(take plan: Plan) -> Encoder {
   claim result.plan == plan and result.next_band == 0 and result.sent == []
+  claim not result.has_output()
   claim never panics
 
-  columns = plan.camera.columns
-  buffer_size = (most_due_together(plan) - 1) * lines.max_size(columns)
-    + lines.buffer_size(columns)
-    + checksum_size
-  held = List.filled(plan.lines() * columns, u16(0))
+  buffer_size = lines.buffer_size(plan.camera.columns)
+  held = List.filled(plan.lines() * plan.camera.columns, u16(0))
   checksum = plan.fingerprint
   Encoder { plan, held, buffer_size, checksum }
 }
 
-// The most bands that one line's arrival makes due. They're neighbors in the order.
-fn most_due_together(plan: Plan) -> BandCount {
-  claim every last in 0..plan.camera.bands {
-    every first in 0..last + 1 {
-      if due_at(plan, first) == due_at(plan, last) { last - first < result }
-    }
-  }
-
-  var most = 1, run_start = 0
-  for i, band in plan.schedule.order {
-    invariant 1 <= most <= plan.camera.bands and 0 <= run_start <= max(i - 1, 0)
-    invariant every earlier in 0..run_start { due_at(plan, earlier) < due_at(plan, run_start) }
-    invariant every j in run_start..i { due_at(plan, j) == due_at(plan, run_start) }
-
-    proof due_rises(plan, i)
-    if plan.schedule.due[band] != plan.schedule.due[plan.schedule.order[run_start]] {
-      run_start = i
-    }
-
-    most = max(most, i + 1 - run_start)
-  }
-
-  most
+// Whether `next` has bytes to return, which are a band that's due or else the frame's checksum.
+pub fn Encoder.has_output(self) -> Bool {
+  band = @plan.schedule.order.get(@coded) else return true
+  @plan.schedule.due[band] < @next_band
 }
 
-// Takes the next line from the camera, and returns how many bytes at the start of `buffer` are
-// ready to send. That's 0 if the band has to wait for its parent. The rest of `buffer` is scratch
-// space.
-pub fn Encoder.push(edit self, line: [u16], edit buffer: [u8]) -> Size {
-  require line.size == @plan.camera.columns, buffer.size >= @buffer_size
+// Takes the next line from the camera. It may overwrite a line that's due, so call `next` until
+// that returns none before you push another.
+pub fn Encoder.push(edit self, line: [u16]) {
+  require line.size == @plan.camera.columns, not @has_output()
   claim never allocates
   claim never frees
   claim never panics
   claim terminates
-  claim result <= @buffer_size
-  claim @plan == old @plan and @buffer_size == old @buffer_size
-  claim @next_band == (old @next_band + 1) % @plan.camera.bands
+  claim @plan == old @plan and @next_band == old @next_band + 1
+  claim @arrived == old @arrived + line and @sent == old @sent
 
-  // Once a frame's last line is in, the bytes that were returned for it hold just that frame.
-  spec samples = old @arrived + line
-  claim if @next_band == 0 {
-    bytes = old @sent + buffer[..result]
-    frame_end(@plan, bytes, samples) == bytes.size
-      and bytes.size <= max_frame_bytes(@plan)
-      and @sent == []
-  } else {
-    @arrived == samples and @sent == old @sent + buffer[..result]
-  }
-
-  columns = line.size
-  @held.chunk(@plan.schedule.slots[@next_band], columns).copy_from(line)
+  proof due_rises(@plan, @coded)
+  @held.chunk(@plan.schedule.slots[@next_band], line.size).copy_from(line)
   proof holds_new_line(@plan, old @held, @held, @arrived, line, @next_band)
-  prove has_sent(@plan, @sent + buffer[..0], samples, @coded)
-
-  var size: Size = 0
-  while @plan.schedule.order.get(@coded) is some(band) and @plan.schedule.due[band] == @next_band {
-    invariant old @coded <= @coded <= @plan.camera.bands
-    invariant every i in old @coded..@coded { due_at(@plan, i) == @next_band }
-    invariant size <= (@coded - old @coded) * lines.max_size(columns)
-    invariant has_sent(@plan, @sent + buffer[..size], samples, @coded)
-    decreases @plan.camera.bands - @coded
-
-    prove due_at(@plan, old @coded) == due_at(@plan, @coded)
-    spec (before, start) = (buffer[..size], size)
-    size += write_band(@plan, @held, band, edit buffer[size..])
-    prove (@sent + buffer[..size]) == (@sent + before) + buffer[start..size]
-    proof sends_a_line(@plan, @sent + before, buffer[start..], size - start, @held, samples, @coded)
-    @coded += 1
-  }
-
-  prove size + checksum_size <= @buffer_size by {
-    if @coded > old @coded { prove due_at(@plan, old @coded) == due_at(@plan, @coded - 1) }
-  }
-
-  proof if @coded < @plan.camera.bands { due_rises(@plan, @coded) }
-  @checksum = crc.crc32c(@checksum, buffer[..size])
-  proof checksum_continues(@plan.fingerprint, @sent, buffer[..size])
-  (@arrived, @sent) = (proof_only(samples), proof_only(@sent + buffer[..size]))
+  @arrived = proof_only(@arrived + line)
   @next_band += 1
-  if @next_band == @plan.camera.bands {
-    buffer.store_le32(size, @checksum)
-    size += checksum_size
-    proof ends_the_frame(@plan, @sent, old @sent + buffer[..size], samples)
-    (@next_band, @coded, @checksum) = (0, 0, @plan.fingerprint)
-    (@arrived, @sent) = (proof_only([]), proof_only([]))
+}
+
+// Writes a coded line, or the checksum that ends a frame, and returns how many bytes at the start
+// of `buffer` to send. The rest of it is scratch space. Returns none if it needs another line.
+pub fn Encoder.next(edit self, edit buffer: [u8]) -> Size? {
+  require buffer.size >= @buffer_size
+  claim never allocates
+  claim never frees
+  claim never panics
+  claim terminates
+  claim @plan == old @plan
+  claim (result is not none) == (old self).has_output()
+  claim if result is none {
+    identical(self, old self) and @next_band < @plan.camera.bands
   }
 
-  size
+  claim if result is some(size) { size <= @buffer_size }
+
+  // Once a frame has ended, the bytes that were returned for it hold just that frame.
+  claim if result is some(size) {
+    bytes = old @sent + buffer[..size]
+    if @next_band == 0 {
+      old @next_band == @plan.camera.bands
+        and frame_end(@plan, bytes, old @arrived) == bytes.size
+        and bytes.size <= max_frame_bytes(@plan)
+        and @sent == []
+        and not @has_output()
+    } else {
+      @next_band == old @next_band
+        and @coded == old @coded + 1
+        and @arrived == old @arrived
+        and @sent == bytes
+    }
+  }
+
+  if not @has_output() { return none }
+  if @plan.schedule.order.get(@coded) is some(band) {
+    size = write_band(@plan, @held, band, edit buffer)
+    proof sends_a_line(@plan, @sent, buffer, size, @held, @arrived, @coded)
+    @checksum = crc.crc32c(@checksum, buffer[..size])
+    proof checksum_continues(@plan.fingerprint, @sent, buffer[..size])
+    @sent = proof_only(@sent + buffer[..size])
+    @coded += 1
+    return size
+  }
+
+  prove @plan.schedule.order.has(@plan.camera.bands - 1) and @next_band == @plan.camera.bands
+  buffer.store_le32(0, @checksum)
+  proof ends_the_frame(@plan, @sent, @sent + buffer[..checksum_size], @arrived)
+  (@next_band, @coded, @checksum) = (0, 0, @plan.fingerprint)
+  (@arrived, @sent) = (proof_only([]), proof_only([]))
+  checksum_size
 }
 
 fn write_band(plan: Plan, held: [u16], band: Size, edit out: [u8]) -> Size {
@@ -175,13 +159,14 @@ pub fn encode_all(plan: Plan, strip: [u16]) -> List<u8> {
   var encoder = Encoder.new(plan), packed = List<u8>()
   var buffer = List.filled(encoder.buffer_size, u8(0))
   for number in 0..strip.size / plan.camera.frame_size() {
-    invariant encoder.next_band == 0 and encoder.sent == []
+    invariant encoder.next_band == 0 and encoder.sent == [] and not encoder.has_output()
     invariant format.frames_end(plan, packed, strip, number) == packed.size
     invariant packed.size <= number * max_frame_bytes(plan)
 
     frame = strip.chunk(number, plan.camera.frame_size())
     spec before = packed
     for band in 0..plan.camera.bands {
+      invariant not encoder.has_output()
       invariant band < plan.camera.bands or packed.size - before.size <= max_frame_bytes(plan)
       invariant if band < plan.camera.bands {
         encoder.next_band == band
@@ -193,8 +178,25 @@ pub fn encode_all(plan: Plan, strip: [u16]) -> List<u8> {
           and frame_end(plan, packed[before.size..], frame) == packed.size - before.size
       }
 
-      size = encoder.push(frame.chunk(band, plan.camera.columns), edit buffer)
-      packed.extend(buffer[..size])
+      encoder.push(frame.chunk(band, plan.camera.columns))
+      while encoder.next(edit buffer) is some(size) {
+        invariant encoder.plan == plan and before.is_prefix_of(packed)
+        invariant if encoder.next_band > 0 {
+          encoder.next_band == band + 1
+            and encoder.sent == packed[before.size..]
+            and encoder.arrived == frame[..(band + 1) * plan.camera.columns]
+        } else {
+          band + 1 == plan.camera.bands
+            and encoder.sent == []
+            and not encoder.has_output()
+            and frame_end(plan, packed[before.size..], frame) == packed.size - before.size
+            and packed.size - before.size <= max_frame_bytes(plan)
+        }
+
+        decreases if encoder.next_band > 0 { plan.camera.bands + 1 - encoder.coded } else { 0 }
+
+        packed.extend(buffer[..size])
+      }
     }
 
     proof format.frames_stay(plan, before, packed, strip, number)

@@ -29,9 +29,11 @@ fn main() -> u8 {
   var downlink = List.filled(frames * bandpack.max_frame_bytes(plan), u8(0xff)), sent: Size = 0
   packing_start = Clock.monotonic()
   for line in flight.chunks(camera.columns) {
-    size = encoder.push(line, edit buffer)
-    downlink[sent..sent + size].copy_from(buffer[..size])
-    sent += size
+    encoder.push(line)
+    while encoder.next(edit buffer) is some(size) {
+      downlink[sent..sent + size].copy_from(buffer[..size])
+      sent += size
+    }
   }
 
   report("Packed", flight.size, Clock.monotonic() - packing_start)

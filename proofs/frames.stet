@@ -44,23 +44,11 @@ proof fn due_rises(plan: Plan, place: Int) {
   claim every i in place..plan.camera.bands { due_at(plan, place) <= due_at(plan, i) }
 }
 
-// The bands that have been coded are just those that were due before this one.
-spec fn is_caught_up(plan: Plan, coded: Int, next_band: Int) -> Bool {
+// No band is coded before it's due, or left uncoded once a later line has arrived.
+spec fn is_on_time(plan: Plan, coded: Int, next_band: Int) -> Bool {
   0 <= coded <= plan.camera.bands
-    and every i in 0..plan.camera.bands { (i < coded) == (due_at(plan, i) < next_band) }
-}
-
-// The buffer has room for any bands that are due together, and for the checksum.
-spec fn has_room(plan: Plan, buffer_size: Int) -> Bool {
-  columns = plan.camera.columns
-  every last in 0..plan.camera.bands {
-    every first in 0..last + 1 {
-      if due_at(plan, first) == due_at(plan, last) {
-        (last - first) * lines.max_size(columns) + lines.buffer_size(columns) + checksum_size
-          <= buffer_size
-      }
-    }
-  }
+    and (every i in 0..coded { due_at(plan, i) < next_band })
+    and every i in coded..plan.camera.bands { next_band <= due_at(plan, i) + 1 }
 }
 
 spec fn is_in_slot(plan: Plan, held: [u16], samples: [u16], band: Int) -> Bool {
