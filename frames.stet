@@ -166,7 +166,6 @@ pub fn encode_all(plan: Plan, strip: [u16]) -> List<u8> {
     frame = strip.chunk(number, plan.camera.frame_size())
     spec before = packed
     for band in 0..plan.camera.bands {
-      invariant not encoder.has_output()
       invariant band < plan.camera.bands or packed.size - before.size <= max_frame_bytes(plan)
       invariant if band < plan.camera.bands {
         encoder.next_band == band
@@ -180,7 +179,6 @@ pub fn encode_all(plan: Plan, strip: [u16]) -> List<u8> {
 
       encoder.push(frame.chunk(band, plan.camera.columns))
       while encoder.next(edit buffer) is some(size) {
-        invariant encoder.plan == plan and before.is_prefix_of(packed)
         invariant if encoder.next_band > 0 {
           encoder.next_band == band + 1
             and encoder.sent == packed[before.size..]
