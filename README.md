@@ -84,7 +84,7 @@ The proofs rely on the claims of Stet's standard library, such as those of its C
 
 ## What's only tested
 - Training always finds a tree that fits, and doesn't panic. Nothing is proved of its gains, biases or costs, but a poor plan can only cost bits.
-- `Plan.new` accepts every tree that fits, and `plan.lines()` is no more than the tree needs. Tests try every tree of up to five bands.
+- `Plan.new` accepts every tree that fits, and `plan.lines()` is no more than the tree needs. Tests try every tree of up to five bands, and random ones of up to 40.
 - Other damage, a frame that's cut short and a wrong plan are refused. Damage can move where a frame seems to end, and the refusal then rests on a 32-bit checksum, which can match by chance and isn't proof against forgery.
 - The `*_format.stet` files say what the descriptions do, and what the first version wrote. Tests have bytes that were worked by hand, a plain bit-by-bit coder, and a recorded frame in tests/. That padding bits are 0 is only tested too.
 - The optimized build is exact, with and without AVX-512. A script runs the demo at full size.

@@ -1,3 +1,4 @@
+import random
 import ./small_trees
 
 test "a chain needs two lines" {
@@ -27,6 +28,21 @@ test "every tree of up to five bands fits in just the lines that it needs, and n
       expect Schedule.of(parents, 9) fails :not_a_tree
     }
   }
+}
+
+test "a larger tree fits in just the lines that it needs" (seed: u32) {
+  var rng = random.new(seed)
+  bands = 1 + rng.below(40)
+
+  // A few swaps and a short reach make a tree that needs few lines, as a camera's does.
+  var order = List<Size>.filled_by(bands, band => band), parents = Parents.filled(bands, none)
+  for _ in 0..rng.below(1 << rng.below(7)) { order.swap(rng.below(bands), rng.below(bands)) }
+  reach = 1 + rng.below(bands)
+  for i in 1..bands { parents[order[i]] = order[i - 1 - rng.below(min(i, reach))] }
+
+  needed = small_trees.lines_needed(parents)
+  expect Schedule.of(parents, needed).lines == needed
+  expect Schedule.of(parents, needed - 1) fails :too_many_lines
 }
 
 test "every tree of up to five bands is coded in the format's order" {
