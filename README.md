@@ -40,9 +40,9 @@ fn main() {
 | `unpack_frame(plan, bytes, edit frame)` | Restores one frame into your memory. `max_frame_bytes(plan)` is how far to read ahead. |
 | `pack(plan, strip)`, `unpack(plan, bytes)` | Do the same for a whole strip in memory. |
 
-**Memory in flight** is `plan.lines()` lines of samples, a buffer for one coded line and a few KB of stack. Beside those is the plan, which is only read, and has two bytes of bias for each column of each band.
+**Memory in flight** is `plan.lines()` lines of samples, a buffer for one coded line and a few KB of stack. Beside those is the plan, which is only read, and has two bytes of bias for each column of each band. While `Plan.from_bytes` runs, it needs room for a second copy of the plan, as well as the bytes that it's given.
 
-**Each frame stands alone,** and has a checksum that also covers the plan. Frames have no numbers or markers, so noticing a lost frame, and finding the next after a damaged one, are the downlink's jobs.
+**Each frame stands alone,** and has a checksum of its coded bytes and the plan. That shows damage on the way down, but not a fault in the encoder's own memory. Frames have no numbers or markers, so noticing a lost, repeated or misplaced frame, and finding the next after a damaged one, are the downlink's jobs.
 
 **The formats** are described at the tops of plans.stet, frames.stet, coding/lines.stet and coding/rice.stet. The order of a frame's bands is part of them: the root is first, and next is always the lowest band that isn't coded yet and whose parent is.
 
@@ -85,6 +85,7 @@ The proofs rely on the claims of Stet's standard library, such as those of its C
 ## What's only tested
 - Training always finds a tree that fits, and doesn't panic. Nothing is proved of its gains, biases or costs, but a poor plan can only cost bits.
 - `Plan.new` accepts every tree that fits, and `plan.lines()` is no more than the tree needs. Tests try every tree of up to five bands, and random ones of up to 40.
+- `unpack` fails if any of its frames is refused.
 - Other damage, a frame that's cut short and a wrong plan are refused. Damage can move where a frame seems to end, and the refusal then rests on a 32-bit checksum, which can match by chance and isn't proof against forgery.
 - The `*_format.stet` files say what the descriptions do, and what the first version wrote. Tests have bytes that were worked by hand, a plain bit-by-bit coder, and a recorded frame in tests/. That padding bits are 0 is only tested too.
 - The optimized build is exact, with and without AVX-512. A script runs the demo at full size.
