@@ -1,12 +1,9 @@
 # Notes
 
 ## Open questions
-- **What is a line, and who chooses the order that lines arrive in?** SPEC.md doesn't say. Here a line is one band's samples across the detector, and a frame is one line of every band. The camera reads a frame out in band order, and the encoder can't ask for another order. So a line has to be held while it waits for its parent, and while a band that it predicts is still to come.
-- **Does the limit on lines cover the tables too?** Here it counts lines of samples, including the one that has just arrived. It doesn't count the plan, which is never written to in flight and has a bias for each column of each band, or the buffer for one coded line. The plan is as large as a whole frame: 257 KB for the demo's camera, whose 4 lines take 5 KB. One bias for each column, shared by the bands, would be far smaller, but would pack less well and change the format.
-- **Is a column's bias learned in flight?** Here it's measured from the sample strips and only applied in flight, so that each frame decodes by itself. If the detector drifts, the output grows until a new plan is sent up, but it stays exact.
 - **Should frames be numbered?** Here they aren't, so if whole frames are lost, repeated or swapped, or the data is cut between two, `unpack` returns a wrong strip with no error. The downlink has to notice that. Numbering them would change the format.
 - **Should the checksum cover the samples too?** Here it covers the coded bytes. If radiation flips a bit in a line that the encoder holds, or in its plan, the ground gets wrong samples with no error. Covering the samples would take time and change the format.
-- **Should the caller say where the camera saturates, and which samples are bad?** Here training guesses, which can cost bits but never exactness. It leaves out each band's highest value, so it can't learn from a test pattern of two levels: 50 identical bands then take 12.9 bits a sample, and with three levels 0.4. Where a third of all samples are saturated, leaving them out made the output 15% larger. It doesn't leave out wild samples, and one in a thousand made it 20% larger.
+- **Should training leave out wild samples?** Here it doesn't, and one in a thousand made the output 20% larger.
 
 ## Rules that must always hold
 1. I get every sample back exactly, including saturated ones and dead columns.
@@ -17,12 +14,16 @@
 6. Damaged data, or the wrong plan, gets me an error, and not a crash or a wrong picture.
 7. The encoder never panics in flight, if I give it lines and a buffer of the right sizes, and take all its output after each line.
 8. A plan that I send up is the same plan when it's read there.
-9. The ground can always read what an older encoder packed, so the format never changes, and nor does the order of a frame's bands.
+9. The ground can always read what an older encoder packed.
 
 ## Other rules
+- A new kind of plan may have a new format. The format of an existing kind never changes, and nor does the order of its frames' bands.
+- Lines arrive in band order, so a line is held while it waits for its parent, and while a band that it predicts is still to come.
+- The limit on lines counts lines of samples, including the one that has just arrived. It doesn't count the plan or the buffer.
+- Biases stay as they were trained. If the detector drifts, the output grows until a new plan is sent up, but it stays exact.
 - A tree has one root, so a camera with several bands needs at least 2 lines, and training refuses a lower limit.
 - Training needs a strip of at least two frames, since it compares bands by how they change between frames. So the ground has to move: strips that change by no more than their noise give a poor plan.
-- Training takes each band's highest sample to be its saturation level, and leaves such samples out where it can.
+- Training takes each band's highest sample to be its saturation level, and leaves such samples out where it can. That guess can cost bits, as on a test pattern of two levels, but never exactness.
 - Training uses another line for any estimated saving, however small. More lines nearly always give a tree that's as good or better, but that isn't promised.
 - A gain lies between -8 and 8. A pair of bands that differ by more is predicted less well, and is still exact.
 - A line never takes more than 129 bytes for each 64 columns, or part of 64.
