@@ -43,7 +43,29 @@ test "the first version's plan has the same fingerprint" {
 }
 
 test "the first version's frame is restored" {
-  packed = codec.from_hex(recorded_hex.join("")) else panic("the recording is hex")
+  packed = from_hex(recorded_hex.join(""))
   expected = List.filled_by(camera.frame_size(), i => sample(i / columns, i % columns))
   expect bandpack.unpack(recorded_plan(), packed) == expected
+}
+
+fn from_hex(hex: Str) -> List<u8> { codec.from_hex(hex) else panic("a recording is hex") }
+
+const small_plan_hex = "42504b31020002000000ffff0000000000100000000000000000d964bf16"
+
+test "the first version's plan is saved as the same bytes, whether it's loaded or made again" {
+  saved = from_hex(small_plan_hex)
+  made = Plan.new(Camera { bands: 2, columns: 2 }, [none, 0], [0, 4096], [0, 0, 0, 0], 2)
+  expect Plan.from_bytes(saved, 2).to_bytes() == saved and made.to_bytes() == saved
+}
+
+test "the first version's plan packs the same bytes, within the same limits" {
+  plan = Plan.from_bytes(from_hex(small_plan_hex), 2)
+  a = from_hex("230002010c21000c5f7257de")
+  b = from_hex("24000200010c21000ca2752835")
+  c = from_hex("24000201011821000c759e5e48")
+  expect bandpack.pack(plan, [10, 11, 12, 13, 20, 21, 22, 23, 30, 31, 32, 33]) == a + b + c
+  expect bandpack.max_frame_bytes(plan) == 262
+
+  // Its frames have no numbers, so a lost one isn't noticed.
+  expect bandpack.unpack(plan, a + c) == [10, 11, 12, 13, 30, 31, 32, 33]
 }
