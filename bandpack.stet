@@ -12,6 +12,7 @@ import ./survey { Survey }
 pub type Camera = plans.Camera
 pub type BandCount = plans.BandCount
 pub type ColumnCount = plans.ColumnCount
+pub type Format = plans.Format
 pub type Plan = plans.Plan
 pub type BadPlan = plans.BadPlan
 pub type Schedule = schedule.Schedule
@@ -41,7 +42,9 @@ CannotTrain is Shown {
 // that it takes grows with the number of samples times the number of bands.
 pub fn train(camera: Camera, strips: [List<u16>], max_lines: Int) -> Plan
     fails PartialFrame | CannotTrain {
-  claim if succeeds { result.lines() <= max_lines and result.camera == camera }
+  claim if succeeds {
+    result.lines() <= max_lines and result.camera == camera and result.format is :v2
+  }
 
   if max_lines < min(camera.bands, 2) { fail CannotTrain.too_few_lines }
   if strips.any(strip => strip.size % camera.frame_size() != 0) { fail PartialFrame {} }
@@ -55,7 +58,7 @@ pub fn train(camera: Camera, strips: [List<u16>], max_lines: Int) -> Plan
     biases.append(measured.biases(strips, parent, band))
   }
 
-  Plan.of_schedule(camera, chosen, gains, biases)
+  Plan.of_schedule(:v2, camera, chosen, gains, biases)
 }
 
 // Packs a strip that's already in memory. In flight, use an Encoder, which gives the same bytes.

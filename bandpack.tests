@@ -9,10 +9,15 @@ fn noise(size: Size, edit rng: random.Rng) -> List<u16> {
   List.filled_by(size, _ => u16(rng.below(spread)))
 }
 
-fn any_plan(parents: List<Size?>, columns: ColumnCount, edit rng: random.Rng) -> Plan {
+fn any_plan(
+  format: Format,
+  parents: List<Size?>,
+  columns: ColumnCount,
+  edit rng: random.Rng,
+) -> Plan {
   camera = Camera { bands: parents.size, columns }
   gains = List.filled_by(camera.bands, _ => i16.wrap(rng.next()))
-  Plan.new(camera, parents, gains, noise(camera.frame_size(), edit rng), camera.bands)
+  Plan.new(camera, parents, gains, noise(camera.frame_size(), edit rng), camera.bands, format)
 }
 
 fn any_tree(bands: BandCount, edit rng: random.Rng) -> List<Size?> {
@@ -58,8 +63,9 @@ fn expect_round_trip(plan: Plan, strip: [u16]) {
 
 test "a strip is restored under every tree of up to four bands" {
   var rng = random.new(1)
+  format = each(Format.all)
   for parents in small_trees.all_trees(each(1..=4)) {
-    plan = any_plan(parents, 5, edit rng)
+    plan = any_plan(format, parents, 5, edit rng)
     expect_round_trip(plan, List.filled_by(2 * plan.camera.frame_size(), _ => u16.wrap(rng.next())))
   }
 }
@@ -67,7 +73,7 @@ test "a strip is restored under every tree of up to four bands" {
 test "any strip is restored under any plan" (seed: u32) {
   var rng = random.new(seed), strip = List<u16>()
   parents = any_tree(1 + rng.below(12), edit rng)
-  plan = any_plan(parents, 1 + rng.below(150), edit rng)
+  plan = any_plan(each(Format.all), parents, 1 + rng.below(150), edit rng)
   for _ in 0..rng.below(4) * plan.camera.bands {
     strip.append(noise(plan.camera.columns, edit rng))
   }
@@ -77,7 +83,7 @@ test "any strip is restored under any plan" (seed: u32) {
 
 test "the buffer is large enough when every band is due at once and none can be predicted" {
   var rng = random.new(2)
-  plan = any_plan([1, 2, 3, 4, 5, 6, 7, none], 640, edit rng)
+  plan = any_plan(each(Format.all), [1, 2, 3, 4, 5, 6, 7, none], 640, edit rng)
   strip = List.filled_by(plan.camera.frame_size(), _ => u16.wrap(rng.next()))
   expect pack(plan, strip).size == max_frame_bytes(plan)
   expect_round_trip(plan, strip)
@@ -85,8 +91,10 @@ test "the buffer is large enough when every band is due at once and none can be 
 
 test "bands that wait for a parent need no more buffer than those that don't" {
   var rng = random.new(2)
-  waiting = Encoder.new(any_plan([1, 2, 3, none], 640, edit rng))
-  expect waiting.buffer_size == Encoder.new(any_plan([none, 0, 1, 2], 640, edit rng)).buffer_size
+  format = each(Format.all)
+  waiting = Encoder.new(any_plan(format, [1, 2, 3, none], 640, edit rng))
+  expect waiting.buffer_size
+    == Encoder.new(any_plan(format, [none, 0, 1, 2], 640, edit rng)).buffer_size
   expect waiting.buffer_size < 2 * 2 * 640
 }
 
@@ -108,7 +116,7 @@ test "an encoder sends each band as soon as its parent has arrived" {
 // The next push would panic, so that mistake shows before launch and not with a later plan.
 test "a caller who doesn't loop over next can't get through one frame, under any tree" {
   var rng = random.new(1)
-  var encoder = Encoder.new(any_plan(each(small_trees.all_trees(3)), 1, edit rng))
+  var encoder = Encoder.new(any_plan(each(Format.all), each(small_trees.all_trees(3)), 1, edit rng))
   var buffer = List.filled(encoder.buffer_size, u8(0))
   for _ in 0..3 {
     encoder.push([0])
@@ -129,15 +137,21 @@ test "bands that wait for the same parent are sent lowest first, worked by hand"
   expect unpack(plan, packed) == [10, 20, 30]
 }
 
-fn sample() -> (Plan, List<u16>) {
+fn sample(format: Format) -> (Plan, List<u16>) {
   var rng = random.new(3)
-  plan =
-    Plan.new(Camera { bands: 3, columns: 9 }, [none, 2, 0], [0, 4096, 4096], [u16(7)].repeat(27), 3)
+  plan = Plan.new(
+    Camera { bands: 3, columns: 9 },
+    [none, 2, 0],
+    [0, 4096, 4096],
+    [u16(7)].repeat(27),
+    3,
+    format,
+  )
   (plan, List.filled_by(54, i => u16(if i == 20 { 4000 } else { rng.below(40) })))
 }
 
 test "a frame can be unpacked without those before it" {
-  (plan, strip) = sample()
+  (plan, strip) = sample(each(Format.all))
   var frame = List.filled(27, u16(0))
   skipped = pack(plan, strip[..27]).size
   packed = pack(plan, strip)
@@ -146,13 +160,13 @@ test "a frame can be unpacked without those before it" {
 }
 
 test "a frame that's cut short anywhere is refused" {
-  (plan, strip) = sample()
+  (plan, strip) = sample(each(Format.all))
   packed = pack(plan, strip[..27])
   for size in 1..packed.size { expect unpack(plan, packed[..size]) fails :truncated }
 }
 
 test "a change to any one bit is refused" {
-  (plan, strip) = sample()
+  (plan, strip) = sample(each(Format.all))
   var packed = pack(plan, strip)
   for bit in 0..8 * packed.size {
     packed[bit / 8] ^= u8(1) << (bit % 8)
@@ -162,13 +176,28 @@ test "a change to any one bit is refused" {
 }
 
 test "a plan that differs in one bias is refused" {
-  (plan, strip) = sample()
-  other = Plan.new(plan.camera, [none, 2, 0], plan.gains, [u16(8)] + plan.biases[1..], 3)
+  (plan, strip) = sample(each(Format.all))
+  other =
+    Plan.new(plan.camera, [none, 2, 0], plan.gains, [u16(8)] + plan.biases[1..], 3, plan.format)
   expect unpack(other, pack(plan, strip)) fails :damaged
 }
 
+test "a frame is refused under a plan of the same parts in the other format" {
+  ((older, strip), (newer, _)) = (sample(:v1), sample(:v2))
+  frames = strip[..each(27, 54)]
+  expect unpack(newer, pack(older, frames)) fails :damaged | :truncated
+  expect unpack(older, pack(newer, frames)) fails :damaged
+}
+
+test "a plan is v2 unless the caller asks for v1" {
+  camera = Camera { bands: 1, columns: 1 }
+  expect train(camera, [[1, 2]], 1).format is :v2
+  expect Plan.new(camera, [none], [0], [0], 1).format is :v2
+  expect Plan.new(camera, [none], [0], [0], 1, format: :v1).format is :v1
+}
+
 test "a strip has to be whole frames, and may be empty" {
-  (plan, strip) = sample()
+  (plan, strip) = sample(each(Format.all))
   expect pack(plan, strip[..each(1, 9, 53)]) fails PartialFrame {}
   expect pack(plan, []).is_empty() and unpack(plan, []).is_empty()
 }

@@ -1,8 +1,9 @@
-// What the encoder and the decoder have to agree on: the tree, and how each band is predicted.
+// What the encoder and the decoder have to agree on: the format of a frame, the tree, and how
+// each band is predicted.
 //
 // As bytes, with each number's low byte first:
 //
-//   4 bytes         "BPK1"
+//   4 bytes         "BPK1" or "BPK2", for format v1 or v2
 //   2 and 4 bytes   the numbers of bands and of columns
 //   for each band   2 bytes for its parent, or 0xffff for the root, and 2 for its signed gain
 //   for each band   2 bytes for each column's bias
@@ -10,7 +11,6 @@
 import crc
 import ./planning/schedule { Parents, Schedule }
 
-const magic = "BPK1"
 const header_size = 10
 const no_parent = 0xffff
 
@@ -22,6 +22,12 @@ pub type ColumnCount = Int where 1 <= it <= 0xffff_ffff
 pub data Camera { bands: BandCount, columns: ColumnCount }
 
 pub fn Camera.frame_size(self) -> Size { @bands * @columns }
+
+// How a plan's frames are packed. v1 is for encoders that already fly with it.
+pub table Format | magic: Str {
+  v1             | "BPK1"
+  v2             | "BPK2"
+}
 
 pub type BadPlan = not_a_plan | damaged | not_a_tree | too_many_lines
 
@@ -37,6 +43,7 @@ BadPlan is Shown {
 }
 
 pub type Plan {
+  pub readonly format: Format,
   pub readonly camera: Camera,
   pub readonly schedule: Schedule,
   pub readonly gains: List<i16>,
@@ -48,28 +55,30 @@ pub type Plan {
   claim @schedule.parents.size == @camera.bands and @gains.size == @camera.bands
   claim @biases.size == @camera.bands * @camera.columns
   claim every bytes: List<u8> {
-    if is_body(bytes, @camera, @schedule.parents, @gains, @biases) {
+    if is_body(bytes, @format, @camera, @schedule.parents, @gains, @biases) {
       @fingerprint == crc.crc32c_of(0, bytes)
     }
   }
 
 // Makes a plan from a tree and a calibration of your own. A band's sample is predicted as its
 // parent's sample times its gain / 4096, plus its column's bias. The root's gain is ignored.
+// To make a plan again from its parts, give the format that it had.
 pub fn Plan.new(
   camera: Camera,
   take parents: Parents,
   take gains: List<i16>,
   take biases: List<u16>,
   max_lines: Int,
+  format: Format = :v2,
 ) -> Plan fails BadPlan {
   require parents.size == camera.bands, gains.size == camera.bands
   require biases.size == camera.frame_size()
   claim if succeeds { result.lines() <= max_lines }
-  claim if succeeds { is_made_of(result, camera, parents, gains, biases) }
+  claim if succeeds { is_made_of(result, format, camera, parents, gains, biases) }
 
   // Any plan can be made again from its parts.
   claim every known: Plan {
-    if is_made_of(known, camera, parents, gains, biases) and known.lines() <= max_lines {
+    if is_made_of(known, format, camera, parents, gains, biases) and known.lines() <= max_lines {
       succeeds and result == known
     }
   }
@@ -81,23 +90,26 @@ pub fn Plan.new(
     }
   }
 
-  Plan.of_schedule(camera, schedule, gains, biases)
+  Plan.of_schedule(format, camera, schedule, gains, biases)
 }
 
 pub spec fn is_made_of(
   plan: Plan,
+  format: Format,
   camera: Camera,
   parents: [Size?],
   gains: [i16],
   biases: [u16],
 ) -> Bool {
-  plan.camera == camera
+  plan.format == format
+    and plan.camera == camera
     and plan.schedule.parents == parents
     and plan.gains == gains
     and plan.biases == biases
 }
 
 internal fn Plan.of_schedule(
+  format: Format,
   camera: Camera,
   take schedule: Schedule,
   take gains: List<i16>,
@@ -106,15 +118,15 @@ internal fn Plan.of_schedule(
   require schedule.parents.size == camera.bands, gains.size == camera.bands
   require biases.size == camera.frame_size()
 
-  bytes = body(camera, schedule.parents, gains, biases)
+  bytes = body(format, camera, schedule.parents, gains, biases)
   prove every other: List<u8> {
-    if is_body(other, camera, schedule.parents, gains, biases) { other == bytes }
+    if is_body(other, format, camera, schedule.parents, gains, biases) { other == bytes }
   } by {
-    body_is_unique(other, bytes, camera, schedule.parents, gains, biases)
+    body_is_unique(other, bytes, format, camera, schedule.parents, gains, biases)
   }
 
   fingerprint = crc.crc32c(0, bytes)
-  Plan { camera, schedule, gains, biases, fingerprint }
+  Plan { format, camera, schedule, gains, biases, fingerprint }
 }
 
 // How many lines an encoder holds with this plan.
@@ -131,7 +143,7 @@ pub fn Plan.to_bytes(self) -> List<u8> {
   claim spells(result, self)
   claim never panics
 
-  var bytes = body(@camera, @schedule.parents, @gains, @biases)
+  var bytes = body(@format, @camera, @schedule.parents, @gains, @biases)
   bytes.put_le32(@fingerprint)
   bytes
 }
@@ -140,12 +152,20 @@ pub fn Plan.to_bytes(self) -> List<u8> {
 pub spec fn spells(bytes: [u8], plan: Plan) -> Bool {
   end = bytes.size - 4
   end >= 0
-    and is_body(bytes[..end], plan.camera, plan.schedule.parents, plan.gains, plan.biases)
+    and is_body(
+      bytes[..end],
+      plan.format,
+      plan.camera,
+      plan.schedule.parents,
+      plan.gains,
+      plan.biases,
+    )
     and bytes.load_le32(end) == crc.crc32c_of(0, bytes[..end])
 }
 
 spec fn is_body(
   bytes: [u8],
+  format: Format,
   camera: Camera,
   parents: [Size?],
   gains: [i16],
@@ -153,7 +173,7 @@ spec fn is_body(
 ) -> Bool {
   gains.size == parents.size
     and bytes.size == 10 + 4 * parents.size + 2 * biases.size
-    and bytes[..4] == "BPK1".bytes
+    and bytes[..4] == (if format is :v1 { "BPK1".bytes } else { "BPK2".bytes })
     and bytes.load_le16(4) == camera.bands
     and bytes.load_le32(6) == camera.columns
     and (every band, parent in parents {
@@ -166,37 +186,39 @@ spec fn is_body(
 proof fn body_is_unique(
   a: [u8],
   b: [u8],
+  format: Format,
   camera: Camera,
   parents: [Size?],
   gains: [i16],
   biases: [u16],
 ) {
-  require is_body(a, camera, parents, gains, biases), is_body(b, camera, parents, gains, biases)
+  require is_body(a, format, camera, parents, gains, biases),
+    is_body(b, format, camera, parents, gains, biases)
   claim a == b
 }
 
-fn body(camera: Camera, parents: [Size?], gains: [i16], biases: [u16]) -> List<u8> {
+fn body(format: Format, camera: Camera, parents: [Size?], gains: [i16], biases: [u16]) -> List<u8> {
   require parents.size == camera.bands, gains.size == camera.bands
   require biases.size == camera.frame_size()
   proved require every own_parent in parents {
     if own_parent is some(parent) { parent < no_parent }
   }
 
-  claim is_body(result, camera, parents, gains, biases)
+  claim is_body(result, format, camera, parents, gains, biases)
   claim never panics
 
-  var bytes = copy magic.bytes
+  var bytes = copy format.magic.bytes
   bytes.put_le16(u16(camera.bands))
   bytes.put_le32(u32(camera.columns))
   for band, parent in parents {
-    invariant is_body(bytes, camera, parents[..band], gains[..band], [])
+    invariant is_body(bytes, format, camera, parents[..band], gains[..band], [])
 
     bytes.put_le16(u16(parent else no_parent))
     bytes.put_le16(u16.wrap(gains[band]))
   }
 
   for i, bias in biases {
-    invariant is_body(bytes, camera, parents, gains, biases[..i])
+    invariant is_body(bytes, format, camera, parents, gains, biases[..i])
 
     bytes.put_le16(bias)
   }
@@ -214,7 +236,7 @@ pub fn Plan.from_bytes(bytes: [u8], max_lines: Int) -> Plan fails BadPlan {
     if spells(bytes, known) and known.lines() <= max_lines { succeeds and result == known }
   }
 
-  if not bytes.starts_with(magic) { fail BadPlan.not_a_plan }
+  format = Format.all.first_where(it => bytes.starts_with(it.magic)) else fail BadPlan.not_a_plan
   if bytes.size < header_size { fail BadPlan.damaged }
   bands = BandCount.of(Int(bytes.load_le16(4))) else fail BadPlan.damaged
   columns = ColumnCount.of(Int(bytes.load_le32(6))) else fail BadPlan.damaged
@@ -232,5 +254,6 @@ pub fn Plan.from_bytes(bytes: [u8], max_lines: Int) -> Plan fails BadPlan {
     gains.push(i16.wrap(bytes.load_le16(header_size + 4 * band + 2)))
   }
 
-  Plan.new(camera, parents, gains, bytes[biases_start..end].load_le16s(bias => bias), max_lines)
+  biases = bytes[biases_start..end].load_le16s(bias => bias)
+  Plan.new(camera, parents, gains, biases, max_lines, format)
 }

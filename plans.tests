@@ -1,27 +1,29 @@
-fn small_plan() -> Plan {
-  Plan.new(Camera { bands: 3, columns: 1 }, [none, 2, 0], [0, 4096, -1], [1, 2, 0x304], 3)
+fn small_plan(format: Format) -> Plan {
+  Plan.new(Camera { bands: 3, columns: 1 }, [none, 2, 0], [0, 4096, -1], [1, 2, 0x304], 3, format)
 }
 
 fn with_checksum(bytes: [u8]) -> List<u8> { concat([bytes, crc.crc32c(0, bytes).le_bytes()]) }
 
 test "a plan's bytes, worked by hand" {
-  header = concat(["BPK1", [3, 0], [1, 0, 0, 0]])
+  (format, magic) = each((Format.v1, "BPK1"), (Format.v2, "BPK2"))
+  header = concat([magic, [3, 0], [1, 0, 0, 0]])
   bands = concat([[0xff, 0xff, 0, 0], [2, 0, 0, 0x10], [0, 0, 0xff, 0xff]])
-  expect small_plan().to_bytes() == with_checksum(header + bands + [1, 0, 2, 0, 4, 3])
+  expect small_plan(format).to_bytes() == with_checksum(header + bands + [1, 0, 2, 0, 4, 3])
 }
 
-test "a plan reads back the same" (gains: [i16; 3], biases: [u16; 6]) {
-  plan = Plan.new(Camera { bands: 3, columns: 2 }, [1, none, 1], gains.list(), biases.list(), 2)
+test "a plan reads back the same" (format: Format, gains: [i16; 3], biases: [u16; 6]) {
+  plan =
+    Plan.new(Camera { bands: 3, columns: 2 }, [1, none, 1], gains.list(), biases.list(), 2, format)
   expect Plan.from_bytes(plan.to_bytes(), 2) == plan
   expect plan.parent(0) == 1 and plan.parent(1) is none and plan.lines() == 2
 }
 
 test "a plan for a larger computer is refused" {
-  expect Plan.from_bytes(small_plan().to_bytes(), 2) fails :too_many_lines
+  expect Plan.from_bytes(small_plan(each(Format.all)).to_bytes(), 2) fails :too_many_lines
 }
 
 test "a plan that's cut short, too long or changed in any bit is refused" {
-  bytes = small_plan().to_bytes()
+  bytes = small_plan(each(Format.all)).to_bytes()
   expect Plan.from_bytes(bytes + [0], 3) fails :damaged
   for at in 0..bytes.size {
     expected = if at < 4 { BadPlan.not_a_plan } else { :damaged }
@@ -35,16 +37,22 @@ test "a plan that's cut short, too long or changed in any bit is refused" {
 }
 
 test "a plan whose checksum is right is still refused if it has no tree" {
-  var bytes = small_plan().to_bytes()
+  var bytes = small_plan(each(Format.all)).to_bytes()
   bytes.store_le16(header_size + 4 * 2, each(u16(1), 2, 3, no_parent))
   expect Plan.from_bytes(with_checksum(bytes[..bytes.size - 4]), 3) fails :not_a_tree
 }
 
 test "a huge camera in a short plan is refused before anything is allocated" {
-  expect Plan.from_bytes(with_checksum(concat(["BPK1", [0xff; 6]])), 3) fails :damaged
+  expect Plan.from_bytes(with_checksum(concat([each("BPK1", "BPK2"), [0xff; 6]])), 3) fails :damaged
 }
 
 test "a plan with no bands or no columns is refused" {
   counts = each([u8(0), 0, 1, 0, 0, 0], [1, 0, 0, 0, 0, 0])
-  expect Plan.from_bytes(with_checksum(concat(["BPK1", counts])), 3) fails :damaged
+  expect Plan.from_bytes(with_checksum(concat([each("BPK1", "BPK2"), counts])), 3) fails :damaged
+}
+
+test "a plan of a format that this version doesn't know is refused" {
+  var bytes = small_plan(:v2).to_bytes()
+  bytes[3] = each(u8('0'), '3')
+  expect Plan.from_bytes(with_checksum(bytes[..bytes.size - 4]), 3) fails :not_a_plan
 }

@@ -10,7 +10,7 @@ const camera = Camera { bands: 6, columns }
 fn recorded_plan() -> Plan {
   parents: List<Size?> = [3, 2, 3, none, 3, 0]
   gains: List<i16> = [4096, -1500, 0, 77, 9000, 0]
-  Plan.new(camera, parents, gains, List.filled_by(camera.frame_size(), i => u16(i % 3)), 6)
+  Plan.new(camera, parents, gains, List.filled_by(camera.frame_size(), i => u16(i % 3)), 6, :v1)
 }
 
 // The lines have differences, escapes, a long shift, planes alone and blocks of zeros among them.
@@ -54,7 +54,7 @@ const small_plan_hex = "42504b31020002000000ffff0000000000100000000000000000d964
 
 test "the first version's plan is saved as the same bytes, whether it's loaded or made again" {
   saved = from_hex(small_plan_hex)
-  made = Plan.new(Camera { bands: 2, columns: 2 }, [none, 0], [0, 4096], [0, 0, 0, 0], 2)
+  made = Plan.new(Camera { bands: 2, columns: 2 }, [none, 0], [0, 4096], [0, 0, 0, 0], 2, :v1)
   expect Plan.from_bytes(saved, 2).to_bytes() == saved and made.to_bytes() == saved
 }
 
