@@ -26,3 +26,22 @@ test "a strip that has lost its second frame is refused" {
   sent = fly(small_plan(), frames)
   expect bandpack.unpack(small_plan(), sent[0] + sent[2]) fails
 }
+
+type Place = Int where 0 <= it < 3
+
+test "whichever frames arrive, the ground gets the start of the flight or an error" (
+  arrivals: List<Place>,
+  in_turn: Place,
+  flight: [[u16; 4]; 3],
+) {
+  // Few drawn lists would start well by chance.
+  order = List.filled_by(in_turn, place => place) + arrivals.map(place => Int(place))
+  pushed = flight.list().map(frame => frame.list())
+  sent = fly(small_plan(), pushed)
+  received = order.flat_map(place => sent[place])
+  if order == List.filled_by(order.size, place => place) {
+    expect bandpack.unpack(small_plan(), received) == pushed[..order.size].flatten()
+  } else {
+    expect bandpack.unpack(small_plan(), received) fails
+  }
+}
