@@ -1,7 +1,6 @@
 # Notes
 
 ## Open questions
-- **Should frames be numbered?** Here they aren't, so if whole frames are lost, repeated or swapped, or the data is cut between two, `unpack` returns a wrong strip with no error. The downlink has to notice that. Numbering them would change the format.
 - **Should the checksum cover the samples too?** Here it covers the coded bytes. If radiation flips a bit in a line that the encoder holds, or in its plan, the ground gets wrong samples with no error. Covering the samples would take time and change the format.
 - **Should training leave out wild samples?** Here it doesn't, and one in a thousand made the output 20% larger.
 
@@ -15,6 +14,7 @@
 7. The encoder never panics in flight, if I give it lines and a buffer of the right sizes, and take all its output after each line.
 8. A plan that I send up is the same plan when it's read there.
 9. The ground can always read what an older encoder packed.
+10. Under a new plan, `unpack` gives me the frames that were pushed, from the first and in order, or an error. Only frames at the very end can be missing unnoticed.
 
 ## Other rules
 - A new kind of plan may have a new format. The format of an existing kind never changes, and nor does the order of its frames' bands.

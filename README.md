@@ -33,16 +33,21 @@ fn main() {
 | Call | What it does |
 |-|-|
 | `train(camera, strips, max_lines)` | Makes a plan. A hundred frames or more give good biases. |
-| `Plan.new(camera, parents, gains, biases, max_lines)` | Makes one from a tree and a calibration of your own. |
+| `Plan.new(camera, parents, gains, biases, max_lines)` | Makes one from a tree and a calibration of your own. Add `format: :v1` for the old kind. |
 | `plan.to_bytes()`, `Plan.from_bytes(bytes, max_lines)` | Save and load it. Keep it, since nothing can be unpacked without it. |
 | `plan.parent(band)`, `plan.lines()` | Say what predicts a band, and how many lines an encoder holds. |
 | `Encoder.new(plan)`, `encoder.push(line)`, `encoder.next(edit buffer)` | Pack a line at a time. After each `push`, call `next` until it returns none, or the next `push` panics. |
 | `unpack_frame(plan, bytes, edit frame)` | Restores one frame into your memory. `max_frame_bytes(plan)` is how far to read ahead. |
-| `pack(plan, strip)`, `unpack(plan, bytes)` | Do the same for a whole strip in memory. |
+| `unpack_numbered_frame(plan, bytes, edit frame)` | Does the same, and gives the frame's number as well as its size. |
+| `pack(plan, strip)`, `unpack(plan, bytes)` | Pack and restore a whole strip in memory. |
 
 **Memory in flight** is `plan.lines()` lines of samples, a buffer for one coded line and a few KB of stack. Beside those is the plan, which is only read, and has two bytes of bias for each column of each band. While `Plan.from_bytes` runs, it needs room for a second copy of the plan, as well as the bytes that it's given.
 
-**Each frame stands alone,** and has a checksum of its coded bytes and the plan. That shows damage on the way down, but not a fault in the encoder's own memory. Frames have no numbers or markers, so noticing a lost, repeated or misplaced frame, and finding the next after a damaged one, are the downlink's jobs.
+**Each frame stands alone,** and has a checksum of its coded bytes and the plan. That shows damage on the way down, but not a fault in the encoder's own memory. Frames have no markers, so finding the next after a damaged one is the downlink's job.
+
+**Frames are numbered.** Each new encoder, and each `pack`, counts from 0, and after 4,294,967,295 comes 0 again. `unpack` accepts only frames 0, 1, 2 and so on. At the first sound frame that's out of turn, it fails with `:out_of_turn(Turn { expected, found })`. A damaged number is damage, like any other. Numbers can't show frames that are missing from the very end, or a frame of the same number from another flight under the same plan. If you restore frames one at a time, comparing their numbers is up to you.
+
+**The format belongs to the plan,** as `plan.format`. `train` and `Plan.new` make `:v2` plans. One that was saved by an earlier version is `:v1`, and loads, saves, packs and unpacks as it always did. Its frames have no numbers, so a lost, repeated or swapped one goes unnoticed. If you kept only the parts of such a plan, pass `format: :v1` to `Plan.new`, since neither format accepts the other's frames.
 
 **The formats** are described at the tops of plans.stet, frames.stet, coding/lines.stet and coding/rice.stet. The order of a frame's bands is part of them: the root is first, and next is always the lowest band that isn't coded yet and whose parent is.
 
@@ -68,7 +73,7 @@ These hold for every plan and every input, and are proved of the vector code tha
 
 **Panics and sizes**
 - `Encoder.new` can't panic. Given a line, a buffer and a frame of the right sizes, `Encoder.next` and `unpack_frame` can't panic or run forever, and nor can `Encoder.push` once `next` has returned none. Nor can `pack`, `unpack` or `Plan.from_bytes`, on any input.
-- No frame is packed in more than `max_frame_bytes`, which is 129 bytes for each 64 columns of each band, or part of 64, and 4 more. Reading that far ahead is enough to restore it.
+- No frame is packed in more than `max_frame_bytes`, which is 129 bytes for each 64 columns of each band, or part of 64, and 8 more, or 4 in v1. Reading that far ahead is enough to restore it.
 
 **Plans**
 - `Plan.new` keeps the camera, tree, gains and biases that it's given.

@@ -19,6 +19,8 @@ pub type Schedule = schedule.Schedule
 pub type Unfit = schedule.Unfit
 pub type Encoder = frames.Encoder
 pub type BadFrame = frames.BadFrame
+pub type Turn = frames.Turn
+pub type Unpacked = frames.Unpacked
 
 // A strip is any number of whole frames, one after another.
 pub data PartialFrame {}
@@ -76,7 +78,8 @@ pub fn pack(plan: Plan, strip: [u16]) -> List<u8> fails PartialFrame {
   frames.encode_all(plan, strip)
 }
 
-// Restores a whole strip, which can take up to 128 times as much memory as `packed` does.
+// Restores a whole strip, which can take up to 128 times as much memory as `packed` does. In
+// format v2, its frames have to be numbered 0, 1, 2 and so on.
 pub fn unpack(plan: Plan, packed: [u8]) -> List<u16> fails BadFrame {
   spec frame_size = plan.camera.bands * plan.camera.columns
   claim every sent: List<u16> {
@@ -86,10 +89,11 @@ pub fn unpack(plan: Plan, packed: [u8]) -> List<u16> fails BadFrame {
   claim never panics
   claim terminates
 
-  var strip = List<u16>(), at: Size = 0
+  var strip = List<u16>(), at: Size = 0, expected = u32(0)
   spec var done = 0
   while at < packed.size {
     invariant at <= packed.size and done >= 0 and strip.size == done * frame_size
+    invariant expected == done % 0x1_0000_0000
     invariant every sent: List<u16> {
       if is_packed(plan, packed, sent) {
         done <= frame_count(plan, sent)
@@ -104,7 +108,8 @@ pub fn unpack(plan: Plan, packed: [u8]) -> List<u16> fails BadFrame {
       if is_packed(plan, packed, sent) {
         done < frame_count(plan, sent)
           and frame_end(plan, packed[at..], frame_format.line_of(sent, done, frame_size))
-            is not none
+            is some(size)
+          and frame_format.is_in_turn(plan, packed[at..], size, done)
       }
     } by {
       frame_format.has_earlier_frames(plan, packed, sent, done + 1, frame_count(plan, sent))
@@ -112,7 +117,13 @@ pub fn unpack(plan: Plan, packed: [u8]) -> List<u16> fails BadFrame {
 
     start = strip.size
     strip.grow_by(plan.camera.frame_size(), 0)
-    at += unpack_frame(plan, packed[at..], edit strip[start..])
+    unpacked = unpack_numbered_frame(plan, packed[at..], edit strip[start..])
+    if unpacked.number is some(found) and found != expected {
+      fail BadFrame.out_of_turn(Turn { expected, found })
+    }
+
+    at += unpacked.size
+    expected +%= 1
     spec done += 1
   }
 
@@ -125,8 +136,8 @@ pub fn unpack(plan: Plan, packed: [u8]) -> List<u16> fails BadFrame {
   strip
 }
 
-// Restores the frame at the start of `packed`, and returns how many bytes it took. If it fails,
-// what it has left in `frame` means nothing.
+// Restores the frame at the start of `packed`, whatever its number, and returns how many bytes it
+// took. If it fails, what it has left in `frame` means nothing.
 pub fn unpack_frame(plan: Plan, packed: [u8], edit frame: [u16]) -> Size fails BadFrame {
   require frame.size == plan.camera.frame_size()
   claim never allocates
@@ -141,12 +152,34 @@ pub fn unpack_frame(plan: Plan, packed: [u8], edit frame: [u16]) -> Size fails B
   // Nothing is accepted without the right checksum.
   claim if succeeds { frame_format.has_checksum(plan, packed, result) }
 
+  frames.decode(plan, packed, edit frame).size
+}
+
+// Does the same as `unpack_frame`, and also returns the frame's number.
+pub fn unpack_numbered_frame(plan: Plan, packed: [u8], edit frame: [u16]) -> Unpacked
+    fails BadFrame {
+  require frame.size == plan.camera.frame_size()
+  claim never allocates
+  claim never panics
+  claim terminates
+  claim every sent: List<u16> {
+    if frame_end(plan, packed, sent) is some(end) {
+      succeeds and result.size == end and frame == sent
+    }
+  }
+
+  claim if succeeds { frame_format.has_checksum(plan, packed, result.size) }
+  claim if succeeds {
+    result.number == frame_format.number_of(plan, packed, result.size)
+  }
+
   frames.decode(plan, packed, edit frame)
 }
 
 // No packed frame has more bytes than this, so it's enough to read ahead for `unpack_frame`.
 pub fn max_frame_bytes(plan: Plan) -> Int {
-  claim result == plan.camera.bands * 129 * ((plan.camera.columns + 63) / 64) + 4
+  claim result
+    == plan.camera.bands * 129 * ((plan.camera.columns + 63) / 64) + frame_format.trailer_size(plan)
 
   frames.max_frame_bytes(plan)
 }

@@ -46,6 +46,11 @@ fn plain_unpack(plan: Plan, packed: [u8]) -> List<u16> {
       at += size
     }
 
+    if plan.format is :v2 {
+      expect packed.le32(at) == u32(strip.size / plan.camera.frame_size())
+      at += 4
+    }
+
     expect packed.le32(at) == crc.crc32c(plan.fingerprint, packed[start..at])
     at += 4
     for band in 0..plan.camera.bands { strip.extend(decoded.get(band) else panic("no such band")) }
@@ -99,7 +104,15 @@ test "bands that wait for a parent need no more buffer than those that don't" {
 }
 
 test "an encoder sends each band as soon as its parent has arrived" {
-  plan = Plan.new(Camera { bands: 4, columns: 1 }, [none, 2, 0, 2], [0, 0, 0, 0], [0, 0, 0, 0], 3)
+  (format, trailer) = each((Format.v1, 4), (Format.v2, 8))
+  plan = Plan.new(
+    Camera { bands: 4, columns: 1 },
+    [none, 2, 0, 2],
+    [0, 0, 0, 0],
+    [0, 0, 0, 0],
+    3,
+    format,
+  )
   var encoder = Encoder.new(plan), sizes = List<List<Int>>()
   var buffer = List.filled(encoder.buffer_size, u8(0))
   for line in 0..8 {
@@ -109,8 +122,8 @@ test "an encoder sends each band as soon as its parent has arrived" {
     while encoder.next(edit buffer) is some(size) { sizes[line].push(size) }
   }
 
-  // Each line takes one byte, and the checksum four.
-  expect sizes == [[1], [], [1, 1], [1, 4], [1], [], [1, 1], [1, 4]]
+  // Each line takes one byte.
+  expect sizes == [[1], [], [1, 1], [1, trailer], [1], [], [1, 1], [1, trailer]]
 }
 
 // The next push would panic, so that mistake shows before launch and not with a later plan.
@@ -128,11 +141,13 @@ test "a caller who doesn't loop over next can't get through one frame, under any
 }
 
 test "bands that wait for the same parent are sent lowest first, worked by hand" {
-  plan = Plan.new(Camera { bands: 3, columns: 1 }, [2, 2, none], [0, 0, 0], [0, 0, 0], 3)
+  format = each(Format.all)
+  plan = Plan.new(Camera { bands: 3, columns: 1 }, [2, 2, none], [0, 0, 0], [0, 0, 0], 3, format)
 
   // Each line is a shift, that many planes and a quotient of 1. The numbers are 60, 20 and 40.
   lines = concat([[5, 0, 0, 1, 1, 1, 0b10], [4, 0, 0, 1, 0, 0b10], [5, 0, 0, 0, 1, 0, 0b10]])
-  packed = concat([lines, crc.crc32c(plan.fingerprint, lines).le_bytes()])
+  body = if format is :v1 { lines } else { lines + [0, 0, 0, 0] }
+  packed = concat([body, crc.crc32c(plan.fingerprint, body).le_bytes()])
   expect pack(plan, [10, 20, 30]) == packed
   expect unpack(plan, packed) == [10, 20, 30]
 }

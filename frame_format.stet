@@ -47,30 +47,46 @@ pub spec fn has_checksum(plan: Plan, bytes: [u8], end: Int) -> Bool {
     and bytes.load_le32(end - 4) == crc.crc32c_of(plan.fingerprint, bytes[..end - 4])
 }
 
-// If the bytes start with this frame, returns where it ends.
+// How many bytes follow a frame's lines.
+pub spec fn trailer_size(plan: Plan) -> Int {
+  if plan.format is :v1 { 4 } else { 8 }
+}
+
+// The number of the frame that ends at `end`. A v1 frame has none.
+pub spec fn number_of(plan: Plan, bytes: [u8], end: Int) -> u32? {
+  if plan.format is :v1 { none } else { bytes.le32(end - 8) }
+}
+
+// The frame that ends at `end` may have this place in a strip, counting from 0.
+pub spec fn is_in_turn(plan: Plan, bytes: [u8], end: Int, place: Int) -> Bool {
+  plan.format is :v1
+    or number_of(plan, bytes, end) is some(found) and found == place % 0x1_0000_0000
+}
+
+// If the bytes start with this frame, under any number, returns where it ends.
 pub spec fn frame_end(plan: Plan, bytes: [u8], frame: [u16]) -> Int? {
   opaque
 
   claim if result is some(end) {
-    has_checksum(plan, bytes, end) and frame.size == plan.camera.bands * plan.camera.columns
+    end >= trailer_size(plan)
+      and has_checksum(plan, bytes, end)
+      and frame.size == plan.camera.bands * plan.camera.columns
   }
 
   if frame.size != plan.camera.bands * plan.camera.columns { return none }
-  end = (try lines_end(plan, bytes, frame, plan.camera.bands)) + 4
+  end = (try lines_end(plan, bytes, frame, plan.camera.bands)) + trailer_size(plan)
   if has_checksum(plan, bytes, end) { end } else { none }
 }
 
-// If the bytes start with the strip's first n frames, returns where those end.
+// If the bytes start with the strip's first n frames, each in its turn, returns where those end.
 pub spec fn frames_end(plan: Plan, bytes: [u8], strip: [u16], n: Int) -> Int? {
   claim if result is some(end) { 0 <= end <= bytes.size }
 
   if n <= 0 { return 0 }
   at = try frames_end(plan, bytes, strip, n - 1)
-  at + try frame_end(
-    plan,
-    bytes[at..],
-    line_of(strip, n - 1, plan.camera.bands * plan.camera.columns),
-  )
+  frame = line_of(strip, n - 1, plan.camera.bands * plan.camera.columns)
+  size = try frame_end(plan, bytes[at..], frame)
+  if is_in_turn(plan, bytes[at..], size, n - 1) { at + size } else { none }
 }
 
 pub spec fn frame_count(plan: Plan, strip: [u16]) -> Int {

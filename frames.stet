@@ -1,17 +1,25 @@
 // Encodes frames a line at a time, and decodes them.
 //
-// A coded frame is its bands' coded lines, and then 4 bytes, low byte first: the CRC-32C of those
-// lines, continued from the plan's fingerprint. No frame depends on another. The root's line is
-// first, and next is always that of the lowest band that isn't coded yet and whose parent is.
+// A coded frame is its bands' coded lines, and then a trailer. The root's line is first, and next
+// is always that of the lowest band that isn't coded yet and whose parent is. No frame depends on
+// another. The trailer's fields have 4 bytes each, low byte first:
+//
+//   in v2 only   the frame's number, which counts from 0, modulo 2^32
+//   always       the CRC-32C of all the frame's earlier bytes, continued from the plan's fingerprint
 part proofs/frames
 
 import crc
 import ./coding/line_format { line_end }
 import ./coding/lines
 import ./frame_format as format { band_errors, frame_end, line_of, lines_end }
-import ./plans { Plan }
+import ./plans { Format, Plan }
 
 const checksum_size = 4
+
+table trailer_size(kind: Format) -> Size {
+  :v1 => checksum_size
+  :v2 => 4 + checksum_size
+}
 
 pub type Encoder {
   plan: Plan,
@@ -20,6 +28,8 @@ pub type Encoder {
   // The band whose line `push` expects. After a frame's last line, it's the number of bands until
   // `next` has returned all of that frame.
   pub readonly next_band: Size = 0,
+  // The number of the frame that's being packed. It's only sent in format v2.
+  pub readonly frame_number: u32 = 0,
   // The smallest buffer that `next` accepts.
   pub readonly buffer_size: Size,
   // How many of this frame's bands have been coded, and the checksum of their bytes.
@@ -45,7 +55,7 @@ pub type Encoder {
 // Allocates all the memory that the encoder will ever use.
 pub fn Encoder.new(take plan: Plan) -> Encoder {
   claim result.plan == plan and result.next_band == 0 and result.sent == []
-  claim not result.has_output()
+  claim not result.has_output() and result.frame_number == 0
   claim never panics
 
   buffer_size = lines.buffer_size(plan.camera.columns)
@@ -54,7 +64,7 @@ pub fn Encoder.new(take plan: Plan) -> Encoder {
   Encoder { plan, held, buffer_size, checksum }
 }
 
-// Whether `next` has bytes to return, which are a band that's due or else the frame's checksum.
+// Whether `next` has bytes to return, which are a band that's due or else the frame's trailer.
 pub fn Encoder.has_output(self) -> Bool {
   band = @plan.schedule.order.get(@coded) else return true
   @plan.schedule.due[band] < @next_band
@@ -69,6 +79,7 @@ pub fn Encoder.push(edit self, line: [u16]) {
   claim never panics
   claim terminates
   claim @plan == old @plan and @next_band == old @next_band + 1
+  claim @frame_number == old @frame_number
   claim @arrived == old @arrived + line and @sent == old @sent
 
   proof due_rises(@plan, @coded)
@@ -78,7 +89,7 @@ pub fn Encoder.push(edit self, line: [u16]) {
   @next_band += 1
 }
 
-// Writes a coded line, or the checksum that ends a frame, and returns how many bytes at the start
+// Writes a coded line, or the trailer that ends a frame, and returns how many bytes at the start
 // of `buffer` to send. The rest of it is scratch space. Returns none if it needs another line.
 pub fn Encoder.next(edit self, edit buffer: [u8]) -> Size? {
   require buffer.size >= @buffer_size
@@ -100,11 +111,14 @@ pub fn Encoder.next(edit self, edit buffer: [u8]) -> Size? {
     if @next_band == 0 {
       old @next_band == @plan.camera.bands
         and frame_end(@plan, bytes, old @arrived) == bytes.size
+        and format.is_in_turn(@plan, bytes, bytes.size, old @frame_number)
         and bytes.size <= max_frame_bytes(@plan)
+        and @frame_number == old @frame_number +% 1
         and @sent == []
         and not @has_output()
     } else {
       @next_band == old @next_band
+        and @frame_number == old @frame_number
         and @coded == old @coded + 1
         and @arrived == old @arrived
         and @sent == bytes
@@ -123,11 +137,16 @@ pub fn Encoder.next(edit self, edit buffer: [u8]) -> Size? {
   }
 
   prove @plan.schedule.order.has(@plan.camera.bands - 1) and @next_band == @plan.camera.bands
-  buffer.store_le32(0, @checksum)
-  proof ends_the_frame(@plan, @sent, @sent + buffer[..checksum_size], @arrived)
+  size = trailer_size(@plan.format)
+  if @plan.format is :v2 { buffer.store_le32(0, @frame_number) }
+  checksum_at = size - checksum_size
+  buffer.store_le32(checksum_at, crc.crc32c(@checksum, buffer[..checksum_at]))
+  proof checksum_continues(@plan.fingerprint, @sent, buffer[..checksum_at])
+  proof ends_the_frame(@plan, @sent, @sent + buffer[..size], @arrived)
+  @frame_number +%= 1
   (@next_band, @coded, @checksum) = (0, 0, @plan.fingerprint)
   (@arrived, @sent) = (proof_only([]), proof_only([]))
-  checksum_size
+  size
 }
 
 fn write_band(plan: Plan, held: [u16], band: Size, edit out: [u8]) -> Size {
@@ -160,6 +179,7 @@ pub fn encode_all(plan: Plan, strip: [u16]) -> List<u8> {
   var buffer = List.filled(encoder.buffer_size, u8(0))
   for number in 0..strip.size / plan.camera.frame_size() {
     invariant encoder.next_band == 0 and encoder.sent == [] and not encoder.has_output()
+    invariant encoder.frame_number == number % 0x1_0000_0000
     invariant format.frames_end(plan, packed, strip, number) == packed.size
     invariant packed.size <= number * max_frame_bytes(plan)
 
@@ -169,25 +189,29 @@ pub fn encode_all(plan: Plan, strip: [u16]) -> List<u8> {
       invariant band < plan.camera.bands or packed.size - before.size <= max_frame_bytes(plan)
       invariant if band < plan.camera.bands {
         encoder.next_band == band
+          and encoder.frame_number == number % 0x1_0000_0000
           and encoder.sent == packed[before.size..]
           and encoder.arrived == frame[..band * plan.camera.columns]
       } else {
         encoder.next_band == 0
           and encoder.sent == []
-          and frame_end(plan, packed[before.size..], frame) == packed.size - before.size
+          and encoder.frame_number == (number + 1) % 0x1_0000_0000
+          and is_whole(plan, packed[before.size..], frame, number)
       }
 
       encoder.push(frame.chunk(band, plan.camera.columns))
       while encoder.next(edit buffer) is some(size) {
         invariant if encoder.next_band > 0 {
           encoder.next_band == band + 1
+            and encoder.frame_number == number % 0x1_0000_0000
             and encoder.sent == packed[before.size..]
             and encoder.arrived == frame[..(band + 1) * plan.camera.columns]
         } else {
           band + 1 == plan.camera.bands
             and encoder.sent == []
             and not encoder.has_output()
-            and frame_end(plan, packed[before.size..], frame) == packed.size - before.size
+            and encoder.frame_number == (number + 1) % 0x1_0000_0000
+            and is_whole(plan, packed[before.size..], frame, number)
             and packed.size - before.size <= max_frame_bytes(plan)
         }
 
@@ -205,29 +229,41 @@ pub fn encode_all(plan: Plan, strip: [u16]) -> List<u8> {
 
 // No coded frame has more bytes than this.
 pub fn max_frame_bytes(plan: Plan) -> Int {
-  plan.camera.bands * lines.max_size(plan.camera.columns) + checksum_size
+  plan.camera.bands * lines.max_size(plan.camera.columns) + trailer_size(plan.format)
 }
 
-// A wrong plan looks like damage, so it can give either of these.
-pub type BadFrame = truncated | damaged
+// A wrong plan looks like damage, so it can give either of the first two. Only a whole strip can
+// give the last, for a frame that's sound but isn't the next.
+pub type BadFrame = truncated | damaged | out_of_turn(Turn)
+
+// The number that a frame should have had, and the one that it has.
+pub data Turn { expected: u32, found: u32 }
 
 BadFrame is Shown {
   fn text(self) -> Text {
     match self {
       :truncated => "the data ends inside a frame, or is damaged"
       :damaged => "a frame is damaged, or was packed with another plan"
+      :out_of_turn(turn) => "expected frame {turn.expected}, but found frame {turn.found}"
     }
   }
 }
 
-// Restores the frame at the start of `input`, and returns how many bytes it took. If it fails, what
-// it has left in `frame` means nothing.
-pub fn decode(plan: Plan, input: [u8], edit frame: [u16]) -> Size fails BadFrame {
+// How many bytes a frame took, and its number, which is none in format v1.
+pub data Unpacked { size: Size, number: u32? }
+
+// Restores the frame at the start of `input`. If it fails, what it has left in `frame` means
+// nothing.
+pub fn decode(plan: Plan, input: [u8], edit frame: [u16]) -> Unpacked fails BadFrame {
   require frame.size == plan.camera.frame_size()
   claim never allocates
   claim never panics
   claim terminates
-  claim if succeeds { format.has_checksum(plan, input, result) }
+  claim if succeeds { format.has_checksum(plan, input, result.size) }
+  claim if succeeds {
+    result.size >= format.trailer_size(plan)
+      and result.number == format.number_of(plan, input, result.size)
+  }
 
   // Whatever the bytes are, a band is only decoded once its parent has been.
   claim before read_band(_, _, band, _) {
@@ -235,7 +271,9 @@ pub fn decode(plan: Plan, input: [u8], edit frame: [u16]) -> Size fails BadFrame
   }
 
   claim every sent: List<u16> {
-    if frame_end(plan, input, sent) is some(end) { succeeds and result == end and frame == sent }
+    if frame_end(plan, input, sent) is some(end) {
+      succeeds and result.size == end and frame == sent
+    }
   }
 
   var size: Size = 0
@@ -270,9 +308,12 @@ pub fn decode(plan: Plan, input: [u8], edit frame: [u16]) -> Size fails BadFrame
     has_every_line(plan, frame, sent)
   }
 
-  checksum = input.le32(size) else fail BadFrame.truncated
-  if checksum != crc.crc32c(plan.fingerprint, input[..size]) { fail BadFrame.damaged }
-  size + checksum_size
+  end = size + trailer_size(plan.format)
+  checksum_at = end - checksum_size
+  checksum = input.le32(checksum_at) else fail BadFrame.truncated
+  if checksum != crc.crc32c(plan.fingerprint, input[..checksum_at]) { fail BadFrame.damaged }
+  if plan.format is :v1 { return Unpacked { size: end, number: none } }
+  Unpacked { size: end, number: input.load_le32(size) }
 }
 
 fn read_band(plan: Plan, input: [u8], band: Size, edit frame: [u16]) -> Size {

@@ -23,7 +23,7 @@ pub data Camera { bands: BandCount, columns: ColumnCount }
 
 pub fn Camera.frame_size(self) -> Size { @bands * @columns }
 
-// How a plan's frames are packed. v1 is for encoders that already fly with it.
+// How a plan's frames are packed. v2 numbers them, and v1 is for encoders that already fly with it.
 pub table Format | magic: Str {
   v1             | "BPK1"
   v2             | "BPK2"

@@ -79,6 +79,11 @@ spec fn has_sent(plan: Plan, bytes: [u8], arrived: [u16], n: Int) -> Bool {
   }
 }
 
+// The bytes are just this frame, numbered for this place in a strip.
+spec fn is_whole(plan: Plan, bytes: [u8], frame: [u16], place: Int) -> Bool {
+  frame_end(plan, bytes, frame) == bytes.size and format.is_in_turn(plan, bytes, bytes.size, place)
+}
+
 proof fn holds_new_line(
   plan: Plan,
   before: [u16],
@@ -161,8 +166,8 @@ proof fn checksum_continues(seed: u32, first: [u8], second: [u8]) {
 proof fn ends_the_frame(plan: Plan, sent: [u8], bytes: [u8], frame: [u16]) {
   require frame.size == plan.camera.bands * plan.camera.columns,
     has_sent(plan, sent, frame, plan.camera.bands)
-  require bytes.size == sent.size + 4, sent.is_prefix_of(bytes)
-  require bytes.load_le32(sent.size) == crc.crc32c_of(plan.fingerprint, sent)
+  require bytes.size == sent.size + format.trailer_size(plan), sent.is_prefix_of(bytes)
+  require format.has_checksum(plan, bytes, bytes.size)
   claim frame_end(plan, bytes, frame) == bytes.size
 
   format.lines_stay(plan, sent, bytes, frame, plan.camera.bands)

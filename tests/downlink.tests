@@ -1,5 +1,5 @@
 // What the ground makes of frames that were lost, repeated, swapped or damaged on the way down.
-import bandpack { Camera, Encoder, Plan }
+import bandpack { Camera, Encoder, Plan, Turn, Unpacked }
 
 const frames: List<List<u16>> = [[10, 11, 12, 13], [20, 21, 22, 23], [30, 31, 32, 33]]
 
@@ -22,9 +22,46 @@ fn fly(plan: Plan, flight: [List<u16>]) -> List<List<u8>> {
   })
 }
 
-test "a strip that has lost its second frame is refused" {
+test "frames in their turn are restored, and so is each one alone, with its number" {
+  (plan, sent) = (small_plan(), fly(small_plan(), frames))
+  expect bandpack.pack(plan, frames.flatten()) == sent.flatten()
+  for count in 0..=3 {
+    expect bandpack.unpack(plan, sent[..count].flatten()) == frames[..count].flatten()
+  }
+
+  var frame = [u16(0); 4]
+  for number, bytes in sent {
+    expect bandpack.unpack_numbered_frame(plan, bytes, edit frame)
+      == Unpacked { size: bytes.size, number: u32(number) }
+    expect frame == frames[number]
+  }
+}
+
+// Returns what the ground says of a strip in which the frames arrive in this order.
+fn complaint(order: [Int]) -> Turn? {
   sent = fly(small_plan(), frames)
-  expect bandpack.unpack(small_plan(), sent[0] + sent[2]) fails
+  _ = bandpack.unpack(small_plan(), order.flat_map(place => sent[place])) catch :out_of_turn(turn) {
+    return turn
+  }
+
+  none
+}
+
+test "a lost, swapped or repeated frame is refused, with the numbers expected and found" {
+  expect complaint([0, 2]) == Turn { expected: 1, found: 2 }
+  expect complaint([0, 2, 1]) == Turn { expected: 1, found: 2 }
+  expect complaint([0, 1, 1, 2]) == Turn { expected: 2, found: 1 }
+  expect complaint([1, 2]) == Turn { expected: 0, found: 1 }
+  expect "{bandpack.BadFrame.out_of_turn(Turn { expected: 1, found: 2 })}"
+    == "expected frame 1, but found frame 2"
+}
+
+test "a flipped bit is damage and never a frame out of turn, even in the number" {
+  var sent = fly(small_plan(), frames), frame = [u16(0); 4]
+  bit = each(0..8 * sent[1].size)
+  sent[1][bit / 8] ^= u8(1) << (bit % 8)
+  expect bandpack.unpack(small_plan(), sent.flatten()) fails :damaged | :truncated
+  expect bandpack.unpack_frame(small_plan(), sent[1], edit frame) fails :damaged | :truncated
 }
 
 type Place = Int where 0 <= it < 3
@@ -42,6 +79,6 @@ test "whichever frames arrive, the ground gets the start of the flight or an err
   if order == List.filled_by(order.size, place => place) {
     expect bandpack.unpack(small_plan(), received) == pushed[..order.size].flatten()
   } else {
-    expect bandpack.unpack(small_plan(), received) fails
+    expect bandpack.unpack(small_plan(), received) fails :out_of_turn(_)
   }
 }

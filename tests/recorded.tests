@@ -68,4 +68,6 @@ test "the first version's plan packs the same bytes, within the same limits" {
 
   // Its frames have no numbers, so a lost one isn't noticed.
   expect bandpack.unpack(plan, a + c) == [10, 11, 12, 13, 30, 31, 32, 33]
+  var frame = [u16(0); 4]
+  expect bandpack.unpack_numbered_frame(plan, c, edit frame).number is none
 }
