@@ -86,11 +86,28 @@ pub fn unpack(plan: Plan, packed: [u8]) -> List<u16> fails BadFrame {
     if is_packed(plan, packed, sent) { succeeds and result == sent }
   }
 
+  // Whatever the bytes are, no part of them is skipped, and no frame gets past its checks.
+  claim if succeeds {
+    any cuts: List<Int> {
+      frame_format.is_checked(plan, packed, result, cuts) and cuts.last() == packed.size
+    }
+  }
+
+  // The first sound frame that's out of turn is reported as that, whatever follows it.
+  claim every sent: List<u16> {
+    every place: Size {
+      if frame_format.stray_number(plan, packed, sent, place) is some(found) {
+        fails BadFrame.out_of_turn(Turn { expected: u32.wrap(place), found })
+      }
+    }
+  }
+
   claim never panics
   claim terminates
 
   var strip = List<u16>(), at: Size = 0, expected = u32(0)
   spec var done = 0
+  spec var cuts: List<Int> = [0]
   while at < packed.size {
     invariant at <= packed.size and done >= 0 and strip.size == done * frame_size
     invariant expected == done % 0x1_0000_0000
@@ -102,7 +119,28 @@ pub fn unpack(plan: Plan, packed: [u8]) -> List<u16> fails BadFrame {
       }
     }
 
+    invariant frame_format.is_checked(plan, packed, strip, cuts)
+      and cuts.last() == at
+      and cuts.size == done + 1
+    invariant every sent: List<u16> {
+      every place: Size {
+        if frame_format.stray_number(plan, packed, sent, place) is not none {
+          done <= place and frames_end(plan, packed, sent, done) == at
+        }
+      }
+    }
+
     decreases packed.size - at
+
+    prove every sent: List<u16> {
+      every place: Size {
+        if frame_format.stray_number(plan, packed, sent, place) is not none and done < place {
+          frames_end(plan, packed, sent, done + 1) is not none
+        }
+      }
+    } by {
+      frame_format.has_earlier_frames(plan, packed, sent, done + 1, place)
+    }
 
     prove every sent: List<u16> {
       if is_packed(plan, packed, sent) {
@@ -125,6 +163,15 @@ pub fn unpack(plan: Plan, packed: [u8]) -> List<u16> fails BadFrame {
     at += unpacked.size
     expected +%= 1
     spec done += 1
+    spec cuts = cuts + [at]
+  }
+
+  prove every sent: List<u16> {
+    every place: Size {
+      if frame_format.stray_number(plan, packed, sent, place) is not none { false }
+    }
+  } by {
+    frame_format.has_earlier_frames(plan, packed, sent, done, place)
   }
 
   prove every sent: List<u16> {

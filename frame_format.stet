@@ -100,6 +100,27 @@ pub spec fn is_packed(plan: Plan, bytes: [u8], strip: [u16]) -> Bool {
     and frames_end(plan, bytes, strip, count) == bytes.size
 }
 
+// If the bytes have the strip's frames in turn up to this place, and then its next under the wrong
+// number, returns that number.
+pub spec fn stray_number(plan: Plan, bytes: [u8], strip: [u16], place: Int) -> u32? {
+  rest = bytes[try frames_end(plan, bytes, strip, place)..]
+  size = try frame_end(plan, rest, line_of(strip, place, plan.camera.bands * plan.camera.columns))
+  if is_in_turn(plan, rest, size, place) { none } else { number_of(plan, rest, size) }
+}
+
+// Cut at these places, the bytes are frames with the right checksums, each in its turn. There's one
+// for each of the strip's frames.
+pub spec fn is_checked(plan: Plan, bytes: [u8], strip: [u16], cuts: [Int]) -> Bool {
+  cuts.first() == 0
+    and strip.size == (cuts.size - 1) * (plan.camera.bands * plan.camera.columns)
+    and every place in 0..cuts.size - 1 {
+      (start, size) = (cuts[place], cuts[place + 1] - cuts[place])
+      0 <= start <= bytes.size
+        and has_checksum(plan, bytes[start..], size)
+        and is_in_turn(plan, bytes[start..], size, place)
+    }
+}
+
 // Bytes that have all of a frame's lines have the first n of them.
 pub proof fn has_earlier_lines(plan: Plan, bytes: [u8], frame: [u16], n: Int) {
   require n <= plan.camera.bands, lines_end(plan, bytes, frame, plan.camera.bands) is not none
