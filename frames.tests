@@ -23,3 +23,13 @@ test "after frame 4,294,967,295 comes frame 0" {
     expect frame == [10, 11, 12, 13]
   }
 }
+
+test "a frame whose held line has changed is refused, and the next one is restored" {
+  var encoder = Encoder.new(small_plan()), frame = [u16(0); 4]
+  start = encoder.send([10, 11])
+  expect encoder.held[0] == 10
+  encoder.held[0] = 14
+  (first, second) = (start + encoder.send([12, 13]), encoder.send([20, 21, 22, 23]))
+  expect decode(small_plan(), first, edit frame) fails :damaged
+  expect decode(small_plan(), second, edit frame).number == 1 and frame == [20, 21, 22, 23]
+}
