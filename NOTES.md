@@ -1,7 +1,6 @@
 # Notes
 
 ## Open questions
-- **Should the checksum cover the samples too?** Here it covers the coded bytes. If radiation flips a bit in a line that the encoder holds, or in its plan, the ground gets wrong samples with no error. Covering the samples would take time and change the format.
 - **Should training leave out wild samples?** Here it doesn't, and one in a thousand made the output 20% larger.
 
 ## Rules that must always hold
@@ -15,6 +14,7 @@
 8. A plan that I send up is the same plan when it's read there.
 9. The ground can always read what an older encoder packed.
 10. Under a new plan, `unpack` gives me the frames that were pushed, from the first and in order, or an error. Only frames at the very end can be missing unnoticed.
+11. Under a new plan, if a held line, a gain or a bias changes in flight, each frame is either restored exactly or refused as damaged, unless a 32-bit checksum matches by chance.
 
 ## Other rules
 - A new kind of plan may have a new format. The format of an existing kind never changes, and nor does the order of its frames' bands.

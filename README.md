@@ -43,11 +43,11 @@ fn main() {
 
 **Memory in flight** is `plan.lines()` lines of samples, a buffer for one coded line and a few KB of stack. Beside those is the plan, which is only read, and has two bytes of bias for each column of each band. While `Plan.from_bytes` runs, it needs room for a second copy of the plan, as well as the bytes that it's given.
 
-**Each frame stands alone,** and has a checksum of its coded bytes and the plan. That shows damage on the way down, but not a fault in the encoder's own memory. Frames have no markers, so finding the next after a damaged one is the downlink's job.
+**Each frame stands alone,** and has two 32-bit checksums. One is of its coded bytes and the plan, and shows damage on the way down. The other is of its samples as they were pushed, and the ground checks what it restores against that. So if a held line, a gain or a bias changes in flight, each frame is restored exactly or refused as damaged, unless a checksum matches by chance. A changed gain or bias goes on spoiling frames until the plan is loaded again. Frames have no markers, so finding the next after a damaged one is the downlink's job.
 
 **Frames are numbered.** Each new encoder, and each `pack`, counts from 0, and after 4,294,967,295 comes 0 again. `unpack` accepts only frames 0, 1, 2 and so on. At the first sound frame that's out of turn, it fails with `:out_of_turn(Turn { expected, found })`. A damaged number is damage, like any other. Numbers can't show frames that are missing from the very end, or a frame of the same number from another flight under the same plan. If you restore frames one at a time, comparing their numbers is up to you.
 
-**The format belongs to the plan,** as `plan.format`. `train` and `Plan.new` make `:v2` plans. One that was saved by an earlier version is `:v1`, and loads, saves, packs and unpacks as it always did. Its frames have no numbers, so a lost, repeated or swapped one goes unnoticed. If you kept only the parts of such a plan, pass `format: :v1` to `Plan.new`, since neither format accepts the other's frames.
+**The format belongs to the plan,** as `plan.format`. `train` and `Plan.new` make `:v2` plans. One that was saved by an earlier version is `:v1`, and loads, saves, packs and unpacks as it always did. Its frames are 8 bytes shorter, with no number and no checksum of their samples, so a lost, repeated or swapped frame goes unnoticed, and so does a fault in the encoder's memory. If you kept only the parts of such a plan, pass `format: :v1` to `Plan.new`, since neither format accepts the other's frames.
 
 **The formats** are described at the tops of plans.stet, frames.stet, coding/lines.stet and coding/rice.stet. The order of a frame's bands is part of them: the root is first, and next is always the lowest band that isn't coded yet and whose parent is.
 
@@ -73,7 +73,7 @@ These hold for every plan and every input, and are proved of the vector code tha
 
 **Panics and sizes**
 - `Encoder.new` can't panic. Given a line, a buffer and a frame of the right sizes, `Encoder.next` and `unpack_frame` can't panic or run forever, and nor can `Encoder.push` once `next` has returned none. Nor can `pack`, `unpack` or `Plan.from_bytes`, on any input.
-- No frame is packed in more than `max_frame_bytes`, which is 129 bytes for each 64 columns of each band, or part of 64, and 8 more, or 4 in v1. Reading that far ahead is enough to restore it.
+- No frame is packed in more than `max_frame_bytes`, which is 129 bytes for each 64 columns of each band, or part of 64, and 12 more, or 4 in v1. Reading that far ahead is enough to restore it.
 
 **Plans**
 - `Plan.new` keeps the camera, tree, gains and biases that it's given.

@@ -196,8 +196,9 @@ pub fn unpack_frame(plan: Plan, packed: [u8], edit frame: [u16]) -> Size fails B
     if frame_end(plan, packed, sent) is some(end) { succeeds and result == end and frame == sent }
   }
 
-  // Nothing is accepted without the right checksum.
+  // Nothing is accepted without the right checksums, of its bytes and of what was restored.
   claim if succeeds { frame_format.has_checksum(plan, packed, result) }
+  claim if succeeds { frame_format.matches_samples(plan, packed, result, frame) }
 
   frames.decode(plan, packed, edit frame).size
 }
@@ -216,6 +217,10 @@ pub fn unpack_numbered_frame(plan: Plan, packed: [u8], edit frame: [u16]) -> Unp
   }
 
   claim if succeeds { frame_format.has_checksum(plan, packed, result.size) }
+  claim if succeeds {
+    frame_format.matches_samples(plan, packed, result.size, frame)
+  }
+
   claim if succeeds {
     result.number == frame_format.number_of(plan, packed, result.size)
   }

@@ -46,14 +46,17 @@ fn plain_unpack(plan: Plan, packed: [u8]) -> List<u16> {
       at += size
     }
 
+    var frame = List<u16>()
+    for band in 0..plan.camera.bands { frame.extend(decoded.get(band) else panic("no such band")) }
     if plan.format is :v2 {
-      expect packed.le32(at) == u32(strip.size / plan.camera.frame_size())
-      at += 4
+      expect packed.le32(at) == crc.crc32c(0, frame.flat_map(it => it.le_bytes().list()))
+      expect packed.le32(at + 4) == u32(strip.size / frame.size)
+      at += 8
     }
 
     expect packed.le32(at) == crc.crc32c(plan.fingerprint, packed[start..at])
     at += 4
-    for band in 0..plan.camera.bands { strip.extend(decoded.get(band) else panic("no such band")) }
+    strip.append(frame)
   }
 
   strip
@@ -104,7 +107,7 @@ test "bands that wait for a parent need no more buffer than those that don't" {
 }
 
 test "an encoder sends each band as soon as its parent has arrived" {
-  (format, trailer) = each((Format.v1, 4), (Format.v2, 8))
+  (format, trailer) = each((Format.v1, 4), (Format.v2, 12))
   plan = Plan.new(
     Camera { bands: 4, columns: 1 },
     [none, 2, 0, 2],
@@ -146,7 +149,8 @@ test "bands that wait for the same parent are sent lowest first, worked by hand"
 
   // Each line is a shift, that many planes and a quotient of 1. The numbers are 60, 20 and 40.
   lines = concat([[5, 0, 0, 1, 1, 1, 0b10], [4, 0, 0, 1, 0, 0b10], [5, 0, 0, 0, 1, 0, 0b10]])
-  body = if format is :v1 { lines } else { lines + [0, 0, 0, 0] }
+  samples_checksum = crc.crc32c(0, [10, 0, 20, 0, 30, 0]).le_bytes()
+  body = if format is :v1 { lines } else { concat([lines, samples_checksum, [0, 0, 0, 0]]) }
   packed = concat([body, crc.crc32c(plan.fingerprint, body).le_bytes()])
   expect pack(plan, [10, 20, 30]) == packed
   expect unpack(plan, packed) == [10, 20, 30]

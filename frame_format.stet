@@ -49,7 +49,25 @@ pub spec fn has_checksum(plan: Plan, bytes: [u8], end: Int) -> Bool {
 
 // How many bytes follow a frame's lines.
 pub spec fn trailer_size(plan: Plan) -> Int {
-  if plan.format is :v1 { 4 } else { 8 }
+  if plan.format is :v1 { 4 } else { 12 }
+}
+
+// Each sample's two bytes, low byte first.
+pub spec fn bytes_of(samples: [u16]) -> [u8] {
+  opaque
+
+  claim result.size == 2 * samples.size
+  claim every i, byte in result {
+    byte == if i % 2 == 0 { samples[i / 2] % 256 } else { samples[i / 2] / 256 }
+  }
+
+  range_list(0, 2 * samples.size)
+    .map(i => u8(if i % 2 == 0 { samples[i / 2] % 256 } else { samples[i / 2] / 256 }))
+}
+
+// The frame that ends at `end` has the checksum of these samples. A v1 frame needs none.
+pub spec fn matches_samples(plan: Plan, bytes: [u8], end: Int, frame: [u16]) -> Bool {
+  plan.format is :v1 or bytes.le32(end - 12) == crc.crc32c_of(0, bytes_of(frame))
 }
 
 // The number of the frame that ends at `end`. A v1 frame has none.
@@ -70,12 +88,17 @@ pub spec fn frame_end(plan: Plan, bytes: [u8], frame: [u16]) -> Int? {
   claim if result is some(end) {
     end >= trailer_size(plan)
       and has_checksum(plan, bytes, end)
+      and matches_samples(plan, bytes, end, frame)
       and frame.size == plan.camera.bands * plan.camera.columns
   }
 
   if frame.size != plan.camera.bands * plan.camera.columns { return none }
   end = (try lines_end(plan, bytes, frame, plan.camera.bands)) + trailer_size(plan)
-  if has_checksum(plan, bytes, end) { end } else { none }
+  if has_checksum(plan, bytes, end) and matches_samples(plan, bytes, end, frame) {
+    end
+  } else {
+    none
+  }
 }
 
 // If the bytes start with the strip's first n frames, each in its turn, returns where those end.
@@ -108,15 +131,17 @@ pub spec fn stray_number(plan: Plan, bytes: [u8], strip: [u16], place: Int) -> u
   if is_in_turn(plan, rest, size, place) { none } else { number_of(plan, rest, size) }
 }
 
-// Cut at these places, the bytes are frames with the right checksums, each in its turn. There's one
-// for each of the strip's frames.
+// Cut at these places, the bytes have a piece for each of the strip's frames, with the right
+// checksums and in its turn.
 pub spec fn is_checked(plan: Plan, bytes: [u8], strip: [u16], cuts: [Int]) -> Bool {
+  frame_size = plan.camera.bands * plan.camera.columns
   cuts.first() == 0
-    and strip.size == (cuts.size - 1) * (plan.camera.bands * plan.camera.columns)
+    and strip.size == (cuts.size - 1) * frame_size
     and every place in 0..cuts.size - 1 {
       (start, size) = (cuts[place], cuts[place + 1] - cuts[place])
       0 <= start <= bytes.size
         and has_checksum(plan, bytes[start..], size)
+        and matches_samples(plan, bytes[start..], size, line_of(strip, place, frame_size))
         and is_in_turn(plan, bytes[start..], size, place)
     }
 }

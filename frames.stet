@@ -4,21 +4,24 @@
 // is always that of the lowest band that isn't coded yet and whose parent is. No frame depends on
 // another. The trailer's fields have 4 bytes each, low byte first:
 //
+//   in v2 only   the CRC-32C of the frame's samples in band order, each with its low byte first
 //   in v2 only   the frame's number, which counts from 0, modulo 2^32
 //   always       the CRC-32C of all the frame's earlier bytes, continued from the plan's fingerprint
 part proofs/frames
 
 import crc
+import ./checksums
 import ./coding/line_format { line_end }
 import ./coding/lines
 import ./frame_format as format { band_errors, frame_end, line_of, lines_end }
 import ./plans { Format, Plan }
 
 const checksum_size = 4
+const number_size = 4
 
 table trailer_size(kind: Format) -> Size {
   :v1 => checksum_size
-  :v2 => 4 + checksum_size
+  :v2 => checksum_size + number_size + checksum_size
 }
 
 pub type Encoder {
@@ -35,6 +38,8 @@ pub type Encoder {
   // How many of this frame's bands have been coded, and the checksum of their bytes.
   coded: Size = 0,
   checksum: u32,
+  // In format v2, the checksum of this frame's samples so far.
+  samples_checksum: u32 = 0,
   // For proofs alone: this frame's lines so far, and the bytes that `next` has returned for them.
   pub readonly arrived: ProofOnly<List<u16>> = proof_only([]),
   pub readonly sent: ProofOnly<List<u8>> = proof_only([]),
@@ -51,6 +56,7 @@ pub type Encoder {
   claim has_sent(@plan, @sent, @arrived, @coded)
   claim @sent.size <= @coded * lines.max_size(@plan.camera.columns)
   claim @checksum == crc.crc32c_of(@plan.fingerprint, @sent)
+  claim @plan.format is :v1 or @samples_checksum == crc.crc32c_of(0, format.bytes_of(@arrived))
 
 // Allocates all the memory that the encoder will ever use.
 pub fn Encoder.new(take plan: Plan) -> Encoder {
@@ -81,6 +87,13 @@ pub fn Encoder.push(edit self, line: [u16]) {
   claim @plan == old @plan and @next_band == old @next_band + 1
   claim @frame_number == old @frame_number
   claim @arrived == old @arrived + line and @sent == old @sent
+
+  // This reads the caller's line and not the held one, so the ground sees any later change to that.
+  if @plan.format is :v2 {
+    @samples_checksum = checksums.of_samples(@samples_checksum, line)
+  }
+
+  proof checksums.continues_over_samples(0, @arrived, line)
 
   proof due_rises(@plan, @coded)
   @held.chunk(@plan.schedule.slots[@next_band], line.size).copy_from(line)
@@ -130,7 +143,7 @@ pub fn Encoder.next(edit self, edit buffer: [u8]) -> Size? {
     size = write_band(@plan, @held, band, edit buffer)
     proof sends_a_line(@plan, @sent, buffer, size, @held, @arrived, @coded)
     @checksum = crc.crc32c(@checksum, buffer[..size])
-    proof checksum_continues(@plan.fingerprint, @sent, buffer[..size])
+    proof checksums.continues(@plan.fingerprint, @sent, buffer[..size])
     @sent = proof_only(@sent + buffer[..size])
     @coded += 1
     return size
@@ -138,13 +151,17 @@ pub fn Encoder.next(edit self, edit buffer: [u8]) -> Size? {
 
   prove @plan.schedule.order.has(@plan.camera.bands - 1) and @next_band == @plan.camera.bands
   size = trailer_size(@plan.format)
-  if @plan.format is :v2 { buffer.store_le32(0, @frame_number) }
+  if @plan.format is :v2 {
+    buffer.store_le32(0, @samples_checksum)
+    buffer.store_le32(checksum_size, @frame_number)
+  }
+
   checksum_at = size - checksum_size
   buffer.store_le32(checksum_at, crc.crc32c(@checksum, buffer[..checksum_at]))
-  proof checksum_continues(@plan.fingerprint, @sent, buffer[..checksum_at])
+  proof checksums.continues(@plan.fingerprint, @sent, buffer[..checksum_at])
   proof ends_the_frame(@plan, @sent, @sent + buffer[..size], @arrived)
   @frame_number +%= 1
-  (@next_band, @coded, @checksum) = (0, 0, @plan.fingerprint)
+  (@next_band, @coded, @checksum, @samples_checksum) = (0, 0, @plan.fingerprint, 0)
   (@arrived, @sent) = (proof_only([]), proof_only([]))
   size
 }
@@ -260,6 +277,7 @@ pub fn decode(plan: Plan, input: [u8], edit frame: [u16]) -> Unpacked fails BadF
   claim never panics
   claim terminates
   claim if succeeds { format.has_checksum(plan, input, result.size) }
+  claim if succeeds { format.matches_samples(plan, input, result.size, frame) }
   claim if succeeds {
     result.size >= format.trailer_size(plan)
       and result.number == format.number_of(plan, input, result.size)
@@ -313,7 +331,8 @@ pub fn decode(plan: Plan, input: [u8], edit frame: [u16]) -> Unpacked fails BadF
   checksum = input.le32(checksum_at) else fail BadFrame.truncated
   if checksum != crc.crc32c(plan.fingerprint, input[..checksum_at]) { fail BadFrame.damaged }
   if plan.format is :v1 { return Unpacked { size: end, number: none } }
-  Unpacked { size: end, number: input.load_le32(size) }
+  if input.load_le32(size) != checksums.of_samples(0, frame) { fail BadFrame.damaged }
+  Unpacked { size: end, number: input.load_le32(size + checksum_size) }
 }
 
 fn read_band(plan: Plan, input: [u8], band: Size, edit frame: [u16]) -> Size {

@@ -23,7 +23,8 @@ pub data Camera { bands: BandCount, columns: ColumnCount }
 
 pub fn Camera.frame_size(self) -> Size { @bands * @columns }
 
-// How a plan's frames are packed. v2 numbers them, and v1 is for encoders that already fly with it.
+// How a plan's frames are packed. v2 adds a number and a checksum of the samples to each, and v1 is
+// for encoders that already fly with it.
 pub table Format | magic: Str {
   v1             | "BPK1"
   v2             | "BPK2"

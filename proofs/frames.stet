@@ -156,18 +156,12 @@ proof fn sends_a_line(
   }
 }
 
-proof fn checksum_continues(seed: u32, first: [u8], second: [u8]) {
-  claim crc.crc32c_of(crc.crc32c_of(seed, first), second) == crc.crc32c_of(seed, first + second)
-
-  // The register after `first` is where `second` starts from.
-  crc.register_after_split(~seed, 0x82f6_3b78, first + second, first.size, second.size)
-}
-
 proof fn ends_the_frame(plan: Plan, sent: [u8], bytes: [u8], frame: [u16]) {
   require frame.size == plan.camera.bands * plan.camera.columns,
     has_sent(plan, sent, frame, plan.camera.bands)
   require bytes.size == sent.size + format.trailer_size(plan), sent.is_prefix_of(bytes)
   require format.has_checksum(plan, bytes, bytes.size)
+  require format.matches_samples(plan, bytes, bytes.size, frame)
   claim frame_end(plan, bytes, frame) == bytes.size
 
   format.lines_stay(plan, sent, bytes, frame, plan.camera.bands)
