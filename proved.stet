@@ -14,7 +14,21 @@ pub fn reads_far_enough(plan: Plan, frame: [u16], later: [u8], edit restored: [u
   require frame.size == plan.camera.frame_size(), restored.size == frame.size
   claim succeeds and result
 
-  packed = bandpack.pack(plan, frame)
+  reads_any_number(plan, bandpack.pack(plan, frame), frame, later, edit restored)
+}
+
+// That also holds of the bytes that `Encoder.next` returns for a frame, whatever its number is.
+pub fn reads_any_number(
+  plan: Plan,
+  packed: [u8],
+  frame: [u16],
+  later: [u8],
+  edit restored: [u16],
+) -> Bool {
+  require restored.size == plan.camera.frame_size(), packed.size <= bandpack.max_frame_bytes(plan)
+  proved require frame_format.frame_end(plan, packed, frame) == packed.size
+  claim succeeds and result
+
   downlink = packed + later
   ahead = downlink.first_items(bandpack.max_frame_bytes(plan))
   proof frame_format.frame_stays(plan, packed, ahead, frame)
