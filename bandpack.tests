@@ -237,6 +237,15 @@ test "a trained plan fits, and restores new ground with clouds and dead columns"
   expect_round_trip(Plan.from_bytes(plan.to_bytes(), max_lines), flight)
 }
 
+test "one wild sample in 1,000 barely changes a plan, and is restored in flight" {
+  camera = Camera { bands: 30, columns: 100 }
+  var rng = random.new(1)
+  (clean, flight) = (scene.strip(camera, 64, 1), scene.strip(camera, 20, 3))
+  plan = train(camera, [scene.with_hits(clean, 0.001, edit rng)], 4)
+  expect bits_per_sample(plan, flight) <= 1.05 * bits_per_sample(train(camera, [clean], 4), flight)
+  expect_round_trip(plan, scene.with_hits(flight, 0.001, edit rng))
+}
+
 test "training finds the parents and the stripes of bands that are exact copies" {
   // The even bands see one thing, and the odd bands another.
   camera = Camera { bands: 8, columns: 128 }

@@ -39,6 +39,11 @@ pub fn strip(camera: Camera, frames: Size, seed: Int) -> List<u16> {
   samples
 }
 
+// Replaces each sample, at this chance, by any value that the detector can give.
+pub fn with_hits(samples: [u16], chance: F64, edit rng: random.Rng) -> List<u16> {
+  samples.map(sample => if rng.chance(chance) { u16(rng.below(saturated + 1)) } else { sample })
+}
+
 type Element = working(F64) | stuck(u16)
 
 fn Element.sample(self, light: F64, edit rng: random.Rng) -> u16 {
