@@ -62,3 +62,33 @@ test "the largest changes and gains don't overflow" {
   expect moves_of(low, high)
     == Moves { parent: tile_columns * 0xffff, band: -tile_columns * 0xffff }
 }
+
+type Hit { frame: Int, band: Int, is_bright: Bool } where 0 <= frame < 8 and 0 <= band < 4
+
+test "wild samples skew no gain and no bias, wherever they fall" (hits: List<Hit>, is_flat: Bool) {
+  // This leaves room for a hit to fall on either side. Band 1 saturates, and band 3 may be stuck.
+  var clean = related_bands(8).map(sample => sample + 30_000)
+  for frame in 0..8 {
+    for edit sample in clean.chunk(4 * frame + 1, camera.columns) { sample = min(sample, 33_500) }
+    if is_flat { clean.chunk(4 * frame + 3, camera.columns).fill(30_000) }
+  }
+
+  var strip = copy clean
+  for column, hit in hits.first_items(20) {
+    strip.chunk(4 * hit.frame + hit.band, camera.columns)[column] = if hit.is_bright {
+      65_000
+    } else {
+      9
+    }
+  }
+
+  (survey, expected) = (Survey.of(camera, [strip]), Survey.of(camera, [clean]))
+  for (parent, band) in [(0, 1), (1, 0), (0, 2), (2, 0)] {
+    expect survey.gain(parent, band) == expected.gain(parent, band)
+    expect survey.biases([strip], parent, band) == expected.biases([clean], parent, band)
+  }
+
+  if is_flat {
+    expect survey.biases([strip], none, 3).all(bias => bias == 30_000)
+  }
+}
