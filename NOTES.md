@@ -1,7 +1,6 @@
 # Notes
 
 ## Open questions
-- **Should training leave out wild samples?** Here it doesn't, and one in a thousand made the output 20% larger.
 
 ## Rules that must always hold
 1. I get every sample back exactly, including saturated ones and dead columns.
@@ -23,7 +22,8 @@
 - Biases stay as they were trained. If the detector drifts, the output grows until a new plan is sent up, but it stays exact.
 - A tree has one root, so a camera with several bands needs at least 2 lines, and training refuses a lower limit.
 - Training needs a strip of at least two frames, since it compares bands by how they change between frames. So the ground has to move: strips that change by no more than their noise give a poor plan.
-- Training takes each band's highest sample to be its saturation level, and leaves such samples out where it can. That guess can cost bits, as on a test pattern of two levels, but never exactness.
+- Training takes each band's highest sample that isn't wild to be its saturation level, and leaves such samples out where it can. That guess can cost bits, as on a test pattern of two levels, but never exactness.
+- Training only learns a column's bias from wild samples if it has no others.
 - Training uses another line for any estimated saving, however small. More lines nearly always give a tree that's as good or better, but that isn't promised.
 - A gain lies between -8 and 8. A pair of bands that differ by more is predicted less well, and is still exact.
 - A line never takes more than 129 bytes for each 64 columns, or part of 64.

@@ -49,12 +49,14 @@ fn main() {
 
 **The format belongs to the plan,** as `plan.format`. `train` and `Plan.new` make `:v2` plans. One that was saved by an earlier version is `:v1`, and loads, saves, packs and unpacks as it always did. Its frames are 8 bytes shorter, with no number and no checksum of their samples, so a lost, repeated or swapped frame goes unnoticed, and so does a fault in the encoder's memory. If you kept only the parts of such a plan, pass `format: :v1` to `Plan.new`, since neither format accepts the other's frames.
 
+**Training sets wild samples aside,** such as cosmic-ray hits. A sample is wild if it's above both of the samples that its band and column have in the two nearest frames, or below both, by more than 4 times its band's mean change between frames. The rule misses smaller hits, two alike in neighboring frames, and any in a strip of only two frames. It also sets aside real ground that stands out that far for just one frame. Hits raise the mean change too, so it suits up to a few in 1,000: for the demo's camera, 1 in 1,000 costs under 1% more bytes, 3 in 1,000 about 3%, and 10 in 1,000 about 11%. Wild samples in flight are restored exactly, like any others.
+
 **The formats** are described at the tops of plans.stet, frames.stet, coding/lines.stet and coding/rice.stet. The order of a frame's bands is part of them: the root is first, and next is always the lowest band that isn't coded yet and whose parent is.
 
 ## The demo
     stet build demo/main.stet -o tmp/demo && tmp/demo 512 4
 
-It trains on a made-up 14-bit camera of 200 bands and 640 columns, with stripes, dead columns and saturating clouds, and then flies 512 frames with a limit of 4 lines. On one core of a 2.1 GHz Xeon, training on 128 frames takes under 2 s, packing runs at about 600 million samples a second (450 million without AVX-512) and unpacking at about 1,000 million. A sample takes 5.88 bits. The package hasn't been tried on a real camera's data.
+It trains on a made-up 14-bit camera of 200 bands and 640 columns, with stripes, dead columns and saturating clouds, and then flies 512 frames with a limit of 4 lines. On one core of a 2.1 GHz Xeon, training on 128 frames takes under 2 s, packing runs at about 600 million samples a second (450 million without AVX-512) and unpacking at about 1,000 million. A sample takes 5.87 bits. The package hasn't been tried on a real camera's data.
 
 ## What's proved
 These hold for every plan and every input, and are proved of the vector code that runs. The laws that take several calls are in proved.stet.

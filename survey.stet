@@ -2,17 +2,20 @@
 // bias.
 //
 // Bands are compared by how they change from one frame to the next, since a column's bias drops out
-// of that. Errors are summed and not squared, so a few wild samples can't outweigh the rest.
+// of that. Wild samples are set aside, and errors are summed and not squared, so that those which
+// are missed count for less.
 import ./coding/lines { gain_bits }
 import ./planning/costs { Cost, Costs }
 import ./plans { Camera }
+import ./wild_samples { Margins }
 
 // Every band's changes for this many columns stay in the cache, and their sums fit in 32 bits.
 const tile_columns = 256
 
 pub type Survey {
   camera: Camera,
-  // Each band's highest sample, which is taken to be where it saturates.
+  margins: Margins,
+  // Each band's highest sample that isn't wild, which is taken to be where it saturates.
   ceilings: List<u16>,
   // There's a row for each parent.
   gains: List<i16>,
@@ -25,12 +28,13 @@ pub fn Survey.of(camera: Camera, strips: [List<u16>]) -> Survey {
   claim result.costs.bands == camera.bands
 
   bands = camera.bands
-  ceilings = ceilings_of(camera, strips)
-  var gains = fit_gains(camera, strips, ceilings)
+  margins = Margins.of(camera, strips)
+  ceilings = ceilings_of(camera, strips, margins)
+  var gains = fit_gains(camera, strips, margins, ceilings)
 
   // A band's gain from itself is 0, so the diagonal gets its errors with no parent.
   var errors = List.filled(bands * bands, 0), samples = 0
-  each_tile(camera, strips, ceilings, (changes, width) => {
+  each_tile(camera, strips, margins, ceilings, (changes, width) => {
     samples += width
     for pair, gain in gains {
       parent = changes.chunk(pair / bands, width)
@@ -45,7 +49,7 @@ pub fn Survey.of(camera: Camera, strips: [List<u16>]) -> Survey {
   }
 
   costs = Costs.new(bands, (parent, band) => cost_of(errors[parent * bands + band], samples))
-  Survey { camera, ceilings, gains, costs }
+  Survey { camera, margins, ceilings, gains, costs }
 }
 
 // A Rice code grows by a bit each time that the mean error doubles.
@@ -54,12 +58,16 @@ fn cost_of(total_error: Int, samples: Int) -> Cost {
   u16((1000.0 * bits).to_int() else panic("a survey has at least one change"))
 }
 
-fn ceilings_of(camera: Camera, strips: [List<u16>]) -> List<u16> {
+fn ceilings_of(camera: Camera, strips: [List<u16>], margins: Margins) -> List<u16> {
   var ceilings = List.filled(camera.bands, u16(0))
   for strip in strips {
     for number in 0..strip.size / camera.columns {
       var highest = ceilings[number % camera.bands]
-      for sample in strip.chunk(number, camera.columns) { highest = max(highest, sample) }
+      line = margins.line(strip, number / camera.bands, number % camera.bands)
+      for column, sample in line.samples {
+        if sample > highest and not line.is_wild(column) { highest = sample }
+      }
+
       ceilings[number % camera.bands] = highest
     }
   }
@@ -68,18 +76,28 @@ fn ceilings_of(camera: Camera, strips: [List<u16>]) -> List<u16> {
 }
 
 // Calls `visit` with how a few columns changed between two frames, in a row for each band, and with
-// the rows' width. A change to or from a saturated sample isn't known, and is given as 0.
-fn each_tile(camera: Camera, strips: [List<u16>], ceilings: [u16], visit: fn([i32], Size)) {
+// the rows' width. A change to or from a saturated or wild sample isn't known, and is given as 0.
+fn each_tile(
+  camera: Camera,
+  strips: [List<u16>],
+  margins: Margins,
+  ceilings: [u16],
+  visit: fn([i32], Size),
+) {
   var changes = List.filled(camera.bands * tile_columns, i32(0))
   for strip in strips {
     for frame in 1..strip.size / camera.frame_size() {
       for first in 0..camera.columns by tile_columns {
         width = min(camera.columns - first, tile_columns)
         for band, ceiling in ceilings {
-          start = frame * camera.frame_size() + band * camera.columns + first
+          (earlier, later) =
+            (margins.line(strip, frame - 1, band), margins.line(strip, frame, band))
           for i in 0..width {
-            (before, after) = (strip[start + i - camera.frame_size()], strip[start + i])
+            column = first + i
+            (before, after) = (earlier.samples[column], later.samples[column])
             is_known = max(before, after) < ceiling
+              and not earlier.is_wild(column)
+              and not later.is_wild(column)
             changes[band * width + i] = if is_known { i32(after) - i32(before) } else { 0 }
           }
         }
@@ -91,10 +109,10 @@ fn each_tile(camera: Camera, strips: [List<u16>], ceilings: [u16], visit: fn([i3
 }
 
 // Finds how far each band moves for each step that another one takes.
-fn fit_gains(camera: Camera, strips: [List<u16>], ceilings: [u16]) -> List<i16> {
+fn fit_gains(camera: Camera, strips: [List<u16>], margins: Margins, ceilings: [u16]) -> List<i16> {
   bands = camera.bands
   var totals = List.filled(bands * bands, Moves {})
-  each_tile(camera, strips, ceilings, (changes, width) => {
+  each_tile(camera, strips, margins, ceilings, (changes, width) => {
     for pair in 0..bands * bands {
       (parent, band) = (pair / bands, pair % bands)
       if parent == band { continue }
@@ -145,26 +163,32 @@ pub fn Survey.gain(self, parent: Size?, band: Size) -> i16 {
 }
 
 // Returns the mean, in each column, of what the parent leaves unexplained. Saturated samples would
-// skew that, so they only count in a column that has no others.
+// skew that, so they only count in a column that has no better, and wild ones if it has no others.
 pub fn Survey.biases(self, strips: [List<u16>], parent: Size?, band: Size) -> List<u16> {
   gain = @gain(parent, band)
-  source = parent else band
-  var all = List.filled(@camera.columns, Mean {}), unsaturated = copy all
+
+  // A parent that has no gain has no say in which samples count.
+  source = if gain == 0 { band } else { parent else band }
+  var good = List.filled(@camera.columns, Mean {}), saturated = copy good, wild = copy good
   for strip in strips {
-    for frame in strip.chunks(@camera.frame_size()) {
-      parent_line = frame.chunk(source, @camera.columns)
-      for column, sample in frame.chunk(band, @camera.columns) {
-        rest = Int(sample) - lines.scaled(parent_line[column], gain)
-        all[column].add(rest)
-        if sample < @ceilings[band] and (gain == 0 or parent_line[column] < @ceilings[source]) {
-          unsaturated[column].add(rest)
+    for frame in 0..strip.size / @camera.frame_size() {
+      (line, parent_line) = (@margins.line(strip, frame, band), @margins.line(strip, frame, source))
+      for column, sample in line.samples {
+        parent_sample = parent_line.samples[column]
+        rest = Int(sample) - lines.scaled(parent_sample, gain)
+        if line.is_wild(column) or parent_line.is_wild(column) {
+          wild[column].add(rest)
+        } else if sample >= @ceilings[band] or parent_sample >= @ceilings[source] {
+          saturated[column].add(rest)
+        } else {
+          good[column].add(rest)
         }
       }
     }
   }
 
   List.filled_by(@camera.columns, column => {
-    mean = if unsaturated[column].count > 0 { unsaturated[column] } else { all[column] }
+    mean = [good[column], saturated[column]].first_where(it => it.count > 0) else wild[column]
     u16.wrap(mean.rounded())  // Predictions are modulo 2^16, so a negative bias is stored that way.
   })
 }

@@ -92,3 +92,9 @@ test "wild samples skew no gain and no bias, wherever they fall" (hits: List<Hit
     expect survey.biases([strip], none, 3).all(bias => bias == 30_000)
   }
 }
+
+test "a column whose samples are all wild still gets a bias" {
+  var strip = List.filled(4 * 100, u16(0))
+  for frame, sample in [u16(0), 1000, 500, 2000] { strip[100 * frame] = sample }
+  expect Survey.of(Camera { bands: 1, columns: 100 }, [strip]).biases([strip], none, 0)[0] == 875
+}

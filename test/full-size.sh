@@ -11,6 +11,6 @@ for option in "" --no-avx512; do
   "$work/demo" 512 4 > "$work/printed"
   cat "$work/printed"
   grep -q "holds 4 lines" "$work/printed"
-  grep -q "They take 5.88 bits each" "$work/printed"
+  grep -q "They take 5.87 bits each" "$work/printed"
   grep -q "Every sample is exact" "$work/printed"
 done

@@ -1,7 +1,8 @@
 // Trains the demo's camera at full size, with and without cosmic-ray hits in its sample strips.
+// It fails if the hits cost more than 5% on clean ground.
 import bandpack { Camera }
 import random
-import ../demo/scene
+import ./scene
 
 const camera = Camera { bands: 200, columns: 640 }
 
