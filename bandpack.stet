@@ -168,7 +168,7 @@ pub fn unpack(plan: Plan, packed: [u8]) -> List<u16> fails BadFrame {
 
   prove every sent: List<u16> {
     every place: Size {
-      if frame_format.stray_number(plan, packed, sent, place) is not none { false }
+      if frame_format.stray_number(plan, packed, sent, place) is not none { done == place }
     }
   } by {
     frame_format.has_earlier_frames(plan, packed, sent, done, place)

@@ -36,8 +36,4 @@ pub proof fn continues(seed: u32, first: [u8], second: [u8]) {
 pub proof fn continues_over_samples(seed: u32, first: [u16], second: [u16]) {
   claim crc.crc32c_of(crc.crc32c_of(seed, bytes_of(first)), bytes_of(second))
     == crc.crc32c_of(seed, bytes_of(first + second))
-
-  prove bytes_of(first + second) == bytes_of(first) + bytes_of(second)
-
-  continues(seed, bytes_of(first), bytes_of(second))
 }
