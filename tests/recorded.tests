@@ -1,5 +1,5 @@
-// A frame as the first version packed it. A satellite keeps its encoder for years, so
-// every later version has to read these same bytes. Never record them again.
+// Plans and frames as each format's first version packed them. A satellite keeps its encoder for
+// years, so every later version has to read these same bytes. Never record them again.
 import bandpack { Camera, Plan }
 import codec
 
@@ -70,4 +70,24 @@ test "the first version's plan packs the same bytes, within the same limits" {
   expect bandpack.unpack(plan, a + c) == [10, 11, 12, 13, 30, 31, 32, 33]
   var frame = [u16(0); 4]
   expect bandpack.unpack_numbered_frame(plan, c, edit frame).number is none
+}
+
+// These are the v1 lines above, with trailers that were worked out apart from the package.
+test "the first v2 plan packs the same bytes, and they're restored" {
+  saved = from_hex("42504b32020002000000ffff00000000001000000000000000009174cb88")
+  a = from_hex("230002010c21000cddf78b45000000004ec6f91f")
+  b = from_hex("24000200010c21000c88ce03dc01000000879ea723")
+  c = from_hex("24000201011821000cb57c4f6402000000230dd00d")
+  plan = Plan.from_bytes(saved, 2)
+  strip: List<u16> = [10, 11, 12, 13, 20, 21, 22, 23, 30, 31, 32, 33]
+  expect plan.to_bytes() == saved and bandpack.max_frame_bytes(plan) == 262 + 8
+  expect bandpack.pack(plan, strip) == a + b + c and bandpack.unpack(plan, a + b + c) == strip
+}
+
+test "neither format's plan accepts the other's frames" {
+  older = Plan.from_bytes(from_hex(small_plan_hex), 2)
+  newer = Plan.new(older.camera, older.schedule.parents, older.gains, older.biases, 2)
+  frame = each([u16(10), 11, 12, 13], [20, 21, 22, 23], [30, 31, 32, 33])
+  expect bandpack.unpack(older, bandpack.pack(newer, frame)) fails :damaged
+  expect bandpack.unpack(newer, bandpack.pack(older, frame)) fails :truncated
 }
