@@ -44,7 +44,9 @@ fn main() -> u8 {
   unpacking_start = Clock.monotonic()
   for number in 0..frames {
     edit frame = restored.chunk(number, camera.frame_size())
-    received += bandpack.unpack_frame(plan, downlink[received..sent], edit frame)
+    unpacked = bandpack.unpack_numbered_frame(plan, downlink[received..sent], edit frame)
+    if unpacked.number != u32.wrap(number) { panic("a frame arrived out of turn") }
+    received += unpacked.size
   }
 
   report("Unpacked", flight.size, Clock.monotonic() - unpacking_start)
