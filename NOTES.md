@@ -1,6 +1,7 @@
 # Notes
 
 ## Open questions
+- **Does "today's calls still compile" cover a `match` on an unpacking error?** An error of its own has to be new to some type. Here it's a third case of `BadFrame`, so every call still compiles, but a `match` that lists just `:truncated` and `:damaged` needs another arm, and `BadFrame` has lost `name`, `all` and `from_name`. A separate type would break that `match` on `unpack` too, as well as each caller of it that declares `fails BadFrame`.
 
 ## Rules that must always hold
 1. I get every sample back exactly, including saturated ones and dead columns.
@@ -17,6 +18,7 @@
 
 ## Other rules
 - A new kind of plan may have a new format. The format of an existing kind never changes, and nor does the order of its frames' bands.
+- Rule 10 is for the frames of one encoder, or one `pack`. A new encoder counts from 0 again, so its frames start a new strip.
 - Lines arrive in band order, so a line is held while it waits for its parent, and while a band that it predicts is still to come.
 - The limit on lines counts lines of samples, including the one that has just arrived. It doesn't count the plan or the buffer.
 - Biases stay as they were trained. If the detector drifts, the output grows until a new plan is sent up, but it stays exact.

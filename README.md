@@ -43,9 +43,9 @@ fn main() {
 
 **Memory in flight** is `plan.lines()` lines of samples, a buffer for one coded line and a few KB of stack. Beside those is the plan, which is only read, and has two bytes of bias for each column of each band. While `Plan.from_bytes` runs, it needs room for a second copy of the plan, as well as the bytes that it's given.
 
-**Each frame stands alone,** and has two 32-bit checksums. One is of its coded bytes and the plan, and shows damage on the way down. The other is of its samples as they were pushed, and the ground checks what it restores against that. So if a held line, a gain or a bias changes in flight, each frame is restored exactly or refused as damaged, unless a checksum matches by chance. A changed gain or bias goes on spoiling frames until the plan is loaded again. Frames have no markers, so finding the next after a damaged one is the downlink's job.
+**Each frame stands alone,** and has two 32-bit checksums. One is of its coded bytes and the plan, and shows damage on the way down. The other is of its samples as they were pushed, and the ground checks what it restores against that. So if a held line, a gain or a bias changes in flight, each frame is restored exactly or refused as damaged, unless a checksum matches by chance. A changed gain or bias goes on spoiling frames until you load the plan again for a new encoder. Frames have no markers, so finding the next after a damaged one is the downlink's job.
 
-**Frames are numbered.** Each new encoder, and each `pack`, counts from 0, and after 4,294,967,295 comes 0 again. `unpack` accepts only frames 0, 1, 2 and so on. At the first sound frame that's out of turn, it fails with `:out_of_turn(Turn { expected, found })`. A damaged number is damage, like any other. Numbers can't show frames that are missing from the very end, or a frame of the same number from another flight under the same plan. If you restore frames one at a time, comparing their numbers is up to you.
+**Frames are numbered.** Each new encoder, and each `pack`, counts from 0, and after 4,294,967,295 comes 0 again. `unpack` accepts only frames 0, 1, 2 and so on. At the first sound frame that's out of turn, it fails with `:out_of_turn(Turn { expected, found })`. A damaged number is damage, like any other. Numbers can't show frames that are missing from the very end, or a frame of the same number from another flight under the same plan. Nor can they show a gap of exactly 2^32 frames. If you restore frames one at a time, comparing their numbers is up to you.
 
 **The format belongs to the plan,** as `plan.format`. `train` and `Plan.new` make `:v2` plans. One that was saved by an earlier version is `:v1`, and loads, saves, packs and unpacks as it always did. Its frames are 8 bytes shorter, with no number and no checksum of their samples, so a lost, repeated or swapped frame goes unnoticed, and so does a fault in the encoder's memory. If you kept only the parts of such a plan, pass `format: :v1` to `Plan.new`, since neither format accepts the other's frames.
 
@@ -56,10 +56,10 @@ fn main() {
 ## The demo
     stet build demo/main.stet -o tmp/demo && tmp/demo 512 4
 
-It trains on a made-up 14-bit camera of 200 bands and 640 columns, with stripes, dead columns and saturating clouds, and then flies 512 frames with a limit of 4 lines. On one core of a 2.1 GHz Xeon, training on 128 frames takes under 2 s, packing runs at about 600 million samples a second (450 million without AVX-512) and unpacking at about 1,000 million. A sample takes 5.87 bits. The package hasn't been tried on a real camera's data.
+It trains on a made-up 14-bit camera of 200 bands and 640 columns, with stripes, dead columns and saturating clouds, and then flies 512 frames with a limit of 4 lines. On one core of a 2.6 GHz AMD EPYC, training on 128 frames takes 0.6 s, packing runs at about 1,200 million samples a second (880 million without AVX-512) and unpacking at about 1,600 million. A v1 plan packs at the same speed, and unpacks at about 1,750 million. A sample takes 5.87 bits. The package hasn't been tried on a real camera's data.
 
 ## What's proved
-These hold for every plan and every input, and are proved of the vector code that runs. The laws that take several calls are in proved.stet.
+These hold for every plan, of either format, and every input, and are proved of the vector code that runs. The laws that take several calls are in proved.stet.
 
 **Samples**
 - Every sample is restored exactly: `unpack(plan, pack(plan, strip))` is `strip`, for any strip of whole frames.
@@ -71,20 +71,26 @@ These hold for every plan and every input, and are proved of the vector code tha
 - Whatever bytes it's given, the decoder only decodes a band after the band that predicts it.
 - When the encoder codes a band, neither that line nor its parent's has been overwritten.
 - An encoder holds just `plan.lines()` lines. Whatever the tree is, `buffer_size` is 129 bytes for each 64 columns, or part of 64, and 376 more.
-- `Encoder.push`, `Encoder.next` and `unpack_frame` never allocate.
+- `Encoder.push`, `Encoder.next`, `unpack_frame` and `unpack_numbered_frame` never allocate.
 
 **Panics and sizes**
-- `Encoder.new` can't panic. Given a line, a buffer and a frame of the right sizes, `Encoder.next` and `unpack_frame` can't panic or run forever, and nor can `Encoder.push` once `next` has returned none. Nor can `pack`, `unpack` or `Plan.from_bytes`, on any input.
+- `Encoder.new` can't panic. Given a line, a buffer and a frame of the right sizes, `Encoder.next`, `unpack_frame` and `unpack_numbered_frame` can't panic or run forever, and nor can `Encoder.push` once `next` has returned none. Nor can `pack`, `unpack` or `Plan.from_bytes`, on any input.
 - No frame is packed in more than `max_frame_bytes`, which is 129 bytes for each 64 columns of each band, or part of 64, and 12 more, or 4 in v1. Reading that far ahead is enough to restore it.
 
 **Plans**
-- `Plan.new` keeps the camera, tree, gains and biases that it's given.
+- `Plan.new` keeps the format, camera, tree, gains and biases that it's given, and `train` makes v2 plans.
 - A plan that's read from its own bytes is the same plan, under any `max_lines` that it fits. If any one of those bytes is changed, it's refused.
 
 **Damage**
-- `unpack_frame` accepts nothing without the right checksum, and a frame with one byte changed never has the right checksum in the same place.
+- `unpack_frame` accepts nothing without the right checksum of its bytes, and a frame with one byte changed never has the right checksum in the same place.
+- In v2, the encoder sends the checksum of the samples that were pushed, and no frame is accepted unless what was restored has the checksum that it carries.
+- If `unpack` succeeds, its input was nothing but frames that pass those checks, one for each frame that it returns.
 
-The proofs rely on the claims of Stet's standard library, such as those of its CRC. They don't cover running out of memory or stack, or the compiler.
+**Numbers, in v2**
+- An encoder and `pack` number their frames from 0, modulo 2^32. `unpack_numbered_frame` restores a frame of any number, and gives that number.
+- Whatever bytes it's given, `unpack` only succeeds if their frames are numbered 0, 1, 2 and so on. If a sound frame is out of turn, and those before it are sound and in turn, it fails with the numbers expected and found.
+
+The proofs rely on the claims of Stet's standard library, such as those of its CRC. They don't cover running out of memory or stack, bits that flip in memory, or the compiler.
 
 ## What's checked on every call
 - A plan never has more lines than the `max_lines` that it was trained, made or loaded with. It's proved that no plan gets past that check.
@@ -92,8 +98,10 @@ The proofs rely on the claims of Stet's standard library, such as those of its C
 ## What's only tested
 - Training always finds a tree that fits, and doesn't panic. Nothing is proved of its gains, biases or costs, but a poor plan can only cost bits.
 - `Plan.new` accepts every tree that fits, and `plan.lines()` is no more than the tree needs. Tests try every tree of up to five bands, and random ones of up to 40.
-- `unpack` fails if any of its frames is refused.
-- Other damage, a frame that's cut short and a wrong plan are refused. Damage can move where a frame seems to end, and the refusal then rests on a 32-bit checksum, which can match by chance and isn't proof against forgery.
-- The `*_format.stet` files say what the descriptions do, and what the first version wrote. Tests have bytes that were worked by hand, a plain bit-by-bit coder, and a recorded frame in tests/. That padding bits are 0 is only tested too.
+- In v2, a held line, a gain or a bias that changes in flight gives an exact frame or `:damaged`. Tests flip their bits between the encoder's calls. Faults elsewhere in its memory, such as in its counters or the plan's tree, aren't tested, and may make it panic.
+- A damaged frame is reported as damaged or cut short, and not as out of turn.
+- Training sets wild samples aside by the rule above. A script checks that one in 1,000 costs the demo's camera no more than 5%.
+- Other damage, a frame that's cut short and a wrong plan, even of the same parts in the other format, are refused. Damage can move where a frame seems to end, and the refusal then rests on a 32-bit checksum, which can match by chance and isn't proof against forgery.
+- The `*_format.stet` files say what the descriptions do, and a v1 plan packs what the first version did. Tests have bytes that were worked by hand, a plain bit-by-bit coder, and recorded plans and frames of both formats in tests/. That padding bits are 0 is only tested too.
 - The optimized build is exact, with and without AVX-512. A script runs the demo at full size.
 - The output is small. The tree is the cheapest of all, by training's estimate of each pair's cost, whenever that one fits. Otherwise it comes from a search that can miss the best. On cameras of five bands, it averages within 0.2% of trying every tree.
