@@ -1,27 +1,36 @@
 # Notes
 
 ## Open questions
-- **Does "today's calls still compile" cover a `match` on an unpacking error?** An error of its own has to be new to some type. Here it's a third case of `BadFrame`, so every call still compiles, but a `match` that lists just `:truncated` and `:damaged` needs another arm, and `BadFrame` has lost `name`, `all` and `from_name`. A separate type would break that `match` on `unpack` too, as well as each caller of it that declares `fails BadFrame`.
+- **Is "the largest frame may grow by 8 bytes" measured from v2?** It's taken that way. A following plan's largest frame is 4 bytes more than v2's, whichever plan it was made from, and so 12 more than v1's. The number and the checksum of the samples, which v1 lacks, would use all 8 and leave none for a marker.
 
 ## Rules that must always hold
 1. I get every sample back exactly, including saturated ones and dead columns.
 2. A band is always decoded after the band that predicts it, and no band is left out.
 3. The chosen tree never needs more lines in memory than I allowed.
 4. A line is never overwritten while a band still needs it.
-5. Working memory is fixed before the first line arrives. It's the lines that I allowed and one coded line, whatever the tree is.
-6. Damaged data, or the wrong plan, gets me an error, and not a crash or a wrong picture.
+5. Working memory is fixed before the first line arrives. It's the lines that I allowed and one coded line, whatever the tree is. An encoder and its plan hold one set of biases between them, and a receiver's memory is fixed when it's made.
+6. Damaged data, or the wrong plan, gets me an error, or in salvage a count of the bytes left out, and not a crash or a wrong picture.
 7. The encoder never panics in flight, if I give it lines and a buffer of the right sizes, and take all its output after each line.
 8. A plan that I send up is the same plan when it's read there.
 9. The ground can always read what an older encoder packed.
-10. Under a new plan, `unpack` gives me the frames that were pushed, from the first and in order, or an error. Only frames at the very end can be missing unnoticed.
-11. Under a new plan, if a held line, a gain or a bias changes in flight, each frame is either restored exactly or refused as damaged, unless a 32-bit checksum matches by chance.
+10. Under a v2 or following plan, `unpack` gives me the frames that were pushed, from the first and in order, or an error. Only frames at the very end can be missing unnoticed.
+11. Under a v2 or following plan, if a held line, a gain or a bias changes in flight, each frame is either restored exactly or refused as damaged, unless a 32-bit checksum matches by chance.
+12. Under a following plan, a lost or damaged frame costs me only the frames from it up to the next key frame.
+13. A bit that flips in a following encoder's bias, or in a held line, spoils nothing from the next key frame on.
+14. Every frame that I'm given is exactly one that was pushed, with its own number, unless a checksum matches by chance. A v1 frame has no number, and can't show a fault in the encoder's memory.
+15. A frame that's refused, for any reason, leaves a receiver as it was.
+16. Packing never changes my plan, and salvage never fails or panics.
 
 ## Other rules
 - A new kind of plan may have a new format. The format of an existing kind never changes, and nor does the order of its frames' bands.
+- An existing error may gain a new case.
 - Rule 10 is for the frames of one encoder, or one `pack`. A new encoder counts from 0 again, so its frames start a new strip.
 - Lines arrive in band order, so a line is held while it waits for its parent, and while a band that it predicts is still to come.
 - The limit on lines counts lines of samples, including the one that has just arrived. It doesn't count the plan or the buffer.
-- Biases stay as they were trained. If the detector drifts, the output grows until a new plan is sent up, but it stays exact.
+- Under a v1 or v2 plan, biases stay as they were trained. If the detector drifts, the output grows until a new plan is sent up, but it stays exact.
+- Plans that differ only in their biases or their format make the same following plan.
+- A key interval outside 1 to 65,535 is the caller's bug, as a camera with no bands is. A saved plan with an interval of 0 is refused as damaged.
+- A frame with the right checksum of its bytes and the wrong one of its samples is damaged, so salvage moves on by one byte. If it needs a frame that's missing, its samples can't be checked, and it counts as undamaged.
 - A tree has one root, so a camera with several bands needs at least 2 lines, and training refuses a lower limit.
 - Training needs a strip of at least two frames, since it compares bands by how they change between frames. So the ground has to move: strips that change by no more than their noise give a poor plan.
 - Training takes each band's highest sample that isn't wild to be its saturation level, and leaves such samples out where it can. That guess can cost bits, as on a test pattern of two levels, but never exactness.
