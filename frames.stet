@@ -356,8 +356,8 @@ fn read_band(plan: Plan, input: [u8], band: Size, edit frame: [u16]) -> Size {
 
   columns = plan.camera.columns
   biases = plan.biases.chunk(band, columns)
-  parent = plan.parent(band)
-    else return lines.read(input, biases, 0, biases, edit frame.chunk(band, columns))
+  parent =
+    plan.parent(band) else return lines.read(input, [], 0, biases, edit frame.chunk(band, columns))
 
   gain = plan.gains[band]
   frame.edit_split(max(band, parent) * columns, (edit before, edit after) => {

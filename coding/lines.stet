@@ -184,7 +184,7 @@ pub spec fn is_sent(input: [u8], errors: [u16], columns: Int) -> Bool {
   errors.size == columns and line_end(input, errors) is not none
 }
 
-// The line's first n samples have these errors.
+// The line's first n samples have these errors. An empty parent or biases stand for zeros.
 pub spec fn has_errors(
   line: [u16],
   parent: [u16],
@@ -193,15 +193,17 @@ pub spec fn has_errors(
   errors: [u16],
   n: Int,
 ) -> Bool {
-  n <= min(min(line.size, parent.size), min(biases.size, errors.size)) and every x in 0..n {
-    format.error_of(line[x], parent[x], gain, biases[x]) == errors[x]
+  n <= min(line.size, errors.size) and every x in 0..n {
+    format.error_of(line[x], parent.get(x) else 0, gain, biases.get(x) else 0) == errors[x]
   }
 }
 
-// Restores the line at the start of `input`, and returns how many bytes it took.
+// Restores the line at the start of `input`, and returns how many bytes it took. An empty parent or
+// biases stand for zeros, so that the caller needs no memory for those.
 pub simd fn read(input: [u8], parent: [u16], gain: i16, biases: [u16], edit line: [u16]) -> Size
     fails Unreadable {
-  require parent.size == line.size, biases.size == line.size
+  require parent.is_empty() or parent.size == line.size
+  require biases.is_empty() or biases.size == line.size
   claim never panics
   claim terminates
   claim if succeeds { result <= input.size }
@@ -254,12 +256,21 @@ pub simd fn read(input: [u8], parent: [u16], gain: i16, biases: [u16], edit line
     }
 
     left = errors[block_size - 1]
+    (parent_block, bias_block) = (block_of(parent, start, count), block_of(biases, start, count))
     for i in 0..count {
-      line[start + i] = errors[i] +% predicted(parent[start + i], gain, biases[start + i])
+      line[start + i] = errors[i] +% predicted(parent_block[i], gain, bias_block[i])
     }
   }
 
   at
+}
+
+const zero_block: Block = [0; block_size]
+
+inline fn block_of(values: [u16], start: Size, count: Count) -> [u16] {
+  require values.is_empty() or start + count <= values.size
+
+  if values.is_empty() { zero_block[..count] } else { values[start..start + count] }
 }
 
 // Reads the Rice block that follows a header, and returns how many bytes it took. `padded` is

@@ -65,6 +65,16 @@ test "every texture is restored, at the edges of blocks and groups" {
   }
 }
 
+test "an empty parent or biases are read as zeros" (size: Width, gain: i16, seed: u32) {
+  var rng = random.new(seed), restored = List.filled(size, u16(7))
+  (line, other) = (textured(:noise, size, edit rng), textured(:drift, size, edit rng))
+  nothing = List.filled(size, u16(0))
+  _ = read(written(line, nothing, gain, other), [], gain, other, edit restored)
+  expect restored == line
+  _ = read(written(other, line, gain, nothing), line, gain, [], edit restored)
+  expect restored == other
+}
+
 test "the largest gains are restored, on saturated samples" {
   saturated = List.filled(70, u16(0xffff))
   for gain in [i16.min_value(), -1, i16.max_value()] {
