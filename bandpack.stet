@@ -12,6 +12,7 @@ import ./survey { Survey }
 pub type Camera = plans.Camera
 pub type BandCount = plans.BandCount
 pub type ColumnCount = plans.ColumnCount
+pub type KeyInterval = plans.KeyInterval
 pub type Format = plans.Format
 pub type Plan = plans.Plan
 pub type BadPlan = plans.BadPlan
@@ -78,8 +79,8 @@ pub fn pack(plan: Plan, strip: [u16]) -> List<u8> fails PartialFrame {
   frames.encode_all(plan, strip)
 }
 
-// Restores a whole strip, which can take up to 128 times as much memory as `packed` does. In
-// format v2, its frames have to be numbered 0, 1, 2 and so on.
+// Restores a whole strip, which can take up to 128 times as much memory as `packed` does. Except in
+// format v1, its frames have to be numbered 0, 1, 2 and so on.
 pub fn unpack(plan: Plan, packed: [u8]) -> List<u16> fails BadFrame {
   spec frame_size = plan.camera.bands * plan.camera.columns
   claim every sent: List<u16> {
@@ -231,7 +232,9 @@ pub fn unpack_numbered_frame(plan: Plan, packed: [u8], edit frame: [u16]) -> Unp
 // No packed frame has more bytes than this, so it's enough to read ahead for `unpack_frame`.
 pub fn max_frame_bytes(plan: Plan) -> Int {
   claim result
-    == plan.camera.bands * 129 * ((plan.camera.columns + 63) / 64) + frame_format.trailer_size(plan)
+    == plan.camera.bands * 129 * ((plan.camera.columns + 63) / 64)
+      + frame_format.header_size(plan)
+      + frame_format.trailer_size(plan)
 
   frames.max_frame_bytes(plan)
 }

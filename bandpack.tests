@@ -17,7 +17,8 @@ fn any_plan(
 ) -> Plan {
   camera = Camera { bands: parents.size, columns }
   gains = List.filled_by(camera.bands, _ => i16.wrap(rng.next()))
-  Plan.new(camera, parents, gains, noise(camera.frame_size(), edit rng), camera.bands, format)
+  plan = Plan.new(camera, parents, gains, noise(camera.frame_size(), edit rng), camera.bands)
+  plans.in_format(plan, format)
 }
 
 fn any_tree(bands: BandCount, edit rng: random.Rng) -> List<Size?> {
@@ -29,10 +30,16 @@ fn any_tree(bands: BandCount, edit rng: random.Rng) -> List<Size?> {
 
 // Decodes by the format's description, and panics if a band comes before its parent.
 fn plain_unpack(plan: Plan, packed: [u8]) -> List<u16> {
-  var strip = List<u16>(), at = 0
+  var strip = List<u16>(), at = 0, all_biases = copy plan.biases
   while at < packed.size {
     var decoded = Map<Size, List<u16>>()
-    start = at
+    (start, number) = (at, u32(strip.size / plan.camera.frame_size()))
+    if plan.format is :following {
+      expect packed[at..at + 4] == [0xb9, 0x50, 0x4b, 0xe6] and packed.le32(at + 4) == number
+      at += 8
+      all_biases = List.filled(plan.camera.frame_size(), u16(0))
+    }
+
     for band in small_trees.coding_order(plan.schedule.parents) {
       parent_line = if plan.parent(band) is some(parent) {
         copy decoded.get(parent) else panic("a band came before its parent")
@@ -40,7 +47,7 @@ fn plain_unpack(plan: Plan, packed: [u8]) -> List<u16> {
         List.filled(plan.camera.columns, u16(0))
       }
 
-      biases = plan.biases.chunk(band, plan.camera.columns)
+      biases = all_biases.chunk(band, plan.camera.columns)
       (line, size) = plain.read_line(packed[at..], parent_line, plan.gains[band], biases)
       decoded[band] = line
       at += size
@@ -48,10 +55,14 @@ fn plain_unpack(plan: Plan, packed: [u8]) -> List<u16> {
 
     var frame = List<u16>()
     for band in 0..plan.camera.bands { frame.extend(decoded.get(band) else panic("no such band")) }
-    if plan.format is :v2 {
+    if plan.format is not :v1 {
       expect packed.le32(at) == crc.crc32c(0, frame.flat_map(it => it.le_bytes().list()))
-      expect packed.le32(at + 4) == u32(strip.size / frame.size)
-      at += 8
+      at += 4
+    }
+
+    if plan.format is :v2 {
+      expect packed.le32(at) == number
+      at += 4
     }
 
     expect packed.le32(at) == crc.crc32c(plan.fingerprint, packed[start..at])
@@ -145,12 +156,18 @@ test "a caller who doesn't loop over next can't get through one frame, under any
 
 test "bands that wait for the same parent are sent lowest first, worked by hand" {
   format = each(Format.all)
-  plan = Plan.new(Camera { bands: 3, columns: 1 }, [2, 2, none], [0, 0, 0], [0, 0, 0], 3, format)
+  parts = Plan.new(Camera { bands: 3, columns: 1 }, [2, 2, none], [0, 0, 0], [0, 0, 0], 3)
+  plan = plans.in_format(parts, format)
 
   // Each line is a shift, that many planes and a quotient of 1. The numbers are 60, 20 and 40.
   lines = concat([[5, 0, 0, 1, 1, 1, 0b10], [4, 0, 0, 1, 0, 0b10], [5, 0, 0, 0, 1, 0, 0b10]])
   samples_checksum = crc.crc32c(0, [10, 0, 20, 0, 30, 0]).le_bytes()
-  body = if format is :v1 { lines } else { concat([lines, samples_checksum, [0, 0, 0, 0]]) }
+  body = match format {
+    :v1 => lines
+    :v2 => concat([lines, samples_checksum, [0, 0, 0, 0]])
+    :following => concat([[0xb9, 0x50, 0x4b, 0xe6], [0, 0, 0, 0], lines, samples_checksum])
+  }
+
   packed = concat([body, crc.crc32c(plan.fingerprint, body).le_bytes()])
   expect pack(plan, [10, 20, 30]) == packed
   expect unpack(plan, packed) == [10, 20, 30]
@@ -158,15 +175,12 @@ test "bands that wait for the same parent are sent lowest first, worked by hand"
 
 fn sample(format: Format) -> (Plan, List<u16>) {
   var rng = random.new(3)
-  plan = Plan.new(
-    Camera { bands: 3, columns: 9 },
-    [none, 2, 0],
-    [0, 4096, 4096],
-    [u16(7)].repeat(27),
-    3,
-    format,
+  plan =
+    Plan.new(Camera { bands: 3, columns: 9 }, [none, 2, 0], [0, 4096, 4096], [u16(7)].repeat(27), 3)
+  (
+    plans.in_format(plan, format),
+    List.filled_by(54, i => u16(if i == 20 { 4000 } else { rng.below(40) })),
   )
-  (plan, List.filled_by(54, i => u16(if i == 20 { 4000 } else { rng.below(40) })))
 }
 
 test "a frame can be unpacked without those before it" {
@@ -195,7 +209,7 @@ test "a change to any one bit is refused" {
 }
 
 test "a plan that differs in one bias is refused" {
-  (plan, strip) = sample(each(Format.all))
+  (plan, strip) = sample(each(Format.v1, :v2))
   other =
     Plan.new(plan.camera, [none, 2, 0], plan.gains, [u16(8)] + plan.biases[1..], 3, plan.format)
   expect unpack(other, pack(plan, strip)) fails :damaged

@@ -31,12 +31,26 @@ pub spec fn band_errors(plan: Plan, frame: [u16], band: Int) -> [u16] {
   errors_of(line, line_of(frame, parent, columns), plan.gains[band], biases)
 }
 
-// If the bytes start with the first n lines of the plan's order, returns where those end.
+// How many bytes come before a frame's lines.
+pub spec fn header_size(plan: Plan) -> Int {
+  if plan.format is :following { 8 } else { 0 }
+}
+
+// Only a following plan's frame needs one.
+pub spec fn has_header(plan: Plan, bytes: [u8]) -> Bool {
+  plan.format is not :following or bytes.size >= 8 and bytes[..4] == [0xb9, 0x50, 0x4b, 0xe6]
+}
+
+// If the bytes start with a header and the first n lines of the plan's order, returns where those
+// end.
 pub spec fn lines_end(plan: Plan, bytes: [u8], frame: [u16], n: Int) -> Int? {
   require n <= plan.camera.bands
   claim if result is some(end) { 0 <= end <= bytes.size }
 
-  if n <= 0 { return 0 }
+  if n <= 0 {
+    return if has_header(plan, bytes) { header_size(plan) } else { none }
+  }
+
   at = try lines_end(plan, bytes, frame, n - 1)
   at + try line_end(bytes[at..], band_errors(plan, frame, plan.schedule.order[n - 1]))
 }
@@ -49,7 +63,11 @@ pub spec fn has_checksum(plan: Plan, bytes: [u8], end: Int) -> Bool {
 
 // How many bytes follow a frame's lines.
 pub spec fn trailer_size(plan: Plan) -> Int {
-  if plan.format is :v1 { 4 } else { 12 }
+  match plan.format {
+    :v1 => 4
+    :v2 => 12
+    :following => 8
+  }
 }
 
 // Each sample's two bytes, low byte first.
@@ -67,12 +85,16 @@ pub spec fn bytes_of(samples: [u16]) -> [u8] {
 
 // The frame that ends at `end` has the checksum of these samples. A v1 frame needs none.
 pub spec fn matches_samples(plan: Plan, bytes: [u8], end: Int, frame: [u16]) -> Bool {
-  plan.format is :v1 or bytes.le32(end - 12) == crc.crc32c_of(0, bytes_of(frame))
+  plan.format is :v1 or bytes.le32(end - trailer_size(plan)) == crc.crc32c_of(0, bytes_of(frame))
 }
 
 // The number of the frame that ends at `end`. A v1 frame has none.
 pub spec fn number_of(plan: Plan, bytes: [u8], end: Int) -> u32? {
-  if plan.format is :v1 { none } else { bytes.le32(end - 8) }
+  match plan.format {
+    :v1 => none
+    :v2 => bytes.le32(end - 8)
+    :following => bytes.le32(4)
+  }
 }
 
 // The frame that ends at `end` may have this place in a strip, counting from 0.

@@ -1,12 +1,22 @@
 // Encodes frames a line at a time, and decodes them.
 //
-// A coded frame is its bands' coded lines, and then a trailer. The root's line is first, and next
-// is always that of the lowest band that isn't coded yet and whose parent is. No frame depends on
-// another. The trailer's fields have 4 bytes each, low byte first:
+// A coded frame has these parts, in each format:
 //
-//   in v2 only   the CRC-32C of the frame's samples in band order, each with its low byte first
-//   in v2 only   the frame's number, which counts from 0, modulo 2^32
-//   always       the CRC-32C of all the frame's earlier bytes, continued from the plan's fingerprint
+//   v1         lines, checksum
+//   v2         lines, samples' checksum, number, checksum
+//   following  marker, number, lines, samples' checksum, checksum
+//
+// The root's line is first, and next is always that of the lowest band that isn't coded yet and
+// whose parent is. What's before the lines is the header, and what's after them is the trailer.
+// Those fields have 4 bytes each, low byte first:
+//
+//   marker             the bytes b9, 50, 4b and e6, in hex
+//   number             counts from 0, modulo 2^32
+//   samples' checksum  the CRC-32C of the samples in band order, each with its low byte first
+//   checksum           the CRC-32C of the frame's earlier bytes, continued from the plan's
+//                      fingerprint
+//
+// A following plan's frames are coded with biases of 0.
 part proofs/frames
 
 import crc
@@ -18,27 +28,40 @@ import ./plans { Format, Plan }
 
 const checksum_size = 4
 const number_size = 4
+const marker_size = 4
+
+// Its bytes all differ, so no run of one byte has it, and none of them can start a block.
+const marker: u32 = 0xe64b_50b9
+
+table header_size(kind: Format) -> Size {
+  :v1 or :v2 => 0
+  :following => marker_size + number_size
+}
 
 table trailer_size(kind: Format) -> Size {
-  :v1 => checksum_size
-  :v2 => checksum_size + number_size + checksum_size
+  :v1        => checksum_size
+  :v2        => checksum_size + number_size + checksum_size
+  :following => checksum_size + checksum_size
 }
 
 pub type Encoder {
   plan: Plan,
   // The plan's few lines, one after another. They're the only samples that the encoder keeps.
   held: List<u16>,
+  // Under a following plan, the biases, laid out as a frame is. Any other plan has its own.
+  biases: List<u16>,
   // The band whose line `push` expects. After a frame's last line, it's the number of bands until
   // `next` has returned all of that frame.
   pub readonly next_band: Size = 0,
-  // The number of the frame that's being packed. It's only sent in format v2.
+  // The number of the frame that's being packed. It isn't sent in format v1.
   pub readonly frame_number: u32 = 0,
   // The smallest buffer that `next` accepts.
   pub readonly buffer_size: Size,
-  // How many of this frame's bands have been coded, and the checksum of their bytes.
+  // How much of this frame has been coded, and the checksum of its bytes so far.
+  owes_header: Bool,
   coded: Size = 0,
   checksum: u32,
-  // In format v2, the checksum of this frame's samples so far.
+  // Except in format v1, the checksum of this frame's samples so far.
   samples_checksum: u32 = 0,
   // For proofs alone: this frame's lines so far, and the bytes that `next` has returned for them.
   pub readonly arrived: ProofOnly<List<u16>> = proof_only([]),
@@ -67,10 +90,13 @@ pub fn Encoder.new(take plan: Plan) -> Encoder {
   buffer_size = lines.buffer_size(plan.camera.columns)
   held = List.filled(plan.lines() * plan.camera.columns, u16(0))
   checksum = plan.fingerprint
-  Encoder { plan, held, buffer_size, checksum }
+  is_following = plan.format is :following
+  biases = List.filled(if is_following { plan.camera.frame_size() } else { 0 }, u16(0))
+  Encoder { plan, held, biases, buffer_size, owes_header: is_following, checksum }
 }
 
-// Whether `next` has bytes to return, which are a band that's due or else the frame's trailer.
+// Whether `next` has bytes to return, which are a band that's due or else the frame's trailer. A
+// header waits until the first band is due.
 pub fn Encoder.has_output(self) -> Bool {
   band = @plan.schedule.order.get(@coded) else return true
   @plan.schedule.due[band] < @next_band
@@ -89,7 +115,7 @@ pub fn Encoder.push(edit self, line: [u16]) {
   claim @arrived == old @arrived + line and @sent == old @sent
 
   // This reads the caller's line and not the held one, so the ground sees any later change to that.
-  if @plan.format is :v2 {
+  if @plan.format is not :v1 {
     @samples_checksum = checksums.of_samples(@samples_checksum, line)
   }
 
@@ -102,7 +128,7 @@ pub fn Encoder.push(edit self, line: [u16]) {
   @next_band += 1
 }
 
-// Writes a coded line, or the trailer that ends a frame, and returns how many bytes at the start
+// Writes a coded line, or a frame's header or trailer, and returns how many bytes at the start
 // of `buffer` to send. The rest of it is scratch space. Returns none if it needs another line.
 pub fn Encoder.next(edit self, edit buffer: [u8]) -> Size? {
   require buffer.size >= @buffer_size
@@ -139,8 +165,19 @@ pub fn Encoder.next(edit self, edit buffer: [u8]) -> Size? {
   }
 
   if not @has_output() { return none }
+  if @owes_header {
+    buffer.store_le32(0, marker)
+    buffer.store_le32(marker_size, @frame_number)
+    size = header_size(@plan.format)
+    @checksum = crc.crc32c(@checksum, buffer[..size])
+    @sent = proof_only(@sent + buffer[..size])
+    @owes_header = false
+    return size
+  }
+
   if @plan.schedule.order.get(@coded) is some(band) {
-    size = write_band(@plan, @held, band, edit buffer)
+    biases = if @plan.format is :following { @biases[..] } else { @plan.biases[..] }
+    size = write_band(@plan, biases, @held, band, edit buffer)
     proof sends_a_line(@plan, @sent, buffer, size, @held, @arrived, @coded)
     @checksum = crc.crc32c(@checksum, buffer[..size])
     proof checksums.continues(@plan.fingerprint, @sent, buffer[..size])
@@ -151,22 +188,21 @@ pub fn Encoder.next(edit self, edit buffer: [u8]) -> Size? {
 
   prove @plan.schedule.order.has(@plan.camera.bands - 1) and @next_band == @plan.camera.bands
   size = trailer_size(@plan.format)
-  if @plan.format is :v2 {
-    buffer.store_le32(0, @samples_checksum)
-    buffer.store_le32(checksum_size, @frame_number)
-  }
+  if @plan.format is not :v1 { buffer.store_le32(0, @samples_checksum) }
+  if @plan.format is :v2 { buffer.store_le32(checksum_size, @frame_number) }
 
   checksum_at = size - checksum_size
   buffer.store_le32(checksum_at, crc.crc32c(@checksum, buffer[..checksum_at]))
   proof checksums.continues(@plan.fingerprint, @sent, buffer[..checksum_at])
   proof ends_the_frame(@plan, @sent, @sent + buffer[..size], @arrived)
   @frame_number +%= 1
+  @owes_header = @plan.format is :following
   (@next_band, @coded, @checksum, @samples_checksum) = (0, 0, @plan.fingerprint, 0)
   (@arrived, @sent) = (proof_only([]), proof_only([]))
   size
 }
 
-fn write_band(plan: Plan, held: [u16], band: Size, edit out: [u8]) -> Size {
+fn write_band(plan: Plan, biases: [u16], held: [u16], band: Size, edit out: [u8]) -> Size {
   proved require band < plan.camera.bands, held.size == plan.schedule.lines * plan.camera.columns
   proved require out.size >= lines.buffer_size(plan.camera.columns)
   claim result <= lines.max_size(plan.camera.columns)
@@ -178,10 +214,10 @@ fn write_band(plan: Plan, held: [u16], band: Size, edit out: [u8]) -> Size {
 
   columns = plan.camera.columns
   line = held.chunk(plan.schedule.slots[band], columns)
-  biases = plan.biases.chunk(band, columns)
-  parent = plan.parent(band) else return lines.write(line, line, 0, biases, edit out)
+  line_biases = biases.chunk(band, columns)
+  parent = plan.parent(band) else return lines.write(line, line, 0, line_biases, edit out)
   parent_line = held.chunk(plan.schedule.slots[parent], columns)
-  lines.write(line, parent_line, plan.gains[band], biases, edit out)
+  lines.write(line, parent_line, plan.gains[band], line_biases, edit out)
 }
 
 // Codes whole frames that are already in memory.
@@ -246,7 +282,9 @@ pub fn encode_all(plan: Plan, strip: [u16]) -> List<u8> {
 
 // No coded frame has more bytes than this.
 pub fn max_frame_bytes(plan: Plan) -> Int {
-  plan.camera.bands * lines.max_size(plan.camera.columns) + trailer_size(plan.format)
+  header_size(plan.format)
+    + plan.camera.bands * lines.max_size(plan.camera.columns)
+    + trailer_size(plan.format)
 }
 
 // A wrong plan looks like damage, so it can give either of the first two. Only a whole strip can
@@ -284,7 +322,7 @@ pub fn decode(plan: Plan, input: [u8], edit frame: [u16]) -> Unpacked fails BadF
   }
 
   // Whatever the bytes are, a band is only decoded once its parent has been.
-  claim before read_band(_, _, band, _) {
+  claim before read_band(_, _, _, band, _) {
     if plan.schedule.parents.get(band) is some(some(parent)) { read_band(band: parent) returned _ }
   }
 
@@ -294,7 +332,9 @@ pub fn decode(plan: Plan, input: [u8], edit frame: [u16]) -> Unpacked fails BadF
     }
   }
 
-  var size: Size = 0
+  var size = header_size(plan.format)
+  if input.size < size { fail BadFrame.truncated }
+  if plan.format is :following and input.load_le32(0) != marker { fail BadFrame.damaged }
   for done, band in plan.schedule.order {
     invariant size <= input.size
     invariant every i in 0..done { read_band(band: plan.schedule.order[i]) returned _ }
@@ -312,7 +352,7 @@ pub fn decode(plan: Plan, input: [u8], edit frame: [u16]) -> Unpacked fails BadF
       format.has_earlier_lines(plan, input, sent, done + 1)
     }
 
-    size += read_band(plan, input[size..], band, edit frame) catch unreadable {
+    size += read_band(plan, plan.biases, input[size..], band, edit frame) catch unreadable {
       fail match unreadable {
         :truncated => BadFrame.truncated
         :malformed => BadFrame.damaged
@@ -332,10 +372,12 @@ pub fn decode(plan: Plan, input: [u8], edit frame: [u16]) -> Unpacked fails BadF
   if checksum != crc.crc32c(plan.fingerprint, input[..checksum_at]) { fail BadFrame.damaged }
   if plan.format is :v1 { return Unpacked { size: end, number: none } }
   if input.load_le32(size) != checksums.of_samples(0, frame) { fail BadFrame.damaged }
-  Unpacked { size: end, number: input.load_le32(size + checksum_size) }
+  number_at = if plan.format is :following { marker_size } else { size + checksum_size }
+  Unpacked { size: end, number: input.load_le32(number_at) }
 }
 
-fn read_band(plan: Plan, input: [u8], band: Size, edit frame: [u16]) -> Size {
+// Empty biases stand for zeros.
+fn read_band(plan: Plan, biases: [u16], input: [u8], band: Size, edit frame: [u16]) -> Size {
   spec width = plan.camera.columns
   require band < plan.camera.bands, frame.size == plan.camera.frame_size()
   claim never panics
@@ -355,16 +397,16 @@ fn read_band(plan: Plan, input: [u8], band: Size, edit frame: [u16]) -> Size {
   }
 
   columns = plan.camera.columns
-  biases = plan.biases.chunk(band, columns)
-  parent =
-    plan.parent(band) else return lines.read(input, [], 0, biases, edit frame.chunk(band, columns))
+  line_biases = if biases.is_empty() { biases } else { biases.chunk(band, columns) }
+  parent = plan.parent(band)
+    else return lines.read(input, [], 0, line_biases, edit frame.chunk(band, columns))
 
   gain = plan.gains[band]
   frame.edit_split(max(band, parent) * columns, (edit before, edit after) => {
     if parent < band {
-      lines.read(input, before.chunk(parent, columns), gain, biases, edit after[..columns])
+      lines.read(input, before.chunk(parent, columns), gain, line_biases, edit after[..columns])
     } else {
-      lines.read(input, after[..columns], gain, biases, edit before.chunk(band, columns))
+      lines.read(input, after[..columns], gain, line_biases, edit before.chunk(band, columns))
     }
   })
 }

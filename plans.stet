@@ -3,10 +3,11 @@
 //
 // As bytes, with each number's low byte first:
 //
-//   4 bytes         "BPK1" or "BPK2", for format v1 or v2
+//   4 bytes         "BPK1" or "BPK2", for format v1 or v2, or "BPKF" for a following plan
 //   2 and 4 bytes   the numbers of bands and of columns
 //   for each band   2 bytes for its parent, or 0xffff for the root, and 2 for its signed gain
-//   for each band   2 bytes for each column's bias
+//   the ending      2 bytes for each column's bias, band by band. A following plan has no biases,
+//                   and has 2 bytes for its key interval instead
 //   4 bytes         the CRC-32C of all that, which is the plan's fingerprint
 import crc
 import ./planning/schedule { Parents, Schedule }
@@ -17,6 +18,7 @@ const no_parent = 0xffff
 // These limits are the format's.
 pub type BandCount = Int where 1 <= it <= 0xffff
 pub type ColumnCount = Int where 1 <= it <= 0xffff_ffff
+pub type KeyInterval = Int where 1 <= it <= 0xffff
 
 // A line is one band's samples, one for each column. A frame is a line of each band, in band order.
 pub data Camera { bands: BandCount, columns: ColumnCount }
@@ -24,10 +26,12 @@ pub data Camera { bands: BandCount, columns: ColumnCount }
 pub fn Camera.frame_size(self) -> Size { @bands * @columns }
 
 // How a plan's frames are packed. v2 adds a number and a checksum of the samples to each, and v1 is
-// for encoders that already fly with it.
+// for encoders that already fly with it. A following plan's frames also have a marker, and each
+// one adjusts the biases for the next.
 pub table Format | magic: Str {
   v1             | "BPK1"
   v2             | "BPK2"
+  following      | "BPKF"
 }
 
 pub type BadPlan = not_a_plan | damaged | not_a_tree | too_many_lines
@@ -48,22 +52,32 @@ pub type Plan {
   pub readonly camera: Camera,
   pub readonly schedule: Schedule,
   pub readonly gains: List<i16>,
-  // These are laid out as a frame is.
+  // These are laid out as a frame is. A following plan has none, since its encoder holds them.
   pub readonly biases: List<u16>,
+  // In v1 and v2 it's 1, since every frame can be restored alone.
+  pub readonly key_interval: KeyInterval,
   // Each frame's checksum starts from this, so a frame is refused under any other plan.
   pub readonly fingerprint: u32,
 }
   claim @schedule.parents.size == @camera.bands and @gains.size == @camera.bands
-  claim @biases.size == @camera.bands * @camera.columns
+  claim @biases.size == if @format is :following { 0 } else { @camera.bands * @camera.columns }
+  claim @format is :following or @key_interval == 1
   claim every bytes: List<u8> {
-    if is_body(bytes, @format, @camera, @schedule.parents, @gains, @biases) {
+    if is_body(
+      bytes,
+      @format,
+      @camera,
+      @schedule.parents,
+      @gains,
+      ending_of(@format, @biases, @key_interval),
+    ) {
       @fingerprint == crc.crc32c_of(0, bytes)
     }
   }
 
 // Makes a plan from a tree and a calibration of your own. A band's sample is predicted as its
 // parent's sample times its gain / 4096, plus its column's bias. The root's gain is ignored.
-// To make a plan again from its parts, give the format that it had.
+// To make a plan again from its parts, give the format and the key interval that it had.
 pub fn Plan.new(
   camera: Camera,
   take parents: Parents,
@@ -71,15 +85,20 @@ pub fn Plan.new(
   take biases: List<u16>,
   max_lines: Int,
   format: Format = :v2,
+  key_interval: KeyInterval = 1,
 ) -> Plan fails BadPlan {
   require parents.size == camera.bands, gains.size == camera.bands
-  require biases.size == camera.frame_size()
+  require biases.size == if format is :following { 0 } else { camera.frame_size() }
+  require format is :following or key_interval == 1
   claim if succeeds { result.lines() <= max_lines }
-  claim if succeeds { is_made_of(result, format, camera, parents, gains, biases) }
+  claim if succeeds {
+    is_made_of(result, format, camera, parents, gains, biases, key_interval)
+  }
 
   // Any plan can be made again from its parts.
   claim every known: Plan {
-    if is_made_of(known, format, camera, parents, gains, biases) and known.lines() <= max_lines {
+    if is_made_of(known, format, camera, parents, gains, biases, key_interval)
+        and known.lines() <= max_lines {
       succeeds and result == known
     }
   }
@@ -91,7 +110,17 @@ pub fn Plan.new(
     }
   }
 
-  Plan.of_schedule(format, camera, schedule, gains, biases)
+  Plan.of_schedule(format, camera, schedule, gains, biases, key_interval)
+}
+
+// Makes a plan with the same camera, tree, gains and lines, whose encoder follows the biases in
+// flight.
+pub fn Plan.following(self, key_interval: KeyInterval) -> Plan {
+  claim result.format is :following and result.key_interval == key_interval
+  claim result.camera == @camera and result.schedule == @schedule and result.gains == @gains
+  claim never panics
+
+  Plan.of_schedule(:following, @camera, @schedule, @gains, [], key_interval)
 }
 
 pub spec fn is_made_of(
@@ -101,12 +130,14 @@ pub spec fn is_made_of(
   parents: [Size?],
   gains: [i16],
   biases: [u16],
+  key_interval: Int,
 ) -> Bool {
   plan.format == format
     and plan.camera == camera
     and plan.schedule.parents == parents
     and plan.gains == gains
     and plan.biases == biases
+    and plan.key_interval == key_interval
 }
 
 internal fn Plan.of_schedule(
@@ -115,19 +146,22 @@ internal fn Plan.of_schedule(
   take schedule: Schedule,
   take gains: List<i16>,
   take biases: List<u16>,
+  key_interval: KeyInterval = 1,
 ) -> Plan {
   require schedule.parents.size == camera.bands, gains.size == camera.bands
-  require biases.size == camera.frame_size()
+  require biases.size == if format is :following { 0 } else { camera.frame_size() }
+  require format is :following or key_interval == 1
 
-  bytes = body(format, camera, schedule.parents, gains, biases)
+  bytes = body(format, camera, schedule.parents, gains, biases, key_interval)
+  spec ending = ending_of(format, biases, key_interval)
   prove every other: List<u8> {
-    if is_body(other, format, camera, schedule.parents, gains, biases) { other == bytes }
+    if is_body(other, format, camera, schedule.parents, gains, ending) { other == bytes }
   } by {
-    body_is_unique(other, bytes, format, camera, schedule.parents, gains, biases)
+    body_is_unique(other, bytes, format, camera, schedule.parents, gains, ending)
   }
 
   fingerprint = crc.crc32c(0, bytes)
-  Plan { format, camera, schedule, gains, biases, fingerprint }
+  Plan { format, camera, schedule, gains, biases, key_interval, fingerprint }
 }
 
 // How many lines an encoder holds with this plan.
@@ -140,11 +174,14 @@ pub fn Plan.parent(self, band: Size) -> Size? {
   @schedule.parents[band]
 }
 
+// Whether the frame of this number can be restored alone.
+pub fn Plan.is_key_frame(self, number: u32) -> Bool { number % u32(@key_interval) == 0 }
+
 pub fn Plan.to_bytes(self) -> List<u8> {
   claim spells(result, self)
   claim never panics
 
-  var bytes = body(@format, @camera, @schedule.parents, @gains, @biases)
+  var bytes = body(@format, @camera, @schedule.parents, @gains, @biases, @key_interval)
   bytes.put_le32(@fingerprint)
   bytes
 }
@@ -159,9 +196,13 @@ pub spec fn spells(bytes: [u8], plan: Plan) -> Bool {
       plan.camera,
       plan.schedule.parents,
       plan.gains,
-      plan.biases,
+      ending_of(plan.format, plan.biases, plan.key_interval),
     )
     and bytes.load_le32(end) == crc.crc32c_of(0, bytes[..end])
+}
+
+spec fn ending_of(format: Format, biases: [u16], key_interval: KeyInterval) -> [u16] {
+  if format is :following { [u16(key_interval)] } else { biases }
 }
 
 spec fn is_body(
@@ -170,18 +211,24 @@ spec fn is_body(
   camera: Camera,
   parents: [Size?],
   gains: [i16],
-  biases: [u16],
+  ending: [u16],
 ) -> Bool {
+  magic = match format {
+    :v1 => "BPK1"
+    :v2 => "BPK2"
+    :following => "BPKF"
+  }
+
   gains.size == parents.size
-    and bytes.size == 10 + 4 * parents.size + 2 * biases.size
-    and bytes[..4] == (if format is :v1 { "BPK1".bytes } else { "BPK2".bytes })
+    and bytes.size == 10 + 4 * parents.size + 2 * ending.size
+    and bytes[..4] == magic.bytes
     and bytes.load_le16(4) == camera.bands
     and bytes.load_le32(6) == camera.columns
     and (every band, parent in parents {
       bytes.load_le16(10 + 4 * band) == (parent else 0xffff)
         and i16.wrap(bytes.load_le16(12 + 4 * band)) == gains[band]
     })
-    and every i, bias in biases { bytes.load_le16(10 + 4 * parents.size + 2 * i) == bias }
+    and every i, number in ending { bytes.load_le16(10 + 4 * parents.size + 2 * i) == number }
 }
 
 proof fn body_is_unique(
@@ -191,21 +238,28 @@ proof fn body_is_unique(
   camera: Camera,
   parents: [Size?],
   gains: [i16],
-  biases: [u16],
+  ending: [u16],
 ) {
-  require is_body(a, format, camera, parents, gains, biases),
-    is_body(b, format, camera, parents, gains, biases)
+  require is_body(a, format, camera, parents, gains, ending),
+    is_body(b, format, camera, parents, gains, ending)
   claim a == b
 }
 
-fn body(format: Format, camera: Camera, parents: [Size?], gains: [i16], biases: [u16]) -> List<u8> {
+fn body(
+  format: Format,
+  camera: Camera,
+  parents: [Size?],
+  gains: [i16],
+  biases: [u16],
+  key_interval: KeyInterval,
+) -> List<u8> {
   require parents.size == camera.bands, gains.size == camera.bands
-  require biases.size == camera.frame_size()
+  require biases.size <= camera.frame_size()
   proved require every own_parent in parents {
     if own_parent is some(parent) { parent < no_parent }
   }
 
-  claim is_body(result, format, camera, parents, gains, biases)
+  claim is_body(result, format, camera, parents, gains, ending_of(format, biases, key_interval))
   claim never panics
 
   var bytes = copy format.magic.bytes
@@ -216,6 +270,11 @@ fn body(format: Format, camera: Camera, parents: [Size?], gains: [i16], biases: 
 
     bytes.put_le16(u16(parent else no_parent))
     bytes.put_le16(u16.wrap(gains[band]))
+  }
+
+  if format is :following {
+    bytes.put_le16(u16(key_interval))
+    return bytes
   }
 
   for i, bias in biases {
@@ -243,8 +302,8 @@ pub fn Plan.from_bytes(bytes: [u8], max_lines: Int) -> Plan fails BadPlan {
   columns = ColumnCount.of(Int(bytes.load_le32(6))) else fail BadPlan.damaged
   camera = Camera { bands, columns }
 
-  biases_start = header_size + 4 * bands
-  end = biases_start + 2 * camera.frame_size()
+  ending_start = header_size + 4 * bands
+  end = ending_start + if format is :following { 2 } else { 2 * camera.frame_size() }
   if bytes.size != end + 4 { fail BadPlan.damaged }
   if bytes.load_le32(end) != crc.crc32c(0, bytes[..end]) { fail BadPlan.damaged }
 
@@ -255,6 +314,11 @@ pub fn Plan.from_bytes(bytes: [u8], max_lines: Int) -> Plan fails BadPlan {
     gains.push(i16.wrap(bytes.load_le16(header_size + 4 * band + 2)))
   }
 
-  biases = bytes[biases_start..end].load_le16s(bias => bias)
+  if format is :following {
+    key_interval = KeyInterval.of(Int(bytes.load_le16(ending_start))) else fail BadPlan.damaged
+    return Plan.new(camera, parents, gains, [], max_lines, format, key_interval)
+  }
+
+  biases = bytes[ending_start..end].load_le16s(bias => bias)
   Plan.new(camera, parents, gains, biases, max_lines, format)
 }

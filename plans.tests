@@ -1,5 +1,6 @@
 fn small_plan(format: Format) -> Plan {
-  Plan.new(Camera { bands: 3, columns: 1 }, [none, 2, 0], [0, 4096, -1], [1, 2, 0x304], 3, format)
+  plan = Plan.new(Camera { bands: 3, columns: 1 }, [none, 2, 0], [0, 4096, -1], [1, 2, 0x304], 3)
+  in_format(plan, format)
 }
 
 fn with_checksum(bytes: [u8]) -> List<u8> { concat([bytes, crc.crc32c(0, bytes).le_bytes()]) }
@@ -11,9 +12,14 @@ test "a plan's bytes, worked by hand" {
   expect small_plan(format).to_bytes() == with_checksum(header + bands + [1, 0, 2, 0, 4, 3])
 }
 
-test "a plan reads back the same" (format: Format, gains: [i16; 3], biases: [u16; 6]) {
-  plan =
-    Plan.new(Camera { bands: 3, columns: 2 }, [1, none, 1], gains.list(), biases.list(), 2, format)
+test "a plan reads back the same" (
+  format: Format,
+  gains: [i16; 3],
+  biases: [u16; 6],
+  key_interval: KeyInterval,
+) {
+  parts = Plan.new(Camera { bands: 3, columns: 2 }, [1, none, 1], gains.list(), biases.list(), 2)
+  plan = in_format(parts, format, key_interval)
   expect Plan.from_bytes(plan.to_bytes(), 2) == plan
   expect plan.parent(0) == 1 and plan.parent(1) is none and plan.lines() == 2
 }
@@ -55,4 +61,32 @@ test "a plan of a format that this version doesn't know is refused" {
   var bytes = small_plan(:v2).to_bytes()
   bytes[3] = each(u8('0'), '3')
   expect Plan.from_bytes(with_checksum(bytes[..bytes.size - 4]), 3) fails :not_a_plan
+}
+
+test "a following plan's bytes, worked by hand" {
+  header = concat(["BPKF", [3, 0], [1, 0, 0, 0]])
+  bands = concat([[0xff, 0xff, 0, 0], [2, 0, 0, 0x10], [0, 0, 0xff, 0xff]])
+  expect small_plan(:v2).following(0x102).to_bytes() == with_checksum(header + bands + [2, 1])
+}
+
+test "any plan makes a following plan, with its camera, tree, gains and lines but no biases" {
+  (source, interval) = (small_plan(each(Format.all)), each(1, 32, 65_535))
+  plan = source.following(interval)
+  expect plan.format is :following and plan.key_interval == interval and plan.biases.is_empty()
+  expect plan.camera == source.camera and plan.gains == source.gains
+  expect plan.schedule.parents == source.schedule.parents and plan.lines() == source.lines()
+  expect Plan.from_bytes(plan.to_bytes(), 3) == plan
+  expect Plan.new(plan.camera, [none, 2, 0], plan.gains, [], 3, :following, interval) == plan
+}
+
+test "no plan has an interval of 0 or of 65,536" {
+  expect KeyInterval.of(each(-1, 0, 65_536)) is none
+
+  var bytes = small_plan(:following).to_bytes()
+  bytes.store_le16(bytes.size - 6, 0)
+  expect Plan.from_bytes(with_checksum(bytes[..bytes.size - 4]), 3) fails :damaged
+}
+
+test "every frame of an older plan is a key frame" (number: u32) {
+  expect small_plan(each(Format.v1, :v2)).is_key_frame(number)
 }

@@ -1,26 +1,8 @@
 // What the ground makes of frames that were lost, repeated, swapped or damaged on the way down.
-import bandpack { Camera, Encoder, Plan, Turn, Unpacked }
+import bandpack { Turn, Unpacked }
+import ./flights { fly, small_plan }
 
 const frames: List<List<u16>> = [[10, 11, 12, 13], [20, 21, 22, 23], [30, 31, 32, 33]]
-
-fn small_plan() -> Plan {
-  Plan.new(Camera { bands: 2, columns: 2 }, [none, 0], [0, 4096], [0, 0, 0, 0], 2)
-}
-
-// Returns the bytes that one encoder sends for each frame.
-fn fly(plan: Plan, flight: [List<u16>]) -> List<List<u8>> {
-  var encoder = Encoder.new(plan)
-  var buffer = List.filled(encoder.buffer_size, u8(0))
-  flight.map(frame => {
-    var sent = List<u8>()
-    for line in frame.chunks(plan.camera.columns) {
-      encoder.push(line)
-      while encoder.next(edit buffer) is some(size) { sent.extend(buffer[..size]) }
-    }
-
-    sent
-  })
-}
 
 test "frames in their turn are restored, and so is each one alone, with its number" {
   (plan, sent) = (small_plan(), fly(small_plan(), frames))
