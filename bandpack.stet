@@ -2,6 +2,7 @@
 
 pub module
 
+import ./following
 import ./frame_format { frame_count, frame_end, frames_end, is_packed }
 import ./frames
 import ./planning/schedule
@@ -21,6 +22,7 @@ pub type Unfit = schedule.Unfit
 pub type Encoder = frames.Encoder
 pub type BadFrame = frames.BadFrame
 pub type Turn = frames.Turn
+pub type Stranded = frames.Stranded
 pub type Unpacked = frames.Unpacked
 
 // A strip is any number of whole frames, one after another.
@@ -106,7 +108,7 @@ pub fn unpack(plan: Plan, packed: [u8]) -> List<u16> fails BadFrame {
   claim never panics
   claim terminates
 
-  var strip = List<u16>(), at: Size = 0, expected = u32(0)
+  var strip = List<u16>(), at: Size = 0, expected = u32(0), biases = following.new_biases(plan)
   spec var done = 0
   spec var cuts: List<Int> = [0]
   while at < packed.size {
@@ -156,9 +158,22 @@ pub fn unpack(plan: Plan, packed: [u8]) -> List<u16> fails BadFrame {
 
     start = strip.size
     strip.grow_by(plan.camera.frame_size(), 0)
-    unpacked = unpack_numbered_frame(plan, packed[at..], edit strip[start..])
+    unpacked = frames.decode(
+      plan,
+      packed[at..],
+      edit strip[start..],
+      expected,
+      biases,
+    ) catch :needs_previous(stranded) {
+      fail BadFrame.out_of_turn(Turn { expected, found: stranded.number })
+    }
+
     if unpacked.number is some(found) and found != expected {
       fail BadFrame.out_of_turn(Turn { expected, found })
+    }
+
+    if plan.format is :following {
+      following.follow_frame(plan, expected, strip[start..], edit biases)
     }
 
     at += unpacked.size
@@ -185,7 +200,8 @@ pub fn unpack(plan: Plan, packed: [u8]) -> List<u16> fails BadFrame {
 }
 
 // Restores the frame at the start of `packed`, whatever its number, and returns how many bytes it
-// took. If it fails, what it has left in `frame` means nothing.
+// took. If it fails, what it has left in `frame` means nothing. Under a following plan, only a key
+// frame can be restored this way.
 pub fn unpack_frame(plan: Plan, packed: [u8], edit frame: [u16]) -> Size fails BadFrame {
   require frame.size == plan.camera.frame_size()
   claim never allocates

@@ -34,10 +34,11 @@ fn plain_unpack(plan: Plan, packed: [u8]) -> List<u16> {
   while at < packed.size {
     var decoded = Map<Size, List<u16>>()
     (start, number) = (at, u32(strip.size / plan.camera.frame_size()))
+    is_key = Int(number) % plan.key_interval == 0
     if plan.format is :following {
       expect packed[at..at + 4] == [0xb9, 0x50, 0x4b, 0xe6] and packed.le32(at + 4) == number
       at += 8
-      all_biases = List.filled(plan.camera.frame_size(), u16(0))
+      if is_key { all_biases = List.filled(plan.camera.frame_size(), u16(0)) }
     }
 
     for band in small_trees.coding_order(plan.schedule.parents) {
@@ -47,8 +48,12 @@ fn plain_unpack(plan: Plan, packed: [u8]) -> List<u16> {
         List.filled(plan.camera.columns, u16(0))
       }
 
-      biases = all_biases.chunk(band, plan.camera.columns)
+      edit biases = all_biases.chunk(band, plan.camera.columns)
       (line, size) = plain.read_line(packed[at..], parent_line, plan.gains[band], biases)
+      if plan.format is :following {
+        plain.follow(line, parent_line, plan.gains[band], is_key, edit biases)
+      }
+
       decoded[band] = line
       at += size
     }
@@ -94,6 +99,17 @@ test "any strip is restored under any plan" (seed: u32) {
   parents = any_tree(1 + rng.below(12), edit rng)
   plan = any_plan(each(Format.all), parents, 1 + rng.below(150), edit rng)
   for _ in 0..rng.below(4) * plan.camera.bands {
+    strip.append(noise(plan.camera.columns, edit rng))
+  }
+
+  expect_round_trip(plan, strip)
+}
+
+test "any strip is restored under a following plan, across several key frames" (seed: u32) {
+  var rng = random.new(seed), strip = List<u16>()
+  parents = any_tree(1 + rng.below(5), edit rng)
+  plan = any_plan(:v2, parents, 1 + rng.below(70), edit rng).following(1 + rng.below(6))
+  for _ in 0..rng.below(12) * plan.camera.bands {
     strip.append(noise(plan.camera.columns, edit rng))
   }
 
@@ -184,7 +200,7 @@ fn sample(format: Format) -> (Plan, List<u16>) {
 }
 
 test "a frame can be unpacked without those before it" {
-  (plan, strip) = sample(each(Format.all))
+  (plan, strip) = sample(each(Format.v1, :v2))
   var frame = List.filled(27, u16(0))
   skipped = pack(plan, strip[..27]).size
   packed = pack(plan, strip)
@@ -249,6 +265,7 @@ test "a trained plan fits, and restores new ground with clouds and dead columns"
   flight = scene.strip(camera, 20, 6)  // This ground has a cloud.
   expect flight.count(it => it == scene.saturated) > 100 and flight.count(it => it == 0) >= 30 * 20
   expect_round_trip(Plan.from_bytes(plan.to_bytes(), max_lines), flight)
+  expect_round_trip(plan.following(8), flight)
 }
 
 test "one wild sample in 1,000 barely changes a plan, and is restored in flight" {

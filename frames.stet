@@ -16,13 +16,15 @@
 //   checksum           the CRC-32C of the frame's earlier bytes, continued from the plan's
 //                      fingerprint
 //
-// A following plan's frames are coded with biases of 0.
+// In v1 and v2, the biases are the plan's, and no frame depends on another. The top of
+// following.stet says what they are under a following plan.
 part proofs/frames
 
 import crc
 import ./checksums
 import ./coding/line_format { line_end }
 import ./coding/lines
+import ./following
 import ./frame_format as format { band_errors, frame_end, line_of, lines_end }
 import ./plans { Format, Plan }
 
@@ -90,9 +92,9 @@ pub fn Encoder.new(take plan: Plan) -> Encoder {
   buffer_size = lines.buffer_size(plan.camera.columns)
   held = List.filled(plan.lines() * plan.camera.columns, u16(0))
   checksum = plan.fingerprint
-  is_following = plan.format is :following
-  biases = List.filled(if is_following { plan.camera.frame_size() } else { 0 }, u16(0))
-  Encoder { plan, held, biases, buffer_size, owes_header: is_following, checksum }
+  biases = following.new_biases(plan)
+  owes_header = plan.format is :following
+  Encoder { plan, held, biases, buffer_size, owes_header, checksum }
 }
 
 // Whether `next` has bytes to return, which are a band that's due or else the frame's trailer. A
@@ -176,8 +178,12 @@ pub fn Encoder.next(edit self, edit buffer: [u8]) -> Size? {
   }
 
   if @plan.schedule.order.get(@coded) is some(band) {
-    biases = if @plan.format is :following { @biases[..] } else { @plan.biases[..] }
-    size = write_band(@plan, biases, @held, band, edit buffer)
+    size = if @plan.format is :following {
+      write_and_follow(@plan, @frame_number, @held, band, edit @biases, edit buffer)
+    } else {
+      write_band(@plan, @plan.biases, @held, band, edit buffer)
+    }
+
     proof sends_a_line(@plan, @sent, buffer, size, @held, @arrived, @coded)
     @checksum = crc.crc32c(@checksum, buffer[..size])
     proof checksums.continues(@plan.fingerprint, @sent, buffer[..size])
@@ -218,6 +224,28 @@ fn write_band(plan: Plan, biases: [u16], held: [u16], band: Size, edit out: [u8]
   parent = plan.parent(band) else return lines.write(line, line, 0, line_biases, edit out)
   parent_line = held.chunk(plan.schedule.slots[parent], columns)
   lines.write(line, parent_line, plan.gains[band], line_biases, edit out)
+}
+
+// Codes a band, and then adjusts its biases in place for the next frame.
+fn write_and_follow(
+  plan: Plan,
+  number: u32,
+  held: [u16],
+  band: Size,
+  edit biases: [u16],
+  edit out: [u8],
+) -> Size {
+  (columns, is_key) = (plan.camera.columns, plan.is_key_frame(number))
+
+  // They're cleared as late as they can be, so that no earlier flip can spoil a key frame.
+  if is_key { biases.chunk(band, columns).fill(0) }
+  size = write_band(plan, biases, held, band, edit out)
+
+  (source, gain) = plan.predictor(band)
+  line = held.chunk(plan.schedule.slots[band], columns)
+  source_line = held.chunk(plan.schedule.slots[source], columns)
+  following.follow_line(line, source_line, gain, is_key, edit biases.chunk(band, columns))
+  size
 }
 
 // Codes whole frames that are already in memory.
@@ -288,11 +316,15 @@ pub fn max_frame_bytes(plan: Plan) -> Int {
 }
 
 // A wrong plan looks like damage, so it can give either of the first two. Only a whole strip can
-// give the last, for a frame that's sound but isn't the next.
-pub type BadFrame = truncated | damaged | out_of_turn(Turn)
+// give the third, for a frame that's sound but isn't the next. Only a single frame can give the
+// last, if its bytes are sound but it isn't a key frame.
+pub type BadFrame = truncated | damaged | out_of_turn(Turn) | needs_previous(Stranded)
 
 // The number that a frame should have had, and the one that it has.
 pub data Turn { expected: u32, found: u32 }
+
+// A frame's number, and how many bytes to step over to reach what follows it.
+pub data Stranded { number: u32, size: Size }
 
 BadFrame is Shown {
   fn text(self) -> Text {
@@ -300,6 +332,7 @@ BadFrame is Shown {
       :truncated => "the data ends inside a frame, or is damaged"
       :damaged => "a frame is damaged, or was packed with another plan"
       :out_of_turn(turn) => "expected frame {turn.expected}, but found frame {turn.found}"
+      :needs_previous(frame) => "frame {frame.number} can't be restored without the frame before it"
     }
   }
 }
@@ -308,9 +341,16 @@ BadFrame is Shown {
 pub data Unpacked { size: Size, number: u32? }
 
 // Restores the frame at the start of `input`. If it fails, what it has left in `frame` means
-// nothing.
-pub fn decode(plan: Plan, input: [u8], edit frame: [u16]) -> Unpacked fails BadFrame {
-  require frame.size == plan.camera.frame_size()
+// nothing. `followed` has the biases for the frame numbered `expected`. Frame 0 is always a key
+// frame and needs none, so the defaults restore a frame alone.
+pub fn decode(
+  plan: Plan,
+  input: [u8],
+  edit frame: [u16],
+  expected: u32 = 0,
+  followed: [u16] = [],
+) -> Unpacked fails BadFrame {
+  require frame.size == plan.camera.frame_size(), followed.is_empty() or followed.size == frame.size
   claim never allocates
   claim never panics
   claim terminates
@@ -335,6 +375,10 @@ pub fn decode(plan: Plan, input: [u8], edit frame: [u16]) -> Unpacked fails BadF
   var size = header_size(plan.format)
   if input.size < size { fail BadFrame.truncated }
   if plan.format is :following and input.load_le32(0) != marker { fail BadFrame.damaged }
+
+  // A frame that lacks its biases is still read, since where its lines end doesn't depend on them.
+  is_key = plan.format is not :following or plan.is_key_frame(input.load_le32(marker_size))
+  biases = if is_key { plan.biases[..] } else { followed }
   for done, band in plan.schedule.order {
     invariant size <= input.size
     invariant every i in 0..done { read_band(band: plan.schedule.order[i]) returned _ }
@@ -352,7 +396,7 @@ pub fn decode(plan: Plan, input: [u8], edit frame: [u16]) -> Unpacked fails BadF
       format.has_earlier_lines(plan, input, sent, done + 1)
     }
 
-    size += read_band(plan, plan.biases, input[size..], band, edit frame) catch unreadable {
+    size += read_band(plan, biases, input[size..], band, edit frame) catch unreadable {
       fail match unreadable {
         :truncated => BadFrame.truncated
         :malformed => BadFrame.damaged
@@ -371,9 +415,13 @@ pub fn decode(plan: Plan, input: [u8], edit frame: [u16]) -> Unpacked fails BadF
   checksum = input.le32(checksum_at) else fail BadFrame.truncated
   if checksum != crc.crc32c(plan.fingerprint, input[..checksum_at]) { fail BadFrame.damaged }
   if plan.format is :v1 { return Unpacked { size: end, number: none } }
+  number = input.load_le32(if plan.format is :v2 { size + checksum_size } else { marker_size })
+  if not is_key and number != expected {
+    fail BadFrame.needs_previous(Stranded { number, size: end })
+  }
+
   if input.load_le32(size) != checksums.of_samples(0, frame) { fail BadFrame.damaged }
-  number_at = if plan.format is :following { marker_size } else { size + checksum_size }
-  Unpacked { size: end, number: input.load_le32(number_at) }
+  Unpacked { size: end, number }
 }
 
 // Empty biases stand for zeros.

@@ -76,3 +76,9 @@ test "whatever changes in an encoder's memory, and whenever, a frame is exact or
     expect restored == frame
   }
 }
+
+test "a following encoder and its plan hold one set of biases, as any other does" {
+  var encoder = Encoder.new(plans.in_format(small_plan(), each(Format.all)))
+  _ = encoder.send(List.filled(4 * each(0, 7), u16(9)))
+  expect encoder.biases.size + encoder.plan.biases.size == 4 and encoder.held.size == 4
+}

@@ -174,6 +174,14 @@ pub fn Plan.parent(self, band: Size) -> Size? {
   @schedule.parents[band]
 }
 
+// The band whose line is scaled to predict this one, and its gain. The root has itself, times 0.
+internal fn Plan.predictor(self, band: Size) -> (Size, i16) {
+  require band < @camera.bands
+
+  parent = @parent(band) else return (band, 0)
+  (parent, @gains[band])
+}
+
 // Whether the frame of this number can be restored alone.
 pub fn Plan.is_key_frame(self, number: u32) -> Bool { number % u32(@key_interval) == 0 }
 

@@ -39,7 +39,7 @@ pub fn buffer_size(columns: Size) -> Int { max_size(columns) + rice.reach }
 // The part of a sample that its parent's sample accounts for, rounded down.
 pub inline fn scaled(parent: u16, gain: i16) -> i32 { (i32(parent) * i32(gain)) >> gain_bits }
 
-inline fn predicted(parent: u16, gain: i16, bias: u16) -> u16 {
+pub inline fn predicted(parent: u16, gain: i16, bias: u16) -> u16 {
   claim every sample: u16 {
     sample -% result == format.error_of(sample, parent, gain, bias)
   }

@@ -77,3 +77,12 @@ pub fn read_line(bytes: [u8], parent: [u16], gain: Int, biases: [u16]) -> (List<
 
   (line, reader.position / 8)
 }
+
+// Adjusts the biases that a line was coded with, as a following plan does.
+pub fn follow(line: [u16], parent: [u16], gain: Int, is_key: Bool, edit biases: [u16]) {
+  for x, sample in line {
+    prediction = (Int(parent[x]) * gain).floor_div(4096) + biases[x]
+    error = (sample - prediction + 32_768).floor_mod(65_536) - 32_768
+    biases[x] = u16((if is_key { error } else { biases[x] + error / 2 }).floor_mod(65_536))
+  }
+}

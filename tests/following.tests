@@ -1,5 +1,5 @@
 // Packing and unpacking under a following plan.
-import bandpack { Encoder, Plan }
+import bandpack { Encoder, Plan, Stranded, Turn, Unpacked }
 import ./flights { fly, following_plan, seven_frames, small_plan }
 
 test "a flight is restored, and has the same bytes however it's packed" {
@@ -20,4 +20,31 @@ test "a flight is refused under the plan that its own was made from, or another 
 test "the buffer is no larger, and the largest frame is 4 bytes more" {
   expect Encoder.new(following_plan()).buffer_size == Encoder.new(small_plan()).buffer_size
   expect bandpack.max_frame_bytes(following_plan()) == bandpack.max_frame_bytes(small_plan()) + 4
+}
+
+test "alone, a key frame is restored, and any other gives its number and its size" {
+  (interval, keys) = each((3, [0, 3, 6].list()), (1, [0, 1, 2, 3, 4, 5, 6].list()))
+  plan = small_plan().following(interval)
+  sent = fly(plan, seven_frames)
+  var frame = [u16(0); 4]
+  for place, bytes in sent {
+    (rest, number, size) = (sent[place..].flatten(), u32(place), bytes.size)
+    if keys.has(place) {
+      expect bandpack.unpack_numbered_frame(plan, rest, edit frame) == Unpacked { size, number }
+      expect frame == seven_frames[place]
+    } else {
+      refusal = bandpack.BadFrame.needs_previous(Stranded { number, size })
+      expect bandpack.unpack_numbered_frame(plan, rest, edit frame) fails refusal
+      expect bandpack.unpack_frame(plan, bytes, edit frame) fails refusal
+      expect "{refusal}" == "frame {number} can't be restored without the frame before it"
+    }
+  }
+}
+
+test "in a whole strip, a frame that's out of turn is reported as that, key frame or not" {
+  (plan, sent) = (following_plan(), fly(following_plan(), seven_frames))
+  (expected, found) = (each(0..7), each(0..7))
+  if found == expected { return }
+  refusal = bandpack.BadFrame.out_of_turn(Turn { expected: u32(expected), found: u32(found) })
+  expect bandpack.unpack(plan, sent[..expected].flatten() + sent[found]) fails refusal
 }

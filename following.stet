@@ -1,0 +1,36 @@
+// How the biases follow the frames, under a following plan. It's part of the format.
+//
+// A key frame is coded with biases of 0, and each bias then becomes its sample's error. Any other
+// frame is coded with the biases that the frame before it left, and each bias then gains half of
+// its sample's error, rounded toward 0. For that, an error lies from -32,768 to 32,767. Biases are
+// modulo 2^16.
+import ./coding/lines
+import ./plans { Plan }
+
+// The memory for following a plan's biases, which is none unless it's a following plan.
+pub fn new_biases(plan: Plan) -> List<u16> {
+  List.filled(if plan.format is :following { plan.camera.frame_size() } else { 0 }, u16(0))
+}
+
+// Adjusts a band's biases for the next frame. After a key frame, what they held doesn't matter.
+pub simd fn follow_line(line: [u16], parent: [u16], gain: i16, is_key: Bool, edit biases: [u16]) {
+  require parent.size == line.size, biases.size == line.size
+
+  for x in 0..line.size {
+    bias = if is_key { 0 } else { biases[x] }
+    error = line[x] -% lines.predicted(parent[x], gain, bias)
+    biases[x] = if is_key { error } else { bias +% u16.wrap(i16.wrap(error) / 2) }
+  }
+}
+
+// Does the same for every band of a frame that has been restored.
+pub fn follow_frame(plan: Plan, number: u32, frame: [u16], edit biases: [u16]) {
+  require frame.size == plan.camera.frame_size(), biases.size == frame.size
+
+  (columns, is_key) = (plan.camera.columns, plan.is_key_frame(number))
+  for band in 0..plan.camera.bands {
+    (source, gain) = plan.predictor(band)
+    (line, source_line) = (frame.chunk(band, columns), frame.chunk(source, columns))
+    follow_line(line, source_line, gain, is_key, edit biases.chunk(band, columns))
+  }
+}
