@@ -8,6 +8,7 @@ import ./frames
 import ./planning/schedule
 import ./planning/search
 import ./plans
+import ./receiving
 import ./survey { Survey }
 
 pub type Camera = plans.Camera
@@ -20,6 +21,7 @@ pub type BadPlan = plans.BadPlan
 pub type Schedule = schedule.Schedule
 pub type Unfit = schedule.Unfit
 pub type Encoder = frames.Encoder
+pub type Receiver = receiving.Receiver
 pub type BadFrame = frames.BadFrame
 pub type Turn = frames.Turn
 pub type Stranded = frames.Stranded
@@ -201,7 +203,7 @@ pub fn unpack(plan: Plan, packed: [u8]) -> List<u16> fails BadFrame {
 
 // Restores the frame at the start of `packed`, whatever its number, and returns how many bytes it
 // took. If it fails, what it has left in `frame` means nothing. Under a following plan, only a key
-// frame can be restored this way.
+// frame can be restored this way, and the others need a Receiver.
 pub fn unpack_frame(plan: Plan, packed: [u8], edit frame: [u16]) -> Size fails BadFrame {
   require frame.size == plan.camera.frame_size()
   claim never allocates
