@@ -1,6 +1,7 @@
 import random
 import ./planning/small_trees
 import ./plans { Camera }
+import ./receiving { Receiver }
 
 fn small_plan() -> Plan {
   Plan.new(Camera { bands: 2, columns: 2 }, [none, 0], [0, 4096], [0, 0, 0, 0], 2)
@@ -43,8 +44,37 @@ fn Encoder.flip_a_bit(edit self, memory: Memory, edit rng: random.Rng) {
   match memory {
     :held_line => @held[rng.below(@held.size)] ^= bit
     :gain => plans.upset_gain(edit @plan, rng.below(@plan.gains.size), bit)
+    :bias if @plan.format is :following => @biases[rng.below(@biases.size)] ^= bit
     :bias => plans.upset_bias(edit @plan, rng.below(@plan.biases.size), bit)
   }
+}
+
+// Sends a frame, and may flip a bit before each call of `next`.
+fn Encoder.send_with_upsets(
+  edit self,
+  frame: [u16],
+  memory: Memory,
+  edit rng: random.Rng,
+) -> List<u8> {
+  var buffer = List.filled(@buffer_size, u8(0)), sent = List<u8>()
+  for line in frame.chunks(@plan.camera.columns) {
+    @push(line)
+    loop {
+      if rng.chance(0.3) { @flip_a_bit(memory, edit rng) }
+      size = @next(edit buffer) else break
+      sent.extend(buffer[..size])
+    }
+  }
+
+  sent
+}
+
+fn any_plan(edit rng: random.Rng) -> Plan {
+  parents = rng.choice(small_trees.all_trees(1 + rng.below(4))) else panic("there's always a tree")
+  camera = Camera { bands: parents.size, columns: 1 + rng.below([3, 70, 1200][rng.below(3)]) }
+  gains = List.filled_by(camera.bands, _ => i16.wrap(rng.next()))
+  biases = List.filled_by(camera.frame_size(), _ => u16.wrap(rng.next()))
+  Plan.new(camera, parents, gains, biases, camera.bands)
 }
 
 test "whatever changes in an encoder's memory, and whenever, a frame is exact or refused" (
@@ -52,26 +82,11 @@ test "whatever changes in an encoder's memory, and whenever, a frame is exact or
   seed: u32,
 ) {
   var rng = random.new(seed)
-  parents = rng.choice(small_trees.all_trees(1 + rng.below(4))) else panic("there's always a tree")
-  camera = Camera { bands: parents.size, columns: 1 + rng.below([3, 70, 1200][rng.below(3)]) }
-  gains = List.filled_by(camera.bands, _ => i16.wrap(rng.next()))
-  biases = List.filled_by(camera.frame_size(), _ => u16.wrap(rng.next()))
-  plan = Plan.new(camera, parents, gains, biases, camera.bands)
-
-  var encoder = Encoder.new(plan), buffer = List.filled(encoder.buffer_size, u8(0))
-  var restored = List.filled(camera.frame_size(), u16(0))
+  plan = any_plan(edit rng)
+  var encoder = Encoder.new(plan), restored = List.filled(plan.camera.frame_size(), u16(0))
   for memory in upsets.first_items(3) {
-    frame = List.filled_by(camera.frame_size(), _ => u16.wrap(rng.next()))
-    var sent = List<u8>()
-    for line in frame.chunks(camera.columns) {
-      encoder.push(line)
-      loop {
-        if rng.chance(0.3) { encoder.flip_a_bit(memory, edit rng) }
-        size = encoder.next(edit buffer) else break
-        sent.extend(buffer[..size])
-      }
-    }
-
+    frame = List.filled_by(restored.size, _ => u16.wrap(rng.next()))
+    sent = encoder.send_with_upsets(frame, memory, edit rng)
     _ = decode(plan, sent, edit restored) catch :damaged { continue }
     expect restored == frame
   }
@@ -81,4 +96,76 @@ test "a following encoder and its plan hold one set of biases, as any other does
   var encoder = Encoder.new(plans.in_format(small_plan(), each(Format.all)))
   _ = encoder.send(List.filled(4 * each(0, 7), u16(9)))
   expect encoder.biases.size + encoder.plan.biases.size == 4 and encoder.held.size == 4
+}
+
+test "a bias that flips after frame 0 spoils nothing from frame 3 on" {
+  plan = small_plan().following(3)
+  var encoder = Encoder.new(plan), receiver = Receiver.new(plan), restored = [u16(0); 4]
+  for number in 0..7 {
+    frame = List.filled_by(4, i => u16(10 + 10 * number + i))
+    sent = encoder.send(frame)
+    if number == 0 { encoder.biases[each(0..4)] ^= u16(1) << each(0..16) }
+    _ = receiver.receive(sent, edit restored) catch _ {
+      expect number is 1 | 2
+      continue
+    }
+
+    expect restored == frame
+  }
+}
+
+test "under a following plan, only a flipped gain spoils frames past the next key frame" (
+  upsets: [Memory?; 8],
+  seed: u32,
+) {
+  var rng = random.new(seed)
+  interval = 1 + rng.below(4)
+  plan = any_plan(edit rng).following(interval)
+  var encoder = Encoder.new(plan), receiver = Receiver.new(plan)
+  var restored = List.filled(plan.camera.frame_size(), u16(0))
+  for number, upset in upsets {
+    frame = List.filled_by(restored.size, _ => u16.wrap(rng.next()))
+
+    // The last flip may come after the trailer, just before a key frame's first line.
+    sent = if upset is some(memory) {
+      encoder.send_with_upsets(frame, memory, edit rng)
+    } else {
+      encoder.send(frame)
+    }
+
+    unpacked = receiver.receive(sent, edit restored) catch _ {
+      since_key = upsets[number - number % interval..number + 1]
+      expect since_key.any(it => it is not none) or upsets[..number].has(Memory.gain)
+      continue
+    }
+
+    expect restored == frame and unpacked.number == u32(number)
+  }
+}
+
+test "a key frame is restored even if every bias changes before each of its lines" {
+  plan = small_plan().following(3)
+  var encoder = Encoder.new(plan), restored = [u16(0); 4]
+  encoder.biases.fill(0x55)
+  start = encoder.send([10, 11])
+  encoder.biases.fill(0xaa)
+  expect decode(plan, start + encoder.send([12, 13]), edit restored).number == 0
+  expect restored == [10, 11, 12, 13]
+}
+
+test "frame 0 is a key frame when the numbers wrap, though the interval isn't over" {
+  plan = small_plan().following(7)
+  var encoder = Encoder.new(plan), receiver = Receiver.new(plan), restored = [u16(0); 4]
+  encoder.frame_number = 4_294_967_292
+  for place, number in [u32(4_294_967_292), 4_294_967_293, 4_294_967_294, 4_294_967_295, 0, 1] {
+    frame = List.filled_by(4, i => u16(10 + 10 * place + i))
+    sent = encoder.send(frame)
+    expect receiver.receive(sent, edit restored).number == number and restored == frame
+    if place is 0 | 4 {
+      expect decode(plan, sent, edit restored).number == number and restored == frame
+    } else {
+      refusal = BadFrame.needs_previous(Stranded { number, size: sent.size })
+      expect decode(plan, sent, edit restored) fails refusal
+    }
+  }
 }
