@@ -247,6 +247,33 @@ pub fn unpack_numbered_frame(plan: Plan, packed: [u8], edit frame: [u16]) -> Unp
   frames.decode(plan, packed, edit frame)
 }
 
+// The frames in the order that they arrived, and how many bytes are in none of them.
+pub data Salvaged { frames: List<SalvagedFrame>, unused_bytes: Size }
+
+// The number is none in format v1, and the size is how many bytes the frame took.
+pub data SalvagedFrame { number: u32?, size: Size, samples: List<u16> }
+
+// Restores what it can from bytes that have parts damaged, missing or added. The result can take
+// up to 128 times as much memory as `packed` does. It can be slow in v1 and v2, whose frames have
+// no marker to rule a place out by.
+pub fn salvage(plan: Plan, packed: [u8]) -> Salvaged {
+  var receiver = Receiver.new(plan), frame = List.filled(plan.camera.frame_size(), u16(0))
+  var restored = List<SalvagedFrame>(), at: Size = 0, unused_bytes: Size = 0
+  while at < packed.size {
+    unpacked = receiver.receive(packed[at..], edit frame) catch refusal {
+      step = if refusal is :needs_previous(stranded) { stranded.size } else { 1 }
+      unused_bytes += step
+      at += step
+      continue
+    }
+
+    restored.push(SalvagedFrame { number: unpacked.number, size: unpacked.size, samples: frame })
+    at += unpacked.size
+  }
+
+  Salvaged { frames: restored, unused_bytes }
+}
+
 // No packed frame has more bytes than this, so it's enough to read ahead for `unpack_frame`.
 pub fn max_frame_bytes(plan: Plan) -> Int {
   claim result

@@ -1,0 +1,103 @@
+// What's salvaged from bytes that have parts damaged, missing or added.
+import bandpack { Camera, Format, Plan }
+import crc
+import ./flights { flipped, fly, following_plan, seven_frames, small_plan }
+
+fn expect_salvage(plan: Plan, bytes: [u8], places: [Int], unused_bytes: Int) {
+  salvaged = bandpack.salvage(plan, bytes)
+  numbers = places.map(place => if plan.format is :v1 { none } else { u32(place) })
+  expect salvaged.frames.map(frame => frame.number) == numbers
+  expect salvaged.frames.map(frame => frame.samples) == places.map(place => seven_frames[place])
+  expect salvaged.unused_bytes == unused_bytes
+  expect salvaged.frames.sum(frame => frame.size) == bytes.size - unused_bytes
+}
+
+test "a flipped bit costs the frames up to the next key frame" {
+  var sent = fly(following_plan(), seven_frames)
+  sent[1] = flipped(sent[1], each(0..8 * sent[1].size))
+  expect_salvage(following_plan(), sent.flatten(), [0, 3, 4, 5, 6], sent[1].size + sent[2].size)
+}
+
+test "under an older plan, a flipped bit costs just its frame" {
+  plan = small_plan(each(Format.v1, :v2))
+  var sent = fly(plan, seven_frames)
+  sent[1] = flipped(sent[1], each(0..8 * sent[1].size))
+  expect_salvage(plan, sent.flatten(), [0, 2, 3, 4, 5, 6], sent[1].size)
+}
+
+test "a key frame without its first byte costs its whole interval" {
+  var sent = fly(following_plan(), seven_frames)
+  _ = sent[3].remove(0)
+  expect_salvage(following_plan(), sent.flatten(), [0, 1, 2, 6], sent[3..6].flatten().size)
+}
+
+test "a frame that loses its last byte takes the next frame's first, if they're the same" {
+  var flight = copy seven_frames, sent = fly(following_plan(), flight)
+  while sent[2].last() != sent[3][0] {
+    flight[2][0] += 1
+    sent = fly(following_plan(), flight)
+  }
+
+  _ = sent[2].pop()
+  salvaged = bandpack.salvage(following_plan(), sent.flatten())
+  expect salvaged.frames.map(frame => frame.samples) == flight[..3] + flight[6..]
+}
+
+test "a flight without its first frame or its last byte gives the interval between" {
+  var sent = fly(following_plan(), seven_frames)
+  _ = sent[6].pop()
+  unused_bytes = sent[1].size + sent[2].size + sent[6].size
+  expect_salvage(following_plan(), sent[1..].flatten(), [3, 4, 5], unused_bytes)
+}
+
+test "bytes that are added between frames cost none" {
+  var sent = fly(following_plan(), seven_frames)
+  sent.insert(2, List.filled(1000, u8(each(0..256))))
+  expect_salvage(following_plan(), sent.flatten(), [0, 1, 2, 3, 4, 5, 6], 1000)
+}
+
+test "a flight that arrives twice is restored twice, and no bytes give no frames" {
+  (plan, times) = (each(following_plan(), small_plan(:v1), small_plan(:v2)), each(0, 1, 2))
+  packed = bandpack.pack(plan, seven_frames.flatten())
+  expect_salvage(plan, packed.repeat(times), [0, 1, 2, 3, 4, 5, 6].repeat(times), 0)
+}
+
+test "an undamaged frame that can't be restored is stepped over, whatever is inside it" {
+  zeros = List.filled(64, u16(0))
+  plan = Plan.new(Camera { bands: 1, columns: 64 }, [none], [0], zeros, 1).following(3)
+
+  // This is frame 1, with a block of 16 planes that spell a key frame.
+  var planes = bandpack.pack(plan, zeros)
+  planes.grow_to(128, 0)
+  body = concat([[0xb9, 0x50, 0x4b, 0xe6], [1, 0, 0, 0], [16], planes, [0, 0, 0, 0]])
+  bytes = concat([body, crc.crc32c(plan.fingerprint, body).le_bytes()])
+  expect_salvage(plan, bytes, [], bytes.size)
+}
+
+type Harm = lost | flipped_bit(Size) | lost_inner_byte(Size) | cut_in_half
+
+// What's added before a frame, and what happens to the frame itself.
+data Passage { noise: List<u8>, harm: Harm? }
+
+test "whatever happens to a frame, it costs only the frames from it up to the next key frame" (
+  passages: [Passage; 7],
+) {
+  plan = each([small_plan(:v1), small_plan(:v2)] + [1, 2, 3, 7].map(n => small_plan().following(n)))
+  sent = fly(plan, seven_frames)
+  var downlink = List<u8>(), kept = List<Int>()
+  for place, passage in passages {
+    var bytes = copy sent[place]
+    match passage.harm {
+      some(:lost) => bytes.clear()
+      some(:flipped_bit(bit)) => bytes = flipped(sent[place], bit % (8 * bytes.size))
+      // Noise could stand in for a byte near either end, and the frame would be whole again.
+      some(:lost_inner_byte(at)) => _ = bytes.remove(4 + at % (bytes.size - 8))
+      some(:cut_in_half) => bytes.truncate(bytes.size / 2)
+      none => if place % plan.key_interval == 0 or kept.last() == place - 1 { kept.push(place) }
+    }
+
+    downlink.append(passage.noise + bytes)
+  }
+
+  expect_salvage(plan, downlink, kept, downlink.size - kept.sum(place => sent[place].size))
+}
