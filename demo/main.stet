@@ -1,22 +1,24 @@
 // Trains on two sample strips, flies over new ground, and checks what arrives on the ground.
-// It takes the number of frames to fly, and optionally the lines that the computer can hold.
-import bandpack { Camera, Encoder, Plan }
+// It takes the number of frames to fly, and optionally the lines that the computer can hold and a
+// key interval, for a following plan.
+import bandpack { Camera, Encoder, KeyInterval, Plan, Receiver }
 import ./scene
 
 const camera = Camera { bands: 200, columns: 640 }
 const sample_frames = 64
 
 fn main() -> u8 {
-  (frames, max_lines) = settings() else {
-    Log.line("usage: demo [FRAMES [MAX_LINES]]")
+  (frames, max_lines, key_interval) = settings() else {
+    Log.line("usage: demo [FRAMES [MAX_LINES [KEY_INTERVAL]]]")
     return 2
   }
 
   // Before launch.
   samples = [scene.strip(camera, sample_frames, 1), scene.strip(camera, sample_frames, 2)]
   training_start = Clock.monotonic()
-  plan = bandpack.train(camera, samples, max_lines)
+  trained = bandpack.train(camera, samples, max_lines)
   training_time = Clock.monotonic() - training_start
+  plan = if key_interval is some(interval) { trained.following(interval) } else { trained }
   uplink = plan.to_bytes()
   Console.print("Trained on {2 * sample_frames} frames in {training_time.ms()} ms.")
   Console.print("The plan is {uplink.size.with_commas()} bytes, and holds {plan.lines()} lines.")
@@ -41,10 +43,11 @@ fn main() -> u8 {
 
   // On the ground.
   var restored = List.filled(flight.size, u16(0xffff)), received: Size = 0
+  var receiver = Receiver.new(plan)
   unpacking_start = Clock.monotonic()
   for number in 0..frames {
     edit frame = restored.chunk(number, camera.frame_size())
-    unpacked = bandpack.unpack_numbered_frame(plan, downlink[received..sent], edit frame)
+    unpacked = receiver.receive(downlink[received..sent], edit frame)
     if unpacked.number != u32.wrap(number) { panic("a frame arrived out of turn") }
     received += unpacked.size
   }
@@ -58,11 +61,15 @@ fn main() -> u8 {
 
 type FrameCount = Int where it >= 1
 
-fn settings() -> (FrameCount, Int)? {
+fn settings() -> (FrameCount, Int, KeyInterval?)? {
   match Env.args() {
-    [] => (512, 4)
-    [frames] => (try FrameCount.of(try frames.to_int()), 4)
-    [frames, lines] => (try FrameCount.of(try frames.to_int()), try lines.to_int())
+    [] => (512, 4, none)
+    [frames] => (try FrameCount.of(try frames.to_int()), 4, none)
+    [frames, lines] => (try FrameCount.of(try frames.to_int()), try lines.to_int(), none)
+    [frames, lines, interval] => {
+      key_interval = try KeyInterval.of(try interval.to_int())
+      (try FrameCount.of(try frames.to_int()), try lines.to_int(), key_interval)
+    }
     else => none
   }
 }

@@ -13,4 +13,10 @@ for option in "" --no-avx512; do
   grep -q "holds 4 lines" "$work/printed"
   grep -q "They take 5.87 bits each" "$work/printed"
   grep -q "Every sample is exact" "$work/printed"
+
+  "$work/demo" 512 4 32 > "$work/printed"
+  cat "$work/printed"
+  grep -q "holds 4 lines" "$work/printed"
+  grep -q "They take 5.78 bits each" "$work/printed"
+  grep -q "Every sample is exact" "$work/printed"
 done
