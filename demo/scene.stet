@@ -7,10 +7,23 @@ import ../bandpack { Camera }
 
 pub const saturated = 0x3fff
 
-// Returns a strip of frames. The seed chooses the ground, and the camera's flaws are always the
-// same.
-pub fn strip(camera: Camera, frames: Size, seed: Int) -> List<u16> {
-  elements = detector(camera)
+pub type View = patchwork | clear_water | night
+
+pub data Conditions {
+  view: View = :patchwork,
+  // The spread of the elements' gains around 1, and of how far their biases have moved.
+  gain_spread: F64 = 0.0,
+  drift: F64 = 0.0,
+}
+
+// Returns a strip of frames. The seed chooses the ground, and has no say in the camera's flaws.
+pub fn strip(
+  camera: Camera,
+  frames: Size,
+  seed: Int,
+  conditions: Conditions = Conditions {},
+) -> List<u16> {
+  elements = detector(camera, conditions)
   var rng = random.new(seed), samples = List<u16>()
   var fields = List.filled_by(4, _ => rough_line(camera.columns, edit rng))
   for _ in 0..frames {
@@ -21,7 +34,11 @@ pub fn strip(camera: Camera, frames: Size, seed: Int) -> List<u16> {
     }
 
     ground = List.filled_by(camera.columns, x => {
-      cover(fields[0][x], fields[1][x], fields[2][x], fields[3][x])
+      match conditions.view {
+        :patchwork => cover(fields[0][x], fields[1][x], fields[2][x], fields[3][x])
+        :clear_water => Mix { water: sunlight(fields[2][x]) }
+        :night => Mix {}
+      }
     })
 
     for band in 0..camera.bands {
@@ -44,20 +61,22 @@ pub fn with_hits(samples: [u16], chance: F64, edit rng: random.Rng) -> List<u16>
   samples.map(sample => if rng.chance(chance) { u16(rng.below(saturated + 1)) } else { sample })
 }
 
-type Element = working(F64) | stuck(u16)
+type Element = working(Response) | stuck(u16)
+data Response { bias: F64, gain: F64 }
 
 fn Element.sample(self, light: F64, edit rng: random.Rng) -> u16 {
   match self {
     :stuck(value) => value
-    :working(bias) => {
-      noise = rng.normal() * (9.0 + light / 100.0).sqrt()
-      u16((bias + light + noise).to_int_clamped(0, saturated))
+    :working(response) => {
+      signal = response.gain * light
+      noise = rng.normal() * (9.0 + signal / 100.0).sqrt()
+      u16((response.bias + signal + noise).to_int_clamped(0, saturated))
     }
   }
 }
 
-fn detector(camera: Camera) -> List<Element> {
-  var rng = random.new(0)
+fn detector(camera: Camera, conditions: Conditions) -> List<Element> {
+  var rng = random.new(0), conditions_rng = random.new(100)
   stripes = List.filled_by(camera.columns, _ => 300.0 + 25.0 * rng.normal())
   List.filled_by(camera.frame_size(), i => {
     column = i % camera.columns
@@ -66,7 +85,8 @@ fn detector(camera: Camera) -> List<Element> {
       return :stuck(if rng.chance(0.5) { 0 } else { saturated })
     }
 
-    :working(stripes[column] + 15.0 * rng.normal())
+    bias = stripes[column] + 15.0 * rng.normal() + conditions.drift * conditions_rng.normal()
+    :working(Response { bias, gain: 1.0 + conditions.gain_spread * conditions_rng.normal() })
   })
 }
 
@@ -79,13 +99,15 @@ fn rough_line(columns: Size, edit rng: random.Rng) -> List<F64> {
   })
 }
 
-data Mix { plants: F64, soil: F64, water: F64, cloud: F64 }
+data Mix { plants: F64 = 0.0, soil: F64 = 0.0, water: F64 = 0.0, cloud: F64 = 0.0 }
+
+fn sunlight(slope: F64) -> F64 { (0.15 * slope).exp() }
 
 // How much sunlit ground of each kind a column sees.
 fn cover(greenness: F64, wetness: F64, slope: F64, haze: F64) -> Mix {
   (plants, water, cloud) =
     (step(greenness, 0.0, 0.5), step(wetness, 1.2, 0.1), step(haze, 2.0, 0.1))
-  lit = (1.0 - cloud) * (0.15 * slope).exp()
+  lit = (1.0 - cloud) * sunlight(slope)
   land = lit * (1.0 - water)
   Mix { plants: land * plants, soil: land * (1.0 - plants), water: lit * water, cloud }
 }
