@@ -1,0 +1,62 @@
+// Salvages a full-size flight that has two flipped bits and a long burst of noise, and then bytes
+// that hold no frame at all. It panics if that gives the wrong frames or takes too long.
+import bandpack { Camera, Plan, Salvaged }
+import random
+import ./scene
+
+const camera = Camera { bands: 200, columns: 640 }
+
+fn main() {
+  samples = [scene.strip(camera, 64, 1), scene.strip(camera, 64, 2)]
+  plan = bandpack.train(camera, samples, 4).following(32)
+  var rng = random.new(1)
+  noise = List.filled_by(10_000_000, _ => u8.wrap(rng.next()))
+  check_flight(plan, noise)
+
+  var slowest = time_without_frames(plan, noise)
+  for byte in 0..256 {
+    slowest = max(slowest, time_without_frames(plan, List.filled(4_000_000, u8(byte))))
+  }
+
+  Console.print("10 MB of noise, or 4 MB of any one byte, took at most {slowest.ms()} ms.")
+  if slowest >= 1s { panic("that's too slow") }
+}
+
+fn check_flight(plan: Plan, noise: [u8]) {
+  flight = scene.strip(camera, 512, 3)
+  var packed = bandpack.pack(plan, flight)
+  sizes = bandpack.salvage(plan, packed).frames.map(frame => frame.size)
+  for number in [40, 96] { packed[sizes[..number].sum() + sizes[number] / 2] ^= 8 }
+  gap = sizes[..201].sum()
+
+  (salvaged, time) = timed_salvage(plan, concat([packed[..gap], noise, packed[gap..]]))
+  Console.print("Salvaged {salvaged.frames.size} frames of 512 in {time.ms()} ms.")
+  if time >= 10s { panic("that's too slow") }
+
+  kept = List.filled_by(512, number => number).filter(number => number is not 40..=63 | 96..=127)
+  if salvaged.frames.size != 456 { panic("that's the wrong number of frames") }
+  for i, frame in salvaged.frames {
+    if frame.number != u32(kept[i]) or frame.samples != flight.chunk(kept[i], camera.frame_size()) {
+      panic("a frame isn't what the camera saw")
+    }
+  }
+
+  if salvaged.unused_bytes != packed.size + noise.size - kept.sum(number => sizes[number]) {
+    panic("the count of unused bytes is wrong")
+  }
+}
+
+fn time_without_frames(plan: Plan, bytes: [u8]) -> Duration {
+  (salvaged, time) = timed_salvage(plan, bytes)
+  if salvaged != (Salvaged { frames: [], unused_bytes: bytes.size }) {
+    panic("a frame was made up")
+  }
+
+  time
+}
+
+fn timed_salvage(plan: Plan, bytes: [u8]) -> (Salvaged, Duration) {
+  start = Clock.monotonic()
+  salvaged = bandpack.salvage(plan, bytes)
+  (salvaged, Clock.monotonic() - start)
+}

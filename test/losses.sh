@@ -1,0 +1,9 @@
+#!/bin/sh
+# Salvages a damaged flight at full size, and times salvage on noise and on runs of one byte.
+set -e
+
+work=$(mktemp -d)
+trap 'rm -rf "$work"' EXIT
+
+stet build demo/losses.stet -o "$work/losses"
+"$work/losses"
