@@ -100,9 +100,9 @@ pub fn unpack(plan: Plan, packed: [u8]) -> List<u16> fails BadFrame {
 
   // The first sound frame that's out of turn is reported as that, whatever follows it.
   claim every sent: List<u16> {
-    every place: Size {
-      if frame_format.stray_number(plan, packed, sent, place) is some(found) {
-        fails BadFrame.out_of_turn(Turn { expected: u32.wrap(place), found })
+    every stray: frame_format.Stray {
+      if frame_format.stray_number(plan, packed, sent, stray) is some(found) {
+        fails BadFrame.out_of_turn(Turn { expected: u32.wrap(stray.place), found })
       }
     }
   }
@@ -116,11 +116,13 @@ pub fn unpack(plan: Plan, packed: [u8]) -> List<u16> fails BadFrame {
   while at < packed.size {
     invariant at <= packed.size and done >= 0 and strip.size == done * frame_size
     invariant expected == done % 0x1_0000_0000
+    invariant biases.size == if plan.format is :following { frame_size } else { 0 }
     invariant every sent: List<u16> {
       if is_packed(plan, packed, sent) {
         done <= frame_count(plan, sent)
           and frames_end(plan, packed, sent, done) == at
           and strip.is_prefix_of(sent)
+          and frame_format.is_in_step(plan, biases, sent, done)
       }
     }
 
@@ -128,9 +130,11 @@ pub fn unpack(plan: Plan, packed: [u8]) -> List<u16> fails BadFrame {
       and cuts.last() == at
       and cuts.size == done + 1
     invariant every sent: List<u16> {
-      every place: Size {
-        if frame_format.stray_number(plan, packed, sent, place) is not none {
-          done <= place and frames_end(plan, packed, sent, done) == at
+      every stray: frame_format.Stray {
+        if frame_format.stray_number(plan, packed, sent, stray) is not none {
+          done <= stray.place
+            and frames_end(plan, packed, sent, done) == at
+            and frame_format.is_in_step(plan, biases, sent, done)
         }
       }
     }
@@ -138,24 +142,30 @@ pub fn unpack(plan: Plan, packed: [u8]) -> List<u16> fails BadFrame {
     decreases packed.size - at
 
     prove every sent: List<u16> {
-      every place: Size {
-        if frame_format.stray_number(plan, packed, sent, place) is not none and done < place {
+      every stray: frame_format.Stray {
+        if frame_format.stray_number(plan, packed, sent, stray) is not none and done < stray.place {
           frames_end(plan, packed, sent, done + 1) is not none
         }
       }
     } by {
-      frame_format.has_earlier_frames(plan, packed, sent, done + 1, place)
+      frame_format.has_earlier_frames(plan, packed, sent, done + 1, stray.place)
     }
 
     prove every sent: List<u16> {
       if is_packed(plan, packed, sent) {
         done < frame_count(plan, sent)
-          and frame_end(plan, packed[at..], frame_format.line_of(sent, done, frame_size))
-            is some(size)
-          and frame_format.is_in_turn(plan, packed[at..], size, done)
+          and frame_format.is_next(plan, biases, packed[at..], sent, done)
       }
     } by {
       frame_format.has_earlier_frames(plan, packed, sent, done + 1, frame_count(plan, sent))
+    }
+
+    prove every sent: List<u16> {
+      every stray: frame_format.Stray {
+        if frame_format.stray_number(plan, packed, sent, stray) is not none and done < stray.place {
+          frame_format.is_next(plan, biases, packed[at..], sent, done)
+        }
+      }
     }
 
     start = strip.size
@@ -185,11 +195,11 @@ pub fn unpack(plan: Plan, packed: [u8]) -> List<u16> fails BadFrame {
   }
 
   prove every sent: List<u16> {
-    every place: Size {
-      if frame_format.stray_number(plan, packed, sent, place) is not none { done == place }
+    every stray: frame_format.Stray {
+      if frame_format.stray_number(plan, packed, sent, stray) is not none { done == stray.place }
     }
   } by {
-    frame_format.has_earlier_frames(plan, packed, sent, done, place)
+    frame_format.has_earlier_frames(plan, packed, sent, done, stray.place)
   }
 
   prove every sent: List<u16> {
@@ -210,9 +220,12 @@ pub fn unpack_frame(plan: Plan, packed: [u8], edit frame: [u16]) -> Size fails B
   claim never panics
   claim terminates
 
-  // Any frame in the format is restored exactly, whatever follows it and whatever `frame` held.
+  // Any key frame in the format is restored exactly, whatever follows it and whatever `frame` held.
   claim every sent: List<u16> {
-    if frame_end(plan, packed, sent) is some(end) { succeeds and result == end and frame == sent }
+    if frame_format.dependent_number(plan, packed) is none
+        and frame_end(plan, plan.biases, packed, sent) is some(end) {
+      succeeds and result == end and frame == sent
+    }
   }
 
   // Nothing is accepted without the right checksums, of its bytes and of what was restored.
@@ -230,7 +243,8 @@ pub fn unpack_numbered_frame(plan: Plan, packed: [u8], edit frame: [u16]) -> Unp
   claim never panics
   claim terminates
   claim every sent: List<u16> {
-    if frame_end(plan, packed, sent) is some(end) {
+    if frame_format.dependent_number(plan, packed) is none
+        and frame_end(plan, plan.biases, packed, sent) is some(end) {
       succeeds and result.size == end and frame == sent
     }
   }

@@ -20,15 +20,92 @@ pub spec fn line_of(samples: [u16], number: Int, columns: Int) -> [u16] {
   range_list(0, columns).map(x => samples.get(number * columns + x) else 0)
 }
 
-// What's left of a band's samples after its prediction. The root has only its biases.
-pub spec fn band_errors(plan: Plan, frame: [u16], band: Int) -> [u16] {
+// What's left of a band's samples after its prediction. The root has only its biases. Empty
+// biases stand for zeros.
+pub spec fn band_errors(plan: Plan, biases: [u16], frame: [u16], band: Int) -> [u16] {
   require 0 <= band < plan.camera.bands
 
   columns = plan.camera.columns
   line = line_of(frame, band, columns)
-  biases = line_of(plan.biases, band, columns)
-  parent = plan.schedule.parents[band] else return errors_of(line, line, 0, biases)
-  errors_of(line, line_of(frame, parent, columns), plan.gains[band], biases)
+  line_biases = line_of(biases, band, columns)
+  parent = plan.schedule.parents[band] else return errors_of(line, line, 0, line_biases)
+  errors_of(line, line_of(frame, parent, columns), plan.gains[band], line_biases)
+}
+
+// What a bias becomes under a following plan, as the top of following.stet describes.
+pub spec fn next_bias(bias: u16, error: u16, is_key: Bool) -> u16 {
+  half = if error < 0x8000 { Int(error) / 2 } else { -((0x1_0000 - Int(error)) / 2) }
+  if is_key { error } else { u16((bias + half).floor_mod(0x1_0000)) }
+}
+
+// The biases that a frame leaves for one band, if it was coded with these.
+pub spec fn band_biases_after(
+  plan: Plan,
+  biases: [u16],
+  frame: [u16],
+  is_key: Bool,
+  band: Int,
+) -> [u16] {
+  opaque
+
+  require 0 <= band < plan.camera.bands
+  claim result.size == plan.camera.columns
+
+  (before, errors) =
+    (line_of(biases, band, plan.camera.columns), band_errors(plan, biases, frame, band))
+  range_list(0, plan.camera.columns).map(x => next_bias(before[x], errors[x], is_key))
+}
+
+// The same, for all the bands.
+pub spec fn biases_after(plan: Plan, biases: [u16], frame: [u16], is_key: Bool) -> [u16] {
+  opaque
+
+  claim result.size == plan.camera.bands * plan.camera.columns
+
+  columns = plan.camera.columns
+  range_list(0, plan.camera.bands * columns)
+    .map(i => band_biases_after(plan, biases, frame, is_key, i / columns)[i % columns])
+}
+
+// The frame that has this place in a flight, counting from 0, is a key frame.
+pub spec fn is_key_place(plan: Plan, place: Int) -> Bool {
+  plan.format is not :following or place % 0x1_0000_0000 % plan.key_interval == 0
+}
+
+// The biases for the frame after the one that has this place, and was coded with these.
+pub spec fn next_biases(plan: Plan, biases: [u16], frame: [u16], place: Int) -> [u16] {
+  if is_key_place(plan, place + 1) { return plan.biases }
+  biases_after(plan, biases, frame, is_key_place(plan, place))
+}
+
+// The biases for the frame that has this place in a strip.
+pub spec fn biases_at(plan: Plan, strip: [u16], place: Int) -> [u16] {
+  claim if is_key_place(plan, place) { result == plan.biases }
+
+  if place <= 0 { return plan.biases }
+  earlier = line_of(strip, place - 1, plan.camera.bands * plan.camera.columns)
+  next_biases(plan, biases_at(plan, strip, place - 1), earlier, place - 1)
+}
+
+// These biases are all that the ground needs for the frame that has this place in a strip.
+pub spec fn is_in_step(plan: Plan, followed: [u16], strip: [u16], place: Int) -> Bool {
+  is_key_place(plan, place) or followed == biases_at(plan, strip, place)
+}
+
+// If the bytes start with the header of a frame that isn't a key frame, returns its number.
+pub spec fn dependent_number(plan: Plan, bytes: [u8]) -> u32? {
+  number = try bytes.le32(4)
+  if is_key_place(plan, number) { none } else { number }
+}
+
+// The bytes start with a key frame or with the frame of this number, if with any.
+pub spec fn is_restorable(plan: Plan, bytes: [u8], expected: u32) -> Bool {
+  (dependent_number(plan, bytes) else expected) == expected
+}
+
+// The biases for the frame that the bytes start with, if the one before it left `followed`.
+pub spec fn biases_for(plan: Plan, followed: [u16], bytes: [u8]) -> [u16] {
+  if dependent_number(plan, bytes) is none { plan.biases } else { followed }
 }
 
 // How many bytes come before a frame's lines.
@@ -38,21 +115,23 @@ pub spec fn header_size(plan: Plan) -> Int {
 
 // Only a following plan's frame needs one.
 pub spec fn has_header(plan: Plan, bytes: [u8]) -> Bool {
-  plan.format is not :following or bytes.size >= 8 and bytes[..4] == [0xb9, 0x50, 0x4b, 0xe6]
+  plan.format is not :following or bytes.size >= 8 and bytes.le32(0) == 0xe64b_50b9
 }
 
 // If the bytes start with a header and the first n lines of the plan's order, returns where those
 // end.
-pub spec fn lines_end(plan: Plan, bytes: [u8], frame: [u16], n: Int) -> Int? {
+pub spec fn lines_end(plan: Plan, biases: [u16], bytes: [u8], frame: [u16], n: Int) -> Int? {
   require n <= plan.camera.bands
-  claim if result is some(end) { 0 <= end <= bytes.size }
+  claim if result is some(end) {
+    header_size(plan) <= end <= bytes.size and has_header(plan, bytes)
+  }
 
   if n <= 0 {
     return if has_header(plan, bytes) { header_size(plan) } else { none }
   }
 
-  at = try lines_end(plan, bytes, frame, n - 1)
-  at + try line_end(bytes[at..], band_errors(plan, frame, plan.schedule.order[n - 1]))
+  at = try lines_end(plan, biases, bytes, frame, n - 1)
+  at + try line_end(bytes[at..], band_errors(plan, biases, frame, plan.schedule.order[n - 1]))
 }
 
 // The last 4 of the first `end` bytes are the checksum of the others.
@@ -104,18 +183,19 @@ pub spec fn is_in_turn(plan: Plan, bytes: [u8], end: Int, place: Int) -> Bool {
 }
 
 // If the bytes start with this frame, under any number, returns where it ends.
-pub spec fn frame_end(plan: Plan, bytes: [u8], frame: [u16]) -> Int? {
+pub spec fn frame_end(plan: Plan, biases: [u16], bytes: [u8], frame: [u16]) -> Int? {
   opaque
 
   claim if result is some(end) {
-    end >= trailer_size(plan)
+    end >= header_size(plan) + trailer_size(plan)
+      and has_header(plan, bytes)
       and has_checksum(plan, bytes, end)
       and matches_samples(plan, bytes, end, frame)
       and frame.size == plan.camera.bands * plan.camera.columns
   }
 
   if frame.size != plan.camera.bands * plan.camera.columns { return none }
-  end = (try lines_end(plan, bytes, frame, plan.camera.bands)) + trailer_size(plan)
+  end = (try lines_end(plan, biases, bytes, frame, plan.camera.bands)) + trailer_size(plan)
   if has_checksum(plan, bytes, end) and matches_samples(plan, bytes, end, frame) {
     end
   } else {
@@ -130,8 +210,15 @@ pub spec fn frames_end(plan: Plan, bytes: [u8], strip: [u16], n: Int) -> Int? {
   if n <= 0 { return 0 }
   at = try frames_end(plan, bytes, strip, n - 1)
   frame = line_of(strip, n - 1, plan.camera.bands * plan.camera.columns)
-  size = try frame_end(plan, bytes[at..], frame)
+  size = try frame_end(plan, biases_at(plan, strip, n - 1), bytes[at..], frame)
   if is_in_turn(plan, bytes[at..], size, n - 1) { at + size } else { none }
+}
+
+// The bytes start with the strip's frame of this place, which `followed` is enough to restore.
+pub spec fn is_next(plan: Plan, followed: [u16], bytes: [u8], strip: [u16], place: Int) -> Bool {
+  frame = line_of(strip, place, plan.camera.bands * plan.camera.columns)
+  frame_end(plan, biases_for(plan, followed, bytes), bytes, frame) is some(size)
+    and is_in_turn(plan, bytes, size, place)
 }
 
 pub spec fn frame_count(plan: Plan, strip: [u16]) -> Int {
@@ -145,11 +232,16 @@ pub spec fn is_packed(plan: Plan, bytes: [u8], strip: [u16]) -> Bool {
     and frames_end(plan, bytes, strip, count) == bytes.size
 }
 
-// If the bytes have the strip's frames in turn up to this place, and then its next under the wrong
+// Where a frame that's out of turn is, and the biases that the frame before it in flight left.
+pub data Stray { place: Size, followed: List<u16> }
+
+// If the bytes have the strip's frames in turn up to that place, and then its next under the wrong
 // number, returns that number.
-pub spec fn stray_number(plan: Plan, bytes: [u8], strip: [u16], place: Int) -> u32? {
+pub spec fn stray_number(plan: Plan, bytes: [u8], strip: [u16], stray: Stray) -> u32? {
+  place = stray.place
   rest = bytes[try frames_end(plan, bytes, strip, place)..]
-  size = try frame_end(plan, rest, line_of(strip, place, plan.camera.bands * plan.camera.columns))
+  frame = line_of(strip, place, plan.camera.bands * plan.camera.columns)
+  size = try frame_end(plan, biases_for(plan, stray.followed, rest), rest, frame)
   if is_in_turn(plan, rest, size, place) { none } else { number_of(plan, rest, size) }
 }
 
@@ -168,33 +260,60 @@ pub spec fn is_checked(plan: Plan, bytes: [u8], strip: [u16], cuts: [Int]) -> Bo
     }
 }
 
-// Bytes that have all of a frame's lines have the first n of them.
-pub proof fn has_earlier_lines(plan: Plan, bytes: [u8], frame: [u16], n: Int) {
-  require n <= plan.camera.bands, lines_end(plan, bytes, frame, plan.camera.bands) is not none
-  decreases plan.camera.bands - n
-  claim lines_end(plan, bytes, frame, n) is not none
+// Following each band's biases follows them all.
+pub proof fn follows_every_band(
+  plan: Plan,
+  biases: [u16],
+  frame: [u16],
+  is_key: Bool,
+  after: [u16],
+) {
+  columns = plan.camera.columns
 
-  if n < plan.camera.bands { has_earlier_lines(plan, bytes, frame, n + 1) }
-}
+  require after.size == plan.camera.bands * columns
+  require every band in 0..plan.camera.bands {
+    line_of(after, band, columns) == band_biases_after(plan, biases, frame, is_key, band)
+  }
 
-// The first n lines depend on no later bytes.
-pub proof fn lines_stay(plan: Plan, a: [u8], b: [u8], frame: [u16], n: Int) {
-  require n <= plan.camera.bands,
-    lines_end(plan, a, frame, n) is some(end) and a[..end].is_prefix_of(b)
-  decreases n
-  claim lines_end(plan, b, frame, n) == lines_end(plan, a, frame, n)
+  claim after == biases_after(plan, biases, frame, is_key)
 
-  if n > 0 and lines_end(plan, a, frame, n - 1) is some(at) {
-    lines_stay(plan, a, b, frame, n - 1)
-    line_format.line_stays(a[at..], b[at..], band_errors(plan, frame, plan.schedule.order[n - 1]))
+  prove every i in 0..after.size { after[i] == biases_after(plan, biases, frame, is_key)[i] } by {
+    prove after[i] == line_of(after, i / columns, columns)[i % columns]
   }
 }
 
-pub proof fn frame_stays(plan: Plan, a: [u8], b: [u8], frame: [u16]) {
-  require frame_end(plan, a, frame) is some(end) and a[..end].is_prefix_of(b)
-  claim frame_end(plan, b, frame) == frame_end(plan, a, frame)
+// Bytes that have all of a frame's lines have the first n of them.
+pub proof fn has_earlier_lines(plan: Plan, biases: [u16], bytes: [u8], frame: [u16], n: Int) {
+  require n <= plan.camera.bands,
+    lines_end(plan, biases, bytes, frame, plan.camera.bands) is not none
+  decreases plan.camera.bands - n
+  claim lines_end(plan, biases, bytes, frame, n) is not none
 
-  lines_stay(plan, a, b, frame, plan.camera.bands)
+  if n < plan.camera.bands { has_earlier_lines(plan, biases, bytes, frame, n + 1) }
+}
+
+// The first n lines depend on no later bytes.
+pub proof fn lines_stay(plan: Plan, biases: [u16], a: [u8], b: [u8], frame: [u16], n: Int) {
+  require n <= plan.camera.bands,
+    lines_end(plan, biases, a, frame, n) is some(end) and a[..end].is_prefix_of(b)
+  decreases n
+  claim lines_end(plan, biases, b, frame, n) == lines_end(plan, biases, a, frame, n)
+
+  if n > 0 and lines_end(plan, biases, a, frame, n - 1) is some(at) {
+    lines_stay(plan, biases, a, b, frame, n - 1)
+    line_format.line_stays(
+      a[at..],
+      b[at..],
+      band_errors(plan, biases, frame, plan.schedule.order[n - 1]),
+    )
+  }
+}
+
+pub proof fn frame_stays(plan: Plan, biases: [u16], a: [u8], b: [u8], frame: [u16]) {
+  require frame_end(plan, biases, a, frame) is some(end) and a[..end].is_prefix_of(b)
+  claim frame_end(plan, biases, b, frame) == frame_end(plan, biases, a, frame)
+
+  lines_stay(plan, biases, a, b, frame, plan.camera.bands)
 }
 
 // The first n frames depend on no later bytes.
@@ -207,6 +326,7 @@ pub proof fn frames_stay(plan: Plan, a: [u8], b: [u8], strip: [u16], n: Int) {
     frames_stay(plan, a, b, strip, n - 1)
     frame_stays(
       plan,
+      biases_at(plan, strip, n - 1),
       a[at..],
       b[at..],
       line_of(strip, n - 1, plan.camera.bands * plan.camera.columns),

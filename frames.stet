@@ -68,7 +68,11 @@ pub type Encoder {
   // For proofs alone: this frame's lines so far, and the bytes that `next` has returned for them.
   pub readonly arrived: ProofOnly<List<u16>> = proof_only([]),
   pub readonly sent: ProofOnly<List<u8>> = proof_only([]),
+  // Also for proofs alone: the biases that the format gives this frame.
+  pub readonly frame_biases: ProofOnly<List<u16>>,
 }
+  // It and its plan hold one set of biases between them.
+  claim @biases.size + @plan.biases.size == @plan.camera.bands * @plan.camera.columns
   // It holds just the plan's number of lines.
   claim @held.size == @plan.schedule.lines * @plan.camera.columns
   // Whatever the tree is, the buffer is for one coded line, with a few bytes to spare.
@@ -78,8 +82,19 @@ pub type Encoder {
   claim @arrived.size == @next_band * @plan.camera.columns
   claim holds_lines(@plan, @held, @arrived, @next_band)
   // What has been sent is the start of the frame, in the format's order.
-  claim has_sent(@plan, @sent, @arrived, @coded)
-  claim @sent.size <= @coded * lines.max_size(@plan.camera.columns)
+  claim if @owes_header {
+    @plan.format is :following and @coded == 0 and @sent == []
+  } else {
+    has_sent(@plan, @frame_biases, @sent, @arrived, @coded)
+      and (@plan.format is not :following or @sent.le32(4) == @frame_number)
+  }
+  claim @frame_biases.size <= @plan.camera.bands * @plan.camera.columns
+  claim if format.is_key_place(@plan, @frame_number) { @frame_biases == @plan.biases }
+  claim if @plan.format is :following {
+    is_key = format.is_key_place(@plan, @frame_number)
+    has_followed(@plan, @frame_biases, is_key, @biases, @arrived, @coded)
+  }
+  claim @sent.size <= format.header_size(@plan) + @coded * lines.max_size(@plan.camera.columns)
   claim @checksum == crc.crc32c_of(@plan.fingerprint, @sent)
   claim @plan.format is :v1 or @samples_checksum == crc.crc32c_of(0, format.bytes_of(@arrived))
 
@@ -94,7 +109,16 @@ pub fn Encoder.new(take plan: Plan) -> Encoder {
   checksum = plan.fingerprint
   biases = following.new_biases(plan)
   owes_header = plan.format is :following
-  Encoder { plan, held, biases, buffer_size, owes_header, checksum }
+  spec first_biases = plan.biases
+  Encoder {
+    plan,
+    held,
+    biases,
+    buffer_size,
+    owes_header,
+    checksum,
+    frame_biases: proof_only(first_biases),
+  }
 }
 
 // Whether `next` has bytes to return, which are a band that's due or else the frame's trailer. A
@@ -113,7 +137,7 @@ pub fn Encoder.push(edit self, line: [u16]) {
   claim never panics
   claim terminates
   claim @plan == old @plan and @next_band == old @next_band + 1
-  claim @frame_number == old @frame_number
+  claim @frame_number == old @frame_number and @frame_biases == old @frame_biases
   claim @arrived == old @arrived + line and @sent == old @sent
 
   // This reads the caller's line and not the held one, so the ground sees any later change to that.
@@ -151,16 +175,20 @@ pub fn Encoder.next(edit self, edit buffer: [u8]) -> Size? {
     bytes = old @sent + buffer[..size]
     if @next_band == 0 {
       old @next_band == @plan.camera.bands
-        and frame_end(@plan, bytes, old @arrived) == bytes.size
+        and frame_end(@plan, old @frame_biases, bytes, old @arrived) == bytes.size
         and format.is_in_turn(@plan, bytes, bytes.size, old @frame_number)
         and bytes.size <= max_frame_bytes(@plan)
         and @frame_number == old @frame_number +% 1
+        and @frame_biases
+          == format.next_biases(@plan, old @frame_biases, old @arrived, old @frame_number)
         and @sent == []
         and not @has_output()
     } else {
       @next_band == old @next_band
         and @frame_number == old @frame_number
-        and @coded == old @coded + 1
+        and @frame_biases == old @frame_biases
+        and not @owes_header
+        and @coded == old @coded + Int(not old @owes_header)
         and @arrived == old @arrived
         and @sent == bytes
     }
@@ -172,19 +200,27 @@ pub fn Encoder.next(edit self, edit buffer: [u8]) -> Size? {
     buffer.store_le32(marker_size, @frame_number)
     size = header_size(@plan.format)
     @checksum = crc.crc32c(@checksum, buffer[..size])
+    proof checksums.continues(@plan.fingerprint, @sent, buffer[..size])
     @sent = proof_only(@sent + buffer[..size])
     @owes_header = false
     return size
   }
 
+  spec is_key = format.is_key_place(@plan, @frame_number)
   if @plan.schedule.order.get(@coded) is some(band) {
     size = if @plan.format is :following {
-      write_and_follow(@plan, @frame_number, @held, band, edit @biases, edit buffer)
+      write_and_follow(@plan, @frame_number, @held, band, edit @biases, edit buffer, @frame_biases)
     } else {
       write_band(@plan, @plan.biases, @held, band, edit buffer)
     }
 
-    proof sends_a_line(@plan, @sent, buffer, size, @held, @arrived, @coded)
+    proof sends_a_line(@plan, @frame_biases, @sent, buffer, size, @held, @arrived, @coded)
+    prove if @plan.format is :following {
+      has_followed(@plan, @frame_biases, is_key, @biases, @arrived, @coded + 1)
+    } by {
+      follows_a_band(@plan, @frame_biases, is_key, old @biases, @biases, @held, @arrived, @coded)
+    }
+
     @checksum = crc.crc32c(@checksum, buffer[..size])
     proof checksums.continues(@plan.fingerprint, @sent, buffer[..size])
     @sent = proof_only(@sent + buffer[..size])
@@ -200,7 +236,14 @@ pub fn Encoder.next(edit self, edit buffer: [u8]) -> Size? {
   checksum_at = size - checksum_size
   buffer.store_le32(checksum_at, crc.crc32c(@checksum, buffer[..checksum_at]))
   proof checksums.continues(@plan.fingerprint, @sent, buffer[..checksum_at])
-  proof ends_the_frame(@plan, @sent, @sent + buffer[..size], @arrived)
+  proof ends_the_frame(@plan, @frame_biases, @sent, @sent + buffer[..size], @arrived)
+  prove if @plan.format is :following {
+    @biases == format.biases_after(@plan, @frame_biases, @arrived, is_key)
+  } by {
+    follows_the_frame(@plan, @frame_biases, is_key, @biases, @arrived)
+  }
+
+  @frame_biases = proof_only(format.next_biases(@plan, @frame_biases, @arrived, @frame_number))
   @frame_number +%= 1
   @owes_header = @plan.format is :following
   (@next_band, @coded, @checksum, @samples_checksum) = (0, 0, @plan.fingerprint, 0)
@@ -211,9 +254,12 @@ pub fn Encoder.next(edit self, edit buffer: [u8]) -> Size? {
 fn write_band(plan: Plan, biases: [u16], held: [u16], band: Size, edit out: [u8]) -> Size {
   proved require band < plan.camera.bands, held.size == plan.schedule.lines * plan.camera.columns
   proved require out.size >= lines.buffer_size(plan.camera.columns)
+  proved require biases.size == plan.camera.frame_size()
   claim result <= lines.max_size(plan.camera.columns)
   claim every frame: List<u16> {
-    if can_code(plan, held, frame, band) { line_end(out, band_errors(plan, frame, band)) == result }
+    if can_code(plan, held, frame, band) {
+      line_end(out, band_errors(plan, biases, frame, band)) == result
+    }
   }
 
   claim never panics
@@ -234,7 +280,28 @@ fn write_and_follow(
   band: Size,
   edit biases: [u16],
   edit out: [u8],
+  frame_biases: ProofOnly<List<u16>>,
 ) -> Size {
+  spec width = plan.camera.columns
+  spec was_key = format.is_key_place(plan, number)
+  proved require band < plan.camera.bands, held.size == plan.schedule.lines * width
+  proved require out.size >= lines.buffer_size(width), biases.size == plan.camera.frame_size()
+  proved require if was_key {
+    frame_biases == []
+  } else {
+    line_of(frame_biases, band, width) == line_of(biases, band, width)
+  }
+
+  claim result <= lines.max_size(width)
+  claim every frame: List<u16> {
+    if can_code(plan, held, frame, band) {
+      line_end(out, band_errors(plan, frame_biases, frame, band)) == result
+    }
+  }
+
+  claim adjusts_band(plan, frame_biases, was_key, old biases, biases, held, band)
+  claim never panics
+
   (columns, is_key) = (plan.camera.columns, plan.is_key_frame(number))
 
   // They're cleared as late as they can be, so that no earlier flip can spoil a key frame.
@@ -261,15 +328,19 @@ pub fn encode_all(plan: Plan, strip: [u16]) -> List<u8> {
   for number in 0..strip.size / plan.camera.frame_size() {
     invariant encoder.next_band == 0 and encoder.sent == [] and not encoder.has_output()
     invariant encoder.frame_number == number % 0x1_0000_0000
+    invariant encoder.frame_biases == format.biases_at(plan, strip, number)
     invariant format.frames_end(plan, packed, strip, number) == packed.size
     invariant packed.size <= number * max_frame_bytes(plan)
 
     frame = strip.chunk(number, plan.camera.frame_size())
     spec before = packed
+    spec biases = format.biases_at(plan, strip, number)
+    spec next_biases = format.next_biases(plan, biases, frame, number)
     for band in 0..plan.camera.bands {
       invariant band < plan.camera.bands or packed.size - before.size <= max_frame_bytes(plan)
       invariant if band < plan.camera.bands {
         encoder.next_band == band
+          and encoder.frame_biases == biases
           and encoder.frame_number == number % 0x1_0000_0000
           and encoder.sent == packed[before.size..]
           and encoder.arrived == frame[..band * plan.camera.columns]
@@ -277,13 +348,15 @@ pub fn encode_all(plan: Plan, strip: [u16]) -> List<u8> {
         encoder.next_band == 0
           and encoder.sent == []
           and encoder.frame_number == (number + 1) % 0x1_0000_0000
-          and is_whole(plan, packed[before.size..], frame, number)
+          and encoder.frame_biases == next_biases
+          and is_whole(plan, biases, packed[before.size..], frame, number)
       }
 
       encoder.push(frame.chunk(band, plan.camera.columns))
       while encoder.next(edit buffer) is some(size) {
         invariant if encoder.next_band > 0 {
           encoder.next_band == band + 1
+            and encoder.frame_biases == biases
             and encoder.frame_number == number % 0x1_0000_0000
             and encoder.sent == packed[before.size..]
             and encoder.arrived == frame[..(band + 1) * plan.camera.columns]
@@ -292,11 +365,16 @@ pub fn encode_all(plan: Plan, strip: [u16]) -> List<u8> {
             and encoder.sent == []
             and not encoder.has_output()
             and encoder.frame_number == (number + 1) % 0x1_0000_0000
-            and is_whole(plan, packed[before.size..], frame, number)
+            and encoder.frame_biases == next_biases
+            and is_whole(plan, biases, packed[before.size..], frame, number)
             and packed.size - before.size <= max_frame_bytes(plan)
         }
 
-        decreases if encoder.next_band > 0 { plan.camera.bands + 1 - encoder.coded } else { 0 }
+        decreases if encoder.next_band > 0 {
+          plan.camera.bands + 1 - encoder.coded + Int(encoder.owes_header)
+        } else {
+          0
+        }
 
         packed.extend(buffer[..size])
       }
@@ -367,9 +445,26 @@ pub fn decode(
   }
 
   claim every sent: List<u16> {
-    if frame_end(plan, input, sent) is some(end) {
+    if format.is_restorable(plan, input, expected)
+        and frame_end(plan, format.biases_for(plan, followed, input), input, sent) is some(end) {
       succeeds and result.size == end and frame == sent
     }
+  }
+
+  claim if succeeds { format.is_restorable(plan, input, expected) }
+  claim every used: List<u16> {
+    every sent: List<u16> {
+      if not format.is_restorable(plan, input, expected)
+          and frame_end(plan, used, input, sent) is some(end) {
+        fails :needs_previous(stranded) and stranded.size == end
+      }
+    }
+  }
+
+  claim if fails :needs_previous(stranded) {
+    format.has_checksum(plan, input, stranded.size)
+      and format.dependent_number(plan, input) == stranded.number
+      and stranded.number != expected
   }
 
   var size = header_size(plan.format)
@@ -383,17 +478,35 @@ pub fn decode(
     invariant size <= input.size
     invariant every i in 0..done { read_band(band: plan.schedule.order[i]) returned _ }
     invariant every sent: List<u16> {
-      if frame_end(plan, input, sent) is not none {
-        lines_end(plan, input, sent, done) == size and has_lines(plan, frame, sent, done)
+      if frame_end(plan, biases, input, sent) is not none {
+        lines_end(plan, biases, input, sent, done) == size and has_lines(plan, frame, sent, done)
       }
     }
 
-    prove every sent: List<u16> {
-      if frame_end(plan, input, sent) is not none {
-        is_readable(plan, input[size..], band, frame, sent)
+    invariant every used: List<u16> {
+      every sent: List<u16> {
+        if frame_end(plan, used, input, sent) is not none {
+          lines_end(plan, used, input, sent, done) == size
+        }
+      }
+    }
+
+    prove every used: List<u16> {
+      every sent: List<u16> {
+        if frame_end(plan, used, input, sent) is not none {
+          line_end(input[size..], band_errors(plan, used, sent, band)) is not none
+        }
       }
     } by {
-      format.has_earlier_lines(plan, input, sent, done + 1)
+      format.has_earlier_lines(plan, used, input, sent, done + 1)
+    }
+
+    prove every sent: List<u16> {
+      if frame_end(plan, biases, input, sent) is not none {
+        is_readable(plan, biases, input[size..], band, frame, sent)
+      }
+    } by {
+      format.has_earlier_lines(plan, biases, input, sent, done + 1)
     }
 
     size += read_band(plan, biases, input[size..], band, edit frame) catch unreadable {
@@ -405,7 +518,7 @@ pub fn decode(
   }
 
   prove every sent: List<u16> {
-    if frame_end(plan, input, sent) is not none { frame == sent }
+    if frame_end(plan, biases, input, sent) is not none { frame == sent }
   } by {
     has_every_line(plan, frame, sent)
   }
@@ -428,8 +541,13 @@ pub fn decode(
 fn read_band(plan: Plan, biases: [u16], input: [u8], band: Size, edit frame: [u16]) -> Size {
   spec width = plan.camera.columns
   require band < plan.camera.bands, frame.size == plan.camera.frame_size()
+  require biases.is_empty() or biases.size == frame.size
   claim never panics
   claim if succeeds { result <= input.size }
+  claim every errors: List<u16> {
+    if lines.is_sent(input, errors, width) { succeeds and result == line_end(input, errors) }
+  }
+
   claim if succeeds {
     every other in 0..plan.camera.bands {
       other == band or line_of(frame, other, width) == line_of(old frame, other, width)
@@ -437,9 +555,9 @@ fn read_band(plan: Plan, biases: [u16], input: [u8], band: Size, edit frame: [u1
   }
 
   claim every sent: List<u16> {
-    if is_readable(plan, input, band, old frame, sent) {
+    if is_readable(plan, biases, input, band, old frame, sent) {
       succeeds
-        and result == line_end(input, band_errors(plan, sent, band))
+        and result == line_end(input, band_errors(plan, biases, sent, band))
         and line_of(frame, band, width) == line_of(sent, band, width)
     }
   }

@@ -17,7 +17,7 @@ pub fn reads_far_enough(plan: Plan, frame: [u16], later: [u8], edit restored: [u
   reads_any_number(plan, bandpack.pack(plan, frame), frame, later, edit restored)
 }
 
-// That also holds of the bytes that `Encoder.next` returns for a frame, whatever its number is.
+// That also holds of the bytes that `Encoder.next` returns for a key frame, whatever its number is.
 pub fn reads_any_number(
   plan: Plan,
   packed: [u8],
@@ -26,12 +26,13 @@ pub fn reads_any_number(
   edit restored: [u16],
 ) -> Bool {
   require restored.size == plan.camera.frame_size(), packed.size <= bandpack.max_frame_bytes(plan)
-  proved require frame_format.frame_end(plan, packed, frame) == packed.size
+  proved require frame_format.frame_end(plan, plan.biases, packed, frame) == packed.size
+  proved require frame_format.dependent_number(plan, packed) is none
   claim succeeds and result
 
   downlink = packed + later
   ahead = downlink.first_items(bandpack.max_frame_bytes(plan))
-  proof frame_format.frame_stays(plan, packed, ahead, frame)
+  proof frame_format.frame_stays(plan, plan.biases, packed, ahead, frame)
   bandpack.unpack_frame(plan, ahead, edit restored) == packed.size and restored == frame
 }
 

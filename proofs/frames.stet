@@ -10,9 +10,16 @@ spec fn has_lines(plan: Plan, frame: [u16], sent: [u16], n: Int) -> Bool {
 }
 
 // The input starts with this band's line, and its parent has been decoded.
-spec fn is_readable(plan: Plan, input: [u8], band: Size, frame: [u16], sent: [u16]) -> Bool {
+spec fn is_readable(
+  plan: Plan,
+  biases: [u16],
+  input: [u8],
+  band: Size,
+  frame: [u16],
+  sent: [u16],
+) -> Bool {
   band < plan.camera.bands
-    and line_end(input, band_errors(plan, sent, band)) is not none
+    and line_end(input, band_errors(plan, biases, sent, band)) is not none
     and if plan.schedule.parents[band] is some(parent) {
       line_of(frame, parent, plan.camera.columns) == line_of(sent, parent, plan.camera.columns)
     }
@@ -73,15 +80,62 @@ spec fn can_code(plan: Plan, held: [u16], frame: [u16], band: Int) -> Bool {
 }
 
 // The bytes are the first n lines of the plan's order, however the frame goes on.
-spec fn has_sent(plan: Plan, bytes: [u8], arrived: [u16], n: Int) -> Bool {
+spec fn has_sent(plan: Plan, biases: [u16], bytes: [u8], arrived: [u16], n: Int) -> Bool {
   n <= plan.camera.bands and every frame: List<u16> {
-    if arrived.is_prefix_of(frame) { lines_end(plan, bytes, frame, n) == bytes.size }
+    if arrived.is_prefix_of(frame) { lines_end(plan, biases, bytes, frame, n) == bytes.size }
   }
 }
 
+// The first n bands of the plan's order have their biases for the next frame, however this one goes
+// on. The others still have theirs for this frame, unless it's a key frame and needs none.
+spec fn has_followed(
+  plan: Plan,
+  biases: [u16],
+  is_key: Bool,
+  held_biases: [u16],
+  arrived: [u16],
+  n: Int,
+) -> Bool {
+  (order, columns) = (plan.schedule.order, plan.camera.columns)
+  0 <= n <= plan.camera.bands
+    and (is_key or every i in n..plan.camera.bands {
+      line_of(held_biases, order[i], columns) == line_of(biases, order[i], columns)
+    })
+    and every frame: List<u16> {
+      if arrived.is_prefix_of(frame) {
+        every i in 0..n {
+          line_of(held_biases, order[i], columns)
+            == format.band_biases_after(plan, biases, frame, is_key, order[i])
+        }
+      }
+    }
+}
+
+// This band's biases have been adjusted for the next frame, and no others have changed.
+spec fn adjusts_band(
+  plan: Plan,
+  biases: [u16],
+  is_key: Bool,
+  before: [u16],
+  after: [u16],
+  held: [u16],
+  band: Int,
+) -> Bool {
+  columns = plan.camera.columns
+  (every other in 0..plan.camera.bands {
+    other == band or line_of(after, other, columns) == line_of(before, other, columns)
+  })
+    and every frame: List<u16> {
+      if can_code(plan, held, frame, band) {
+        line_of(after, band, columns) == format.band_biases_after(plan, biases, frame, is_key, band)
+      }
+    }
+}
+
 // The bytes are just this frame, numbered for this place in a strip.
-spec fn is_whole(plan: Plan, bytes: [u8], frame: [u16], place: Int) -> Bool {
-  frame_end(plan, bytes, frame) == bytes.size and format.is_in_turn(plan, bytes, bytes.size, place)
+spec fn is_whole(plan: Plan, biases: [u16], bytes: [u8], frame: [u16], place: Int) -> Bool {
+  frame_end(plan, biases, bytes, frame) == bytes.size
+    and format.is_in_turn(plan, bytes, bytes.size, place)
 }
 
 proof fn holds_new_line(
@@ -125,6 +179,7 @@ proof fn due_lines_are_held(plan: Plan, held: [u16], samples: [u16], frame: [u16
 
 proof fn sends_a_line(
   plan: Plan,
+  biases: [u16],
   sent: [u8],
   out: [u8],
   size: Int,
@@ -134,35 +189,82 @@ proof fn sends_a_line(
 ) {
   require 0 <= place < plan.camera.bands,
     0 <= size <= out.size,
-    has_sent(plan, sent, samples, place)
+    has_sent(plan, biases, sent, samples, place)
 
   band = plan.schedule.order[place]
   arrived = plan.schedule.due[band] + 1
 
   require holds_lines(plan, held, samples, arrived), samples.size == arrived * plan.camera.columns
   require every frame: List<u16> {
-    if can_code(plan, held, frame, band) { line_end(out, band_errors(plan, frame, band)) == size }
+    if can_code(plan, held, frame, band) {
+      line_end(out, band_errors(plan, biases, frame, band)) == size
+    }
   }
 
-  claim has_sent(plan, sent + out[..size], samples, place + 1)
+  claim has_sent(plan, biases, sent + out[..size], samples, place + 1)
 
   bytes = sent + out[..size]
   prove every frame: List<u16> {
-    if samples.is_prefix_of(frame) { lines_end(plan, bytes, frame, place + 1) == bytes.size }
+    if samples.is_prefix_of(frame) {
+      lines_end(plan, biases, bytes, frame, place + 1) == bytes.size
+    }
   } by {
     due_lines_are_held(plan, held, samples, frame, band)
-    format.lines_stay(plan, sent, bytes, frame, place)
-    line_format.line_stays(out, bytes[sent.size..], band_errors(plan, frame, band))
+    format.lines_stay(plan, biases, sent, bytes, frame, place)
+    line_format.line_stays(out, bytes[sent.size..], band_errors(plan, biases, frame, band))
   }
 }
 
-proof fn ends_the_frame(plan: Plan, sent: [u8], bytes: [u8], frame: [u16]) {
+proof fn ends_the_frame(plan: Plan, biases: [u16], sent: [u8], bytes: [u8], frame: [u16]) {
   require frame.size == plan.camera.bands * plan.camera.columns,
-    has_sent(plan, sent, frame, plan.camera.bands)
+    has_sent(plan, biases, sent, frame, plan.camera.bands)
   require bytes.size == sent.size + format.trailer_size(plan), sent.is_prefix_of(bytes)
   require format.has_checksum(plan, bytes, bytes.size)
   require format.matches_samples(plan, bytes, bytes.size, frame)
-  claim frame_end(plan, bytes, frame) == bytes.size
+  claim frame_end(plan, biases, bytes, frame) == bytes.size
 
-  format.lines_stay(plan, sent, bytes, frame, plan.camera.bands)
+  format.lines_stay(plan, biases, sent, bytes, frame, plan.camera.bands)
+}
+
+proof fn follows_a_band(
+  plan: Plan,
+  biases: [u16],
+  is_key: Bool,
+  before: [u16],
+  after: [u16],
+  held: [u16],
+  samples: [u16],
+  place: Int,
+) {
+  require 0 <= place < plan.camera.bands, has_followed(plan, biases, is_key, before, samples, place)
+
+  band = plan.schedule.order[place]
+  arrived = plan.schedule.due[band] + 1
+
+  require holds_lines(plan, held, samples, arrived), samples.size == arrived * plan.camera.columns
+  require adjusts_band(plan, biases, is_key, before, after, held, band)
+
+  claim has_followed(plan, biases, is_key, after, samples, place + 1)
+
+  prove every i, other in plan.schedule.order { i == place or other != band }
+  prove every frame: List<u16> {
+    if samples.is_prefix_of(frame) { can_code(plan, held, frame, band) }
+  } by {
+    due_lines_are_held(plan, held, samples, frame, band)
+  }
+}
+
+proof fn follows_the_frame(plan: Plan, biases: [u16], is_key: Bool, after: [u16], frame: [u16]) {
+  require after.size == plan.camera.bands * plan.camera.columns, frame.size == after.size
+  require has_followed(plan, biases, is_key, after, frame, plan.camera.bands)
+  claim after == format.biases_after(plan, biases, frame, is_key)
+
+  prove every band in 0..plan.camera.bands {
+    line_of(after, band, plan.camera.columns)
+      == format.band_biases_after(plan, biases, frame, is_key, band)
+  } by {
+    prove plan.schedule.order.has(band)
+  }
+
+  format.follows_every_band(plan, biases, frame, is_key, after)
 }
