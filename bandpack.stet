@@ -271,9 +271,23 @@ pub data SalvagedFrame { number: u32?, size: Size, samples: List<u16> }
 // up to 128 times as much memory as `packed` does. It can be slow in v1 and v2, whose frames have
 // no marker to rule a place out by.
 pub fn salvage(plan: Plan, packed: [u8]) -> Salvaged {
+  claim never panics
+  claim terminates
+  claim result.frames.sum(frame => frame.size) + result.unused_bytes == packed.size
+  claim every frame in result.frames {
+    any start in 0..packed.size { is_found_at(plan, packed[start..], frame) }
+  }
+
   var receiver = Receiver.new(plan), frame = List.filled(plan.camera.frame_size(), u16(0))
   var restored = List<SalvagedFrame>(), at: Size = 0, unused_bytes: Size = 0
   while at < packed.size {
+    invariant at <= packed.size and restored.sum(found => found.size) + unused_bytes == at
+    invariant every found in restored {
+      any start in 0..packed.size { is_found_at(plan, packed[start..], found) }
+    }
+
+    decreases packed.size - at
+
     unpacked = receiver.receive(packed[at..], edit frame) catch refusal {
       step = if refusal is :needs_previous(stranded) { stranded.size } else { 1 }
       unused_bytes += step
@@ -286,6 +300,13 @@ pub fn salvage(plan: Plan, packed: [u8]) -> Salvaged {
   }
 
   Salvaged { frames: restored, unused_bytes }
+}
+
+// The bytes start with a frame of this size and number, whose checksums fit it and these samples.
+spec fn is_found_at(plan: Plan, bytes: [u8], frame: SalvagedFrame) -> Bool {
+  frame_format.has_checksum(plan, bytes, frame.size)
+    and frame_format.matches_samples(plan, bytes, frame.size, frame.samples)
+    and frame.number == frame_format.number_of(plan, bytes, frame.size)
 }
 
 // No packed frame has more bytes than this, so it's enough to read ahead for `unpack_frame`.

@@ -203,15 +203,20 @@ pub spec fn frame_end(plan: Plan, biases: [u16], bytes: [u8], frame: [u16]) -> I
   }
 }
 
+// If the bytes start with the frame that has this place in a strip, returns where it ends.
+pub spec fn end_at_place(plan: Plan, bytes: [u8], strip: [u16], place: Int) -> Int? {
+  frame = line_of(strip, place, plan.camera.bands * plan.camera.columns)
+  size = try frame_end(plan, biases_at(plan, strip, place), bytes, frame)
+  if is_in_turn(plan, bytes, size, place) { size } else { none }
+}
+
 // If the bytes start with the strip's first n frames, each in its turn, returns where those end.
 pub spec fn frames_end(plan: Plan, bytes: [u8], strip: [u16], n: Int) -> Int? {
   claim if result is some(end) { 0 <= end <= bytes.size }
 
   if n <= 0 { return 0 }
   at = try frames_end(plan, bytes, strip, n - 1)
-  frame = line_of(strip, n - 1, plan.camera.bands * plan.camera.columns)
-  size = try frame_end(plan, biases_at(plan, strip, n - 1), bytes[at..], frame)
-  if is_in_turn(plan, bytes[at..], size, n - 1) { at + size } else { none }
+  at + try end_at_place(plan, bytes[at..], strip, n - 1)
 }
 
 // The bytes start with the strip's frame of this place, which `followed` is enough to restore.

@@ -1,5 +1,6 @@
 // Restores frames on the ground as they arrive, and picks up again after a loss.
 import ./following
+import ./frame_format as format { frame_end, line_of }
 import ./frames { BadFrame, Unpacked }
 import ./plans { Plan }
 
@@ -10,9 +11,19 @@ pub type Receiver {
   expected: u32 = 0,
   biases: List<u16>,
 }
+  claim @biases.size + @plan.biases.size == @plan.camera.bands * @plan.camera.columns
+
+// It can restore the frame that has this place in a strip. For a key frame, any receiver can.
+spec fn Receiver.is_ready_for(self, strip: [u16], place: Int) -> Bool {
+  format.is_key_place(@plan, place)
+    or (@expected == place % 0x1_0000_0000 and @biases == format.biases_at(@plan, strip, place))
+}
 
 // Allocates all the memory that the receiver will ever use.
 pub fn Receiver.new(take plan: Plan) -> Receiver {
+  claim result.plan == plan and result.expected == 0
+  claim never panics
+
   biases = following.new_biases(plan)
   Receiver { plan, biases }
 }
@@ -21,6 +32,50 @@ pub fn Receiver.new(take plan: Plan) -> Receiver {
 // was restored. If it fails, the receiver is as it was, and what's left in `frame` means nothing.
 pub fn Receiver.receive(edit self, packed: [u8], edit frame: [u16]) -> Unpacked fails BadFrame {
   require frame.size == @plan.camera.frame_size()
+  claim never allocates
+  claim never frees
+  claim never panics
+  claim terminates
+  claim @plan == old @plan
+  claim if fails { identical(self, old self) }
+
+  // It picks up at any key frame, whatever came before, and each frame readies it for the next.
+  claim every strip: List<u16> {
+    every place: Size {
+      if (old self).is_ready_for(strip, place)
+          and format.end_at_place(@plan, packed, strip, place) is some(end) {
+        succeeds
+          and result.size == end
+          and frame == line_of(strip, place, frame.size)
+          and @is_ready_for(strip, place + 1)
+      }
+    }
+  }
+
+  // Nothing is accepted without the right checksums, or out of turn unless it's a key frame.
+  claim if succeeds {
+    format.has_checksum(@plan, packed, result.size)
+      and format.matches_samples(@plan, packed, result.size, frame)
+      and result.number == format.number_of(@plan, packed, result.size)
+      and format.is_restorable(@plan, packed, old @expected)
+  }
+
+  claim if succeeds and @plan.format is :following { result.number == @expected -% 1 }
+
+  // Any other sound frame can be stepped over, and a damaged one is never taken for that.
+  claim every used: List<u16> {
+    every sent: List<u16> {
+      if not format.is_restorable(@plan, packed, old @expected)
+          and frame_end(@plan, used, packed, sent) is some(end) {
+        fails :needs_previous(stranded) and stranded.size == end
+      }
+    }
+  }
+
+  claim if fails :needs_previous(stranded) {
+    format.has_checksum(@plan, packed, stranded.size)
+      and format.dependent_number(@plan, packed) == stranded.number
+  }
 
   unpacked = frames.decode(@plan, packed, edit frame, @expected, @biases)
   if @plan.format is :following and unpacked.number is some(number) {
