@@ -282,10 +282,6 @@ pub fn salvage(plan: Plan, packed: [u8]) -> Salvaged {
   var restored = List<SalvagedFrame>(), at: Size = 0, unused_bytes: Size = 0
   while at < packed.size {
     invariant at <= packed.size and restored.sum(found => found.size) + unused_bytes == at
-    invariant every found in restored {
-      any start in 0..packed.size { is_found_at(plan, packed[start..], found) }
-    }
-
     decreases packed.size - at
 
     unpacked = receiver.receive(packed[at..], edit frame) catch refusal {

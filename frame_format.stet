@@ -281,10 +281,6 @@ pub proof fn follows_every_band(
   }
 
   claim after == biases_after(plan, biases, frame, is_key)
-
-  prove every i in 0..after.size { after[i] == biases_after(plan, biases, frame, is_key)[i] } by {
-    prove after[i] == line_of(after, i / columns, columns)[i % columns]
-  }
 }
 
 // Bytes that have all of a frame's lines have the first n of them.

@@ -336,6 +336,8 @@ pub fn Plan.from_bytes(bytes: [u8], max_lines: Int) -> Plan fails BadPlan {
 
   biases = bytes[ending_start..end].load_le16s(bias => bias)
   prove is_body(bytes[..end], format, camera, parents, gains, biases)
+
+  // Only one plan has these bytes. Saying so makes the proof much quicker.
   prove every known: Plan {
     if spells(bytes, known) { is_made_of(known, format, camera, parents, gains, biases, 1) }
   }

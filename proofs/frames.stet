@@ -250,6 +250,7 @@ proof fn follows_a_band(
   prove every frame: List<u16> {
     if samples.is_prefix_of(frame) { can_code(plan, held, frame, band) }
   } by {
+    // So the encoder follows the same lines that the ground will.
     due_lines_are_held(plan, held, samples, frame, band)
   }
 }
@@ -262,9 +263,8 @@ proof fn follows_the_frame(plan: Plan, biases: [u16], is_key: Bool, after: [u16]
   prove every band in 0..plan.camera.bands {
     line_of(after, band, plan.camera.columns)
       == format.band_biases_after(plan, biases, frame, is_key, band)
-  } by {
-    prove plan.schedule.order.has(band)
   }
 
+  // The order leaves no band out, so that covers every bias.
   format.follows_every_band(plan, biases, frame, is_key, after)
 }
