@@ -91,3 +91,19 @@ test "neither format's plan accepts the other's frames" {
   expect bandpack.unpack(older, bandpack.pack(newer, frame)) fails :damaged
   expect bandpack.unpack(newer, bandpack.pack(older, frame)) fails :truncated
 }
+
+// Frame 0 leaves biases of 10, 11, 2 and 2. Frame 1's errors are 5, -5, 3 and -3, which leave 12,
+// 9, 3 and 1. Those predict frame 2 exactly, so each of its lines is the one byte 0x11.
+test "the first following plan packs the same bytes, and they're restored" {
+  saved = from_hex("42504b46020002000000ffff00000000001003003259e8fb")
+  packed = concat([
+    from_hex("b9504be600000000230002010c21000cddf78b458c176f55"),
+    from_hex("b9504be601000000030201000a0202010a855d5d9268bf77b1"),
+    from_hex("b9504be6020000001111416f2d3512b0763d"),
+    from_hex("b9504be6030000002500020000010c21000c8d6aaf81dc596ce1"),
+  ])
+  plan = Plan.from_bytes(saved, 2)
+  strip: List<u16> = [10, 11, 12, 13, 15, 6, 20, 5, 12, 9, 15, 10, 40, 41, 42, 43]
+  expect Plan.from_bytes(from_hex(small_plan_hex), 2).following(3).to_bytes() == saved
+  expect bandpack.pack(plan, strip) == packed and bandpack.unpack(plan, packed) == strip
+}
