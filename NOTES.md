@@ -15,7 +15,7 @@
 9. The ground can always read what an older encoder packed.
 10. Under a v2 or following plan, `unpack` gives me the frames that were pushed, from the first and in order, or an error. Only frames at the very end can be missing unnoticed.
 11. Under a v2 or following plan, if a held line, a gain or a bias changes in flight, each frame is either restored exactly or refused as damaged, unless a 32-bit checksum matches by chance.
-12. Under a following plan, a lost or damaged frame costs me only the frames from it up to the next key frame.
+12. Under a following plan, a lost or damaged frame costs me only the frames from it up to the next key frame. A lost byte that could be from either of two frames counts as the later one's.
 13. A bit that flips in a following encoder's bias, or in a held line, spoils nothing from the next key frame on.
 14. Every frame that I'm given is exactly one that was pushed, with its own number, unless a checksum matches by chance. A v1 frame has no number, and can't show a fault in the encoder's memory.
 15. A frame that's refused, for any reason, leaves a receiver as it was.
@@ -29,6 +29,7 @@
 - The limit on lines counts lines of samples, including the one that has just arrived. It doesn't count the plan or the buffer.
 - Under a v1 or v2 plan, biases stay as they were trained. If the detector drifts, the output grows until a new plan is sent up, but it stays exact.
 - Plans that differ only in their biases or their format make the same following plan.
+- `Plan.new` takes no biases for a following plan, and no interval but 1 for any other. Anything else is the caller's bug, and panics.
 - A key interval outside 1 to 65,535 is the caller's bug, as a camera with no bands is. A saved plan with an interval of 0 is refused as damaged.
 - A frame with the right checksum of its bytes and the wrong one of its samples is damaged, so salvage moves on by one byte. If it needs a frame that's missing, its samples can't be checked, and it counts as undamaged.
 - A tree has one root, so a camera with several bands needs at least 2 lines, and training refuses a lower limit.

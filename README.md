@@ -34,61 +34,99 @@ fn main() {
 |-|-|
 | `train(camera, strips, max_lines)` | Makes a plan. A hundred frames or more give good biases. |
 | `Plan.new(camera, parents, gains, biases, max_lines)` | Makes one from a tree and a calibration of your own. Add `format: :v1` for the old kind. |
-| `plan.to_bytes()`, `Plan.from_bytes(bytes, max_lines)` | Save and load it. Keep it, since nothing can be unpacked without it. |
+| `plan.following(key_interval)` | Makes a following plan from any plan. The interval is from 1 to 65,535 frames, and `plan.key_interval` gives it back. |
+| `plan.to_bytes()`, `Plan.from_bytes(bytes, max_lines)` | Save and load a plan. Keep it, since nothing can be unpacked without it. |
 | `plan.parent(band)`, `plan.lines()` | Say what predicts a band, and how many lines an encoder holds. |
 | `Encoder.new(plan)`, `encoder.push(line)`, `encoder.next(edit buffer)` | Pack a line at a time. After each `push`, call `next` until it returns none, or the next `push` panics. |
-| `unpack_frame(plan, bytes, edit frame)` | Restores one frame into your memory. `max_frame_bytes(plan)` is how far to read ahead. |
+| `unpack_frame(plan, bytes, edit frame)` | Restores one frame alone, into your memory. `max_frame_bytes(plan)` is how far to read ahead. |
 | `unpack_numbered_frame(plan, bytes, edit frame)` | Does the same, and gives the frame's number as well as its size. |
 | `pack(plan, strip)`, `unpack(plan, bytes)` | Pack and restore a whole strip in memory. |
+| `Receiver.new(plan)`, `receiver.receive(bytes, edit frame)` | Restore frames as they arrive, and give each one's number and size. |
+| `salvage(plan, bytes)` | Restores what it can from bytes that have parts damaged, missing or added. |
 
-**Memory in flight** is `plan.lines()` lines of samples, a buffer for one coded line and a few KB of stack. Beside those is the plan, which is only read, and has two bytes of bias for each column of each band. While `Plan.from_bytes` runs, it needs room for a second copy of the plan, as well as the bytes that it's given.
+**Memory in flight** is `plan.lines()` lines of samples, a buffer for one coded line and a few KB of stack. Beside those is the plan, which is only read, and has two bytes of bias for each column of each band. A following plan has no biases, and its encoder holds that one set instead. While `Plan.from_bytes` runs, it needs room for a second copy of the plan, as well as the bytes that it's given.
 
-**Each frame stands alone,** and has two 32-bit checksums. One is of its coded bytes and the plan, and shows damage on the way down. The other is of its samples as they were pushed, and the ground checks what it restores against that. So if a held line, a gain or a bias changes in flight, each frame is restored exactly or refused as damaged, unless a checksum matches by chance. A changed gain or bias goes on spoiling frames until you load the plan again for a new encoder. Frames have no markers, so finding the next after a damaged one is the downlink's job.
+**Each frame has two 32-bit checksums.** One is of its coded bytes and the plan, and shows damage on the way down. The other is of its samples as they were pushed, and the ground checks what it restores against that. So if a held line, a gain or a bias changes in flight, each frame is restored exactly or refused as damaged, unless a checksum matches by chance. A changed gain or trained bias goes on spoiling frames until you load the plan again for a new encoder. Under a following plan, a changed bias or held line spoils nothing from the next key frame on.
 
 **Frames are numbered.** Each new encoder, and each `pack`, counts from 0, and after 4,294,967,295 comes 0 again. `unpack` accepts only frames 0, 1, 2 and so on. At the first sound frame that's out of turn, it fails with `:out_of_turn(Turn { expected, found })`. A damaged number is damage, like any other. Numbers can't show frames that are missing from the very end, or a frame of the same number from another flight under the same plan. Nor can they show a gap of exactly 2^32 frames. If you restore frames one at a time, comparing their numbers is up to you.
 
-**The format belongs to the plan,** as `plan.format`. `train` and `Plan.new` make `:v2` plans. One that was saved by an earlier version is `:v1`, and loads, saves, packs and unpacks as it always did. Its frames are 8 bytes shorter, with no number and no checksum of their samples, so a lost, repeated or swapped frame goes unnoticed, and so does a fault in the encoder's memory. If you kept only the parts of such a plan, pass `format: :v1` to `Plan.new`, since neither format accepts the other's frames.
+**The format belongs to the plan,** as `plan.format`. `train` and `Plan.new` make `:v2` plans, and `plan.following` makes `:following` ones. One that was saved by an earlier version is `:v1`, and loads, saves, packs and unpacks as it always did. Its frames are 8 bytes shorter, with no number and no checksum of their samples, so a lost, repeated or swapped frame goes unnoticed, and so does a fault in the encoder's memory. If you kept only the parts of such a plan, pass `format: :v1` to `Plan.new`, since no format accepts another's frames.
 
 **Training sets wild samples aside,** such as cosmic-ray hits. A sample is wild if it's above both of the samples that its band and column have in the two nearest frames, or below both, by more than 4 times its band's mean change between frames. The rule misses smaller hits, two alike in neighboring frames, and any in a strip of only two frames. It also sets aside real ground that stands out that far for just one frame. Hits raise the mean change too, so it suits up to a few in 1,000: for the demo's camera, 1 in 1,000 costs under 1% more bytes, 3 in 1,000 about 3%, and 10 in 1,000 about 11%. Wild samples in flight are restored exactly, like any others.
 
-**The formats** are described at the tops of plans.stet, frames.stet, coding/lines.stet and coding/rice.stet. The order of a frame's bands is part of them: the root is first, and next is always the lowest band that isn't coded yet and whose parent is.
+**The formats** are described at the tops of plans.stet, frames.stet, following.stet, coding/lines.stet and coding/rice.stet. The order of a frame's bands is part of them: the root is first, and next is always the lowest band that isn't coded yet and whose parent is.
+
+## Following the biases
+Trained biases only suit ground like the samples, and a detector that hasn't drifted. A following plan keeps the camera, tree, gains and lines, and drops the biases. Its encoder learns them from the frames that it packs, and the ground does the same from the frames that it restores.
+
+**A key frame** is one whose number is a multiple of the interval. It's coded with biases of 0, and each bias then becomes its sample's error. After any other frame, each bias gains half of its sample's error, rounded toward 0. So a key frame can be restored alone, and any other needs the frame before it. Alone, such a frame fails with `:needs_previous(Stranded { number, size })` if its bytes are undamaged. `unpack` reports it as out of turn instead. In v1 and v2, every frame counts as a key frame, and `plan.key_interval` is 1.
+
+Each frame starts with a marker, which makes it 4 bytes longer than in v2. A following plan is small however wide its camera is, so if you don't trust where one came from, check `plan.camera` before you use it.
+
+**Choosing an interval.** A key frame is larger than the others, so a longer interval saves bits. But a lost or damaged frame costs the frames from it up to the next key frame. These are bits a sample over 128 frames of the demo's camera, from demo/intervals.stet. In the last four flights, the detector's gains vary by 2%.
+
+| Interval | v2 | 1 | 4 | 8 | 16 | 32 | 128 |
+|-|-|-|-|-|-|-|-|
+| The demo | 5.90 | 7.58 | 6.27 | 6.01 | 5.87 | 5.80 | 5.76 |
+| Gains vary | 6.81 | 8.57 | 6.77 | 6.44 | 6.27 | 6.19 | 6.13 |
+| All water | 7.48 | 7.39 | 5.47 | 5.08 | 4.88 | 4.78 | 4.71 |
+| Night | 7.61 | 7.18 | 5.31 | 4.92 | 4.73 | 4.63 | 4.56 |
+| Biases drifted by 15 | 7.56 | 8.69 | 6.80 | 6.45 | 6.28 | 6.19 | 6.13 |
+| *Frames that one loss costs, on average* | 1 | 1 | 2.5 | 4.5 | 8.5 | 16.5 | 64.5 |
+| *And at most* | 1 | 1 | 4 | 8 | 16 | 32 | 128 |
+
+Start with 32, since going on to 128 saves less than 0.1 bits. If one frame in N is lost, an interval near the square root of N gets about the most frames down for each byte: 32 for one in 1,000, and 10 for one in 100.
+
+## Picking up after a loss
+**A receiver** restores any key frame, whatever came before, and any other frame whose number is one more than that of the last frame it restored. Other undamaged frames get `:needs_previous`. A frame that's refused leaves it as it was, so a good copy that's sent again is accepted. It holds the plan, and under a following plan one set of biases.
+
+**Salvage** tries one new receiver at each byte in turn, and steps over each undamaged frame. It returns `frames`, in order of arrival, each with its `number`, `size` and `samples`, and `unused_bytes`, the count of bytes that are in none of them. Under a following plan, it gets through 10 MB of noise in about 20 ms, and any one repeated byte as fast. Bytes that are made to look like the starts of frames can take over a hundred times as long. In v1 and v2 it may be slow, and v1 gives no numbers.
+
+It has two limits:
+- If a frame loses its last byte, and the next frame starts with that same byte, it looks just as if the next had lost its first. The first is then restored, and the loss runs from the second, for a whole interval if that's a key frame. About one frame in 256 ends in that byte.
+- Checksums aren't proof against forgery. If samples were chosen to spell a frame, salvage could find it inside their own damaged one.
 
 ## The demo
     stet build demo/main.stet -o tmp/demo && tmp/demo 512 4
 
-It trains on a made-up 14-bit camera of 200 bands and 640 columns, with stripes, dead columns and saturating clouds, and then flies 512 frames with a limit of 4 lines. On one core of a 2.6 GHz AMD EPYC, training on 128 frames takes 0.6 s, packing runs at about 1,200 million samples a second (880 million without AVX-512) and unpacking at about 1,600 million. A v1 plan packs at the same speed, and unpacks at about 1,750 million. A sample takes 5.87 bits. The package hasn't been tried on a real camera's data.
+It trains on a made-up 14-bit camera of 200 bands and 640 columns, with stripes, dead columns and saturating clouds, and then flies 512 frames with a limit of 4 lines. On one core of a 2.6 GHz AMD EPYC, training on 128 frames takes 0.6 s, packing runs at about 1,200 million samples a second (880 million without AVX-512) and unpacking at about 1,600 million. A v1 plan packs at the same speed, and unpacks at about 1,750 million. A sample takes 5.87 bits. `tmp/demo 512 4 32` flies a following plan with an interval of 32, which takes 5.78 bits, and packs and unpacks at about nine tenths of v2's speed. The package hasn't been tried on a real camera's data.
 
 ## What's proved
-These hold for every plan, of either format, and every input, and are proved of the vector code that runs. The laws that take several calls are in proved.stet.
+These hold for every plan, of any format, and every input, and are proved of the vector code that runs. The laws that take several calls are in proved.stet.
 
 **Samples**
 - Every sample is restored exactly: `unpack(plan, pack(plan, strip))` is `strip`, for any strip of whole frames.
-- The bytes that `Encoder.next` returns for a frame hold just the lines that were pushed, whatever was in the buffer. `unpack_frame` restores any frame that's in the format, whatever follows it.
-- Each side is proved against the format, which the files named `*_format.stet` state without the coder's code or constants. So the two can't drift together, and the decoder doesn't depend on how an encoder chose its shifts.
+- The bytes that `Encoder.next` returns for a frame hold just the lines that were pushed, whatever was in the buffer. `unpack_frame` restores any key frame that's in the format, whatever follows it.
+- Each side is proved against the format, which the files named `*_format.stet` state without the coder's code or constants. That includes the rule for following the biases. So the two can't drift together, and the decoder doesn't depend on how an encoder chose its shifts.
 
 **Order and memory**
 - A plan's order has every band once, and is the format's order for its tree. The encoder and the decoder both follow it.
 - Whatever bytes it's given, the decoder only decodes a band after the band that predicts it.
 - When the encoder codes a band, neither that line nor its parent's has been overwritten.
-- An encoder holds just `plan.lines()` lines. Whatever the tree is, `buffer_size` is 129 bytes for each 64 columns, or part of 64, and 376 more.
-- `Encoder.push`, `Encoder.next`, `unpack_frame` and `unpack_numbered_frame` never allocate.
+- An encoder holds just `plan.lines()` lines, and it and its plan hold one set of biases between them. Whatever the tree is, `buffer_size` is 129 bytes for each 64 columns, or part of 64, and 376 more.
+- `Encoder.push`, `Encoder.next`, `Receiver.receive`, `unpack_frame` and `unpack_numbered_frame` never allocate.
 
 **Panics and sizes**
-- `Encoder.new` can't panic. Given a line, a buffer and a frame of the right sizes, `Encoder.next`, `unpack_frame` and `unpack_numbered_frame` can't panic or run forever, and nor can `Encoder.push` once `next` has returned none. Nor can `pack`, `unpack` or `Plan.from_bytes`, on any input.
-- No frame is packed in more than `max_frame_bytes`, which is 129 bytes for each 64 columns of each band, or part of 64, and 12 more, or 4 in v1. Reading that far ahead is enough to restore it.
+- `Encoder.new` and `Receiver.new` can't panic. Given a line, a buffer and a frame of the right sizes, `Encoder.next`, `Receiver.receive`, `unpack_frame` and `unpack_numbered_frame` can't panic or run forever, and nor can `Encoder.push` once `next` has returned none. Nor can `pack`, `unpack`, `salvage` or `Plan.from_bytes`, on any input.
+- No frame is packed in more than `max_frame_bytes`, which is 129 bytes for each 64 columns of each band, or part of 64, and 12 more, or 4 in v1 and 16 under a following plan. Reading that far ahead is enough to restore a key frame alone.
 
 **Plans**
-- `Plan.new` keeps the format, camera, tree, gains and biases that it's given, and `train` makes v2 plans.
+- `Plan.new` keeps the format, camera, tree, gains and biases that it's given, and `train` makes v2 plans. `plan.following` keeps the camera, tree, gains and lines, and has the interval that it's given.
 - A plan that's read from its own bytes is the same plan, under any `max_lines` that it fits. If any one of those bytes is changed, it's refused.
 
 **Damage**
-- `unpack_frame` accepts nothing without the right checksum of its bytes, and a frame with one byte changed never has the right checksum in the same place.
-- In v2, the encoder sends the checksum of the samples that were pushed, and no frame is accepted unless what was restored has the checksum that it carries.
+- `unpack_frame` and a receiver accept nothing without the right checksum of its bytes, and a frame with one byte changed never has the right checksum in the same place.
+- Except in v1, the encoder sends the checksum of the samples that were pushed, and no frame is accepted unless what was restored has the checksum that it carries.
 - If `unpack` succeeds, its input was nothing but frames that pass those checks, one for each frame that it returns.
 
-**Numbers, in v2**
-- An encoder and `pack` number their frames from 0, modulo 2^32. `unpack_numbered_frame` restores a frame of any number, and gives that number.
+**Numbers, except in v1**
+- An encoder and `pack` number their frames from 0, modulo 2^32. `unpack_numbered_frame` restores a key frame of any number, and gives that number.
 - Whatever bytes it's given, `unpack` only succeeds if their frames are numbered 0, 1, 2 and so on. If a sound frame is out of turn, and those before it are sound and in turn, it fails with the numbers expected and found.
+
+**Losses**
+- A receiver restores any key frame exactly, whatever came before, and then each of that flight's frames that it's given in turn. A frame that's refused leaves it as it was.
+- It accepts no other frame unless its number is one more than that of the last frame restored. If such a frame is sound, it fails with `:needs_previous` and the frame's own number and size. Nothing gets that error without the right checksum of its bytes.
+- Each frame from `salvage` is somewhere in the bytes, with that number and the right checksums. The frames' sizes and `unused_bytes` add up to the size of the bytes. Which frames it finds is only tested.
 
 The proofs rely on the claims of Stet's standard library, such as those of its CRC. They don't cover running out of memory or stack, bits that flip in memory, or the compiler.
 
@@ -98,10 +136,11 @@ The proofs rely on the claims of Stet's standard library, such as those of its C
 ## What's only tested
 - Training always finds a tree that fits, and doesn't panic. Nothing is proved of its gains, biases or costs, but a poor plan can only cost bits.
 - `Plan.new` accepts every tree that fits, and `plan.lines()` is no more than the tree needs. Tests try every tree of up to five bands, and random ones of up to 40.
-- In v2, a held line, a gain or a bias that changes in flight gives an exact frame or `:damaged`. Tests flip their bits between the encoder's calls. Faults elsewhere in its memory, such as in its counters or the plan's tree, aren't tested, and may make it panic.
-- A damaged frame is reported as damaged or cut short, and not as out of turn.
+- Except in v1, a held line, a gain or a bias that changes in flight gives an exact frame or an error. Under a following plan, a changed bias or line spoils nothing from the next key frame on. Tests flip their bits between the encoder's calls. Faults elsewhere in its memory, such as in its counters or the plan's tree, aren't tested, and may make it panic.
+- A damaged frame is reported as damaged or cut short, and not as out of turn or as needing the frame before it.
+- Salvage loses only the frames from a lost or damaged one up to the next key frame, within the limits above. Scripts check its speed, and the table's sizes at an interval of 32.
 - Training sets wild samples aside by the rule above. A script checks that one in 1,000 costs the demo's camera no more than 5%.
-- Other damage, a frame that's cut short and a wrong plan, even of the same parts in the other format, are refused. Damage can move where a frame seems to end, and the refusal then rests on a 32-bit checksum, which can match by chance and isn't proof against forgery.
-- The `*_format.stet` files say what the descriptions do, and a v1 plan packs what the first version did. Tests have bytes that were worked by hand, a plain bit-by-bit coder, and recorded plans and frames of both formats in tests/. That padding bits are 0 is only tested too.
+- Other damage, a frame that's cut short and a wrong plan, even of the same parts in another format, are refused. Damage can move where a frame seems to end, and the refusal then rests on a 32-bit checksum, which can match by chance and isn't proof against forgery.
+- The `*_format.stet` files say what the descriptions do, and a v1 plan packs what the first version did. Tests have bytes that were worked by hand, a plain bit-by-bit coder, and recorded plans and frames of every format in tests/. That padding bits are 0 is only tested too.
 - The optimized build is exact, with and without AVX-512. A script runs the demo at full size.
 - The output is small. The tree is the cheapest of all, by training's estimate of each pair's cost, whenever that one fits. Otherwise it comes from a search that can miss the best. On cameras of five bands, it averages within 0.2% of trying every tree.
