@@ -1,10 +1,10 @@
 # Notes
 
 ## Open questions
-- **Is "the largest frame may grow by 8 bytes" measured from v2?** It's taken that way. A following plan's largest frame is 4 bytes more than v2's, whichever plan it was made from, and so 12 more than v1's. The number and the checksum of the samples, which v1 lacks, would use all 8 and leave none for a marker.
+None.
 
 ## Rules that must always hold
-1. I get every sample back exactly, including saturated ones and dead columns.
+1. I get every sample of a finished frame back exactly, including saturated ones and dead columns.
 2. A band is always decoded after the band that predicts it, and no band is left out.
 3. The chosen tree never needs more lines in memory than I allowed.
 4. A line is never overwritten while a band still needs it.
@@ -20,11 +20,13 @@
 14. Every frame that I'm given is exactly one that was pushed, with its own number, unless a checksum matches by chance. A v1 frame has no number, and can't show a fault in the encoder's memory.
 15. A frame that's refused, for any reason, leaves a receiver as it was.
 16. Packing never changes my plan, and salvage never fails or panics.
+17. The ground never gives me an abandoned frame, or any of its lines as part of another, unless a checksum matches by chance.
+18. Abandoning never fails or panics, whenever and however often I do it.
 
 ## Other rules
 - A new kind of plan may have a new format. The format of an existing kind never changes, and nor does the order of its frames' bands.
 - An existing error may gain a new case.
-- Rule 10 is for the frames of one encoder, or one `pack`. A new encoder counts from 0 again, so its frames start a new strip.
+- Rule 10 is for the frames of one encoder, or one `pack`. A new encoder counts from 0 again, so its frames start a new strip. It goes by the frames' numbers, so it can't show a gap of exactly 2^32 of them, whether those were lost or skipped by abandoning.
 - Lines arrive in band order, so a line is held while it waits for its parent, and while a band that it predicts is still to come.
 - The limit on lines counts lines of samples, including the one that has just arrived. It doesn't count the plan or the buffer.
 - Under a v1 or v2 plan, biases stay as they were trained. If the detector drifts, the output grows until a new plan is sent up, but it stays exact.
@@ -42,4 +44,6 @@
 - A plan holds up to 65,535 bands, but training's memory grows with the square of their number, and its time faster still. A high limit on lines adds to that: 2,000 bands take about 15 s with 4 lines, and 1,000 bands can take 2 minutes with 400.
 - Parents that don't form a tree may be refused as needing too many lines, since the check stops at the first problem.
 - A line, buffer or frame of the wrong size is the caller's bug, and panics. A strip that isn't whole frames is refused with an error.
-- The encoder can't skip a line. If the camera drops one, the caller passes any line in its place. Otherwise each later line is taken for the wrong band, with no error.
+- The encoder can't tell that the camera dropped a line. Unless the caller abandons that frame, each later line is taken for the wrong band, with no error.
+- A frame is finished once its last bytes are taken. Abandoning drops the first unfinished frame, even one with no lines yet, and any of its bytes that were ready.
+- An abandoned frame uses up its number, and the next frame has the next key frame's. So a following plan may skip up to a whole interval of numbers, but no frame of the camera's, and v1 and v2 skip just the one.
