@@ -243,12 +243,32 @@ pub fn Encoder.next(edit self, edit buffer: [u8]) -> Size? {
     follows_the_frame(@plan, @frame_biases, is_key, @biases, @arrived)
   }
 
-  @frame_biases = proof_only(format.next_biases(@plan, @frame_biases, @arrived, @frame_number))
-  @frame_number +%= 1
+  spec next_biases = format.next_biases(@plan, @frame_biases, @arrived, @frame_number)
+  @start_frame(@frame_number +% 1, proof_only(next_biases))
+  size
+}
+
+// Gives up the first frame whose last bytes haven't been taken, even if it has no lines yet, and
+// returns the next frame's number. That's a key frame, since any other would need the one that was
+// given up. The next line to push is its band 0.
+pub fn Encoder.abandon(edit self) -> u32 {
+  claim never allocates
+  claim never frees
+  claim never panics
+  claim terminates
+  claim @plan == old @plan and @frame_number == result
+  claim @next_band == 0 and @sent == [] and not @has_output()
+
+  // A key frame uses none of the biases or lines that are left over, so those can stay.
+  @start_frame(@plan.key_frame_after(@frame_number), proof_only(@plan.biases))
+  @frame_number
+}
+
+inline fn Encoder.start_frame(edit self, number: u32, frame_biases: ProofOnly<List<u16>>) {
+  (@frame_number, @frame_biases) = (number, frame_biases)
   @owes_header = @plan.format is :following
   (@next_band, @coded, @checksum, @samples_checksum) = (0, 0, @plan.fingerprint, 0)
   (@arrived, @sent) = (proof_only([]), proof_only([]))
-  size
 }
 
 fn write_band(plan: Plan, biases: [u16], held: [u16], band: Size, edit out: [u8]) -> Size {

@@ -169,3 +169,22 @@ test "frame 0 is a key frame when the numbers wrap, though the interval isn't ov
     }
   }
 }
+
+test "abandoning frame 4,294,967,295 gives 0, and the next frame is restored alone" {
+  plan = plans.in_format(small_plan(), each(Format.v2, :following), each(1, 3, 7, 65_535))
+  var encoder = Encoder.new(plan), restored = [u16(0); 4]
+  encoder.frame_number = 4_294_967_295
+  _ = encoder.send([10, 11])
+  expect encoder.abandon() == 0
+  expect decode(plan, encoder.send([20, 21, 22, 23]), edit restored).number == 0
+  expect restored == [20, 21, 22, 23]
+}
+
+test "abandoning skips to the last key frame before the numbers wrap, and from there to frame 0" {
+  var encoder = Encoder.new(small_plan().following(7))
+  encoder.frame_number = 4_294_967_291
+  expect encoder.abandon() == 4_294_967_292
+  for _ in 0..each(0..4) { _ = encoder.send([10, 11, 12, 13]) }
+  expect encoder.abandon() == 0
+  expect encoder.abandon() == 7
+}

@@ -185,6 +185,12 @@ internal fn Plan.predictor(self, band: Size) -> (Size, i16) {
 // Whether the frame of this number can be restored alone.
 pub fn Plan.is_key_frame(self, number: u32) -> Bool { number % u32(@key_interval) == 0 }
 
+// The number of the first key frame after this frame. When the numbers wrap, that's frame 0, even
+// if the interval isn't over.
+internal fn Plan.key_frame_after(self, number: u32) -> u32 {
+  u32.of((Int(number) / @key_interval + 1) * @key_interval) else 0
+}
+
 pub fn Plan.to_bytes(self) -> List<u8> {
   claim spells(result, self)
   claim never panics

@@ -1,5 +1,5 @@
 // A small camera and a short flight, for the tests in this folder.
-import bandpack { Camera, Encoder, Format, Plan }
+import bandpack { Camera, ColumnCount, Encoder, Format, Plan }
 
 pub const seven_frames: List<List<u16>> =
   List.filled_by(7, number => List.filled_by(4, i => u16(10 + 10 * number + i)))
@@ -10,19 +10,31 @@ pub fn small_plan(format: Format = :v2) -> Plan {
 
 pub fn following_plan() -> Plan { small_plan().following(3) }
 
+// Pushes some lines, and returns all the bytes that are then ready.
+pub fn send(edit encoder: Encoder, samples: [u16], columns: ColumnCount = 2) -> List<u8> {
+  var buffer = List.filled(encoder.buffer_size, u8(0)), sent = List<u8>()
+  for line in samples.chunks(columns) {
+    encoder.push(line)
+    while encoder.next(edit buffer) is some(size) { sent.extend(buffer[..size]) }
+  }
+
+  sent
+}
+
 // Returns the bytes that one encoder sends for each frame.
 pub fn fly(plan: Plan, flight: [List<u16>]) -> List<List<u8>> {
   var encoder = Encoder.new(plan)
-  var buffer = List.filled(encoder.buffer_size, u8(0))
-  flight.map(frame => {
-    var sent = List<u8>()
-    for line in frame.chunks(plan.camera.columns) {
-      encoder.push(line)
-      while encoder.next(edit buffer) is some(size) { sent.extend(buffer[..size]) }
-    }
+  flight.map(frame => send(edit encoder, frame, plan.camera.columns))
+}
 
-    sent
-  })
+// Salvage gives these of the seven frames, and this count.
+pub fn expect_salvage(plan: Plan, bytes: [u8], places: [Int], unused_bytes: Int) {
+  salvaged = bandpack.salvage(plan, bytes)
+  numbers = places.map(place => if plan.format is :v1 { none } else { u32(place) })
+  expect salvaged.frames.map(frame => frame.number) == numbers
+  expect salvaged.frames.map(frame => frame.samples) == places.map(place => seven_frames[place])
+  expect salvaged.unused_bytes == unused_bytes
+  expect salvaged.frames.sum(frame => frame.size) == bytes.size - unused_bytes
 }
 
 pub fn flipped(take bytes: List<u8>, bit: Size) -> List<u8> {

@@ -1,16 +1,7 @@
 // What's salvaged from bytes that have parts damaged, missing or added.
 import bandpack { Camera, Format, Plan }
 import crc
-import ./flights { flipped, fly, following_plan, seven_frames, small_plan }
-
-fn expect_salvage(plan: Plan, bytes: [u8], places: [Int], unused_bytes: Int) {
-  salvaged = bandpack.salvage(plan, bytes)
-  numbers = places.map(place => if plan.format is :v1 { none } else { u32(place) })
-  expect salvaged.frames.map(frame => frame.number) == numbers
-  expect salvaged.frames.map(frame => frame.samples) == places.map(place => seven_frames[place])
-  expect salvaged.unused_bytes == unused_bytes
-  expect salvaged.frames.sum(frame => frame.size) == bytes.size - unused_bytes
-}
+import ./flights { expect_salvage, flipped, fly, following_plan, seven_frames, small_plan }
 
 test "a flipped bit costs the frames up to the next key frame" {
   var sent = fly(following_plan(), seven_frames)

@@ -1,0 +1,119 @@
+// Abandoning a frame in flight, and what the ground then sees.
+import bandpack { Encoder, Format, Plan, Receiver, Turn, Unpacked }
+import ./flights { expect_salvage, fly, following_plan, send, seven_frames, small_plan }
+
+// Under these, every frame is a key frame.
+fn key_plans() -> List<Plan> {
+  [small_plan(:v1), small_plan(:v2), small_plan().following(1)]
+}
+
+fn send_frames(edit encoder: Encoder, from: Size, to: Size) -> List<u8> {
+  send(edit encoder, seven_frames[from..to].flatten())
+}
+
+fn take_once(edit encoder: Encoder) -> List<u8>? {
+  var buffer = List.filled(encoder.buffer_size, u8(0))
+  size = try encoder.next(edit buffer)
+  buffer[..size].list()
+}
+
+test "the frames after an abandoned one keep their bytes, and the ground sees the gap" {
+  plan = each(key_plans())
+  var encoder = Encoder.new(plan)
+  before = send_frames(edit encoder, 0, 1)
+  abandoned = send(edit encoder, [20, 21])
+  expect not abandoned.is_empty() and encoder.abandon() == 2
+  after = send_frames(edit encoder, 2, 4)
+  expect after == fly(plan, seven_frames)[2..4].flatten()
+
+  expect_salvage(plan, before + abandoned + after, [0, 2, 3], abandoned.size)
+  expect bandpack.unpack(plan, before + abandoned + after) fails :damaged | :truncated
+  if plan.format is :v1 {
+    expect bandpack.unpack(plan, before + after)
+      == (seven_frames[..1] + seven_frames[2..4]).flatten()
+  } else {
+    refusal = bandpack.BadFrame.out_of_turn(Turn { expected: 1, found: 2 })
+    expect bandpack.unpack(plan, before + after) fails refusal
+  }
+}
+
+test "a frame can be abandoned between any two calls, until its last bytes are taken" {
+  plan = each(key_plans())
+  var encoder = Encoder.new(plan), abandoned = List<u8>()
+  before = send_frames(edit encoder, 0, 1)
+
+  // A whole frame takes two pushes, and a call of `next` for each line, its trailer and any header.
+  all_calls = if plan.format is :following { 6 } else { 5 }
+  for _ in 0..each(0..all_calls) {
+    if take_once(edit encoder) is some(bytes) {
+      abandoned.append(bytes)
+    } else {
+      encoder.push(seven_frames[1].chunk(encoder.next_band, 2))
+    }
+  }
+
+  expect encoder.abandon() == 2
+  expect encoder.next_band == 0 and not encoder.has_output() and take_once(edit encoder) is none
+  after = send_frames(edit encoder, 2, 4)
+  expect_salvage(plan, before + abandoned + after, [0, 2, 3], abandoned.size)
+}
+
+test "once a frame's last bytes are taken, it's the next frame that's abandoned" {
+  plan = each(key_plans())
+  var encoder = Encoder.new(plan)
+  before = send_frames(edit encoder, 0, 2)
+  expect encoder.abandon() == 3
+  expect_salvage(plan, before + send_frames(edit encoder, 3, 4), [0, 1, 3], 0)
+}
+
+test "frames that the camera missed altogether use up their numbers" {
+  var encoder = Encoder.new(small_plan()), frame = [u16(0); 4]
+  for number in [u32(1), 2] {
+    expect encoder.abandon() == number and take_once(edit encoder) is none
+  }
+
+  sent = send_frames(edit encoder, 2, 3)
+  expect bandpack.unpack_numbered_frame(small_plan(), sent, edit frame)
+    == Unpacked { size: sent.size, number: 2 }
+  expect frame == [30, 31, 32, 33]
+}
+
+test "a line that was waiting for its parent is never sent" {
+  plan = Plan.new(small_plan().camera, [1, none], [4096, 0], [0, 0, 0, 0], 2)
+  var encoder = Encoder.new(plan)
+  before = send_frames(edit encoder, 0, 1)
+  expect send(edit encoder, [20, 21]).is_empty() and encoder.abandon() == 2
+  expect_salvage(plan, before + send_frames(edit encoder, 2, 3), [0, 2], 0)
+}
+
+test "under a following plan, the ground restores every frame but the abandoned one" {
+  var encoder = Encoder.new(following_plan()), sent = List<List<u8>>()
+  for place, frame in seven_frames {
+    sent.push(send(edit encoder, if place == 2 { frame[..2] } else { frame[..] }))
+    if place == 2 { expect encoder.abandon() == 3 }
+  }
+
+  expect_salvage(following_plan(), sent.flatten(), [0, 1, 3, 4, 5, 6], sent[2].size)
+
+  var receiver = Receiver.new(following_plan()), restored = [u16(0); 4]
+  for place, bytes in sent {
+    if place == 2 {
+      expect receiver.receive(bytes, edit restored) fails :truncated
+    } else {
+      expect receiver.receive(bytes, edit restored).number == u32(place)
+      expect restored == seven_frames[place]
+    }
+  }
+}
+
+test "under a following plan, the numbers skip to the next key frame, even from a key frame" {
+  (place, next_key) = each((0, 3), (1, 3), (2, 3), (3, 6), (4, 6), (5, 6))
+  var encoder = Encoder.new(following_plan())
+  before = send_frames(edit encoder, 0, place)
+  abandoned = send(edit encoder, seven_frames[place][..each(0, 2)])
+  expect encoder.abandon() == u32(next_key)
+
+  downlink = before + abandoned + send_frames(edit encoder, next_key, 7)
+  kept = [0, 1, 2, 3, 4, 5, 6].filter(number => number < place or number >= next_key)
+  expect_salvage(following_plan(), downlink, kept, abandoned.size)
+}
