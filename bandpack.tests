@@ -321,3 +321,56 @@ test "training refuses what it can't work with" {
   expect train(camera, [[1, 2, 3, 4], [5]], 2) fails PartialFrame {}
   expect train(Camera { bands: 1, columns: 1 }, [[1, 2]], 1).lines() == 1
 }
+
+// For each frame, how many calls are made before it's abandoned, if it's still unfinished.
+type Calls = Int where 0 <= it <= 12
+
+test "whenever frames are abandoned, under any plan, the ground gets just the finished ones" (
+  flight: List<Calls?>,
+  seed: u32,
+) {
+  var rng = random.new(seed)
+  parents = any_tree(1 + rng.below(5), edit rng)
+  parts = any_plan(:v2, parents, 1 + rng.below(70), edit rng)
+  plan = plans.in_format(parts, each(Format.all), 1 + rng.below(5))
+  var encoder = Encoder.new(plan), receiver = Receiver.new(plan), number = u32(0)
+  var restored = List.filled(plan.camera.frame_size(), u16(0))
+  var downlink = List<u8>(), finished = List<SalvagedFrame>()
+  for calls in flight.first_items(12) {
+    samples = noise(restored.size, edit rng)
+    sent = send_some(edit encoder, samples, calls)
+    if encoder.frame_number == number {
+      number += 1
+      while Int(number) % plan.key_interval != 0 { number += 1 }
+      expect encoder.abandon() == number and not encoder.has_output()
+      expect receiver.receive(sent, edit restored) fails :truncated
+      if rng.chance(0.7) { downlink.append(sent) }
+    } else {
+      unpacked = receiver.receive(sent, edit restored)
+      expect restored == samples
+      expect unpacked.number == if plan.format is :v1 { none } else { number }
+      finished.push(SalvagedFrame { number: unpacked.number, size: sent.size, samples })
+      downlink.append(sent)
+      number += 1
+    }
+  }
+
+  expect salvage(plan, downlink).frames == finished
+}
+
+// Sends a frame, but stops short if that takes more than so many pushes and takings of bytes.
+fn send_some(edit encoder: Encoder, frame: [u16], max_calls: Calls?) -> List<u8> {
+  number = encoder.frame_number
+  var buffer = List.filled(encoder.buffer_size, u8(0)), sent = List<u8>(), calls = 0
+  while encoder.frame_number == number and calls != max_calls {
+    if encoder.next(edit buffer) is some(size) {
+      sent.extend(buffer[..size])
+    } else {
+      encoder.push(frame.chunk(encoder.next_band, encoder.plan.camera.columns))
+    }
+
+    calls += 1
+  }
+
+  sent
+}

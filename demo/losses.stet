@@ -1,6 +1,7 @@
-// Salvages a full-size flight that has two flipped bits and a long burst of noise, and then bytes
-// that hold no frame at all. It panics if that gives the wrong frames or takes too long.
-import bandpack { Camera, Plan, Salvaged }
+// Salvages a full-size flight that has two flipped bits and a long burst of noise, flights in which
+// the camera drops lines, and then bytes that hold no frame at all. It panics if that gives the
+// wrong frames or takes too long.
+import bandpack { Camera, Encoder, Plan, Salvaged, SalvagedFrame }
 import random
 import ./scene
 
@@ -8,10 +9,13 @@ const camera = Camera { bands: 200, columns: 640 }
 
 fn main() {
   samples = [scene.strip(camera, 64, 1), scene.strip(camera, 64, 2)]
-  plan = bandpack.train(camera, samples, 4).following(32)
+  trained = bandpack.train(camera, samples, 4)
+  plan = trained.following(32)
   var rng = random.new(1)
   noise = List.filled_by(10_000_000, _ => u8.wrap(rng.next()))
   check_flight(plan, noise)
+  check_dropped_lines(trained)
+  check_dropped_lines(plan)
 
   var slowest = time_without_frames(plan, noise)
   for byte in 0..256 {
@@ -44,6 +48,33 @@ fn check_flight(plan: Plan, noise: [u8]) {
   if salvaged.unused_bytes != packed.size + noise.size - kept.sum(number => sizes[number]) {
     panic("the count of unused bytes is wrong")
   }
+}
+
+// The camera stops partway through one frame in 20, each time at another band.
+fn check_dropped_lines(plan: Plan) {
+  flight = scene.strip(camera, 200, 3)
+  var encoder = Encoder.new(plan), buffer = List.filled(encoder.buffer_size, u8(0))
+  var downlink = List<u8>(), finished = List<SalvagedFrame>()
+  for place in 0..200 {
+    samples = flight.chunk(place, camera.frame_size())
+    (number, start) = (encoder.frame_number, downlink.size)
+    lines = if place % 20 == 10 { place } else { camera.bands }
+    for band in 0..lines {
+      encoder.push(samples.chunk(band, camera.columns))
+      while encoder.next(edit buffer) is some(size) { downlink.extend(buffer[..size]) }
+    }
+
+    if lines < camera.bands {
+      _ = encoder.abandon()
+    } else {
+      finished.push(SalvagedFrame { number, size: downlink.size - start, samples })
+    }
+  }
+
+  (salvaged, time) = timed_salvage(plan, downlink)
+  Console.print("With 10 frames abandoned, salvaged {salvaged.frames.size} in {time.ms()} ms.")
+  if time >= 10s { panic("that's too slow") }
+  if salvaged.frames != finished { panic("those aren't the frames that were finished") }
 }
 
 fn time_without_frames(plan: Plan, bytes: [u8]) -> Duration {

@@ -1,5 +1,6 @@
 #!/bin/sh
-# Salvages a damaged flight at full size, and times salvage on noise and on runs of one byte.
+# Salvages full-size flights with damaged or abandoned frames, and times salvage on noise and on
+# runs of one byte.
 set -e
 
 work=$(mktemp -d)

@@ -117,3 +117,11 @@ test "under a following plan, the numbers skip to the next key frame, even from 
   kept = [0, 1, 2, 3, 4, 5, 6].filter(number => number < place or number >= next_key)
   expect_salvage(following_plan(), downlink, kept, abandoned.size)
 }
+
+test "with the longest interval, abandoning again and again takes the numbers all the way round" {
+  plan = small_plan().following(65_535)
+  var encoder = Encoder.new(plan)
+  for times in 1..=65_537 { expect encoder.abandon() == u32(times * 65_535) }
+  expect encoder.abandon() == 0
+  expect send_frames(edit encoder, 0, 7) == bandpack.pack(plan, seven_frames.flatten())
+}
