@@ -47,7 +47,7 @@ table trailer_size(kind: Format) -> Size {
 }
 
 pub type Encoder {
-  plan: Plan,
+  internal readonly plan: Plan,
   // The plan's few lines, one after another. They're the only samples that the encoder keeps.
   held: List<u16>,
   // Under a following plan, the biases, laid out as a frame is. Any other plan has its own.
@@ -259,12 +259,25 @@ pub fn Encoder.abandon(edit self) -> u32 {
   claim @plan == old @plan and @frame_number == result
   claim @next_band == 0 and @sent == [] and not @has_output()
 
+  // It moves on to a key frame, and passes over none. A place of 2^32 has the number 0.
+  spec place = if result == 0 { 0x1_0000_0000 } else { Int(result) }
+  claim place > old @frame_number and format.is_key_place(@plan, place)
+  claim every skipped in Int(old @frame_number) + 1..place {
+    not format.is_key_place(@plan, skipped)
+  }
+
   // A key frame uses none of the biases or lines that are left over, so those can stay.
   @start_frame(@plan.key_frame_after(@frame_number), proof_only(@plan.biases))
   @frame_number
 }
 
-inline fn Encoder.start_frame(edit self, number: u32, frame_biases: ProofOnly<List<u16>>) {
+fn Encoder.start_frame(edit self, number: u32, frame_biases: ProofOnly<List<u16>>) {
+  proved require if format.is_key_place(@plan, number) {
+    frame_biases == @plan.biases
+  } else {
+    frame_biases == @biases
+  }
+
   (@frame_number, @frame_biases) = (number, frame_biases)
   @owes_header = @plan.format is :following
   (@next_band, @coded, @checksum, @samples_checksum) = (0, 0, @plan.fingerprint, 0)

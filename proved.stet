@@ -1,6 +1,6 @@
 // Laws about several calls. This file has no `pub module` line, so users can't import it.
 import crc
-import ./bandpack { Plan }
+import ./bandpack { Encoder, Plan }
 import ./frame_format
 
 // Every sample of any strip of whole frames is restored exactly, under any plan.
@@ -34,6 +34,59 @@ pub fn reads_any_number(
   ahead = downlink.first_items(bandpack.max_frame_bytes(plan))
   proof frame_format.frame_stays(plan, plan.biases, packed, ahead, frame)
   bandpack.unpack_frame(plan, ahead, edit restored) == packed.size and restored == frame
+}
+
+// Whatever an encoder was doing when it abandoned a frame, the next frame's bytes are restored
+// alone, as just its own lines and with the number that abandoning gave.
+pub fn carries_on_after_abandoning(
+  edit encoder: Encoder,
+  frame: [u16],
+  edit restored: [u16],
+) -> Bool {
+  require frame.size == encoder.plan.camera.frame_size(), restored.size == frame.size
+  claim succeeds and result
+  claim never panics
+
+  (plan, number) = (copy encoder.plan, encoder.abandon())
+  var buffer = List.filled(encoder.buffer_size, u8(0)), sent = List<u8>()
+  for band in 0..plan.camera.bands {
+    invariant not encoder.has_output()
+    invariant if band < plan.camera.bands {
+      encoder.next_band == band and is_sending(encoder, plan, number, sent, frame)
+    } else {
+      is_sent(plan, number, sent, frame)
+    }
+
+    encoder.push(frame.chunk(band, plan.camera.columns))
+    while encoder.next(edit buffer) is some(size) {
+      invariant if encoder.next_band > 0 {
+        encoder.next_band == band + 1 and is_sending(encoder, plan, number, sent, frame)
+      } else {
+        band + 1 == plan.camera.bands
+          and not encoder.has_output()
+          and is_sent(plan, number, sent, frame)
+      }
+
+      sent.extend(buffer[..size])
+    }
+  }
+
+  unpacked = bandpack.unpack_numbered_frame(plan, sent, edit restored)
+  restored == frame
+    and unpacked.size == sent.size
+    and (plan.format is :v1 or unpacked.number == number)
+}
+
+spec fn is_sending(encoder: Encoder, plan: Plan, number: u32, sent: [u8], frame: [u16]) -> Bool {
+  encoder.frame_number == number
+    and encoder.frame_biases == plan.biases
+    and encoder.sent == sent
+    and encoder.arrived.is_prefix_of(frame)
+}
+
+spec fn is_sent(plan: Plan, number: u32, sent: [u8], frame: [u16]) -> Bool {
+  frame_format.frame_end(plan, plan.biases, sent, frame) == sent.size
+    and frame_format.is_in_turn(plan, sent, sent.size, number)
 }
 
 // A frame with one byte changed never has the right checksum in the same place. Damage can also
