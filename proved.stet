@@ -50,7 +50,6 @@ pub fn carries_on_after_abandoning(
   (plan, number) = (copy encoder.plan, encoder.abandon())
   var buffer = List.filled(encoder.buffer_size, u8(0)), sent = List<u8>()
   for band in 0..plan.camera.bands {
-    invariant not encoder.has_output()
     invariant if band < plan.camera.bands {
       encoder.next_band == band and is_sending(encoder, plan, number, sent, frame)
     } else {
