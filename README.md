@@ -38,6 +38,7 @@ fn main() {
 | `plan.to_bytes()`, `Plan.from_bytes(bytes, max_lines)` | Save and load a plan. Keep it, since nothing can be unpacked without it. |
 | `plan.parent(band)`, `plan.lines()` | Say what predicts a band, and how many lines an encoder holds. |
 | `Encoder.new(plan)`, `encoder.push(line)`, `encoder.next(edit buffer)` | Pack a line at a time. After each `push`, call `next` until it returns none, or the next `push` panics. |
+| `encoder.abandon()` | Gives up the unfinished frame, as when the camera drops a line, and returns the next frame's number. |
 | `unpack_frame(plan, bytes, edit frame)` | Restores one frame alone, into your memory. `max_frame_bytes(plan)` is how far to read ahead. |
 | `unpack_numbered_frame(plan, bytes, edit frame)` | Does the same, and gives the frame's number as well as its size. |
 | `pack(plan, strip)`, `unpack(plan, bytes)` | Pack and restore a whole strip in memory. |
@@ -86,6 +87,23 @@ It has two limits:
 - If a frame loses its last byte, and the next frame starts with that same byte, it looks just as if the next had lost its first. The first is then restored, and the loss runs from the second, for a whole interval if that's a key frame. About one frame in 256 ends in that byte.
 - Checksums aren't proof against forgery. If samples were chosen to spell a frame, salvage could find it inside their own damaged one.
 
+## When the camera drops a line
+Don't make the line up. Call `encoder.abandon()`, discard any more lines that the camera gives for that frame, and go on with band 0 of its next. If it misses whole frames, call it once for each. The encoder can't notice a missing line by itself, and would take each later one for the wrong band.
+
+You can abandon between any two calls, under any plan. A frame is finished once `next` has returned its last bytes, and it's the first unfinished frame that's abandoned, even if none of its lines has been pushed. No more bytes come for it, including any that were ready, so take all of a good frame's bytes before you abandon the one after it. Those that you've already taken can go down or be thrown away.
+
+**The numbers.** The abandoned frame uses up its number, and `abandon` returns the next frame's, for your log. In v1 and v2 that's one more, though v1 doesn't send it. Under a following plan it's the next key frame's, since any other frame would need the abandoned one. With an interval of 32, abandoning any of frames 32 to 63 gives 64, and abandoning again gives 96. That loses no more of the camera's frames, but the numbers no longer count them, so use your log to tell when a frame was taken. Skipped numbers count toward the wrap too: with the longest interval, abandoning 65,538 times goes all the way round, and leaves no gap to see.
+
+**The ground** needs nothing new. It never gives you the abandoned frame, or its lines as part of another, unless a checksum matches by chance.
+
+| | If the abandoned frame's bytes went down | If none did |
+|-|-|-|
+| A receiver | Refuses them as `:truncated`, or perhaps as `:damaged` if other bytes follow, and restores the next frame | Restores the next frame |
+| `salvage` | Gives every finished frame, and counts those bytes in `unused_bytes` | Gives every finished frame |
+| `unpack` | Fails with `:damaged` or `:truncated` | Fails with `:out_of_turn` at the next frame, if there is one |
+
+So restore such a flight with a receiver or `salvage`, whose frames' numbers show the gap. In v1 there are no numbers, so only your log says where frames are missing, and `unpack` succeeds if none of their bytes went down. For the demo's camera, the bytes of an abandoned frame cost salvage about 0.1 s in v2, and next to nothing under a following plan.
+
 ## The demo
     stet build demo/main.stet -o tmp/demo && tmp/demo 512 4
 
@@ -96,7 +114,7 @@ These hold for every plan, of any format, and every input, and are proved of the
 
 **Samples**
 - Every sample is restored exactly: `unpack(plan, pack(plan, strip))` is `strip`, for any strip of whole frames.
-- The bytes that `Encoder.next` returns for a frame hold just the lines that were pushed, whatever was in the buffer. `unpack_frame` restores any key frame that's in the format, whatever follows it.
+- The bytes that `Encoder.next` returns for a finished frame hold just the lines that were pushed, whatever was in the buffer. `unpack_frame` restores any key frame that's in the format, whatever follows it.
 - Each side is proved against the format, which the files named `*_format.stet` state without the coder's code or constants. That includes the rule for following the biases. So the two can't drift together, and the decoder doesn't depend on how an encoder chose its shifts.
 
 **Order and memory**
@@ -104,7 +122,7 @@ These hold for every plan, of any format, and every input, and are proved of the
 - Whatever bytes it's given, the decoder only decodes a band after the band that predicts it.
 - When the encoder codes a band, neither that line nor its parent's has been overwritten.
 - An encoder holds just `plan.lines()` lines, and it and its plan hold one set of biases between them. Whatever the tree is, `buffer_size` is 129 bytes for each 64 columns, or part of 64, and 376 more.
-- `Encoder.push`, `Encoder.next`, `Receiver.receive`, `unpack_frame` and `unpack_numbered_frame` never allocate.
+- `Encoder.push`, `Encoder.next`, `Encoder.abandon`, `Receiver.receive`, `unpack_frame` and `unpack_numbered_frame` never allocate.
 
 **Panics and sizes**
 - `Encoder.new` and `Receiver.new` can't panic. Given a line, a buffer and a frame of the right sizes, `Encoder.next`, `Receiver.receive`, `unpack_frame` and `unpack_numbered_frame` can't panic or run forever, and nor can `Encoder.push` once `next` has returned none. Nor can `pack`, `unpack`, `salvage` or `Plan.from_bytes`, on any input.
@@ -120,13 +138,18 @@ These hold for every plan, of any format, and every input, and are proved of the
 - If `unpack` succeeds, its input was nothing but frames that pass those checks, one for each frame that it returns.
 
 **Numbers, except in v1**
-- An encoder and `pack` number their frames from 0, modulo 2^32. `unpack_numbered_frame` restores a key frame of any number, and gives that number.
+- An encoder and `pack` number their frames from 0, modulo 2^32, and only abandoning skips a number. `unpack_numbered_frame` restores a key frame of any number, and gives that number.
 - Whatever bytes it's given, `unpack` only succeeds if their frames are numbered 0, 1, 2 and so on. If a sound frame is out of turn, and those before it are sound and in turn, it fails with the numbers expected and found.
 
 **Losses**
 - A receiver restores any key frame exactly, whatever came before, and then each of that flight's frames that it's given in turn. A frame that's refused leaves it as it was.
 - It accepts no other frame unless its number is one more than that of the last frame restored. If such a frame is sound, it fails with `:needs_previous` and the frame's own number and size. Nothing gets that error without the right checksum of its bytes.
 - Each frame from `salvage` is somewhere in the bytes, with that number and the right checksums. The frames' sizes and `unused_bytes` add up to the size of the bytes. Which frames it finds is only tested.
+
+**Abandoning**
+- `Encoder.abandon` can't panic or run forever, whenever it's called. The encoder then has no bytes to give, and expects band 0.
+- It returns the number of the first key frame after the abandoned one.
+- Whatever the encoder was doing, the next frame's bytes are restored alone as just the lines that were pushed for it, and except in v1 with that number. What the ground makes of the abandoned frame's bytes is only tested.
 
 The proofs rely on the claims of Stet's standard library, such as those of its CRC. They don't cover running out of memory or stack, bits that flip in memory, or the compiler.
 
@@ -139,6 +162,7 @@ The proofs rely on the claims of Stet's standard library, such as those of its C
 - Except in v1, a held line, a gain or a bias that changes in flight gives an exact frame or an error. Under a following plan, a changed bias or line spoils nothing from the next key frame on. Tests flip their bits between the encoder's calls. Faults elsewhere in its memory, such as in its counters or the plan's tree, aren't tested, and may make it panic.
 - A damaged frame is reported as damaged or cut short, and not as out of turn or as needing the frame before it.
 - Salvage loses only the frames from a lost or damaged one up to the next key frame, within the limits above. Scripts check its speed, and the table's sizes at an interval of 32.
+- An abandoned frame's bytes are refused as cut short, and salvage gives just the finished frames around them. Tests abandon frames between any two calls, under random plans of every format, and a script does it at full size.
 - Training sets wild samples aside by the rule above. A script checks that one in 1,000 costs the demo's camera no more than 5%.
 - Other damage, a frame that's cut short and a wrong plan, even of the same parts in another format, are refused. Damage can move where a frame seems to end, and the refusal then rests on a 32-bit checksum, which can match by chance and isn't proof against forgery.
 - The `*_format.stet` files say what the descriptions do, and a v1 plan packs what the first version did. Tests have bytes that were worked by hand, a plain bit-by-bit coder, and recorded plans and frames of every format in tests/. That padding bits are 0 is only tested too.
