@@ -110,30 +110,32 @@ So restore such a flight with a receiver or `salvage`, whose frames' numbers sho
 It trains on a made-up 14-bit camera of 200 bands and 640 columns, with stripes, dead columns and saturating clouds, and then flies 512 frames with a limit of 4 lines. On one core of a 2.6 GHz AMD EPYC, training on 128 frames takes 0.6 s, packing runs at about 1,200 million samples a second (880 million without AVX-512) and unpacking at about 1,600 million. A v1 plan packs at the same speed, and unpacks at about 1,750 million. A sample takes 5.87 bits. `tmp/demo 512 4 32` flies a following plan with an interval of 32, which takes 5.78 bits, and packs and unpacks at about nine tenths of v2's speed. The package hasn't been tried on a real camera's data.
 
 ## What's proved
-These hold for every plan, of any format, and every input, and are proved of the vector code that runs. The laws that take several calls are in proved.stet.
+These hold for every plan, of any format, and every input, and are proved of the vector code that runs. A *sound* frame is one that was packed correctly and has arrived unchanged. The rules that span several calls are in proved.stet.
 
 **Samples**
 - Every sample is restored exactly: `unpack(plan, pack(plan, strip))` is `strip`, for any strip of whole frames.
-- The bytes that `Encoder.next` returns for a finished frame hold just the lines that were pushed, whatever was in the buffer. `unpack_frame` restores any key frame that's in the format, whatever follows it.
-- Each side is proved against the format, which the files named `*_format.stet` state without the coder's code or constants. That includes the rule for following the biases. So the two can't drift together, and the decoder doesn't depend on how an encoder chose its shifts.
+- The bytes that `Encoder.next` returns for a finished frame hold just the lines that were pushed, whatever was in the buffer. `unpack_frame` restores any sound key frame, whatever follows it.
+- The encoder and the decoder each keep to the format, including its rule for following the biases. The files named `*_format.stet` state it without their code or constants, so the same slip in both wouldn't pass. The decoder reads whatever the format allows, and not just what this encoder writes.
 
 **Order and memory**
 - A plan's order has every band once, and is the format's order for its tree. The encoder and the decoder both follow it.
 - Whatever bytes it's given, the decoder only decodes a band after the band that predicts it.
 - When the encoder codes a band, neither that line nor its parent's has been overwritten.
-- An encoder holds just `plan.lines()` lines, and it and its plan hold one set of biases between them. Whatever the tree is, `buffer_size` is 129 bytes for each 64 columns, or part of 64, and 376 more.
+- An encoder holds just `plan.lines()` lines and one set of biases, counting those in its own plan. If you go on using a v1 or v2 plan after `Encoder.new(plan)`, yours is a second copy, biases and all.
+- Whatever the tree is, `buffer_size` is 129 bytes for each 64 columns, or part of 64, and 376 more.
 - `Encoder.push`, `Encoder.next`, `Encoder.abandon`, `Receiver.receive`, `unpack_frame` and `unpack_numbered_frame` never allocate.
 
 **Panics and sizes**
-- `Encoder.new` and `Receiver.new` can't panic. Given a line, a buffer and a frame of the right sizes, `Encoder.next`, `Receiver.receive`, `unpack_frame` and `unpack_numbered_frame` can't panic or run forever, and nor can `Encoder.push` once `next` has returned none. Nor can `pack`, `unpack`, `salvage` or `Plan.from_bytes`, on any input.
-- No frame is packed in more than `max_frame_bytes`, which is 129 bytes for each 64 columns of each band, or part of 64, and 12 more, or 4 in v1 and 16 under a following plan. Reading that far ahead is enough to restore a key frame alone.
+- `pack`, `unpack`, `salvage` and `Plan.from_bytes` can't panic or run forever. `Encoder.new` and `Receiver.new` can't panic.
+- Given a line, a buffer and a frame of the right sizes, `Encoder.next`, `Receiver.receive`, `unpack_frame` and `unpack_numbered_frame` can't panic or run forever. Nor can `Encoder.push`, once `next` has returned none.
+- No frame is packed in more than `max_frame_bytes`, and reading that far ahead is enough to restore a key frame alone. Each band adds 129 bytes to it for each 64 columns, or part of 64. The frame adds 4 more in v1, 12 in v2 and 16 under a following plan.
 
 **Plans**
 - `Plan.new` keeps the format, camera, tree, gains and biases that it's given, and `train` makes v2 plans. `plan.following` keeps the camera, tree, gains and lines, and has the interval that it's given.
 - A plan that's read from its own bytes is the same plan, under any `max_lines` that it fits. If any one of those bytes is changed, it's refused.
 
 **Damage**
-- `unpack_frame` and a receiver accept nothing without the right checksum of its bytes, and a frame with one byte changed never has the right checksum in the same place.
+- `unpack_frame` and a receiver accept no frame without the right checksum of its bytes. That checksum always shows one changed byte, unless the change moves where the frame seems to end.
 - Except in v1, the encoder sends the checksum of the samples that were pushed, and no frame is accepted unless what was restored has the checksum that it carries.
 - If `unpack` succeeds, its input was nothing but frames that pass those checks, one for each frame that it returns.
 
@@ -143,8 +145,8 @@ These hold for every plan, of any format, and every input, and are proved of the
 
 **Losses**
 - A receiver restores any key frame exactly, whatever came before, and then each of that flight's frames that it's given in turn. A frame that's refused leaves it as it was.
-- It accepts no other frame unless its number is one more than that of the last frame restored. If such a frame is sound, it fails with `:needs_previous` and the frame's own number and size. Nothing gets that error without the right checksum of its bytes.
-- Each frame from `salvage` is somewhere in the bytes, with that number and the right checksums. The frames' sizes and `unused_bytes` add up to the size of the bytes. Which frames it finds is only tested.
+- It only accepts a frame that isn't a key frame if its number is one more than that of the last frame restored. A sound one with any other number gets `:needs_previous`, with its own number and size. No frame gets that error without the right checksum of its bytes.
+- For each frame from `salvage`, the bytes have a frame of that size and number, with the right checksum of its bytes. Except in v1, the samples that you get match its other checksum. The frames' sizes and `unused_bytes` add up to the size of the bytes. Which frames salvage finds, their order, and that their samples are exact are only tested.
 
 **Abandoning**
 - `Encoder.abandon` can't panic or run forever, whenever it's called. The encoder then has no bytes to give, and expects band 0.
@@ -159,7 +161,7 @@ The proofs rely on the claims of Stet's standard library, such as those of its C
 ## What's only tested
 - Training always finds a tree that fits, and doesn't panic. Nothing is proved of its gains, biases or costs, but a poor plan can only cost bits.
 - `Plan.new` accepts every tree that fits, and `plan.lines()` is no more than the tree needs. Tests try every tree of up to five bands, and random ones of up to 40.
-- Except in v1, a held line, a gain or a bias that changes in flight gives an exact frame or an error. Under a following plan, a changed bias or line spoils nothing from the next key frame on. Tests flip their bits between the encoder's calls. Faults elsewhere in its memory, such as in its counters or the plan's tree, aren't tested, and may make it panic.
+- Except in v1, a held line, a gain or a bias that changes in flight gives an exact frame or an error. Under a following plan, a changed bias or line spoils nothing from the next key frame on. Tests flip their bits between the encoder's calls. Faults elsewhere in its memory, such as in its counters or the plan's tree, aren't tested. They may make it panic, and a changed frame counter gives later frames the wrong numbers, with good checksums.
 - A damaged frame is reported as damaged or cut short, and not as out of turn or as needing the frame before it.
 - Salvage loses only the frames from a lost or damaged one up to the next key frame, within the limits above. Scripts check its speed, and the table's sizes at an interval of 32.
 - An abandoned frame's bytes are refused as cut short, and salvage gives just the finished frames around them. Tests abandon frames between any two calls, under random plans of every format, and a script does it at full size.
