@@ -24,3 +24,23 @@ These could hurt a user, worst first. Each follows from a limit that README.md o
 7. **Should the encoder share its plan?** If the caller still uses a v1 or v2 plan after `Encoder.new(plan)`, there are two sets of biases in memory. With a 40 MB plan, a flight held 79 MB in place of 43. Loading that plan peaked at 123 MB.
 8. **Are salvage's two limits acceptable?** With an interval of 3, a frame 2 that ends in the byte b9 and loses it costs frames 3 to 5. And a line whose samples spell a frame is salvaged as that frame, which was never pushed. That no longer takes damage on the way down, since abandoning its frame is enough.
 9. **Should training warn of poor strips?** The demo's flight takes 5.94 bits a sample. It takes 10.08 if trained at night, and 7.59 if trained on two-frame strips with 1 hit in 1,000. Both are still exact.
+
+## 2027-01-09, a second review, of cffd7be
+**No bug was found.** This one looked where the first didn't, and the nine questions above still stand.
+
+### What was tried
+- A separate coder, written in Python to the formats' descriptions, on 3,000 flights of every format. Each side read the other's bytes exactly, including blocks with shifts that this encoder wouldn't choose and padding that isn't 0.
+- Five earlier versions, back to the first, each built from the history. On 600 to 3,000 flights each, they packed the same bytes as today's. So did `--min`, `--dev` and `--no-avx512` builds, and the tests pass as Wasm and as JavaScript. Builds for ARM and RISC-V compile, but weren't run.
+- Every run of bytes deleted, zeroed or added, in 90 small flights, which is 8.9 million salvages. None made up a frame, or lost one beyond README.md's limits. Every cut and every flipped bit of 12 frames was refused with the right error.
+- A packed flight of 4.4 GB, a line of 2^31 + 65 columns, and the wrap of the numbers, reached by really abandoning up to 4 billion frames. Another project's release flew 16 tasks at once from two shared plans, and copied each encoder in mid-frame.
+- Training on chains, stars and random trees of 200 and 480 bands, under 11 limits each (4 s at most). Then on inverted, shifted, saturated and 4-bit samples, dead bands, telemetry among the samples, and filled, garbled or dropped lines. Every flight was exact.
+
+### For the owner to decide
+These could hurt a user, worst first. None breaks a rule, and none gives a wrong sample. Unless it says otherwise, each uses the demo's camera, sample strips and 512 frames, which take 5.87 bits a sample.
+
+1. **Should an encoder be able to check its own plan?** With an interval of 32, flip the lowest bit of band 100's gain after frame 9, and salvage gives just 10 frames of 512. README.md says to load the plan again, but nothing on board shows that it's needed, and the new encoder counts from 0. A flip in the plan's fingerprint leaves 11 frames, and one that makes its interval 96 leaves 192. README.md doesn't warn of those two losses. (The bits were flipped by a hook in a scratch copy.)
+2. **Should signed samples be supported, or warned of?** Subtract a dark level of 300, and pass the results as 16-bit words, of which 6% are negative. The flight then takes 12.27 bits, or 8.38 under a following plan, with no warning. Adding 32,768 to every sample brings it back to 5.87. The calls take `u16`, but README.md only says "up to 16 bits".
+3. **Should training withstand garbled frames?** One frame of random words among the 128 gives 5.96 bits, but two neighboring ones give 9.61. Added as a strip of its own, one gives 10.13, since nothing in a one-frame strip is ever wild. README.md names that gap only for strips of two frames.
+4. **Is the saturation guess worth this much on a test pattern?** Take 128 frames of a checkerboard of 1,000 and 9,000, in squares of 8 columns by 4 frames, with every band the same. Trained on itself, it takes 14.23 bits. A hand-made chain of bands, with gains of 4096 and no biases, takes 0.20. NOTES.md only says that the guess "can cost bits".
+5. **Should a very narrow camera be warned of?** Each line has a byte or more of overhead, so 200 bands take 6.9 bits at 8 columns, 14.5 at 3 and 43.4 at 1, which is 2.7 times the raw size. Training on 16 million samples takes 32 s at 1 column, and 0.7 s at 640.
+6. **Should salvage notice a wrong plan sooner?** In v2, with a plan that was trained on just the first strip, it takes 41 s to find no frames. Under a following plan of the wrong interval, it takes 0.2 s. This has the same limit behind it as the first review's question 1.
