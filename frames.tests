@@ -92,6 +92,40 @@ test "whatever changes in an encoder's memory, and whenever, a frame is exact or
   }
 }
 
+data Flip { count: Count, bit: Size }
+
+// A caller either pushes a line or takes bytes, whichever is due.
+type Call = carry_on | take_bytes | abandon
+
+test "with a bit flipped in a count before any call, an encoder does just what a sound one does" (
+  calls: List<(Flip?, Call)>,
+  seed: u32,
+) {
+  var rng = random.new(seed)
+  plan = plans.in_format(any_plan(edit rng), each(Format.all))
+  var sound = Encoder.new(plan), upset = Encoder.new(plan)
+  var expected = List.filled(sound.buffer_size, u8(0)), buffer = copy expected
+  for (flip, call) in calls {
+    // Few drawn lists would get through several frames by chance.
+    for _ in 0..if call is :carry_on { 1 + rng.below(12) } else { 1 } {
+      if flip is some(it) { upset_count(edit upset, it.count, it.bit % it.count.bits) }
+      expect upset.has_output() == sound.has_output()
+      if call is :abandon {
+        expect upset.abandon() == sound.abandon()
+      } else if call is :take_bytes or sound.has_output() {
+        size = sound.next(edit expected)
+        expect upset.next(edit buffer) == size and buffer[..size else 0] == expected[..size else 0]
+      } else {
+        line = List.filled_by(plan.camera.columns, _ => u16.wrap(rng.next()))
+        sound.push(line)
+        upset.push(line)
+      }
+
+      expect upset.frame_number == sound.frame_number and upset.next_band == sound.next_band
+    }
+  }
+}
+
 test "a following encoder and its plan hold one set of biases, as any other does" {
   var encoder = Encoder.new(plans.in_format(small_plan(), each(Format.all)))
   _ = encoder.send(List.filled(4 * each(0, 7), u16(9)))

@@ -1,7 +1,7 @@
 // Bits that flip in an encoder's counts, and what the ground then sees.
-import bandpack { Encoder }
-import ../frames
-import ./flights { expect_salvage, send, seven_frames, small_plan }
+import bandpack { Encoder, Plan }
+import ../frames { Count }
+import ./flights { expect_salvage, following_plan, send, seven_frames, small_plan }
 
 test "after bit 2 of the frame count flips, the frames keep their numbers" {
   var encoder = Encoder.new(small_plan())
@@ -17,4 +17,50 @@ test "after the lowest bit of the count of lines flips, no picture mixes two fra
   frames.upset_count(edit encoder, :lines_pushed, 0)
   after = send(edit encoder, seven_frames.flatten()[6..])
   expect_salvage(small_plan(), before + after, [0, 1, 2, 3, 4, 5, 6], 0)
+}
+
+// Pushes the flight, and flips a bit before one of the calls for each of these frames.
+fn fly_with_flips(plan: Plan, places: [Int], call: Int, count: Count, bit: Size) -> List<u8> {
+  var encoder = Encoder.new(plan), downlink = List<u8>()
+  var buffer = List.filled(encoder.buffer_size, u8(0))
+  for place, frame in seven_frames {
+    var calls = 0
+    for line in frame.chunks(2) {
+      var is_pushed = false
+      loop {
+        if places.has(place) and calls == call { frames.upset_count(edit encoder, count, bit) }
+        calls += 1
+        if is_pushed {
+          size = encoder.next(edit buffer) else break
+          downlink.extend(buffer[..size])
+        } else {
+          encoder.push(line)
+          is_pushed = true
+        }
+      }
+    }
+  }
+
+  downlink
+}
+
+test "any bit of a count can flip at any moment of frame 1, and again in frame 3" {
+  plan = each(small_plan(:v1), small_plan(:v2), following_plan())
+  (places, count) = (each([1].list(), [1, 3].list()), each(Count.all))
+
+  // A frame takes two pushes and up to six calls of `next`.
+  for call in 0..8 {
+    for bit in 0..count.bits {
+      downlink = fly_with_flips(plan, places, call, count, bit)
+      expect_salvage(plan, downlink, [0, 1, 2, 3, 4, 5, 6], 0)
+    }
+  }
+}
+
+test "after any bit of the frame count flips, abandoning gives the true number" {
+  (plan, number) = each((small_plan(), u32(2)), (following_plan(), u32(3)))
+  var encoder = Encoder.new(plan)
+  _ = send(edit encoder, seven_frames[0])
+  frames.upset_count(edit encoder, :frames, each(0..32))
+  expect encoder.abandon() == number
 }
