@@ -22,6 +22,7 @@ None.
 16. Packing never changes my plan, and salvage never fails or panics.
 17. The ground never gives me an abandoned frame, or any of its lines as part of another, unless a checksum matches by chance.
 18. Abandoning never fails or panics, whenever and however often I do it.
+19. One flipped bit in an encoder's count of frames or of lines never gives me a wrong picture or a wrong number.
 
 ## Other rules
 - A new kind of plan may have a new format. The format of an existing kind never changes, and nor does the order of its frames' bands.

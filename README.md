@@ -49,6 +49,8 @@ fn main() {
 
 **Each frame has two 32-bit checksums.** One is of its coded bytes and the plan, and shows damage on the way down. The other is of its samples as they were pushed, and the ground checks what it restores against that. So if a held line, a gain or a bias changes in flight, each frame is restored exactly or refused as damaged, unless a checksum matches by chance. A changed gain or trained bias goes on spoiling frames until you load the plan again for a new encoder. Under a following plan, a changed bias or held line spoils nothing from the next key frame on.
 
+**A flipped count costs nothing.** An encoder keeps three copies of its frame's number, and of its counts of the lines that it has been given and has coded. Every `push`, `next` and `abandon` goes by their vote and mends the odd one, so it takes two flips in one count, with no call between them, to do harm. The fields `encoder.frame_number` and `encoder.next_band` are each just one copy, and show a flip until the next call. `encoder.voted_frame_number()` and `encoder.voted_next_band()` are right at any moment.
+
 **Frames are numbered.** Each new encoder, and each `pack`, counts from 0, and after 4,294,967,295 comes 0 again. `unpack` accepts only frames 0, 1, 2 and so on. At the first sound frame that's out of turn, it fails with `:out_of_turn(Turn { expected, found })`. A damaged number is damage, like any other. Numbers can't show frames that are missing from the very end, or a frame of the same number from another flight under the same plan. Nor can they show a gap of exactly 2^32 frames. If you restore frames one at a time, comparing their numbers is up to you.
 
 **The format belongs to the plan,** as `plan.format`. `train` and `Plan.new` make `:v2` plans, and `plan.following` makes `:following` ones. One that was saved by an earlier version is `:v1`, and loads, saves, packs and unpacks as it always did. Its frames are 8 bytes shorter, with no number and no checksum of their samples, so a lost, repeated or swapped frame goes unnoticed, and so does a fault in the encoder's memory. If you kept only the parts of such a plan, pass `format: :v1` to `Plan.new`, since no format accepts another's frames.
@@ -143,6 +145,9 @@ These hold for every plan, of any format, and every input, and are proved of the
 - An encoder and `pack` number their frames from 0, modulo 2^32, and only abandoning skips a number. `unpack_numbered_frame` restores a key frame of any number, and gives that number.
 - Whatever bytes it's given, `unpack` only succeeds if their frames are numbered 0, 1, 2 and so on. If a sound frame is out of turn, and those before it are sound and in turn, it fails with the numbers expected and found.
 
+**Flipped counts**
+- If one copy of a count changes between two calls, however it does, the vote stays the same, and all that's proved of the encoder still holds. Each `push`, `next` and `abandon` leaves the three copies equal.
+
 **Losses**
 - A receiver restores any key frame exactly, whatever came before, and then each of that flight's frames that it's given in turn. A frame that's refused leaves it as it was.
 - It only accepts a frame that isn't a key frame if its number is one more than that of the last frame restored. A sound one with any other number gets `:needs_previous`, with its own number and size. No frame gets that error without the right checksum of its bytes.
@@ -153,7 +158,7 @@ These hold for every plan, of any format, and every input, and are proved of the
 - It returns the number of the first key frame after the abandoned one.
 - Whatever the encoder was doing, the next frame's bytes are restored alone as just the lines that were pushed for it, and except in v1 with that number. What the ground makes of the abandoned frame's bytes is only tested.
 
-The proofs rely on the claims of Stet's standard library, such as those of its CRC. They don't cover running out of memory or stack, bits that flip in memory, or the compiler.
+The proofs rely on the claims of Stet's standard library, such as those of its CRC. They don't cover running out of memory or stack, any other bits that flip in memory, or the compiler.
 
 ## What's checked on every call
 - A plan never has more lines than the `max_lines` that it was trained, made or loaded with. It's proved that no plan gets past that check.
@@ -161,7 +166,7 @@ The proofs rely on the claims of Stet's standard library, such as those of its C
 ## What's only tested
 - Training always finds a tree that fits, and doesn't panic. Nothing is proved of its gains, biases or costs, but a poor plan can only cost bits.
 - `Plan.new` accepts every tree that fits, and `plan.lines()` is no more than the tree needs. Tests try every tree of up to five bands, and random ones of up to 40.
-- Except in v1, a held line, a gain or a bias that changes in flight gives an exact frame or an error. Under a following plan, a changed bias or line spoils nothing from the next key frame on. Tests flip their bits between the encoder's calls. Faults elsewhere in its memory, such as in its counters or the plan's tree, aren't tested. They may make it panic, and a changed frame counter gives later frames the wrong numbers, with good checksums.
+- Except in v1, a held line, a gain or a bias that changes in flight gives an exact frame or an error. Under a following plan, a changed bias or line spoils nothing from the next key frame on. Tests flip their bits between the encoder's calls. They flip the counts too. Faults elsewhere in its memory, such as in the plan's tree, or in a count during a call, aren't tested, and may make it panic.
 - A damaged frame is reported as damaged or cut short, and not as out of turn or as needing the frame before it.
 - Salvage loses only the frames from a lost or damaged one up to the next key frame, within the limits above. Scripts check its speed, and the table's sizes at an interval of 32.
 - An abandoned frame's bytes are refused as cut short, and salvage gives just the finished frames around them. Tests abandon frames between any two calls, under random plans of every format, and a script does it at full size.

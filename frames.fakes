@@ -6,10 +6,17 @@ pub table Count | bits: Int {
   lines_coded   | 64
 }
 
-pub fn upset_count(edit encoder: Encoder, count: Count, bit: Size) {
-  match count {
-    :frames => encoder.frame_number ^= u32(1) << bit
-    :lines_pushed => encoder.next_band ^= Int.wrap(u64(1) << bit)
-    :lines_coded => encoder.coded ^= Int.wrap(u64(1) << bit)
+pub type Spare = Int where 0 <= it < 2
+
+// Flips a bit of the count itself, or of one of its spares.
+pub fn upset_count(edit encoder: Encoder, count: Count, bit: Size, spare: Spare? = none) {
+  mask = Int.wrap(u64(1) << bit)
+  match (count, spare) {
+    (:frames, none) => encoder.frame_number ^= u32(mask)
+    (:frames, some(at)) => encoder.frame_number_spares[at] ^= u32(mask)
+    (:lines_pushed, none) => encoder.next_band ^= mask
+    (:lines_pushed, some(at)) => encoder.next_band_spares[at] ^= mask
+    (:lines_coded, none) => encoder.coded ^= mask
+    (:lines_coded, some(at)) => encoder.coded_spares[at] ^= mask
   }
 }

@@ -54,15 +54,20 @@ pub type Encoder {
   biases: List<u16>,
   // The band whose line `push` expects. After a frame's last line, it's the number of bands until
   // `next` has returned all of that frame.
-  pub readonly next_band: Size = 0,
+  pub readonly next_band: Int = 0,
   // The number of the frame that's being packed. It isn't sent in format v1.
   pub readonly frame_number: u32 = 0,
   // The smallest buffer that `next` accepts.
   pub readonly buffer_size: Size,
   // How much of this frame has been coded, and the checksum of its bytes so far.
   owes_header: Bool,
-  coded: Size = 0,
+  coded: Int = 0,
   checksum: u32,
+  // Two spares of each count outvote a bit that flips in it. No claim below says that the three
+  // agree, or limits any one of them, so the proofs hold after a flip too.
+  next_band_spares: [Int; 2] = [0, 0],
+  frame_number_spares: [u32; 2] = [0, 0],
+  coded_spares: [Int; 2] = [0, 0],
   // Except in format v1, the checksum of this frame's samples so far.
   samples_checksum: u32 = 0,
   // For proofs alone: this frame's lines so far, and the bytes that `next` has returned for them.
@@ -77,31 +82,33 @@ pub type Encoder {
   claim @held.size == @plan.schedule.lines * @plan.camera.columns
   // Whatever the tree is, the buffer is for one coded line, with a few bytes to spare.
   claim @buffer_size == 129 * ((@plan.camera.columns + 63) / 64) + 376
-  claim @next_band <= @plan.camera.bands and is_on_time(@plan, @coded, @next_band)
+  claim 0 <= @voted_next_band() <= @plan.camera.bands
+    and is_on_time(@plan, @voted_coded(), @voted_next_band())
   // A line stays in its slot until the schedule gives that slot to another.
-  claim @arrived.size == @next_band * @plan.camera.columns
-  claim holds_lines(@plan, @held, @arrived, @next_band)
+  claim @arrived.size == @voted_next_band() * @plan.camera.columns
+  claim holds_lines(@plan, @held, @arrived, @voted_next_band())
   // What has been sent is the start of the frame, in the format's order.
   claim if @owes_header {
-    @plan.format is :following and @coded == 0 and @sent == []
+    @plan.format is :following and @voted_coded() == 0 and @sent == []
   } else {
-    has_sent(@plan, @frame_biases, @sent, @arrived, @coded)
-      and (@plan.format is not :following or @sent.le32(4) == @frame_number)
+    has_sent(@plan, @frame_biases, @sent, @arrived, @voted_coded())
+      and (@plan.format is not :following or @sent.le32(4) == @voted_frame_number())
   }
   claim @frame_biases.size <= @plan.camera.bands * @plan.camera.columns
-  claim if format.is_key_place(@plan, @frame_number) { @frame_biases == @plan.biases }
+  claim if format.is_key_place(@plan, @voted_frame_number()) { @frame_biases == @plan.biases }
   claim if @plan.format is :following {
-    is_key = format.is_key_place(@plan, @frame_number)
-    has_followed(@plan, @frame_biases, is_key, @biases, @arrived, @coded)
+    is_key = format.is_key_place(@plan, @voted_frame_number())
+    has_followed(@plan, @frame_biases, is_key, @biases, @arrived, @voted_coded())
   }
-  claim @sent.size <= format.header_size(@plan) + @coded * lines.max_size(@plan.camera.columns)
+  claim @sent.size
+    <= format.header_size(@plan) + @voted_coded() * lines.max_size(@plan.camera.columns)
   claim @checksum == crc.crc32c_of(@plan.fingerprint, @sent)
   claim @plan.format is :v1 or @samples_checksum == crc.crc32c_of(0, format.bytes_of(@arrived))
 
 // Allocates all the memory that the encoder will ever use.
 pub fn Encoder.new(take plan: Plan) -> Encoder {
   claim result.plan == plan and result.next_band == 0 and result.sent == []
-  claim not result.has_output() and result.frame_number == 0
+  claim not result.has_output() and result.frame_number == 0 and result.is_mended()
   claim never panics
 
   buffer_size = lines.buffer_size(plan.camera.columns)
@@ -121,11 +128,38 @@ pub fn Encoder.new(take plan: Plan) -> Encoder {
   }
 }
 
+// These are right at any moment. A flipped bit shows in the fields `next_band` and `frame_number`
+// until the next call of `push`, `next` or `abandon`.
+pub fn Encoder.voted_next_band(self) -> Int { vote(@next_band, @next_band_spares) }
+
+pub fn Encoder.voted_frame_number(self) -> u32 { vote(@frame_number, @frame_number_spares) }
+
+fn Encoder.voted_coded(self) -> Int { vote(@coded, @coded_spares) }
+
+fn vote<T: Equal + Copy>(count: T, spares: [T; 2]) -> T {
+  if spares[0] == spares[1] { spares[0] } else { count }
+}
+
+// Each count agrees with both of its spares.
+pub spec fn Encoder.is_mended(self) -> Bool {
+  @next_band_spares == [@next_band; 2]
+    and @frame_number_spares == [@frame_number; 2]
+    and @coded_spares == [@coded; 2]
+}
+
+// Undoes any flip, so that the next one is outvoted too.
+fn Encoder.mend_counts(edit self) {
+  (next_band, number, coded) = (@voted_next_band(), @voted_frame_number(), @voted_coded())
+  (@next_band, @next_band_spares) = (next_band, [next_band; 2])
+  (@frame_number, @frame_number_spares) = (number, [number; 2])
+  (@coded, @coded_spares) = (coded, [coded; 2])
+}
+
 // Whether `next` has bytes to return, which are a band that's due or else the frame's trailer. A
 // header waits until the first band is due.
 pub fn Encoder.has_output(self) -> Bool {
-  band = @plan.schedule.order.get(@coded) else return true
-  @plan.schedule.due[band] < @next_band
+  band = @plan.schedule.order.get(@voted_coded()) else return true
+  @plan.schedule.due[band] < @voted_next_band()
 }
 
 // Takes the next line from the camera. It may overwrite a line that's due, so call `next` until
@@ -136,9 +170,11 @@ pub fn Encoder.push(edit self, line: [u16]) {
   claim never frees
   claim never panics
   claim terminates
-  claim @plan == old @plan and @next_band == old @next_band + 1
-  claim @frame_number == old @frame_number and @frame_biases == old @frame_biases
-  claim @arrived == old @arrived + line and @sent == old @sent
+  claim @plan == old @plan and @next_band == (old self).voted_next_band() + 1
+  claim @frame_number == (old self).voted_frame_number() and @frame_biases == old @frame_biases
+  claim @arrived == old @arrived + line and @sent == old @sent and @is_mended()
+
+  @mend_counts()
 
   // This reads the caller's line and not the held one, so the ground sees any later change to that.
   if @plan.format is not :v1 {
@@ -152,6 +188,7 @@ pub fn Encoder.push(edit self, line: [u16]) {
   proof holds_new_line(@plan, old @held, @held, @arrived, line, @next_band)
   @arrived = proof_only(@arrived + line)
   @next_band += 1
+  @next_band_spares = [@next_band; 2]
 }
 
 // Writes a coded line, or a frame's header or trailer, and returns how many bytes at the start
@@ -162,10 +199,10 @@ pub fn Encoder.next(edit self, edit buffer: [u8]) -> Size? {
   claim never frees
   claim never panics
   claim terminates
-  claim @plan == old @plan
+  claim @plan == old @plan and @is_mended()
   claim (result is not none) == (old self).has_output()
   claim if result is none {
-    identical(self, old self) and @next_band < @plan.camera.bands
+    identical(self, (old self).mended()) and @next_band < @plan.camera.bands
   }
 
   claim if result is some(size) { size <= @buffer_size }
@@ -174,26 +211,31 @@ pub fn Encoder.next(edit self, edit buffer: [u8]) -> Size? {
   claim if result is some(size) {
     bytes = old @sent + buffer[..size]
     if @next_band == 0 {
-      old @next_band == @plan.camera.bands
+      (old self).voted_next_band() == @plan.camera.bands
         and frame_end(@plan, old @frame_biases, bytes, old @arrived) == bytes.size
-        and format.is_in_turn(@plan, bytes, bytes.size, old @frame_number)
+        and format.is_in_turn(@plan, bytes, bytes.size, (old self).voted_frame_number())
         and bytes.size <= max_frame_bytes(@plan)
-        and @frame_number == old @frame_number +% 1
-        and @frame_biases
-          == format.next_biases(@plan, old @frame_biases, old @arrived, old @frame_number)
+        and @frame_number == (old self).voted_frame_number() +% 1
+        and @frame_biases == format.next_biases(
+          @plan,
+          old @frame_biases,
+          old @arrived,
+          (old self).voted_frame_number(),
+        )
         and @sent == []
         and not @has_output()
     } else {
-      @next_band == old @next_band
-        and @frame_number == old @frame_number
+      @next_band == (old self).voted_next_band()
+        and @frame_number == (old self).voted_frame_number()
         and @frame_biases == old @frame_biases
         and not @owes_header
-        and @coded == old @coded + Int(not old @owes_header)
+        and @coded == (old self).voted_coded() + Int(not old @owes_header)
         and @arrived == old @arrived
         and @sent == bytes
     }
   }
 
+  @mend_counts()
   if not @has_output() { return none }
   if @owes_header {
     buffer.store_le32(0, marker)
@@ -225,6 +267,7 @@ pub fn Encoder.next(edit self, edit buffer: [u8]) -> Size? {
     proof checksums.continues(@plan.fingerprint, @sent, buffer[..size])
     @sent = proof_only(@sent + buffer[..size])
     @coded += 1
+    @coded_spares = [@coded; 2]
     return size
   }
 
@@ -257,17 +300,17 @@ pub fn Encoder.abandon(edit self) -> u32 {
   claim never panics
   claim terminates
   claim @plan == old @plan and @frame_number == result
-  claim @next_band == 0 and @sent == [] and not @has_output()
+  claim @next_band == 0 and @sent == [] and not @has_output() and @is_mended()
 
   // It moves on to a key frame, and passes over none. A place of 2^32 has the number 0.
   spec place = if result == 0 { 0x1_0000_0000 } else { Int(result) }
-  claim place > old @frame_number and format.is_key_place(@plan, place)
-  claim every skipped in Int(old @frame_number) + 1..place {
+  claim place > (old self).voted_frame_number() and format.is_key_place(@plan, place)
+  claim every skipped in Int((old self).voted_frame_number()) + 1..place {
     not format.is_key_place(@plan, skipped)
   }
 
   // A key frame uses none of the biases or lines that are left over, so those can stay.
-  @start_frame(@plan.key_frame_after(@frame_number), proof_only(@plan.biases))
+  @start_frame(@plan.key_frame_after(@voted_frame_number()), proof_only(@plan.biases))
   @frame_number
 }
 
@@ -281,6 +324,7 @@ fn Encoder.start_frame(edit self, number: u32, frame_biases: ProofOnly<List<u16>
   (@frame_number, @frame_biases) = (number, frame_biases)
   @owes_header = @plan.format is :following
   (@next_band, @coded, @checksum, @samples_checksum) = (0, 0, @plan.fingerprint, 0)
+  (@frame_number_spares, @next_band_spares, @coded_spares) = ([number; 2], [0, 0], [0, 0])
   (@arrived, @sent) = (proof_only([]), proof_only([]))
 }
 
@@ -360,7 +404,7 @@ pub fn encode_all(plan: Plan, strip: [u16]) -> List<u8> {
   var buffer = List.filled(encoder.buffer_size, u8(0))
   for number in 0..strip.size / plan.camera.frame_size() {
     invariant encoder.next_band == 0 and encoder.sent == [] and not encoder.has_output()
-    invariant encoder.frame_number == number % 0x1_0000_0000
+    invariant encoder.frame_number == number % 0x1_0000_0000 and encoder.is_mended()
     invariant encoder.frame_biases == format.biases_at(plan, strip, number)
     invariant format.frames_end(plan, packed, strip, number) == packed.size
     invariant packed.size <= number * max_frame_bytes(plan)
@@ -370,6 +414,7 @@ pub fn encode_all(plan: Plan, strip: [u16]) -> List<u8> {
     spec biases = format.biases_at(plan, strip, number)
     spec next_biases = format.next_biases(plan, biases, frame, number)
     for band in 0..plan.camera.bands {
+      invariant encoder.is_mended()
       invariant band < plan.camera.bands or packed.size - before.size <= max_frame_bytes(plan)
       invariant if band < plan.camera.bands {
         encoder.next_band == band
@@ -387,6 +432,7 @@ pub fn encode_all(plan: Plan, strip: [u16]) -> List<u8> {
 
       encoder.push(frame.chunk(band, plan.camera.columns))
       while encoder.next(edit buffer) is some(size) {
+        invariant encoder.is_mended()
         invariant if encoder.next_band > 0 {
           encoder.next_band == band + 1
             and encoder.frame_biases == biases
@@ -404,7 +450,7 @@ pub fn encode_all(plan: Plan, strip: [u16]) -> List<u8> {
         }
 
         decreases if encoder.next_band > 0 {
-          plan.camera.bands + 1 - encoder.coded + Int(encoder.owes_header)
+          plan.camera.bands + 1 - encoder.voted_coded() + Int(encoder.owes_header)
         } else {
           0
         }

@@ -18,9 +18,13 @@ fn Encoder.send(edit self, samples: [u16]) -> List<u8> {
   sent
 }
 
+fn Encoder.skip_to(edit self, number: u32) {
+  (@frame_number, @frame_number_spares) = (number, [number; 2])
+}
+
 test "after frame 4,294,967,295 comes frame 0" {
   var encoder = Encoder.new(small_plan()), frame = [u16(0); 4]
-  encoder.frame_number = 4_294_967_294
+  encoder.skip_to(4_294_967_294)
   for number in [u32(4_294_967_294), 4_294_967_295, 0, 1] {
     expect decode(small_plan(), encoder.send([10, 11, 12, 13]), edit frame).number == number
     expect frame == [10, 11, 12, 13]
@@ -92,7 +96,7 @@ test "whatever changes in an encoder's memory, and whenever, a frame is exact or
   }
 }
 
-data Flip { count: Count, bit: Size }
+data Flip { count: Count, bit: Size, spare: Spare? }
 
 // A caller either pushes a line or takes bytes, whichever is due.
 type Call = carry_on | take_bytes | abandon
@@ -108,8 +112,13 @@ test "with a bit flipped in a count before any call, an encoder does just what a
   for (flip, call) in calls {
     // Few drawn lists would get through several frames by chance.
     for _ in 0..if call is :carry_on { 1 + rng.below(12) } else { 1 } {
-      if flip is some(it) { upset_count(edit upset, it.count, it.bit % it.count.bits) }
+      if flip is some(it) {
+        upset_count(edit upset, it.count, it.bit % it.count.bits, it.spare)
+      }
+
       expect upset.has_output() == sound.has_output()
+      expect upset.voted_frame_number() == sound.frame_number
+      expect upset.voted_next_band() == sound.next_band
       if call is :abandon {
         expect upset.abandon() == sound.abandon()
       } else if call is :take_bytes or sound.has_output() {
@@ -190,7 +199,7 @@ test "a key frame is restored even if every bias changes before each of its line
 test "frame 0 is a key frame when the numbers wrap, though the interval isn't over" {
   plan = small_plan().following(7)
   var encoder = Encoder.new(plan), receiver = Receiver.new(plan), restored = [u16(0); 4]
-  encoder.frame_number = 4_294_967_292
+  encoder.skip_to(4_294_967_292)
   for place, number in [u32(4_294_967_292), 4_294_967_293, 4_294_967_294, 4_294_967_295, 0, 1] {
     frame = List.filled_by(4, i => u16(10 + 10 * place + i))
     sent = encoder.send(frame)
@@ -207,7 +216,7 @@ test "frame 0 is a key frame when the numbers wrap, though the interval isn't ov
 test "abandoning frame 4,294,967,295 gives 0, and the next frame is restored alone" {
   plan = plans.in_format(small_plan(), each(Format.v2, :following), each(1, 3, 7, 65_535))
   var encoder = Encoder.new(plan), restored = [u16(0); 4]
-  encoder.frame_number = 4_294_967_295
+  encoder.skip_to(4_294_967_295)
   _ = encoder.send([10, 11])
   expect encoder.abandon() == 0
   expect decode(plan, encoder.send([20, 21, 22, 23]), edit restored).number == 0
@@ -216,7 +225,7 @@ test "abandoning frame 4,294,967,295 gives 0, and the next frame is restored alo
 
 test "abandoning skips to the last key frame before the numbers wrap, and from there to frame 0" {
   var encoder = Encoder.new(small_plan().following(7))
-  encoder.frame_number = 4_294_967_291
+  encoder.skip_to(4_294_967_291)
   expect encoder.abandon() == 4_294_967_292
   for _ in 0..each(0..4) { _ = encoder.send([10, 11, 12, 13]) }
   expect encoder.abandon() == 0

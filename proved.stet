@@ -77,7 +77,8 @@ pub fn carries_on_after_abandoning(
 }
 
 spec fn is_sending(encoder: Encoder, plan: Plan, number: u32, sent: [u8], frame: [u16]) -> Bool {
-  encoder.frame_number == number
+  encoder.is_mended()
+    and encoder.frame_number == number
     and encoder.frame_biases == plan.biases
     and encoder.sent == sent
     and encoder.arrived.is_prefix_of(frame)
