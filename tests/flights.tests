@@ -1,5 +1,5 @@
 // A small camera and a short flight, for the tests in this folder.
-import bandpack { Camera, ColumnCount, Encoder, Format, Plan }
+import bandpack { Camera, ColumnCount, Encoder, Format, Plan, Receiver, SalvagedFrame }
 
 pub const seven_frames: List<List<u16>> =
   List.filled_by(7, number => List.filled_by(4, i => u16(10 + 10 * number + i)))
@@ -35,6 +35,23 @@ pub fn expect_salvage(plan: Plan, bytes: [u8], places: [Int], unused_bytes: Int)
   expect salvaged.frames.map(frame => frame.samples) == places.map(place => seven_frames[place])
   expect salvaged.unused_bytes == unused_bytes
   expect salvaged.frames.sum(frame => frame.size) == bytes.size - unused_bytes
+}
+
+// What one receiver restores if it's tried at each byte in turn, and steps over undamaged frames.
+pub fn received(plan: Plan, bytes: [u8]) -> List<SalvagedFrame> {
+  var receiver = Receiver.new(plan), samples = List.filled(plan.camera.frame_size(), u16(0))
+  var restored = List<SalvagedFrame>(), at = 0
+  while at < bytes.size {
+    unpacked = receiver.receive(bytes[at..], edit samples) catch refusal {
+      at += if refusal is :needs_previous(stranded) { stranded.size } else { 1 }
+      continue
+    }
+
+    restored.push(SalvagedFrame { number: unpacked.number, size: unpacked.size, samples })
+    at += unpacked.size
+  }
+
+  restored
 }
 
 pub fn flipped(take bytes: List<u8>, bit: Size) -> List<u8> {
