@@ -23,6 +23,7 @@ None.
 17. The ground never gives me an abandoned frame, or any of its lines as part of another, unless a checksum matches by chance.
 18. Abandoning never fails or panics, whenever and however often I do it.
 19. One flipped bit in an encoder's count of frames or of lines never gives me a wrong picture or a wrong number.
+20. Within one flight, the frames that salvage restores don't depend on the order in which whole frames arrive.
 
 ## Other rules
 - A new kind of plan may have a new format. The format of an existing kind never changes, and nor does the order of its frames' bands.
@@ -34,7 +35,8 @@ None.
 - Plans that differ only in their biases or their format make the same following plan.
 - `Plan.new` takes no biases for a following plan, and no interval but 1 for any other. Anything else is the caller's bug, and panics.
 - A key interval outside 1 to 65,535 is the caller's bug, as a camera with no bands is. A saved plan with an interval of 0 is refused as damaged.
-- A frame with the right checksum of its bytes and the wrong one of its samples is damaged, so salvage moves on by one byte. If it needs a frame that's missing, its samples can't be checked, and it counts as undamaged.
+- A frame with the right checksum of its bytes and the wrong one of its samples is damaged, so salvage moves on by one byte. If it needs a frame that's missing, or that isn't the last one restored in turn, salvage steps over it whatever its samples are.
+- If a frame's samples come out wrong after one flight's frame, salvage still tries it against another's, unless a later frame starts inside its bytes.
 - A tree has one root, so a camera with several bands needs at least 2 lines, and training refuses a lower limit.
 - Training needs a strip of at least two frames, since it compares bands by how they change between frames. So the ground has to move: strips that change by no more than their noise give a poor plan.
 - Training takes each band's highest sample that isn't wild to be its saturation level, and leaves such samples out where it can. That guess can cost bits, as on a test pattern of two levels, but never exactness.

@@ -43,7 +43,7 @@ fn main() {
 | `unpack_numbered_frame(plan, bytes, edit frame)` | Does the same, and gives the frame's number as well as its size. |
 | `pack(plan, strip)`, `unpack(plan, bytes)` | Pack and restore a whole strip in memory. |
 | `Receiver.new(plan)`, `receiver.receive(bytes, edit frame)` | Restore frames as they arrive, and give each one's number and size. |
-| `salvage(plan, bytes)` | Restores what it can from bytes that have parts damaged, missing or added. |
+| `salvage(plan, bytes)` | Restores what it can from bytes that have parts damaged, missing, added or out of order. |
 
 **Memory in flight** is `plan.lines()` lines of samples, a buffer for one coded line and a few KB of stack. Beside those is the plan, which is only read, and has two bytes of bias for each column of each band. A following plan has no biases, and its encoder holds that one set instead. While `Plan.from_bytes` runs, it needs room for a second copy of the plan, as well as the bytes that it's given.
 
@@ -83,11 +83,12 @@ Start with 32, since going on to 128 saves less than 0.1 bits. If one frame in N
 ## Picking up after a loss
 **A receiver** restores any key frame, whatever came before, and any other frame whose number is one more than that of the last frame it restored. Other undamaged frames get `:needs_previous`. A frame that's refused leaves it as it was, so a good copy that's sent again is accepted. It holds the plan, and under a following plan one set of biases.
 
-**Salvage** tries one new receiver at each byte in turn, and steps over each undamaged frame. It returns `frames`, in order of arrival, each with its `number`, `size` and `samples`, and `unused_bytes`, the count of bytes that are in none of them. Under a following plan, it gets through 10 MB of noise in about 20 ms, and any one repeated byte as fast. Bytes that are made to look like the starts of frames can take over a hundred times as long. In v1 and v2 it may be slow, and v1 gives no numbers.
+**Salvage** restores every undamaged key frame, and every other undamaged frame whose previous frame it restores, wherever in the bytes that one lies. So frames can be resent or reordered. It returns `frames`, in order of arrival and with every copy, each with its `number`, `size` and `samples`, and `unused_bytes`, the count of bytes that are in none of them. Under a following plan, it gets through 10 MB of noise in about 20 ms, and any one repeated byte as fast. Bytes that are made to look like the starts of frames can take over a hundred times as long. In v1 and v2 it may be slow, and v1 gives no numbers.
 
-It has two limits:
+It has three limits:
+- Two flights under one plan share numbers, as does one whose numbers have gone all the way round. Salvage gives all that one receiver would restore, if it were tried at each byte in turn and stepped over each undamaged frame. Any other frame is tried against just two restored frames of the number before it: the nearest on each side. That restores flights that arrive one after another, each in any order. Where they're interleaved, a frame can be lost to a nearer one of the other flight, along with those that need it, but it's never wrong.
 - If a frame loses its last byte, and the next frame starts with that same byte, it looks just as if the next had lost its first. The first is then restored, and the loss runs from the second, for a whole interval if that's a key frame. About one frame in 256 ends in that byte.
-- Checksums aren't proof against forgery. If samples were chosen to spell a frame, salvage could find it inside their own damaged one.
+- Checksums aren't proof against forgery. If samples were chosen to spell a frame, salvage could find it inside their own damaged one, and whether it does can depend on the order of arrival.
 
 ## When the camera drops a line
 Don't make the line up. Call `encoder.abandon()`, discard any more lines that the camera gives for that frame, and go on with band 0 of its next. If it misses whole frames, call it once for each. The encoder can't notice a missing line by itself, and would take each later one for the wrong band.
@@ -168,7 +169,7 @@ The proofs rely on the claims of Stet's standard library, such as those of its C
 - `Plan.new` accepts every tree that fits, and `plan.lines()` is no more than the tree needs. Tests try every tree of up to five bands, and random ones of up to 40.
 - Except in v1, a held line, a gain or a bias that changes in flight gives an exact frame or an error. Under a following plan, a changed bias or line spoils nothing from the next key frame on. Tests flip their bits between the encoder's calls. They flip the counts too. Faults elsewhere in its memory, such as in the plan's tree, or in a count during a call, aren't tested, and may make it panic.
 - A damaged frame is reported as damaged or cut short, and not as out of turn or as needing the frame before it.
-- Salvage loses only the frames from a lost or damaged one up to the next key frame, within the limits above. Scripts check its speed, and the table's sizes at an interval of 32.
+- Salvage loses only the frames from a lost or damaged one up to the next key frame, within the limits above, and in any order of arrival. Scripts check its speed, and the table's sizes at an interval of 32.
 - An abandoned frame's bytes are refused as cut short, and salvage gives just the finished frames around them. Tests abandon frames between any two calls, under random plans of every format, and a script does it at full size.
 - Training sets wild samples aside by the rule above. A script checks that one in 1,000 costs the demo's camera no more than 5%.
 - Other damage, a frame that's cut short and a wrong plan, even of the same parts in another format, are refused. Damage can move where a frame seems to end, and the refusal then rests on a 32-bit checksum, which can match by chance and isn't proof against forgery.

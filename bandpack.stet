@@ -9,6 +9,7 @@ import ./planning/schedule
 import ./planning/search
 import ./plans
 import ./receiving
+import ./salvaging
 import ./survey { Survey }
 
 pub type Camera = plans.Camera
@@ -26,6 +27,8 @@ pub type BadFrame = frames.BadFrame
 pub type Turn = frames.Turn
 pub type Stranded = frames.Stranded
 pub type Unpacked = frames.Unpacked
+pub type Salvaged = salvaging.Salvaged
+pub type SalvagedFrame = salvaging.SalvagedFrame
 
 // A strip is any number of whole frames, one after another.
 pub data PartialFrame {}
@@ -261,48 +264,18 @@ pub fn unpack_numbered_frame(plan: Plan, packed: [u8], edit frame: [u16]) -> Unp
   frames.decode(plan, packed, edit frame)
 }
 
-// The frames in the order that they arrived, and how many bytes are in none of them.
-pub data Salvaged { frames: List<SalvagedFrame>, unused_bytes: Size }
-
-// The number is none in format v1, and the size is how many bytes the frame took.
-pub data SalvagedFrame { number: u32?, size: Size, samples: List<u16> }
-
-// Restores what it can from bytes that have parts damaged, missing or added. The result can take
-// up to 128 times as much memory as `packed` does. It can be slow in v1 and v2, whose frames have
-// no marker to rule a place out by.
+// Restores what it can from bytes that have parts damaged, missing, added or out of order. The
+// result can take up to 128 times as much memory as `packed` does. It can be slow in v1 and v2,
+// whose frames have no marker to rule a place out by.
 pub fn salvage(plan: Plan, packed: [u8]) -> Salvaged {
   claim never panics
   claim terminates
   claim result.frames.sum(frame => frame.size) + result.unused_bytes == packed.size
   claim every frame in result.frames {
-    any start in 0..packed.size { is_found_at(plan, packed[start..], frame) }
+    any start in 0..packed.size { salvaging.is_found_at(plan, packed[start..], frame) }
   }
 
-  var receiver = Receiver.new(plan), frame = List.filled(plan.camera.frame_size(), u16(0))
-  var restored = List<SalvagedFrame>(), at: Size = 0, unused_bytes: Size = 0
-  while at < packed.size {
-    invariant at <= packed.size and restored.sum(found => found.size) + unused_bytes == at
-    decreases packed.size - at
-
-    unpacked = receiver.receive(packed[at..], edit frame) catch refusal {
-      step = if refusal is :needs_previous(stranded) { stranded.size } else { 1 }
-      unused_bytes += step
-      at += step
-      continue
-    }
-
-    restored.push(SalvagedFrame { number: unpacked.number, size: unpacked.size, samples: frame })
-    at += unpacked.size
-  }
-
-  Salvaged { frames: restored, unused_bytes }
-}
-
-// The bytes start with a frame of this size and number, whose checksums fit it and these samples.
-spec fn is_found_at(plan: Plan, bytes: [u8], frame: SalvagedFrame) -> Bool {
-  frame_format.has_checksum(plan, bytes, frame.size)
-    and frame_format.matches_samples(plan, bytes, frame.size, frame.samples)
-    and frame.number == frame_format.number_of(plan, bytes, frame.size)
+  salvaging.salvage(plan, packed)
 }
 
 // No packed frame has more bytes than this, so it's enough to read ahead for `unpack_frame`.

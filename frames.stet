@@ -33,7 +33,7 @@ const number_size = 4
 const marker_size = 4
 
 // Its bytes all differ, so no run of one byte has it, and none of them can start a block.
-const marker: u32 = 0xe64b_50b9
+pub const marker: u32 = 0xe64b_50b9
 
 table header_size(kind: Format) -> Size {
   :v1 or :v2 => 0

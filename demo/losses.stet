@@ -1,6 +1,6 @@
-// Salvages a full-size flight that has two flipped bits and a long burst of noise, flights in which
-// the camera drops lines, and then bytes that hold no frame at all. It panics if that gives the
-// wrong frames or takes too long.
+// Salvages a full-size flight that has two flipped bits and a long burst of noise, flights that
+// arrive out of order or in which the camera drops lines, and then bytes that hold no frame at all.
+// It panics if that gives the wrong frames or takes too long.
 import bandpack { Camera, Encoder, Plan, Salvaged, SalvagedFrame }
 import random
 import ./scene
@@ -14,6 +14,8 @@ fn main() {
   var rng = random.new(1)
   noise = List.filled_by(10_000_000, _ => u8.wrap(rng.next()))
   check_flight(plan, noise)
+  check_last_first(plan, [scene.strip(camera, 512, 3)])
+  check_many_flights()
   check_dropped_lines(trained)
   check_dropped_lines(plan)
 
@@ -48,6 +50,35 @@ fn check_flight(plan: Plan, noise: [u8]) {
   if salvaged.unused_bytes != packed.size + noise.size - kept.sum(number => sizes[number]) {
     panic("the count of unused bytes is wrong")
   }
+}
+
+// The flights arrive one after another, each with its last frame first.
+fn check_last_first(plan: Plan, flights: [List<u16>]) {
+  var downlink = List<u8>(), expected = List<SalvagedFrame>()
+  for flight in flights {
+    packed = bandpack.pack(plan, flight)
+    var end = packed.size
+    for number, frame in reverse bandpack.salvage(plan, packed).frames {
+      downlink.extend(packed[end - frame.size..end])
+      end -= frame.size
+      samples = flight.chunk(number, plan.camera.frame_size())
+      expected.push(SalvagedFrame { number: u32(number), size: frame.size, samples })
+    }
+
+    if end != 0 { panic("a frame was lost in order") }
+  }
+
+  (salvaged, time) = timed_salvage(plan, downlink)
+  Console.print("With the last first, salvaged {salvaged.frames.size} frames in {time.ms()} ms.")
+  if time >= 5s { panic("that's too slow") }
+  if salvaged != (Salvaged { frames: expected, unused_bytes: 0 }) { panic("a frame is wrong") }
+}
+
+// Neither a long chain of frames nor many of one number may cost the square of their count.
+fn check_many_flights() {
+  plan = Plan.new(Camera { bands: 1, columns: 1 }, [none], [0], [0], 1).following(65_535)
+  check_last_first(plan, [List.filled_by(200_000, i => u16.wrap(i * i))])
+  check_last_first(plan, List.filled_by(60_000, i => [u16(i), 7, 9].list()))
 }
 
 // The camera stops partway through one frame in 20, each time at another band.

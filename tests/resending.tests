@@ -68,6 +68,28 @@ test "a second flight is restored after the first, but not from the first's fram
   expect_salvage(long_plan(), first[0] + second[1], [0], second[1].size)
 }
 
+test "a frame that comes just after another flight's frame before it is restored from its own" {
+  (first, second) = (fly(long_plan(), seven_frames), fly(long_plan(), higher_flight(1000)))
+  salvaged = bandpack.salvage(long_plan(), first[0] + second[1] + second[0])
+  expect salvaged.frames.map(frame => frame.samples)
+    == [seven_frames[0], higher_flight(1000)[1], higher_flight(1000)[0]]
+  expect salvaged.unused_bytes == 0
+}
+
+test "such a frame gives way to the next, if it lost its last byte and the next starts with that" {
+  var other = higher_flight(1000), second = fly(long_plan(), other)
+  while second[1].last() != second[0][0] {
+    other[1][0] += 1
+    second = fly(long_plan(), other)
+  }
+
+  _ = second[1].pop()
+  salvaged =
+    bandpack.salvage(long_plan(), fly(long_plan(), seven_frames)[0] + second[1] + second[0])
+  expect salvaged.frames.map(frame => frame.samples) == [seven_frames[0], other[0]]
+  expect salvaged.unused_bytes == second[1].size
+}
+
 test "flights that arrive one after another are each restored as if alone, in any order" (
   flights: [(Place?, List<Place>); 3],
   seed: u32,

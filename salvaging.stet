@@ -1,0 +1,243 @@
+// Restores what it can from bytes that have parts damaged, missing, added or out of order.
+//
+// One receiver goes through the bytes first. Each undamaged frame that it couldn't restore is then
+// tried again, after the restored frames of the number before it.
+import ./following
+import ./frame_format as format
+import ./frames { Stranded, Unpacked }
+import ./plans { Plan }
+import ./receiving { Receiver }
+
+// The frames in the order that they arrived, and how many bytes are in none of them.
+pub data Salvaged { frames: List<SalvagedFrame>, unused_bytes: Size }
+
+// The number is none in format v1, and the size is how many bytes the frame took.
+pub data SalvagedFrame { number: u32?, size: Size, samples: List<u16> }
+
+// A frame that's restored, and one that still needs the frame before it.
+data Restored { start: Size, frame: SalvagedFrame }
+data Waiting { start: Size, size: Size, number: u32 }
+
+// The bytes start with a frame of this size and number, whose checksums fit it and these samples.
+pub spec fn is_found_at(plan: Plan, bytes: [u8], frame: SalvagedFrame) -> Bool {
+  format.has_checksum(plan, bytes, frame.size)
+    and format.matches_samples(plan, bytes, frame.size, frame.samples)
+    and frame.number == format.number_of(plan, bytes, frame.size)
+}
+
+spec fn is_at(plan: Plan, packed: [u8], it: Restored) -> Bool {
+  it.start < packed.size
+    and is_found_at(plan, packed[it.start..], it.frame)
+    and it.frame.samples.size == plan.camera.bands * plan.camera.columns
+}
+
+pub fn salvage(plan: Plan, packed: [u8]) -> Salvaged {
+  claim never panics
+  claim terminates
+  claim result.frames.sum(frame => frame.size) + result.unused_bytes == packed.size
+  claim every frame in result.frames {
+    any start in 0..packed.size { is_found_at(plan, packed[start..], frame) }
+  }
+
+  var (restored, waiting) = receive_all(plan, packed)
+  if plan.format is :following and not waiting.is_empty() {
+    restored.append(restore_waiting(plan, packed, restored, waiting))
+    restored.sort_by_int(it => it.start)
+  }
+
+  var found = List<SalvagedFrame>(), unused_bytes: Size = packed.size
+  spec all = restored
+  prove all.sum(it => it.frame.size) <= packed.size
+  for done, it in take restored {
+    invariant unused_bytes + all[..done].sum(other => other.frame.size) == packed.size
+    invariant unused_bytes + found.sum(frame => frame.size) == packed.size
+
+    unused_bytes -= it.frame.size
+    found.push(take it.frame)
+  }
+
+  Salvaged { frames: found, unused_bytes }
+}
+
+// Tries one receiver at each byte in turn, and steps over each undamaged frame.
+fn receive_all(plan: Plan, packed: [u8]) -> (List<Restored>, List<Waiting>) {
+  claim every it in result.0 { is_at(plan, packed, it) }
+  claim every it in result.1 { it.start + it.size <= packed.size }
+  claim result.0.sum(it => it.frame.size) + result.1.sum(it => it.size) <= packed.size
+  claim never panics
+  claim terminates
+
+  var receiver = Receiver.new(plan), samples = List.filled(plan.camera.frame_size(), u16(0))
+  var restored = List<Restored>(), waiting = List<Waiting>(), at: Size = 0
+  while at < packed.size {
+    invariant at <= packed.size and every it in restored { is_at(plan, packed, it) }
+    invariant every it in waiting { it.start + it.size <= packed.size }
+    invariant fits_before(restored.sum(it => it.frame.size), waiting, at)
+    decreases packed.size - at
+
+    unpacked = receiver.receive(packed[at..], edit samples) catch refusal {
+      // A frame whose samples come out wrong may have followed another flight's, so it waits too.
+      // But it may be damaged, so it isn't stepped over.
+      stranded = match refusal {
+        :needs_previous(frame) => frame
+        else => stranded_alone(plan, packed[at..], edit samples)
+      }
+
+      if stranded is some(frame) {
+        drop_overlap(edit waiting, at)
+        waiting.push(Waiting { start: at, size: frame.size, number: frame.number })
+      }
+
+      at = if refusal is :needs_previous(frame) {
+        at + frame.size
+      } else {
+        next_start(plan, packed, at + 1)
+      }
+
+      continue
+    }
+
+    drop_overlap(edit waiting, at)
+    frame = SalvagedFrame { number: unpacked.number, size: unpacked.size, samples }
+    restored.push(Restored { start: at, frame })
+    at += unpacked.size
+  }
+
+  (restored, waiting)
+}
+
+// The first place from this one where a frame could start, or else the end of the bytes.
+fn next_start(plan: Plan, packed: [u8], from: Size) -> Size {
+  require from <= packed.size
+  claim from <= result <= packed.size
+
+  if plan.format is not :following { return from }
+  from + (packed[from..].find_bytes(frames.marker.le_bytes()) else return packed.size)
+}
+
+// The frames so far take no more bytes than have been passed, apart from one that isn't passed yet.
+spec fn fits_before(restored_bytes: Int, waiting: [Waiting], at: Int) -> Bool {
+  total = restored_bytes + waiting.sum(it => it.size)
+  if waiting.last() is some(last) and last.start + last.size > at {
+    total - last.size <= last.start < at
+  } else {
+    total <= at
+  }
+}
+
+// The frame that the bytes start with, if its bytes are undamaged and it isn't a key frame.
+fn stranded_alone(plan: Plan, bytes: [u8], edit scratch: [u16]) -> Stranded? {
+  require scratch.size == plan.camera.frame_size()
+  claim if result is some(frame) { frame.size <= bytes.size }
+
+  if plan.format is not :following { return none }
+  _ = frames.decode(plan, bytes, edit scratch) catch refusal {
+    if refusal is :needs_previous(frame) { return frame }
+    return none
+  }
+
+  none
+}
+
+// No byte is in two frames, so one that wasn't stepped over gives way to any that starts inside it.
+fn drop_overlap(edit waiting: List<Waiting>, start: Size) {
+  if waiting.last() is some(last) and last.start + last.size > start { _ = waiting.pop() }
+}
+
+// Where a restored frame starts, and the biases that it leaves for the next.
+data Lead { start: Size, biases: List<u16> }
+
+spec fn have_size(leads: [Lead], size: Int) -> Bool {
+  every lead in leads { lead.biases.size == size }
+}
+
+// Restores each waiting frame that follows a restored one, or one that this restores.
+fn restore_waiting(
+  plan: Plan,
+  packed: [u8],
+  received: [Restored],
+  take waiting: List<Waiting>,
+) -> List<Restored> {
+  require plan.format is :following
+  proved require every it in received { is_at(plan, packed, it) }
+  proved require every it in waiting { it.start + it.size <= packed.size }
+  claim every it in result { is_at(plan, packed, it) }
+  claim result.sum(it => it.frame.size) <= (old waiting).sum(it => it.size)
+  claim never panics
+  claim terminates
+
+  // For each number that's waiting, the restored frames of the number before it.
+  var leads = Map.of(waiting, frame => (frame.number, List<Lead>()))
+  var biases = following.new_biases(plan)
+  for it in received {
+    invariant every _, own in leads { have_size(own, biases.size) }
+
+    add_lead(plan, it, edit biases, edit leads)
+  }
+
+  // A frame that isn't a key frame never has the number 0, so this takes each after its leads.
+  waiting.sort_by_int(frame => frame.number)
+  var restored = List<Restored>(), own_leads = List<Lead>()
+  for done, frame in waiting {
+    invariant every it in restored { is_at(plan, packed, it) }
+    invariant restored.sum(it => it.frame.size) <= waiting[..done].sum(it => it.size)
+    invariant have_size(own_leads, biases.size)
+      and every _, own in leads { have_size(own, biases.size) }
+
+    if leads.swap_remove(frame.number) is some(all) {
+      own_leads = all
+      own_leads.sort_by_int(lead => lead.start)
+    }
+
+    it = restore_from_nearest(plan, packed, frame, own_leads, edit biases) else continue
+    add_lead(plan, it, edit biases, edit leads)
+    restored.push(it)
+  }
+
+  restored
+}
+
+// Tries the nearest lead on each side, and leaves the biases that worked in `biases`. In one flight
+// any lead would do. With many flights, the time to try them all would grow with their square.
+fn restore_from_nearest(
+  plan: Plan,
+  packed: [u8],
+  frame: Waiting,
+  leads: [Lead],
+  edit biases: [u16],
+) -> Restored? {
+  proved require biases.size == plan.camera.frame_size(), have_size(leads, biases.size)
+  proved require frame.start + frame.size <= packed.size
+  claim if result is some(it) { is_at(plan, packed, it) and it.frame.size <= frame.size }
+  claim never panics
+
+  after = leads.partition_point(lead => lead.start < frame.start)
+  bytes = packed[frame.start..frame.start + frame.size]
+  for lead in leads[max(after - 1, 0)..min(after + 1, leads.size)] {
+    var samples = List.filled(biases.size, u16(0))
+    Unpacked { size, number } = frames.decode(
+      plan,
+      bytes,
+      edit samples,
+      frame.number,
+      lead.biases,
+    ) catch _ {
+      continue
+    }
+
+    biases.copy_from(lead.biases)
+    return Restored { start: frame.start, frame: SalvagedFrame { number, size, samples } }
+  }
+
+  none
+}
+
+// Follows the biases that a frame was restored with, and keeps them if the next number is waiting.
+fn add_lead(plan: Plan, restored: Restored, edit biases: [u16], edit leads: Map<u32, List<Lead>>) {
+  require plan.format is :following, biases.size == plan.camera.frame_size()
+  require restored.frame.samples.size == biases.size
+
+  number = restored.frame.number else return
+  following.follow_frame(plan, number, restored.frame.samples, edit biases)
+  if edit leads.get(number +% 1) is some(own) { own.push(Lead { start: restored.start, biases }) }
+}
