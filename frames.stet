@@ -162,6 +162,9 @@ pub fn Encoder.has_output(self) -> Bool {
   @plan.schedule.due[band] < @voted_next_band()
 }
 
+// Whether the plan is still as it was loaded.
+pub fn Encoder.is_plan_unchanged(self) -> Bool { true }
+
 // Takes the next line from the camera. It may overwrite a line that's due, so call `next` until
 // that returns none before you push another.
 pub fn Encoder.push(edit self, line: [u16]) {

@@ -135,6 +135,14 @@ test "with a bit flipped in a count before any call, an encoder does just what a
   }
 }
 
+test "an encoder shows that a gain has changed, which spoils every later frame" {
+  var encoder = Encoder.new(small_plan()), frame = [u16(0); 4]
+  _ = encoder.send([10, 11, 12, 13])
+  plans.upset_gain(edit encoder.plan, 1, 1 << 12)
+  expect decode(small_plan(), encoder.send([20, 21, 22, 23]), edit frame) fails :damaged
+  expect not encoder.is_plan_unchanged()
+}
+
 test "a following encoder and its plan hold one set of biases, as any other does" {
   var encoder = Encoder.new(plans.in_format(small_plan(), each(Format.all)))
   _ = encoder.send(List.filled(4 * each(0, 7), u16(9)))
