@@ -143,6 +143,63 @@ test "an encoder shows that a gain has changed, which spoils every later frame" 
   expect not encoder.is_plan_unchanged()
 }
 
+// Asks before and after every call, and returns the bytes of a flight in which frame 1 is
+// abandoned.
+fn fly_asking(plan: Plan, ask: fn(Encoder)) -> List<u8> {
+  var encoder = Encoder.new(plan)
+  var buffer = List.filled(encoder.buffer_size, u8(0))
+  var sent = List<u8>()
+  for number in 0..7 {
+    for band in 0..if number == 1 { 1 } else { 2 } {
+      ask(encoder)
+      encoder.push(List.filled_by(2, x => u16(10 + 10 * number + 2 * band + x)))
+      ask(encoder)
+      while encoder.next(edit buffer) is some(size) {
+        sent.extend(buffer[..size])
+        ask(encoder)
+      }
+    }
+
+    if number == 1 { _ = encoder.abandon() }
+  }
+
+  sent
+}
+
+test "at any moment, the plan is unchanged unless one of its own bits has flipped" {
+  plan = plans.in_format(small_plan(), each(Format.all), each(1, 3, 32, 65_535))
+  sent = fly_asking(plan, encoder => {
+    expect encoder.is_plan_unchanged()
+    for bit in 0..plans.bit_count(plan) {
+      var upset = copy encoder
+      plans.upset_plan(edit upset.plan, bit)
+      expect not upset.is_plan_unchanged()
+    }
+
+    var upset = copy encoder
+    for edit sample in upset.held { sample ^= 1 }
+    for edit bias in upset.biases { bias ^= 1 }
+    expect upset.is_plan_unchanged()
+  })
+
+  expect sent == fly_asking(plan, _ => {})
+}
+
+test "any one flipped bit shows in a plan of any shape, even before the encoder is made" (
+  seed: u32,
+) {
+  var rng = random.new(seed)
+  plan = plans.in_format(any_plan(edit rng), each(Format.all), 1 + rng.below(65_535))
+  expect Encoder.new(Plan.from_bytes(plan.to_bytes(), plan.lines())).is_plan_unchanged()
+
+  count = plans.bit_count(plan)
+  for bit in [rng.below(96), rng.below(count), count - 1] {
+    var upset = copy plan
+    plans.upset_plan(edit upset, bit)
+    expect not Encoder.new(upset).is_plan_unchanged()
+  }
+}
+
 test "a following encoder and its plan hold one set of biases, as any other does" {
   var encoder = Encoder.new(plans.in_format(small_plan(), each(Format.all)))
   _ = encoder.send(List.filled(4 * each(0, 7), u16(9)))
