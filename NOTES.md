@@ -24,6 +24,7 @@ None.
 18. Abandoning never fails or panics, whenever and however often I do it.
 19. One flipped bit in an encoder's count of frames or of lines never gives me a wrong picture or a wrong number.
 20. Within one flight, the frames that salvage restores don't depend on the order in which whole frames arrive.
+21. After one bit flips in an encoder's gains, trained biases, fingerprint or key interval, it says that its plan has changed. Asking changes no bytes, needs no more memory and never panics.
 
 ## Other rules
 - A new kind of plan may have a new format. The format of an existing kind never changes, and nor does the order of its frames' bands.
@@ -50,3 +51,4 @@ None.
 - The encoder can't tell that the camera dropped a line. Unless the caller abandons that frame, each later line is taken for the wrong band, with no error.
 - A frame is finished once its last bytes are taken. Abandoning drops the first unfinished frame, even one with no lines yet, and any of its bytes that were ready.
 - An abandoned frame uses up its number, and the next frame has the next key frame's. So a following plan may skip up to a whole interval of numbers, but no frame of the camera's, and v1 and v2 skip just the one.
+- An encoder never checks its plan unless it's asked, and goes on packing after a no.

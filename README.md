@@ -39,6 +39,7 @@ fn main() {
 | `plan.parent(band)`, `plan.lines()` | Say what predicts a band, and how many lines an encoder holds. |
 | `Encoder.new(plan)`, `encoder.push(line)`, `encoder.next(edit buffer)` | Pack a line at a time. After each `push`, call `next` until it returns none, or the next `push` panics. |
 | `encoder.abandon()` | Gives up the unfinished frame, as when the camera drops a line, and returns the next frame's number. |
+| `encoder.is_plan_unchanged()` | Says whether the encoder's plan is still as it was loaded. |
 | `unpack_frame(plan, bytes, edit frame)` | Restores one frame alone, into your memory. `max_frame_bytes(plan)` is how far to read ahead. |
 | `unpack_numbered_frame(plan, bytes, edit frame)` | Does the same, and gives the frame's number as well as its size. |
 | `pack(plan, strip)`, `unpack(plan, bytes)` | Pack and restore a whole strip in memory. |
@@ -47,7 +48,7 @@ fn main() {
 
 **Memory in flight** is `plan.lines()` lines of samples, a buffer for one coded line and a few KB of stack. Beside those is the plan, which is only read, and has two bytes of bias for each column of each band. A following plan has no biases, and its encoder holds that one set instead. While `Plan.from_bytes` runs, it needs room for a second copy of the plan, as well as the bytes that it's given.
 
-**Each frame has two 32-bit checksums.** One is of its coded bytes and the plan, and shows damage on the way down. The other is of its samples as they were pushed, and the ground checks what it restores against that. So if a held line, a gain or a bias changes in flight, each frame is restored exactly or refused as damaged, unless a checksum matches by chance. A changed gain or trained bias goes on spoiling frames until you load the plan again for a new encoder. Under a following plan, a changed bias or held line spoils nothing from the next key frame on.
+**Each frame has two 32-bit checksums.** One is of its coded bytes and the plan, and shows damage on the way down. The other is of its samples as they were pushed, and the ground checks what it restores against that. So if a held line, a gain or a bias changes in flight, each frame is restored exactly or refused as damaged, unless a checksum matches by chance. A changed gain or trained bias goes on spoiling frames until you load the plan again, and `encoder.is_plan_unchanged()` tells you when to. Under a following plan, a changed bias or held line spoils nothing from the next key frame on.
 
 **A flipped count costs nothing.** An encoder keeps three copies of its frame's number, and of its counts of the lines that it has been given and has coded. Every `push`, `next` and `abandon` goes by their vote and mends the odd one, so it takes two flips in one count, with no call between them, to do harm. The fields `encoder.frame_number` and `encoder.next_band` are each just one copy, and show a flip until the next call. `encoder.voted_frame_number()` and `encoder.voted_next_band()` are right at any moment.
 
@@ -107,6 +108,15 @@ You can abandon between any two calls, under any plan. A frame is finished once 
 
 So restore such a flight with a receiver or `salvage`, whose frames' numbers show the gap. In v1 there are no numbers, so only your log says where frames are missing, and `unpack` succeeds if none of their bytes went down. For the demo's camera, the bytes of an abandoned frame cost salvage about 0.1 s in v2, and next to nothing under a following plan.
 
+## When the plan changes in flight
+Ask `encoder.is_plan_unchanged()` between any two calls, such as after each frame. It works out the plan's CRC-32C again, and compares that with the fingerprint. One flipped bit in a gain, a trained bias, the fingerprint or the key interval always gives false, even if it flipped before `Encoder.new`. Larger changes do too, unless the checksum matches by chance.
+
+**What it costs.** It reads the whole plan once, changes nothing and allocates nothing, and takes about 2 KB of stack. For the demo's camera that's 8 µs in v1 and v2, which is under a tenth of the time to pack a frame, and about 1 µs under a following plan.
+
+**What it doesn't cover.** It says nothing of the held lines, a following encoder's own biases or a frame's running checksums, whose flips spoil frames only up to the next key frame. Nor does it cover the order and slots that were worked out from the tree, or the sizes and addresses of the plan's lists. A flip in those, or in the camera, the format or the tree, may make any call panic.
+
+**On a no,** abandon the frame and drop the encoder. Load the plan again from its saved bytes, by `Plan.from_bytes`, which refuses them if they've changed too. Then make a new encoder, and start at band 0 of the camera's next frame. It counts from 0, so log that a new flight has begun. The ground may refuse the frames since the last yes. In v1 it may restore them wrongly with no error, so discard them.
+
 ## The demo
     stet build demo/main.stet -o tmp/demo && tmp/demo 512 4
 
@@ -126,7 +136,7 @@ These hold for every plan, of any format, and every input, and are proved of the
 - When the encoder codes a band, neither that line nor its parent's has been overwritten.
 - An encoder holds just `plan.lines()` lines and one set of biases, counting those in its own plan. If you go on using a v1 or v2 plan after `Encoder.new(plan)`, yours is a second copy, biases and all.
 - Whatever the tree is, `buffer_size` is 129 bytes for each 64 columns, or part of 64, and 376 more.
-- `Encoder.push`, `Encoder.next`, `Encoder.abandon`, `Receiver.receive`, `unpack_frame` and `unpack_numbered_frame` never allocate.
+- `Encoder.push`, `Encoder.next`, `Encoder.abandon`, `Encoder.is_plan_unchanged`, `Receiver.receive`, `unpack_frame` and `unpack_numbered_frame` never allocate.
 
 **Panics and sizes**
 - `pack`, `unpack`, `salvage` and `Plan.from_bytes` can't panic or run forever. `Encoder.new` and `Receiver.new` can't panic.
@@ -136,6 +146,7 @@ These hold for every plan, of any format, and every input, and are proved of the
 **Plans**
 - `Plan.new` keeps the format, camera, tree, gains and biases that it's given, and `train` makes v2 plans. `plan.following` keeps the camera, tree, gains and lines, and has the interval that it's given.
 - A plan that's read from its own bytes is the same plan, under any `max_lines` that it fits. If any one of those bytes is changed, it's refused.
+- While a plan is unchanged, `Encoder.is_plan_unchanged` says so, and can't panic or run forever. What it does after a flip is only tested.
 
 **Damage**
 - `unpack_frame` and a receiver accept no frame without the right checksum of its bytes. That checksum always shows one changed byte, unless the change moves where the frame seems to end.
@@ -168,6 +179,7 @@ The proofs rely on the claims of Stet's standard library, such as those of its C
 - Training always finds a tree that fits, and doesn't panic. Nothing is proved of its gains, biases or costs, but a poor plan can only cost bits.
 - `Plan.new` accepts every tree that fits, and `plan.lines()` is no more than the tree needs. Tests try every tree of up to five bands, and random ones of up to 40.
 - Except in v1, a held line, a gain or a bias that changes in flight gives an exact frame or an error. Under a following plan, a changed bias or line spoils nothing from the next key frame on. Tests flip their bits between the encoder's calls. They flip the counts too. Faults elsewhere in its memory, such as in the plan's tree, or in a count during a call, aren't tested, and may make it panic.
+- After any one bit of a gain, a trained bias, the fingerprint or the key interval flips, `is_plan_unchanged` says no, and no call panics. Tests flip every such bit of a small plan, and random ones of others.
 - A damaged frame is reported as damaged or cut short, and not as out of turn or as needing the frame before it.
 - Salvage loses only the frames from a lost or damaged one up to the next key frame, within the limits above, and in any order of arrival. Scripts check its speed, and the table's sizes at an interval of 32.
 - An abandoned frame's bytes are refused as cut short, and salvage gives just the finished frames around them. Tests abandon frames between any two calls, under random plans of every format, and a script does it at full size.

@@ -162,8 +162,15 @@ pub fn Encoder.has_output(self) -> Bool {
   @plan.schedule.due[band] < @voted_next_band()
 }
 
-// Whether the plan is still as it was loaded.
-pub fn Encoder.is_plan_unchanged(self) -> Bool { true }
+// Whether the plan's gains, biases, fingerprint and key interval are still as they were loaded. It
+// reads the whole plan, and can be asked between any two calls.
+pub fn Encoder.is_plan_unchanged(self) -> Bool {
+  claim never allocates
+  claim never panics
+  claim terminates
+
+  @plan.matches_fingerprint()
+}
 
 // Takes the next line from the camera. It may overwrite a line that's due, so call `next` until
 // that returns none before you push another.

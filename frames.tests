@@ -200,6 +200,17 @@ test "any one flipped bit shows in a plan of any shape, even before the encoder 
   }
 }
 
+test "whichever bit of its plan has flipped, an encoder keeps going until it's asked" {
+  plan = plans.in_format(small_plan(), each(Format.all), each(1, 3, 32))
+  for bit in 0..plans.bit_count(plan) {
+    var encoder = Encoder.new(plan)
+    plans.upset_plan(edit encoder.plan, bit)
+    _ = encoder.send([10, 11, 12, 13, 20, 21])
+    _ = encoder.abandon()
+    expect not encoder.send([30, 31, 32, 33]).is_empty() and not encoder.is_plan_unchanged()
+  }
+}
+
 test "a following encoder and its plan hold one set of biases, as any other does" {
   var encoder = Encoder.new(plans.in_format(small_plan(), each(Format.all)))
   _ = encoder.send(List.filled(4 * each(0, 7), u16(9)))

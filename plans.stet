@@ -10,6 +10,8 @@
 //                   and has 2 bytes for its key interval instead
 //   4 bytes         the CRC-32C of all that, which is the plan's fingerprint
 import crc
+import ./checksums
+import ./frame_format { bytes_of }
 import ./planning/schedule { Parents, Schedule }
 
 const header_size = 10
@@ -54,14 +56,15 @@ pub type Plan {
   pub readonly gains: List<i16>,
   // These are laid out as a frame is. A following plan has none, since its encoder holds them.
   pub readonly biases: List<u16>,
-  // In v1 and v2 it's 1, since every frame can be restored alone.
-  pub readonly key_interval: KeyInterval,
+  // In v1 and v2 it's 1, since every frame can be restored alone. It isn't a KeyInterval, since
+  // `matches_fingerprint` has to see any bit that flips in it.
+  pub readonly key_interval: Int,
   // Each frame's checksum starts from this, so a frame is refused under any other plan.
   pub readonly fingerprint: u32,
 }
   claim @schedule.parents.size == @camera.bands and @gains.size == @camera.bands
   claim @biases.size == if @format is :following { 0 } else { @camera.bands * @camera.columns }
-  claim @format is :following or @key_interval == 1
+  claim 1 <= @key_interval <= 0xffff and (@format is :following or @key_interval == 1)
   claim every bytes: List<u8> {
     if is_body(
       bytes,
@@ -183,13 +186,17 @@ internal fn Plan.predictor(self, band: Size) -> (Size, i16) {
 }
 
 // Whether the frame of this number can be restored alone.
-pub fn Plan.is_key_frame(self, number: u32) -> Bool { number % u32(@key_interval) == 0 }
+pub fn Plan.is_key_frame(self, number: u32) -> Bool { Int(number) % @divisor() == 0 }
 
 // The number of the first key frame after this frame. When the numbers wrap, that's frame 0, even
 // if the interval isn't over.
 internal fn Plan.key_frame_after(self, number: u32) -> u32 {
-  u32.of((Int(number) / @key_interval + 1) * @key_interval) else 0
+  u32.of((Int(number) / @divisor() + 1) * @divisor()) else 0
 }
+
+// This is the key interval. One flipped bit can make that 0, and an encoder has to keep going until
+// it's asked about its plan.
+fn Plan.divisor(self) -> Int { max(@key_interval, 1) }
 
 pub fn Plan.to_bytes(self) -> List<u8> {
   claim spells(result, self)
@@ -198,6 +205,54 @@ pub fn Plan.to_bytes(self) -> List<u8> {
   var bytes = body(@format, @camera, @schedule.parents, @gains, @biases, @key_interval)
   bytes.put_le32(@fingerprint)
   bytes
+}
+
+// It's only false if the plan has changed in memory.
+internal fn Plan.matches_fingerprint(self) -> Bool {
+  // The fingerprint covers just 16 bits of a following plan's interval, and none of another's.
+  longest = if @format is :following { 0xffff } else { 1 }
+  1 <= @key_interval <= longest and @checksum() == @fingerprint
+}
+
+// Works the fingerprint out again, without the memory that `body` takes.
+fn Plan.checksum(self) -> u32 {
+  spec ending = ending_of(@format, @biases, @key_interval)
+  claim if @fits_in_a_list() {
+    any bytes: List<u8> {
+      is_body(bytes, @format, @camera, @schedule.parents, @gains, ending)
+        and result == crc.crc32c_of(0, bytes)
+    }
+  }
+
+  var header = [u8(0); header_size], entry = [u8(0); 4]
+  header[..4].copy_from(@format.magic.bytes)
+  header.store_le16(4, u16.wrap(@camera.bands))
+  header.store_le32(6, u32.wrap(@camera.columns))
+  var checksum = crc.crc32c(0, header)
+  spec var done = header[..]
+  for band, parent in @schedule.parents {
+    invariant is_body(done, @format, @camera, @schedule.parents[..band], @gains[..band], [])
+    invariant checksum == crc.crc32c_of(0, done)
+
+    entry.store_le16(0, u16.wrap(parent else no_parent))
+    entry.store_le16(2, u16.wrap(@gains[band]))
+    checksum = crc.crc32c(checksum, entry)
+    proof checksums.continues(0, done, entry)
+    spec done = done + entry[..]
+  }
+
+  proof checksums.continues(0, done, bytes_of(ending))
+  prove is_body(done + bytes_of(ending), @format, @camera, @schedule.parents, @gains, ending)
+  if @format is :following {
+    return checksums.of_samples(checksum, [u16.wrap(@key_interval)])
+  }
+
+  checksums.of_samples(checksum, @biases)
+}
+
+// Its bytes would fit in a List, as those of any plan that has been made or loaded did.
+pub spec fn Plan.fits_in_a_list(self) -> Bool {
+  10 + 4 * @camera.bands + 2 * @biases.size <= Size.max_items()
 }
 
 // The bytes are this plan's, as the top of this file describes them.
