@@ -1,7 +1,10 @@
 // What's salvaged from bytes that have parts damaged, missing or added.
 import bandpack { Camera, Format, Plan }
 import crc
-import ./flights { expect_salvage, flipped, fly, following_plan, seven_frames, small_plan }
+import random
+import ./flights {
+  expect_salvage, flipped, fly, following_plan, received, seven_frames, small_plan,
+}
 
 test "a flipped bit costs the frames up to the next key frame" {
   var sent = fly(following_plan(), seven_frames)
@@ -91,4 +94,37 @@ test "whatever happens to a frame, it costs only the frames from it up to the ne
   }
 
   expect_salvage(plan, downlink, kept, downlink.size - kept.sum(place => sent[place].size))
+}
+
+type Piece = frame | cut_frame | flipped_frame | wrong_samples | run | headers | noise
+
+test "under an older plan, salvage gives just what a receiver does at each byte in turn" (
+  pieces: List<Piece>,
+  seed: u32,
+) {
+  var rng = random.new(seed), bytes = List<u8>()
+  camera = Camera { bands: 1 + rng.below(4), columns: 1 + rng.below([3, 64, 200][rng.below(3)]) }
+  parents = List<Size?>.filled_by(camera.bands, band => Size.of(band - 1))
+  (gains, biases) = (List.filled(camera.bands, i16(0)), List.filled(camera.frame_size(), u16(0)))
+  plan = Plan.new(camera, parents, gains, biases, 2, each(Format.v1, :v2))
+  for piece in pieces.first_items(8) {
+    (spread, size) = (1 << rng.below(17), rng.below(1500))
+    frame = bandpack.pack(plan, List.filled_by(camera.frame_size(), _ => u16(rng.below(spread))))
+    bytes.append(match piece {
+      :frame => frame
+      :cut_frame => frame[..rng.below(frame.size)].list()
+      :flipped_frame => flipped(frame, rng.below(8 * frame.size))
+      :wrong_samples => {
+        body = flipped(frame[..frame.size - 4].list(), 8 * max(frame.size - 12, 0))
+        concat([body, crc.crc32c(plan.fingerprint, body).le_bytes()])
+      }
+      :run => List.filled(size, u8(rng.below(18)))
+      :headers => List.filled_by(size, _ => u8(rng.below(18)))
+      :noise => List.filled_by(size, _ => u8.wrap(rng.next()))
+    })
+
+    if rng.chance(0.5) { bytes.append(frame) }
+  }
+
+  expect bandpack.salvage(plan, bytes).frames == received(plan, bytes)
 }
