@@ -52,3 +52,4 @@ None.
 - A frame is finished once its last bytes are taken. Abandoning drops the first unfinished frame, even one with no lines yet, and any of its bytes that were ready.
 - An abandoned frame uses up its number, and the next frame has the next key frame's. So a following plan may skip up to a whole interval of numbers, but no frame of the camera's, and v1 and v2 skip just the one.
 - An encoder never checks its plan unless it's asked, and goes on packing after a no.
+- In v1 and v2, salvage's time grows in step with the bytes, unless they're forged to hold many overlapping frames.

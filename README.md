@@ -84,7 +84,9 @@ Start with 32, since going on to 128 saves less than 0.1 bits. If one frame in N
 ## Picking up after a loss
 **A receiver** restores any key frame, whatever came before, and any other frame whose number is one more than that of the last frame it restored. Other undamaged frames get `:needs_previous`. A frame that's refused leaves it as it was, so a good copy that's sent again is accepted. It holds the plan, and under a following plan one set of biases.
 
-**Salvage** restores every undamaged key frame, and every other undamaged frame whose previous frame it restores, wherever in the bytes that one lies. So frames can be resent or reordered. It returns `frames`, in order of arrival and with every copy, each with its `number`, `size` and `samples`, and `unused_bytes`, the count of bytes that are in none of them. Under a following plan, it gets through 10 MB of noise in about 20 ms, and any one repeated byte as fast. Bytes that are made to look like the starts of frames can take over a hundred times as long. In v1 and v2 it may be slow, and v1 gives no numbers.
+**Salvage** restores every undamaged key frame, and every other undamaged frame whose previous frame it restores, wherever in the bytes that one lies. So frames can be resent or reordered. It returns `frames`, in order of arrival and with every copy, each with its `number`, `size` and `samples`, and `unused_bytes`, the count of bytes that are in none of them. Under a following plan, it gets through 10 MB of noise in about 20 ms, and any one repeated byte as fast. Bytes that are made to look like the starts of frames can take over a hundred times as long.
+
+In v1 and v2 there's no marker to search for, and v1 gives no numbers. The time still grows in step with the bytes, whatever the camera: a stretch that isn't whole frames takes about 0.1 s a megabyte, and noise a tenth of that. It searches up to about six times `max_frame_bytes` at once, even for one damaged frame, and takes about 20 times as much memory as the bytes that it's searching. Only forged v2 bytes can be much slower, if they hold many overlapping frames with the right checksums of their bytes, since each has to be decoded.
 
 It has three limits:
 - Two flights under one plan share numbers, as does one whose numbers have gone all the way round. Salvage gives all that one receiver would restore, if it were tried at each byte in turn and stepped over each undamaged frame. Any other frame is tried against just two restored frames of the number before it: the nearest on each side. That restores flights that arrive one after another, each in any order. Where they're interleaved, a frame can be lost to a nearer one of the other flight, along with those that need it, but it's never wrong.
@@ -106,7 +108,7 @@ You can abandon between any two calls, under any plan. A frame is finished once 
 | `salvage` | Gives every finished frame, and counts those bytes in `unused_bytes` | Gives every finished frame |
 | `unpack` | Fails with `:damaged` or `:truncated` | Fails with `:out_of_turn` at the next frame, if there is one |
 
-So restore such a flight with a receiver or `salvage`, whose frames' numbers show the gap. In v1 there are no numbers, so only your log says where frames are missing, and `unpack` succeeds if none of their bytes went down. For the demo's camera, the bytes of an abandoned frame cost salvage about 0.1 s in v2, and next to nothing under a following plan.
+So restore such a flight with a receiver or `salvage`, whose frames' numbers show the gap. In v1 there are no numbers, so only your log says where frames are missing, and `unpack` succeeds if none of their bytes went down. For the demo's camera, the bytes of an abandoned frame cost salvage about 0.06 s in v1 and v2, and next to nothing under a following plan.
 
 ## When the plan changes in flight
 Ask `encoder.is_plan_unchanged()` between any two calls, such as after each frame. It works out the plan's CRC-32C again, and compares that with the fingerprint. One flipped bit in a gain, a trained bias, the fingerprint or the key interval always gives false, even if it flipped before `Encoder.new`. Larger changes do too, unless the checksum matches by chance.
@@ -182,6 +184,7 @@ The proofs rely on the claims of Stet's standard library, such as those of its C
 - After any one bit of a gain, a trained bias, the fingerprint or the key interval flips, `is_plan_unchanged` says no, and no call panics. Tests flip every such bit of a small plan, and random ones of others.
 - A damaged frame is reported as damaged or cut short, and not as out of turn or as needing the frame before it.
 - Salvage loses only the frames from a lost or damaged one up to the next key frame, within the limits above, and in any order of arrival. Scripts check its speed, and the table's sizes at an interval of 32.
+- In v1 and v2, salvage gives just what a receiver would, if it were tried at each byte in turn. A script times it on cameras of five shapes.
 - An abandoned frame's bytes are refused as cut short, and salvage gives just the finished frames around them. Tests abandon frames between any two calls, under random plans of every format, and a script does it at full size.
 - Training sets wild samples aside by the rule above. A script checks that one in 1,000 costs the demo's camera no more than 5%.
 - Other damage, a frame that's cut short and a wrong plan, even of the same parts in another format, are refused. Damage can move where a frame seems to end, and the refusal then rests on a 32-bit checksum, which can match by chance and isn't proof against forgery.

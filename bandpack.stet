@@ -265,8 +265,7 @@ pub fn unpack_numbered_frame(plan: Plan, packed: [u8], edit frame: [u16]) -> Unp
 }
 
 // Restores what it can from bytes that have parts damaged, missing, added or out of order. The
-// result can take up to 128 times as much memory as `packed` does. It can be slow in v1 and v2,
-// whose frames have no marker to rule a place out by.
+// result can take up to 128 times as much memory as `packed` does.
 pub fn salvage(plan: Plan, packed: [u8]) -> Salvaged {
   claim never panics
   claim terminates

@@ -1,4 +1,4 @@
-// Takes the CRC-32C of samples, without allocating.
+// Takes the CRC-32C of samples, without allocating, and of many ranges of the same bytes.
 import crc
 import ./frame_format { bytes_of }
 
@@ -24,6 +24,47 @@ pub simd fn of_samples(earlier: u32, samples: [u16]) -> u32 {
   }
 
   checksum
+}
+
+// Gives the checksum of any range of some bytes, in the same time however long the range is.
+pub type Ranges {
+  // For each n, the checksum of the first n bytes, and x^(8n) modulo the CRC's polynomial.
+  pub readonly prefixes: List<u32>,
+  powers: List<u32>,
+} where powers.size == prefixes.size
+
+// The register holds a polynomial, with x^0 in its top bit.
+const one: u32 = 0x8000_0000
+const polynomial: u32 = 0x82f6_3b78
+
+pub fn Ranges.of(bytes: [u8]) -> Ranges {
+  claim result.prefixes.size == bytes.size + 1
+
+  var prefixes = List.filled(bytes.size + 1, u32(0)), powers = List.filled(bytes.size + 1, one)
+  for n in 0..bytes.size {
+    prefixes[n + 1] = crc.crc32c(prefixes[n], bytes[n..n + 1])
+    powers[n + 1] = ~crc.crc32c(~powers[n], [0])
+  }
+
+  Ranges { prefixes, powers }
+}
+
+// This is `crc32c(earlier, bytes[from..to])`. Two checksums that are continued over the same n
+// bytes end up differing by what they differed by at first, times x^(8n).
+pub fn Ranges.checksum(self, earlier: u32, from: Size, to: Size) -> u32 {
+  require from <= to < @prefixes.size
+
+  @prefixes[to] ^ product(earlier ^ @prefixes[from], @powers[to - from])
+}
+
+fn product(a: u32, b: u32) -> u32 {
+  var sum = u32(0), term = b
+  for bit in reverse 0..32 {
+    sum ^= term *% ((a >> bit) & 1)
+    term = (term >> 1) ^ (polynomial *% (term & 1))
+  }
+
+  sum
 }
 
 pub proof fn continues(seed: u32, first: [u8], second: [u8]) {

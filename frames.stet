@@ -24,11 +24,12 @@ import crc
 import ./checksums
 import ./coding/line_format { line_end }
 import ./coding/lines
+import ./coding/rice { block_size }
 import ./following
 import ./frame_format as format { band_errors, frame_end, line_of, lines_end }
 import ./plans { Format, Plan }
 
-const checksum_size = 4
+pub const checksum_size = 4
 const number_size = 4
 const marker_size = 4
 
@@ -40,7 +41,7 @@ table header_size(kind: Format) -> Size {
   :following => marker_size + number_size
 }
 
-table trailer_size(kind: Format) -> Size {
+pub table trailer_size(kind: Format) -> Size {
   :v1        => checksum_size
   :v2        => checksum_size + number_size + checksum_size
   :following => checksum_size + checksum_size
@@ -556,9 +557,7 @@ pub fn decode(
       and stranded.number != expected
   }
 
-  var size = header_size(plan.format)
-  if input.size < size { fail BadFrame.truncated }
-  if plan.format is :following and input.load_le32(0) != marker { fail BadFrame.damaged }
+  var size = read_header(plan, input)
 
   // A frame that lacks its biases is still read, since where its lines end doesn't depend on them.
   is_key = plan.format is not :following or plan.is_key_frame(input.load_le32(marker_size))
@@ -599,10 +598,7 @@ pub fn decode(
     }
 
     size += read_band(plan, biases, input[size..], band, edit frame) catch unreadable {
-      fail match unreadable {
-        :truncated => BadFrame.truncated
-        :malformed => BadFrame.damaged
-      }
+      fail refusal_for(unreadable)
     }
   }
 
@@ -612,10 +608,7 @@ pub fn decode(
     has_every_line(plan, frame, sent)
   }
 
-  end = size + trailer_size(plan.format)
-  checksum_at = end - checksum_size
-  checksum = input.le32(checksum_at) else fail BadFrame.truncated
-  if checksum != crc.crc32c(plan.fingerprint, input[..checksum_at]) { fail BadFrame.damaged }
+  end = check_bytes(plan, input, size)
   if plan.format is :v1 { return Unpacked { size: end, number: none } }
   number = input.load_le32(if plan.format is :v2 { size + checksum_size } else { marker_size })
   if not is_key and number != expected {
@@ -624,6 +617,52 @@ pub fn decode(
 
   if input.load_le32(size) != checksums.of_samples(0, frame) { fail BadFrame.damaged }
   Unpacked { size: end, number }
+}
+
+// Returns the size of the frame at the start of `input`, and needs no memory for its samples. It
+// fails as `decode` does, if the frame's bytes are damaged. `blocks` counts those that it read.
+pub fn measure(plan: Plan, input: [u8], edit blocks: Size) -> Size fails BadFrame {
+  claim blocks <= input.size
+  claim never allocates
+  claim never panics
+  claim terminates
+
+  blocks = 0
+  var size = read_header(plan, input)
+  for _ in 0..plan.camera.bands {
+    for start in 0..plan.camera.columns by block_size {
+      count = min(plan.camera.columns - start, block_size)
+      size += lines.measure_block(input[size..], count) catch unreadable {
+        fail refusal_for(unreadable)
+      }
+
+      blocks += 1
+    }
+  }
+
+  check_bytes(plan, input, size)
+}
+
+// Returns where a frame's lines start.
+inline fn read_header(plan: Plan, input: [u8]) -> Size fails BadFrame {
+  size = header_size(plan.format)
+  if input.size < size { fail BadFrame.truncated }
+  if plan.format is :following and input.load_le32(0) != marker { fail BadFrame.damaged }
+  size
+}
+
+// Checks the checksum of a frame whose lines end at `size`, and returns where the frame ends.
+inline fn check_bytes(plan: Plan, input: [u8], size: Size) -> Size fails BadFrame {
+  end = size + trailer_size(plan.format)
+  checksum_at = end - checksum_size
+  checksum = input.le32(checksum_at) else fail BadFrame.truncated
+  if checksum != crc.crc32c(plan.fingerprint, input[..checksum_at]) { fail BadFrame.damaged }
+  end
+}
+
+table refusal_for(unreadable: lines.Unreadable) -> BadFrame {
+  :truncated => :truncated
+  :malformed => :damaged
 }
 
 // Empty biases stand for zeros.

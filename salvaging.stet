@@ -2,6 +2,7 @@
 //
 // One receiver goes through the bytes first. Each undamaged frame that it couldn't restore is then
 // tried again, after the restored frames of the number before it.
+import ./finding { Finder }
 import ./following
 import ./frame_format as format
 import ./frames { Stranded, Unpacked }
@@ -68,7 +69,7 @@ fn receive_all(plan: Plan, packed: [u8]) -> (List<Restored>, List<Waiting>) {
   claim terminates
 
   var receiver = Receiver.new(plan), samples = List.filled(plan.camera.frame_size(), u16(0))
-  var restored = List<Restored>(), waiting = List<Waiting>(), at: Size = 0
+  var restored = List<Restored>(), waiting = List<Waiting>(), finder = Finder.new(), at: Size = 0
   while at < packed.size {
     invariant at <= packed.size and every it in restored { is_at(plan, packed, it) }
     invariant every it in waiting { it.start + it.size <= packed.size }
@@ -91,7 +92,7 @@ fn receive_all(plan: Plan, packed: [u8]) -> (List<Restored>, List<Waiting>) {
       at = if refusal is :needs_previous(frame) {
         at + frame.size
       } else {
-        next_start(plan, packed, at + 1)
+        finder.next_start(plan, packed, at + 1)
       }
 
       continue
@@ -104,15 +105,6 @@ fn receive_all(plan: Plan, packed: [u8]) -> (List<Restored>, List<Waiting>) {
   }
 
   (restored, waiting)
-}
-
-// The first place from this one where a frame could start, or else the end of the bytes.
-fn next_start(plan: Plan, packed: [u8], from: Size) -> Size {
-  require from <= packed.size
-  claim from <= result <= packed.size
-
-  if plan.format is not :following { return from }
-  from + (packed[from..].find_bytes(frames.marker.le_bytes()) else return packed.size)
 }
 
 // The frames so far take no more bytes than have been passed, apart from one that isn't passed yet.

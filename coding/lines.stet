@@ -265,6 +265,17 @@ pub simd fn read(input: [u8], parent: [u16], gain: i16, biases: [u16], edit line
   at
 }
 
+// Returns how many bytes the block at the start of `input` takes, or fails, just as `read` would.
+pub simd fn measure_block(input: [u8], count: Count) -> Size fails Unreadable {
+  claim if succeeds { 1 <= result <= input.size }
+  claim never panics
+  claim terminates
+
+  header = input.first() else fail Unreadable.truncated
+  var padded = [u8(0); rice.reach], numbers = [u16(0); block_size]
+  1 + read_numbers(header, input[1..], count, edit padded, edit numbers)
+}
+
 const zero_block: Block = [0; block_size]
 
 inline fn block_of(values: [u16], start: Size, count: Count) -> [u16] {
