@@ -25,6 +25,7 @@ None.
 19. One flipped bit in an encoder's count of frames or of lines never gives me a wrong picture or a wrong number.
 20. Within one flight, the frames that salvage restores don't depend on the order in which whole frames arrive.
 21. After one bit flips in an encoder's gains, trained biases, fingerprint or key interval, it says that its plan has changed. Asking changes no bytes, needs no more memory and never panics.
+22. Salvage and unpacking take memory in proportion to the bytes and the saved plan that I give them.
 
 ## Other rules
 - A new kind of plan may have a new format. The format of an existing kind never changes, and nor does the order of its frames' bands.

@@ -65,7 +65,7 @@ Trained biases only suit ground like the samples, and a detector that hasn't dri
 
 **A key frame** is one whose number is a multiple of the interval. It's coded with biases of 0, and each bias then becomes its sample's error. After any other frame, each bias gains half of its sample's error, rounded toward 0. So a key frame can be restored alone, and any other needs the frame before it. Alone, such a frame fails with `:needs_previous(Stranded { number, size })` if its bytes are undamaged. `unpack` reports it as out of turn instead. In v1 and v2, every frame counts as a key frame, and `plan.key_interval` is 1.
 
-Each frame starts with a marker, which makes it 4 bytes longer than in v2. A following plan is small however wide its camera is, so if you don't trust where one came from, check `plan.camera` before you use it.
+Each frame starts with a marker, which makes it 4 bytes longer than in v2. A following plan is small however wide its camera is, so if you don't trust where one came from, check `plan.camera` before you make an encoder or a receiver, which need that camera's memory. `unpack` and `salvage` take none for a frame that their bytes are too short to hold.
 
 **Choosing an interval.** A key frame is larger than the others, so a longer interval saves bits. But a lost or damaged frame costs the frames from it up to the next key frame. These are bits a sample over 128 frames of the demo's camera, from demo/intervals.stet. In the last four flights, the detector's gains vary by 2%.
 
@@ -185,6 +185,7 @@ The proofs rely on the claims of Stet's standard library, such as those of its C
 - A damaged frame is reported as damaged or cut short, and not as out of turn or as needing the frame before it.
 - Salvage loses only the frames from a lost or damaged one up to the next key frame, within the limits above, and in any order of arrival. Scripts check its speed, and the table's sizes at an interval of 32.
 - In v1 and v2, salvage gives just what a receiver would, if it were tried at each byte in turn. A script times it on cameras of five shapes.
+- `unpack` and `salvage` take memory in proportion to the bytes and the saved plan. Tests give them a few bytes under plans whose frames no computer could hold.
 - An abandoned frame's bytes are refused as cut short, and salvage gives just the finished frames around them. Tests abandon frames between any two calls, under random plans of every format, and a script does it at full size.
 - Training sets wild samples aside by the rule above. A script checks that one in 1,000 costs the demo's camera no more than 5%.
 - Other damage, a frame that's cut short and a wrong plan, even of the same parts in another format, are refused. Damage can move where a frame seems to end, and the refusal then rests on a 32-bit checksum, which can match by chance and isn't proof against forgery.

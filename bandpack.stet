@@ -113,13 +113,13 @@ pub fn unpack(plan: Plan, packed: [u8]) -> List<u16> fails BadFrame {
   claim never panics
   claim terminates
 
-  var strip = List<u16>(), at: Size = 0, expected = u32(0), biases = following.new_biases(plan)
+  var strip = List<u16>(), at: Size = 0, expected = u32(0), biases = List<u16>()
   spec var done = 0
   spec var cuts: List<Int> = [0]
   while at < packed.size {
     invariant at <= packed.size and done >= 0 and strip.size == done * frame_size
     invariant expected == done % 0x1_0000_0000
-    invariant biases.size == if plan.format is :following { frame_size } else { 0 }
+    invariant biases.size == if plan.format is :following and done > 0 { frame_size } else { 0 }
     invariant every sent: List<u16> {
       if is_packed(plan, packed, sent) {
         done <= frame_count(plan, sent)
@@ -171,6 +171,10 @@ pub fn unpack(plan: Plan, packed: [u8]) -> List<u16> fails BadFrame {
       }
     }
 
+    // A following plan is small however large its camera is, so the bytes have to justify the
+    // memory.
+    frames.refuse_if_short(plan, packed[at..])
+    if strip.is_empty() { biases = following.new_biases(plan) }
     start = strip.size
     strip.grow_by(plan.camera.frame_size(), 0)
     unpacked = frames.decode(

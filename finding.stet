@@ -63,8 +63,7 @@ fn Finder.try_place(edit self, plan: Plan, packed: [u8], at: Size) -> Bool {
 
 // No frame that the decoder accepts is longer, even from an encoder that chooses poor shifts.
 fn longest_frame(plan: Plan) -> Size {
-  blocks = plan.camera.bands * plan.camera.columns.ceil_div(block_size)
-  blocks * (1 + rice.reach) + frames.trailer_size(plan.format)
+  frames.block_count(plan) * (1 + rice.reach) + frames.trailer_size(plan.format)
 }
 
 // For each place, whether a frame's blocks and their checksum start there.

@@ -293,6 +293,21 @@ pub proof fn has_earlier_lines(plan: Plan, biases: [u16], bytes: [u8], frame: [u
   if n < plan.camera.bands { has_earlier_lines(plan, biases, bytes, frame, n + 1) }
 }
 
+// Each line takes at least a byte for each 64 columns, or part of 64.
+pub proof fn lines_take_bytes(plan: Plan, biases: [u16], bytes: [u8], frame: [u16], n: Int) {
+  require 0 <= n <= plan.camera.bands
+  decreases n
+  claim if lines_end(plan, biases, bytes, frame, n) is some(end) {
+    end >= header_size(plan) + n * ((plan.camera.columns + 63) / 64)
+  }
+
+  if n > 0 and lines_end(plan, biases, bytes, frame, n - 1) is some(at) {
+    lines_take_bytes(plan, biases, bytes, frame, n - 1)
+    errors = band_errors(plan, biases, frame, plan.schedule.order[n - 1])
+    line_format.line_takes_bytes(bytes[at..], errors)
+  }
+}
+
 // The first n lines depend on no later bytes.
 pub proof fn lines_stay(plan: Plan, biases: [u16], a: [u8], b: [u8], frame: [u16], n: Int) {
   require n <= plan.camera.bands,

@@ -483,6 +483,16 @@ pub fn max_frame_bytes(plan: Plan) -> Int {
     + trailer_size(plan.format)
 }
 
+// None has fewer than this, since each block takes a byte. So a frame's samples never need more
+// than 128 times the memory of its bytes.
+pub fn min_frame_bytes(plan: Plan) -> Int {
+  header_size(plan.format) + block_count(plan) + trailer_size(plan.format)
+}
+
+pub fn block_count(plan: Plan) -> Size {
+  plan.camera.bands * plan.camera.columns.ceil_div(block_size)
+}
+
 // A wrong plan looks like damage, so it can give either of the first two. Only a whole strip can
 // give the third, for a frame that's sound but isn't the next. Only a single frame can give the
 // last, if its bytes are sound but it isn't a key frame.
@@ -623,15 +633,21 @@ pub fn decode(
 // fails as `decode` does, if the frame's bytes are damaged. `blocks` counts those that it read.
 pub fn measure(plan: Plan, input: [u8], edit blocks: Size) -> Size fails BadFrame {
   claim blocks <= input.size
+  claim if succeeds { min_frame_bytes(plan) <= result <= input.size }
   claim never allocates
   claim never panics
   claim terminates
 
   blocks = 0
   var size = read_header(plan, input)
-  for _ in 0..plan.camera.bands {
-    for start in 0..plan.camera.columns by block_size {
-      count = min(plan.camera.columns - start, block_size)
+  per_line = plan.camera.columns.ceil_div(block_size)
+  for band in 0..plan.camera.bands {
+    invariant blocks == band * per_line
+
+    for block in 0..per_line {
+      invariant blocks == band * per_line + block
+
+      count = min(plan.camera.columns - block * block_size, block_size)
       size += lines.measure_block(input[size..], count) catch unreadable {
         fail refusal_for(unreadable)
       }
@@ -641,6 +657,29 @@ pub fn measure(plan: Plan, input: [u8], edit blocks: Size) -> Size fails BadFram
   }
 
   check_bytes(plan, input, size)
+}
+
+// Fails as `decode` would, if the input is too short to be worth the memory for a frame.
+pub fn refuse_if_short(plan: Plan, input: [u8]) fails BadFrame {
+  claim succeeds == (input.size >= min_frame_bytes(plan))
+  claim every used: List<u16> {
+    every sent: List<u16> {
+      if frame_end(plan, used, input, sent) is not none { succeeds }
+    }
+  }
+
+  prove every used: List<u16> {
+    every sent: List<u16> {
+      if frame_end(plan, used, input, sent) is not none { input.size >= min_frame_bytes(plan) }
+    }
+  } by {
+    format.lines_take_bytes(plan, used, input, sent, plan.camera.bands)
+  }
+
+  if input.size < min_frame_bytes(plan) {
+    var blocks: Size = 0
+    _ = measure(plan, input, edit blocks)
+  }
 }
 
 // Returns where a frame's lines start.

@@ -40,6 +40,11 @@ pub fn salvage(plan: Plan, packed: [u8]) -> Salvaged {
     any start in 0..packed.size { is_found_at(plan, packed[start..], frame) }
   }
 
+  // A following plan is small however large its camera is, so the bytes have to justify the memory.
+  if packed.size < frames.min_frame_bytes(plan) {
+    return Salvaged { frames: [], unused_bytes: packed.size }
+  }
+
   var (restored, waiting) = receive_all(plan, packed)
   if plan.format is :following and not waiting.is_empty() {
     restored.append(restore_waiting(plan, packed, restored, waiting))

@@ -107,3 +107,13 @@ pub proof fn has_earlier_blocks(bytes: [u8], errors: [u16], n: Int, all: Int) {
 
   if n < all { has_earlier_blocks(bytes, errors, n, all - 1) }
 }
+
+proof fn blocks_take_bytes(bytes: [u8], errors: [u16], n: Int) {
+  claim if blocks_end(bytes, errors, n) is some(end) { end >= n }
+}
+
+pub proof fn line_takes_bytes(bytes: [u8], errors: [u16]) {
+  claim if line_end(bytes, errors) is some(end) { end >= (errors.size + 63) / 64 }
+
+  blocks_take_bytes(bytes, errors, (errors.size + 63) / 64)
+}
