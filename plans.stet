@@ -385,18 +385,11 @@ pub fn Plan.from_bytes(bytes: [u8], max_lines: Int) -> Plan fails BadPlan {
 
   if format is :following {
     key_interval = KeyInterval.of(Int(bytes.load_le16(ending_start))) else fail BadPlan.damaged
-    prove is_body(bytes[..end], format, camera, parents, gains, [u16(key_interval)])
-    prove every known: Plan {
-      if spells(bytes, known) {
-        is_made_of(known, format, camera, parents, gains, [], key_interval)
-      }
-    }
 
     return Plan.new(camera, parents, gains, [], max_lines, format, key_interval)
   }
 
   biases = bytes[ending_start..end].load_le16s(bias => bias)
-  prove is_body(bytes[..end], format, camera, parents, gains, biases)
 
   // Only one plan has these bytes. Saying so makes the proof much quicker.
   prove every known: Plan {

@@ -77,8 +77,9 @@ fn receive_all(plan: Plan, packed: [u8]) -> (List<Restored>, List<Waiting>) {
   var restored = List<Restored>(), waiting = List<Waiting>(), finder = Finder.new(), at: Size = 0
   while at < packed.size {
     invariant at <= packed.size and every it in restored { is_at(plan, packed, it) }
-    invariant every it in waiting { it.start + it.size <= packed.size }
-    invariant fits_before(restored.sum(it => it.frame.size), waiting, at)
+    invariant every it in waiting { it.start < at and it.start + it.size <= packed.size }
+    invariant restored.sum(it => it.frame.size) + waiting.sum(it => it.size)
+      <= max(at, if waiting.last() is some(last) { last.start + last.size } else { 0 })
     decreases packed.size - at
 
     unpacked = receiver.receive(packed[at..], edit samples) catch refusal {
@@ -110,16 +111,6 @@ fn receive_all(plan: Plan, packed: [u8]) -> (List<Restored>, List<Waiting>) {
   }
 
   (restored, waiting)
-}
-
-// The frames so far take no more bytes than have been passed, apart from one that isn't passed yet.
-spec fn fits_before(restored_bytes: Int, waiting: [Waiting], at: Int) -> Bool {
-  total = restored_bytes + waiting.sum(it => it.size)
-  if waiting.last() is some(last) and last.start + last.size > at {
-    total - last.size <= last.start < at
-  } else {
-    total <= at
-  }
 }
 
 // The frame that the bytes start with, if its bytes are undamaged and it isn't a key frame.
@@ -195,7 +186,7 @@ fn restore_waiting(
 }
 
 // Tries the nearest lead on each side, and leaves the biases that worked in `biases`. In one flight
-// any lead would do. With many flights, the time to try them all would grow with their square.
+// any lead would do. Trying them all would take a time that grows with the square of the flights.
 fn restore_from_nearest(
   plan: Plan,
   packed: [u8],

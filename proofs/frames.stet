@@ -246,7 +246,6 @@ proof fn follows_a_band(
 
   claim has_followed(plan, biases, is_key, after, samples, place + 1)
 
-  prove every i, other in plan.schedule.order { i == place or other != band }
   prove every frame: List<u16> {
     if samples.is_prefix_of(frame) { can_code(plan, held, frame, band) }
   } by {
@@ -260,12 +259,7 @@ proof fn follows_the_frame(plan: Plan, biases: [u16], is_key: Bool, after: [u16]
   require has_followed(plan, biases, is_key, after, frame, plan.camera.bands)
   claim after == format.biases_after(plan, biases, frame, is_key)
 
-  prove every band in 0..plan.camera.bands {
-    line_of(after, band, plan.camera.columns)
-      == format.band_biases_after(plan, biases, frame, is_key, band)
-  }
-
-  // The order leaves no band out, so that covers every bias.
+  // The order leaves no band out, so each has been followed, and that covers every bias.
   format.follows_every_band(plan, biases, frame, is_key, after)
 }
 
