@@ -84,9 +84,9 @@ Start with 32, since going on to 128 saves less than 0.1 bits. If one frame in N
 ## Picking up after a loss
 **A receiver** restores any key frame, whatever came before, and any other frame whose number is one more than that of the last frame it restored. Other undamaged frames get `:needs_previous`. A frame that's refused leaves it as it was, so a good copy that's sent again is accepted. It holds the plan, and under a following plan one set of biases.
 
-**Salvage** restores every undamaged key frame, and every other undamaged frame whose previous frame it restores, wherever in the bytes that one lies. So frames can be resent or reordered. It returns `frames`, in order of arrival and with every copy, each with its `number`, `size` and `samples`, and `unused_bytes`, the count of bytes that are in none of them. Under a following plan, it gets through 10 MB of noise in about 20 ms, and any one repeated byte as fast. Bytes that are made to look like the starts of frames can take over a hundred times as long.
+**Salvage** restores every undamaged key frame, and every other undamaged frame whose previous frame it restores, wherever in the bytes that one lies. So frames can be resent or reordered. It returns `frames`, in order of arrival and with every copy, each with its `number`, `size` and `samples`, and `unused_bytes`, the count of bytes that are in none of them. Under a following plan, it gets through 10 MB of noise in about 1 ms, and any one repeated byte as fast. Bytes that are made to look like the starts of frames can take thousands of times as long.
 
-In v1 and v2 there's no marker to search for, and v1 gives no numbers. The time still grows in step with the bytes, whatever the camera: a stretch that isn't whole frames takes about 0.1 s a megabyte, and noise a tenth of that. It searches up to about six times `max_frame_bytes` at once, even for one damaged frame, and takes about 20 times as much memory as the bytes that it's searching. Only forged v2 bytes can be much slower, if they hold many overlapping frames with the right checksums of their bytes, since each has to be decoded.
+In v1 and v2 there's no marker to search for, and v1 gives no numbers. The time still grows in step with the bytes, whatever the camera: a stretch that isn't whole frames takes up to about 0.2 s a megabyte, and noise about 0.01 s. It searches up to about six times `max_frame_bytes` at once, even for one damaged frame, and takes about 20 times as much memory as the bytes that it's searching. Only forged v2 bytes can be much slower, if they hold many overlapping frames with the right checksums of their bytes, since each has to be decoded.
 
 It has three limits:
 - Two flights under one plan share numbers, as does one whose numbers have gone all the way round. Salvage gives all that one receiver would restore, if it were tried at each byte in turn and stepped over each undamaged frame. Any other frame is tried against just two restored frames of the number before it: the nearest on each side. That restores flights that arrive one after another, each in any order. Where they're interleaved, a frame can be lost to a nearer one of the other flight, along with those that need it, but it's never wrong.
@@ -115,9 +115,9 @@ Ask `encoder.is_plan_unchanged()` between any two calls, such as after each fram
 
 **What it costs.** It reads the whole plan once, changes nothing and allocates nothing, and takes about 2 KB of stack. For the demo's camera that's 8 µs in v1 and v2, which is under a tenth of the time to pack a frame, and about 1 µs under a following plan.
 
-**What it doesn't cover.** It says nothing of the held lines, a following encoder's own biases or a frame's running checksums, whose flips spoil frames only up to the next key frame. Nor does it cover the order and slots that were worked out from the tree, or the sizes and addresses of the plan's lists. A flip in those, or in the camera, the format or the tree, may make any call panic.
+**What it doesn't cover.** It says nothing of the held lines or a following encoder's own biases, whose flips spoil frames only up to the next key frame, or in v1 give one wrong frame. Nor does it cover the order and slots that were worked out from the tree, or the sizes and addresses of the plan's lists. A flip in those, or in the camera, the format or the tree, may make any call panic.
 
-**On a no,** abandon the frame and drop the encoder. Load the plan again from its saved bytes, by `Plan.from_bytes`, which refuses them if they've changed too. Then make a new encoder, and start at band 0 of the camera's next frame. It counts from 0, so log that a new flight has begun. The ground may refuse the frames since the last yes. In v1 it may restore them wrongly with no error, so discard them.
+**On a no,** drop the encoder, with any frame that it hasn't finished. Load the plan again from its saved bytes, by `Plan.from_bytes`, which refuses them if they've changed too. Then make a new encoder, and start at band 0 of the camera's next frame. It counts from 0, so log that a new flight has begun. The ground may refuse the frames since the last yes. In v1 it may restore them wrongly with no error, so discard them. If you abandoned a frame in that time, a changed interval may have made the numbers jump, even back to 0.
 
 ## The demo
     stet build demo/main.stet -o tmp/demo && tmp/demo 512 4
