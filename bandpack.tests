@@ -3,6 +3,7 @@ import random
 import ./coding/plain
 import ./demo/scene
 import ./planning/small_trees
+import ./tests/flights { fly, seven_frames, small_plan }
 
 fn noise(size: Size, edit rng: random.Rng) -> List<u16> {
   spread = 1 << rng.below(17)
@@ -229,6 +230,21 @@ test "a plan that differs in one bias is refused" {
   other =
     Plan.new(plan.camera, [none, 2, 0], plan.gains, [u16(8)] + plan.biases[1..], 3, plan.format)
   expect unpack(other, pack(plan, strip)) fails :damaged
+}
+
+test "the root's gain changes nothing but the plan's fingerprint" {
+  format = each(Format.all)
+  parts = Plan.new(small_plan().camera, [none, 0], [4096, 4096], [0, 0, 0, 0], 2)
+  (plan, usual) = (plans.in_format(parts, format), plans.in_format(small_plan(), format))
+  sent = fly(plan, seven_frames)
+  for place, bytes in fly(usual, seven_frames) {
+    end = bytes.size - 4
+    expect sent[place].size == bytes.size and sent[place][..end] == bytes[..end]
+    expect sent[place][end..] != bytes[end..]
+  }
+
+  expect unpack(plan, sent.flatten()) == seven_frames.flatten()
+  expect unpack(usual, sent.flatten()) fails :damaged
 }
 
 test "a frame is refused under a plan of the same parts in the other format" {

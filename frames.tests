@@ -2,6 +2,8 @@ import random
 import ./planning/small_trees
 import ./plans { Camera }
 import ./receiving { Receiver }
+import ./salvaging
+import ./tests/flights { seven_frames }
 
 fn small_plan() -> Plan {
   Plan.new(Camera { bands: 2, columns: 2 }, [none, 0], [0, 4096], [0, 0, 0, 0], 2)
@@ -141,6 +143,24 @@ test "an encoder shows that a gain has changed, which spoils every later frame" 
   plans.upset_gain(edit encoder.plan, 1, 1 << 12)
   expect decode(small_plan(), encoder.send([20, 21, 22, 23]), edit frame) fails :damaged
   expect not encoder.is_plan_unchanged()
+}
+
+test "once a changed plan is loaded again, only the frame that it spoiled is lost" {
+  plan = each(small_plan(), small_plan().following(3))
+  saved = plan.to_bytes()
+  var encoder = Encoder.new(Plan.from_bytes(saved, 2))
+  before = encoder.send(seven_frames[0])
+  plans.upset_gain(edit encoder.plan, 1, 1 << 12)
+  spoiled = encoder.send(seven_frames[1])
+  expect not encoder.is_plan_unchanged()
+
+  encoder = Encoder.new(Plan.from_bytes(saved, 2))
+  expect encoder.is_plan_unchanged()
+  after = encoder.send(seven_frames[2..4].flatten())
+  salvaged = salvaging.salvage(plan, before + spoiled + after)
+  expect salvaged.frames.map(frame => frame.samples) == seven_frames[..1] + seven_frames[2..4]
+  expect salvaged.frames.map(frame => frame.number) == [0, 0, 1]
+  expect salvaged.unused_bytes == spoiled.size
 }
 
 // Asks before and after every call, and returns the bytes of a flight in which frame 1 is

@@ -1,6 +1,6 @@
 // What the ground makes of frames that were lost, repeated, swapped or damaged on the way down.
-import bandpack { Turn, Unpacked }
-import ./flights { fly, small_plan }
+import bandpack { BadFrame, Format, Plan, Turn, Unpacked }
+import ./flights { expect_salvage, fly, following_plan, seven_frames, small_plan }
 
 const frames: List<List<u16>> = [[10, 11, 12, 13], [20, 21, 22, 23], [30, 31, 32, 33]]
 
@@ -34,7 +34,7 @@ test "a lost, swapped or repeated frame is refused, with the numbers expected an
   expect complaint([0, 2, 1]) == Turn { expected: 1, found: 2 }
   expect complaint([0, 1, 1, 2]) == Turn { expected: 2, found: 1 }
   expect complaint([1, 2]) == Turn { expected: 0, found: 1 }
-  expect "{bandpack.BadFrame.out_of_turn(Turn { expected: 1, found: 2 })}"
+  expect "{BadFrame.out_of_turn(Turn { expected: 1, found: 2 })}"
     == "expected frame 1, but found frame 2"
 }
 
@@ -62,5 +62,21 @@ test "whichever frames arrive, the ground gets the start of the flight or an err
     expect bandpack.unpack(small_plan(), received) == pushed[..order.size].flatten()
   } else {
     expect bandpack.unpack(small_plan(), received) fails :out_of_turn(_)
+  }
+}
+
+fn expect_stray_bytes(plan: Plan, stray: [u8], refusal: BadFrame) {
+  bytes = bandpack.pack(plan, seven_frames[0]) + stray
+  expect bandpack.unpack(plan, bytes) fails refusal
+  expect_salvage(plan, bytes, [0], stray.size)
+}
+
+test "a few stray bytes after a frame are cut short, unless a whole header or block is wrong" {
+  expect_stray_bytes(following_plan(), [0; 7], :truncated)
+  expect_stray_bytes(following_plan(), fly(following_plan(), seven_frames)[1][..8], :truncated)
+  expect_stray_bytes(following_plan(), [0; 8], :damaged)
+  for format in [Format.v1, :v2] {
+    expect_stray_bytes(small_plan(format), [17], :truncated)
+    expect_stray_bytes(small_plan(format), [63], :damaged)
   }
 }

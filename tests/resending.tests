@@ -90,6 +90,19 @@ test "such a frame gives way to the next, if it lost its last byte and the next 
   expect salvaged.unused_bytes == second[1].size
 }
 
+test "where flights are interleaved, a frame is only tried against the nearest on each side" {
+  (a, b) = (fly(long_plan(), seven_frames), fly(long_plan(), higher_flight(1000)))
+  (a0, a1) = (seven_frames[0], seven_frames[1])
+  (b0, b1) = (higher_flight(1000)[0], higher_flight(1000)[1])
+  mixed = a[0] + b[0] + a[1] + b[1]
+  salvaged = bandpack.salvage(long_plan(), mixed)
+  expect salvaged.frames.map(frame => frame.samples) == [a0, b0, b1] and salvaged.unused_bytes == 22
+
+  resent = bandpack.salvage(long_plan(), mixed + a[0])
+  expect resent.frames.map(frame => frame.samples) == [a0, b0, a1, b1, a0]
+  expect resent.unused_bytes == 0
+}
+
 test "flights that arrive one after another are each restored as if alone, in any order" (
   flights: [(Place?, List<Place>); 3],
   seed: u32,

@@ -50,6 +50,14 @@ test "bytes that are added between frames cost none" {
   expect_salvage(following_plan(), sent.flatten(), [0, 1, 2, 3, 4, 5, 6], 1000)
 }
 
+test "under an older plan, a frame of zeros is found among bytes that all look like its lines" {
+  (format, size) = each((Format.v1, 6), (Format.v2, 14))
+  (plan, run) = (small_plan(format), List.filled(1000, u8(17)))
+  salvaged = bandpack.salvage(plan, run + bandpack.pack(plan, [0, 0, 0, 0]) + run)
+  expect salvaged.frames.size == 1 and salvaged.unused_bytes == 2000
+  expect salvaged.frames[0].samples == [0, 0, 0, 0] and salvaged.frames[0].size == size
+}
+
 test "a flight that arrives twice is restored twice, and no bytes give no frames" {
   (plan, times) = (each(following_plan(), small_plan(:v1), small_plan(:v2)), each(0, 1, 2))
   packed = bandpack.pack(plan, seven_frames.flatten())

@@ -11,6 +11,15 @@ test "after bit 2 of the frame count flips, the frames keep their numbers" {
   expect_salvage(small_plan(), before + after, [0, 1, 2, 3, 4, 5, 6], 0)
 }
 
+test "a flip shows in the field until a call that changes the encoder, but never in the vote" {
+  var encoder = Encoder.new(small_plan()), buffer = List.filled(encoder.buffer_size, u8(0))
+  _ = send(edit encoder, seven_frames[0])
+  frames.upset_count(edit encoder, :frames, 2)
+  expect encoder.frame_number == 5 and encoder.voted_frame_number() == 1
+  expect encoder.is_plan_unchanged() and not encoder.has_output() and encoder.frame_number == 5
+  expect encoder.next(edit buffer) is none and encoder.frame_number == 1
+}
+
 test "after the lowest bit of the count of lines flips, no picture mixes two frames" {
   var encoder = Encoder.new(small_plan())
   before = send(edit encoder, seven_frames.flatten()[..6])
