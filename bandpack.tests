@@ -3,31 +3,8 @@ import random
 import ./coding/plain
 import ./demo/scene
 import ./planning/small_trees
+import ./tests/drawn { any_plan, any_samples, noise, plan_for_tree }
 import ./tests/flights { fly, seven_frames, small_plan }
-
-fn noise(size: Size, edit rng: random.Rng) -> List<u16> {
-  spread = 1 << rng.below(17)
-  List.filled_by(size, _ => u16(rng.below(spread)))
-}
-
-fn any_plan(
-  format: Format,
-  parents: List<Size?>,
-  columns: ColumnCount,
-  edit rng: random.Rng,
-) -> Plan {
-  camera = Camera { bands: parents.size, columns }
-  gains = List.filled_by(camera.bands, _ => i16.wrap(rng.next()))
-  plan = Plan.new(camera, parents, gains, noise(camera.frame_size(), edit rng), camera.bands)
-  plans.in_format(plan, format)
-}
-
-fn any_tree(bands: BandCount, edit rng: random.Rng) -> List<Size?> {
-  var order = List<Size>.filled_by(bands, band => band), parents = List<Size?>.filled(bands, none)
-  rng.shuffle(edit order)
-  for i in 1..bands { parents[order[i]] = order[rng.below(i)] }
-  parents
-}
 
 // Decodes by the format's description, and panics if a band comes before its parent.
 fn plain_unpack(plan: Plan, packed: [u8]) -> List<u16> {
@@ -90,15 +67,14 @@ test "a strip is restored under every tree of up to four bands" {
   var rng = random.new(1)
   format = each(Format.all)
   for parents in small_trees.all_trees(each(1..=4)) {
-    plan = any_plan(format, parents, 5, edit rng)
-    expect_round_trip(plan, List.filled_by(2 * plan.camera.frame_size(), _ => u16.wrap(rng.next())))
+    plan = plans.in_format(plan_for_tree(parents, 5, edit rng), format)
+    expect_round_trip(plan, any_samples(2 * plan.camera.frame_size(), edit rng))
   }
 }
 
 test "any strip is restored under any plan" (seed: u32) {
   var rng = random.new(seed), strip = List<u16>()
-  parents = any_tree(1 + rng.below(12), edit rng)
-  plan = any_plan(each(Format.all), parents, 1 + rng.below(150), edit rng)
+  plan = plans.in_format(any_plan(12, 150, edit rng), each(Format.all))
   for _ in 0..rng.below(4) * plan.camera.bands {
     strip.append(noise(plan.camera.columns, edit rng))
   }
@@ -108,8 +84,7 @@ test "any strip is restored under any plan" (seed: u32) {
 
 test "any strip is restored under a following plan, across several key frames" (seed: u32) {
   var rng = random.new(seed), strip = List<u16>()
-  parents = any_tree(1 + rng.below(5), edit rng)
-  plan = any_plan(:v2, parents, 1 + rng.below(70), edit rng).following(1 + rng.below(6))
+  plan = any_plan(5, 70, edit rng).following(1 + rng.below(6))
   for _ in 0..rng.below(12) * plan.camera.bands {
     strip.append(noise(plan.camera.columns, edit rng))
   }
@@ -119,8 +94,9 @@ test "any strip is restored under a following plan, across several key frames" (
 
 test "the buffer is large enough when every band is due at once and none can be predicted" {
   var rng = random.new(2)
-  plan = any_plan(each(Format.all), [1, 2, 3, 4, 5, 6, 7, none], 640, edit rng)
-  strip = List.filled_by(plan.camera.frame_size(), _ => u16.wrap(rng.next()))
+  parts = plan_for_tree([1, 2, 3, 4, 5, 6, 7, none], 640, edit rng)
+  plan = plans.in_format(parts, each(Format.all))
+  strip = any_samples(plan.camera.frame_size(), edit rng)
   expect pack(plan, strip).size == max_frame_bytes(plan)
   expect_round_trip(plan, strip)
 }
@@ -128,10 +104,9 @@ test "the buffer is large enough when every band is due at once and none can be 
 test "bands that wait for a parent need no more buffer than those that don't" {
   var rng = random.new(2)
   format = each(Format.all)
-  waiting = Encoder.new(any_plan(format, [1, 2, 3, none], 640, edit rng))
-  expect waiting.buffer_size
-    == Encoder.new(any_plan(format, [none, 0, 1, 2], 640, edit rng)).buffer_size
-  expect waiting.buffer_size < 2 * 2 * 640
+  waiting = plans.in_format(plan_for_tree([1, 2, 3, none], 640, edit rng), format)
+  prompt = plans.in_format(plan_for_tree([none, 0, 1, 2], 640, edit rng), format)
+  expect Encoder.new(waiting).buffer_size == Encoder.new(prompt).buffer_size < 2 * 2 * 640
 }
 
 test "an encoder sends each band as soon as its parent has arrived" {
@@ -160,7 +135,8 @@ test "an encoder sends each band as soon as its parent has arrived" {
 // The next push would panic, so that mistake shows before launch and not with a later plan.
 test "a caller who doesn't loop over next can't get through one frame, under any tree" {
   var rng = random.new(1)
-  var encoder = Encoder.new(any_plan(each(Format.all), each(small_trees.all_trees(3)), 1, edit rng))
+  parts = plan_for_tree(each(small_trees.all_trees(3)), 1, edit rng)
+  var encoder = Encoder.new(plans.in_format(parts, each(Format.all)))
   var buffer = List.filled(encoder.buffer_size, u8(0))
   for _ in 0..3 {
     encoder.push([0])
@@ -346,9 +322,7 @@ test "whenever frames are abandoned, under any plan, the ground gets just the fi
   seed: u32,
 ) {
   var rng = random.new(seed)
-  parents = any_tree(1 + rng.below(5), edit rng)
-  parts = any_plan(:v2, parents, 1 + rng.below(70), edit rng)
-  plan = plans.in_format(parts, each(Format.all), 1 + rng.below(5))
+  plan = plans.in_format(any_plan(5, 70, edit rng), each(Format.all), 1 + rng.below(5))
   var encoder = Encoder.new(plan), receiver = Receiver.new(plan), number = u32(0)
   var restored = List.filled(plan.camera.frame_size(), u16(0))
   var downlink = List<u8>(), finished = List<SalvagedFrame>()

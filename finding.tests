@@ -1,17 +1,12 @@
 import crc
 import random
 import ./plans { Camera, Format }
-
-fn plain_plan(camera: Camera, format: Format) -> Plan {
-  parents = List<Size?>.filled_by(camera.bands, band => Size.of(band - 1))
-  (gains, biases) = (List.filled(camera.bands, i16(0)), List.filled(camera.frame_size(), u16(0)))
-  Plan.new(camera, parents, gains, biases, 2, format)
-}
+import ./tests/chains { chained_plan }
 
 test "a sweep finds just the places where the decoder finds a frame" (seed: u32) {
   var rng = random.new(seed), bytes = List<u8>()
   camera = Camera { bands: 1 + rng.below(7), columns: [1, 63, 64, 65, 128, 330][rng.below(6)] }
-  plan = plain_plan(camera, each(Format.v1, :v2))
+  plan = chained_plan(camera, each(Format.v1, :v2), gain: 0)
   for _ in 0..2 {
     spread = 1 << rng.below(9)
     frame =
@@ -29,7 +24,7 @@ test "a sweep finds just the places where the decoder finds a frame" (seed: u32)
 }
 
 test "the longest frame that the decoder accepts is found wherever it lies in a window" {
-  plan = plain_plan(Camera { bands: 3, columns: 64 }, :v1)
+  plan = chained_plan(Camera { bands: 3, columns: 64 }, :v1, gain: 0)
 
   // Each block has 15 planes, and then 64 codes of 14 bits that each have an escape.
   codes = [u8(0), 0x20, 0, 8, 0, 2, 0x80].repeat(16)

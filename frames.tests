@@ -1,24 +1,11 @@
 import random
-import ./planning/small_trees
-import ./plans { Camera }
 import ./receiving { Receiver }
 import ./salvaging
-import ./tests/flights { seven_frames }
+import ./tests/drawn { any_plan, any_samples }
+import ./tests/flights { following_plan, send, seven_frames, small_plan }
 
-fn small_plan() -> Plan {
-  Plan.new(Camera { bands: 2, columns: 2 }, [none, 0], [0, 4096], [0, 0, 0, 0], 2)
-}
-
-// Pushes some lines, and returns all the bytes that are then ready.
-fn Encoder.send(edit self, samples: [u16]) -> List<u8> {
-  var buffer = List.filled(@buffer_size, u8(0)), sent = List<u8>()
-  for line in samples.chunks(@plan.camera.columns) {
-    @push(line)
-    while @next(edit buffer) is some(size) { sent.extend(buffer[..size]) }
-  }
-
-  sent
-}
+// Lines of a few samples, of about a block, and of several groups of blocks.
+const max_widths = [3, 70, 1200]
 
 fn Encoder.skip_to(edit self, number: u32) {
   (@frame_number, @frame_number_spares) = (number, [number; 2])
@@ -28,17 +15,17 @@ test "after frame 4,294,967,295 comes frame 0" {
   var encoder = Encoder.new(small_plan()), frame = [u16(0); 4]
   encoder.skip_to(4_294_967_294)
   for number in [u32(4_294_967_294), 4_294_967_295, 0, 1] {
-    expect decode(small_plan(), encoder.send([10, 11, 12, 13]), edit frame).number == number
+    expect decode(small_plan(), send(edit encoder, [10, 11, 12, 13]), edit frame).number == number
     expect frame == [10, 11, 12, 13]
   }
 }
 
 test "a frame whose held line has changed is refused, and the next one is restored" {
   var encoder = Encoder.new(small_plan()), frame = [u16(0); 4]
-  start = encoder.send([10, 11])
+  start = send(edit encoder, [10, 11])
   expect encoder.held[0] == 10
   encoder.held[0] = 14
-  (first, second) = (start + encoder.send([12, 13]), encoder.send([20, 21, 22, 23]))
+  (first, second) = (start + send(edit encoder, [12, 13]), send(edit encoder, [20, 21, 22, 23]))
   expect decode(small_plan(), first, edit frame) fails :damaged
   expect decode(small_plan(), second, edit frame).number == 1 and frame == [20, 21, 22, 23]
 }
@@ -75,23 +62,15 @@ fn Encoder.send_with_upsets(
   sent
 }
 
-fn any_plan(edit rng: random.Rng) -> Plan {
-  parents = rng.choice(small_trees.all_trees(1 + rng.below(4))) else panic("there's always a tree")
-  camera = Camera { bands: parents.size, columns: 1 + rng.below([3, 70, 1200][rng.below(3)]) }
-  gains = List.filled_by(camera.bands, _ => i16.wrap(rng.next()))
-  biases = List.filled_by(camera.frame_size(), _ => u16.wrap(rng.next()))
-  Plan.new(camera, parents, gains, biases, camera.bands)
-}
-
 test "whatever changes in an encoder's memory, and whenever, a frame is exact or refused" (
   upsets: List<Memory>,
   seed: u32,
 ) {
   var rng = random.new(seed)
-  plan = any_plan(edit rng)
+  plan = any_plan(4, max_widths[rng.below(3)], edit rng)
   var encoder = Encoder.new(plan), restored = List.filled(plan.camera.frame_size(), u16(0))
   for memory in upsets.first_items(3) {
-    frame = List.filled_by(restored.size, _ => u16.wrap(rng.next()))
+    frame = any_samples(restored.size, edit rng)
     sent = encoder.send_with_upsets(frame, memory, edit rng)
     _ = decode(plan, sent, edit restored) catch :damaged { continue }
     expect restored == frame
@@ -108,7 +87,7 @@ test "with a bit flipped in a count before any call, an encoder does just what a
   seed: u32,
 ) {
   var rng = random.new(seed)
-  plan = plans.in_format(any_plan(edit rng), each(Format.all))
+  plan = plans.in_format(any_plan(4, max_widths[rng.below(3)], edit rng), each(Format.all))
   var sound = Encoder.new(plan), upset = Encoder.new(plan)
   var expected = List.filled(sound.buffer_size, u8(0)), buffer = copy expected
   for (flip, call) in calls {
@@ -127,7 +106,7 @@ test "with a bit flipped in a count before any call, an encoder does just what a
         size = sound.next(edit expected)
         expect upset.next(edit buffer) == size and buffer[..size else 0] == expected[..size else 0]
       } else {
-        line = List.filled_by(plan.camera.columns, _ => u16.wrap(rng.next()))
+        line = any_samples(plan.camera.columns, edit rng)
         sound.push(line)
         upset.push(line)
       }
@@ -139,24 +118,24 @@ test "with a bit flipped in a count before any call, an encoder does just what a
 
 test "an encoder shows that a gain has changed, which spoils every later frame" {
   var encoder = Encoder.new(small_plan()), frame = [u16(0); 4]
-  _ = encoder.send([10, 11, 12, 13])
+  _ = send(edit encoder, [10, 11, 12, 13])
   plans.upset_gain(edit encoder.plan, 1, 1 << 12)
-  expect decode(small_plan(), encoder.send([20, 21, 22, 23]), edit frame) fails :damaged
+  expect decode(small_plan(), send(edit encoder, [20, 21, 22, 23]), edit frame) fails :damaged
   expect not encoder.is_plan_unchanged()
 }
 
 test "once a changed plan is loaded again, only the frame that it spoiled is lost" {
-  plan = each(small_plan(), small_plan().following(3))
+  plan = each(small_plan(), following_plan())
   saved = plan.to_bytes()
   var encoder = Encoder.new(Plan.from_bytes(saved, 2))
-  before = encoder.send(seven_frames[0])
+  before = send(edit encoder, seven_frames[0])
   plans.upset_gain(edit encoder.plan, 1, 1 << 12)
-  spoiled = encoder.send(seven_frames[1])
+  spoiled = send(edit encoder, seven_frames[1])
   expect not encoder.is_plan_unchanged()
 
   encoder = Encoder.new(Plan.from_bytes(saved, 2))
   expect encoder.is_plan_unchanged()
-  after = encoder.send(seven_frames[2..4].flatten())
+  after = send(edit encoder, seven_frames[2..4].flatten())
   salvaged = salvaging.salvage(plan, before + spoiled + after)
   expect salvaged.frames.map(frame => frame.samples) == seven_frames[..1] + seven_frames[2..4]
   expect salvaged.frames.map(frame => frame.number) == [0, 0, 1]
@@ -209,7 +188,11 @@ test "any one flipped bit shows in a plan of any shape, even before the encoder 
   seed: u32,
 ) {
   var rng = random.new(seed)
-  plan = plans.in_format(any_plan(edit rng), each(Format.all), 1 + rng.below(65_535))
+  plan = plans.in_format(
+    any_plan(4, max_widths[rng.below(3)], edit rng),
+    each(Format.all),
+    1 + rng.below(65_535),
+  )
   expect Encoder.new(Plan.from_bytes(plan.to_bytes(), plan.lines())).is_plan_unchanged()
 
   count = plans.bit_count(plan)
@@ -225,24 +208,23 @@ test "whichever bit of its plan has flipped, an encoder keeps going until it's a
   for bit in 0..plans.bit_count(plan) {
     var encoder = Encoder.new(plan)
     plans.upset_plan(edit encoder.plan, bit)
-    _ = encoder.send([10, 11, 12, 13, 20, 21])
+    _ = send(edit encoder, [10, 11, 12, 13, 20, 21])
     _ = encoder.abandon()
-    expect not encoder.send([30, 31, 32, 33]).is_empty() and not encoder.is_plan_unchanged()
+    expect not send(edit encoder, [30, 31, 32, 33]).is_empty() and not encoder.is_plan_unchanged()
   }
 }
 
 test "a following encoder and its plan hold one set of biases, as any other does" {
   var encoder = Encoder.new(plans.in_format(small_plan(), each(Format.all)))
-  _ = encoder.send(List.filled(4 * each(0, 7), u16(9)))
+  _ = send(edit encoder, List.filled(4 * each(0, 7), u16(9)))
   expect encoder.biases.size + encoder.plan.biases.size == 4 and encoder.held.size == 4
 }
 
 test "a bias that flips after frame 0 spoils nothing from frame 3 on" {
-  plan = small_plan().following(3)
+  plan = following_plan()
   var encoder = Encoder.new(plan), receiver = Receiver.new(plan), restored = [u16(0); 4]
-  for number in 0..7 {
-    frame = List.filled_by(4, i => u16(10 + 10 * number + i))
-    sent = encoder.send(frame)
+  for number, frame in seven_frames {
+    sent = send(edit encoder, frame)
     if number == 0 { encoder.biases[each(0..4)] ^= u16(1) << each(0..16) }
     _ = receiver.receive(sent, edit restored) catch _ {
       expect number is 1 | 2
@@ -259,17 +241,17 @@ test "under a following plan, only a flipped gain spoils frames past the next ke
 ) {
   var rng = random.new(seed)
   interval = 1 + rng.below(4)
-  plan = any_plan(edit rng).following(interval)
+  plan = any_plan(4, max_widths[rng.below(3)], edit rng).following(interval)
   var encoder = Encoder.new(plan), receiver = Receiver.new(plan)
   var restored = List.filled(plan.camera.frame_size(), u16(0))
   for number, upset in upsets {
-    frame = List.filled_by(restored.size, _ => u16.wrap(rng.next()))
+    frame = any_samples(restored.size, edit rng)
 
     // The last flip may come after the trailer, just before a key frame's first line.
     sent = if upset is some(memory) {
       encoder.send_with_upsets(frame, memory, edit rng)
     } else {
-      encoder.send(frame)
+      send(edit encoder, frame, plan.camera.columns)
     }
 
     unpacked = receiver.receive(sent, edit restored) catch _ {
@@ -283,12 +265,12 @@ test "under a following plan, only a flipped gain spoils frames past the next ke
 }
 
 test "a key frame is restored even if every bias changes before each of its lines" {
-  plan = small_plan().following(3)
+  plan = following_plan()
   var encoder = Encoder.new(plan), restored = [u16(0); 4]
   encoder.biases.fill(0x55)
-  start = encoder.send([10, 11])
+  start = send(edit encoder, [10, 11])
   encoder.biases.fill(0xaa)
-  expect decode(plan, start + encoder.send([12, 13]), edit restored).number == 0
+  expect decode(plan, start + send(edit encoder, [12, 13]), edit restored).number == 0
   expect restored == [10, 11, 12, 13]
 }
 
@@ -297,8 +279,8 @@ test "frame 0 is a key frame when the numbers wrap, though the interval isn't ov
   var encoder = Encoder.new(plan), receiver = Receiver.new(plan), restored = [u16(0); 4]
   encoder.skip_to(4_294_967_292)
   for place, number in [u32(4_294_967_292), 4_294_967_293, 4_294_967_294, 4_294_967_295, 0, 1] {
-    frame = List.filled_by(4, i => u16(10 + 10 * place + i))
-    sent = encoder.send(frame)
+    frame = seven_frames[place]
+    sent = send(edit encoder, frame)
     expect receiver.receive(sent, edit restored).number == number and restored == frame
     if place is 0 | 4 {
       expect decode(plan, sent, edit restored).number == number and restored == frame
@@ -313,9 +295,9 @@ test "abandoning frame 4,294,967,295 gives 0, and the next frame is restored alo
   plan = plans.in_format(small_plan(), each(Format.v2, :following), each(1, 3, 7, 65_535))
   var encoder = Encoder.new(plan), restored = [u16(0); 4]
   encoder.skip_to(4_294_967_295)
-  _ = encoder.send([10, 11])
+  _ = send(edit encoder, [10, 11])
   expect encoder.abandon() == 0
-  expect decode(plan, encoder.send([20, 21, 22, 23]), edit restored).number == 0
+  expect decode(plan, send(edit encoder, [20, 21, 22, 23]), edit restored).number == 0
   expect restored == [20, 21, 22, 23]
 }
 
@@ -323,7 +305,7 @@ test "abandoning skips to the last key frame before the numbers wrap, and from t
   var encoder = Encoder.new(small_plan().following(7))
   encoder.skip_to(4_294_967_291)
   expect encoder.abandon() == 4_294_967_292
-  for _ in 0..each(0..4) { _ = encoder.send([10, 11, 12, 13]) }
+  for _ in 0..each(0..4) { _ = send(edit encoder, [10, 11, 12, 13]) }
   expect encoder.abandon() == 0
   expect encoder.abandon() == 7
 }

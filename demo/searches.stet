@@ -2,6 +2,7 @@
 // gives the wrong frames or takes too long.
 import bandpack { Camera, Encoder, Format, Plan, Salvaged, SalvagedFrame }
 import random
+import ../tests/chains { chained_plan }
 import ./scene
 
 fn main() {
@@ -25,12 +26,6 @@ fn trained(camera: Camera, frames: Size, format: Format) -> Plan {
   Plan.new(camera, plan.schedule.parents, plan.gains, plan.biases, 4, format)
 }
 
-fn chained(camera: Camera, bias: u16, format: Format) -> Plan {
-  parents = List<Size?>.filled_by(camera.bands, band => Size.of(band - 1))
-  gains = List.filled(camera.bands, i16(4096))
-  Plan.new(camera, parents, gains, List.filled(camera.frame_size(), bias), 2, format)
-}
-
 // Whatever the camera is, and however much they look like frames, bytes take a limited time each.
 fn check_rate(camera: Camera, format: Format) {
   size = 500_000
@@ -39,11 +34,11 @@ fn check_rate(camera: Camera, format: Format) {
   inputs.push(("Noise", List.filled_by(size, _ => u8.wrap(rng.next()))))
   inputs.push(("Blocks' headers", List.filled_by(size, _ => u8(1 + rng.below(17)))))
 
-  other = chained(camera, 1, format)
+  other = chained_plan(camera, format, bias: 1)
   flight = List.filled_by(size.round_up(camera.frame_size()), _ => u16(rng.below(40)))
   inputs.push(("Another plan's frames", bandpack.pack(other, flight)))
 
-  plan = chained(camera, 0, format)
+  plan = chained_plan(camera, format)
   frame = bandpack.pack(plan, flight[..camera.frame_size()])
   inputs.push(("Frames cut short", frame[..frame.size - 5].repeat(size.ceil_div(frame.size))))
 

@@ -1,4 +1,4 @@
-// A small camera and a short flight, for the tests in this folder.
+// A small camera and a short flight, and ways to send and salvage one.
 import bandpack { Camera, ColumnCount, Encoder, Format, Plan, Receiver, SalvagedFrame }
 
 pub const seven_frames: List<List<u16>> =

@@ -1,14 +1,9 @@
 // A following plan is small however large its camera is, and a few bytes mustn't cost its memory.
 import bandpack { Camera, Format, Plan, Receiver, Salvaged }
-
-// Each band is predicted by the one before.
-fn chained_plan(camera: Camera) -> Plan {
-  parents = List<Size?>.filled_by(camera.bands, band => Size.of(band - 1))
-  Plan.new(camera, parents, List.filled(camera.bands, i16(4096)), [], 2, :following, 32)
-}
+import ./chains { chained_plan }
 
 test "a camera of 200 bands by 4,294,967,295 columns needs no memory for a few bytes" {
-  saved = chained_plan(Camera { bands: 200, columns: 4_294_967_295 }).to_bytes()
+  saved = chained_plan(Camera { bands: 200, columns: 4_294_967_295 }, :following).to_bytes()
   (plan, zeros) = (Plan.from_bytes(saved, 2), List.filled(1000, u8(0)))
   expect saved.size == 816
   expect bandpack.unpack(plan, []).is_empty()
@@ -37,9 +32,9 @@ test "bytes that are too few for a huge camera's frame are refused as a receiver
   })
 
   // This camera is small enough for a receiver, but the bytes still can't hold its first line.
-  smaller = chained_plan(Camera { bands: 1, columns: 64 * bytes.size })
+  smaller = chained_plan(Camera { bands: 1, columns: 64 * bytes.size }, :following)
   var receiver = Receiver.new(smaller), frame = List.filled(smaller.camera.frame_size(), u16(0))
-  plan = chained_plan(Camera { bands, columns })
+  plan = chained_plan(Camera { bands, columns }, :following)
   expect bandpack.salvage(plan, bytes) == Salvaged { frames: [], unused_bytes: bytes.size }
   _ = receiver.receive(bytes, edit frame) catch refusal {
     expect bandpack.unpack(plan, bytes) fails refusal
@@ -51,13 +46,9 @@ test "bytes that are too few for a huge camera's frame are refused as a receiver
 
 test "the fewest bytes that can hold a frame are restored" {
   camera = Camera { bands: each(1, 3), columns: each(1, 64, 65, 1000) }
-  (following, zeros) = (chained_plan(camera), List.filled(camera.frame_size(), u16(0)))
-  parents = following.schedule.parents
-  older = Plan.new(camera, parents, following.gains, zeros, 2, each(Format.v1, :v2))
-  for plan in [following, older] {
-    packed = bandpack.pack(plan, zeros)
-    expect bandpack.unpack(plan, packed) == zeros
-    expect bandpack.salvage(plan, packed).frames.map(frame => frame.samples) == [zeros]
-    expect bandpack.unpack(plan, packed[..packed.size - 1]) fails :truncated
-  }
+  (plan, zeros) = (chained_plan(camera, each(Format.all)), List.filled(camera.frame_size(), u16(0)))
+  packed = bandpack.pack(plan, zeros)
+  expect bandpack.unpack(plan, packed) == zeros
+  expect bandpack.salvage(plan, packed).frames.map(frame => frame.samples) == [zeros]
+  expect bandpack.unpack(plan, packed[..packed.size - 1]) fails :truncated
 }

@@ -2,6 +2,8 @@
 import bandpack { Camera, Format, Plan }
 import crc
 import random
+import ./chains { chained_plan }
+import ./drawn { noise }
 import ./flights {
   expect_salvage, flipped, fly, following_plan, received, seven_frames, small_plan,
 }
@@ -112,12 +114,9 @@ test "under an older plan, salvage gives just what a receiver does at each byte 
 ) {
   var rng = random.new(seed), bytes = List<u8>()
   camera = Camera { bands: 1 + rng.below(4), columns: 1 + rng.below([3, 64, 200][rng.below(3)]) }
-  parents = List<Size?>.filled_by(camera.bands, band => Size.of(band - 1))
-  (gains, biases) = (List.filled(camera.bands, i16(0)), List.filled(camera.frame_size(), u16(0)))
-  plan = Plan.new(camera, parents, gains, biases, 2, each(Format.v1, :v2))
+  plan = chained_plan(camera, each(Format.v1, :v2), gain: 0)
   for piece in pieces.first_items(8) {
-    (spread, size) = (1 << rng.below(17), rng.below(1500))
-    frame = bandpack.pack(plan, List.filled_by(camera.frame_size(), _ => u16(rng.below(spread))))
+    (frame, size) = (bandpack.pack(plan, noise(camera.frame_size(), edit rng)), rng.below(1500))
     bytes.append(match piece {
       :frame => frame
       :cut_frame => frame[..rng.below(frame.size)].list()
