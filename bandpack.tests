@@ -4,7 +4,7 @@ import ./coding/plain
 import ./demo/scene
 import ./planning/small_trees
 import ./tests/drawn { any_plan, any_samples, noise, plan_for_tree }
-import ./tests/flights { fly, seven_frames, small_plan }
+import ./tests/flights { fly, send, seven_frames, small_plan }
 
 // Decodes by the format's description, and panics if a band comes before its parent.
 fn plain_unpack(plan: Plan, packed: [u8]) -> List<u16> {
@@ -314,8 +314,9 @@ test "training refuses what it can't work with" {
   expect train(Camera { bands: 1, columns: 1 }, [[1, 2]], 1).lines() == 1
 }
 
-// For each frame, how many calls are made before it's abandoned, if it's still unfinished.
-type Calls = Int where 0 <= it <= 12
+// For each frame, how many calls are made before it's abandoned, if it's still unfinished. Five
+// bands take up to 17.
+type Calls = Int where 0 <= it <= 17
 
 test "whenever frames are abandoned, under any plan, the ground gets just the finished ones" (
   flight: List<Calls?>,
@@ -328,7 +329,7 @@ test "whenever frames are abandoned, under any plan, the ground gets just the fi
   var downlink = List<u8>(), finished = List<SalvagedFrame>()
   for calls in flight.first_items(12) {
     samples = noise(restored.size, edit rng)
-    sent = send_some(edit encoder, samples, calls)
+    sent = send(edit encoder, samples, plan.camera.columns, calls)
     if encoder.frame_number == number {
       number += 1
       while Int(number) % plan.key_interval != 0 { number += 1 }
@@ -346,21 +347,4 @@ test "whenever frames are abandoned, under any plan, the ground gets just the fi
   }
 
   expect salvage(plan, downlink).frames == finished
-}
-
-// Sends a frame, but stops short if that takes more than so many pushes and takings of bytes.
-fn send_some(edit encoder: Encoder, frame: [u16], max_calls: Calls?) -> List<u8> {
-  number = encoder.frame_number
-  var buffer = List.filled(encoder.buffer_size, u8(0)), sent = List<u8>(), calls = 0
-  while encoder.frame_number == number and calls != max_calls {
-    if encoder.next(edit buffer) is some(size) {
-      sent.extend(buffer[..size])
-    } else {
-      encoder.push(frame.chunk(encoder.next_band, encoder.plan.camera.columns))
-    }
-
-    calls += 1
-  }
-
-  sent
 }

@@ -2,7 +2,7 @@ import random
 import ./receiving { Receiver }
 import ./salvaging
 import ./tests/drawn { any_plan, any_samples }
-import ./tests/flights { following_plan, send, seven_frames, small_plan }
+import ./tests/flights { following_plan, send, send_with, seven_frames, small_plan }
 
 // Lines of a few samples, of about a block, and of several groups of blocks.
 const max_widths = [3, 70, 1200]
@@ -42,24 +42,17 @@ fn Encoder.flip_a_bit(edit self, memory: Memory, edit rng: random.Rng) {
   }
 }
 
-// Sends a frame, and may flip a bit before each call of `next`.
+// Sends a frame, and may flip a bit before each call.
 fn Encoder.send_with_upsets(
   edit self,
   frame: [u16],
   memory: Memory,
   edit rng: random.Rng,
 ) -> List<u8> {
-  var buffer = List.filled(@buffer_size, u8(0)), sent = List<u8>()
-  for line in frame.chunks(@plan.camera.columns) {
-    @push(line)
-    loop {
-      if rng.chance(0.3) { @flip_a_bit(memory, edit rng) }
-      size = @next(edit buffer) else break
-      sent.extend(buffer[..size])
-    }
-  }
-
-  sent
+  columns = @plan.camera.columns
+  send_with(edit self, frame, (edit encoder, _) => {
+    if rng.chance(0.3) { encoder.flip_a_bit(memory, edit rng) }
+  }, columns)
 }
 
 test "whatever changes in an encoder's memory, and whenever, a frame is exact or refused" (
@@ -146,23 +139,12 @@ test "once a changed plan is loaded again, only the frame that it spoiled is los
 // abandoned.
 fn fly_asking(plan: Plan, ask: fn(Encoder)) -> List<u8> {
   var encoder = Encoder.new(plan)
-  var buffer = List.filled(encoder.buffer_size, u8(0))
-  var sent = List<u8>()
-  for number in 0..7 {
-    for band in 0..if number == 1 { 1 } else { 2 } {
-      ask(encoder)
-      encoder.push(List.filled_by(2, x => u16(10 + 10 * number + 2 * band + x)))
-      ask(encoder)
-      while encoder.next(edit buffer) is some(size) {
-        sent.extend(buffer[..size])
-        ask(encoder)
-      }
-    }
-
-    if number == 1 { _ = encoder.abandon() }
-  }
-
-  sent
+  before = send_with(edit encoder, seven_frames.flatten()[..6], (edit it, _) => ask(it))
+  ask(encoder)
+  _ = encoder.abandon()
+  after = send_with(edit encoder, seven_frames[2..].flatten(), (edit it, _) => ask(it))
+  ask(encoder)
+  before + after
 }
 
 test "at any moment, the plan is unchanged unless one of its own bits has flipped" {

@@ -39,19 +39,13 @@ test "the frames after an abandoned one keep their bytes, and the ground sees th
 
 test "a frame can be abandoned between any two calls, until its last bytes are taken" {
   plan = each(key_plans())
-  var encoder = Encoder.new(plan), abandoned = List<u8>()
+  var encoder = Encoder.new(plan)
   before = send_frames(edit encoder, 0, 1)
 
-  // A whole frame takes two pushes, and a call of `next` for each line, its trailer and any header.
-  all_calls = if plan.format is :following { 6 } else { 5 }
-  for _ in 0..each(0..all_calls) {
-    if take_once(edit encoder) is some(bytes) {
-      abandoned.append(bytes)
-    } else {
-      encoder.push(seven_frames[1].chunk(encoder.next_band, 2))
-    }
-  }
-
+  // A whole frame takes two pushes, a call of `next` for each line, its trailer and any header, and
+  // one that returns none between its lines.
+  all_calls = if plan.format is :following { 7 } else { 6 }
+  abandoned = send(edit encoder, seven_frames[1], max_calls: each(0..all_calls))
   expect encoder.abandon() == 2
   expect encoder.next_band == 0 and not encoder.has_output() and take_once(edit encoder) is none
   after = send_frames(edit encoder, 2, 4)

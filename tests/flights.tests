@@ -10,12 +10,40 @@ pub fn small_plan(format: Format = :v2) -> Plan {
 
 pub fn following_plan() -> Plan { small_plan().following(3) }
 
-// Pushes some lines, and returns all the bytes that are then ready.
-pub fn send(edit encoder: Encoder, samples: [u16], columns: ColumnCount = 2) -> List<u8> {
-  var buffer = List.filled(encoder.buffer_size, u8(0)), sent = List<u8>()
+// Pushes some lines, and returns all the bytes that are then ready. It stops short if that takes
+// more than `max_calls` calls of `push` and `next`.
+pub fn send(
+  edit encoder: Encoder,
+  samples: [u16],
+  columns: ColumnCount = 2,
+  max_calls: Int? = none,
+) -> List<u8> {
+  send_with(edit encoder, samples, (edit _, _) => {}, columns, max_calls)
+}
+
+// Does the same, and before each call gives `before_call` the encoder and the count of calls so
+// far.
+pub fn send_with(
+  edit encoder: Encoder,
+  samples: [u16],
+  before_call: fn(edit Encoder, Int),
+  columns: ColumnCount = 2,
+  max_calls: Int? = none,
+) -> List<u8> {
+  var buffer = List.filled(encoder.buffer_size, u8(0)), sent = List<u8>(), calls = 0
   for line in samples.chunks(columns) {
-    encoder.push(line)
-    while encoder.next(edit buffer) is some(size) { sent.extend(buffer[..size]) }
+    var is_pushed = false
+    while calls != max_calls {
+      before_call(edit encoder, calls)
+      calls += 1
+      if is_pushed {
+        size = encoder.next(edit buffer) else break
+        sent.extend(buffer[..size])
+      } else {
+        encoder.push(line)
+        is_pushed = true
+      }
+    }
   }
 
   sent

@@ -1,7 +1,7 @@
 // Bits that flip in an encoder's counts, and what the ground then sees.
 import bandpack { Encoder, Plan }
 import ../frames { Count }
-import ./flights { expect_salvage, following_plan, send, seven_frames, small_plan }
+import ./flights { expect_salvage, following_plan, send, send_with, seven_frames, small_plan }
 
 test "after bit 2 of the frame count flips, the frames keep their numbers" {
   var encoder = Encoder.new(small_plan())
@@ -31,23 +31,10 @@ test "after the lowest bit of the count of lines flips, no picture mixes two fra
 // Pushes the flight, and flips a bit before one of the calls for each of these frames.
 fn fly_with_flips(plan: Plan, places: [Int], call: Int, count: Count, bit: Size) -> List<u8> {
   var encoder = Encoder.new(plan), downlink = List<u8>()
-  var buffer = List.filled(encoder.buffer_size, u8(0))
   for place, frame in seven_frames {
-    var calls = 0
-    for line in frame.chunks(2) {
-      var is_pushed = false
-      loop {
-        if places.has(place) and calls == call { frames.upset_count(edit encoder, count, bit) }
-        calls += 1
-        if is_pushed {
-          size = encoder.next(edit buffer) else break
-          downlink.extend(buffer[..size])
-        } else {
-          encoder.push(line)
-          is_pushed = true
-        }
-      }
-    }
+    downlink.append(send_with(edit encoder, frame, (edit it, calls) => {
+      if places.has(place) and calls == call { frames.upset_count(edit it, count, bit) }
+    }))
   }
 
   downlink
