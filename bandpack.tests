@@ -4,7 +4,7 @@ import ./coding/plain
 import ./demo/scene
 import ./planning/small_trees
 import ./tests/drawn { any_plan, any_samples, noise, plan_for_tree }
-import ./tests/flights { fly, send, seven_frames, small_plan }
+import ./tests/flights { fly, seven_frames, small_plan }
 
 // Decodes by the format's description, and panics if a band comes before its parent.
 fn plain_unpack(plan: Plan, packed: [u8]) -> List<u16> {
@@ -101,52 +101,6 @@ test "the buffer is large enough when every band is due at once and none can be 
   expect_round_trip(plan, strip)
 }
 
-test "bands that wait for a parent need no more buffer than those that don't" {
-  var rng = random.new(2)
-  format = each(Format.all)
-  waiting = plans.in_format(plan_for_tree([1, 2, 3, none], 640, edit rng), format)
-  prompt = plans.in_format(plan_for_tree([none, 0, 1, 2], 640, edit rng), format)
-  expect Encoder.new(waiting).buffer_size == Encoder.new(prompt).buffer_size < 2 * 2 * 640
-}
-
-test "an encoder sends each band as soon as its parent has arrived" {
-  (format, trailer) = each((Format.v1, 4), (Format.v2, 12))
-  plan = Plan.new(
-    Camera { bands: 4, columns: 1 },
-    [none, 2, 0, 2],
-    [0, 0, 0, 0],
-    [0, 0, 0, 0],
-    3,
-    format,
-  )
-  var encoder = Encoder.new(plan), sizes = List<List<Int>>()
-  var buffer = List.filled(encoder.buffer_size, u8(0))
-  for line in 0..8 {
-    expect encoder.next_band == line % 4 and encoder.next(edit buffer) is none
-    encoder.push([0])
-    sizes.push([])
-    while encoder.next(edit buffer) is some(size) { sizes[line].push(size) }
-  }
-
-  // Each line takes one byte.
-  expect sizes == [[1], [], [1, 1], [1, trailer], [1], [], [1, 1], [1, trailer]]
-}
-
-// The next push would panic, so that mistake shows before launch and not with a later plan.
-test "a caller who doesn't loop over next can't get through one frame, under any tree" {
-  var rng = random.new(1)
-  parts = plan_for_tree(each(small_trees.all_trees(3)), 1, edit rng)
-  var encoder = Encoder.new(plans.in_format(parts, each(Format.all)))
-  var buffer = List.filled(encoder.buffer_size, u8(0))
-  for _ in 0..3 {
-    encoder.push([0])
-    _ = encoder.next(edit buffer)
-    if encoder.has_output() { break }
-  }
-
-  expect encoder.has_output()
-}
-
 test "bands that wait for the same parent are sent lowest first, worked by hand" {
   format = each(Format.all)
   parts = Plan.new(Camera { bands: 3, columns: 1 }, [2, 2, none], [0, 0, 0], [0, 0, 0], 3)
@@ -223,11 +177,18 @@ test "the root's gain changes nothing but the plan's fingerprint" {
   expect unpack(usual, sent.flatten()) fails :damaged
 }
 
-test "a frame is refused under a plan of the same parts in the other format" {
-  ((older, strip), (newer, _)) = (sample(:v1), sample(:v2))
-  frames = strip[..each(27, 54)]
-  expect unpack(newer, pack(older, frames)) fails :damaged | :truncated
-  expect unpack(older, pack(newer, frames)) fails :damaged
+test "a frame is refused under a plan of the same parts in any other format" {
+  (sent_in, read_in) = (each(Format.all), each(Format.all))
+  if sent_in == read_in { return }
+  ((plan, strip), (other, _)) = (sample(sent_in), sample(read_in))
+  packed = pack(plan, strip[..each(27, 54)])
+
+  // A v1 frame can end before a v2 frame's trailer would.
+  if (sent_in, read_in) is (:v1, :v2) {
+    expect unpack(other, packed) fails :damaged | :truncated
+  } else {
+    expect unpack(other, packed) fails :damaged
+  }
 }
 
 test "a plan is v2 unless the caller asks for v1" {
@@ -312,39 +273,4 @@ test "training refuses what it can't work with" {
   expect train(camera, [[1, 2], [3, 4]], 2) fails CannotTrain.too_few_frames
   expect train(camera, [[1, 2, 3, 4], [5]], 2) fails PartialFrame {}
   expect train(Camera { bands: 1, columns: 1 }, [[1, 2]], 1).lines() == 1
-}
-
-// For each frame, how many calls are made before it's abandoned, if it's still unfinished. Five
-// bands take up to 17.
-type Calls = Int where 0 <= it <= 17
-
-test "whenever frames are abandoned, under any plan, the ground gets just the finished ones" (
-  flight: List<Calls?>,
-  seed: u32,
-) {
-  var rng = random.new(seed)
-  plan = plans.in_format(any_plan(5, 70, edit rng), each(Format.all), 1 + rng.below(5))
-  var encoder = Encoder.new(plan), receiver = Receiver.new(plan), number = u32(0)
-  var restored = List.filled(plan.camera.frame_size(), u16(0))
-  var downlink = List<u8>(), finished = List<SalvagedFrame>()
-  for calls in flight.first_items(12) {
-    samples = noise(restored.size, edit rng)
-    sent = send(edit encoder, samples, plan.camera.columns, calls)
-    if encoder.frame_number == number {
-      number += 1
-      while Int(number) % plan.key_interval != 0 { number += 1 }
-      expect encoder.abandon() == number and not encoder.has_output()
-      expect receiver.receive(sent, edit restored) fails :truncated
-      if rng.chance(0.7) { downlink.append(sent) }
-    } else {
-      unpacked = receiver.receive(sent, edit restored)
-      expect restored == samples
-      expect unpacked.number == if plan.format is :v1 { none } else { number }
-      finished.push(SalvagedFrame { number: unpacked.number, size: sent.size, samples })
-      downlink.append(sent)
-      number += 1
-    }
-  }
-
-  expect salvage(plan, downlink).frames == finished
 }

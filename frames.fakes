@@ -1,4 +1,4 @@
-// What radiation does to an encoder in memory.
+// What radiation, or a very long flight, does to an encoder's counts.
 
 pub table Count | bits: Int {
   frames        | 32
@@ -19,4 +19,8 @@ pub fn upset_count(edit encoder: Encoder, count: Count, bit: Size, spare: Spare?
     (:lines_coded, none) => encoder.coded ^= mask
     (:lines_coded, some(at)) => encoder.coded_spares[at] ^= mask
   }
+}
+
+pub fn skip_to(edit encoder: Encoder, number: u32) {
+  (encoder.frame_number, encoder.frame_number_spares) = (number, [number; 2])
 }

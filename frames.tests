@@ -1,23 +1,62 @@
+// An encoder's calls and memory, and bits that flip in its lines, its biases and its plan.
 import random
+import ./planning/small_trees
+import ./plans { Camera }
 import ./receiving { Receiver }
 import ./salvaging
-import ./tests/drawn { any_plan, any_samples }
+import ./tests/drawn { any_plan, any_samples, max_widths, plan_for_tree }
 import ./tests/flights { following_plan, send, send_with, seven_frames, small_plan }
 
-// Lines of a few samples, of about a block, and of several groups of blocks.
-const max_widths = [3, 70, 1200]
+test "an encoder sends each band as soon as its parent has arrived" {
+  (format, trailer) = each((Format.v1, 4), (Format.v2, 12))
+  plan = Plan.new(
+    Camera { bands: 4, columns: 1 },
+    [none, 2, 0, 2],
+    [0, 0, 0, 0],
+    [0, 0, 0, 0],
+    3,
+    format,
+  )
+  var encoder = Encoder.new(plan), sizes = List<List<Int>>()
+  var buffer = List.filled(encoder.buffer_size, u8(0))
+  for line in 0..8 {
+    expect encoder.next_band == line % 4 and encoder.next(edit buffer) is none
+    encoder.push([0])
+    sizes.push([])
+    while encoder.next(edit buffer) is some(size) { sizes[line].push(size) }
+  }
 
-fn Encoder.skip_to(edit self, number: u32) {
-  (@frame_number, @frame_number_spares) = (number, [number; 2])
+  // Each line takes one byte.
+  expect sizes == [[1], [], [1, 1], [1, trailer], [1], [], [1, 1], [1, trailer]]
 }
 
-test "after frame 4,294,967,295 comes frame 0" {
-  var encoder = Encoder.new(small_plan()), frame = [u16(0); 4]
-  encoder.skip_to(4_294_967_294)
-  for number in [u32(4_294_967_294), 4_294_967_295, 0, 1] {
-    expect decode(small_plan(), send(edit encoder, [10, 11, 12, 13]), edit frame).number == number
-    expect frame == [10, 11, 12, 13]
+// The next push would panic, so that mistake shows before launch and not with a later plan.
+test "a caller who doesn't loop over next can't get through one frame, under any tree" {
+  var rng = random.new(1)
+  parts = plan_for_tree(each(small_trees.all_trees(3)), 1, edit rng)
+  var encoder = Encoder.new(plans.in_format(parts, each(Format.all)))
+  var buffer = List.filled(encoder.buffer_size, u8(0))
+  for _ in 0..3 {
+    encoder.push([0])
+    _ = encoder.next(edit buffer)
+    if encoder.has_output() { break }
   }
+
+  expect encoder.has_output()
+}
+
+test "bands that wait for a parent need no more buffer than those that don't" {
+  var rng = random.new(2)
+  format = each(Format.all)
+  waiting = plans.in_format(plan_for_tree([1, 2, 3, none], 640, edit rng), format)
+  prompt = plans.in_format(plan_for_tree([none, 0, 1, 2], 640, edit rng), format)
+  expect Encoder.new(waiting).buffer_size == Encoder.new(prompt).buffer_size < 2 * 2 * 640
+}
+
+test "a following encoder and its plan hold one set of biases, as any other does" {
+  var encoder = Encoder.new(plans.in_format(small_plan(), each(Format.all)))
+  _ = send(edit encoder, List.filled(4 * each(0, 7), u16(9)))
+  expect encoder.biases.size + encoder.plan.biases.size == 4 and encoder.held.size == 4
 }
 
 test "a frame whose held line has changed is refused, and the next one is restored" {
@@ -70,43 +109,58 @@ test "whatever changes in an encoder's memory, and whenever, a frame is exact or
   }
 }
 
-data Flip { count: Count, bit: Size, spare: Spare? }
+test "a bias that flips after frame 0 spoils nothing from frame 3 on" {
+  plan = following_plan()
+  var encoder = Encoder.new(plan), receiver = Receiver.new(plan), restored = [u16(0); 4]
+  for number, frame in seven_frames {
+    sent = send(edit encoder, frame)
+    if number == 0 { encoder.biases[each(0..4)] ^= u16(1) << each(0..16) }
+    _ = receiver.receive(sent, edit restored) catch _ {
+      expect number is 1 | 2
+      continue
+    }
 
-// A caller either pushes a line or takes bytes, whichever is due.
-type Call = carry_on | take_bytes | abandon
+    expect restored == frame
+  }
+}
 
-test "with a bit flipped in a count before any call, an encoder does just what a sound one does" (
-  calls: List<(Flip?, Call)>,
+test "under a following plan, only a flipped gain spoils frames past the next key frame" (
+  upsets: [Memory?; 8],
   seed: u32,
 ) {
   var rng = random.new(seed)
-  plan = plans.in_format(any_plan(4, max_widths[rng.below(3)], edit rng), each(Format.all))
-  var sound = Encoder.new(plan), upset = Encoder.new(plan)
-  var expected = List.filled(sound.buffer_size, u8(0)), buffer = copy expected
-  for (flip, call) in calls {
-    // Few drawn lists would get through several frames by chance.
-    for _ in 0..if call is :carry_on { 1 + rng.below(12) } else { 1 } {
-      if flip is some(it) {
-        upset_count(edit upset, it.count, it.bit % it.count.bits, it.spare)
-      }
+  interval = 1 + rng.below(4)
+  plan = any_plan(4, max_widths[rng.below(3)], edit rng).following(interval)
+  var encoder = Encoder.new(plan), receiver = Receiver.new(plan)
+  var restored = List.filled(plan.camera.frame_size(), u16(0))
+  for number, upset in upsets {
+    frame = any_samples(restored.size, edit rng)
 
-      expect upset.has_output() == sound.has_output()
-      expect upset.voted_frame_number() == sound.frame_number
-      expect upset.voted_next_band() == sound.next_band
-      if call is :abandon {
-        expect upset.abandon() == sound.abandon()
-      } else if call is :take_bytes or sound.has_output() {
-        size = sound.next(edit expected)
-        expect upset.next(edit buffer) == size and buffer[..size else 0] == expected[..size else 0]
-      } else {
-        line = any_samples(plan.camera.columns, edit rng)
-        sound.push(line)
-        upset.push(line)
-      }
-
-      expect upset.frame_number == sound.frame_number and upset.next_band == sound.next_band
+    // The last flip may come after the trailer, just before a key frame's first line.
+    sent = if upset is some(memory) {
+      encoder.send_with_upsets(frame, memory, edit rng)
+    } else {
+      send(edit encoder, frame, plan.camera.columns)
     }
+
+    unpacked = receiver.receive(sent, edit restored) catch _ {
+      since_key = upsets[number - number % interval..number + 1]
+      expect since_key.any(it => it is not none) or upsets[..number].has(Memory.gain)
+      continue
+    }
+
+    expect restored == frame and unpacked.number == u32(number)
   }
+}
+
+test "a key frame is restored even if every bias changes before each of its lines" {
+  plan = following_plan()
+  var encoder = Encoder.new(plan), restored = [u16(0); 4]
+  encoder.biases.fill(0x55)
+  start = send(edit encoder, [10, 11])
+  encoder.biases.fill(0xaa)
+  expect decode(plan, start + send(edit encoder, [12, 13]), edit restored).number == 0
+  expect restored == [10, 11, 12, 13]
 }
 
 test "an encoder shows that a gain has changed, which spoils every later frame" {
@@ -194,100 +248,4 @@ test "whichever bit of its plan has flipped, an encoder keeps going until it's a
     _ = encoder.abandon()
     expect not send(edit encoder, [30, 31, 32, 33]).is_empty() and not encoder.is_plan_unchanged()
   }
-}
-
-test "a following encoder and its plan hold one set of biases, as any other does" {
-  var encoder = Encoder.new(plans.in_format(small_plan(), each(Format.all)))
-  _ = send(edit encoder, List.filled(4 * each(0, 7), u16(9)))
-  expect encoder.biases.size + encoder.plan.biases.size == 4 and encoder.held.size == 4
-}
-
-test "a bias that flips after frame 0 spoils nothing from frame 3 on" {
-  plan = following_plan()
-  var encoder = Encoder.new(plan), receiver = Receiver.new(plan), restored = [u16(0); 4]
-  for number, frame in seven_frames {
-    sent = send(edit encoder, frame)
-    if number == 0 { encoder.biases[each(0..4)] ^= u16(1) << each(0..16) }
-    _ = receiver.receive(sent, edit restored) catch _ {
-      expect number is 1 | 2
-      continue
-    }
-
-    expect restored == frame
-  }
-}
-
-test "under a following plan, only a flipped gain spoils frames past the next key frame" (
-  upsets: [Memory?; 8],
-  seed: u32,
-) {
-  var rng = random.new(seed)
-  interval = 1 + rng.below(4)
-  plan = any_plan(4, max_widths[rng.below(3)], edit rng).following(interval)
-  var encoder = Encoder.new(plan), receiver = Receiver.new(plan)
-  var restored = List.filled(plan.camera.frame_size(), u16(0))
-  for number, upset in upsets {
-    frame = any_samples(restored.size, edit rng)
-
-    // The last flip may come after the trailer, just before a key frame's first line.
-    sent = if upset is some(memory) {
-      encoder.send_with_upsets(frame, memory, edit rng)
-    } else {
-      send(edit encoder, frame, plan.camera.columns)
-    }
-
-    unpacked = receiver.receive(sent, edit restored) catch _ {
-      since_key = upsets[number - number % interval..number + 1]
-      expect since_key.any(it => it is not none) or upsets[..number].has(Memory.gain)
-      continue
-    }
-
-    expect restored == frame and unpacked.number == u32(number)
-  }
-}
-
-test "a key frame is restored even if every bias changes before each of its lines" {
-  plan = following_plan()
-  var encoder = Encoder.new(plan), restored = [u16(0); 4]
-  encoder.biases.fill(0x55)
-  start = send(edit encoder, [10, 11])
-  encoder.biases.fill(0xaa)
-  expect decode(plan, start + send(edit encoder, [12, 13]), edit restored).number == 0
-  expect restored == [10, 11, 12, 13]
-}
-
-test "frame 0 is a key frame when the numbers wrap, though the interval isn't over" {
-  plan = small_plan().following(7)
-  var encoder = Encoder.new(plan), receiver = Receiver.new(plan), restored = [u16(0); 4]
-  encoder.skip_to(4_294_967_292)
-  for place, number in [u32(4_294_967_292), 4_294_967_293, 4_294_967_294, 4_294_967_295, 0, 1] {
-    frame = seven_frames[place]
-    sent = send(edit encoder, frame)
-    expect receiver.receive(sent, edit restored).number == number and restored == frame
-    if place is 0 | 4 {
-      expect decode(plan, sent, edit restored).number == number and restored == frame
-    } else {
-      refusal = BadFrame.needs_previous(Stranded { number, size: sent.size })
-      expect decode(plan, sent, edit restored) fails refusal
-    }
-  }
-}
-
-test "abandoning frame 4,294,967,295 gives 0, and the next frame is restored alone" {
-  plan = plans.in_format(small_plan(), each(Format.v2, :following), each(1, 3, 7, 65_535))
-  var encoder = Encoder.new(plan), restored = [u16(0); 4]
-  encoder.skip_to(4_294_967_295)
-  _ = send(edit encoder, [10, 11])
-  expect encoder.abandon() == 0
-  expect decode(plan, send(edit encoder, [20, 21, 22, 23]), edit restored).number == 0
-  expect restored == [20, 21, 22, 23]
-}
-
-test "abandoning skips to the last key frame before the numbers wrap, and from there to frame 0" {
-  var encoder = Encoder.new(small_plan().following(7))
-  encoder.skip_to(4_294_967_291)
-  expect encoder.abandon() == 4_294_967_292
-  for _ in 0..each(0..4) { _ = send(edit encoder, [10, 11, 12, 13]) }
-  expect encoder.abandon() == 0
-  expect encoder.abandon() == 7
 }

@@ -87,6 +87,6 @@ test "no plan has an interval of 0 or of 65,536" {
   expect Plan.from_bytes(with_checksum(bytes[..bytes.size - 4]), 3) fails :damaged
 }
 
-test "every frame of an older plan is a key frame" (number: u32) {
+test "every frame of a v1 or v2 plan is a key frame" (number: u32) {
   expect small_plan(each(Format.v1, :v2)).is_key_frame(number)
 }

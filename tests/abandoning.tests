@@ -1,5 +1,9 @@
 // Abandoning a frame in flight, and what the ground then sees.
-import bandpack { Encoder, Format, Plan, Receiver, Turn, Unpacked }
+import bandpack { Encoder, Format, Plan, Receiver, SalvagedFrame, Turn, Unpacked }
+import random
+import ../frames
+import ../plans
+import ./drawn { any_plan, noise }
 import ./flights { expect_salvage, fly, following_plan, send, seven_frames, small_plan }
 
 // Under these, every frame is a key frame.
@@ -118,4 +122,62 @@ test "with the longest interval, abandoning again and again takes the numbers al
   for times in 1..=65_537 { expect encoder.abandon() == u32(times * 65_535) }
   expect encoder.abandon() == 0
   expect send_frames(edit encoder, 0, 7) == bandpack.pack(plan, seven_frames.flatten())
+}
+
+test "abandoning frame 4,294,967,295 gives 0, and the next frame is restored alone" {
+  plan = plans.in_format(small_plan(), each(Format.v2, :following), each(1, 3, 7, 65_535))
+  var encoder = Encoder.new(plan), restored = [u16(0); 4]
+  frames.skip_to(edit encoder, 4_294_967_295)
+  _ = send(edit encoder, [10, 11])
+  expect encoder.abandon() == 0
+  expect bandpack.unpack_numbered_frame(
+    plan,
+    send(edit encoder, [20, 21, 22, 23]),
+    edit restored,
+  ).number == 0
+  expect restored == [20, 21, 22, 23]
+}
+
+test "abandoning skips to the last key frame before the numbers wrap, and from there to frame 0" {
+  var encoder = Encoder.new(small_plan().following(7))
+  frames.skip_to(edit encoder, 4_294_967_291)
+  expect encoder.abandon() == 4_294_967_292
+  for _ in 0..each(0..4) { _ = send(edit encoder, [10, 11, 12, 13]) }
+  expect encoder.abandon() == 0
+  expect encoder.abandon() == 7
+}
+
+// For each frame, how many calls are made before it's abandoned, if it's still unfinished. Five
+// bands take up to 17.
+type Calls = Int where 0 <= it <= 17
+
+test "whenever frames are abandoned, under any plan, the ground gets just the finished ones" (
+  flight: List<Calls?>,
+  seed: u32,
+) {
+  var rng = random.new(seed)
+  plan = plans.in_format(any_plan(5, 70, edit rng), each(Format.all), 1 + rng.below(5))
+  var encoder = Encoder.new(plan), receiver = Receiver.new(plan), number = u32(0)
+  var restored = List.filled(plan.camera.frame_size(), u16(0))
+  var downlink = List<u8>(), finished = List<SalvagedFrame>()
+  for calls in flight.first_items(12) {
+    samples = noise(restored.size, edit rng)
+    sent = send(edit encoder, samples, plan.camera.columns, calls)
+    if encoder.frame_number == number {
+      number += 1
+      while Int(number) % plan.key_interval != 0 { number += 1 }
+      expect encoder.abandon() == number and not encoder.has_output()
+      expect receiver.receive(sent, edit restored) fails :truncated
+      if rng.chance(0.7) { downlink.append(sent) }
+    } else {
+      unpacked = receiver.receive(sent, edit restored)
+      expect restored == samples
+      expect unpacked.number == if plan.format is :v1 { none } else { number }
+      finished.push(SalvagedFrame { number: unpacked.number, size: sent.size, samples })
+      downlink.append(sent)
+      number += 1
+    }
+  }
+
+  expect bandpack.salvage(plan, downlink).frames == finished
 }

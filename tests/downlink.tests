@@ -1,27 +1,41 @@
 // What the ground makes of frames that were lost, repeated, swapped or damaged on the way down.
-import bandpack { BadFrame, Format, Plan, Turn, Unpacked }
-import ./flights { expect_salvage, fly, following_plan, seven_frames, small_plan }
+import bandpack { BadFrame, Encoder, Format, Plan, Turn, Unpacked }
+import ../frames
+import ./flights { expect_salvage, fly, following_plan, send, seven_frames, small_plan }
 
-const frames: List<List<u16>> = [[10, 11, 12, 13], [20, 21, 22, 23], [30, 31, 32, 33]]
+const three_frames: List<List<u16>> = [[10, 11, 12, 13], [20, 21, 22, 23], [30, 31, 32, 33]]
 
 test "frames in their turn are restored, and so is each one alone, with its number" {
-  (plan, sent) = (small_plan(), fly(small_plan(), frames))
-  expect bandpack.pack(plan, frames.flatten()) == sent.flatten()
+  (plan, sent) = (small_plan(), fly(small_plan(), three_frames))
+  expect bandpack.pack(plan, three_frames.flatten()) == sent.flatten()
   for count in 0..=3 {
-    expect bandpack.unpack(plan, sent[..count].flatten()) == frames[..count].flatten()
+    expect bandpack.unpack(plan, sent[..count].flatten()) == three_frames[..count].flatten()
   }
 
   var frame = [u16(0); 4]
   for number, bytes in sent {
     expect bandpack.unpack_numbered_frame(plan, bytes, edit frame)
       == Unpacked { size: bytes.size, number: u32(number) }
-    expect frame == frames[number]
+    expect frame == three_frames[number]
+  }
+}
+
+test "after frame 4,294,967,295 comes frame 0" {
+  var encoder = Encoder.new(small_plan()), frame = [u16(0); 4]
+  frames.skip_to(edit encoder, 4_294_967_294)
+  for number in [u32(4_294_967_294), 4_294_967_295, 0, 1] {
+    expect bandpack.unpack_numbered_frame(
+      small_plan(),
+      send(edit encoder, [10, 11, 12, 13]),
+      edit frame,
+    ).number == number
+    expect frame == [10, 11, 12, 13]
   }
 }
 
 // Returns what the ground says of a strip in which the frames arrive in this order.
 fn complaint(order: [Int]) -> Turn? {
-  sent = fly(small_plan(), frames)
+  sent = fly(small_plan(), three_frames)
   _ = bandpack.unpack(small_plan(), order.flat_map(place => sent[place])) catch :out_of_turn(turn) {
     return turn
   }
@@ -39,7 +53,7 @@ test "a lost, swapped or repeated frame is refused, with the numbers expected an
 }
 
 test "a flipped bit is damage and never a frame out of turn, even in the number" {
-  var sent = fly(small_plan(), frames), frame = [u16(0); 4]
+  var sent = fly(small_plan(), three_frames), frame = [u16(0); 4]
   bit = each(0..8 * sent[1].size)
   sent[1][bit / 8] ^= u8(1) << (bit % 8)
   expect bandpack.unpack(small_plan(), sent.flatten()) fails :damaged | :truncated

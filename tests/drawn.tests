@@ -2,6 +2,9 @@
 import bandpack { BandCount, Camera, ColumnCount, Plan }
 import random
 
+// Lines of a few samples, of about a block, and of several groups of blocks.
+pub const max_widths = [3, 70, 1200]
+
 // Samples that use all 16 bits.
 pub fn any_samples(size: Size, edit rng: random.Rng) -> List<u16> {
   List.filled_by(size, _ => u16.wrap(rng.next()))

@@ -1,6 +1,7 @@
 // Packing and unpacking under a following plan.
-import bandpack { Encoder, Plan, Stranded, Turn, Unpacked }
-import ./flights { fly, following_plan, seven_frames, small_plan }
+import bandpack { Encoder, Plan, Receiver, Stranded, Turn, Unpacked }
+import ../frames
+import ./flights { fly, following_plan, send, seven_frames, small_plan }
 
 test "a flight is restored, and has the same bytes however it's packed" {
   (plan, strip) = (following_plan(), seven_frames.flatten())
@@ -47,4 +48,22 @@ test "in a whole strip, a frame that's out of turn is reported as that, key fram
   if found == expected { return }
   refusal = bandpack.BadFrame.out_of_turn(Turn { expected: u32(expected), found: u32(found) })
   expect bandpack.unpack(plan, sent[..expected].flatten() + sent[found]) fails refusal
+}
+
+test "frame 0 is a key frame when the numbers wrap, though the interval isn't over" {
+  plan = small_plan().following(7)
+  var encoder = Encoder.new(plan), receiver = Receiver.new(plan), restored = [u16(0); 4]
+  frames.skip_to(edit encoder, 4_294_967_292)
+  for place, number in [u32(4_294_967_292), 4_294_967_293, 4_294_967_294, 4_294_967_295, 0, 1] {
+    frame = seven_frames[place]
+    sent = send(edit encoder, frame)
+    expect receiver.receive(sent, edit restored).number == number and restored == frame
+    if place is 0 | 4 {
+      expect bandpack.unpack_numbered_frame(plan, sent, edit restored).number == number
+        and restored == frame
+    } else {
+      refusal = bandpack.BadFrame.needs_previous(Stranded { number, size: sent.size })
+      expect bandpack.unpack_numbered_frame(plan, sent, edit restored) fails refusal
+    }
+  }
 }

@@ -71,7 +71,7 @@ test "another flight's frame of the right number is refused, and does no harm" {
   expect is_restored(edit receiver, sent, 1)
 }
 
-test "under an older plan, a receiver restores frames in any order" (order: List<Place>) {
+test "in v1 and v2, a receiver restores frames in any order" (order: List<Place>) {
   plan = small_plan(each(Format.v1, :v2))
   sent = fly(plan, seven_frames)
   var receiver = Receiver.new(plan), frame = [u16(0); 4]

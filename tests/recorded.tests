@@ -84,7 +84,7 @@ test "the first v2 plan packs the same bytes, and they're restored" {
   expect bandpack.pack(plan, strip) == a + b + c and bandpack.unpack(plan, a + b + c) == strip
 }
 
-test "neither format's plan accepts the other's frames" {
+test "a v1 plan refuses v2 frames, and a v2 plan refuses v1 frames" {
   older = Plan.from_bytes(from_hex(small_plan_hex), 2)
   newer = Plan.new(older.camera, older.schedule.parents, older.gains, older.biases, 2)
   frame = each([u16(10), 11, 12, 13], [20, 21, 22, 23], [30, 31, 32, 33])

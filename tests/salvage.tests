@@ -14,7 +14,7 @@ test "a flipped bit costs the frames up to the next key frame" {
   expect_salvage(following_plan(), sent.flatten(), [0, 3, 4, 5, 6], sent[1].size + sent[2].size)
 }
 
-test "under an older plan, a flipped bit costs just its frame" {
+test "in v1 and v2, a flipped bit costs just its frame" {
   plan = small_plan(each(Format.v1, :v2))
   var sent = fly(plan, seven_frames)
   sent[1] = flipped(sent[1], each(0..8 * sent[1].size))
@@ -52,7 +52,7 @@ test "bytes that are added between frames cost none" {
   expect_salvage(following_plan(), sent.flatten(), [0, 1, 2, 3, 4, 5, 6], 1000)
 }
 
-test "under an older plan, a frame of zeros is found among bytes that all look like its lines" {
+test "in v1 and v2, a frame of zeros is found among bytes that all look like its lines" {
   (format, size) = each((Format.v1, 6), (Format.v2, 14))
   (plan, run) = (small_plan(format), List.filled(1000, u8(17)))
   salvaged = bandpack.salvage(plan, run + bandpack.pack(plan, [0, 0, 0, 0]) + run)
@@ -108,7 +108,7 @@ test "whatever happens to a frame, it costs only the frames from it up to the ne
 
 type Piece = frame | cut_frame | flipped_frame | wrong_samples | run | headers | noise
 
-test "under an older plan, salvage gives just what a receiver does at each byte in turn" (
+test "in v1 and v2, salvage gives just what a receiver does at each byte in turn" (
   pieces: List<Piece>,
   seed: u32,
 ) {

@@ -1,6 +1,9 @@
 // Bits that flip in an encoder's counts, and what the ground then sees.
-import bandpack { Encoder, Plan }
-import ../frames { Count }
+import bandpack { Encoder, Format, Plan }
+import random
+import ../frames { Count, Spare }
+import ../plans
+import ./drawn { any_plan, any_samples, max_widths }
 import ./flights { expect_salvage, following_plan, send, send_with, seven_frames, small_plan }
 
 test "after bit 2 of the frame count flips, the frames keep their numbers" {
@@ -59,4 +62,43 @@ test "after any bit of the frame count flips, abandoning gives the true number" 
   _ = send(edit encoder, seven_frames[0])
   frames.upset_count(edit encoder, :frames, each(0..32))
   expect encoder.abandon() == number
+}
+
+data Flip { count: Count, bit: Size, spare: Spare? }
+
+// A caller either pushes a line or takes bytes, whichever is due.
+type Call = carry_on | take_bytes | abandon
+
+test "with a bit flipped in a count before any call, an encoder does just what a sound one does" (
+  calls: List<(Flip?, Call)>,
+  seed: u32,
+) {
+  var rng = random.new(seed)
+  plan = plans.in_format(any_plan(4, max_widths[rng.below(3)], edit rng), each(Format.all))
+  var sound = Encoder.new(plan), upset = Encoder.new(plan)
+  var expected = List.filled(sound.buffer_size, u8(0)), buffer = copy expected
+  for (flip, call) in calls {
+    // Few drawn lists would get through several frames by chance.
+    for _ in 0..if call is :carry_on { 1 + rng.below(12) } else { 1 } {
+      if flip is some(it) {
+        frames.upset_count(edit upset, it.count, it.bit % it.count.bits, it.spare)
+      }
+
+      expect upset.has_output() == sound.has_output()
+      expect upset.voted_frame_number() == sound.frame_number
+      expect upset.voted_next_band() == sound.next_band
+      if call is :abandon {
+        expect upset.abandon() == sound.abandon()
+      } else if call is :take_bytes or sound.has_output() {
+        size = sound.next(edit expected)
+        expect upset.next(edit buffer) == size and buffer[..size else 0] == expected[..size else 0]
+      } else {
+        line = any_samples(plan.camera.columns, edit rng)
+        sound.push(line)
+        upset.push(line)
+      }
+
+      expect upset.frame_number == sound.frame_number and upset.next_band == sound.next_band
+    }
+  }
 }
