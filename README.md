@@ -67,7 +67,7 @@ Trained biases only suit ground like the samples, and a detector that hasn't dri
 
 Each frame starts with a marker, which makes it 4 bytes longer than in v2. A following plan is small however wide its camera is, so if you don't trust where one came from, check `plan.camera` before you make an encoder or a receiver, which need that camera's memory. `unpack` and `salvage` take none for a frame that their bytes are too short to hold.
 
-**Choosing an interval.** A key frame is larger than the others, so a longer interval saves bits. But a lost or damaged frame costs the frames from it up to the next key frame. These are bits a sample over 128 frames of the demo's camera, from demo/intervals.stet. In the last four flights, the detector's gains vary by 2%.
+**Choosing an interval.** A key frame is larger than the others, so a longer interval saves bits. But a lost or damaged frame costs the frames from it up to the next key frame. These are bits a sample over 128 frames of the demo's camera, from test/full_size/check_interval_sizes.stet. In the last four flights, the detector's gains vary by 2%.
 
 | Interval | v2 | 1 | 4 | 8 | 16 | 32 | 128 |
 |-|-|-|-|-|-|-|-|

@@ -1,7 +1,7 @@
 // Measures the bits that a sample takes on five flights, as trained and at several key intervals.
 // It fails if any flight is over its limit at an interval of 32.
 import bandpack { Camera, Plan }
-import ./scene { Conditions, View }
+import /demo/scene { Conditions, View }
 
 const camera = Camera { bands: 200, columns: 640 }
 

@@ -2,7 +2,7 @@
 // It fails if the hits cost more than 5% on clean ground.
 import bandpack { Camera }
 import random
-import ./scene
+import /demo/scene
 
 const camera = Camera { bands: 200, columns: 640 }
 
