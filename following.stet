@@ -6,7 +6,7 @@
 // modulo 2^16.
 import ./coding/lines
 import ./coding/line_format { error_of }
-import ./frame_format as format { line_of }
+import ./frame_format { line_of }
 import ./plans { Plan }
 
 // The memory for following a plan's biases, which is none unless it's a following plan.
@@ -19,7 +19,7 @@ pub simd fn follow_line(line: [u16], parent: [u16], gain: i16, is_key: Bool, edi
   require parent.size == line.size, biases.size == line.size
   claim every x in 0..line.size {
     before = if is_key { 0 } else { (old biases)[x] }
-    biases[x] == format.next_bias(before, error_of(line[x], parent[x], gain, before), is_key)
+    biases[x] == frame_format.next_bias(before, error_of(line[x], parent[x], gain, before), is_key)
   }
 
   claim never panics
@@ -36,15 +36,16 @@ pub fn follow_frame(plan: Plan, number: u32, frame: [u16], edit biases: [u16]) {
   require plan.format is :following,
     frame.size == plan.camera.frame_size(),
     biases.size == frame.size
-  spec was_key = format.is_key_place(plan, number)
+  spec was_key = frame_format.is_key_place(plan, number)
   spec used = if was_key { plan.biases[..] } else { old biases }
-  claim biases == format.biases_after(plan, used, frame, was_key)
+  claim biases == frame_format.biases_after(plan, used, frame, was_key)
   claim never panics
 
   (columns, is_key) = (plan.camera.columns, plan.is_key_frame(number))
   for band in 0..plan.camera.bands {
     invariant every done in 0..band {
-      line_of(biases, done, columns) == format.band_biases_after(plan, used, frame, is_key, done)
+      line_of(biases, done, columns)
+        == frame_format.band_biases_after(plan, used, frame, is_key, done)
     }
 
     invariant every later in band..plan.camera.bands {
@@ -56,5 +57,5 @@ pub fn follow_frame(plan: Plan, number: u32, frame: [u16], edit biases: [u16]) {
     follow_line(line, source_line, gain, is_key, edit biases.chunk(band, columns))
   }
 
-  proof format.follows_every_band(plan, used, frame, is_key, biases)
+  proof frame_format.follows_every_band(plan, used, frame, is_key, biases)
 }

@@ -26,7 +26,7 @@ import ./coding/line_format { line_end }
 import ./coding/lines
 import ./coding/rice { block_size }
 import ./following
-import ./frame_format as format { band_errors, frame_end, line_of, lines_end }
+import ./frame_format { band_errors, frame_end, line_of, lines_end }
 import ./plans { Format, Plan }
 
 pub const checksum_size = 4
@@ -36,12 +36,12 @@ const marker_size = 4
 // Its bytes all differ, so no run of one byte has it, and none of them can start a block.
 pub const marker: u32 = 0xe64b_50b9
 
-table header_size(kind: Format) -> Size {
+table header_size(format: Format) -> Size {
   :v1 or :v2 => 0
   :following => marker_size + number_size
 }
 
-pub table trailer_size(kind: Format) -> Size {
+pub table trailer_size(format: Format) -> Size {
   :v1        => checksum_size
   :v2        => checksum_size + number_size + checksum_size
   :following => checksum_size + checksum_size
@@ -96,15 +96,16 @@ pub type Encoder {
       and (@plan.format is not :following or @sent.le32(4) == @voted_frame_number())
   }
   claim @frame_biases.size <= @plan.camera.bands * @plan.camera.columns
-  claim if format.is_key_place(@plan, @voted_frame_number()) { @frame_biases == @plan.biases }
+  claim if frame_format.is_key_place(@plan, @voted_frame_number()) { @frame_biases == @plan.biases }
   claim if @plan.format is :following {
-    is_key = format.is_key_place(@plan, @voted_frame_number())
+    is_key = frame_format.is_key_place(@plan, @voted_frame_number())
     has_followed(@plan, @frame_biases, is_key, @biases, @arrived, @voted_coded())
   }
   claim @sent.size
-    <= format.header_size(@plan) + @voted_coded() * lines.max_size(@plan.camera.columns)
+    <= frame_format.header_size(@plan) + @voted_coded() * lines.max_size(@plan.camera.columns)
   claim @checksum == crc.crc32c_of(@plan.fingerprint, @sent)
-  claim @plan.format is :v1 or @samples_checksum == crc.crc32c_of(0, format.bytes_of(@arrived))
+  claim @plan.format is :v1
+    or @samples_checksum == crc.crc32c_of(0, frame_format.bytes_of(@arrived))
 
 // Allocates all the memory that the encoder will ever use.
 pub fn Encoder.new(take plan: Plan) -> Encoder {
@@ -224,10 +225,10 @@ pub fn Encoder.next(edit self, edit buffer: [u8]) -> Size? {
     if @next_band == 0 {
       (old self).voted_next_band() == @plan.camera.bands
         and frame_end(@plan, old @frame_biases, bytes, old @arrived) == bytes.size
-        and format.is_in_turn(@plan, bytes, bytes.size, (old self).voted_frame_number())
+        and frame_format.is_in_turn(@plan, bytes, bytes.size, (old self).voted_frame_number())
         and bytes.size <= max_frame_bytes(@plan)
         and @frame_number == (old self).voted_frame_number() +% 1
-        and @frame_biases == format.next_biases(
+        and @frame_biases == frame_format.next_biases(
           @plan,
           old @frame_biases,
           old @arrived,
@@ -259,7 +260,7 @@ pub fn Encoder.next(edit self, edit buffer: [u8]) -> Size? {
     return size
   }
 
-  spec is_key = format.is_key_place(@plan, @frame_number)
+  spec is_key = frame_format.is_key_place(@plan, @frame_number)
   if @plan.schedule.order.get(@coded) is some(band) {
     size = if @plan.format is :following {
       write_and_follow(@plan, @frame_number, @held, band, edit @biases, edit buffer, @frame_biases)
@@ -292,12 +293,12 @@ pub fn Encoder.next(edit self, edit buffer: [u8]) -> Size? {
   proof checksums.continues(@plan.fingerprint, @sent, buffer[..checksum_at])
   proof ends_the_frame(@plan, @frame_biases, @sent, @sent + buffer[..size], @arrived)
   prove if @plan.format is :following {
-    @biases == format.biases_after(@plan, @frame_biases, @arrived, is_key)
+    @biases == frame_format.biases_after(@plan, @frame_biases, @arrived, is_key)
   } by {
     follows_the_frame(@plan, @frame_biases, is_key, @biases, @arrived)
   }
 
-  spec next_biases = format.next_biases(@plan, @frame_biases, @arrived, @frame_number)
+  spec next_biases = frame_format.next_biases(@plan, @frame_biases, @arrived, @frame_number)
   @start_frame(@frame_number +% 1, proof_only(next_biases))
   size
 }
@@ -315,9 +316,9 @@ pub fn Encoder.abandon(edit self) -> u32 {
 
   // It moves on to a key frame, and passes over none. A place of 2^32 has the number 0.
   spec place = if result == 0 { 0x1_0000_0000 } else { Int(result) }
-  claim place > (old self).voted_frame_number() and format.is_key_place(@plan, place)
+  claim place > (old self).voted_frame_number() and frame_format.is_key_place(@plan, place)
   claim every skipped in Int((old self).voted_frame_number()) + 1..place {
-    not format.is_key_place(@plan, skipped)
+    not frame_format.is_key_place(@plan, skipped)
   }
 
   // A key frame uses none of the biases or lines that are left over, so those can stay.
@@ -326,7 +327,7 @@ pub fn Encoder.abandon(edit self) -> u32 {
 }
 
 fn Encoder.start_frame(edit self, number: u32, frame_biases: ProofOnly<List<u16>>) {
-  proved require if format.is_key_place(@plan, number) {
+  proved require if frame_format.is_key_place(@plan, number) {
     frame_biases == @plan.biases
   } else {
     frame_biases == @biases
@@ -371,7 +372,7 @@ fn write_and_follow(
   frame_biases: ProofOnly<List<u16>>,
 ) -> Size {
   spec width = plan.camera.columns
-  spec was_key = format.is_key_place(plan, number)
+  spec was_key = frame_format.is_key_place(plan, number)
   proved require band < plan.camera.bands, held.size == plan.schedule.lines * width
   proved require out.size >= lines.buffer_size(width), biases.size == plan.camera.frame_size()
   proved require if was_key {
@@ -406,8 +407,8 @@ fn write_and_follow(
 // Codes whole frames that are already in memory.
 pub fn encode_all(plan: Plan, strip: [u16]) -> List<u8> {
   require strip.size % plan.camera.frame_size() == 0
-  claim format.is_packed(plan, result, strip)
-  claim result.size <= format.frame_count(plan, strip) * max_frame_bytes(plan)
+  claim frame_format.is_packed(plan, result, strip)
+  claim result.size <= frame_format.frame_count(plan, strip) * max_frame_bytes(plan)
   claim never panics
   claim terminates
 
@@ -416,14 +417,14 @@ pub fn encode_all(plan: Plan, strip: [u16]) -> List<u8> {
   for number in 0..strip.size / plan.camera.frame_size() {
     invariant encoder.next_band == 0 and encoder.sent == [] and not encoder.has_output()
     invariant encoder.frame_number == number % 0x1_0000_0000 and encoder.is_mended()
-    invariant encoder.frame_biases == format.biases_at(plan, strip, number)
-    invariant format.frames_end(plan, packed, strip, number) == packed.size
+    invariant encoder.frame_biases == frame_format.biases_at(plan, strip, number)
+    invariant frame_format.frames_end(plan, packed, strip, number) == packed.size
     invariant packed.size <= number * max_frame_bytes(plan)
 
     frame = strip.chunk(number, plan.camera.frame_size())
     spec before = packed
-    spec biases = format.biases_at(plan, strip, number)
-    spec next_biases = format.next_biases(plan, biases, frame, number)
+    spec biases = frame_format.biases_at(plan, strip, number)
+    spec next_biases = frame_format.next_biases(plan, biases, frame, number)
     for band in 0..plan.camera.bands {
       invariant encoder.is_mended()
       invariant band < plan.camera.bands or packed.size - before.size <= max_frame_bytes(plan)
@@ -470,7 +471,7 @@ pub fn encode_all(plan: Plan, strip: [u16]) -> List<u8> {
       }
     }
 
-    proof format.frames_stay(plan, before, packed, strip, number)
+    proof frame_format.frames_stay(plan, before, packed, strip, number)
   }
 
   packed
@@ -532,11 +533,14 @@ pub fn decode(
   claim never allocates
   claim never panics
   claim terminates
-  claim if succeeds { format.has_checksum(plan, input, result.size) }
-  claim if succeeds { format.matches_samples(plan, input, result.size, frame) }
+  claim if succeeds { frame_format.has_checksum(plan, input, result.size) }
   claim if succeeds {
-    result.size >= format.trailer_size(plan)
-      and result.number == format.number_of(plan, input, result.size)
+    frame_format.matches_samples(plan, input, result.size, frame)
+  }
+
+  claim if succeeds {
+    result.size >= frame_format.trailer_size(plan)
+      and result.number == frame_format.number_of(plan, input, result.size)
   }
 
   // Whatever the bytes are, a band is only decoded once its parent has been.
@@ -545,16 +549,17 @@ pub fn decode(
   }
 
   claim every sent: List<u16> {
-    if format.is_restorable(plan, input, expected)
-        and frame_end(plan, format.biases_for(plan, followed, input), input, sent) is some(end) {
+    if frame_format.is_restorable(plan, input, expected)
+        and frame_end(plan, frame_format.biases_for(plan, followed, input), input, sent)
+          is some(end) {
       succeeds and result.size == end and frame == sent
     }
   }
 
-  claim if succeeds { format.is_restorable(plan, input, expected) }
+  claim if succeeds { frame_format.is_restorable(plan, input, expected) }
   claim every used: List<u16> {
     every sent: List<u16> {
-      if not format.is_restorable(plan, input, expected)
+      if not frame_format.is_restorable(plan, input, expected)
           and frame_end(plan, used, input, sent) is some(end) {
         fails :needs_previous(stranded) and stranded.size == end
       }
@@ -562,8 +567,8 @@ pub fn decode(
   }
 
   claim if fails :needs_previous(stranded) {
-    format.has_checksum(plan, input, stranded.size)
-      and format.dependent_number(plan, input) == stranded.number
+    frame_format.has_checksum(plan, input, stranded.size)
+      and frame_format.dependent_number(plan, input) == stranded.number
       and stranded.number != expected
   }
 
@@ -596,7 +601,7 @@ pub fn decode(
         }
       }
     } by {
-      format.has_earlier_lines(plan, used, input, sent, done + 1)
+      frame_format.has_earlier_lines(plan, used, input, sent, done + 1)
     }
 
     prove every sent: List<u16> {
@@ -604,7 +609,7 @@ pub fn decode(
         is_readable(plan, biases, input[size..], band, frame, sent)
       }
     } by {
-      format.has_earlier_lines(plan, biases, input, sent, done + 1)
+      frame_format.has_earlier_lines(plan, biases, input, sent, done + 1)
     }
 
     size += read_band(plan, biases, input[size..], band, edit frame) catch unreadable {
@@ -673,7 +678,7 @@ pub fn refuse_if_short(plan: Plan, input: [u8]) fails BadFrame {
       if frame_end(plan, used, input, sent) is not none { input.size >= min_frame_bytes(plan) }
     }
   } by {
-    format.lines_take_bytes(plan, used, input, sent, plan.camera.bands)
+    frame_format.lines_take_bytes(plan, used, input, sent, plan.camera.bands)
   }
 
   if input.size < min_frame_bytes(plan) {

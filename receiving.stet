@@ -1,6 +1,6 @@
 // Restores frames on the ground as they arrive, and picks up again after a loss.
 import ./following
-import ./frame_format as format { frame_end, line_of }
+import ./frame_format { frame_end, line_of }
 import ./frames { BadFrame, Unpacked }
 import ./plans { Plan }
 
@@ -15,8 +15,9 @@ pub type Receiver {
 
 // It can restore the frame that has this place in a strip. For a key frame, any receiver can.
 spec fn Receiver.is_ready_for(self, strip: [u16], place: Int) -> Bool {
-  format.is_key_place(@plan, place)
-    or (@expected == place % 0x1_0000_0000 and @biases == format.biases_at(@plan, strip, place))
+  frame_format.is_key_place(@plan, place)
+    or (@expected == place % 0x1_0000_0000
+      and @biases == frame_format.biases_at(@plan, strip, place))
 }
 
 // Allocates all the memory that the receiver will ever use.
@@ -43,7 +44,7 @@ pub fn Receiver.receive(edit self, packed: [u8], edit frame: [u16]) -> Unpacked 
   claim every strip: List<u16> {
     every place: Size {
       if (old self).is_ready_for(strip, place)
-          and format.end_at_place(@plan, packed, strip, place) is some(end) {
+          and frame_format.end_at_place(@plan, packed, strip, place) is some(end) {
         succeeds
           and result.size == end
           and frame == line_of(strip, place, frame.size)
@@ -54,10 +55,10 @@ pub fn Receiver.receive(edit self, packed: [u8], edit frame: [u16]) -> Unpacked 
 
   // Nothing is accepted without the right checksums, or out of turn unless it's a key frame.
   claim if succeeds {
-    format.has_checksum(@plan, packed, result.size)
-      and format.matches_samples(@plan, packed, result.size, frame)
-      and result.number == format.number_of(@plan, packed, result.size)
-      and format.is_restorable(@plan, packed, old @expected)
+    frame_format.has_checksum(@plan, packed, result.size)
+      and frame_format.matches_samples(@plan, packed, result.size, frame)
+      and result.number == frame_format.number_of(@plan, packed, result.size)
+      and frame_format.is_restorable(@plan, packed, old @expected)
   }
 
   claim if succeeds and @plan.format is :following { result.number == @expected -% 1 }
@@ -65,7 +66,7 @@ pub fn Receiver.receive(edit self, packed: [u8], edit frame: [u16]) -> Unpacked 
   // Any other sound frame can be stepped over, and a damaged one is never taken for that.
   claim every used: List<u16> {
     every sent: List<u16> {
-      if not format.is_restorable(@plan, packed, old @expected)
+      if not frame_format.is_restorable(@plan, packed, old @expected)
           and frame_end(@plan, used, packed, sent) is some(end) {
         fails :needs_previous(stranded) and stranded.size == end
       }
@@ -73,8 +74,8 @@ pub fn Receiver.receive(edit self, packed: [u8], edit frame: [u16]) -> Unpacked 
   }
 
   claim if fails :needs_previous(stranded) {
-    format.has_checksum(@plan, packed, stranded.size)
-      and format.dependent_number(@plan, packed) == stranded.number
+    frame_format.has_checksum(@plan, packed, stranded.size)
+      and frame_format.dependent_number(@plan, packed) == stranded.number
   }
 
   unpacked = frames.decode(@plan, packed, edit frame, @expected, @biases)

@@ -4,7 +4,7 @@
 // tried again, after the restored frames of the number before it.
 import ./finding { Finder }
 import ./following
-import ./frame_format as format
+import ./frame_format
 import ./frames { Stranded, Unpacked }
 import ./plans { Plan }
 import ./receiving { Receiver }
@@ -21,9 +21,9 @@ data Waiting { start: Size, size: Size, number: u32 }
 
 // The bytes start with a frame of this size and number, whose checksums fit it and these samples.
 pub spec fn is_found_at(plan: Plan, bytes: [u8], frame: SalvagedFrame) -> Bool {
-  format.has_checksum(plan, bytes, frame.size)
-    and format.matches_samples(plan, bytes, frame.size, frame.samples)
-    and frame.number == format.number_of(plan, bytes, frame.size)
+  frame_format.has_checksum(plan, bytes, frame.size)
+    and frame_format.matches_samples(plan, bytes, frame.size, frame.samples)
+    and frame.number == frame_format.number_of(plan, bytes, frame.size)
 }
 
 spec fn is_at(plan: Plan, packed: [u8], it: Restored) -> Bool {

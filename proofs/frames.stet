@@ -105,7 +105,7 @@ spec fn has_followed(
       if arrived.is_prefix_of(frame) {
         every i in 0..n {
           line_of(held_biases, order[i], columns)
-            == format.band_biases_after(plan, biases, frame, is_key, order[i])
+            == frame_format.band_biases_after(plan, biases, frame, is_key, order[i])
         }
       }
     }
@@ -127,7 +127,8 @@ spec fn adjusts_band(
   })
     and every frame: List<u16> {
       if can_code(plan, held, frame, band) {
-        line_of(after, band, columns) == format.band_biases_after(plan, biases, frame, is_key, band)
+        line_of(after, band, columns)
+          == frame_format.band_biases_after(plan, biases, frame, is_key, band)
       }
     }
 }
@@ -135,7 +136,7 @@ spec fn adjusts_band(
 // The bytes are just this frame, numbered for this place in a strip.
 spec fn is_whole(plan: Plan, biases: [u16], bytes: [u8], frame: [u16], place: Int) -> Bool {
   frame_end(plan, biases, bytes, frame) == bytes.size
-    and format.is_in_turn(plan, bytes, bytes.size, place)
+    and frame_format.is_in_turn(plan, bytes, bytes.size, place)
 }
 
 proof fn holds_new_line(
@@ -210,7 +211,7 @@ proof fn sends_a_line(
     }
   } by {
     due_lines_are_held(plan, held, samples, frame, band)
-    format.lines_stay(plan, biases, sent, bytes, frame, place)
+    frame_format.lines_stay(plan, biases, sent, bytes, frame, place)
     line_format.line_stays(out, bytes[sent.size..], band_errors(plan, biases, frame, band))
   }
 }
@@ -218,12 +219,12 @@ proof fn sends_a_line(
 proof fn ends_the_frame(plan: Plan, biases: [u16], sent: [u8], bytes: [u8], frame: [u16]) {
   require frame.size == plan.camera.bands * plan.camera.columns,
     has_sent(plan, biases, sent, frame, plan.camera.bands)
-  require bytes.size == sent.size + format.trailer_size(plan), sent.is_prefix_of(bytes)
-  require format.has_checksum(plan, bytes, bytes.size)
-  require format.matches_samples(plan, bytes, bytes.size, frame)
+  require bytes.size == sent.size + frame_format.trailer_size(plan), sent.is_prefix_of(bytes)
+  require frame_format.has_checksum(plan, bytes, bytes.size)
+  require frame_format.matches_samples(plan, bytes, bytes.size, frame)
   claim frame_end(plan, biases, bytes, frame) == bytes.size
 
-  format.lines_stay(plan, biases, sent, bytes, frame, plan.camera.bands)
+  frame_format.lines_stay(plan, biases, sent, bytes, frame, plan.camera.bands)
 }
 
 proof fn follows_a_band(
@@ -257,10 +258,10 @@ proof fn follows_a_band(
 proof fn follows_the_frame(plan: Plan, biases: [u16], is_key: Bool, after: [u16], frame: [u16]) {
   require after.size == plan.camera.bands * plan.camera.columns, frame.size == after.size
   require has_followed(plan, biases, is_key, after, frame, plan.camera.bands)
-  claim after == format.biases_after(plan, biases, frame, is_key)
+  claim after == frame_format.biases_after(plan, biases, frame, is_key)
 
   // The order leaves no band out, so each has been followed, and that covers every bias.
-  format.follows_every_band(plan, biases, frame, is_key, after)
+  frame_format.follows_every_band(plan, biases, frame, is_key, after)
 }
 
 // The encoder with each count and its spares set to their vote.
