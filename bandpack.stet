@@ -5,11 +5,14 @@ pub module
 import ./following
 import ./frame_format { frame_count, frame_end, frames_end, is_packed }
 import ./frames
+import ./ground/decoding
+import ./ground/measuring
+import ./ground/receiving
+import ./ground/refusals
+import ./ground/salvaging
 import ./planning/schedule
 import ./planning/search
 import ./plans
-import ./receiving
-import ./salvaging
 import ./survey { Survey }
 
 pub type Camera = plans.Camera
@@ -23,9 +26,9 @@ pub type Schedule = schedule.Schedule
 pub type Unfit = schedule.Unfit
 pub type Encoder = frames.Encoder
 pub type Receiver = receiving.Receiver
-pub type BadFrame = frames.BadFrame
-pub type Turn = frames.Turn
-pub type Stranded = frames.Stranded
+pub type BadFrame = refusals.BadFrame
+pub type Turn = refusals.Turn
+pub type Stranded = refusals.Stranded
 pub type Unpacked = frames.Unpacked
 pub type Salvaged = salvaging.Salvaged
 pub type SalvagedFrame = salvaging.SalvagedFrame
@@ -173,11 +176,11 @@ pub fn unpack(plan: Plan, packed: [u8]) -> List<u16> fails BadFrame {
 
     // A following plan is small however large its camera is, so the bytes have to justify the
     // memory.
-    frames.refuse_if_short(plan, packed[at..])
+    measuring.refuse_if_short(plan, packed[at..])
     if strip.is_empty() { biases = following.new_biases(plan) }
     start = strip.size
     strip.grow_by(plan.camera.frame_size(), 0)
-    unpacked = frames.decode(
+    unpacked = decoding.decode(
       plan,
       packed[at..],
       edit strip[start..],
@@ -239,7 +242,7 @@ pub fn unpack_frame(plan: Plan, packed: [u8], edit frame: [u16]) -> Size fails B
   claim if succeeds { frame_format.has_checksum(plan, packed, result) }
   claim if succeeds { frame_format.matches_samples(plan, packed, result, frame) }
 
-  frames.decode(plan, packed, edit frame).size
+  decoding.decode(plan, packed, edit frame).size
 }
 
 // Does the same as `unpack_frame`, and also returns the frame's number.
@@ -265,7 +268,7 @@ pub fn unpack_numbered_frame(plan: Plan, packed: [u8], edit frame: [u16]) -> Unp
     result.number == frame_format.number_of(plan, packed, result.size)
   }
 
-  frames.decode(plan, packed, edit frame)
+  decoding.decode(plan, packed, edit frame)
 }
 
 // Restores what it can from bytes that have parts damaged, missing, added or out of order. The

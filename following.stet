@@ -4,8 +4,8 @@
 // frame is coded with the biases that the frame before it left, and each bias then gains half of
 // its sample's error, rounded toward 0. For that, an error lies from -32,768 to 32,767. Biases are
 // modulo 2^16.
-import ./coding/lines
 import ./coding/line_format { error_of }
+import ./coding/lines
 import ./frame_format { line_of }
 import ./plans { Plan }
 

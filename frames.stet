@@ -27,11 +27,12 @@ import ./coding/lines
 import ./coding/rice { block_size }
 import ./following
 import ./frame_format { band_errors, frame_end, line_of, lines_end }
+import ./ground/refusals { BadFrame }
 import ./plans { Format, Plan }
 
 pub const checksum_size = 4
 const number_size = 4
-const marker_size = 4
+pub const marker_size = 4
 
 // Its bytes all differ, so no run of one byte has it, and none of them can start a block.
 pub const marker: u32 = 0xe64b_50b9
@@ -494,201 +495,11 @@ pub fn block_count(plan: Plan) -> Size {
   plan.camera.bands * plan.camera.columns.ceil_div(block_size)
 }
 
-// A wrong plan looks like damage, so it can give either of the first two. Only a whole strip can
-// give the third, for a frame that's sound but isn't the next. Only a single frame can give the
-// last, if its bytes are sound but it isn't a key frame.
-pub type BadFrame = truncated | damaged | out_of_turn(Turn) | needs_previous(Stranded)
-
-// The number that a frame should have had, and the one that it has.
-pub data Turn { expected: u32, found: u32 }
-
-// A frame's number, and how many bytes to step over to reach what follows it.
-pub data Stranded { number: u32, size: Size }
-
-BadFrame is Shown {
-  fn text(self) -> Text {
-    match self {
-      :truncated => "the data ends inside a frame, or is damaged"
-      :damaged => "a frame is damaged, or was packed with another plan"
-      :out_of_turn(turn) => "expected frame {turn.expected}, but found frame {turn.found}"
-      :needs_previous(frame) => "frame {frame.number} can't be restored without the frame before it"
-    }
-  }
-}
-
 // How many bytes a frame took, and its number, which is none in format v1.
 pub data Unpacked { size: Size, number: u32? }
 
-// Restores the frame at the start of `input`. If it fails, what it has left in `frame` means
-// nothing. `followed` has the biases for the frame numbered `expected`. Frame 0 is always a key
-// frame and needs none, so the defaults restore a frame alone.
-pub fn decode(
-  plan: Plan,
-  input: [u8],
-  edit frame: [u16],
-  expected: u32 = 0,
-  followed: [u16] = [],
-) -> Unpacked fails BadFrame {
-  require frame.size == plan.camera.frame_size(), followed.is_empty() or followed.size == frame.size
-  claim never allocates
-  claim never panics
-  claim terminates
-  claim if succeeds { frame_format.has_checksum(plan, input, result.size) }
-  claim if succeeds {
-    frame_format.matches_samples(plan, input, result.size, frame)
-  }
-
-  claim if succeeds {
-    result.size >= frame_format.trailer_size(plan)
-      and result.number == frame_format.number_of(plan, input, result.size)
-  }
-
-  // Whatever the bytes are, a band is only decoded once its parent has been.
-  claim before read_band(_, _, _, band, _) {
-    if plan.schedule.parents.get(band) is some(some(parent)) { read_band(band: parent) returned _ }
-  }
-
-  claim every sent: List<u16> {
-    if frame_format.is_restorable(plan, input, expected)
-        and frame_end(plan, frame_format.biases_for(plan, followed, input), input, sent)
-          is some(end) {
-      succeeds and result.size == end and frame == sent
-    }
-  }
-
-  claim if succeeds { frame_format.is_restorable(plan, input, expected) }
-  claim every used: List<u16> {
-    every sent: List<u16> {
-      if not frame_format.is_restorable(plan, input, expected)
-          and frame_end(plan, used, input, sent) is some(end) {
-        fails :needs_previous(stranded) and stranded.size == end
-      }
-    }
-  }
-
-  claim if fails :needs_previous(stranded) {
-    frame_format.has_checksum(plan, input, stranded.size)
-      and frame_format.dependent_number(plan, input) == stranded.number
-      and stranded.number != expected
-  }
-
-  var size = read_header(plan, input)
-
-  // A frame that lacks its biases is still read, since where its lines end doesn't depend on them.
-  is_key = plan.format is not :following or plan.is_key_frame(input.load_le32(marker_size))
-  biases = if is_key { plan.biases[..] } else { followed }
-  for done, band in plan.schedule.order {
-    invariant size <= input.size
-    invariant every i in 0..done { read_band(band: plan.schedule.order[i]) returned _ }
-    invariant every sent: List<u16> {
-      if frame_end(plan, biases, input, sent) is not none {
-        lines_end(plan, biases, input, sent, done) == size and has_lines(plan, frame, sent, done)
-      }
-    }
-
-    invariant every used: List<u16> {
-      every sent: List<u16> {
-        if frame_end(plan, used, input, sent) is not none {
-          lines_end(plan, used, input, sent, done) == size
-        }
-      }
-    }
-
-    prove every used: List<u16> {
-      every sent: List<u16> {
-        if frame_end(plan, used, input, sent) is not none {
-          line_end(input[size..], band_errors(plan, used, sent, band)) is not none
-        }
-      }
-    } by {
-      frame_format.has_earlier_lines(plan, used, input, sent, done + 1)
-    }
-
-    prove every sent: List<u16> {
-      if frame_end(plan, biases, input, sent) is not none {
-        is_readable(plan, biases, input[size..], band, frame, sent)
-      }
-    } by {
-      frame_format.has_earlier_lines(plan, biases, input, sent, done + 1)
-    }
-
-    size += read_band(plan, biases, input[size..], band, edit frame) catch unreadable {
-      fail refusal_for(unreadable)
-    }
-  }
-
-  prove every sent: List<u16> {
-    if frame_end(plan, biases, input, sent) is not none { frame == sent }
-  } by {
-    has_every_line(plan, frame, sent)
-  }
-
-  end = check_bytes(plan, input, size)
-  if plan.format is :v1 { return Unpacked { size: end, number: none } }
-  number = input.load_le32(if plan.format is :v2 { size + checksum_size } else { marker_size })
-  if not is_key and number != expected {
-    fail BadFrame.needs_previous(Stranded { number, size: end })
-  }
-
-  if input.load_le32(size) != checksums.of_samples(0, frame) { fail BadFrame.damaged }
-  Unpacked { size: end, number }
-}
-
-// Returns the size of the frame at the start of `input`, and needs no memory for its samples. It
-// fails as `decode` does, if the frame's bytes are damaged. `blocks` counts those that it read.
-pub fn measure(plan: Plan, input: [u8], edit blocks: Size) -> Size fails BadFrame {
-  claim blocks <= input.size
-  claim if succeeds { min_frame_bytes(plan) <= result <= input.size }
-  claim never allocates
-  claim never panics
-  claim terminates
-
-  blocks = 0
-  var size = read_header(plan, input)
-  per_line = plan.camera.columns.ceil_div(block_size)
-  for band in 0..plan.camera.bands {
-    invariant blocks == band * per_line
-
-    for block in 0..per_line {
-      invariant blocks == band * per_line + block
-
-      count = min(plan.camera.columns - block * block_size, block_size)
-      size += lines.measure_block(input[size..], count) catch unreadable {
-        fail refusal_for(unreadable)
-      }
-
-      blocks += 1
-    }
-  }
-
-  check_bytes(plan, input, size)
-}
-
-// Fails as `decode` would, if the input is too short to be worth the memory for a frame.
-pub fn refuse_if_short(plan: Plan, input: [u8]) fails BadFrame {
-  claim succeeds == (input.size >= min_frame_bytes(plan))
-  claim every used: List<u16> {
-    every sent: List<u16> {
-      if frame_end(plan, used, input, sent) is not none { succeeds }
-    }
-  }
-
-  prove every used: List<u16> {
-    every sent: List<u16> {
-      if frame_end(plan, used, input, sent) is not none { input.size >= min_frame_bytes(plan) }
-    }
-  } by {
-    frame_format.lines_take_bytes(plan, used, input, sent, plan.camera.bands)
-  }
-
-  if input.size < min_frame_bytes(plan) {
-    var blocks: Size = 0
-    _ = measure(plan, input, edit blocks)
-  }
-}
-
 // Returns where a frame's lines start.
-inline fn read_header(plan: Plan, input: [u8]) -> Size fails BadFrame {
+pub inline fn read_header(plan: Plan, input: [u8]) -> Size fails BadFrame {
   size = header_size(plan.format)
   if input.size < size { fail BadFrame.truncated }
   if plan.format is :following and input.load_le32(0) != marker { fail BadFrame.damaged }
@@ -696,55 +507,10 @@ inline fn read_header(plan: Plan, input: [u8]) -> Size fails BadFrame {
 }
 
 // Checks the checksum of a frame whose lines end at `size`, and returns where the frame ends.
-inline fn check_bytes(plan: Plan, input: [u8], size: Size) -> Size fails BadFrame {
+pub inline fn check_bytes(plan: Plan, input: [u8], size: Size) -> Size fails BadFrame {
   end = size + trailer_size(plan.format)
   checksum_at = end - checksum_size
   checksum = input.le32(checksum_at) else fail BadFrame.truncated
   if checksum != crc.crc32c(plan.fingerprint, input[..checksum_at]) { fail BadFrame.damaged }
   end
-}
-
-table refusal_for(unreadable: lines.Unreadable) -> BadFrame {
-  :truncated => :truncated
-  :malformed => :damaged
-}
-
-// Empty biases stand for zeros.
-fn read_band(plan: Plan, biases: [u16], input: [u8], band: Size, edit frame: [u16]) -> Size {
-  spec width = plan.camera.columns
-  require band < plan.camera.bands, frame.size == plan.camera.frame_size()
-  require biases.is_empty() or biases.size == frame.size
-  claim never panics
-  claim if succeeds { result <= input.size }
-  claim every errors: List<u16> {
-    if lines.is_sent(input, errors, width) { succeeds and result == line_end(input, errors) }
-  }
-
-  claim if succeeds {
-    every other in 0..plan.camera.bands {
-      other == band or line_of(frame, other, width) == line_of(old frame, other, width)
-    }
-  }
-
-  claim every sent: List<u16> {
-    if is_readable(plan, biases, input, band, old frame, sent) {
-      succeeds
-        and result == line_end(input, band_errors(plan, biases, sent, band))
-        and line_of(frame, band, width) == line_of(sent, band, width)
-    }
-  }
-
-  columns = plan.camera.columns
-  line_biases = if biases.is_empty() { biases } else { biases.chunk(band, columns) }
-  parent = plan.parent(band)
-    else return lines.read(input, [], 0, line_biases, edit frame.chunk(band, columns))
-
-  gain = plan.gains[band]
-  frame.edit_split(max(band, parent) * columns, (edit before, edit after) => {
-    if parent < band {
-      lines.read(input, before.chunk(parent, columns), gain, line_biases, edit after[..columns])
-    } else {
-      lines.read(input, after[..columns], gain, line_biases, edit before.chunk(band, columns))
-    }
-  })
 }

@@ -1,9 +1,10 @@
 // An encoder's calls and memory, and bits that flip in its lines, its biases and its plan.
 import random
+import ./ground/decoding { decode }
+import ./ground/receiving { Receiver }
+import ./ground/salvaging
 import ./planning/small_trees
 import ./plans { Camera }
-import ./receiving { Receiver }
-import ./salvaging
 import ./tests/drawn { any_plan, any_samples, max_widths, plan_for_tree }
 import ./tests/flights { following_plan, send, send_with, seven_frames, small_plan }
 

@@ -1,8 +1,10 @@
 // Restores frames on the ground as they arrive, and picks up again after a loss.
-import ./following
-import ./frame_format { frame_end, line_of }
-import ./frames { BadFrame, Unpacked }
-import ./plans { Plan }
+import ../following
+import ../frame_format { frame_end, line_of }
+import ../frames { Unpacked }
+import ../plans { Plan }
+import ./decoding
+import ./refusals { BadFrame }
 
 pub type Receiver {
   plan: Plan,
@@ -78,7 +80,7 @@ pub fn Receiver.receive(edit self, packed: [u8], edit frame: [u16]) -> Unpacked 
       and frame_format.dependent_number(@plan, packed) == stranded.number
   }
 
-  unpacked = frames.decode(@plan, packed, edit frame, @expected, @biases)
+  unpacked = decoding.decode(@plan, packed, edit frame, @expected, @biases)
   if @plan.format is :following and unpacked.number is some(number) {
     following.follow_frame(@plan, number, frame, edit @biases)
     @expected = number +% 1

@@ -2,12 +2,14 @@
 //
 // One receiver goes through the bytes first. Each undamaged frame that it couldn't restore is then
 // tried again, after the restored frames of the number before it.
+import ../following
+import ../frame_format
+import ../frames { Unpacked }
+import ../plans { Plan }
+import ./decoding
 import ./finding { Finder }
-import ./following
-import ./frame_format
-import ./frames { Stranded, Unpacked }
-import ./plans { Plan }
 import ./receiving { Receiver }
+import ./refusals { Stranded }
 
 // The frames in the order that they arrived, and how many bytes are in none of them.
 pub data Salvaged { frames: List<SalvagedFrame>, unused_bytes: Size }
@@ -119,7 +121,7 @@ fn stranded_alone(plan: Plan, bytes: [u8], edit scratch: [u16]) -> Stranded? {
   claim if result is some(frame) { frame.size <= bytes.size }
 
   if plan.format is not :following { return none }
-  _ = frames.decode(plan, bytes, edit scratch) catch refusal {
+  _ = decoding.decode(plan, bytes, edit scratch) catch refusal {
     if refusal is :needs_previous(frame) { return frame }
     return none
   }
@@ -203,7 +205,7 @@ fn restore_from_nearest(
   bytes = packed[frame.start..frame.start + frame.size]
   for lead in leads[max(after - 1, 0)..min(after + 1, leads.size)] {
     var samples = List.filled(biases.size, u16(0))
-    Unpacked { size, number } = frames.decode(
+    Unpacked { size, number } = decoding.decode(
       plan,
       bytes,
       edit samples,

@@ -4,11 +4,12 @@
 // a whole frame of blocks from it, and taking their checksum. That's quick enough for a little
 // damage, or for noise. Once it has cost about as much as a sweep would, a sweep does it for a
 // whole window of places at once, sharing the work between them.
-import ./checksums { Ranges }
-import ./coding/lines
-import ./coding/rice { Count, block_size }
-import ./frames
-import ./plans { Plan }
+import ../checksums { Ranges }
+import ../coding/lines
+import ../coding/rice { Count, block_size }
+import ../frames
+import ../plans { Plan }
+import ./measuring
 
 // Each call has to be given the same plan and bytes.
 pub type Finder {
@@ -53,7 +54,7 @@ fn Finder.try_place(edit self, plan: Plan, packed: [u8], at: Size) -> Bool {
   }
 
   var blocks: Size = 0
-  _ = frames.measure(plan, window, edit blocks) catch _ {
+  _ = measuring.measure(plan, window, edit blocks) catch _ {
     @wasted += blocks
     return false
   }

@@ -1,7 +1,8 @@
 import crc
 import random
-import ./plans { Camera, Format }
-import ./tests/chains { chained_plan }
+import ../plans { Camera, Format }
+import ../tests/chains { chained_plan }
+import ./decoding
 
 test "a sweep finds just the places where the decoder finds a frame" (seed: u32) {
   var rng = random.new(seed), bytes = List<u8>()
@@ -17,7 +18,8 @@ test "a sweep finds just the places where the decoder finds a frame" (seed: u32)
   is_start = sweep(plan, bytes)
   var samples = List.filled(camera.frame_size(), u16(0))
   for at in 0..bytes.size {
-    expect is_start[at] == ((frames.decode(plan, bytes[at..], edit samples).size catch _ { 0 }) > 0)
+    expect is_start[at]
+      == ((decoding.decode(plan, bytes[at..], edit samples).size catch _ { 0 }) > 0)
   }
 
   expect is_start.count(it => it) == 2
@@ -31,7 +33,7 @@ test "the longest frame that the decoder accepts is found wherever it lies in a 
   body = concat([[15], List.filled(120, u8(0xff)), codes, List.filled(128, u8(0xff))]).repeat(3)
   frame = concat([body, crc.crc32c(plan.fingerprint, body).le_bytes()])
   var samples = List.filled(3 * 64, u16(0))
-  expect frames.decode(plan, frame, edit samples).size == frame.size
+  expect decoding.decode(plan, frame, edit samples).size == frame.size
 
   for start in 0..2 * longest_frame(plan) by 37 {
     bytes = List.filled(start, u8(0xff)) + frame + List.filled(2 * longest_frame(plan), u8(0xff))
