@@ -2,6 +2,7 @@
 
 pub module
 
+import ./encoding
 import ./following
 import ./frame_format { frame_count, frame_end, frames_end, is_packed }
 import ./frames
@@ -24,7 +25,7 @@ pub type Plan = plans.Plan
 pub type BadPlan = plans.BadPlan
 pub type Schedule = schedule.Schedule
 pub type Unfit = schedule.Unfit
-pub type Encoder = frames.Encoder
+pub type Encoder = encoding.Encoder
 pub type Receiver = receiving.Receiver
 pub type BadFrame = refusals.BadFrame
 pub type Turn = refusals.Turn
@@ -86,7 +87,7 @@ pub fn pack(plan: Plan, strip: [u16]) -> List<u8> fails PartialFrame {
   claim terminates
 
   if strip.size % plan.camera.frame_size() != 0 { fail PartialFrame {} }
-  frames.encode_all(plan, strip)
+  encoding.encode_all(plan, strip)
 }
 
 // Restores a whole strip, which can take up to 128 times as much memory as `packed` does. Except in

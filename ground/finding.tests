@@ -1,5 +1,6 @@
 import crc
 import random
+import ../encoding
 import ../plans { Camera, Format }
 import ../tests/chains { chained_plan }
 import ./decoding
@@ -11,7 +12,7 @@ test "a sweep finds just the places where the decoder finds a frame" (seed: u32)
   for _ in 0..2 {
     spread = 1 << rng.below(9)
     frame =
-      frames.encode_all(plan, List.filled_by(camera.frame_size(), _ => u16(rng.below(spread))))
+      encoding.encode_all(plan, List.filled_by(camera.frame_size(), _ => u16(rng.below(spread))))
     bytes.append(frame[..rng.below(frame.size)] + frame)
   }
 

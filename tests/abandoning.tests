@@ -1,7 +1,7 @@
 // Abandoning a frame in flight, and what the ground then sees.
 import bandpack { Encoder, Format, Plan, Receiver, SalvagedFrame, Turn, Unpacked }
 import random
-import ../frames
+import ../encoding
 import ../plans
 import ./drawn { any_plan, noise }
 import ./flights { expect_salvage, fly, following_plan, send, seven_frames, small_plan }
@@ -127,7 +127,7 @@ test "with the longest interval, abandoning again and again takes the numbers al
 test "abandoning frame 4,294,967,295 gives 0, and the next frame is restored alone" {
   plan = plans.in_format(small_plan(), each(Format.v2, :following), each(1, 3, 7, 65_535))
   var encoder = Encoder.new(plan), restored = [u16(0); 4]
-  frames.skip_to(edit encoder, 4_294_967_295)
+  encoding.skip_to(edit encoder, 4_294_967_295)
   _ = send(edit encoder, [10, 11])
   expect encoder.abandon() == 0
   expect bandpack.unpack_numbered_frame(
@@ -140,7 +140,7 @@ test "abandoning frame 4,294,967,295 gives 0, and the next frame is restored alo
 
 test "abandoning skips to the last key frame before the numbers wrap, and from there to frame 0" {
   var encoder = Encoder.new(small_plan().following(7))
-  frames.skip_to(edit encoder, 4_294_967_291)
+  encoding.skip_to(edit encoder, 4_294_967_291)
   expect encoder.abandon() == 4_294_967_292
   for _ in 0..each(0..4) { _ = send(edit encoder, [10, 11, 12, 13]) }
   expect encoder.abandon() == 0

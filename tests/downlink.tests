@@ -1,6 +1,6 @@
 // What the ground makes of frames that were lost, repeated, swapped or damaged on the way down.
 import bandpack { BadFrame, Encoder, Format, Plan, Turn, Unpacked }
-import ../frames
+import ../encoding
 import ./flights { expect_salvage, fly, following_plan, send, seven_frames, small_plan }
 
 const three_frames: List<List<u16>> = [[10, 11, 12, 13], [20, 21, 22, 23], [30, 31, 32, 33]]
@@ -22,7 +22,7 @@ test "frames in their turn are restored, and so is each one alone, with its numb
 
 test "after frame 4,294,967,295 comes frame 0" {
   var encoder = Encoder.new(small_plan()), frame = [u16(0); 4]
-  frames.skip_to(edit encoder, 4_294_967_294)
+  encoding.skip_to(edit encoder, 4_294_967_294)
   for number in [u32(4_294_967_294), 4_294_967_295, 0, 1] {
     expect bandpack.unpack_numbered_frame(
       small_plan(),

@@ -1,7 +1,7 @@
 // Bits that flip in an encoder's counts, and what the ground then sees.
 import bandpack { Encoder, Format, Plan }
 import random
-import ../frames { Count, Spare }
+import ../encoding { Count, Spare }
 import ../plans
 import ./drawn { any_plan, any_samples, max_widths }
 import ./flights { expect_salvage, following_plan, send, send_with, seven_frames, small_plan }
@@ -9,7 +9,7 @@ import ./flights { expect_salvage, following_plan, send, send_with, seven_frames
 test "after bit 2 of the frame count flips, the frames keep their numbers" {
   var encoder = Encoder.new(small_plan())
   before = send(edit encoder, seven_frames[0])
-  frames.upset_count(edit encoder, :frames, 2)
+  encoding.upset_count(edit encoder, :frames, 2)
   after = send(edit encoder, seven_frames[1..].flatten())
   expect_salvage(small_plan(), before + after, [0, 1, 2, 3, 4, 5, 6], 0)
 }
@@ -17,7 +17,7 @@ test "after bit 2 of the frame count flips, the frames keep their numbers" {
 test "a flip shows in the field until a call that changes the encoder, but never in the vote" {
   var encoder = Encoder.new(small_plan()), buffer = List.filled(encoder.buffer_size, u8(0))
   _ = send(edit encoder, seven_frames[0])
-  frames.upset_count(edit encoder, :frames, 2)
+  encoding.upset_count(edit encoder, :frames, 2)
   expect encoder.frame_number == 5 and encoder.voted_frame_number() == 1
   expect encoder.is_plan_unchanged() and not encoder.has_output() and encoder.frame_number == 5
   expect encoder.next(edit buffer) is none and encoder.frame_number == 1
@@ -26,7 +26,7 @@ test "a flip shows in the field until a call that changes the encoder, but never
 test "after the lowest bit of the count of lines flips, no picture mixes two frames" {
   var encoder = Encoder.new(small_plan())
   before = send(edit encoder, seven_frames.flatten()[..6])
-  frames.upset_count(edit encoder, :lines_pushed, 0)
+  encoding.upset_count(edit encoder, :lines_pushed, 0)
   after = send(edit encoder, seven_frames.flatten()[6..])
   expect_salvage(small_plan(), before + after, [0, 1, 2, 3, 4, 5, 6], 0)
 }
@@ -36,7 +36,7 @@ fn fly_with_flips(plan: Plan, places: [Int], call: Int, count: Count, bit: Size)
   var encoder = Encoder.new(plan), downlink = List<u8>()
   for place, frame in seven_frames {
     downlink.append(send_with(edit encoder, frame, (edit it, calls) => {
-      if places.has(place) and calls == call { frames.upset_count(edit it, count, bit) }
+      if places.has(place) and calls == call { encoding.upset_count(edit it, count, bit) }
     }))
   }
 
@@ -60,7 +60,7 @@ test "after any bit of the frame count flips, abandoning gives the true number" 
   (plan, number) = each((small_plan(), u32(2)), (following_plan(), u32(3)))
   var encoder = Encoder.new(plan)
   _ = send(edit encoder, seven_frames[0])
-  frames.upset_count(edit encoder, :frames, each(0..32))
+  encoding.upset_count(edit encoder, :frames, each(0..32))
   expect encoder.abandon() == number
 }
 
@@ -81,7 +81,7 @@ test "with a bit flipped in a count before any call, an encoder does just what a
     // Few drawn lists would get through several frames by chance.
     for _ in 0..if call is :carry_on { 1 + rng.below(12) } else { 1 } {
       if flip is some(it) {
-        frames.upset_count(edit upset, it.count, it.bit % it.count.bits, it.spare)
+        encoding.upset_count(edit upset, it.count, it.bit % it.count.bits, it.spare)
       }
 
       expect upset.has_output() == sound.has_output()

@@ -1,6 +1,6 @@
 // Packing and unpacking under a following plan.
 import bandpack { Encoder, Plan, Receiver, Stranded, Turn, Unpacked }
-import ../frames
+import ../encoding
 import ./flights { fly, following_plan, send, seven_frames, small_plan }
 
 test "a flight is restored, and has the same bytes however it's packed" {
@@ -53,7 +53,7 @@ test "in a whole strip, a frame that's out of turn is reported as that, key fram
 test "frame 0 is a key frame when the numbers wrap, though the interval isn't over" {
   plan = small_plan().following(7)
   var encoder = Encoder.new(plan), receiver = Receiver.new(plan), restored = [u16(0); 4]
-  frames.skip_to(edit encoder, 4_294_967_292)
+  encoding.skip_to(edit encoder, 4_294_967_292)
   for place, number in [u32(4_294_967_292), 4_294_967_293, 4_294_967_294, 4_294_967_295, 0, 1] {
     frame = seven_frames[place]
     sent = send(edit encoder, frame)

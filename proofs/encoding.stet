@@ -1,5 +1,5 @@
 // The lemmas for encoding a frame.
-part of frames
+part of encoding
 
 // When the band that has this place in the order is due.
 spec fn due_at(plan: Plan, place: Int) -> Int {

@@ -4,7 +4,7 @@ import ./ground/decoding { decode }
 import ./ground/receiving { Receiver }
 import ./ground/salvaging
 import ./planning/small_trees
-import ./plans { Camera }
+import ./plans { Camera, Format }
 import ./tests/drawn { any_plan, any_samples, max_widths, plan_for_tree }
 import ./tests/flights { following_plan, send, send_with, seven_frames, small_plan }
 
