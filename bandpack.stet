@@ -30,7 +30,7 @@ pub type Receiver = receiving.Receiver
 pub type BadFrame = refusals.BadFrame
 pub type Turn = refusals.Turn
 pub type Stranded = refusals.Stranded
-pub type Unpacked = frames.Unpacked
+pub type Unpacked = decoding.Unpacked
 pub type Salvaged = salvaging.Salvaged
 pub type SalvagedFrame = salvaging.SalvagedFrame
 

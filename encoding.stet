@@ -7,7 +7,7 @@ import ./coding/line_format { line_end }
 import ./coding/lines
 import ./following
 import ./frame_format { band_errors, frame_end, line_of, lines_end }
-import ./frames { checksum_size, header_size, marker, marker_size, max_frame_bytes, trailer_size }
+import ./frames { max_frame_bytes }
 import ./plans { Plan }
 
 pub type Encoder {
@@ -212,49 +212,60 @@ pub fn Encoder.next(edit self, edit buffer: [u8]) -> Size? {
 
   @mend_counts()
   if not @has_output() { return none }
-  if @owes_header {
-    buffer.store_le32(0, marker)
-    buffer.store_le32(marker_size, @frame_number)
-    size = header_size(@plan.format)
-    @checksum = crc.crc32c(@checksum, buffer[..size])
-    proof checksums.continues(@plan.fingerprint, @sent, buffer[..size])
-    @sent = proof_only(@sent + buffer[..size])
-    @owes_header = false
-    return size
+  if @owes_header { return @send_header(edit buffer) }
+  if @coded < @plan.camera.bands { return @send_line(edit buffer) }
+  @send_trailer(edit buffer)
+}
+
+fn Encoder.send_header(edit self, edit buffer: [u8]) -> Size {
+  proved require buffer.size >= @buffer_size, @is_mended(), @owes_header
+
+  size = frames.write_header(@plan.format, @frame_number, edit buffer)
+  @checksum = crc.crc32c(@checksum, buffer[..size])
+  proof checksums.continues(@plan.fingerprint, @sent, buffer[..size])
+  @sent = proof_only(@sent + buffer[..size])
+  @owes_header = false
+  size
+}
+
+// Codes the next band of the plan's order, which is due.
+fn Encoder.send_line(edit self, edit buffer: [u8]) -> Size {
+  proved require buffer.size >= @buffer_size, @is_mended(), @has_output()
+  proved require not @owes_header, @coded < @plan.camera.bands
+
+  band = @plan.schedule.order[@coded]
+  size = if @plan.format is :following {
+    write_and_follow(@plan, @frame_number, @held, band, edit @biases, edit buffer, @frame_biases)
+  } else {
+    write_band(@plan, @plan.biases, @held, band, edit buffer)
   }
 
+  proof sends_a_line(@plan, @frame_biases, @sent, buffer, size, @held, @arrived, @coded)
   spec is_key = frame_format.is_key_place(@plan, @frame_number)
-  if @plan.schedule.order.get(@coded) is some(band) {
-    size = if @plan.format is :following {
-      write_and_follow(@plan, @frame_number, @held, band, edit @biases, edit buffer, @frame_biases)
-    } else {
-      write_band(@plan, @plan.biases, @held, band, edit buffer)
-    }
-
-    proof sends_a_line(@plan, @frame_biases, @sent, buffer, size, @held, @arrived, @coded)
-    prove if @plan.format is :following {
-      has_followed(@plan, @frame_biases, is_key, @biases, @arrived, @coded + 1)
-    } by {
-      follows_a_band(@plan, @frame_biases, is_key, old @biases, @biases, @held, @arrived, @coded)
-    }
-
-    @checksum = crc.crc32c(@checksum, buffer[..size])
-    proof checksums.continues(@plan.fingerprint, @sent, buffer[..size])
-    @sent = proof_only(@sent + buffer[..size])
-    @coded += 1
-    @coded_spares = [@coded; 2]
-    return size
+  prove if @plan.format is :following {
+    has_followed(@plan, @frame_biases, is_key, @biases, @arrived, @coded + 1)
+  } by {
+    follows_a_band(@plan, @frame_biases, is_key, old @biases, @biases, @held, @arrived, @coded)
   }
+
+  @checksum = crc.crc32c(@checksum, buffer[..size])
+  proof checksums.continues(@plan.fingerprint, @sent, buffer[..size])
+  @sent = proof_only(@sent + buffer[..size])
+  @coded += 1
+  @coded_spares = [@coded; 2]
+  size
+}
+
+// Ends the frame, and starts the next.
+fn Encoder.send_trailer(edit self, edit buffer: [u8]) -> Size {
+  proved require buffer.size >= @buffer_size, @is_mended(), @coded == @plan.camera.bands
 
   prove @plan.schedule.order.has(@plan.camera.bands - 1) and @next_band == @plan.camera.bands
-  size = trailer_size(@plan.format)
-  if @plan.format is not :v1 { buffer.store_le32(0, @samples_checksum) }
-  if @plan.format is :v2 { buffer.store_le32(checksum_size, @frame_number) }
-
-  checksum_at = size - checksum_size
-  buffer.store_le32(checksum_at, crc.crc32c(@checksum, buffer[..checksum_at]))
-  proof checksums.continues(@plan.fingerprint, @sent, buffer[..checksum_at])
+  size =
+    frames.write_trailer(@plan.format, @frame_number, @samples_checksum, @checksum, edit buffer)
+  proof checksums.continues(@plan.fingerprint, @sent, buffer[..size - frames.checksum_size])
   proof ends_the_frame(@plan, @frame_biases, @sent, @sent + buffer[..size], @arrived)
+  spec is_key = frame_format.is_key_place(@plan, @frame_number)
   prove if @plan.format is :following {
     @biases == frame_format.biases_after(@plan, @frame_biases, @arrived, is_key)
   } by {

@@ -5,9 +5,12 @@ import ../checksums
 import ../coding/line_format { line_end }
 import ../coding/lines
 import ../frame_format { band_errors, frame_end, line_of, lines_end }
-import ../frames { Unpacked, check_bytes, checksum_size, marker_size, read_header }
+import ../frames
 import ../plans { Plan }
 import ./refusals { BadFrame, Stranded, refusal_for }
+
+// How many bytes a frame took, and its number, which is none in format v1.
+pub data Unpacked { size: Size, number: u32? }
 
 // Restores the frame at the start of `input`. If it fails, what it has left in `frame` means
 // nothing. `followed` has the biases for the frame numbered `expected`. Frame 0 is always a key
@@ -62,11 +65,11 @@ pub fn decode(
       and stranded.number != expected
   }
 
-  var size = read_header(plan, input)
+  var size = frames.read_header(plan.format, input)
 
   // A frame that lacks its biases is still read, since where its lines end doesn't depend on them.
-  is_key = plan.format is not :following or plan.is_key_frame(input.load_le32(marker_size))
-  biases = if is_key { plan.biases[..] } else { followed }
+  dependent = frames.number_unless_key(plan, input)
+  biases = if dependent is none { plan.biases[..] } else { followed }
   for done, band in plan.schedule.order {
     invariant size <= input.size
     invariant every i in 0..done { read_band(band: plan.schedule.order[i]) returned _ }
@@ -113,15 +116,16 @@ pub fn decode(
     has_every_line(plan, frame, sent)
   }
 
-  end = check_bytes(plan, input, size)
-  if plan.format is :v1 { return Unpacked { size: end, number: none } }
-  number = input.load_le32(if plan.format is :v2 { size + checksum_size } else { marker_size })
-  if not is_key and number != expected {
-    fail BadFrame.needs_previous(Stranded { number, size: end })
+  fields = frames.read_fields(plan, input, size)
+  if dependent is some(number) and number != expected {
+    fail BadFrame.needs_previous(Stranded { number, size: fields.size })
   }
 
-  if input.load_le32(size) != checksums.of_samples(0, frame) { fail BadFrame.damaged }
-  Unpacked { size: end, number }
+  if fields.samples_checksum is some(checksum) and checksum != checksums.of_samples(0, frame) {
+    fail BadFrame.damaged
+  }
+
+  Unpacked { size: fields.size, number: fields.number }
 }
 
 // Empty biases stand for zeros.

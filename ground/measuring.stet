@@ -2,7 +2,7 @@
 import ../coding/lines
 import ../coding/rice { block_size }
 import ../frame_format { frame_end }
-import ../frames { check_bytes, min_frame_bytes, read_header }
+import ../frames { min_frame_bytes }
 import ../plans { Plan }
 import ./refusals { BadFrame, refusal_for }
 
@@ -16,7 +16,7 @@ pub fn measure(plan: Plan, input: [u8], edit blocks: Size) -> Size fails BadFram
   claim terminates
 
   blocks = 0
-  var size = read_header(plan, input)
+  var size = frames.read_header(plan.format, input)
   per_line = plan.camera.columns.ceil_div(block_size)
   for band in 0..plan.camera.bands {
     invariant blocks == band * per_line
@@ -33,7 +33,7 @@ pub fn measure(plan: Plan, input: [u8], edit blocks: Size) -> Size fails BadFram
     }
   }
 
-  check_bytes(plan, input, size)
+  frames.read_fields(plan, input, size).size
 }
 
 // Fails as `decode` would, if the input is too short to be worth the memory for a frame.

@@ -1,9 +1,8 @@
 // Restores frames on the ground as they arrive, and picks up again after a loss.
 import ../following
 import ../frame_format { frame_end, line_of }
-import ../frames { Unpacked }
 import ../plans { Plan }
-import ./decoding
+import ./decoding { Unpacked }
 import ./refusals { BadFrame }
 
 pub type Receiver {

@@ -4,9 +4,9 @@
 // tried again, after the restored frames of the number before it.
 import ../following
 import ../frame_format
-import ../frames { Unpacked }
+import ../frames
 import ../plans { Plan }
-import ./decoding
+import ./decoding { Unpacked }
 import ./finding { Finder }
 import ./receiving { Receiver }
 import ./refusals { Stranded }
