@@ -328,11 +328,10 @@ fn write_band(plan: Plan, biases: [u16], held: [u16], band: Size, edit out: [u8]
   claim never panics
 
   columns = plan.camera.columns
+  (source, gain) = plan.predictor(band)
   line = held.chunk(plan.schedule.slots[band], columns)
-  line_biases = biases.chunk(band, columns)
-  parent = plan.parent(band) else return lines.write(line, line, 0, line_biases, edit out)
-  parent_line = held.chunk(plan.schedule.slots[parent], columns)
-  lines.write(line, parent_line, plan.gains[band], line_biases, edit out)
+  source_line = held.chunk(plan.schedule.slots[source], columns)
+  lines.write(line, source_line, gain, biases.chunk(band, columns), edit out)
 }
 
 // Codes a band, and then adjusts its biases in place for the next frame.

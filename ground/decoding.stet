@@ -155,13 +155,12 @@ fn read_band(plan: Plan, biases: [u16], input: [u8], band: Size, edit frame: [u1
 
   columns = plan.camera.columns
   line_biases = if biases.is_empty() { biases } else { biases.chunk(band, columns) }
-  parent = plan.parent(band)
-    else return lines.read(input, [], 0, line_biases, edit frame.chunk(band, columns))
-
-  gain = plan.gains[band]
-  frame.edit_split(max(band, parent) * columns, (edit before, edit after) => {
-    if parent < band {
-      lines.read(input, before.chunk(parent, columns), gain, line_biases, edit after[..columns])
+  (source, gain) = plan.predictor(band)
+  frame.edit_split(max(band, source) * columns, (edit before, edit after) => {
+    if source <= band {
+      // This is empty if the band is its own source, and `read` takes that for zeros.
+      source_line = before[source * columns..].first_items(columns)
+      lines.read(input, source_line, gain, line_biases, edit after[..columns])
     } else {
       lines.read(input, after[..columns], gain, line_biases, edit before.chunk(band, columns))
     }
