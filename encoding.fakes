@@ -10,17 +10,26 @@ pub type Spare = Int where 0 <= it < 2
 
 // Flips a bit of the count itself, or of one of its spares.
 pub fn upset_count(edit encoder: Encoder, count: Count, bit: Size, spare: Spare? = none) {
-  mask = Int.wrap(u64(1) << bit)
-  match (count, spare) {
-    (:frames, none) => encoder.frame_number ^= u32(mask)
-    (:frames, some(at)) => encoder.frame_number_spares[at] ^= u32(mask)
-    (:lines_pushed, none) => encoder.next_band ^= mask
-    (:lines_pushed, some(at)) => encoder.next_band_spares[at] ^= mask
-    (:lines_coded, none) => encoder.coded ^= mask
-    (:lines_coded, some(at)) => encoder.coded_spares[at] ^= mask
+  if spare is some(at) {
+    encoder.spares[at] = flipped(encoder.spares[at], count, bit)
+  } else {
+    Counts { frame_number, next_band, coded } = flipped(encoder.first_copy(), count, bit)
+    encoder = Encoder { ..encoder, frame_number, next_band, coded }
   }
 }
 
+fn flipped(take all: Counts, count: Count, bit: Size) -> Counts {
+  mask = Int.wrap(u64(1) << bit)
+  match count {
+    :frames => all.frame_number ^= u32(mask)
+    :lines_pushed => all.next_band ^= mask
+    :lines_coded => all.coded ^= mask
+  }
+
+  all
+}
+
 pub fn skip_to(edit encoder: Encoder, number: u32) {
-  (encoder.frame_number, encoder.frame_number_spares) = (number, [number; 2])
+  encoder.spares.fill(Counts { ..encoder.voted(), frame_number: number })
+  encoder.mend_counts()
 }

@@ -5,6 +5,7 @@ import crc
 import ./checksums
 import ./coding/line_format { line_end }
 import ./coding/lines
+import ./counts { Counts, Spares }
 import ./following
 import ./frame_format { band_errors, frame_end, line_of, lines_end }
 import ./frames { max_frame_bytes }
@@ -16,22 +17,20 @@ pub type Encoder {
   held: List<u16>,
   // Under a following plan, the biases, laid out as a frame is. Any other plan has its own.
   biases: List<u16>,
+  // The number of the frame that's being packed. It isn't sent in format v1.
+  pub readonly frame_number: u32 = 0,
   // The band whose line `push` expects. After a frame's last line, it's the number of bands until
   // `next` has returned all of that frame.
   pub readonly next_band: Int = 0,
-  // The number of the frame that's being packed. It isn't sent in format v1.
-  pub readonly frame_number: u32 = 0,
+  coded: Int = 0,
+  // Two more copies of those three counts, which are only ever set along with them. No claim below
+  // says that the copies agree, or limits any one of them, so the proofs hold after a flip too.
+  spares: Spares = [Counts {}; 2],
   // The smallest buffer that `next` accepts.
   pub readonly buffer_size: Size,
-  // How much of this frame has been coded, and the checksum of its bytes so far.
   owes_header: Bool,
-  coded: Int = 0,
+  // The checksum of this frame's bytes so far.
   checksum: u32,
-  // Two spares of each count outvote a bit that flips in it. No claim below says that the three
-  // agree, or limits any one of them, so the proofs hold after a flip too.
-  next_band_spares: [Int; 2] = [0, 0],
-  frame_number_spares: [u32; 2] = [0, 0],
-  coded_spares: [Int; 2] = [0, 0],
   // Except in format v1, the checksum of this frame's samples so far.
   samples_checksum: u32 = 0,
   // For proofs alone: this frame's lines so far, and the bytes that `next` has returned for them.
@@ -47,25 +46,25 @@ pub type Encoder {
   // Whatever the tree is, the buffer is for one coded line, with a few bytes to spare.
   claim @buffer_size == 129 * ((@plan.camera.columns + 63) / 64) + 376
   claim 0 <= @voted_next_band() <= @plan.camera.bands
-    and is_on_time(@plan, @voted_coded(), @voted_next_band())
+    and is_on_time(@plan, @voted().coded, @voted_next_band())
   // A line stays in its slot until the schedule gives that slot to another.
   claim @arrived.size == @voted_next_band() * @plan.camera.columns
   claim holds_lines(@plan, @held, @arrived, @voted_next_band())
   // What has been sent is the start of the frame, in the format's order.
   claim if @owes_header {
-    @plan.format is :following and @voted_coded() == 0 and @sent == []
+    @plan.format is :following and @voted().coded == 0 and @sent == []
   } else {
-    has_sent(@plan, @frame_biases, @sent, @arrived, @voted_coded())
+    has_sent(@plan, @frame_biases, @sent, @arrived, @voted().coded)
       and (@plan.format is not :following or @sent.le32(4) == @voted_frame_number())
   }
   claim @frame_biases.size <= @plan.camera.bands * @plan.camera.columns
   claim if frame_format.is_key_place(@plan, @voted_frame_number()) { @frame_biases == @plan.biases }
   claim if @plan.format is :following {
     is_key = frame_format.is_key_place(@plan, @voted_frame_number())
-    has_followed(@plan, @frame_biases, is_key, @biases, @arrived, @voted_coded())
+    has_followed(@plan, @frame_biases, is_key, @biases, @arrived, @voted().coded)
   }
   claim @sent.size
-    <= frame_format.header_size(@plan) + @voted_coded() * lines.max_size(@plan.camera.columns)
+    <= frame_format.header_size(@plan) + @voted().coded * lines.max_size(@plan.camera.columns)
   claim @checksum == crc.crc32c_of(@plan.fingerprint, @sent)
   claim @plan.format is :v1
     or @samples_checksum == crc.crc32c_of(0, frame_format.bytes_of(@arrived))
@@ -95,35 +94,28 @@ pub fn Encoder.new(take plan: Plan) -> Encoder {
 
 // These are right at any moment. A flipped bit shows in the fields `next_band` and `frame_number`
 // until the next call of `push`, `next` or `abandon`.
-pub fn Encoder.voted_next_band(self) -> Int { vote(@next_band, @next_band_spares) }
+pub fn Encoder.voted_next_band(self) -> Int { @voted().next_band }
 
-pub fn Encoder.voted_frame_number(self) -> u32 { vote(@frame_number, @frame_number_spares) }
+pub fn Encoder.voted_frame_number(self) -> u32 { @voted().frame_number }
 
-fn Encoder.voted_coded(self) -> Int { vote(@coded, @coded_spares) }
+fn Encoder.voted(self) -> Counts { @first_copy().voted_with(@spares) }
 
-fn vote<T: Equal + Copy>(count: T, spares: [T; 2]) -> T {
-  if spares[0] == spares[1] { spares[0] } else { count }
+fn Encoder.first_copy(self) -> Counts {
+  Counts { frame_number: @frame_number, next_band: @next_band, coded: @coded }
 }
 
 // Each count agrees with both of its spares.
-pub spec fn Encoder.is_mended(self) -> Bool {
-  @next_band_spares == [@next_band; 2]
-    and @frame_number_spares == [@frame_number; 2]
-    and @coded_spares == [@coded; 2]
-}
+pub spec fn Encoder.is_mended(self) -> Bool { @spares == [@first_copy(); 2] }
 
 // Undoes any flip, so that the next one is outvoted too.
 fn Encoder.mend_counts(edit self) {
-  (next_band, number, coded) = (@voted_next_band(), @voted_frame_number(), @voted_coded())
-  (@next_band, @next_band_spares) = (next_band, [next_band; 2])
-  (@frame_number, @frame_number_spares) = (number, [number; 2])
-  (@coded, @coded_spares) = (coded, [coded; 2])
+  (@frame_number, @next_band, @coded, @spares) = @voted().with_spares()
 }
 
 // Whether `next` has bytes to return, which are a band that's due or else the frame's trailer. A
 // header waits until the first band is due.
 pub fn Encoder.has_output(self) -> Bool {
-  band = @plan.schedule.order.get(@voted_coded()) else return true
+  band = @plan.schedule.order.get(@voted().coded) else return true
   @plan.schedule.due[band] < @voted_next_band()
 }
 
@@ -162,8 +154,8 @@ pub fn Encoder.push(edit self, line: [u16]) {
   @held.chunk(@plan.schedule.slots[@next_band], line.size).copy_from(line)
   proof holds_new_line(@plan, old @held, @held, @arrived, line, @next_band)
   @arrived = proof_only(@arrived + line)
-  @next_band += 1
-  @next_band_spares = [@next_band; 2]
+  after = Counts { ..@first_copy(), next_band: @next_band + 1 }
+  (@frame_number, @next_band, @coded, @spares) = after.with_spares()
 }
 
 // Writes a coded line, or a frame's header or trailer, and returns how many bytes at the start
@@ -204,7 +196,7 @@ pub fn Encoder.next(edit self, edit buffer: [u8]) -> Size? {
         and @frame_number == (old self).voted_frame_number()
         and @frame_biases == old @frame_biases
         and not @owes_header
-        and @coded == (old self).voted_coded() + Int(not old @owes_header)
+        and @coded == (old self).voted().coded + Int(not old @owes_header)
         and @arrived == old @arrived
         and @sent == bytes
     }
@@ -251,8 +243,8 @@ fn Encoder.send_line(edit self, edit buffer: [u8]) -> Size {
   @checksum = crc.crc32c(@checksum, buffer[..size])
   proof checksums.continues(@plan.fingerprint, @sent, buffer[..size])
   @sent = proof_only(@sent + buffer[..size])
-  @coded += 1
-  @coded_spares = [@coded; 2]
+  after = Counts { ..@first_copy(), coded: @coded + 1 }
+  (@frame_number, @next_band, @coded, @spares) = after.with_spares()
   size
 }
 
@@ -307,11 +299,10 @@ fn Encoder.start_frame(edit self, number: u32, frame_biases: ProofOnly<List<u16>
     frame_biases == @biases
   }
 
-  (@frame_number, @frame_biases) = (number, frame_biases)
+  (@frame_number, @next_band, @coded, @spares) = Counts { frame_number: number }.with_spares()
   @owes_header = @plan.format is :following
-  (@next_band, @coded, @checksum, @samples_checksum) = (0, 0, @plan.fingerprint, 0)
-  (@frame_number_spares, @next_band_spares, @coded_spares) = ([number; 2], [0, 0], [0, 0])
-  (@arrived, @sent) = (proof_only([]), proof_only([]))
+  (@checksum, @samples_checksum) = (@plan.fingerprint, 0)
+  (@arrived, @sent, @frame_biases) = (proof_only([]), proof_only([]), frame_biases)
 }
 
 fn write_band(plan: Plan, biases: [u16], held: [u16], band: Size, edit out: [u8]) -> Size {
@@ -435,7 +426,7 @@ pub fn encode_all(plan: Plan, strip: [u16]) -> List<u8> {
         }
 
         decreases if encoder.next_band > 0 {
-          plan.camera.bands + 1 - encoder.voted_coded() + Int(encoder.owes_header)
+          plan.camera.bands + 1 - encoder.voted().coded + Int(encoder.owes_header)
         } else {
           0
         }

@@ -227,16 +227,8 @@ proof fn follows_the_frame(plan: Plan, biases: [u16], is_key: Bool, after: [u16]
 
 // The encoder with each count and its spares set to their vote.
 spec fn Encoder.mended(self) -> Encoder {
-  (next_band, number, coded) = (@voted_next_band(), @voted_frame_number(), @voted_coded())
-  Encoder {
-    ..self,
-    next_band,
-    next_band_spares: [next_band; 2],
-    frame_number: number,
-    frame_number_spares: [number; 2],
-    coded,
-    coded_spares: [coded; 2],
-  }
+  (frame_number, next_band, coded, spares) = @voted().with_spares()
+  Encoder { ..self, frame_number, next_band, coded, spares }
 }
 
 // Whatever the counts turn into after a call, the encoder keeps its type's claims and their votes.
@@ -247,29 +239,8 @@ pub proof fn changed_counts_are_outvoted(sound: Encoder, next_band: Int, number:
 }
 
 // So it does if either spare of each count changes instead.
-pub proof fn changed_spares_are_outvoted(
-  sound: Encoder,
-  at: Size,
-  next_band: Int,
-  number: u32,
-  coded: Int,
-) {
-  require sound.is_mended(), at < 2
-  claim identical(
-    Encoder {
-      ..sound,
-      next_band_spares: if at == 0 {
-        [next_band, sound.next_band]
-      } else {
-        [sound.next_band, next_band]
-      },
-      frame_number_spares: if at == 0 {
-        [number, sound.frame_number]
-      } else {
-        [sound.frame_number, number]
-      },
-      coded_spares: if at == 0 { [coded, sound.coded] } else { [sound.coded, coded] },
-    }.mended(),
-    sound,
-  )
+pub proof fn changed_spares_are_outvoted(sound: Encoder, changed: Counts) {
+  require sound.is_mended()
+  claim identical(Encoder { ..sound, spares: [changed, sound.spares[1]] }.mended(), sound)
+  claim identical(Encoder { ..sound, spares: [sound.spares[0], changed] }.mended(), sound)
 }
