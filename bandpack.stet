@@ -177,7 +177,10 @@ pub fn unpack(plan: Plan, packed: [u8]) -> List<u16> fails BadFrame {
 
     // A following plan is small however large its camera is, so the bytes have to justify the
     // memory.
-    measuring.refuse_if_short(plan, packed[at..])
+    if packed.size - at < frames.min_frame_bytes(plan) {
+      fail measuring.refusal_of_short(plan, packed[at..])
+    }
+
     if strip.is_empty() { biases = following.new_biases(plan) }
     start = strip.size
     strip.grow_by(plan.camera.frame_size(), 0)

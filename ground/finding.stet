@@ -53,13 +53,9 @@ fn Finder.try_place(edit self, plan: Plan, packed: [u8], at: Size) -> Bool {
     return @is_start[0]
   }
 
-  var blocks: Size = 0
-  _ = measuring.measure(plan, window, edit blocks) catch _ {
-    @wasted += blocks
-    return false
-  }
-
-  true
+  measured = measuring.measure(plan, window)
+  if measured.size is none { @wasted += measured.blocks_read }
+  measured.size is not none
 }
 
 // No frame that the decoder accepts is longer, even from an encoder that chooses poor shifts.

@@ -8,6 +8,7 @@ import ../frames
 import ../plans { Plan }
 import ./decoding { Unpacked }
 import ./finding { Finder }
+import ./measuring
 import ./receiving { Receiver }
 import ./refusals { Stranded }
 
@@ -89,7 +90,7 @@ fn receive_all(plan: Plan, packed: [u8]) -> (List<Restored>, List<Waiting>) {
       // But it may be damaged, so it isn't stepped over.
       stranded = match refusal {
         :needs_previous(frame) => frame
-        else => stranded_alone(plan, packed[at..], edit samples)
+        else => dependent_frame(plan, packed[at..])
       }
 
       if stranded is some(frame) {
@@ -115,18 +116,12 @@ fn receive_all(plan: Plan, packed: [u8]) -> (List<Restored>, List<Waiting>) {
   (restored, waiting)
 }
 
-// The frame that the bytes start with, if its bytes are undamaged and it isn't a key frame.
-fn stranded_alone(plan: Plan, bytes: [u8], edit scratch: [u16]) -> Stranded? {
-  require scratch.size == plan.camera.frame_size()
+// The frame that the bytes start with, if it isn't a key frame and its bytes are undamaged.
+fn dependent_frame(plan: Plan, bytes: [u8]) -> Stranded? {
   claim if result is some(frame) { frame.size <= bytes.size }
 
-  if plan.format is not :following { return none }
-  _ = decoding.decode(plan, bytes, edit scratch) catch refusal {
-    if refusal is :needs_previous(frame) { return frame }
-    return none
-  }
-
-  none
+  number = try frames.number_unless_key(plan, bytes)
+  Stranded { number, size: try measuring.measure(plan, bytes).size }
 }
 
 // No byte is in two frames, so one that wasn't stepped over gives way to any that starts inside it.
