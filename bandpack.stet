@@ -3,14 +3,13 @@
 pub module
 
 import ./encoding
-import ./following
-import ./frame_format { frame_count, frame_end, frames_end, is_packed }
+import ./frame_format { frame_count, frame_end, is_packed }
 import ./frames
 import ./ground/decoding
-import ./ground/measuring
 import ./ground/receiving
 import ./ground/refusals
 import ./ground/salvaging
+import ./ground/unpacking
 import ./planning/schedule
 import ./planning/search
 import ./plans
@@ -93,7 +92,6 @@ pub fn pack(plan: Plan, strip: [u16]) -> List<u8> fails PartialFrame {
 // Restores a whole strip, which can take up to 128 times as much memory as `packed` does. Except in
 // format v1, its frames have to be numbered 0, 1, 2 and so on.
 pub fn unpack(plan: Plan, packed: [u8]) -> List<u16> fails BadFrame {
-  spec frame_size = plan.camera.bands * plan.camera.columns
   claim every sent: List<u16> {
     if is_packed(plan, packed, sent) { succeeds and result == sent }
   }
@@ -117,112 +115,7 @@ pub fn unpack(plan: Plan, packed: [u8]) -> List<u16> fails BadFrame {
   claim never panics
   claim terminates
 
-  var strip = List<u16>(), at: Size = 0, expected = u32(0), biases = List<u16>()
-  spec var done = 0
-  spec var cuts: List<Int> = [0]
-  while at < packed.size {
-    invariant at <= packed.size and done >= 0 and strip.size == done * frame_size
-    invariant expected == done % 0x1_0000_0000
-    invariant biases.size == if plan.format is :following and done > 0 { frame_size } else { 0 }
-    invariant every sent: List<u16> {
-      if is_packed(plan, packed, sent) {
-        done <= frame_count(plan, sent)
-          and frames_end(plan, packed, sent, done) == at
-          and strip.is_prefix_of(sent)
-          and frame_format.is_in_step(plan, biases, sent, done)
-      }
-    }
-
-    invariant frame_format.is_checked(plan, packed, strip, cuts)
-      and cuts.last() == at
-      and cuts.size == done + 1
-    invariant every sent: List<u16> {
-      every stray: frame_format.Stray {
-        if frame_format.stray_number(plan, packed, sent, stray) is not none {
-          done <= stray.place
-            and frames_end(plan, packed, sent, done) == at
-            and frame_format.is_in_step(plan, biases, sent, done)
-        }
-      }
-    }
-
-    decreases packed.size - at
-
-    prove every sent: List<u16> {
-      every stray: frame_format.Stray {
-        if frame_format.stray_number(plan, packed, sent, stray) is not none and done < stray.place {
-          frames_end(plan, packed, sent, done + 1) is not none
-        }
-      }
-    } by {
-      frame_format.has_earlier_frames(plan, packed, sent, done + 1, stray.place)
-    }
-
-    prove every sent: List<u16> {
-      if is_packed(plan, packed, sent) {
-        done < frame_count(plan, sent)
-          and frame_format.is_next(plan, biases, packed[at..], sent, done)
-      }
-    } by {
-      frame_format.has_earlier_frames(plan, packed, sent, done + 1, frame_count(plan, sent))
-    }
-
-    prove every sent: List<u16> {
-      every stray: frame_format.Stray {
-        if frame_format.stray_number(plan, packed, sent, stray) is not none and done < stray.place {
-          frame_format.is_next(plan, biases, packed[at..], sent, done)
-        }
-      }
-    }
-
-    // A following plan is small however large its camera is, so the bytes have to justify the
-    // memory.
-    if packed.size - at < frames.min_frame_bytes(plan) {
-      fail measuring.refusal_of_short(plan, packed[at..])
-    }
-
-    if strip.is_empty() { biases = following.new_biases(plan) }
-    start = strip.size
-    strip.grow_by(plan.camera.frame_size(), 0)
-    unpacked = decoding.decode(
-      plan,
-      packed[at..],
-      edit strip[start..],
-      expected,
-      biases,
-    ) catch :needs_previous(stranded) {
-      fail BadFrame.out_of_turn(Turn { expected, found: stranded.number })
-    }
-
-    if unpacked.number is some(found) and found != expected {
-      fail BadFrame.out_of_turn(Turn { expected, found })
-    }
-
-    if plan.format is :following {
-      following.follow_frame(plan, expected, strip[start..], edit biases)
-    }
-
-    at += unpacked.size
-    expected +%= 1
-    spec done += 1
-    spec cuts = cuts + [at]
-  }
-
-  prove every sent: List<u16> {
-    every stray: frame_format.Stray {
-      if frame_format.stray_number(plan, packed, sent, stray) is not none { done == stray.place }
-    }
-  } by {
-    frame_format.has_earlier_frames(plan, packed, sent, done, stray.place)
-  }
-
-  prove every sent: List<u16> {
-    if is_packed(plan, packed, sent) { done == frame_count(plan, sent) }
-  } by {
-    frame_format.has_earlier_frames(plan, packed, sent, done, frame_count(plan, sent))
-  }
-
-  strip
+  unpacking.unpack(plan, packed)
 }
 
 // Restores the frame at the start of `packed`, whatever its number, and returns how many bytes it

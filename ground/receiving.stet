@@ -1,33 +1,27 @@
 // Restores frames on the ground as they arrive, and picks up again after a loss.
-import ../following
 import ../frame_format { frame_end, line_of }
 import ../plans { Plan }
 import ./decoding { Unpacked }
 import ./refusals { BadFrame }
+import ./tracking { Track }
 
-pub type Receiver {
-  plan: Plan,
-  // One more than the number of the last frame that was restored, and the biases that it left. At
-  // first it's 0, which is always a key frame's. Only a following plan needs either.
-  expected: u32 = 0,
-  biases: List<u16>,
-}
-  claim @biases.size + @plan.biases.size == @plan.camera.bands * @plan.camera.columns
+pub type Receiver { plan: Plan, track: Track }
+  claim @track.suits(@plan)
 
 // It can restore the frame that has this place in a strip. For a key frame, any receiver can.
 spec fn Receiver.is_ready_for(self, strip: [u16], place: Int) -> Bool {
   frame_format.is_key_place(@plan, place)
-    or (@expected == place % 0x1_0000_0000
-      and @biases == frame_format.biases_at(@plan, strip, place))
+    or (@track.expected == place % 0x1_0000_0000
+      and @track.biases == frame_format.biases_at(@plan, strip, place))
 }
 
 // Allocates all the memory that the receiver will ever use.
 pub fn Receiver.new(take plan: Plan) -> Receiver {
-  claim result.plan == plan and result.expected == 0
+  claim result.plan == plan and result.track.expected == 0
   claim never panics
 
-  biases = following.new_biases(plan)
-  Receiver { plan, biases }
+  track = Track.new(plan)
+  Receiver { plan, track }
 }
 
 // Restores the frame at the start of `packed`, if it's a key frame or follows the last one that
@@ -59,15 +53,15 @@ pub fn Receiver.receive(edit self, packed: [u8], edit frame: [u16]) -> Unpacked 
     frame_format.has_checksum(@plan, packed, result.size)
       and frame_format.matches_samples(@plan, packed, result.size, frame)
       and result.number == frame_format.number_of(@plan, packed, result.size)
-      and frame_format.is_restorable(@plan, packed, old @expected)
+      and frame_format.is_restorable(@plan, packed, old @track.expected)
   }
 
-  claim if succeeds and @plan.format is :following { result.number == @expected -% 1 }
+  claim if succeeds and @plan.format is :following { result.number == @track.expected -% 1 }
 
   // Any other sound frame can be stepped over, and a damaged one is never taken for that.
   claim every used: List<u16> {
     every sent: List<u16> {
-      if not frame_format.is_restorable(@plan, packed, old @expected)
+      if not frame_format.is_restorable(@plan, packed, old @track.expected)
           and frame_end(@plan, used, packed, sent) is some(end) {
         fails :needs_previous(stranded) and stranded.size == end
       }
@@ -79,11 +73,7 @@ pub fn Receiver.receive(edit self, packed: [u8], edit frame: [u16]) -> Unpacked 
       and frame_format.dependent_number(@plan, packed) == stranded.number
   }
 
-  unpacked = decoding.decode(@plan, packed, edit frame, @expected, @biases)
-  if @plan.format is :following and unpacked.number is some(number) {
-    following.follow_frame(@plan, number, frame, edit @biases)
-    @expected = number +% 1
-  }
-
+  unpacked = @track.restore(@plan, packed, edit frame)
+  @track.follow(@plan, unpacked.number, frame)
   unpacked
 }
