@@ -2,7 +2,6 @@
 //
 // One receiver goes through the bytes first. Each undamaged frame that it couldn't restore is then
 // tried again, after the restored frames of the number before it.
-import ../following
 import ../frame_format
 import ../frames
 import ../plans { Plan }
@@ -11,6 +10,7 @@ import ./finding { Finder }
 import ./measuring
 import ./receiving { Receiver }
 import ./refusals { Stranded }
+import ./tracking { Track }
 
 // The frames in the order that they arrived, and how many bytes are in none of them.
 pub data Salvaged { frames: List<SalvagedFrame>, unused_bytes: Size }
@@ -129,11 +129,14 @@ fn drop_overlap(edit waiting: List<Waiting>, start: Size) {
   if waiting.last() is some(last) and last.start + last.size > start { _ = waiting.pop() }
 }
 
-// Where a restored frame starts, and the biases that it leaves for the next.
-data Lead { start: Size, biases: List<u16> }
+// Where a restored frame starts, and what it leaves for the next.
+data Lead { start: Size, track: Track }
 
-spec fn have_size(leads: [Lead], size: Int) -> Bool {
-  every lead in leads { lead.biases.size == size }
+// For each number that's waiting, the restored frames of the number before it.
+type Leads = Map<u32, List<Lead>>
+
+spec fn all_suit(leads: [Lead], plan: Plan) -> Bool {
+  every lead in leads { lead.track.suits(plan) }
 }
 
 // Restores each waiting frame that follows a restored one, or one that this restores.
@@ -151,14 +154,7 @@ fn restore_waiting(
   claim never panics
   claim terminates
 
-  // For each number that's waiting, the restored frames of the number before it.
-  var leads = Map.of(waiting, frame => (frame.number, List<Lead>()))
-  var biases = following.new_biases(plan)
-  for it in received {
-    invariant every _, own in leads { have_size(own, biases.size) }
-
-    add_lead(plan, it, edit biases, edit leads)
-  }
+  var leads = leads_among(plan, received, waiting)
 
   // A frame that isn't a key frame never has the number 0, so this takes each after its leads.
   waiting.sort_by_int(frame => frame.number)
@@ -166,63 +162,64 @@ fn restore_waiting(
   for done, frame in waiting {
     invariant every it in restored { is_at(plan, packed, it) }
     invariant restored.sum(it => it.frame.size) <= waiting[..done].sum(it => it.size)
-    invariant have_size(own_leads, biases.size)
-      and every _, own in leads { have_size(own, biases.size) }
+    invariant all_suit(own_leads, plan) and every _, own in leads { all_suit(own, plan) }
 
     if leads.swap_remove(frame.number) is some(all) {
       own_leads = all
       own_leads.sort_by_int(lead => lead.start)
     }
 
-    it = restore_from_nearest(plan, packed, frame, own_leads, edit biases) else continue
-    add_lead(plan, it, edit biases, edit leads)
+    (it, lead) = restore_from_nearest(plan, packed, frame, own_leads) else continue
+    if edit leads.get(frame.number +% 1) is some(next_leads) {
+      var track = copy lead.track
+      track.follow(plan, it.frame.number, it.frame.samples)
+      next_leads.push(Lead { start: it.start, track })
+    }
+
     restored.push(it)
   }
 
   restored
 }
 
-// Tries the nearest lead on each side, and leaves the biases that worked in `biases`. In one flight
-// any lead would do. Trying them all would take a time that grows with the square of the flights.
+// Retraces the receiver's steps, and keeps a copy of its track wherever the next number is waiting.
+fn leads_among(plan: Plan, received: [Restored], waiting: [Waiting]) -> Leads {
+  proved require every it in received { it.frame.samples.size == plan.camera.frame_size() }
+  claim every _, own in result { all_suit(own, plan) }
+
+  var leads = Map.of(waiting, frame => (frame.number, List<Lead>())), track = Track.new(plan)
+  for it in received {
+    invariant track.suits(plan) and every _, own in leads { all_suit(own, plan) }
+
+    track.follow(plan, it.frame.number, it.frame.samples)
+    if edit leads.get(track.expected) is some(own) { own.push(Lead { start: it.start, track }) }
+  }
+
+  leads
+}
+
+// Tries the nearest lead on each side, and also returns the one that worked. In one flight any lead
+// would do. Trying them all would take a time that grows with the square of the flights.
 fn restore_from_nearest(
   plan: Plan,
   packed: [u8],
   frame: Waiting,
   leads: [Lead],
-  edit biases: [u16],
-) -> Restored? {
-  proved require biases.size == plan.camera.frame_size(), have_size(leads, biases.size)
-  proved require frame.start + frame.size <= packed.size
-  claim if result is some(it) { is_at(plan, packed, it) and it.frame.size <= frame.size }
+) -> (Restored, read Lead)? {
+  proved require all_suit(leads, plan), frame.start + frame.size <= packed.size
+  claim if result is some((it, lead)) {
+    is_at(plan, packed, it) and it.frame.size <= frame.size and lead.track.suits(plan)
+  }
+
   claim never panics
 
   after = leads.partition_point(lead => lead.start < frame.start)
   bytes = packed[frame.start..frame.start + frame.size]
   for lead in leads[max(after - 1, 0)..min(after + 1, leads.size)] {
-    var samples = List.filled(biases.size, u16(0))
-    Unpacked { size, number } = decoding.decode(
-      plan,
-      bytes,
-      edit samples,
-      frame.number,
-      lead.biases,
-    ) catch _ {
-      continue
-    }
-
-    biases.copy_from(lead.biases)
-    return Restored { start: frame.start, frame: SalvagedFrame { number, size, samples } }
+    var samples = List.filled(plan.camera.frame_size(), u16(0))
+    Unpacked { size, number } = lead.track.restore(plan, bytes, edit samples) catch _ { continue }
+    return (Restored { start: frame.start, frame: SalvagedFrame { number, size, samples } }, lead)
   }
 
   none
-}
-
-// Follows the biases that a frame was restored with, and keeps them if the next number is waiting.
-fn add_lead(plan: Plan, restored: Restored, edit biases: [u16], edit leads: Map<u32, List<Lead>>) {
-  require plan.format is :following, biases.size == plan.camera.frame_size()
-  require restored.frame.samples.size == biases.size
-
-  number = restored.frame.number else return
-  following.follow_frame(plan, number, restored.frame.samples, edit biases)
-  if edit leads.get(number +% 1) is some(own) { own.push(Lead { start: restored.start, biases }) }
 }
