@@ -10,9 +10,8 @@
 //                   and has 2 bytes for its key interval instead
 //   4 bytes         the CRC-32C of all that, which is the plan's fingerprint
 import crc
-import ./checksums
-import ./frame_format { bytes_of }
 import ./planning/schedule { Parents, Schedule }
+import ./sinks { Kept, Sink, Summed }
 
 const header_size = 10
 const no_parent = 0xffff
@@ -56,8 +55,8 @@ pub type Plan {
   pub readonly gains: List<i16>,
   // These are laid out as a frame is. A following plan has none, since its encoder holds them.
   pub readonly biases: List<u16>,
-  // In v1 and v2 it's 1, since every frame can be restored alone. It isn't a KeyInterval, since
-  // `matches_fingerprint` has to see any bit that flips in it.
+  // In v1 and v2 it's 1, since every frame can be restored alone. The comment above
+  // `valid_key_interval` says why it isn't a KeyInterval.
   pub readonly key_interval: Int,
   // Each frame's checksum starts from this, so a frame is refused under any other plan.
   pub readonly fingerprint: u32,
@@ -155,15 +154,7 @@ internal fn Plan.of_schedule(
   require biases.size == if format is :following { 0 } else { camera.frame_size() }
   require format is :following or key_interval == 1
 
-  bytes = body(format, camera, schedule.parents, gains, biases, key_interval)
-  spec ending = ending_of(format, biases, key_interval)
-  prove every other: List<u8> {
-    if is_body(other, format, camera, schedule.parents, gains, ending) { other == bytes }
-  } by {
-    body_is_unique(other, bytes, format, camera, schedule.parents, gains, ending)
-  }
-
-  fingerprint = crc.crc32c(0, bytes)
+  fingerprint = fingerprint_of(format, camera, schedule, gains, biases, key_interval)
   Plan { format, camera, schedule, gains, biases, key_interval, fingerprint }
 }
 
@@ -186,71 +177,78 @@ internal fn Plan.predictor(self, band: Size) -> (Size, i16) {
 }
 
 // Whether the frame of this number can be restored alone.
-pub fn Plan.is_key_frame(self, number: u32) -> Bool { Int(number) % @divisor() == 0 }
+pub fn Plan.is_key_frame(self, number: u32) -> Bool { Int(number) % @usable_key_interval() == 0 }
 
 // The number of the first key frame after this frame. When the numbers wrap, that's frame 0, even
 // if the interval isn't over.
 internal fn Plan.key_frame_after(self, number: u32) -> u32 {
-  u32.of((Int(number) / @divisor() + 1) * @divisor()) else 0
+  interval = @usable_key_interval()
+  u32.of((Int(number) / interval + 1) * interval) else 0
 }
 
-// This is the key interval. One flipped bit can make that 0, and an encoder has to keep going until
-// it's asked about its plan.
-fn Plan.divisor(self) -> Int { max(@key_interval, 1) }
+// Any bit of the key interval can flip in flight, so an encoder only reads it through the next two
+// functions. The field is a plain Int, or the compiler would drop their tests as needless.
+//
+// This is none if no plan of this format could have it. The fingerprint can't show that, since it
+// covers just 16 bits of a following plan's interval, and none of another's.
+fn Plan.valid_key_interval(self) -> KeyInterval? {
+  if @format is :following or @key_interval == 1 { KeyInterval.of(@key_interval) } else { none }
+}
+
+// This is never 0, since an encoder has to keep going until it's asked about its plan.
+fn Plan.usable_key_interval(self) -> Int { max(@key_interval, 1) }
 
 pub fn Plan.to_bytes(self) -> List<u8> {
   claim spells(result, self)
   claim never panics
 
-  var bytes = body(@format, @camera, @schedule.parents, @gains, @biases, @key_interval)
-  bytes.put_le32(@fingerprint)
-  bytes
+  var kept = Kept {}
+  put_body(@format, @camera, @schedule, @gains, @biases, @key_interval, edit kept)
+  kept.bytes.put_le32(@fingerprint)
+  take kept.bytes
 }
 
 // It's only false if the plan has changed in memory.
 internal fn Plan.matches_fingerprint(self) -> Bool {
-  // The fingerprint covers just 16 bits of a following plan's interval, and none of another's.
-  longest = if @format is :following { 0xffff } else { 1 }
-  1 <= @key_interval <= longest and @checksum() == @fingerprint
+  interval = @valid_key_interval() else return false
+  fingerprint_of(@format, @camera, @schedule, @gains, @biases, interval) == @fingerprint
 }
 
-// Works the fingerprint out again, without the memory that `body` takes.
-fn Plan.checksum(self) -> u32 {
-  spec ending = ending_of(@format, @biases, @key_interval)
-  claim if @fits_in_a_list() {
-    any bytes: List<u8> {
-      is_body(bytes, @format, @camera, @schedule.parents, @gains, ending)
-        and result == crc.crc32c_of(0, bytes)
+fn fingerprint_of(
+  format: Format,
+  camera: Camera,
+  schedule: Schedule,
+  gains: [i16],
+  biases: [u16],
+  key_interval: KeyInterval,
+) -> u32 {
+  proved require schedule.parents.size == camera.bands, gains.size == camera.bands
+  spec ending = ending_of(format, biases, key_interval)
+  claim every bytes: List<u8> {
+    if is_body(bytes, format, camera, schedule.parents, gains, ending) {
+      result == crc.crc32c_of(0, bytes)
     }
   }
 
-  var header = [u8(0); header_size], entry = [u8(0); 4]
-  header[..4].copy_from(@format.magic.bytes)
-  header.store_le16(4, u16.wrap(@camera.bands))
-  header.store_le32(6, u32.wrap(@camera.columns))
-  var checksum = crc.crc32c(0, header)
-  spec var done = header[..]
-  for band, parent in @schedule.parents {
-    invariant is_body(done, @format, @camera, @schedule.parents[..band], @gains[..band], [])
-    invariant checksum == crc.crc32c_of(0, done)
-
-    entry.store_le16(0, u16.wrap(parent else no_parent))
-    entry.store_le16(2, u16.wrap(@gains[band]))
-    checksum = crc.crc32c(checksum, entry)
-    proof checksums.continues(0, done, entry)
-    spec done = done + entry[..]
+  claim if 10 + 4 * camera.bands + 2 * ending.size <= Size.max_items() {
+    any bytes: List<u8> {
+      is_body(bytes, format, camera, schedule.parents, gains, ending)
+    }
   }
 
-  proof checksums.continues(0, done, bytes_of(ending))
-  prove is_body(done + bytes_of(ending), @format, @camera, @schedule.parents, @gains, ending)
-  if @format is :following {
-    return checksums.of_samples(checksum, [u16.wrap(@key_interval)])
+  var summed = Summed.new()
+  put_body(format, camera, schedule, gains, biases, key_interval, edit summed)
+  spec body = summed.given()
+  prove every other: List<u8> {
+    if is_body(other, format, camera, schedule.parents, gains, ending) { other == body }
+  } by {
+    body_is_unique(other, body, format, camera, schedule.parents, gains, ending)
   }
 
-  checksums.of_samples(checksum, @biases)
+  summed.checksum
 }
 
-// Its bytes would fit in a List, as those of any plan that has been made or loaded did.
+// Its bytes would fit in a List, as those of any plan that has been saved or loaded did.
 pub spec fn Plan.fits_in_a_list(self) -> Bool {
   10 + 4 * @camera.bands + 2 * @biases.size <= Size.max_items()
 }
@@ -314,45 +312,36 @@ proof fn body_is_unique(
   claim a == b
 }
 
-fn body(
+// Lays out all of a plan's bytes but its fingerprint.
+fn put_body<S: Sink>(
   format: Format,
   camera: Camera,
-  parents: [Size?],
+  schedule: Schedule,
   gains: [i16],
   biases: [u16],
   key_interval: KeyInterval,
-) -> List<u8> {
-  require parents.size == camera.bands, gains.size == camera.bands
-  require biases.size <= camera.frame_size()
-  proved require every own_parent in parents {
-    if own_parent is some(parent) { parent < no_parent }
-  }
-
-  claim is_body(result, format, camera, parents, gains, ending_of(format, biases, key_interval))
+  edit sink: S,
+) {
+  proved require schedule.parents.size == camera.bands, gains.size == camera.bands
+  proved require sink.given() == []
+  spec ending = ending_of(format, biases, key_interval)
+  claim is_body(sink.given(), format, camera, schedule.parents, gains, ending)
   claim never panics
 
-  var bytes = copy format.magic.bytes
-  bytes.put_le16(u16(camera.bands))
-  bytes.put_le32(u32(camera.columns))
-  for band, parent in parents {
-    invariant is_body(bytes, format, camera, parents[..band], gains[..band], [])
+  var header = [u8(0); header_size], entry = [u8(0); 4]
+  header[..4].copy_from(format.magic.bytes)
+  header.store_le16(4, u16.wrap(camera.bands))
+  header.store_le32(6, u32.wrap(camera.columns))
+  sink.put_bytes(header)
+  for band, parent in schedule.parents {
+    invariant is_body(sink.given(), format, camera, schedule.parents[..band], gains[..band], [])
 
-    bytes.put_le16(u16(parent else no_parent))
-    bytes.put_le16(u16.wrap(gains[band]))
+    entry.store_le16(0, u16.wrap(parent else no_parent))
+    entry.store_le16(2, u16.wrap(gains[band]))
+    sink.put_bytes(entry)
   }
 
-  if format is :following {
-    bytes.put_le16(u16(key_interval))
-    return bytes
-  }
-
-  for i, bias in biases {
-    invariant is_body(bytes, format, camera, parents, gains, biases[..i])
-
-    bytes.put_le16(bias)
-  }
-
-  bytes
+  if format is :following { sink.put_words([u16(key_interval)]) } else { sink.put_words(biases) }
 }
 
 // Reads a plan, and refuses one that was made for a computer with more lines than this one has.
