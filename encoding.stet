@@ -142,6 +142,7 @@ pub fn Encoder.push(edit self, line: [u16]) {
   claim @arrived == old @arrived + line and @sent == old @sent and @is_mended()
 
   @mend_counts()
+  after = Counts { ..@first_copy(), next_band: @next_band + 1 }
 
   // This reads the caller's line and not the held one, so the ground sees any later change to that.
   if @plan.format is not :v1 {
@@ -154,7 +155,6 @@ pub fn Encoder.push(edit self, line: [u16]) {
   @held.chunk(@plan.schedule.slots[@next_band], line.size).copy_from(line)
   proof holds_new_line(@plan, old @held, @held, @arrived, line, @next_band)
   @arrived = proof_only(@arrived + line)
-  after = Counts { ..@first_copy(), next_band: @next_band + 1 }
   (@frame_number, @next_band, @coded, @spares) = after.with_spares()
 }
 
@@ -226,6 +226,7 @@ fn Encoder.send_line(edit self, edit buffer: [u8]) -> Size {
   proved require not @owes_header, @coded < @plan.camera.bands
 
   band = @plan.schedule.order[@coded]
+  after = Counts { ..@first_copy(), coded: @coded + 1 }
   size = if @plan.format is :following {
     write_and_follow(@plan, @frame_number, @held, band, edit @biases, edit buffer, @frame_biases)
   } else {
@@ -243,7 +244,6 @@ fn Encoder.send_line(edit self, edit buffer: [u8]) -> Size {
   @checksum = crc.crc32c(@checksum, buffer[..size])
   proof checksums.continues(@plan.fingerprint, @sent, buffer[..size])
   @sent = proof_only(@sent + buffer[..size])
-  after = Counts { ..@first_copy(), coded: @coded + 1 }
   (@frame_number, @next_band, @coded, @spares) = after.with_spares()
   size
 }

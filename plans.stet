@@ -64,6 +64,7 @@ pub type Plan {
   claim @schedule.parents.size == @camera.bands and @gains.size == @camera.bands
   claim @biases.size == if @format is :following { 0 } else { @camera.bands * @camera.columns }
   claim 1 <= @key_interval <= 0xffff and (@format is :following or @key_interval == 1)
+  claim @fingerprint == fingerprint_of(@format, @camera, @schedule, @gains, @biases, @key_interval)
   claim every bytes: List<u8> {
     if is_body(
       bytes,
@@ -187,7 +188,7 @@ internal fn Plan.key_frame_after(self, number: u32) -> u32 {
 }
 
 // Any bit of the key interval can flip in flight, so an encoder only reads it through the next two
-// functions. The field is a plain Int, or the compiler would drop their tests as needless.
+// functions. The field is a plain Int, so that they see whatever it has become.
 //
 // This is none if no plan of this format could have it. The fingerprint can't show that, since it
 // covers just 16 bits of a following plan's interval, and none of another's.
@@ -230,12 +231,6 @@ fn fingerprint_of(
     }
   }
 
-  claim if 10 + 4 * camera.bands + 2 * ending.size <= Size.max_items() {
-    any bytes: List<u8> {
-      is_body(bytes, format, camera, schedule.parents, gains, ending)
-    }
-  }
-
   var summed = Summed.new()
   put_body(format, camera, schedule, gains, biases, key_interval, edit summed)
   spec body = summed.given()
@@ -246,11 +241,6 @@ fn fingerprint_of(
   }
 
   summed.checksum
-}
-
-// Its bytes would fit in a List, as those of any plan that has been saved or loaded did.
-pub spec fn Plan.fits_in_a_list(self) -> Bool {
-  10 + 4 * @camera.bands + 2 * @biases.size <= Size.max_items()
 }
 
 // The bytes are this plan's, as the top of this file describes them.

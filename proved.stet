@@ -105,10 +105,7 @@ pub proof fn plan_reads_back(plan: Plan, max_lines: Int) {
 }
 
 // An encoder never gives a false alarm about its plan, whatever it has done.
-pub proof fn sound_plan_is_unchanged(encoder: Encoder) {
-  require encoder.plan.fits_in_a_list()
-  claim encoder.is_plan_unchanged()
-}
+pub proof fn sound_plan_is_unchanged(encoder: Encoder) { claim encoder.is_plan_unchanged() }
 
 // A plan's bytes are refused if any one of them is changed.
 pub proof fn changed_plan_is_refused(plan: Plan, at: Size, byte: u8, max_lines: Int) {

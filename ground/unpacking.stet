@@ -8,21 +8,43 @@ import ./measuring
 import ./refusals { BadFrame, Turn }
 import ./tracking { Track }
 
-// Its claims are those of `bandpack.unpack`.
-pub inline fn unpack(plan: Plan, packed: [u8]) -> List<u16> fails BadFrame {
+pub fn unpack(plan: Plan, packed: [u8]) -> List<u16> fails BadFrame {
+  claim every sent: List<u16> {
+    if is_packed(plan, packed, sent) { succeeds and result == sent }
+  }
+
+  claim if succeeds {
+    any cuts: List<Int> {
+      frame_format.is_checked(plan, packed, result, cuts) and cuts.last() == packed.size
+    }
+  }
+
+  claim every sent: List<u16> {
+    every stray: Stray {
+      if stray_number(plan, packed, sent, stray) is some(found) {
+        fails BadFrame.out_of_turn(Turn { expected: u32.wrap(stray.place), found })
+      }
+    }
+  }
+
+  claim never panics
+  claim terminates
+
+  spec var done = 0
+  spec var cuts: List<Int> = [0]
   if packed.is_empty() {
+    prove frame_format.is_checked(plan, packed, [], cuts)
     proof has_no_more_frames(plan, packed, 0)
     return []
   }
 
+  proof has_first_frame(plan, packed)
   check_length(plan, packed)
   var track = Track.new(plan), strip = List<u16>(), at: Size = 0
-  spec var done = 0
-  spec var cuts: List<Int> = [0]
   while at < packed.size {
     invariant at <= packed.size and is_on_track(plan, packed, track, strip, at, done)
     invariant frame_format.is_checked(plan, packed, strip, cuts)
-    invariant cuts.last() == at and cuts.size == done + 1
+    invariant cuts.last() == at and cuts.size == done + 1 and 4 * done <= at
     decreases packed.size - at
 
     proof has_next_frame(plan, packed, track, strip, at, done)

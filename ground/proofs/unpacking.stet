@@ -34,6 +34,28 @@ spec fn is_on_track(
     }
 }
 
+// Any bytes of a packed strip, or of one with a stray frame, are enough for a frame.
+proof fn has_first_frame(plan: Plan, packed: [u8]) {
+  require not packed.is_empty()
+  claim every sent: List<u16> {
+    if is_packed(plan, packed, sent) { packed.size >= frames.min_frame_bytes(plan) }
+  } by {
+    frame_format.has_earlier_frames(plan, packed, sent, 1, frame_count(plan, sent))
+    frames_take_bytes(plan, packed)
+  }
+
+  claim every sent: List<u16> {
+    every stray: Stray {
+      if stray_number(plan, packed, sent, stray) is not none {
+        packed.size >= frames.min_frame_bytes(plan)
+      }
+    }
+  } by {
+    frame_format.has_earlier_frames(plan, packed, sent, min(stray.place, 1), stray.place)
+    frames_take_bytes(plan, packed)
+  }
+}
+
 // If any bytes are left, they start with the strip's next frame, unless that's the stray one.
 proof fn has_next_frame(plan: Plan, packed: [u8], track: Track, strip: [u16], at: Int, done: Int) {
   require 0 <= at < packed.size, is_on_track(plan, packed, track, strip, at, done)
