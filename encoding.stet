@@ -209,7 +209,7 @@ pub fn Encoder.next(edit self, edit buffer: [u8]) -> Size? {
   @send_trailer(edit buffer)
 }
 
-fn Encoder.send_header(edit self, edit buffer: [u8]) -> Size {
+inline fn Encoder.send_header(edit self, edit buffer: [u8]) -> Size {
   proved require buffer.size >= @buffer_size, @is_mended(), @owes_header
 
   size = frames.write_header(@plan.format, @frame_number, edit buffer)
@@ -221,7 +221,7 @@ fn Encoder.send_header(edit self, edit buffer: [u8]) -> Size {
 }
 
 // Codes the next band of the plan's order, which is due.
-fn Encoder.send_line(edit self, edit buffer: [u8]) -> Size {
+inline fn Encoder.send_line(edit self, edit buffer: [u8]) -> Size {
   proved require buffer.size >= @buffer_size, @is_mended(), @has_output()
   proved require not @owes_header, @coded < @plan.camera.bands
 
@@ -249,7 +249,7 @@ fn Encoder.send_line(edit self, edit buffer: [u8]) -> Size {
 }
 
 // Ends the frame, and starts the next.
-fn Encoder.send_trailer(edit self, edit buffer: [u8]) -> Size {
+inline fn Encoder.send_trailer(edit self, edit buffer: [u8]) -> Size {
   proved require buffer.size >= @buffer_size, @is_mended(), @coded == @plan.camera.bands
 
   prove @plan.schedule.order.has(@plan.camera.bands - 1) and @next_band == @plan.camera.bands

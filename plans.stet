@@ -16,6 +16,9 @@ import ./sinks { Kept, Sink, Summed }
 const header_size = 10
 const no_parent = 0xffff
 
+// A sink is quicker with a few long pieces than with one for each band.
+const bands_per_piece = 32
+
 // These limits are the format's.
 pub type BandCount = Int where 1 <= it <= 0xffff
 pub type ColumnCount = Int where 1 <= it <= 0xffff_ffff
@@ -204,6 +207,7 @@ pub fn Plan.to_bytes(self) -> List<u8> {
   claim never panics
 
   var kept = Kept {}
+  kept.bytes.reserve(body_size(@format, @camera) + 4)
   put_body(@format, @camera, @schedule, @gains, @biases, @key_interval, edit kept)
   kept.bytes.put_le32(@fingerprint)
   take kept.bytes
@@ -302,6 +306,10 @@ proof fn body_is_unique(
   claim a == b
 }
 
+fn body_size(format: Format, camera: Camera) -> Size {
+  header_size + 4 * camera.bands + if format is :following { 2 } else { 2 * camera.frame_size() }
+}
+
 // Lays out all of a plan's bytes but its fingerprint.
 fn put_body<S: Sink>(
   format: Format,
@@ -318,17 +326,28 @@ fn put_body<S: Sink>(
   claim is_body(sink.given(), format, camera, schedule.parents, gains, ending)
   claim never panics
 
-  var header = [u8(0); header_size], entry = [u8(0); 4]
+  var header = [u8(0); header_size], piece = [u8(0); 4 * bands_per_piece]
   header[..4].copy_from(format.magic.bytes)
   header.store_le16(4, u16.wrap(camera.bands))
   header.store_le32(6, u32.wrap(camera.columns))
   sink.put_bytes(header)
-  for band, parent in schedule.parents {
-    invariant is_body(sink.given(), format, camera, schedule.parents[..band], gains[..band], [])
+  for start in 0..camera.bands by bands_per_piece {
+    spec done = min(start, camera.bands)
 
-    entry.store_le16(0, u16.wrap(parent else no_parent))
-    entry.store_le16(2, u16.wrap(gains[band]))
-    sink.put_bytes(entry)
+    invariant is_body(sink.given(), format, camera, schedule.parents[..done], gains[..done], [])
+
+    count = min(camera.bands - start, bands_per_piece)
+    for i in 0..count {
+      invariant every j in 0..i {
+        piece.load_le16(4 * j) == (schedule.parents[start + j] else no_parent)
+          and i16.wrap(piece.load_le16(4 * j + 2)) == gains[start + j]
+      }
+
+      piece.store_le16(4 * i, u16.wrap(schedule.parents[start + i] else no_parent))
+      piece.store_le16(4 * i + 2, u16.wrap(gains[start + i]))
+    }
+
+    sink.put_bytes(piece[..4 * count])
   }
 
   if format is :following { sink.put_words([u16(key_interval)]) } else { sink.put_words(biases) }
@@ -351,7 +370,7 @@ pub fn Plan.from_bytes(bytes: [u8], max_lines: Int) -> Plan fails BadPlan {
   camera = Camera { bands, columns }
 
   ending_start = header_size + 4 * bands
-  end = ending_start + if format is :following { 2 } else { 2 * camera.frame_size() }
+  end = body_size(format, camera)
   if bytes.size != end + 4 { fail BadPlan.damaged }
   if bytes.load_le32(end) != crc.crc32c(0, bytes[..end]) { fail BadPlan.damaged }
 
