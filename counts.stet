@@ -8,7 +8,7 @@ pub type Spares = [Counts; 2]
 // The three copies, as an encoder stores them. The first is taken apart, since callers read its
 // counts as the encoder's own fields.
 pub fn Counts.with_spares(self) -> (u32, Int, Int, Spares) {
-  (@frame_number, @next_band, @coded, [self; 2])
+  (@frame_number, @next_band, @coded, [self, self])
 }
 
 // Each count has its own vote, so flips in different counts don't add up.

@@ -141,8 +141,7 @@ pub fn Encoder.push(edit self, line: [u16]) {
   claim @frame_number == (old self).voted_frame_number() and @frame_biases == old @frame_biases
   claim @arrived == old @arrived + line and @sent == old @sent and @is_mended()
 
-  @mend_counts()
-  after = Counts { ..@first_copy(), next_band: @next_band + 1 }
+  before = @voted()
 
   // This reads the caller's line and not the held one, so the ground sees any later change to that.
   if @plan.format is not :v1 {
@@ -151,10 +150,11 @@ pub fn Encoder.push(edit self, line: [u16]) {
 
   proof checksums.continues_over_samples(0, @arrived, line)
 
-  proof due_rises(@plan, @coded)
-  @held.chunk(@plan.schedule.slots[@next_band], line.size).copy_from(line)
-  proof holds_new_line(@plan, old @held, @held, @arrived, line, @next_band)
+  proof due_rises(@plan, before.coded)
+  @held.chunk(@plan.schedule.slots[before.next_band], line.size).copy_from(line)
+  proof holds_new_line(@plan, old @held, @held, @arrived, line, before.next_band)
   @arrived = proof_only(@arrived + line)
+  after = Counts { ..before, next_band: before.next_band + 1 }
   (@frame_number, @next_band, @coded, @spares) = after.with_spares()
 }
 

@@ -36,7 +36,7 @@ pub fn refusal_of_short(plan: Plan, input: [u8]) -> BadFrame {
 type Ending = whole(Size) | broken(BadFrame)
 
 // Steps over a frame's header and lines, and also returns how many blocks it read.
-simd fn skip_lines(plan: Plan, input: [u8]) -> (Ending, Size) {
+inline fn skip_lines(plan: Plan, input: [u8]) -> (Ending, Size) {
   var blocks: Size = 0
   var size = frames.read_header(plan.format, input) catch refusal { return (:broken(refusal), 0) }
   per_line = plan.camera.columns.ceil_div(block_size)
