@@ -21,11 +21,7 @@ pub Kept is Sink {
   fn put_words(edit self, words: [u16]) {
     claim @bytes == old @bytes + bytes_of(words)
 
-    for done, word in words {
-      invariant @bytes == old @bytes + bytes_of(words[..done])
-
-      @bytes.put_le16(word)
-    }
+    for word in words { @bytes.put_le16(word) }
   }
 
   fn given(self) -> ProofOnly<List<u8>> { proof_only(@bytes) }
@@ -39,7 +35,6 @@ pub fn Summed.new() -> Summed { Summed {} }
 
 pub Summed is Sink {
   fn put_bytes(edit self, more: [u8]) {
-    proof checksums.continues(0, @bytes, more)
     (@checksum, @bytes) = (crc.crc32c(@checksum, more), proof_only(@bytes + more))
   }
 

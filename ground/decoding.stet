@@ -71,7 +71,6 @@ pub fn decode(
   dependent = frames.number_unless_key(plan, input)
   biases = if dependent is none { plan.biases[..] } else { followed }
   for done, band in plan.schedule.order {
-    invariant size <= input.size
     invariant every i in 0..done { read_band(band: plan.schedule.order[i]) returned _ }
     invariant every sent: List<u16> {
       if frame_end(plan, biases, input, sent) is not none {

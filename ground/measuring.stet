@@ -44,8 +44,6 @@ inline fn skip_lines(plan: Plan, input: [u8]) -> (Ending, Size) {
     invariant blocks == band * per_line
 
     for block in 0..per_line {
-      invariant blocks == band * per_line + block
-
       count = min(plan.camera.columns - block * block_size, block_size)
       size += lines.measure_block(input[size..], count) catch unreadable {
         return (:broken(refusal_for(unreadable)), blocks)

@@ -79,6 +79,7 @@ fn receive_all(plan: Plan, packed: [u8]) -> (List<Restored>, List<Waiting>) {
   var receiver = Receiver.new(plan), samples = List.filled(plan.camera.frame_size(), u16(0))
   var restored = List<Restored>(), waiting = List<Waiting>(), finder = Finder.new(), at: Size = 0
   while at < packed.size {
+    // Each frame so far is really in the bytes, and no byte is in two of them.
     invariant at <= packed.size and every it in restored { is_at(plan, packed, it) }
     invariant every it in waiting { it.start < at and it.start + it.size <= packed.size }
     invariant restored.sum(it => it.frame.size) + waiting.sum(it => it.size)

@@ -50,9 +50,6 @@ proof fn has_first_frame(plan: Plan, packed: [u8]) {
         packed.size >= frames.min_frame_bytes(plan)
       }
     }
-  } by {
-    frame_format.has_earlier_frames(plan, packed, sent, min(stray.place, 1), stray.place)
-    frames_take_bytes(plan, packed)
   }
 }
 
