@@ -174,7 +174,7 @@ These hold for every plan and every input, and are proved of the vector code tha
 The proofs rely on the claims of Stet's standard library, such as those of its CRC. They don't cover running out of memory or stack, any other bits that flip in memory, or the compiler.
 
 ## What's only tested
-The tests are in tests/ and beside the modules. The scripts in test/ run the demo and the full-size checks.
+The tests are in tests/ and beside the modules. The scripts in test/ run the demo, and the checks in full_size/.
 
 - Training always finds a tree that fits, doesn't panic, and sets wild samples aside. Nothing is proved of its gains, biases or costs.
 - The output is small. The tree is the cheapest of all, by training's estimates, whenever that one fits. Otherwise it comes from a search that can miss the best. On cameras of five bands, it averages within 0.2% of trying every tree.

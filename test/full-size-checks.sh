@@ -1,13 +1,13 @@
 #!/bin/sh
-# Runs each check in test/full_size/, side by side. They're too slow without an optimized build.
+# Runs each check in full_size/, side by side. They're too slow without an optimized build.
 set -e
 
 work=$(mktemp -d)
 trap 'rm -rf "$work"' EXIT
 
-checks=$(basename -s .stet test/full_size/check_*.stet)
+checks=$(basename -s .stet full_size/check_*.stet)
 for check in $checks; do
-  stet build "test/full_size/$check.stet" -o "$work/$check"
+  stet build "full_size/$check.stet" -o "$work/$check"
 done
 
 running=""
