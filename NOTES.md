@@ -25,7 +25,7 @@ None.
 
 ## Other rules
 Training:
-- Training compares bands by how they change between frames, so the ground has to move. Strips that change by no more than their noise give a poor plan.
+- Training needs a strip of at least two frames, since it compares bands by how they change between frames. So the ground has to move: strips that change by no more than their noise give a poor plan.
 - It takes each band's highest sample that isn't wild to be its saturation level, and leaves such samples out where it can. That guess can cost bits, as on a test pattern of two levels, but never exactness.
 - It only learns a column's bias from wild samples if it has no others.
 - It uses another line for any estimated saving, however small. More lines nearly always give a tree that's as good or better, but that isn't promised.
